@@ -1,0 +1,130 @@
+// How long a scene's frame takes once some fixes are in. Every figure on the page comes from here.
+//
+// Times are whole hundredths of a millisecond, which is what the page shows. So the figures on the
+// screen add up, and a scene that reads as on target is on target.
+
+pub const max_time = 999_999
+
+// Savings compound in steps this much finer, so that a cost is rounded only once.
+const fine_steps = 1000
+
+pub type Time = Int where 0 <= it <= max_time
+pub type FixId = distinct Int
+
+pub table Side | label: Str {
+  logic        | "Logic"
+  drawing      | "Drawing"
+}
+
+// The part of a cost that a fix leaves behind, as a fraction.
+pub data Share { kept: Time, whole: Time } where kept <= whole and whole > 0
+
+// What one fix does to one cost.
+pub data Saving { fix: FixId, is_merged: Bool, share: Share }
+
+// One cost in one scene, with the savings of all the fixes that act on it. `time` is what the team
+// entered, before any of them.
+pub data Work { side: Side, time: Time, savings: List<Saving> }
+
+pub data Frame { logic: Int, drawing: Int }
+
+// A merged fix always counts. Any other counts only if it's among those that are `tried`.
+fn Saving.counts(self, tried: [FixId]) -> Bool { @is_merged or tried.has(@fix) }
+
+// Each fix shrinks what the others have left, so two that halve a cost leave a quarter of it.
+spec fn compounded(amount: Int, savings: [Saving], tried: [FixId]) -> Int {
+  claim if amount >= 0 { 0 <= result <= amount }
+
+  last = savings.last() else return amount
+  left = compounded(amount, savings[..savings.size - 1], tried)
+  if last.counts(tried) { left * last.share.kept / last.share.whole } else { left }
+}
+
+pub fn Work.time_left(self, tried: [FixId]) -> Time {
+  // However many fixes overlap, they never save more than the cost that they act on.
+  claim 0 <= @time - result <= @time
+  claim result == (compounded(@time * fine_steps, @savings, tried) + fine_steps / 2) / fine_steps
+
+  var left: Int = @time * fine_steps
+  for at, saving in @savings {
+    invariant left == compounded(@time * fine_steps, @savings[..at], tried)
+
+    if saving.counts(tried) { left = left * saving.share.kept / saving.share.whole }
+  }
+
+  (left + fine_steps / 2) / fine_steps
+}
+
+fn Work.time_on(self, side: Side, tried: [FixId]) -> Int {
+  if @side == side { @time_left(tried) } else { 0 }
+}
+
+pub fn frame_of(work: [Work], tried: [FixId]) -> Frame {
+  Frame {
+    logic: work.sum(it => it.time_on(:logic, tried)),
+    drawing: work.sum(it => it.time_on(:drawing, tried)),
+  }
+}
+
+pub fn Frame.on(self, side: Side) -> Int {
+  if side == :logic { @logic } else { @drawing }
+}
+
+// The two sides run at once, so the frame is ready when the slower one is.
+pub fn Frame.time(self) -> Int {
+  claim every side: Side { result >= @on(side) }
+  claim any side: Side { result == @on(side) }
+
+  max(@logic, @drawing)
+}
+
+// In a tie, both sides are the slower one.
+pub fn Frame.waits_for(self, side: Side) -> Bool { @on(side) == @time() }
+
+// Trying more fixes never makes a side slower.
+pub proof fn more_fixes_never_hurt(work: [Work], fewer: [FixId], more: [FixId]) {
+  require every fix in fewer { more.has(fix) }
+  claim every side: Side {
+    frame_of(work, more).on(side) <= frame_of(work, fewer).on(side)
+  }
+
+  prove every it in work { it.time_left(more) <= it.time_left(fewer) } by {
+    compounds_to_less(it.time * fine_steps, it.savings, fewer, more)
+  }
+
+  sum_le(work, it => it.time_on(:logic, more), it => it.time_on(:logic, fewer))
+  sum_le(work, it => it.time_on(:drawing, more), it => it.time_on(:drawing, fewer))
+}
+
+// Fixes that leave a scene's slower side alone do nothing for its frame time.
+pub proof fn faster_side_earns_nothing(work: [Work], slower: Side, tried: [FixId]) {
+  require frame_of(work, []).waits_for(slower)
+  require every it in work {
+    it.side != slower or every saving in it.savings { not tried.has(saving.fix) }
+  }
+
+  claim frame_of(work, tried).time() == frame_of(work, []).time()
+
+  more_fixes_never_hurt(work, [], tried)
+  prove every it in work { it.time_on(slower, tried) == it.time_on(slower, []) } by {
+    if it.side == slower { compounds_alike(it.time * fine_steps, it.savings, tried) }
+  }
+
+  sum_same(work, it => it.time_on(slower, tried), it => it.time_on(slower, []))
+}
+
+proof fn compounds_to_less(amount: Int, savings: [Saving], fewer: [FixId], more: [FixId]) {
+  require amount >= 0 and every fix in fewer { more.has(fix) }
+  claim compounded(amount, savings, more) <= compounded(amount, savings, fewer)
+
+  if savings.size > 0 {
+    compounds_to_less(amount, savings[..savings.size - 1], fewer, more)
+  }
+}
+
+proof fn compounds_alike(amount: Int, savings: [Saving], tried: [FixId]) {
+  require every saving in savings { not tried.has(saving.fix) }
+  claim compounded(amount, savings, tried) == compounded(amount, savings, [])
+
+  if savings.size > 0 { compounds_alike(amount, savings[..savings.size - 1], tried) }
+}

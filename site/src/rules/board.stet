@@ -1,0 +1,113 @@
+// All that a team has entered, and the changes that they can make to it. Nothing here is worked out
+// from anything else: merging a fix leaves the scenes' times as they were entered.
+import json { Json }
+import ./fix { CostId, Fix, Ms, Name, SceneId, Stage }
+import ./frame { FixId, Side }
+
+pub type Fps = Int where 1 <= it <= 1000, "must be a whole number from 1 to 1000"
+
+pub data Cost { name: Name, side: Side }
+pub data Scene { name: Name, times: Map<CostId, Ms> }
+
+pub table Refusal   | message: Str {
+  gone              | "That has been deleted, perhaps in another tab."
+  unknown_cost      | "One of its costs has been deleted, perhaps in another tab."
+  needs_measurement | "A fix has to be measured before it can be in Measured or Merged."
+  cost_in_use       | "A cost can't be deleted while a fix acts on it."
+}
+
+pub type Board {
+  pub project: Text,
+  pub target_fps: Fps,
+  pub readonly costs: Map<CostId, Cost>,
+  pub readonly scenes: Map<SceneId, Scene>,
+  pub readonly fixes: Map<FixId, Fix>,
+  next_id: Int,
+}
+  // Nothing is in Measured or Merged on a guess, so the current frame times never rest on one.
+  claim every _, fix in @fixes { fix.can_be_in(fix.stage) }
+  claim every _, fix in @fixes {
+    every cost, _ in fix.cuts { @costs.has(cost) }
+  }
+  // Ids aren't used twice, so nothing new replaces something old or inherits its times.
+  claim every id, _ in @costs { Int(id) < @next_id }
+  claim every id, _ in @scenes { Int(id) < @next_id }
+  claim every id, _ in @fixes { Int(id) < @next_id }
+
+pub Board is Json
+
+pub fn Board.new(project: Str, target_fps: Fps) -> Board {
+  Board { project, target_fps, costs: Map(), scenes: Map(), fixes: Map(), next_id: 1 }
+}
+
+pub fn Scene.time(self, cost: CostId) -> Ms { @times.get(cost) else 0 }
+
+fn Board.take_id(edit self) -> Int {
+  @next_id += 1
+  @next_id - 1
+}
+
+pub fn Board.add_cost(edit self, take cost: Cost) -> ignorable CostId {
+  id = CostId(@take_id())
+  @costs[id] = cost
+  id
+}
+
+pub fn Board.replace_cost(edit self, id: CostId, take cost: Cost) {
+  if not @costs.has(id) { fail Refusal.gone }
+  @costs[id] = cost
+}
+
+pub fn Board.remove_cost(edit self, id: CostId) {
+  if @fixes.any((_, fix) => fix.cuts.has(id)) { fail Refusal.cost_in_use }
+  @costs.retain((other, _) => other != id)
+  for _, edit scene in @scenes { scene.times.retain((other, _) => other != id) }
+}
+
+pub fn Board.add_scene(edit self, take scene: Scene) -> ignorable SceneId {
+  id = SceneId(@take_id())
+  @scenes[id] = scene
+  id
+}
+
+pub fn Board.replace_scene(edit self, id: SceneId, take scene: Scene) {
+  if not @scenes.has(id) { fail Refusal.gone }
+  @scenes[id] = scene
+}
+
+// A fix that was only for this scene is left applying to none.
+pub fn Board.remove_scene(edit self, id: SceneId) { @scenes.retain((other, _) => other != id) }
+
+fn Board.check_fix(self, fix: Fix) {
+  if not fix.can_be_in(fix.stage) { fail Refusal.needs_measurement }
+  if fix.cuts.any((cost, _) => not @costs.has(cost)) { fail Refusal.unknown_cost }
+}
+
+pub fn Board.add_fix(edit self, take fix: Fix) -> ignorable FixId {
+  claim every id, other in old @fixes { @fixes.get(id) == other }
+
+  @check_fix(fix)
+  id = FixId(@take_id())
+  @fixes[id] = fix
+  id
+}
+
+pub fn Board.replace_fix(edit self, id: FixId, take fix: Fix) {
+  claim if fails { identical(self, old self) }
+  claim identical(@scenes, old @scenes)
+
+  if not @fixes.has(id) { fail Refusal.gone }
+  @check_fix(fix)
+  @fixes[id] = fix
+}
+
+pub fn Board.move_fix(edit self, id: FixId, stage: Stage) {
+  claim succeeds == (old @fixes.get(id) is some(fix) and fix.can_be_in(stage))
+  claim if fails { identical(self, old self) } else { @fixes.get(id)?.stage == stage }
+  claim identical(@scenes, old @scenes)
+
+  fix = @fixes.get(id) else fail Refusal.gone
+  @replace_fix(id, Fix { ..fix, stage })
+}
+
+pub fn Board.remove_fix(edit self, id: FixId) { @fixes.retain((other, _) => other != id) }

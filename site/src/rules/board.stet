@@ -1,8 +1,8 @@
 // All that a team has entered, and the changes that they can make to it. Nothing here is worked out
 // from anything else: merging a fix leaves the scenes' times as they were entered.
 import json { Json }
-import ./fix { CostId, Fix, Ms, Name, SceneId, Stage }
-import ./frame { FixId, Side }
+import ./fix { Fix, Ms, Name, SceneId, Stage }
+import ./frame { CostId, FixId, Side }
 
 pub type Fps = Int where 1 <= it <= 1000, "must be a whole number from 1 to 1000"
 

@@ -6,8 +6,8 @@
 //   Field    20     5     |    8       2   |  25      10
 //   Menu      1     0     |    4       0   |   1       4
 import ./board { Board, Cost, Scene }
-import ./fix { CostId, Cut, Fix, Measurement, Ms, Percent, SceneId }
-import ./frame { FixId }
+import ./fix { Cut, Fix, Measurement, Ms, Percent, SceneId }
+import ./frame { CostId, FixId }
 
 pub const ai = CostId(1)
 pub const physics = CostId(2)

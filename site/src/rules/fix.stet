@@ -1,8 +1,7 @@
 // A fix: which costs it shrinks, by how much, and how far along it is.
 import json { Json }
-import ./frame { Share }
+import ./frame { CostId, Share }
 
-pub type CostId = distinct Int
 pub type SceneId = distinct Int
 
 pub type Name = Text where not it.is_blank(), "can't be blank"

@@ -10,6 +10,7 @@ const fine_steps = 1000
 
 pub type Time = Int where 0 <= it <= max_time
 pub type FixId = distinct Int
+pub type CostId = distinct Int
 
 pub table Side | label: Str {
   logic        | "Logic"
@@ -24,7 +25,7 @@ pub data Saving { fix: FixId, is_merged: Bool, share: Share }
 
 // One cost in one scene, with the savings of all the fixes that act on it. `time` is what the team
 // entered, before any of them.
-pub data Work { side: Side, time: Time, savings: List<Saving> }
+pub data Work { key cost: CostId, side: Side, time: Time, savings: List<Saving> }
 
 pub data Frame { logic: Int, drawing: Int }
 

@@ -5,8 +5,12 @@ fn keeping(percent: Time, fix: FixId, is_merged: Bool = false) -> Saving {
   Saving { fix, is_merged, share: Share { kept: percent, whole: 100 } }
 }
 
+fn taking(time: Time, side: Side, savings: [Saving]) -> Work {
+  Work { cost: CostId(time), side, time, savings }
+}
+
 test "overlapping fixes each shrink what the other leaves" {
-  shadows = Work { side: :drawing, time: 1000, savings: [keeping(40, first), keeping(30, second)] }
+  shadows = taking(1000, :drawing, [keeping(40, first), keeping(30, second)])
   expect shadows.time_left([]) == 1000
   expect shadows.time_left([first]) == 400
   expect shadows.time_left([second]) == 300
@@ -16,22 +20,22 @@ test "overlapping fixes each shrink what the other leaves" {
 }
 
 test "a merged fix counts once, whether or not it's tried" {
-  physics = Work { side: :logic, time: 800, savings: [keeping(50, first, is_merged: true)] }
+  physics = taking(800, :logic, [keeping(50, first, is_merged: true)])
   expect physics.time_left([]) == 400
   expect physics.time_left([first, first]) == 400
 }
 
 test "a cost is rounded once, to the nearest hundredth" {
-  tiny = Work { side: :logic, time: 5, savings: [keeping(50, first), keeping(50, second)] }
+  tiny = taking(5, :logic, [keeping(50, first), keeping(50, second)])
   expect tiny.time_left([first]) == 3
   expect tiny.time_left([first, second]) == 1
 }
 
 test "the bottleneck shifts when the slower side drops below the other" {
   work = [
-    Work { side: :logic, time: 3000, savings: [keeping(50, second)] },
-    Work { side: :drawing, time: 2500, savings: [keeping(20, first)] },
-    Work { side: :drawing, time: 1500, savings: [] },
+    taking(3000, :logic, [keeping(50, second)]),
+    taking(2500, :drawing, [keeping(20, first)]),
+    taking(1500, :drawing, []),
   ]
   expect frame_of(work, []).time() == 4000
   expect frame_of(work, [second]).time() == 4000

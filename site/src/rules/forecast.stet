@@ -1,0 +1,118 @@
+// A board, laid out for asking "what if?" many times. Each scene lists the savings that reach each
+// of its costs, so a question doesn't have to search the fixes again.
+import ./board { Board, Cost, Fps, Scene }
+import ./fix { Fix, SceneId }
+import ./frame { CostId, FixId, Frame, Saving, Side, Work, frame_of }
+
+pub data Load { key id: SceneId, name: Text, work: List<Work> }
+
+pub data Forecast {
+  // The longest frame that's on target.
+  budget: Int,
+  scenes: List<Load>,
+  // The fixes that aren't merged yet.
+  remaining: List<FixId>,
+}
+
+// A second's share for each frame, to the nearest hundredth of a millisecond. So 16.67 ms counts as
+// 60 fps, as a profiler would have it.
+pub fn budget_for(fps: Fps) -> Int {
+  claim (result * fps - 100_000).abs() * 2 <= fps
+
+  (100_000 + fps / 2) / fps
+}
+
+pub fn Forecast.new(board: Board) -> Forecast {
+  claim result.budget == budget_for(board.target_fps)
+  claim result.scenes.size == board.scenes.size
+  claim every id: FixId {
+    result.remaining.has(id) == (board.fixes.get(id) is some(fix) and fix.stage != :merged)
+  }
+
+  Forecast {
+    budget: budget_for(board.target_fps),
+    scenes: board.scenes.map((id, scene) => load_of(board, id, scene)),
+    remaining: board.fixes.keys().filter(id => board.fixes.get(id)?.stage != :merged),
+  }
+}
+
+fn load_of(board: Board, id: SceneId, scene: Scene) -> Load {
+  claim result.work.map(it => it.cost) == board.costs.keys()
+  claim every it in result.work {
+    board.costs.get(it.cost)?.side == it.side
+      and it.time == scene.time(it.cost).units
+      and it.savings == savings_on(board.fixes, id, it.cost)
+  }
+
+  work = board.costs.map((cost, about) => Work {
+    cost,
+    side: about.side,
+    time: scene.time(cost).units,
+    savings: savings_on(board.fixes, id, cost),
+  })
+
+  Load { id, name: scene.name, work }
+}
+
+fn savings_on(fixes: Map<FixId, Fix>, scene: SceneId, cost: CostId) -> List<Saving> {
+  // Each saving is a fix's one share of this cost, so a measurement can't be counted beside its
+  // estimate.
+  claim every saving in result {
+    fixes.get(saving.fix) is some(fix)
+      and fix.applies_to(scene)
+      and fix.cuts.get(cost) is some(cut)
+      and saving.share == cut.share()
+      and saving.is_merged == (fix.stage == :merged)
+  }
+
+  claim every later in 0..result.size {
+    every earlier in 0..later { result[earlier].fix != result[later].fix }
+  }
+
+  claim every id, fix in fixes {
+    if fix.applies_to(scene) and fix.cuts.has(cost) { result.any(saving => saving.fix == id) }
+  }
+
+  var savings = List<Saving>()
+  for id, fix in fixes {
+    if fix.applies_to(scene) and fix.cuts.get(cost) is some(cut) {
+      savings.push(Saving { fix: id, is_merged: fix.stage == :merged, share: cut.share() })
+    }
+  }
+
+  savings
+}
+
+// The frame with every merged fix, and with those that are `tried` as well.
+pub fn Load.frame(self, tried: [FixId]) -> Frame { frame_of(@work, tried) }
+
+pub fn Load.time(self, tried: [FixId]) -> Int { @frame(tried).time() }
+
+// How far the scene is from its target, which is 0 once it's there.
+pub fn Forecast.overrun(self, scene: Load, tried: [FixId]) -> Int {
+  max(scene.time(tried) - @budget, 0)
+}
+
+pub fn Forecast.on_target(self, tried: [FixId]) -> List<SceneId> {
+  @scenes.filter(scene => scene.time(tried) <= @budget).map(scene => scene.id)
+}
+
+pub fn Forecast.names(self, scenes: [SceneId]) -> List<Text> {
+  @scenes.filter(scene => scenes.has(scene.id)).map(scene => scene.name)
+}
+
+// A fix that cuts nothing on a scene's slower side leaves its frame time as it was.
+pub proof fn no_credit_for_the_faster_side(
+  board: Board,
+  id: SceneId,
+  scene: Scene,
+  fix: FixId,
+  slower: Side,
+) {
+  require load_of(board, id, scene).frame([]).waits_for(slower)
+  require board.fixes.get(fix) is some(found)
+    and every cost, _ in found.cuts { board.costs.get(cost)?.side != slower }
+  claim load_of(board, id, scene).time([fix]) == load_of(board, id, scene).time([])
+
+  frame.faster_side_earns_nothing(load_of(board, id, scene).work, slower, [fix])
+}

@@ -88,6 +88,11 @@ pub fn Load.frame(self, tried: [FixId]) -> Frame { frame_of(@work, tried) }
 
 pub fn Load.time(self, tried: [FixId]) -> Int { @frame(tried).time() }
 
+// A side's time as it was entered, before any fix.
+pub fn Load.entered(self, side: Side) -> Int {
+  @work.filter(it => it.side == side).sum(it => it.time)
+}
+
 // How far the scene is from its target, which is 0 once it's there.
 pub fn Forecast.overrun(self, scene: Load, tried: [FixId]) -> Int {
   max(scene.time(tried) - @budget, 0)

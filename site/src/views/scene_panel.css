@@ -1,0 +1,21 @@
+.scenes { display: grid; gap: 0.75rem; align-content: start; padding: 1.1rem 1.25rem; background: var(--card); }
+
+ul { margin: 0; padding: 0; list-style: none; }
+
+.score { margin: 0; font-size: 1rem; font-weight: 500; }
+.score strong { font-size: 1.75rem; font-weight: 750; letter-spacing: -0.03em; }
+
+.legend { display: flex; flex-wrap: wrap; gap: 0.25rem 0.85rem; font-size: 0.75rem; color: var(--muted-foreground); }
+.legend li { display: flex; align-items: center; gap: 0.3rem; margin: 0; }
+.legend li::before { content: ""; width: 0.7rem; height: 0.7rem; border-radius: 2px; background: var(--side); }
+.legend .saved::before { background: var(--ghost); }
+.legend .target::before { width: 2px; background: var(--foreground); }
+
+.rows { display: grid; gap: 0.7rem; }
+.scene { margin: 0; --verdict: var(--over); }
+.scene.on-target { --verdict: var(--good); }
+
+.heading { display: flex; align-items: baseline; gap: 0.5rem; margin-block-end: 0.2rem; font-size: 0.875rem; }
+.name { font-weight: 600; overflow-wrap: anywhere; }
+.rate { margin-inline-start: auto; font-size: 0.75rem; color: var(--muted-foreground); white-space: nowrap; }
+.frame-time { color: var(--verdict); font-variant-numeric: tabular-nums; white-space: nowrap; }

@@ -1,0 +1,34 @@
+import test_tabs { css, open_tab }
+import ../pages { frame_times, open_small_board, open_with }
+import ../rules/example
+
+with test_tabs
+
+test "a first visit shows the sample" {
+  expect open_tab("/").texts(css(".score")) == ["2 of 8 scenes on target"]
+}
+
+test "each scene takes as long as its slower side" {
+  tab = open_small_board()
+  expect frame_times(tab) == ["24.00 ms", "26.00 ms", "25.00 ms", "4.00 ms"]
+  expect tab.texts(css(".rate")) == ["41 fps", "38 fps", "40 fps", "250 fps"]
+  expect tab.texts(css(".lane[data-side=logic] .time")) == ["14.00", "24.00", "25.00", "1.00"]
+  expect tab.texts(css(".lane.slower .time")) == ["24.00", "26.00", "25.00", "4.00"]
+  expect tab.texts(css(".on-target .name")) == ["Menu"]
+  expect tab.texts(css(".score")) == ["1 of 4 scenes on target"]
+}
+
+test "the bars are drawn to one scale, with what a merged fix has saved" {
+  var board = example.small_board()
+  board.move_fix(example.small_shadows, :merged)
+  board.add_scene(example.scene("Longest", [40]))
+  tab = open_with(board)
+
+  cave = ".scene:first-child [data-side=drawing]"
+  styles = [".cost:nth-child(1)", ".cost:nth-child(2)", ".saved"].map(part => {
+    tab.attribute(css("{cave} {part}"), "style") else ""
+  })
+
+  expect styles == ["width: 25%;", "width: 10%;", "width: 25%;"]
+  expect tab.attribute(css(".scene:first-child .bars"), "style") == "--target: 50%;"
+}

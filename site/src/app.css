@@ -1,1 +1,3 @@
-.app { display: grid; grid-template-columns: minmax(0, 1fr) clamp(21rem, 29vw, 32rem); height: 100dvh; }
+.app { display: grid; grid-template: auto minmax(0, 1fr) / minmax(0, 1fr) clamp(21rem, 29vw, 32rem); height: 100dvh; }
+
+main { position: relative; padding: 0.75rem 1.25rem 1.5rem; overflow-y: auto; }

@@ -14,3 +14,14 @@ pub fn open_with(board: Board) -> BrowserTab {
 pub fn open_small_board() -> BrowserTab { open_with(example.small_board()) }
 
 pub fn frame_times(tab: BrowserTab) -> List<Text> { tab.texts(css(".scenes .frame-time")) }
+
+pub fn cards_in(tab: BrowserTab, stage: Str) -> List<Text> {
+  tab.texts(css("[data-stage={stage}] .title"))
+}
+
+// A target for one part of a card.
+pub fn on_card(title: Str, part: Str) -> Text { css(`.fix[aria-label="` + title + `"] ` + part) }
+
+pub fn worth_on(tab: BrowserTab, title: Str) -> Text {
+  tab.texts(on_card(title, ".worth")).join("")
+}

@@ -57,6 +57,12 @@ pub fn Cut.share(self) -> Share {
   Share { kept: taken.after.units, whole: taken.before.units }
 }
 
+// The cut as a whole percentage, for showing. Forecasts use the exact share.
+pub fn Cut.percent(self) -> Int {
+  share = @share()
+  ((share.whole - share.kept) * 100 + share.whole / 2) / share.whole
+}
+
 pub fn Fix.is_measured(self) -> Bool { @cuts.all((_, cut) => cut.measurement is not none) }
 
 pub fn Fix.can_be_in(self, stage: Stage) -> Bool { not stage.needs_measurement or @is_measured() }

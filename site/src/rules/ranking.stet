@@ -52,3 +52,10 @@ pub fn rank(board: Board, forecast: Forecast) -> List<Ranked> {
   ranking.sort_by(it => (-it.worth.rescued.size, -it.worth.nearer, Int(it.fix.loss), it.fix.days))
   ranking
 }
+
+// Whether a fix shortens either side of a slow scene, even if the frame has to wait for the other.
+pub fn eases_a_slow_scene(forecast: Forecast, fix: FixId) -> Bool {
+  forecast.scenes.any(
+    scene => forecast.overrun(scene, []) > 0 and scene.frame([fix]) != scene.frame([])
+  )
+}

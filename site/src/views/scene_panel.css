@@ -1,4 +1,4 @@
-.scenes { display: grid; gap: 0.75rem; align-content: start; padding: 1.1rem 1.25rem; background: var(--card); }
+.scenes { display: grid; gap: 0.75rem; align-content: start; padding: 1.1rem 1.25rem; border-inline-start: 1px solid var(--border); background: var(--card); position: relative; overflow-y: auto; }
 
 ul { margin: 0; padding: 0; list-style: none; }
 

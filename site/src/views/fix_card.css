@@ -1,0 +1,19 @@
+.fix {
+  display: grid;
+  gap: 0.45rem;
+  padding: 0.65rem 0.7rem;
+  border: 1px solid var(--border);
+  border-radius: 9px;
+  background: var(--card);
+  box-shadow: 0 1px 2px rgb(0 0 0 / 6%);
+  overflow-wrap: anywhere;
+}
+
+h3 { display: flex; align-items: start; gap: 0.45rem; margin: 0; padding-inline-end: 1.2rem; font-size: 0.875rem; line-height: 1.25rem; }
+
+.rank { flex: none; min-width: 1.25rem; border-radius: 5px; background: var(--ghost); font-size: 0.75rem; text-align: center; }
+.rank.top { background: var(--primary); color: var(--primary-foreground); }
+
+footer { display: flex; align-items: center; gap: 0.4rem; font-size: 0.75rem; white-space: nowrap; }
+.days { color: var(--muted-foreground); }
+.next { margin-inline-start: auto; gap: 0.2rem; padding-inline: 0.45rem; font-size: 0.75rem; }

@@ -1,0 +1,37 @@
+// A fix as it appears on the board.
+import icons { Icon }
+import ../rules/fix { Fix, Stage }
+import ../rules/frame { FixId }
+import ../state
+import ./fix_parts { Cuts, LossNote, WorthLine }
+import ./wording { days }
+
+table next_step(stage: Stage) -> (Str, Stage)? {
+  :idea     => ("Start", Stage.trying)
+  :trying   => ("Measure", Stage.measured)
+  :measured => ("Merge", Stage.merged)
+  :merged   => none
+}
+
+pub view FixCard(id: FixId, on.move: Stage) {
+  fix = state.board.fixes.get(id) else return
+  place = state.ranking.find_where(it => it.id == id)
+
+  <article class="fix" aria-label={fix.title}>
+    <h3>
+      if place is some(at) { <span class="rank" class.top={at == 0}>{at + 1}</span> }
+      <span class="title">{fix.title}</span>
+    </h3>
+    <Cuts fix={fix}/>
+    if place is some(at) { <WorthLine id={id} worth={state.ranking[at].worth}/> }
+    <LossNote fix={fix}/>
+    if next_step(fix.stage) is some((verb, stage)) {
+      <footer>
+        <span class="days">{days(fix.days)}</span>
+        <button class="small next" aria-label="{verb} {fix.title}" on.click={on.move(stage)}>
+          {verb} <Icon name={icons.arrow_right}/>
+        </button>
+      </footer>
+    }
+  </article>
+}

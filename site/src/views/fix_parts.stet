@@ -1,0 +1,61 @@
+// The pieces that describe a fix, wherever it's shown.
+import icons { Icon }
+import ../rules/fix { Fix }
+import ../rules/frame { FixId }
+import ../rules/ranking { Worth, eases_a_slow_scene }
+import ../state
+import ./wording { ms, scene_count }
+
+pub view Cuts(fix: Fix) {
+  <div class="cuts">
+    for id, cut in fix.cuts key id {
+      cost = state.board.costs.get(id) else continue
+      if cut.measurement is some(taken) {
+        <span
+          class="cut"
+          data-side={cost.side.name}
+          data-tip="Measured from {taken.before} to {taken.after} ms, which replaces the estimate of {cut.estimate}%"
+        >
+          "{cost.name} −{cut.percent()}% " <s>"{cut.estimate}%"</s>
+        </span>
+      } else {
+        <span class="cut guess" data-side={cost.side.name}>
+          "{cost.name} −{cut.percent()}% est."
+        </span>
+      }
+    }
+    if fix.only_in is some(scenes) {
+      names = state.forecast.names(scenes)
+      <span class="scope" data-tip={names.join(", ")}>"in {scene_count(names.size)}"</span>
+    }
+  </div>
+}
+
+pub view WorthLine(id: FixId, worth: Worth) {
+  <p class="worth">
+    if not worth.rescued.is_empty() {
+      <strong class="good">"+{scene_count(worth.rescued.size)} "</strong>
+      <small>{state.forecast.names(worth.rescued).join(", ")}</small>
+    } else if worth.nearer > 0 {
+      <strong>"{ms(worth.nearer)} nearer "</strong>
+      <small>"No scene reaches the target"</small>
+    } else if eases_a_slow_scene(state.forecast, id) {
+      <strong class="nothing">"No credit "</strong>
+      <small>"The other side sets the frame time"</small>
+    } else {
+      <strong class="nothing">"No credit "</strong>
+      <small>"It saves nothing in a slow scene"</small>
+    }
+  </p>
+}
+
+pub view LossNote(fix: Fix) {
+  if fix.loss != :nothing {
+    <p class="loss" data-loss={fix.loss.name}>
+      <Icon name={icons.eye_off}/>
+      <span><b>"{fix.loss.label}. "</b> {fix.note}</span>
+    </p>
+  } else if not fix.note.is_blank() {
+    <p class="loss">{fix.note}</p>
+  }
+}

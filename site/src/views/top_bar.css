@@ -1,0 +1,19 @@
+.top {
+  grid-column: 1 / -1;
+  display: flex;
+  flex-wrap: wrap;
+  align-items: center;
+  gap: 0.5rem 0.75rem;
+  padding: 0.6rem 1.25rem;
+  border-block-end: 1px solid var(--border);
+  background: var(--card);
+}
+
+h1 { display: flex; align-items: center; gap: 0.55rem; margin: 0; font-size: 1rem; white-space: nowrap; }
+h1 :global(svg) { box-sizing: content-box; padding: 0.4rem; border-radius: 8px; background: var(--primary); color: var(--primary-foreground); }
+
+.project { flex: 1 1 10rem; width: auto; min-width: 0; text-overflow: ellipsis; }
+.project:not(:hover, :focus) { border-color: transparent; background: none; box-shadow: none; color: var(--muted-foreground); }
+
+.target { display: flex; align-items: center; gap: 0.4rem; }
+.target input { width: 3.6rem; text-align: center; font-weight: 650; }

@@ -18,3 +18,15 @@
 [data-side="drawing"] { --side: var(--drawing); }
 
 body { background: var(--canvas); }
+
+/* The dialogs that hold a form. */
+dialog.editor { width: min(42rem, 100vw - 1rem); max-width: none; }
+.editor h2 { margin: 0; }
+.editor footer { flex-wrap: wrap; }
+.editor footer .alert { flex-basis: 100%; margin: 0; }
+.editor .delete { margin-inline-end: auto; color: var(--over); }
+.editor input:user-invalid { border-color: var(--over); }
+
+.field-row { display: flex; flex-wrap: wrap; gap: 0.75rem; }
+.field-row .grow { flex: 1 1 14rem; }
+.field-row .short { width: 6.5rem; }

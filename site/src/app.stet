@@ -1,7 +1,10 @@
 // A porting team's board, which ranks speed fixes by the scenes that they'd bring up to target.
+import widgets/dialog
 import widgets/toasts
 import widgets/tooltips
+import ./dialogs
 import ./views/columns { Columns }
+import ./views/fix_editor { FixEditor }
 import ./views/scene_panel { ScenePanel }
 import ./views/top_bar { TopBar }
 
@@ -10,7 +13,15 @@ view Page() {
     <TopBar/>
     <main><Columns/></main>
     <ScenePanel/>
+    if dialogs.current is some(current) { <OpenDialog current={current}/> }
+    <dialog.ConfirmDialog/>
     <toasts.ToastList/>
     <tooltips.Tooltips/>
   </div>
+}
+
+view OpenDialog(current: dialogs.Dialog) {
+  match current {
+    :fix(id, stage) => <FixEditor id={id} stage={stage}/>
+  }
 }

@@ -1,18 +1,62 @@
 // The board, which is saved in the browser, and what's worked out from it.
 import storage
+import extra/undo { History }
+import widgets/toasts
 import ./rules/board { Board }
 import ./rules/forecast { Forecast }
 import ./rules/frame { FixId }
 import ./rules/ranking { rank }
 import ./rules/sample
 
-live slot = storage.slot("board", sample.sample_board())
+live slot = storage.slot("board", sample.sample_board(), on.outside_change: forget_history())
+var history = History<Board>.new(max_steps: 200)
 
+pub live can_undo = @history.can_undo()
+pub live can_redo = @history.can_redo()
 pub live board = @slot.value
 pub live forecast = Forecast(@board)
 pub live ranking = rank(@board, @forecast)
 
 pub fn title_of(id: FixId) -> Text { @board.fixes.get(id)?.title else "" }
 
-// Every change to the board goes through here.
-pub fn change<E>(make_change: pure fn(edit Board) fails E) fails E { @slot.change(make_change) }
+// Every change to the board goes through here, and is one step for Undo.
+pub fn change<E>(make_change: pure fn(edit Board) fails E) fails E {
+  before = @slot.change(board => {
+    untouched = copy board
+    make_change(edit board)
+    untouched
+  })
+
+  if before == @board { return }
+  @history.record(before)
+  offer_undo.stop()
+}
+
+pub fn undo() {
+  var version = copy @board
+  if @history.undo(edit version) { restore(version) }
+}
+
+pub fn redo() {
+  var version = copy @board
+  if @history.redo(edit version) { restore(version) }
+}
+
+fn restore(version: Board) {
+  @slot.set(version)
+  offer_undo.stop()
+}
+
+// Undo would erase another tab's work, so it starts over when there has been some.
+fn forget_history() {
+  @history.clear()
+  offer_undo.stop()
+}
+
+// Says what has just been done. The next change takes the toast away, since its button would then
+// undo something else.
+pub action offer_undo(news: Text) {
+  restart if running
+
+  if await toasts.show_with_button(news, "Undo", duration: 8s) { undo() }
+}

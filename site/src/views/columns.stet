@@ -2,10 +2,12 @@
 // stage.
 import extra/sortable
 import widgets/toasts
+import ../dialogs
 import ../rules/fix { Stage }
 import ../rules/frame { FixId }
 import ../state
 import ./fix_card { FixCard }
+import ./wording { scene_count }
 
 table hint(stage: Stage) -> Str {
   :idea     => "Add a fix that you think would help."
@@ -24,7 +26,13 @@ fn fixes_in(stage: Stage) -> List<FixId> {
 
 fn move_to(id: FixId, stage: Stage) {
   state.change(board => board.move_fix(id, stage)) catch refusal {
-    toasts.show(refusal.message, kind: :warning)
+    if refusal == :needs_measurement { return dialogs.open(:fix(id, stage)) }
+    return toasts.show(refusal.message, kind: :warning)
+  }
+
+  if stage == :merged {
+    on_target = state.forecast.on_target([]).size
+    state.offer_undo("Merged “{state.title_of(id)}”, for {scene_count(on_target)} on target.")
   }
 }
 

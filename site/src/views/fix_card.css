@@ -17,3 +17,6 @@ h3 { display: flex; align-items: start; gap: 0.45rem; margin: 0; padding-inline-
 footer { display: flex; align-items: center; gap: 0.4rem; font-size: 0.75rem; white-space: nowrap; }
 .days { color: var(--muted-foreground); }
 .next { margin-inline-start: auto; gap: 0.2rem; padding-inline: 0.45rem; font-size: 0.75rem; }
+
+.title { flex: 0 1 auto; min-width: 0; font: inherit; text-align: start; text-wrap: wrap; }
+.title:hover { color: var(--primary-text); text-decoration: underline; }

@@ -1,5 +1,6 @@
 // A fix as it appears on the board.
 import icons { Icon }
+import ../dialogs
 import ../rules/fix { Fix, Stage }
 import ../rules/frame { FixId }
 import ../state
@@ -20,10 +21,18 @@ pub view FixCard(id: FixId, on.move: Stage) {
   <article class="fix" aria-label={fix.title}>
     <h3>
       if place is some(at) { <span class="rank" class.top={at == 0}>{at + 1}</span> }
-      <span class="title">{fix.title}</span>
+      <button
+        class="plain title"
+        aria-label="Edit {fix.title}"
+        on.click={dialogs.open(:fix(id, fix.stage))}
+      >
+        {fix.title}
+      </button>
     </h3>
     <Cuts fix={fix}/>
-    if place is some(at) { <WorthLine id={id} worth={state.ranking[at].worth}/> }
+    if place is some(at) {
+      <WorthLine forecast={state.forecast} id={id} worth={state.ranking[at].worth}/>
+    }
     <LossNote fix={fix}/>
     if next_step(fix.stage) is some((verb, stage)) {
       <footer>

@@ -1,6 +1,7 @@
 // The pieces that describe a fix, wherever it's shown.
 import icons { Icon }
 import ../rules/fix { Fix }
+import ../rules/forecast { Forecast }
 import ../rules/frame { FixId }
 import ../rules/ranking { Worth, eases_a_slow_scene }
 import ../state
@@ -31,15 +32,15 @@ pub view Cuts(fix: Fix) {
   </div>
 }
 
-pub view WorthLine(id: FixId, worth: Worth) {
+pub view WorthLine(forecast: Forecast, id: FixId, worth: Worth) {
   <p class="worth">
     if not worth.rescued.is_empty() {
       <strong class="good">"+{scene_count(worth.rescued.size)} "</strong>
-      <small>{state.forecast.names(worth.rescued).join(", ")}</small>
+      <small>{forecast.names(worth.rescued).join(", ")}</small>
     } else if worth.nearer > 0 {
       <strong>"{ms(worth.nearer)} nearer "</strong>
       <small>"No scene reaches the target"</small>
-    } else if eases_a_slow_scene(state.forecast, id) {
+    } else if eases_a_slow_scene(forecast, id) {
       <strong class="nothing">"No credit "</strong>
       <small>"The other side sets the frame time"</small>
     } else {

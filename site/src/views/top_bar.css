@@ -17,3 +17,5 @@ h1 :global(svg) { box-sizing: content-box; padding: 0.4rem; border-radius: 8px; 
 
 .target { display: flex; align-items: center; gap: 0.4rem; }
 .target input { width: 3.6rem; text-align: center; font-weight: 650; }
+
+.tools { display: flex; align-items: center; gap: 0.25rem; margin-inline-start: auto; }

@@ -1,5 +1,6 @@
 // The project's name and its target.
 import icons { Icon }
+import ../dialogs
 import ../rules/board { Fps }
 import ../state
 
@@ -27,5 +28,28 @@ pub view TopBar() {
       />
       "fps"
     </label>
+    <div class="tools">
+      <button
+        class="ghost icon"
+        aria-label="Undo last change"
+        data-tip="Undo"
+        disabled={not state.can_undo}
+        on.click={state.undo()}
+      >
+        <Icon name={icons.undo_2}/>
+      </button>
+      <button
+        class="ghost icon"
+        aria-label="Redo"
+        data-tip="Redo"
+        disabled={not state.can_redo}
+        on.click={state.redo()}
+      >
+        <Icon name={icons.redo_2}/>
+      </button>
+      <button class="primary" on.click={dialogs.open(:fix(none, :idea))}>
+        <Icon name={icons.plus}/> "New fix"
+      </button>
+    </div>
   </header>
 }

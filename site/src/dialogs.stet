@@ -1,0 +1,30 @@
+// Which dialog is open. There's never more than one.
+import widgets/dialog
+import ./rules/fix { Stage }
+import ./rules/frame { FixId }
+
+// A fix that has no id is a new one. The stage is where it will go once it's saved.
+pub type Dialog = fix(FixId?, Stage)
+
+pub var current: Dialog? = none
+
+pub fn open(take chosen: Dialog) { @current = chosen }
+
+pub fn close() { @current = none }
+
+// Closes a form, but asks first if that would lose what has been typed.
+pub action dismiss(has_changes: Bool) {
+  skip if running
+
+  if has_changes
+      and not await dialog.confirm(
+        "Discard your changes?",
+        accept: "Discard",
+        decline: "Keep editing",
+        is_destructive: true,
+      ) {
+    return
+  }
+
+  close()
+}

@@ -1,0 +1,113 @@
+// A fix while it's being edited, when any of its fields may be blank or at odds with another.
+import ./board { Board }
+import ./fix { Cut, Days, Fix, Loss, Measurement, Ms, Name, Percent, SceneId, Stage }
+import ./forecast { Forecast }
+import ./frame { CostId, FixId }
+
+pub data CutDraft {
+  key row: Int,
+  cost: CostId,
+  estimate: Percent? = none,
+  before: Ms? = none,
+  after: Ms? = none,
+}
+
+pub data FixDraft {
+  title: Text = "",
+  stage: Stage = :idea,
+  cuts: List<CutDraft> = [],
+  is_everywhere: Bool = true,
+  scenes: List<SceneId> = [],
+  days: Days? = 1,
+  loss: Loss = :nothing,
+  note: Text = "",
+}
+
+pub table Problem   | message: Str {
+  no_title          | "Give the fix a title."
+  no_cuts           | "Choose a cost for the fix to shrink."
+  repeated_cost     | "A cost can be listed only once."
+  no_estimate       | "Estimate how much each cost will shrink."
+  half_measured     | "A measurement needs both times, before and after."
+  measured_nothing  | "A cost has to take some time before the fix."
+  measured_slower   | "That's slower than before. If the fix saves nothing, enter the same time twice."
+  needs_measurement | "Enter each cost's time before and after, or keep the fix in Idea or Trying."
+  no_scenes         | "Choose at least one scene."
+  no_days           | "Say how many days of work it needs."
+}
+
+pub fn draft_of(board: Board, fix: Fix) -> FixDraft {
+  var cuts = List<CutDraft>()
+  for cost, cut in fix.cuts {
+    (before, after) = (cut.measurement?.before, cut.measurement?.after)
+    cuts.push(CutDraft { row: cuts.size, cost, estimate: cut.estimate, before, after })
+  }
+
+  FixDraft {
+    title: fix.title,
+    stage: fix.stage,
+    cuts,
+    is_everywhere: fix.only_in is none,
+    scenes: (fix.only_in else []).filter(scene => board.scenes.has(scene)),
+    days: fix.days,
+    loss: fix.loss,
+    note: fix.note,
+  }
+}
+
+// Adds a row for the first cost that doesn't have one.
+pub fn FixDraft.add_cut(edit self, board: Board) {
+  cost = board.costs.keys().first_where(id => not @cuts.any(cut => cut.cost == id)) else return
+  row = (@cuts.map(cut => cut.row).max() else 0) + 1
+  @cuts.push(CutDraft { row, cost })
+}
+
+pub fn FixDraft.set_scene(edit self, scene: SceneId, is_chosen: Bool) {
+  @scenes.retain(other => other != scene)
+  if is_chosen { @scenes.push(scene) }
+}
+
+fn CutDraft.measurement(self) -> Measurement? {
+  if @before is none and @after is none { return none }
+  (some(before), some(after)) = (@before, @after) else fail Problem.half_measured
+  if before == 0 { fail Problem.measured_nothing }
+  if after > before { fail Problem.measured_slower }
+  Measurement { before, after }
+}
+
+pub fn CutDraft.finish(self) -> Cut {
+  Cut { estimate: @estimate else fail Problem.no_estimate, measurement: @measurement() }
+}
+
+pub fn FixDraft.finish(self) -> Fix {
+  title = Name.of(@title.trim()) else fail Problem.no_title
+  var cuts = Map<CostId, Cut>()
+  for cut in @cuts {
+    if cuts.has(cut.cost) { fail Problem.repeated_cost }
+    cuts[cut.cost] = cut.finish()
+  }
+
+  if cuts.is_empty() { fail Problem.no_cuts }
+  if not @is_everywhere and @scenes.is_empty() { fail Problem.no_scenes }
+  only_in: List<SceneId>? = if @is_everywhere { none } else { @scenes }
+  days = @days else fail Problem.no_days
+  fix = Fix { title, stage: @stage, cuts, only_in, days, loss: @loss, note: @note.trim() }
+  if not fix.can_be_in(@stage) { fail Problem.needs_measurement }
+  fix
+}
+
+// Saves a fix as a new one if it has no id yet.
+pub fn save_fix(edit board: Board, id: FixId?, fix: Fix) -> ignorable FixId {
+  known = id else return board.add_fix(fix)
+  board.replace_fix(known, fix)
+  known
+}
+
+// The board's forecast with the draft as a fix that's still to be merged, and that fix's id. It's
+// none until the draft says enough to forecast from.
+pub fn FixDraft.preview(self, board: Board, id: FixId?) -> (Forecast, FixId)? {
+  fix = FixDraft { ..self, title: "Draft", stage: :idea, days: 0 }.finish() catch _ { return none }
+  var trial = copy board
+  saved = save_fix(edit trial, id, fix) catch _ { return none }
+  (Forecast(trial), saved)
+}

@@ -1,0 +1,36 @@
+import ./example { ai, cave, physics, small_board }
+
+fn with_cuts(cuts: [CutDraft]) -> FixDraft { FixDraft { title: "Fix", cuts } }
+
+fn timed(before: Ms?, after: Ms?) -> FixDraft {
+  with_cuts([CutDraft { row: 0, cost: ai, estimate: 10, before, after }])
+}
+
+test "a fix that's opened and saved is unchanged" {
+  board = small_board()
+  for _, fix in board.fixes {
+    expect draft_of(board, fix).finish() == fix
+    expect draft_of(board, Fix { ..fix, only_in: [cave] }).finish().only_in == [cave]
+  }
+}
+
+test "a measurement has to be whole, and no slower than before" {
+  expect timed(5, none).finish() fails Problem.half_measured
+  expect timed(none, 5).finish() fails Problem.half_measured
+  expect timed(0, 0).finish() fails Problem.measured_nothing
+  expect timed(5, 5.01).finish() fails Problem.measured_slower
+  expect timed(5, 5).finish().is_measured()
+}
+
+test "a draft needs its costs, each once, and somewhere to apply" {
+  cut = CutDraft { row: 0, cost: ai, estimate: 10 }
+  expect with_cuts([]).finish() fails Problem.no_cuts
+  expect with_cuts([cut, cut]).finish() fails Problem.repeated_cost
+  expect FixDraft { ..with_cuts([cut]), is_everywhere: false }.finish() fails Problem.no_scenes
+}
+
+test "every cost has to be measured before the fix counts as measured" {
+  var draft = FixDraft { ..timed(5, 4), stage: :measured }
+  draft.cuts.push(CutDraft { row: 1, cost: physics, estimate: 10 })
+  expect draft.finish() fails Problem.needs_measurement
+}

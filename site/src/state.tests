@@ -1,0 +1,47 @@
+import test_tabs { css, open_tab }
+import ./pages { cards_in, frame_times, open_small_board }
+
+with test_tabs
+
+test "Undo and Redo step through the changes" {
+  tab = open_small_board()
+  expect tab.is_disabled("Undo last change")
+  tab.click("Start Flat water")
+  tab.click("Merge Small shadows")
+
+  tab.click("Undo last change")
+  expect frame_times(tab)[0] == "24.00 ms"
+  expect cards_in(tab, "trying") == ["Lazy AI", "Flat water"]
+  tab.click("Undo last change")
+  expect cards_in(tab, "trying") == ["Lazy AI"] and tab.is_disabled("Undo last change")
+
+  tab.click("Redo")
+  tab.click("Redo")
+  tab.reload()
+  expect cards_in(tab, "merged") == ["Small shadows"]
+}
+
+test "a toast's Undo is only for the change that it names" {
+  tab = open_small_board()
+  tab.click("Merge Small shadows")
+  expect tab.is_visible("Merged “Small shadows”, for 2 scenes on target.")
+  tab.click("Undo")
+  expect cards_in(tab, "merged") == []
+
+  tab.click("Merge Small shadows")
+  tab.click("Start Flat water")
+  expect not tab.is_visible("Undo")
+}
+
+test "two tabs keep each other's changes, and neither can undo the other's" {
+  first = open_small_board()
+  second = open_tab("/")
+  first.click("Start Flat water")
+  second.click("Merge Small shadows")
+  expect first.is_disabled("Undo last change")
+
+  first.click("Start Sleepy physics")
+  for tab in [first, second] {
+    expect tab.texts(css(".stage .count")) == ["0", "3", "0", "1"]
+  }
+}

@@ -1,0 +1,101 @@
+// The form for a new fix, for changing one, and for recording its measurement.
+import icons { Icon }
+import widgets/dialog
+import ../dialogs
+import ../rules/draft { FixDraft, draft_of, save_fix }
+import ../rules/fix { Fix, Loss, Stage }
+import ../rules/frame { FixId }
+import ../state
+import ./fix_fields { CutFields, Preview, SceneChoices }
+
+fn first_draft(id: FixId?, stage: Stage) -> FixDraft {
+  if id is some(known) and state.board.fixes.get(known) is some(fix) {
+    return FixDraft { ..draft_of(state.board, fix), stage }
+  }
+
+  var blank = FixDraft { stage }
+  blank.add_cut(state.board)
+  blank
+}
+
+fn store(id: FixId?, fix: Fix) { state.change(board => save_fix(edit board, id, fix)) }
+
+fn delete(id: FixId) {
+  title = state.title_of(id)
+  state.change(board => board.remove_fix(id))
+  dialogs.close()
+  state.offer_undo("Deleted “{title}”.")
+}
+
+pub view FixEditor(id: FixId?, stage: Stage) {
+  var opened = first_draft(id, stage)
+  var draft = first_draft(id, stage)
+  var problem: Text? = none
+
+  live is_measuring = stage.needs_measurement and @opened.cuts.any(cut => cut.before is none)
+  live heading = if id is none {
+    "New fix"
+  } else if @is_measuring {
+    "Record the measurement"
+  } else {
+    "Edit fix"
+  }
+
+  fn save() {
+    fix = @draft.finish() catch mistake {
+      @problem = mistake.message
+      return
+    }
+
+    store(id, fix) catch refusal {
+      @problem = refusal.message
+      return
+    }
+
+    dialogs.close()
+  }
+
+  <dialog.Dialog class="editor" aria-label={@heading} on.close={dialogs.dismiss(@draft != @opened)}>
+    <form on.submit={save()} on.input={@problem = none}>
+      <h2>{@heading}</h2>
+      <div class="field-row">
+        <label class="grow">
+          "Title" <input autofocus={not @is_measuring} value={edit @draft.title}/>
+        </label>
+        <label>
+          "Stage"
+          <select value={edit @draft.stage}>
+            for choice in Stage.all { <option value={choice.name}>{choice.label}</option> }
+          </select>
+        </label>
+        <label class="short">
+          "Days of work" <input inputmode="decimal" value={edit @draft.days}/>
+        </label>
+      </div>
+      <CutFields draft={edit @draft} is_measuring={@is_measuring}/>
+      <SceneChoices draft={edit @draft}/>
+      <div class="field-row">
+        <label>
+          "Visual quality"
+          <select value={edit @draft.loss}>
+            for choice in Loss.all { <option value={choice.name}>{choice.label}</option> }
+          </select>
+        </label>
+        <label class="grow">
+          "Note" <input placeholder="What will players notice?" value={edit @draft.note}/>
+        </label>
+      </div>
+      <Preview draft={@draft} id={id}/>
+      <footer>
+        if @problem is some(message) { <p class="alert danger" role="alert">{message}</p> }
+        if id is some(known) {
+          <button type="button" class="ghost delete" on.click={delete(known)}>
+            <Icon name={icons.trash_2}/> "Delete fix"
+          </button>
+        }
+        <button type="button" on.click={dialogs.close()}>"Cancel"</button>
+        <button class="primary">"Save fix"</button>
+      </footer>
+    </form>
+  </dialog.Dialog>
+}

@@ -1,0 +1,102 @@
+import test_tabs { css, open_tab, role }
+import ../pages { cards_in, frame_times, on_card, open_small_board, worth_on }
+
+with test_tabs
+
+test "a new fix shows its worth as it's typed, and joins the ranking" {
+  tab = open_small_board()
+  tab.click("New fix")
+  tab.type("Title", "No shadows")
+  tab.type("Cost", "Shadows")
+  tab.type("Estimate, % less", "100")
+  expect tab.texts(css(".preview .worth")) == ["+1 scene Cave"]
+  expect tab.texts(css(".preview li"))
+    == ["Cave 24.00 → 14.00 ms", "Docks 26.00 → 24.00 ms", "Menu 4.00 → 1.00 ms"]
+
+  tab.click("Another cost")
+  tab.type(css(".cut-row:nth-of-type(2) .estimate input"), "25")
+  tab.click("Applies to every scene")
+  tab.click(role(:checkbox, "Docks"))
+  tab.click(role(:checkbox, "Field"))
+  tab.click("Save fix")
+  expect cards_in(tab, "idea")[0] == "No shadows"
+  expect worth_on(tab, "No shadows") == "+2 scenes Docks, Field"
+  expect tab.texts(on_card("No shadows", ".scope")) == ["in 2 scenes"]
+}
+
+test "a card reaches Measured only with a measurement, which replaces its estimate" {
+  tab = open_small_board()
+  tab.click("Measure Lazy AI")
+  expect tab.is_focused("Before, ms")
+  tab.click("Save fix")
+  expect tab.has_text(role(:alert), "Enter each cost's time before and after")
+  tab.click("Cancel")
+  expect cards_in(tab, "trying") == ["Lazy AI"]
+
+  tab.click("Measure Lazy AI")
+  tab.type("Before, ms", "20")
+  tab.type("After, ms", "18")
+  tab.click("Save fix")
+  expect tab.texts(on_card("Lazy AI", ".cut")) == ["AI −10% 25%"]
+
+  // The estimate alone would leave 20 ms in the field, and both together 18.
+  tab.click("Merge Lazy AI")
+  expect frame_times(tab)[2] == "23.00 ms"
+}
+
+test "a merged fix is previewed against the game without it" {
+  tab = open_small_board()
+  tab.click("Merge Small shadows")
+  tab.click("Edit Small shadows")
+  expect tab.texts(css(".preview li"))[0] == "Cave 24.00 → 14.00 ms"
+  tab.type("After, ms", "15")
+  tab.click("Save fix")
+  expect frame_times(tab)[0] == "19.00 ms"
+}
+
+test "a form with a mistake in it stays open and says why" {
+  tab = open_small_board()
+  tab.click("New fix")
+  tab.click("Save fix")
+  expect tab.texts(role(:alert)) == ["Give the fix a title."]
+  tab.type("Title", "Magic")
+  tab.type("Estimate, % less", "120")
+  tab.click("Save fix")
+  expect tab.is_visible("Save fix") and cards_in(tab, "idea").size == 2
+}
+
+test "Escape asks before it throws away what was typed" {
+  tab = open_small_board()
+  tab.click("Edit Lazy AI")
+  tab.type("Title", "Lazier AI")
+  tab.press("escape")
+  tab.click("Keep editing")
+  expect tab.value("Title") == "Lazier AI"
+  tab.press("escape")
+  tab.click("Discard")
+  expect cards_in(tab, "trying") == ["Lazy AI"] and not tab.is_visible("Save fix")
+}
+
+test "removing a cost's row leaves the other's figures with it" {
+  tab = open_small_board()
+  tab.click("Edit Flat water")
+  tab.click("Another cost")
+  tab.type(css(".cut-row:nth-of-type(2) .estimate input"), "7")
+  tab.click(css(".cut-row:nth-of-type(1) button"))
+  tab.click("Save fix")
+  expect tab.texts(on_card("Flat water", ".cut")) == ["AI −7% est."]
+}
+
+test "a fix that another tab has deleted can't be saved, until that's undone" {
+  tab = open_small_board()
+  tab.click("Edit Lazy AI")
+  other = open_tab("/")
+  other.click("Edit Lazy AI")
+  other.click("Delete fix")
+  tab.click("Save fix")
+  expect tab.texts(role(:alert)) == ["That has been deleted, perhaps in another tab."]
+
+  other.click("Undo")
+  tab.click("Save fix")
+  expect cards_in(tab, "trying") == ["Lazy AI"] and not tab.is_visible("Save fix")
+}

@@ -1,0 +1,119 @@
+// The larger parts of a fix's form.
+import icons { Icon }
+import ../rules/draft { CutDraft, FixDraft }
+import ../rules/frame { FixId, Side }
+import ../rules/ranking { worth_of }
+import ../state
+import ./fix_parts { WorthLine }
+import ./wording { figure, ms }
+
+pub view CutFields(edit draft: FixDraft, is_measuring: Bool) {
+  live first_unmeasured = @draft.cuts.find_where(cut => cut.before is none)
+  var focused_row = if is_measuring { @first_unmeasured } else { none }
+
+  <fieldset>
+    <legend>"What it shrinks"</legend>
+    for at, cut in @draft.cuts key cut.row {
+      <CutRow
+        cut={edit @draft.cuts[at]}
+        takes_focus={@focused_row == at}
+        can_remove={@draft.cuts.size > 1}
+        on.remove={@draft.cuts.retain(other => other.row != cut.row)}
+      />
+    }
+    <div class="under">
+      <small>
+        "Time the cost in one scene, without the fix and then with it. That replaces the estimate."
+      </small>
+      <button
+        type="button"
+        class="small"
+        disabled={@draft.cuts.size >= state.board.costs.size}
+        on.click={@draft.add_cut(state.board)}
+      >
+        <Icon name={icons.plus}/> "Another cost"
+      </button>
+    </div>
+  </fieldset>
+}
+
+view CutRow(edit cut: CutDraft, takes_focus: Bool, can_remove: Bool, on.remove) {
+  <div class="cut-row" class.replaced={@cut.before is not none and @cut.after is not none}>
+    <label class="which">
+      "Cost"
+      <select value={edit @cut.cost}>
+        for side in Side.all {
+          <optgroup label={side.label}>
+            for id, cost in state.board.costs if cost.side == side key id {
+              <option value="{Int(id)}">{cost.name}</option>
+            }
+          </optgroup>
+        }
+      </select>
+    </label>
+    <label class="estimate">
+      "Estimate, % less" <input inputmode="numeric" value={edit @cut.estimate}/>
+    </label>
+    <label class="before">
+      "Before, ms" <input inputmode="decimal" autofocus={takes_focus} value={edit @cut.before}/>
+    </label>
+    <label class="after">"After, ms" <input inputmode="decimal" value={edit @cut.after}/></label>
+    <button
+      type="button"
+      class="ghost icon"
+      aria-label="Remove this cost"
+      disabled={not can_remove}
+      on.click={on.remove()}
+    >
+      <Icon name={icons.x}/>
+    </button>
+  </div>
+}
+
+pub view SceneChoices(edit draft: FixDraft) {
+  <div class="choices">
+    <label>
+      <input type="checkbox" role="switch" checked={edit @draft.is_everywhere}/>
+      "Applies to every scene"
+    </label>
+    if not @draft.is_everywhere {
+      <div class="scene-list" role="group" aria-label="Scenes that it applies to">
+        for id, scene in state.board.scenes key id {
+          <label>
+            <input
+              type="checkbox"
+              checked={@draft.scenes.has(id)}
+              on.change={@draft.set_scene(id, checked)}
+            />
+            {scene.name}
+          </label>
+        }
+      </div>
+    }
+  </div>
+}
+
+// What the fix would be worth, as it's typed.
+pub view Preview(draft: FixDraft, id: FixId?) {
+  live trial = draft.preview(state.board, id)
+
+  <div class="preview">
+    if @trial is some((forecast, fix)) {
+      <WorthLine forecast={forecast} id={fix} worth={worth_of(forecast, [fix])}/>
+      <ul>
+        for scene in forecast.scenes {
+          (before, after) = (scene.time([]), scene.time([fix]))
+          if after < before {
+            <li>
+              <span>"{scene.name} "</span> <b class.good={after <= forecast.budget}>
+                "{figure(before)} → {ms(after)}"
+              </b>
+            </li>
+          }
+        }
+      </ul>
+    } else {
+      <p class="muted">"Once its costs are filled in, you'll see here what the fix is worth."</p>
+    }
+  </div>
+}

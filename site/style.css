@@ -30,3 +30,7 @@ dialog.editor { width: min(42rem, 100vw - 1rem); max-width: none; }
 .field-row { display: flex; flex-wrap: wrap; gap: 0.75rem; }
 .field-row .grow { flex: 1 1 14rem; }
 .field-row .short { width: 6.5rem; }
+
+/* The sentence at the top of a tab, and a white surface for what's under it. */
+.lead { max-width: 48rem; margin: 0; font-size: 0.875rem; color: var(--muted-foreground); }
+.sheet { --background: var(--card); padding: 0.5rem 1rem; border: 1px solid var(--border); border-radius: 10px; background: var(--card); }

@@ -1,3 +1,1 @@
 .app { display: grid; grid-template: auto minmax(0, 1fr) / minmax(0, 1fr) clamp(21rem, 29vw, 32rem); height: 100dvh; }
-
-main { position: relative; padding: 0.75rem 1.25rem 1.5rem; overflow-y: auto; }

@@ -3,15 +3,15 @@ import widgets/dialog
 import widgets/toasts
 import widgets/tooltips
 import ./dialogs
-import ./views/columns { Columns }
 import ./views/fix_editor { FixEditor }
 import ./views/scene_panel { ScenePanel }
 import ./views/top_bar { TopBar }
+import ./views/workspace { Workspace }
 
 view Page() {
   <div class="app">
     <TopBar/>
-    <main><Columns/></main>
+    <Workspace/>
     <ScenePanel/>
     if dialogs.current is some(current) { <OpenDialog current={current}/> }
     <dialog.ConfirmDialog/>

@@ -1,7 +1,7 @@
 // All that a team has entered, and the changes that they can make to it. Nothing here is worked out
 // from anything else: merging a fix leaves the scenes' times as they were entered.
 import json { Json }
-import ./fix { Fix, Ms, Name, SceneId, Stage }
+import ./fix { Fix, Ms, Name, SceneId, Stage, Tenths }
 import ./frame { CostId, FixId, Side }
 
 pub type Fps = Int where 1 <= it <= 1000, "must be a whole number from 1 to 1000"
@@ -41,6 +41,10 @@ pub fn Board.new(project: Str, target_fps: Fps) -> Board {
 }
 
 pub fn Scene.time(self, cost: CostId) -> Ms { @times.get(cost) else 0 }
+
+pub fn Board.days_for(self, fixes: [FixId]) -> Tenths {
+  fixes.filter_map(id => @fixes.get(id)?.days).sum(days => days)
+}
 
 fn Board.take_id(edit self) -> Int {
   @next_id += 1

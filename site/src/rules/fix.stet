@@ -19,10 +19,10 @@ pub table Stage | label: Str | needs_measurement: Bool {
 }
 
 // How much worse the game looks with the fix, from least to most.
-pub table Loss | label: Str {
-  nothing      | "No visual loss"
-  slight       | "Slight visual loss"
-  obvious      | "Obvious visual loss"
+pub table Loss | amount: Str | label: Str {
+  nothing      | "None"      | "No visual loss"
+  slight       | "Slight"    | "Slight visual loss"
+  obvious      | "Obvious"   | "Obvious visual loss"
 }
 
 // A cost's time in the profiler, without the fix and then with it.

@@ -8,6 +8,7 @@
   box-shadow: 0 1px 2px rgb(0 0 0 / 6%);
   overflow-wrap: anywhere;
 }
+.fix.tried { border-color: var(--primary); box-shadow: 0 0 0 1px var(--primary); }
 
 h3 { display: flex; align-items: start; gap: 0.45rem; margin: 0; padding-inline-end: 1.2rem; font-size: 0.875rem; line-height: 1.25rem; }
 
@@ -15,6 +16,7 @@ h3 { display: flex; align-items: start; gap: 0.45rem; margin: 0; padding-inline-
 .rank.top { background: var(--primary); color: var(--primary-foreground); }
 
 footer { display: flex; align-items: center; gap: 0.4rem; font-size: 0.75rem; white-space: nowrap; }
+.try { gap: 0.3rem; font-size: inherit; }
 .days { color: var(--muted-foreground); }
 .next { margin-inline-start: auto; gap: 0.2rem; padding-inline: 0.45rem; font-size: 0.75rem; }
 

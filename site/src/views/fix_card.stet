@@ -4,7 +4,8 @@ import ../dialogs
 import ../rules/fix { Fix, Stage }
 import ../rules/frame { FixId }
 import ../state
-import ./fix_parts { Cuts, LossNote, WorthLine }
+import ../what_if
+import ./fix_parts { Cuts, LossNote, TryBox, WorthLine }
 import ./wording { days }
 
 table next_step(stage: Stage) -> (Str, Stage)? {
@@ -18,7 +19,7 @@ pub view FixCard(id: FixId, on.move: Stage) {
   fix = state.board.fixes.get(id) else return
   place = state.ranking.find_where(it => it.id == id)
 
-  <article class="fix" aria-label={fix.title}>
+  <article class="fix" class.tried={what_if.tried.has(id)} aria-label={fix.title}>
     <h3>
       if place is some(at) { <span class="rank" class.top={at == 0}>{at + 1}</span> }
       <button
@@ -36,6 +37,7 @@ pub view FixCard(id: FixId, on.move: Stage) {
     <LossNote fix={fix}/>
     if next_step(fix.stage) is some((verb, stage)) {
       <footer>
+        <label class="try"><TryBox id={id}/> "What if"</label>
         <span class="days">{days(fix.days)}</span>
         <button class="small next" aria-label="{verb} {fix.title}" on.click={on.move(stage)}>
           {verb} <Icon name={icons.arrow_right}/>

@@ -5,6 +5,7 @@ import ../rules/forecast { Forecast }
 import ../rules/frame { FixId }
 import ../rules/ranking { Worth, eases_a_slow_scene }
 import ../state
+import ../what_if
 import ./wording { ms, scene_count }
 
 pub view Cuts(fix: Fix) {
@@ -59,4 +60,14 @@ pub view LossNote(fix: Fix) {
   } else if not fix.note.is_blank() {
     <p class="loss">{fix.note}</p>
   }
+}
+
+// Ticks a fix to see it on the scenes.
+pub view TryBox(id: FixId) {
+  <input
+    type="checkbox"
+    aria-label="What if {state.title_of(id)}"
+    checked={what_if.tried.has(id)}
+    on.change={what_if.set(id, checked)}
+  />
 }

@@ -2,6 +2,10 @@
 
 ul { margin: 0; padding: 0; list-style: none; }
 
+.summary { display: flex; align-items: center; justify-content: space-between; gap: 0.5rem; margin: -0.5rem -0.6rem 0; padding: 0.5rem 0.6rem; border-radius: 10px; transition: background 0.3s; }
+.summary.trial { background: color-mix(in oklab, var(--primary) 14%, transparent); }
+.basis { margin: 0; font-size: 0.8125rem; color: var(--muted-foreground); }
+
 .score { margin: 0; font-size: 1rem; font-weight: 500; }
 .score strong { font-size: 1.75rem; font-weight: 750; letter-spacing: -0.03em; }
 
@@ -9,6 +13,7 @@ ul { margin: 0; padding: 0; list-style: none; }
 .legend li { display: flex; align-items: center; gap: 0.3rem; margin: 0; }
 .legend li::before { content: ""; width: 0.7rem; height: 0.7rem; border-radius: 2px; background: var(--side); }
 .legend .saved::before { background: var(--ghost); }
+.legend .saving::before { background: var(--hatch); }
 .legend .target::before { width: 2px; background: var(--foreground); }
 
 .rows { display: grid; gap: 0.7rem; }
@@ -18,4 +23,5 @@ ul { margin: 0; padding: 0; list-style: none; }
 .heading { display: flex; align-items: baseline; gap: 0.5rem; margin-block-end: 0.2rem; font-size: 0.875rem; }
 .name { font-weight: 600; overflow-wrap: anywhere; }
 .rate { margin-inline-start: auto; font-size: 0.75rem; color: var(--muted-foreground); white-space: nowrap; }
+.was { font-size: 0.75rem; color: var(--muted-foreground); }
 .frame-time { color: var(--verdict); font-variant-numeric: tabular-nums; white-space: nowrap; }

@@ -2,37 +2,63 @@
 import ../rules/forecast { Load }
 import ../rules/frame { FixId }
 import ../state
+import ../what_if
 import ./scene_bars { SceneBars, scale_for }
-import ./wording { fps, ms }
+import ./wording { days, figure, fps, ms }
 
 pub view ScenePanel() {
   live scenes = state.forecast.scenes
   live scale = scale_for(@scenes, state.forecast.budget)
 
   <aside class="scenes" aria-label="Scenes">
-    <h2 class="score">
-      <strong>"{state.forecast.on_target([]).size} of {@scenes.size}"</strong>
-      " scenes on target"
-    </h2>
+    <Score/>
     <ul class="legend">
       <li data-side="logic">"Logic"</li>
       <li data-side="drawing">"Drawing"</li>
-      <li class="saved">"Saved"</li>
+      <li class="saved">"Merged"</li>
+      <li class="saving">"What if"</li>
       <li class="target">{ms(state.forecast.budget)}</li>
     </ul>
     <ul class="rows">
-      for scene in @scenes { <SceneRow scene={scene} tried={[]} scale={@scale}/> }
+      for scene in @scenes {
+        <SceneRow scene={scene} tried={what_if.tried} scale={@scale}/>
+      }
     </ul>
   </aside>
 }
 
+view Score() {
+  live tried = what_if.tried
+  live now = state.forecast.on_target([]).size
+
+  <div class="summary" class.trial={not @tried.is_empty()}>
+    <div role="status">
+      <h2 class="score">
+        <strong>"{state.forecast.on_target(@tried).size} of {state.forecast.scenes.size}"</strong>
+        if @tried.is_empty() { " scenes on target" } else { " would be on target" }
+      </h2>
+      <p class="basis">
+        if @tried.is_empty() {
+          "Tick “What if” on any fixes to try them here."
+        } else {
+          "With {@tried.size.with_noun("more fix", "more fixes")}, in {days(state.board.days_for(@tried))}. Today it's {@now}."
+        }
+      </p>
+    </div>
+    if not @tried.is_empty() {
+      <button class="small" on.click={what_if.clear()}>"Clear"</button>
+    }
+  </div>
+}
+
 view SceneRow(scene: Load, tried: [FixId], scale: Int) {
-  time = scene.time(tried)
+  (now, time) = (scene.time([]), scene.time(tried))
 
   <li class="scene" class.on-target={time <= state.forecast.budget}>
     <div class="heading">
       <span class="name">{scene.name}</span>
       <span class="rate">{fps(time)}</span>
+      if time != now { <s class="was">{figure(now)}</s> }
       <strong class="frame-time">{ms(time)}</strong>
     </div>
     <SceneBars scene={scene} tried={tried} scale={scale}/>

@@ -1,0 +1,27 @@
+import test_tabs { css }
+import ./pages { frame_times, open_small_board, worth_on }
+
+with test_tabs
+
+test "ticked fixes show on the scenes, and leave the ranking alone" {
+  tab = open_small_board()
+  tab.click("What if Small shadows")
+  tab.click("What if Lazy AI")
+  expect frame_times(tab) == ["14.00 ms", "20.00 ms", "20.00 ms", "2.00 ms"]
+  expect tab.texts(css(".was")) == ["24.00", "26.00", "25.00", "4.00"]
+  expect tab.texts(css(".score")) == ["4 of 4 would be on target"]
+  expect tab.texts(css(".basis")) == ["With 2 more fixes, in 4 days. Today it's 1."]
+  expect worth_on(tab, "Lazy AI") == "+1 scene Field"
+
+  tab.click("Clear")
+  expect frame_times(tab) == ["24.00 ms", "26.00 ms", "25.00 ms", "4.00 ms"]
+  expect not tab.is_checked("What if Lazy AI")
+}
+
+test "a ticked fix that's merged isn't counted twice" {
+  tab = open_small_board()
+  tab.click("What if Small shadows")
+  tab.click("Merge Small shadows")
+  expect frame_times(tab) == ["14.00 ms", "24.00 ms", "25.00 ms", "2.00 ms"]
+  expect tab.texts(css(".score")) == ["2 of 4 scenes on target"]
+}

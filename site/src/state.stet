@@ -5,6 +5,7 @@ import widgets/toasts
 import ./rules/board { Board }
 import ./rules/forecast { Forecast }
 import ./rules/frame { FixId }
+import ./rules/pairs { best_first, find_pairs }
 import ./rules/ranking { rank }
 import ./rules/sample
 
@@ -16,6 +17,7 @@ pub live can_redo = @history.can_redo()
 pub live board = @slot.value
 pub live forecast = Forecast(@board)
 pub live ranking = rank(@board, @forecast)
+pub live pairs = best_first(@board, find_pairs(@forecast))
 
 pub fn title_of(id: FixId) -> Text { @board.fixes.get(id)?.title else "" }
 

@@ -1,5 +1,6 @@
 // Finds the pairs of fixes that only help a scene when both are done. A ranking of single fixes
 // can't see these, since each looks useless there.
+import ./board { Board }
 import ./fix { SceneId }
 import ./forecast { Forecast, Load }
 import ./frame { FixId }
@@ -9,6 +10,8 @@ import ./frame { FixId }
 pub data Help { key scene: SceneId, is_rescued: Bool }
 
 pub data Pair { first: FixId, second: FixId, helps: List<Help> }
+
+pub fn Pair.fixes(self) -> List<FixId> { [@first, @second] }
 
 pub fn Pair.rescued(self) -> Int { @helps.count(help => help.is_rescued) }
 
@@ -59,7 +62,6 @@ spec fn is_listed_if_needed(
     or any pair in pairs { pair.first == first and pair.second == second }
 }
 
-// Those that rescue the most scenes come first.
 pub fn find_pairs(forecast: Forecast) -> List<Pair> {
   spec fixes = forecast.remaining
 
@@ -92,6 +94,12 @@ pub fn find_pairs(forecast: Forecast) -> List<Pair> {
     }
   }
 
-  pairs.sort_by(pair => -pair.rescued())
   pairs
+}
+
+// Those that rescue the most scenes come first, and then the quickest.
+pub fn best_first(board: Board, pairs: [Pair]) -> List<Pair> {
+  claim is_permutation(result, pairs)
+
+  pairs.sorted_by(pair => (-pair.rescued(), board.days_for(pair.fixes())))
 }

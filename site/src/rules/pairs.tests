@@ -1,10 +1,9 @@
-import ./board { Board }
 import ./example { ai, guessed, scene, shadows, small_board, small_shadows }
 import ./fix { Fix }
 
 fn summary(board: Board) -> List<Text> {
   forecast = Forecast(board)
-  find_pairs(forecast).map(pair => {
+  best_first(board, find_pairs(forecast)).map(pair => {
     titles = [pair.first, pair.second].map(id => board.fixes.get(id)?.title else "?")
     scenes = forecast.names(pair.helps.map(help => help.scene))
     "{titles.join(" + ")}: {scenes.join(", ")} ({pair.rescued()})"
@@ -19,7 +18,7 @@ test "two small savings on one side can be a pair" {
   var board = small_board()
   board.add_fix(Fix { title: "Trim AI", cuts: guessed(ai, 20) })
   expect summary(board)
-    == ["Lazy AI + Small shadows: Docks (1)", "Sleepy physics + Trim AI: Field (1)"]
+    == ["Sleepy physics + Trim AI: Field (1)", "Lazy AI + Small shadows: Docks (1)"]
 }
 
 test "merging one of a pair leaves the other to be ranked by itself" {

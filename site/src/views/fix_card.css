@@ -22,3 +22,7 @@ footer { display: flex; align-items: center; gap: 0.4rem; font-size: 0.75rem; wh
 
 .title { flex: 0 1 auto; min-width: 0; font: inherit; text-align: start; text-wrap: wrap; }
 .title:hover { color: var(--primary-text); text-decoration: underline; }
+
+.partner { display: flex; align-items: start; justify-content: start; gap: 0.35rem; font-size: 0.75rem; line-height: 1.3; text-align: start; color: var(--primary-text); }
+.partner :global(svg) { flex: none; width: 1em; height: 1em; margin-block-start: 0.15em; }
+.partner:hover { text-decoration: underline; }

@@ -6,7 +6,7 @@ import ../rules/frame { FixId }
 import ../state
 import ../what_if
 import ./fix_parts { Cuts, LossNote, TryBox, WorthLine }
-import ./wording { days }
+import ./wording { days, scene_count }
 
 table next_step(stage: Stage) -> (Str, Stage)? {
   :idea     => ("Start", Stage.trying)
@@ -34,6 +34,7 @@ pub view FixCard(id: FixId, on.move: Stage) {
     if place is some(at) {
       <WorthLine forecast={state.forecast} id={id} worth={state.ranking[at].worth}/>
     }
+    <Partner id={id}/>
     <LossNote fix={fix}/>
     if next_step(fix.stage) is some((verb, stage)) {
       <footer>
@@ -45,4 +46,19 @@ pub view FixCard(id: FixId, on.move: Stage) {
       </footer>
     }
   </article>
+}
+
+// The best pair that the fix is in, if it's in any.
+view Partner(id: FixId) {
+  pair = state.pairs.first_where(it => it.first == id or it.second == id) else return
+  partner = state.title_of(if pair.first == id { pair.second } else { pair.first })
+  gain = if pair.rescued() > 0 { "+{scene_count(pair.rescued())}" } else { "Saves time" }
+
+  <button
+    class="plain partner"
+    data-tip="Try them together"
+    on.click={what_if.toggle_only(pair.fixes())}
+  >
+    <Icon name={icons.link}/> <span>"{gain} with {partner}"</span>
+  </button>
 }

@@ -2,11 +2,13 @@
 import icons { Icon }
 import widgets/tabs
 import ./columns { Columns }
+import ./pair_list { PairList }
 import ./ranking_table { RankingTable }
 
 table Tab | label: Str | icon: icons.Drawing {
   board   | "Board"    | icons.square_kanban
   ranking | "Ranking"  | icons.list_ordered
+  pairs   | "Pairs"    | icons.link
 }
 
 pub view Workspace() {
@@ -26,6 +28,7 @@ pub view Workspace() {
       match @selected {
         :board => <Columns/>
         :ranking => <RankingTable/>
+        :pairs => <PairList/>
       }
     </tabs.Panel>
   </main>

@@ -1,0 +1,52 @@
+import test_tabs { css }
+import ../pages { frame_times, on_card, open_small_board, open_with }
+import ../rules/example { ai, guessed, small_board }
+import ../rules/fix { Fix }
+
+with test_tabs
+
+test "a pair shows what each fix does alone, and what both do" {
+  tab = open_small_board()
+  tab.click("Pairs")
+  expect tab.texts(css(".pair h2")) == ["A Lazy AI B Small shadows"]
+  expect tab.texts(css(".help p")) == ["Docks. Both sides are over the target."]
+  expect tab.texts(css(".outcome"))
+    == ["Today 26.00 ms", "A alone 26.00 ms", "B alone 24.00 ms", "Both 20.00 ms"]
+  expect tab.attribute(css(".on-target .sides [data-side=drawing]"), "style")
+      ?.starts_with("width: 69.2")
+    == true
+  expect tab.texts(css(".pair footer > :not(button)")) == ["+1 scene", "4 days"]
+
+  tab.click("Try Lazy AI with Small shadows")
+  expect frame_times(tab)[1] == "20.00 ms"
+  tab.click("Try Lazy AI with Small shadows")
+  expect frame_times(tab)[1] == "26.00 ms"
+}
+
+test "a card names its partner until one of them is merged" {
+  tab = open_small_board()
+  expect tab.texts(css(".partner")) == ["+1 scene with Small shadows", "+1 scene with Lazy AI"]
+  tab.click(on_card("Lazy AI", ".partner"))
+  expect tab.is_checked("What if Lazy AI") and tab.is_checked("What if Small shadows")
+
+  tab.click("Merge Small shadows")
+  expect tab.count(css(".partner")) == 0
+  tab.click("Pairs")
+  expect tab.is_visible("No scene needs exactly two of the remaining fixes.")
+}
+
+test "a long list of pairs comes a page at a time" {
+  var board = small_board()
+  for n in 0..5 {
+    board.add_fix(Fix { title: "Trim {n}", cuts: guessed(ai, 20) })
+  }
+
+  tab = open_with(board)
+  tab.click("Pairs")
+  expect tab.count(css(".pair")) == 12
+  expect tab.has_text(css(".pair:first-child"), "Field. Neither saves enough logic.")
+
+  // Each of the five pairs with the others and with physics, and there's the first pair too.
+  tab.click("Show more pairs")
+  expect tab.count(css(".pair")) == 10 + 5 + 1
+}

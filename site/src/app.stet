@@ -4,6 +4,7 @@ import widgets/toasts
 import widgets/tooltips
 import ./dialogs
 import ./views/fix_editor { FixEditor }
+import ./views/scene_editor { SceneEditor }
 import ./views/scene_panel { ScenePanel }
 import ./views/top_bar { TopBar }
 import ./views/workspace { Workspace }
@@ -23,5 +24,6 @@ view Page() {
 view OpenDialog(current: dialogs.Dialog) {
   match current {
     :fix(id, stage) => <FixEditor id={id} stage={stage}/>
+    :scene(id) => <SceneEditor id={id}/>
   }
 }

@@ -1,10 +1,10 @@
 // Which dialog is open. There's never more than one.
 import widgets/dialog
-import ./rules/fix { Stage }
+import ./rules/fix { SceneId, Stage }
 import ./rules/frame { FixId }
 
-// A fix that has no id is a new one. The stage is where it will go once it's saved.
-pub type Dialog = fix(FixId?, Stage)
+// A fix or a scene that has no id is a new one. The stage is where the fix will go once it's saved.
+pub type Dialog = fix(FixId?, Stage) | scene(SceneId?)
 
 pub var current: Dialog? = none
 

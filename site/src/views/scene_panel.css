@@ -21,7 +21,8 @@ ul { margin: 0; padding: 0; list-style: none; }
 .scene.on-target { --verdict: var(--good); }
 
 .heading { display: flex; align-items: baseline; gap: 0.5rem; margin-block-end: 0.2rem; font-size: 0.875rem; }
-.name { font-weight: 600; overflow-wrap: anywhere; }
+.name { flex: 0 1 auto; min-width: 0; font-weight: 600; text-align: start; overflow-wrap: anywhere; }
+.name:hover { color: var(--primary-text); text-decoration: underline; }
 .rate { margin-inline-start: auto; font-size: 0.75rem; color: var(--muted-foreground); white-space: nowrap; }
 .was { font-size: 0.75rem; color: var(--muted-foreground); }
 .frame-time { color: var(--verdict); font-variant-numeric: tabular-nums; white-space: nowrap; }

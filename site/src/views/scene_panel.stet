@@ -1,4 +1,6 @@
 // Every scene against the target. It stays beside the board, so that each change shows at once.
+import icons { Icon }
+import ../dialogs
 import ../rules/forecast { Load }
 import ../rules/frame { FixId }
 import ../state
@@ -24,6 +26,10 @@ pub view ScenePanel() {
         <SceneRow scene={scene} tried={what_if.tried} scale={@scale}/>
       }
     </ul>
+    if @scenes.is_empty() {
+      <p class="empty">"Add a scene, with its times from the profiler."</p>
+    }
+    <button on.click={dialogs.open(:scene(none))}><Icon name={icons.plus}/> "Add scene"</button>
   </aside>
 }
 
@@ -56,7 +62,13 @@ view SceneRow(scene: Load, tried: [FixId], scale: Int) {
 
   <li class="scene" class.on-target={time <= state.forecast.budget}>
     <div class="heading">
-      <span class="name">{scene.name}</span>
+      <button
+        class="plain name"
+        aria-label="Edit scene {scene.name}"
+        on.click={dialogs.open(:scene(scene.id))}
+      >
+        {scene.name}
+      </button>
       <span class="rate">{fps(time)}</span>
       if time != now { <s class="was">{figure(now)}</s> }
       <strong class="frame-time">{ms(time)}</strong>

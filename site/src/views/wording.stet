@@ -9,7 +9,7 @@ pub fn ms(time: Int) -> Text { "{figure(time)} ms" }
 // The rate is rounded down, so a scene that misses 30 fps never reads as 30. The half step allows
 // for the rounding of the time itself, so that 16.67 ms reads as 60.
 pub fn fps(time: Int) -> Text {
-  if time == 0 { "no times yet" } else { "{200_000 / (2 * time - 1)} fps" }
+  if time == 0 { "no work" } else { "{200_000 / (2 * time - 1)} fps" }
 }
 
 pub fn days(effort: Tenths) -> Text {

@@ -1,0 +1,109 @@
+// The form for a scene's name and times.
+import icons { Icon }
+import widgets/dialog
+import ../dialogs
+import ../rules/board { Scene }
+import ../rules/fix { Ms, Name, SceneId }
+import ../rules/frame { CostId, Frame, Side }
+import ../state
+import ./wording { fps, ms }
+
+data Entry { key cost: CostId, name: Text, side: Side, time: Ms? }
+data SceneDraft { name: Text, entries: List<Entry> }
+
+fn first_draft(id: SceneId?) -> SceneDraft {
+  scene = if id is some(known) { state.board.scenes.get(known) } else { none }
+  entries = state.board.costs.map((cost, about) => {
+    Entry {
+      cost,
+      name: about.name,
+      side: about.side,
+      time: if scene is some(found) { found.time(cost) } else { none },
+    }
+  })
+
+  SceneDraft { name: scene?.name else "", entries }
+}
+
+fn SceneDraft.total(self, side: Side) -> Int {
+  @entries.filter(entry => entry.side == side).sum(entry => entry.time?.units else 0)
+}
+
+fn store(id: SceneId?, scene: Scene) {
+  state.change(board => if id is some(known) {
+    board.replace_scene(known, scene)
+  } else {
+    board.add_scene(scene)
+  })
+}
+
+fn delete(id: SceneId) {
+  name = state.forecast.names([id]).join("")
+  state.change(board => board.remove_scene(id))
+  dialogs.close()
+  state.offer_undo("Deleted “{name}”.")
+}
+
+pub view SceneEditor(id: SceneId?) {
+  var opened = first_draft(id)
+  var draft = first_draft(id)
+  var problem: Text? = none
+
+  live heading = if id is none { "New scene" } else { "Edit scene" }
+  live frame = Frame { logic: @draft.total(:logic), drawing: @draft.total(:drawing) }
+
+  fn save() {
+    name = Name.of(@draft.name.trim()) else {
+      @problem = "Give the scene a name."
+      return
+    }
+
+    var times = Map<CostId, Ms>()
+    for entry in @draft.entries { times[entry.cost] = entry.time else 0 }
+    store(id, Scene { name, times }) catch refusal {
+      @problem = refusal.message
+      return
+    }
+
+    dialogs.close()
+  }
+
+  <dialog.Dialog class="editor" aria-label={@heading} on.close={dialogs.dismiss(@draft != @opened)}>
+    <form on.submit={save()} on.input={@problem = none}>
+      <h2>{@heading}</h2>
+      <label>"Name" <input autofocus value={edit @draft.name}/></label>
+      <div class="sides">
+        for side in Side.all { <SideFields draft={edit @draft} side={side}/> }
+      </div>
+      <p class="verdict">
+        <strong>"A frame takes {ms(@frame.time())} ({fps(@frame.time())}). "</strong>
+        "Enter the times without the board's fixes. Merged ones are taken off for you."
+      </p>
+      <footer>
+        if @problem is some(message) { <p class="alert danger" role="alert">{message}</p> }
+        if id is some(known) {
+          <button type="button" class="ghost delete" on.click={delete(known)}>
+            <Icon name={icons.trash_2}/> "Delete scene"
+          </button>
+        }
+        <button type="button" on.click={dialogs.close()}>"Cancel"</button>
+        <button class="primary">"Save scene"</button>
+      </footer>
+    </form>
+  </dialog.Dialog>
+}
+
+view SideFields(edit draft: SceneDraft, side: Side) {
+  <div class="side" role="group" aria-label="{side.label} times" data-side={side.name}>
+    <h3>"{side.label} " <span>{ms(@draft.total(side))}</span></h3>
+    for at, entry in @draft.entries if entry.side == side {
+      <label>
+        {entry.name} <input
+          inputmode="decimal"
+          placeholder="0.00"
+          value={edit @draft.entries[at].time}
+        />
+      </label>
+    }
+  </div>
+}

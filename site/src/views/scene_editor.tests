@@ -1,0 +1,49 @@
+import test_tabs { css, role }
+import ../pages { frame_times, open_small_board, worth_on }
+
+with test_tabs
+
+test "a new scene takes its slower side's time, and adds to the fixes' worth" {
+  tab = open_small_board()
+  tab.click("Add scene")
+  tab.type("AI", "12.5")
+  tab.type("Physics", "9")
+  tab.type("Water", "3.25")
+  expect tab.texts(css(".side h3")) == ["Logic 21.50 ms", "Drawing 3.25 ms"]
+  expect tab.texts(css(".verdict strong")) == ["A frame takes 21.50 ms (46 fps)."]
+
+  tab.click("Save scene")
+  expect tab.texts(role(:alert)) == ["Give the scene a name."]
+  tab.type("Name", "Bridge")
+  tab.click("Save scene")
+  expect frame_times(tab)[4] == "21.50 ms"
+  expect worth_on(tab, "Sleepy physics") == "+1 scene Bridge"
+}
+
+test "opening and saving a scene doesn't take a merged fix off twice" {
+  tab = open_small_board()
+  tab.click("Merge Small shadows")
+  tab.click("Edit scene Cave")
+  expect tab.value("Shadows") == "20.00"
+  tab.type("Water", "6")
+  tab.click("Save scene")
+  expect frame_times(tab)[0] == "16.00 ms"
+}
+
+test "a negative time isn't saved" {
+  tab = open_small_board()
+  tab.click("Edit scene Cave")
+  tab.type("Shadows", "-4")
+  tab.click("Save scene")
+  tab.click("Cancel")
+  expect frame_times(tab)[0] == "24.00 ms"
+}
+
+test "a deleted scene stops counting, and can be brought back" {
+  tab = open_small_board()
+  tab.click("Edit scene Cave")
+  tab.click("Delete scene")
+  expect worth_on(tab, "Small shadows") == "2.00 ms nearer No scene reaches the target"
+  tab.click("Undo")
+  expect worth_on(tab, "Small shadows") == "+1 scene Cave"
+}

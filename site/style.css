@@ -33,4 +33,9 @@ dialog.editor { width: min(42rem, 100vw - 1rem); max-width: none; }
 
 /* The sentence at the top of a tab, and a white surface for what's under it. */
 .lead { max-width: 48rem; margin: 0; font-size: 0.875rem; color: var(--muted-foreground); }
-.sheet { --background: var(--card); padding: 0.5rem 1rem; border: 1px solid var(--border); border-radius: 10px; background: var(--card); }
+.sheet { padding: 0.5rem 1rem; border: 1px solid var(--border); border-radius: 10px; background: var(--card); }
+.sheet tr { --row-background: var(--card); }
+
+.editor .sides { display: grid; grid-template-columns: repeat(auto-fit, minmax(13rem, 1fr)); gap: 1rem 2rem; }
+.editor .side { display: grid; gap: 0.4rem; align-content: start; }
+.editor .side h3 { display: flex; justify-content: space-between; margin: 0 0 0.2rem; padding-block-end: 0.3rem; border-block-end: 3px solid var(--side); font-size: 0.9375rem; }

@@ -3,6 +3,7 @@ import widgets/dialog
 import widgets/toasts
 import widgets/tooltips
 import ./dialogs
+import ./views/costs_editor { CostsEditor }
 import ./views/fix_editor { FixEditor }
 import ./views/scene_editor { SceneEditor }
 import ./views/scene_panel { ScenePanel }
@@ -25,5 +26,6 @@ view OpenDialog(current: dialogs.Dialog) {
   match current {
     :fix(id, stage) => <FixEditor id={id} stage={stage}/>
     :scene(id) => <SceneEditor id={id}/>
+    :costs => <CostsEditor/>
   }
 }

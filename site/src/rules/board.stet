@@ -42,6 +42,10 @@ pub fn Board.new(project: Str, target_fps: Fps) -> Board {
 
 pub fn Scene.time(self, cost: CostId) -> Ms { @times.get(cost) else 0 }
 
+pub fn Board.costs_by_side(self) -> List<CostId> {
+  @costs.keys().sorted_by(id => @costs.get(id)?.side == :drawing)
+}
+
 pub fn Board.days_for(self, fixes: [FixId]) -> Tenths {
   fixes.filter_map(id => @fixes.get(id)?.days).sum(days => days)
 }
@@ -77,6 +81,11 @@ pub fn Board.add_scene(edit self, take scene: Scene) -> ignorable SceneId {
 pub fn Board.replace_scene(edit self, id: SceneId, take scene: Scene) {
   if not @scenes.has(id) { fail Refusal.gone }
   @scenes[id] = scene
+}
+
+// Does nothing if the scene has been deleted.
+pub fn Board.set_time(edit self, id: SceneId, cost: CostId, time: Ms) {
+  if edit @scenes.get(id) is some(scene) { scene.times[cost] = time }
 }
 
 // A fix that was only for this scene is left applying to none.

@@ -4,11 +4,13 @@ import widgets/tabs
 import ./columns { Columns }
 import ./pair_list { PairList }
 import ./ranking_table { RankingTable }
+import ./times_grid { Times }
 
-table Tab | label: Str | icon: icons.Drawing {
-  board   | "Board"    | icons.square_kanban
-  ranking | "Ranking"  | icons.list_ordered
-  pairs   | "Pairs"    | icons.link
+table Tab | label: Str    | icon: icons.Drawing {
+  board   | "Board"       | icons.square_kanban
+  ranking | "Ranking"     | icons.list_ordered
+  pairs   | "Pairs"       | icons.link
+  times   | "Scene times" | icons.timer
 }
 
 pub view Workspace() {
@@ -29,6 +31,7 @@ pub view Workspace() {
         :board => <Columns/>
         :ranking => <RankingTable/>
         :pairs => <PairList/>
+        :times => <Times/>
       }
     </tabs.Panel>
   </main>

@@ -1,0 +1,37 @@
+// Puts a block of cells from a spreadsheet into the scenes' times.
+import ./board { Board }
+import ./fix { Milliseconds, Ms, SceneId }
+import ./frame { CostId }
+
+pub type PasteError = too_large | not_a_time(Text)
+
+// A profiler may give more than two decimals, and a blank cell counts as 0.
+fn read_time(cell: Str) -> Ms? {
+  if cell.is_blank() { return 0 }
+  Ms.of(try Milliseconds.from_float(try cell.trim().to_float(), :half_up))
+}
+
+// The block's first cell goes to this scene and cost, and its columns follow `costs_by_side`. If
+// any cell is wrong, none is taken.
+pub fn paste_times(edit board: Board, scene: SceneId, cost: CostId, block: [List<Text>]) {
+  claim if fails { identical(board, old board) }
+
+  (scenes, costs) = (board.scenes.keys(), board.costs_by_side())
+  (some(top), some(left)) = (scenes.find(scene), costs.find(cost)) else return
+  if top + block.size > scenes.size or block.any(row => left + row.size > costs.size) {
+    fail PasteError.too_large
+  }
+
+  var pasted = copy board
+  for down, row in block {
+    for across, cell in row {
+      time = read_time(cell) else fail PasteError.not_a_time(cell)
+      pasted.set_time(scenes[top + down], costs[left + across], time)
+    }
+  }
+
+  board = pasted
+}
+
+expect ["12.345", " 7 ", ""].map(cell => read_time(cell)?.units) == [1235, 700, 0]
+expect ["-1", "10000", "NaN", "fast"].all(cell => read_time(cell) is none)

@@ -1,0 +1,94 @@
+// Every scene's times in one table, to type in or to paste from a spreadsheet.
+import fields
+import icons { Icon }
+import extra/data_table { column }
+import extra/data_table/clipboard_text
+import widgets/toasts
+import ../dialogs
+import ../rules/board { Board }
+import ../rules/fix { Ms, SceneId }
+import ../rules/frame { CostId }
+import ../rules/pasting { paste_times }
+import ../state
+
+data Row { id: Int, name: Text }
+Row is fields.Fields
+
+// A cost's column has its id for a field name.
+fn columns_for(board: Board) -> List<data_table.Column> {
+  var columns: List<data_table.Column> = [column("name", "Scene", sortable: false)]
+  for id in board.costs_by_side() {
+    cost = board.costs.get(id) else continue
+    columns.push(column("{Int(id)}", cost.name, numeric: true, has_data: false))
+  }
+
+  columns
+}
+
+fn set_time(scene: SceneId, cost: CostId, time: Ms?) {
+  state.change(board => board.set_time(scene, cost, time else 0))
+}
+
+fn paste(scene: SceneId, cost: CostId, block: [List<Text>]) {
+  state.change(board => paste_times(edit board, scene, cost, block)) catch error {
+    toasts.show(
+      match error {
+        :too_large => "Nothing was pasted, since that block runs off the table."
+        :not_a_time(cell) => "Nothing was pasted, since “{cell}” isn't a time from 0 to 9999.99."
+      },
+      kind: :warning,
+    )
+  }
+}
+
+pub view Times() {
+  live rows = state.board.scenes.map((id, scene) => Row { id: Int(id), name: scene.name })
+  live columns = columns_for(state.board)
+  live table = data_table.table(@rows, row => "{row.id}", @columns)
+
+  <div class="intro">
+    <p class="lead">
+      "Milliseconds in each scene, without the board's fixes. Type over a cell, or paste a block from a spreadsheet."
+    </p>
+    <button on.click={dialogs.open(:costs)}><Icon name={icons.settings_2}/> "Edit costs"</button>
+  </div>
+  <div class="sheet">
+    <data_table.Table
+      table={@table}
+      label="Scene times"
+      empty="There are no scenes yet."
+      cards={false}
+      class="pin-first"
+    >
+      view cell(row, field) {
+        if field.to_int() is some(cost) {
+          <TimeField scene={SceneId(row.id)} cost={CostId(cost)}/>
+        } else {
+          <b>{row.name}</b>
+        }
+      }
+    </data_table.Table>
+  </div>
+  if @table.page_count > 1 { <data_table.Footer table={@table}/> }
+}
+
+view TimeField(scene: SceneId, cost: CostId) {
+  row = state.board.scenes.get(scene) else return
+  about = state.board.costs.get(cost) else return
+  time: Ms? = row.time(cost)
+
+  <input
+    aria-label="{about.name} in {row.name}"
+    inputmode="decimal"
+    data-side={about.side.name}
+    value={time}
+    on.change={set_time(scene, cost, value)}
+    on.paste={
+      block = clipboard_text.read(event.text)
+      if block.sum(cells => cells.size) > 1 {
+        event.prevent_default()
+        paste(scene, cost, block)
+      }
+    }
+  />
+}

@@ -22,6 +22,8 @@ pub type Board {
   pub readonly costs: Map<CostId, Cost>,
   pub readonly scenes: Map<SceneId, Scene>,
   pub readonly fixes: Map<FixId, Fix>,
+  // Fixes that were merged before the scenes' times were taken. They're kept for their notes.
+  pub readonly archive: List<Fix> = [],
   next_id: Int,
 }
   // Nothing is in Measured or Merged on a guess, so the current frame times never rest on one.
@@ -124,3 +126,8 @@ pub fn Board.move_fix(edit self, id: FixId, stage: Stage) {
 }
 
 pub fn Board.remove_fix(edit self, id: FixId) { @fixes.retain((other, _) => other != id) }
+
+pub fn Board.archive_merged(edit self) {
+  @archive += @fixes.values().filter(fix => fix.stage == :merged)
+  @fixes.retain((_, fix) => fix.stage != :merged)
+}

@@ -31,3 +31,6 @@ h2::before {
 .cards > :global(li > button) { position: absolute; inset: 0.4rem 0.2rem auto auto; z-index: 1; }
 
 .hint { position: absolute; inset: 3.5rem 1rem auto; margin: 0; font-size: 0.8125rem; text-align: center; color: var(--muted-foreground); pointer-events: none; }
+
+.archive { padding: 0.35rem; font-size: 0.8125rem; overflow-wrap: anywhere; }
+.archive div { margin-block-start: 0.5rem; }

@@ -7,6 +7,7 @@ import ../rules/fix { Stage }
 import ../rules/frame { FixId }
 import ../state
 import ./fix_card { FixCard }
+import ./fix_parts { LossNote }
 import ./wording { scene_count }
 
 table hint(stage: Stage) -> Str {
@@ -56,7 +57,17 @@ pub view Columns() {
           view row(id) { <FixCard id={id} on.move={move_to(id, value)}/> }
         </sortable.Column>
         if @lists[at].is_empty() { <p class="hint">{hint(stage)}</p> }
+        if stage == :merged and not state.board.archive.is_empty() { <Archive/> }
       </section>
     }
   </div>
+}
+
+view Archive() {
+  <details class="archive">
+    <summary>{state.board.archive.size.with_noun("archived fix", "archived fixes")}</summary>
+    for at, fix in state.board.archive key at {
+      <div><b>{fix.title}</b> <LossNote fix={fix}/></div>
+    }
+  </details>
 }

@@ -77,7 +77,7 @@ pub view SceneEditor(id: SceneId?) {
       </div>
       <p class="verdict">
         <strong>"A frame takes {ms(@frame.time())} ({fps(@frame.time())}). "</strong>
-        "Enter the times without the board's fixes. Merged ones are taken off for you."
+        "Enter the times without the board's fixes, since merged ones are taken off for you. To use a newer build's, start a new baseline under Scene times."
       </p>
       <footer>
         if @problem is some(message) { <p class="alert danger" role="alert">{message}</p> }

@@ -10,6 +10,7 @@ import ../rules/fix { Ms, SceneId }
 import ../rules/frame { CostId }
 import ../rules/pasting { paste_times }
 import ../state
+import ./baseline_note { BaselineNote }
 
 data Row { id: Int, name: Text }
 Row is fields.Fields
@@ -52,6 +53,7 @@ pub view Times() {
     </p>
     <button on.click={dialogs.open(:costs)}><Icon name={icons.settings_2}/> "Edit costs"</button>
   </div>
+  <BaselineNote/>
   <div class="sheet">
     <data_table.Table
       table={@table}

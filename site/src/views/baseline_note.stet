@@ -1,0 +1,22 @@
+// Warns that fresh times would count the merged fixes twice, and offers the way round that.
+import ../rules/baseline { start_new_baseline }
+import ../state
+
+fn start_baseline() {
+  state.change(board => start_new_baseline(edit board))
+  state.offer_undo("The times now include the merged fixes.")
+}
+
+pub view BaselineNote() {
+  merged = state.board.fixes.count((_, fix) => fix.stage == :merged)
+
+  if merged == 0 { return }
+
+  <div class="baseline sheet">
+    <p>
+      <b>"Profiling a newer build? "</b>
+      "These times are from before {merged.with_noun("merged fix", "merged fixes")}. Start a new baseline first, so that no saving is counted twice. That puts today's times here, and archives the merged cards."
+    </p>
+    <button on.click={start_baseline()}>"Start a new baseline"</button>
+  </div>
+}

@@ -33,6 +33,8 @@ dialog.editor { width: min(42rem, 100vw - 1rem); max-width: none; }
 
 /* The sentence at the top of a tab, and a white surface for what's under it. */
 .lead { max-width: 48rem; margin: 0; font-size: 0.875rem; color: var(--muted-foreground); }
+.intro { display: flex; flex-wrap: wrap; align-items: center; gap: 0.5rem 1rem; }
+.intro .lead { flex: 1 1 20rem; max-width: none; }
 .sheet { padding: 0.5rem 1rem; border: 1px solid var(--border); border-radius: 10px; background: var(--card); }
 .sheet tr { --row-background: var(--card); }
 

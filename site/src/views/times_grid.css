@@ -1,6 +1,3 @@
-.intro { display: flex; flex-wrap: wrap; align-items: center; gap: 0.5rem; }
-.intro .lead { flex: 1 1 20rem; max-width: none; }
-
 .sheet :global(:is(th, td):not(:first-child)) { padding-inline: 0.2rem; }
 
 input {

@@ -4,12 +4,14 @@ import widgets/tabs
 import ./columns { Columns }
 import ./pair_list { PairList }
 import ./ranking_table { RankingTable }
+import ./route_plan { RoutePlan }
 import ./times_grid { Times }
 
 table Tab | label: Str    | icon: icons.Drawing {
   board   | "Board"       | icons.square_kanban
   ranking | "Ranking"     | icons.list_ordered
   pairs   | "Pairs"       | icons.link
+  route   | "Route"       | icons.route
   times   | "Scene times" | icons.timer
 }
 
@@ -31,6 +33,7 @@ pub view Workspace() {
         :board => <Columns/>
         :ranking => <RankingTable/>
         :pairs => <PairList/>
+        :route => <RoutePlan/>
         :times => <Times/>
       }
     </tabs.Panel>

@@ -1,0 +1,124 @@
+// The suggested route to the target, and the scenes that it can't reach.
+import icons { Icon }
+import ../rules/fix { Loss, Tenths }
+import ../rules/route { Route, Shortfall, Step, plan_route }
+import ../state
+import ../what_if
+import ./fix_parts { LossNote }
+import ./wording { days, ms, percent_of, scene_count }
+
+var most_loss = Loss.obvious
+
+table allowance(loss: Loss) -> Str {
+  :nothing => "No loss"
+  :slight  => "Slight loss"
+  :obvious => "Any loss"
+}
+
+pub view RoutePlan() {
+  live route = plan_route(state.forecast, state.ranking, @most_loss)
+
+  <div class="intro">
+    <p class="lead">
+      "Enough fixes for every scene that can reach the target, with none to spare. It avoids visual loss first, and then long jobs."
+    </p>
+    <div class="segmented" role="group" aria-label="Visual loss to allow">
+      for loss in Loss.all {
+        <button aria-pressed={@most_loss == loss} on.click={@most_loss = loss}>
+          {allowance(loss)}
+        </button>
+      }
+    </div>
+  </div>
+  if @route.steps.last() is some(last) {
+    <Steps route={@route} last={last}/>
+  } else {
+    <p class="sheet empty">{why_no_steps(@route)}</p>
+  }
+  if not @route.shortfalls.is_empty() {
+    <section class="sheet">
+      <h2>"Out of reach, even with every fix that's allowed"</h2>
+      for shortfall in @route.shortfalls key (shortfall.scene, shortfall.side) {
+        <ShortfallLine shortfall={shortfall}/>
+      }
+    </section>
+  }
+}
+
+fn why_no_steps(route: Route) -> Str {
+  if state.forecast.scenes.is_empty() {
+    return "Add some scenes and fixes, and a route will appear here."
+  }
+
+  if route.shortfalls.is_empty() {
+    "Every scene is on target. Ship it!"
+  } else {
+    "These fixes can't bring up another scene."
+  }
+}
+
+view Steps(route: Route, last: Step) {
+  <section class="sheet">
+    <header>
+      <h2>
+        "{route.steps.size.with_noun("fix", "fixes")} and {days(last.ends)} to have {last.on_target.size} of {scene_count(state.forecast.scenes.size)} on target"
+      </h2>
+      <button
+        class="small"
+        aria-pressed={what_if.is_exactly(route.fixes())}
+        on.click={what_if.toggle_only(route.fixes())}
+      >
+        <Icon name={icons.flask_conical}/> "Try this route"
+      </button>
+    </header>
+    <ol>
+      for step in route.steps { <StepRow step={step} total={last.ends}/> }
+    </ol>
+  </section>
+}
+
+view StepRow(step: Step, total: Tenths) {
+  fix = state.board.fixes.get(step.fix) else return
+
+  <li>
+    <div class="what"><b>{fix.title}</b> <LossNote fix={fix}/></div>
+    <div class="when">
+      <div class="track">
+        <div
+          class="span"
+          style.margin-inline-start="{percent_of(step.starts.units, total.units)}%"
+          style.width="{percent_of(fix.days.units, total.units)}%"
+        ></div>
+      </div>
+      <small>"{days(fix.days)}, {fix.stage.name}"</small>
+    </div>
+    <div class="gain">
+      <div class="pips" role="img" aria-label="{scene_count(step.on_target.size)} on target">
+        for scene in state.forecast.scenes {
+          <i
+            class.on={step.on_target.has(scene.id)}
+            class.new={step.gained.has(scene.id)}
+            data-tip={scene.name}
+          ></i>
+        }
+      </div>
+      <small>
+        if step.gained.is_empty() {
+          "Sets up a later step"
+        } else {
+          "+ {state.forecast.names(step.gained).join(", ")}"
+        }
+      </small>
+    </div>
+  </li>
+}
+
+view ShortfallLine(shortfall: Shortfall) {
+  scene = state.board.scenes.get(shortfall.scene) else return
+  cost = state.board.costs.get(shortfall.largest) else return
+
+  <p class="shortfall" data-side={shortfall.side.name}>
+    <b>"{scene.name} "</b>
+    "needs another {ms(shortfall.over)} off {shortfall.side.name}. The largest cost left there is {cost.name}, at {ms(shortfall.largest_time)}."
+  </p>
+}

@@ -1,17 +1,27 @@
 // A porting team's board, which ranks speed fixes by the scenes that they'd bring up to target.
 import widgets/dialog
+import widgets/shortcuts
 import widgets/toasts
 import widgets/tooltips
+import ./commands
 import ./dialogs
 import ./views/costs_editor { CostsEditor }
 import ./views/fix_editor { FixEditor }
+import ./views/help { Help }
 import ./views/scene_editor { SceneEditor }
 import ./views/scene_panel { ScenePanel }
 import ./views/top_bar { TopBar }
 import ./views/workspace { Workspace }
 
 view Page() {
-  <div class="app">
+  var listener = shortcuts.Listener()
+
+  <div
+    class="app"
+    on.keydown={
+      if @listener.press(event, commands.shortcut_keys) is some(shortcut) { commands.run(shortcut) }
+    }
+  >
     <TopBar/>
     <Workspace/>
     <ScenePanel/>
@@ -27,5 +37,6 @@ view OpenDialog(current: dialogs.Dialog) {
     :fix(id, stage) => <FixEditor id={id} stage={stage}/>
     :scene(id) => <SceneEditor id={id}/>
     :costs => <CostsEditor/>
+    :help => <Help/>
   }
 }

@@ -4,7 +4,7 @@ import ./rules/fix { SceneId, Stage }
 import ./rules/frame { FixId }
 
 // A fix or a scene that has no id is a new one. The stage is where the fix will go once it's saved.
-pub type Dialog = fix(FixId?, Stage) | scene(SceneId?) | costs
+pub type Dialog = fix(FixId?, Stage) | scene(SceneId?) | costs | help
 
 pub var current: Dialog? = none
 

@@ -14,6 +14,8 @@ var history = History<Board>.new(max_steps: 200)
 
 pub live can_undo = @history.can_undo()
 pub live can_redo = @history.can_redo()
+pub live is_unreadable = @slot.is_unreadable
+
 pub live board = @slot.value
 pub live forecast = Forecast(@board)
 pub live ranking = rank(@board, @forecast)
@@ -33,6 +35,8 @@ pub fn change<E>(make_change: pure fn(edit Board) fails E) fails E {
   @history.record(before)
   offer_undo.stop()
 }
+
+pub fn replace_with(next: Board) { change(board => board = next) }
 
 pub fn undo() {
   var version = copy @board

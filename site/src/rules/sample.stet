@@ -3,6 +3,8 @@ import ./board { Board, Cost, Scene }
 import ./fix { Cut, Fix, Measurement, Ms, Name, Percent, SceneId }
 import ./frame { CostId }
 
+pub const project = "Sample: Lantern Tide on a handheld"
+
 const logic_costs: List<Name> = ["AI", "Physics", "Animation", "Scripts"]
 const drawing_costs: List<Name> = ["Shadows", "Geometry", "Lighting", "Particles", "Post"]
 
@@ -16,7 +18,7 @@ pub fn empty_board() -> Board {
 
 pub fn sample_board() -> Board {
   var board = empty_board()
-  board.project = "Lantern Tide, handheld port"
+  board.project = project
   add_scenes(edit board)
   for fix in sample_fixes(board) {
     board.add_fix(fix) catch _ { panic("the sample breaks a rule of the board") }

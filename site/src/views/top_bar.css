@@ -12,8 +12,10 @@
 h1 { display: flex; align-items: center; gap: 0.55rem; margin: 0; font-size: 1rem; white-space: nowrap; }
 h1 :global(svg) { box-sizing: content-box; padding: 0.4rem; border-radius: 8px; background: var(--primary); color: var(--primary-foreground); }
 
-.project { flex: 1 1 10rem; width: auto; min-width: 0; text-overflow: ellipsis; }
-.project:not(:hover, :focus) { border-color: transparent; background: none; box-shadow: none; color: var(--muted-foreground); }
+.project { flex: 1 1 10rem; display: flex; align-items: center; gap: 0.4rem; min-width: 0; }
+.project button { flex: none; }
+.project input { flex: 0 1 auto; width: auto; min-width: 4rem; field-sizing: content; text-overflow: ellipsis; }
+.project input:not(:hover, :focus) { border-color: transparent; background: none; box-shadow: none; color: var(--muted-foreground); }
 
 .target { display: flex; align-items: center; gap: 0.4rem; }
 .target input { width: 3.6rem; text-align: center; font-weight: 650; }

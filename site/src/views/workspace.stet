@@ -1,6 +1,7 @@
 // The tabs that share the main part of the window.
 import icons { Icon }
 import widgets/tabs
+import ../state
 import ./columns { Columns }
 import ./pair_list { PairList }
 import ./ranking_table { RankingTable }
@@ -19,6 +20,11 @@ pub view Workspace() {
   var selected = Tab.board
 
   <main>
+    if state.is_unreadable {
+      <p class="alert warning" role="alert">
+        "The board that's saved in this browser couldn't be read, so this is the sample."
+      </p>
+    }
     <tabs.Tabs
       id="views"
       aria-label="Views"

@@ -1,0 +1,81 @@
+import test_tabs { css, open_blank_tab, open_tab, role }
+import ./pages { cards_in, frame_times, open_small_board, worth_on }
+
+with test_tabs
+
+test "a team can go from nothing to a scene on target" {
+  tab = open_tab("/")
+  tab.click("Start your own")
+  expect tab.is_visible("Add a scene, with its times from the profiler.")
+
+  tab.press("s")
+  tab.type("Name", "Arena")
+  tab.type("AI", "40")
+  tab.type("Shadows", "31")
+  tab.press("enter")
+  tab.press("n")
+  tab.type("Title", "Think less")
+  tab.type("Estimate, % less", "10")
+  tab.press("enter")
+  expect worth_on(tab, "Think less") == "4.00 ms nearer No scene reaches the target"
+
+  tab.click("Start Think less")
+  tab.click("Measure Think less")
+  tab.type("Before, ms", "40")
+  tab.type("After, ms", "25")
+  tab.press("enter")
+  tab.click("Merge Think less")
+  expect frame_times(tab) == ["31.00 ms"]
+  expect tab.texts(css(".score")) == ["1 of 1 scenes on target"]
+
+  tab.press("ctrl+z")
+  expect frame_times(tab) == ["40.00 ms"]
+}
+
+test "a board that's exported can be imported in another browser" {
+  tab = open_small_board()
+  tab.click("Merge Small shadows")
+  tab.click("Export this board")
+
+  other = open_tab("/", browser: "colleague")
+  other.click("What if Cache crowd paths")
+  other.add_file("board.json", "application/json", tab.downloads()[0].body)
+  other.type(css("input[type=file]"), "board.json")
+  expect frame_times(other) == ["14.00 ms", "24.00 ms", "25.00 ms", "2.00 ms"]
+  expect other.value("Project") == "Tiny" and other.value("Target frame rate") == "50"
+}
+
+test "a file that isn't a board changes nothing" {
+  tab = open_small_board()
+  tab.add_file("notes.json", "application/json", `{"project": "Other"}`.bytes)
+  tab.type(css("input[type=file]"), "notes.json")
+  expect tab.is_visible("That file isn't a board from this page, so nothing was changed.")
+  expect tab.value("Project") == "Tiny"
+}
+
+test "replacing a board asks first, and can be undone" {
+  tab = open_small_board()
+  for answer in ["Cancel", "Replace"] {
+    expect frame_times(tab).size == 4
+    tab.click("More")
+    tab.click("Load the sample")
+    tab.click(answer)
+  }
+
+  expect frame_times(tab).size == 8
+  tab.click("Undo")
+  expect cards_in(tab, "trying") == ["Lazy AI"]
+}
+
+test "the page says so when the saved board can't be read" {
+  tab = open_blank_tab()
+  tab.store(:local, "board", "not a board")
+  tab.visit("/")
+  expect tab.has_text(role(:alert), "couldn't be read")
+}
+
+test "the help opens from the keyboard" {
+  tab = open_small_board()
+  tab.press("?")
+  expect tab.is_visible(role(:dialog, "How it works"))
+}

@@ -1,0 +1,30 @@
+// Says how the page works out its figures.
+import widgets/dialog
+import widgets/shortcuts
+import ../commands
+import ../dialogs
+
+pub view Help() {
+  <dialog.Dialog class="editor stack" aria-label="How it works" on.close={dialogs.close()}>
+    <h2>"How it works"</h2>
+    <p>
+      <b>"A frame waits for its slower side. "</b>
+      "Logic and drawing run side by side. With 30 ms of logic and 40 of drawing, a frame takes 40, and faster logic earns nothing."
+    </p>
+    <p>
+      <b>"Savings overlap. "</b>
+      "Each fix shrinks what the others have left. Two that each halve a 10 ms cost leave 2.5 ms."
+    </p>
+    <p>
+      <b>"A measurement replaces its estimate. "</b>
+      "Going from 10 ms to 8 counts as 20% off that cost, in every scene that the fix applies to, whatever the guess was."
+    </p>
+    <p>
+      <b>"Only merged fixes count toward today's times. "</b>
+      "The rest are ranked on top of those, so every merge changes what they're worth."
+    </p>
+    <shortcuts.Sheet commands={commands.shortcut_keys}/>
+    <p class="lead">"The board is saved in this browser. To share it with the team, export it."</p>
+    <button class="primary" on.click={dialogs.close()}>"Got it"</button>
+  </dialog.Dialog>
+}

@@ -79,3 +79,8 @@ test "the help opens from the keyboard" {
   tab.press("?")
   expect tab.is_visible(role(:dialog, "How it works"))
 }
+
+test "nothing that someone clicks or types at random breaks the page" {
+  set_time_limit(120s)
+  open_small_board().run_random_steps(80)
+}

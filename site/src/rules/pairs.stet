@@ -23,33 +23,43 @@ spec fn needs_both(budget: Int, scene: Load, first: FixId, second: FixId) -> Boo
   now > budget and (only_both_rescue or only_both_save)
 }
 
-fn help_for(budget: Int, scene: Load, first: FixId, second: FixId) -> Help? {
-  claim (result is not none) == needs_both(budget, scene, first, second)
-  claim if result is some(help) {
-    help.scene == scene.id and help.is_rescued == (scene.time([first, second]) <= budget)
-  }
-
-  now = scene.time([])
-  if now <= budget { return none }
-  both = scene.time([first, second])
-  if both >= now { return none }
-
-  (one, other) = (scene.time([first]), scene.time([second]))
-  is_rescued = both <= budget
-  if (is_rescued and min(one, other) > budget) or (one == now and other == now) {
-    return Help { scene: scene.id, is_rescued }
-  }
-
-  none
+// Each scene's frame time with some fixes. There are many more pairs than fixes, so the times with
+// no fix and with one are worked out once and shared.
+fn times_with(forecast: Forecast, tried: [FixId]) -> List<Int> {
+  forecast.scenes.map(scene => scene.time(tried))
 }
 
-fn pair_of(forecast: Forecast, first: FixId, second: FixId) -> Pair {
-  claim result.first == first and result.second == second
-  claim result.helps.is_empty()
+fn helps_of(
+  forecast: Forecast,
+  first: FixId,
+  second: FixId,
+  now: [Int],
+  one: [Int],
+  other: [Int],
+) -> List<Help> {
+  proved require now == times_with(forecast, [])
+  proved require one == times_with(forecast, [first]) and other == times_with(forecast, [second])
+  claim result.is_empty()
     == not forecast.scenes.any(scene => needs_both(forecast.budget, scene, first, second))
+  claim every help in result {
+    any scene in forecast.scenes {
+      scene.id == help.scene
+        and needs_both(forecast.budget, scene, first, second)
+        and help.is_rescued == (scene.time([first, second]) <= forecast.budget)
+    }
+  }
 
-  helps = forecast.scenes.filter_map(scene => help_for(forecast.budget, scene, first, second))
-  Pair { first, second, helps }
+  var helps = List<Help>()
+  for at, scene in forecast.scenes {
+    if min(now[at], min(one[at], other[at])) <= forecast.budget { continue }
+    both = scene.time([first, second])
+    is_rescued = both <= forecast.budget
+    if is_rescued or (both < now[at] and one[at] == now[at] and other[at] == now[at]) {
+      helps.push(Help { scene: scene.id, is_rescued })
+    }
+  }
+
+  helps
 }
 
 spec fn is_listed_if_needed(
@@ -76,6 +86,8 @@ pub fn find_pairs(forecast: Forecast) -> List<Pair> {
     every i in 0..j { is_listed_if_needed(forecast, result, fixes[i], fixes[j]) }
   }
 
+  now = times_with(forecast, [])
+  alone = forecast.remaining.map(fix => times_with(forecast, [fix]))
   var pairs = List<Pair>()
   for later, second in forecast.remaining {
     invariant every j in 0..later {
@@ -89,8 +101,9 @@ pub fn find_pairs(forecast: Forecast) -> List<Pair> {
 
       invariant every i in 0..earlier { is_listed_if_needed(forecast, pairs, fixes[i], second) }
 
-      pair = pair_of(forecast, forecast.remaining[earlier], second)
-      if not pair.helps.is_empty() { pairs.push(pair) }
+      first = forecast.remaining[earlier]
+      helps = helps_of(forecast, first, second, now, alone[earlier], alone[later])
+      if not helps.is_empty() { pairs.push(Pair { first, second, helps }) }
     }
   }
 

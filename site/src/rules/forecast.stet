@@ -25,6 +25,7 @@ pub fn budget_for(fps: Fps) -> Int {
 pub fn Forecast.new(board: Board) -> Forecast {
   claim result.budget == budget_for(board.target_fps)
   claim result.scenes.size == board.scenes.size
+  claim every id, scene in board.scenes { result.scenes.has(load_of(board, id, scene)) }
   claim every id: FixId {
     result.remaining.has(id) == (board.fixes.get(id) is some(fix) and fix.stage != :merged)
   }

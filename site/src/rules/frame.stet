@@ -82,6 +82,13 @@ pub fn Frame.time(self) -> Int {
 // In a tie, both sides are the slower one.
 pub fn Frame.waits_for(self, side: Side) -> Bool { @on(side) == @time() }
 
+// If a fix was measured taking a cost from one time to another, the forecast for a cost of that
+// size is just what was measured.
+pub proof fn measurement_comes_true(work: Work, saving: Saving) {
+  require work.savings == [saving] and work.time == saving.share.whole
+  claim work.time_left([saving.fix]) == saving.share.kept
+}
+
 // Trying more fixes never makes a side slower.
 pub proof fn more_fixes_never_hurt(work: [Work], fewer: [FixId], more: [FixId]) {
   require every fix in fewer { more.has(fix) }

@@ -37,7 +37,11 @@ pub fn worth_of(forecast: Forecast, tried: [FixId]) -> Worth {
 // looks better, and then to the quicker one.
 pub fn rank(board: Board, forecast: Forecast) -> List<Ranked> {
   claim every id, fix in board.fixes { result.any(it => it.id == id) == (fix.stage != :merged) }
-  claim every it in result { it.worth == worth_of(forecast, [it.id]) }
+  claim result.size == board.fixes.values().count(fix => fix.stage != :merged)
+  claim every it in result {
+    board.fixes.get(it.id) == it.fix and it.worth == worth_of(forecast, [it.id])
+  }
+
   claim every at in 1..result.size {
     result[at - 1].worth.rescued.size >= result[at].worth.rescued.size
   }

@@ -84,3 +84,15 @@ test "nothing that someone clicks or types at random breaks the page" {
   set_time_limit(120s)
   open_small_board().run_random_steps(80)
 }
+
+test "every tab and the fix's form fit a phone" {
+  tab = open_tab("/")
+  tab.resize(375, 800)
+  for name in ["Board", "Ranking", "Pairs", "Route", "Scene times"] {
+    tab.click(role(:tab, name))
+    expect not tab.overflows_horizontally(css("html"))
+  }
+
+  tab.click("New fix")
+  expect not tab.overflows_horizontally(role(:dialog, "New fix"))
+}

@@ -1,4 +1,4 @@
-.stages { display: grid; grid-template-columns: repeat(4, minmax(13.5rem, 1fr)); gap: 0.65rem; overflow-x: auto; }
+.stages { display: grid; grid-template-columns: repeat(4, minmax(12.6rem, 1fr)); gap: 0.65rem; overflow-x: auto; }
 
 .stage {
   position: relative;
@@ -34,3 +34,5 @@ h2::before {
 
 .archive { padding: 0.35rem; font-size: 0.8125rem; overflow-wrap: anywhere; }
 .archive div { margin-block-start: 0.5rem; }
+
+@media (max-width: 40rem) { .stages { grid-template-columns: repeat(4, 82%); } }

@@ -11,6 +11,7 @@ test "each card shows its rank and its worth, and a column is in order of rank" 
   expect worth_on(tab, "Flat water") == "4.00 ms nearer No scene reaches the target"
   expect tab.texts(css(".cut"))
     == ["Water −50% est.", "Physics −25% est.", "AI −25% est.", "Shadows −50% 90%"]
+  expect tab.texts(css(".days")) == ["0.5 days", "2 days", "3 days", "1 day"]
   expect tab.texts(css(".loss")) == ["Obvious visual loss.", "Slight visual loss. Softer edges"]
 }
 

@@ -6,7 +6,7 @@ import ../rules/frame { FixId }
 import ../state
 import ../what_if
 import ./fix_parts { Cuts, LossNote, TryBox, WorthLine }
-import ./wording { days, scene_count }
+import ./wording { days }
 
 table next_step(stage: Stage) -> (Str, Stage)? {
   :idea     => ("Start", Stage.trying)
@@ -32,14 +32,16 @@ pub view FixCard(id: FixId, on.move: Stage) {
     </h3>
     <Cuts fix={fix}/>
     if place is some(at) {
-      <WorthLine forecast={state.forecast} id={id} worth={state.ranking[at].worth}/>
+      <div class="value">
+        <WorthLine forecast={state.forecast} id={id} worth={state.ranking[at].worth}/>
+        <span class="days">{days(fix.days)}</span>
+      </div>
     }
     <Partner id={id}/>
     <LossNote fix={fix}/>
     if next_step(fix.stage) is some((verb, stage)) {
       <footer>
         <label class="try"><TryBox id={id}/> "What if"</label>
-        <span class="days">{days(fix.days)}</span>
         <button class="small next" aria-label="{verb} {fix.title}" on.click={on.move(stage)}>
           {verb} <Icon name={icons.arrow_right}/>
         </button>
@@ -52,7 +54,11 @@ pub view FixCard(id: FixId, on.move: Stage) {
 view Partner(id: FixId) {
   pair = state.pairs.first_where(it => it.first == id or it.second == id) else return
   partner = state.title_of(if pair.first == id { pair.second } else { pair.first })
-  gain = if pair.rescued() > 0 { "+{scene_count(pair.rescued())}" } else { "Saves time" }
+  gain = if pair.rescued() > 0 {
+    pair.rescued().with_noun("more scene", "more scenes")
+  } else {
+    "Saves time"
+  }
 
   <button
     class="plain partner"

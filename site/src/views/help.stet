@@ -8,6 +8,9 @@ pub view Help() {
   <dialog.Dialog class="editor stack" aria-label="How it works" on.close={dialogs.close()}>
     <h2>"How it works"</h2>
     <p>
+      "Enter each scene's times from the profiler, and then add the fixes that might shrink them."
+    </p>
+    <p>
       <b>"A frame waits for its slower side. "</b>
       "Logic and drawing run side by side. With 30 ms of logic and 40 of drawing, a frame takes 40, and faster logic earns nothing."
     </p>

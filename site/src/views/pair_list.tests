@@ -25,7 +25,8 @@ test "a pair shows what each fix does alone, and what both do" {
 
 test "a card names its partner until one of them is merged" {
   tab = open_small_board()
-  expect tab.texts(css(".partner")) == ["+1 scene with Small shadows", "+1 scene with Lazy AI"]
+  expect tab.texts(css(".partner"))
+    == ["1 more scene with Small shadows", "1 more scene with Lazy AI"]
   tab.click(on_card("Lazy AI", ".partner"))
   expect tab.is_checked("What if Lazy AI") and tab.is_checked("What if Small shadows")
 

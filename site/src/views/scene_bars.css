@@ -14,7 +14,7 @@
   pointer-events: none;
 }
 
-.track > div { flex: none; transition: width 0.45s ease, opacity 0.3s; }
+.track > div { flex: none; transition: width 0.45s ease, background-color 0.3s; }
 
 .cost {
   container-type: inline-size;
@@ -32,7 +32,8 @@
 .cost span { display: block; padding-inline: 3px; overflow: hidden; text-overflow: ellipsis; }
 @container (max-width: 2.6rem) { .cost span { visibility: hidden; } }
 
-.lane:not(.slower) .cost { opacity: 0.5; }
+/* The faster side fades, since the frame doesn't wait for it. */
+.lane:not(.slower) .cost { background: color-mix(in oklab, var(--side) 40%, var(--card)); color: var(--foreground); font-weight: 400; }
 
 .saving { background: var(--hatch); }
 .saved { background: var(--ghost); }

@@ -26,3 +26,11 @@ ul { margin: 0; padding: 0; list-style: none; }
 .rate { margin-inline-start: auto; font-size: 0.75rem; color: var(--muted-foreground); white-space: nowrap; }
 .was { font-size: 0.75rem; color: var(--muted-foreground); }
 .frame-time { color: var(--verdict); font-variant-numeric: tabular-nums; white-space: nowrap; }
+
+@media (max-width: 62rem) {
+  .scenes { border-inline-start: 0; border-block-start: 1px solid var(--border); overflow: visible; }
+
+  /* The scenes are out of sight below the board, so a trial's result stays at the window's foot. */
+  .summary.trial { position: fixed; inset: auto 0.5rem 0.5rem; z-index: 2; margin: 0; padding-inline: 1rem; border: 1px solid var(--primary); background: var(--card); box-shadow: 0 4px 20px rgb(0 0 0 / 25%); }
+  .scenes:has(.trial) { padding-block-end: 6rem; }
+}

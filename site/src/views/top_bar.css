@@ -21,3 +21,13 @@ h1 :global(svg) { box-sizing: content-box; padding: 0.4rem; border-radius: 8px; 
 .target input { width: 3.6rem; text-align: center; font-weight: 650; }
 
 .tools { display: flex; align-items: center; gap: 0.25rem; margin-inline-start: auto; }
+
+@media (max-width: 40rem) {
+  .top { padding-inline: 0.75rem; column-gap: 0.25rem; }
+  h1 { flex-basis: 55%; font-size: 0.9375rem; }
+  .target { margin-inline-start: auto; font-size: 0.875rem; }
+  .target input { width: 3rem; padding-inline: 0; }
+  .project { order: 1; flex-basis: 100%; }
+  .tools { order: 2; flex-basis: 100%; }
+  .tools .primary { margin-inline-start: auto; }
+}

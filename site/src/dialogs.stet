@@ -2,13 +2,18 @@
 import widgets/dialog
 import ./rules/fix { SceneId, Stage }
 import ./rules/frame { FixId }
+import ./state
 
 // A fix or a scene that has no id is a new one. The stage is where the fix will go once it's saved.
 pub type Dialog = fix(FixId?, Stage) | scene(SceneId?) | costs | help
 
 pub var current: Dialog? = none
 
-pub fn open(take chosen: Dialog) { @current = chosen }
+// A toast can be pressed through a dialog, so its Undo could change the board under the form.
+pub fn open(take chosen: Dialog) {
+  state.offer_undo.stop()
+  @current = chosen
+}
 
 pub fn close() { @current = none }
 

@@ -33,6 +33,13 @@ test "a toast's Undo is only for the change that it names" {
   expect not tab.is_visible("Undo")
 }
 
+test "a toast's Undo goes when a form opens" {
+  tab = open_small_board()
+  tab.click("Merge Small shadows")
+  tab.click("Edit Small shadows")
+  expect not tab.is_visible("Undo")
+}
+
 test "two tabs keep each other's changes, and neither can undo the other's" {
   first = open_small_board()
   second = open_tab("/")

@@ -53,3 +53,22 @@ test "a new target changes every worth, and a target of 0 is turned down" {
   tab.press("enter")
   expect worth_on(tab, "Flat water") == "No credit It saves nothing in a slow scene"
 }
+
+test "an unmeasured card that's dropped on Merged waits for its measurement" {
+  tab = open_small_board()
+  tab.drag(on_card("Lazy AI", ".cuts"), css("[data-stage=merged] .cards"))
+  tab.press("escape")
+  expect cards_in(tab, "trying") == ["Lazy AI"] and frame_times(tab)[2] == "25.00 ms"
+
+  tab.drag(on_card("Lazy AI", ".cuts"), css("[data-stage=merged] .cards"))
+  tab.type("Before, ms", "20")
+  tab.type("After, ms", "10")
+  tab.click("Save fix")
+  expect cards_in(tab, "merged") == ["Lazy AI"] and frame_times(tab)[2] == "15.00 ms"
+}
+
+test "a double click moves one card by one stage" {
+  tab = open_small_board()
+  tab.double_click("Start Flat water")
+  expect cards_in(tab, "idea") == ["Sleepy physics"] and not tab.is_visible("Save fix")
+}

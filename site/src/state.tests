@@ -24,7 +24,7 @@ test "Undo and Redo step through the changes" {
 test "a toast's Undo is only for the change that it names" {
   tab = open_small_board()
   tab.click("Merge Small shadows")
-  expect tab.is_visible("Merged “Small shadows”, for 2 scenes on target.")
+  expect tab.is_visible("Merged “Small shadows”. That makes 2 scenes on target.")
   tab.click("Undo")
   expect cards_in(tab, "merged") == []
 

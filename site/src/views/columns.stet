@@ -33,7 +33,9 @@ fn move_to(id: FixId, stage: Stage) {
 
   if stage == :merged {
     on_target = state.forecast.on_target([]).size
-    state.offer_undo("Merged “{state.title_of(id)}”, for {scene_count(on_target)} on target.")
+    state.offer_undo(
+      "Merged “{state.title_of(id)}”. That makes {scene_count(on_target)} on target."
+    )
   }
 }
 

@@ -17,8 +17,7 @@ h3 { display: flex; align-items: start; gap: 0.45rem; margin: 0; padding-inline-
 
 footer { display: flex; flex-wrap: wrap; align-items: center; gap: 0.4rem; font-size: 0.75rem; white-space: nowrap; }
 .try { gap: 0.3rem; font-size: inherit; }
-.value { position: relative; }
-.days { position: absolute; inset: 0.1rem 0 auto auto; font-size: 0.75rem; color: var(--muted-foreground); }
+.days { float: inline-end; margin-inline-start: 0.4rem; line-height: 1.15rem; font-size: 0.75rem; color: var(--muted-foreground); }
 .next { margin-inline-start: auto; gap: 0.2rem; padding-inline: 0.45rem; font-size: 0.75rem; }
 
 .title { flex: 0 1 auto; min-width: 0; font: inherit; text-align: start; text-wrap: wrap; }

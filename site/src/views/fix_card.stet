@@ -32,9 +32,9 @@ pub view FixCard(id: FixId, on.move: Stage) {
     </h3>
     <Cuts fix={fix}/>
     if place is some(at) {
-      <div class="value">
-        <WorthLine forecast={state.forecast} id={id} worth={state.ranking[at].worth}/>
+      <div>
         <span class="days">{days(fix.days)}</span>
+        <WorthLine forecast={state.forecast} id={id} worth={state.ranking[at].worth}/>
       </div>
     }
     <Partner id={id}/>
@@ -42,7 +42,12 @@ pub view FixCard(id: FixId, on.move: Stage) {
     if next_step(fix.stage) is some((verb, stage)) {
       <footer>
         <label class="try"><TryBox id={id}/> "What if"</label>
-        <button class="small next" aria-label="{verb} {fix.title}" on.click={on.move(stage)}>
+        // A double click's second half would land on the card that has taken this one's place.
+        <button
+          class="small next"
+          aria-label="{verb} {fix.title}"
+          on.click={if event.click_count <= 1 { on.move(stage) }}
+        >
           {verb} <Icon name={icons.arrow_right}/>
         </button>
       </footer>

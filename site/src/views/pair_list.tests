@@ -51,3 +51,14 @@ test "a long list of pairs comes a page at a time" {
   tab.click("Show more pairs")
   expect tab.count(css(".pair")) == 10 + 5 + 1
 }
+
+test "a pair that only breaks a tie claims no scene" {
+  var board = small_board()
+  board.remove_scene(example.docks)
+  board.add_scene(example.scene("Tie", [100, 0, 100, 0]))
+  tab = open_with(board)
+  expect tab.texts(on_card("Lazy AI", ".partner")) == ["Saves time with Small shadows"]
+  tab.click("Pairs")
+  expect tab.texts(css(".help p")) == ["Tie. Neither saves any time by itself."]
+  expect tab.texts(css(".pair footer > :not(button)")) == ["4 days"]
+}

@@ -32,3 +32,13 @@ test "the bars are drawn to one scale, with what a merged fix has saved" {
   expect styles == ["width: 25%;", "width: 10%;", "width: 25%;"]
   expect tab.attribute(css(".scene:first-child .bars"), "style") == "--target: 50%;"
 }
+
+test "a scene that's tried down to exactly its budget is drawn as on target" {
+  var board = example.small_board()
+  board.add_scene(example.scene("Longest", [40]))
+  tab = open_with(board)
+  tab.click("What if Lazy AI")
+  expect tab.texts(css(".on-target .name")) == ["Field", "Menu"]
+  expect tab.texts(css(".time.over")) == ["24.00", "26.00", "30.00"]
+  expect tab.attribute(css(".scene:last-child [data-side=logic] .saving"), "style") == "width: 25%;"
+}

@@ -99,9 +99,6 @@ pub proof fn more_fixes_never_hurt(work: [Work], fewer: [FixId], more: [FixId]) 
   prove every it in work { it.time_left(more) <= it.time_left(fewer) } by {
     compounds_to_less(it.time * fine_steps, it.savings, fewer, more)
   }
-
-  sum_le(work, it => it.time_on(:logic, more), it => it.time_on(:logic, fewer))
-  sum_le(work, it => it.time_on(:drawing, more), it => it.time_on(:drawing, fewer))
 }
 
 // Fixes that leave a scene's slower side alone do nothing for its frame time.
@@ -117,8 +114,6 @@ pub proof fn faster_side_earns_nothing(work: [Work], slower: Side, tried: [FixId
   prove every it in work { it.time_on(slower, tried) == it.time_on(slower, []) } by {
     if it.side == slower { compounds_alike(it.time * fine_steps, it.savings, tried) }
   }
-
-  sum_same(work, it => it.time_on(slower, tried), it => it.time_on(slower, []))
 }
 
 proof fn compounds_to_less(amount: Int, savings: [Saving], fewer: [FixId], more: [FixId]) {

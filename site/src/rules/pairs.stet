@@ -90,10 +90,6 @@ pub fn find_pairs(forecast: Forecast) -> List<Pair> {
   alone = forecast.remaining.map(fix => times_with(forecast, [fix]))
   var pairs = List<Pair>()
   for later, second in forecast.remaining {
-    invariant every j in 0..later {
-      every i in 0..j { is_listed_if_needed(forecast, pairs, fixes[i], fixes[j]) }
-    }
-
     for earlier in 0..later {
       invariant every j in 0..later {
         every i in 0..j { is_listed_if_needed(forecast, pairs, fixes[i], fixes[j]) }

@@ -74,6 +74,29 @@ test "the page says so when the saved board can't be read" {
   expect tab.has_text(role(:alert), "couldn't be read")
 }
 
+test "a board from the first layout opens, and a new cost inherits none of its times" {
+  old_board = `{"project":"Old","target_fps":30,"costs":[[1,{"name":"AI","side":"logic"}]],`
+    + `"scenes":[[2,{"name":"Cave","times":[[1,20],[4,30]]}]],`
+    + `"fixes":[[3,{"title":"Hollow","stage":"merged","cuts":[]}]],"next_id":4}`
+  tab = open_blank_tab()
+  if each("saved", "imported") == "saved" {
+    tab.store(:local, "board", old_board)
+    tab.visit("/")
+  } else {
+    tab.visit("/")
+    tab.add_file("board.json", "application/json", old_board.bytes)
+    tab.type(css("input[type=file]"), "board.json")
+  }
+
+  expect cards_in(tab, "trying") == ["Hollow"] and cards_in(tab, "merged") == []
+  tab.click("Scene times")
+  tab.click("Edit costs")
+  tab.type("New logic cost", "Audio")
+  tab.press("enter")
+  tab.click("Done")
+  expect tab.value("Audio in Cave") == "0.00" and frame_times(tab) == ["20.00 ms"]
+}
+
 test "the help opens from the keyboard" {
   tab = open_small_board()
   tab.press("?")

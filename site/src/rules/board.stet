@@ -2,6 +2,7 @@
 // from anything else: merging a fix leaves the scenes' times as they were entered.
 import json { Json }
 import ./fix { Fix, Ms, Name, SceneId, Stage, Tenths }
+import ./first_layout { BoardV1 }
 import ./frame { CostId, FixId, Side }
 
 pub type Fps = Int where 1 <= it <= 1000, "must be a whole number from 1 to 1000"
@@ -27,22 +28,69 @@ pub type Board {
   next_id: Int,
 }
   // Nothing is in Measured or Merged on a guess, so the current frame times never rest on one.
-  claim every _, fix in @fixes { fix.can_be_in(fix.stage) }
+  claim every _, fix in @fixes {
+    if fix.stage == :measured or fix.stage == :merged {
+      not fix.cuts.is_empty() and every _, cut in fix.cuts { cut.measurement is not none }
+    }
+  }
+  // Only costs and scenes that are on the board are named, so a new one inherits no time or fix.
   claim every _, fix in @fixes {
     every cost, _ in fix.cuts { @costs.has(cost) }
   }
-  // Ids aren't used twice, so nothing new replaces something old or inherits its times.
+  claim every _, fix in @fixes {
+    if fix.only_in is some(chosen) {
+      every scene in chosen { @scenes.has(scene) }
+    }
+  }
+  claim every _, scene in @scenes {
+    every cost, _ in scene.times { @costs.has(cost) }
+  }
+  // Ids aren't used twice, so nothing new replaces something old.
   claim every id, _ in @costs { Int(id) < @next_id }
   claim every id, _ in @scenes { Int(id) < @next_id }
   claim every id, _ in @fixes { Int(id) < @next_id }
 
-pub Board is Json
+pub Board is Json {
+  is_saved = true
+  version = 2
+
+  // The first layout allowed a few things that this one doesn't. None of them counted toward any
+  // figure, so such a board is mended and not refused.
+  fn upgrade(take old: BoardV1) -> Board {
+    var board = Board {
+      project: old.project,
+      target_fps: old.target_fps,
+      costs: old.costs,
+      scenes: Map(),
+      fixes: Map(),
+      archive: old.archive,
+      next_id: old.next_id,
+    }
+
+    for id, scene in old.scenes { board.scenes[id] = scene.within(board.costs) }
+    for id, fix in old.fixes {
+      stage = if fix.can_be_in(fix.stage) { fix.stage } else { Stage.trying }
+      board.fixes[id] = Fix { ..fix_within(fix, board.scenes), stage }
+    }
+
+    board
+  }
+}
 
 pub fn Board.new(project: Str, target_fps: Fps) -> Board {
   Board { project, target_fps, costs: Map(), scenes: Map(), fixes: Map(), next_id: 1 }
 }
 
 pub fn Scene.time(self, cost: CostId) -> Ms { @times.get(cost) else 0 }
+
+// A form may still name a cost or a scene that another tab has deleted. These two leave it out.
+fn Scene.within(self, costs: Map<CostId, Cost>) -> Scene {
+  Scene { name: @name, times: @times.filter((cost, _) => costs.has(cost)) }
+}
+
+fn fix_within(fix: Fix, scenes: Map<SceneId, Scene>) -> Fix {
+  Fix { ..fix, only_in: fix.only_in.map(chosen => chosen.filter(scene => scenes.has(scene))) }
+}
 
 pub fn Board.costs_by_side(self) -> List<CostId> {
   @costs.keys().sorted_by(id => @costs.get(id)?.side == :drawing)
@@ -74,46 +122,51 @@ pub fn Board.remove_cost(edit self, id: CostId) {
   for _, edit scene in @scenes { scene.times.retain((other, _) => other != id) }
 }
 
-pub fn Board.add_scene(edit self, take scene: Scene) -> ignorable SceneId {
+pub fn Board.add_scene(edit self, scene: Scene) -> ignorable SceneId {
   id = SceneId(@take_id())
-  @scenes[id] = scene
+  @scenes[id] = scene.within(@costs)
   id
 }
 
-pub fn Board.replace_scene(edit self, id: SceneId, take scene: Scene) {
+pub fn Board.replace_scene(edit self, id: SceneId, scene: Scene) {
   if not @scenes.has(id) { fail Refusal.gone }
-  @scenes[id] = scene
+  @scenes[id] = scene.within(@costs)
 }
 
-// Does nothing if the scene has been deleted.
+// Does nothing if the scene or the cost has been deleted.
 pub fn Board.set_time(edit self, id: SceneId, cost: CostId, time: Ms) {
-  if edit @scenes.get(id) is some(scene) { scene.times[cost] = time }
+  if @costs.has(cost) and edit @scenes.get(id) is some(scene) { scene.times[cost] = time }
 }
 
 // A fix that was only for this scene is left applying to none.
-pub fn Board.remove_scene(edit self, id: SceneId) { @scenes.retain((other, _) => other != id) }
+pub fn Board.remove_scene(edit self, id: SceneId) {
+  @scenes.retain((other, _) => other != id)
+  for _, edit fix in @fixes {
+    if edit fix.only_in is some(chosen) { chosen.retain(other => other != id) }
+  }
+}
 
 fn Board.check_fix(self, fix: Fix) {
   if not fix.can_be_in(fix.stage) { fail Refusal.needs_measurement }
   if fix.cuts.any((cost, _) => not @costs.has(cost)) { fail Refusal.unknown_cost }
 }
 
-pub fn Board.add_fix(edit self, take fix: Fix) -> ignorable FixId {
+pub fn Board.add_fix(edit self, fix: Fix) -> ignorable FixId {
   claim every id, other in old @fixes { @fixes.get(id) == other }
 
   @check_fix(fix)
   id = FixId(@take_id())
-  @fixes[id] = fix
+  @fixes[id] = fix_within(fix, @scenes)
   id
 }
 
-pub fn Board.replace_fix(edit self, id: FixId, take fix: Fix) {
+pub fn Board.replace_fix(edit self, id: FixId, fix: Fix) {
   claim if fails { identical(self, old self) }
   claim identical(@scenes, old @scenes)
 
   if not @fixes.has(id) { fail Refusal.gone }
   @check_fix(fix)
-  @fixes[id] = fix
+  @fixes[id] = fix_within(fix, @scenes)
 }
 
 pub fn Board.move_fix(edit self, id: FixId, stage: Stage) {

@@ -1,4 +1,6 @@
-import ./example { ai, cave, flat_water, guessed, lazy_ai, small_board, small_shadows, water }
+import ./example {
+  ai, cave, docks, flat_water, guessed, lazy_ai, small_board, small_shadows, water,
+}
 
 test "only a measured fix can go to Measured or Merged" {
   var board = small_board()
@@ -40,4 +42,35 @@ test "a board reads back from JSON, unless it breaks a rule" {
   expect json.try_decode<Board>(text.replace(`"trying"`, `"merged"`)) is none
   expect json.try_decode<Board>(text.replace(`"next_id":13`, `"next_id":12`)) is none
   expect json.try_decode<Board>(text.replace(`"after":10`, `"after":30`)) is none
+}
+
+test "a file can't merge a fix with no costs, or name a cost or a scene that isn't there" {
+  text = json.encode(small_board())
+  (part, damaged) = each(
+    (`"idea","cuts":[[4,{"estimate":50}]]`, `"merged","cuts":[]`),
+    (`[4,10.00]`, `[13,10.00]`),
+    (`"days":0.5`, `"only_in":[5,13]`),
+  )
+
+  expect json.try_decode<Board>(text.replace(part, damaged)) is none
+}
+
+test "a form that names something deleted is saved without it" {
+  var board = small_board()
+  board.remove_fix(flat_water)
+  board.remove_cost(water)
+  board.remove_scene(docks)
+
+  board.replace_scene(cave, example.scene("Cave", [1, 2, 3, 4]))
+  board.set_time(cave, water, 5)
+  added = board.add_scene(example.scene("Cave", [1, 2, 3, 4]))
+  for id in [cave, added] {
+    expect board.scenes.get(id) == example.scene("Cave", [1, 2, 3])
+  }
+
+  local = Fix { title: "Local", cuts: guessed(ai, 5), only_in: [cave, docks] }
+  board.replace_fix(lazy_ai, local)
+  for id in [lazy_ai, board.add_fix(local)] {
+    expect board.fixes.get(id) == Fix { ..local, only_in: [cave] }
+  }
 }

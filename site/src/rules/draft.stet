@@ -36,7 +36,7 @@ pub table Problem   | message: Str {
   no_days           | "Say how many days of work it needs."
 }
 
-pub fn draft_of(board: Board, fix: Fix) -> FixDraft {
+pub fn draft_of(fix: Fix) -> FixDraft {
   var cuts = List<CutDraft>()
   for cost, cut in fix.cuts {
     (before, after) = (cut.measurement?.before, cut.measurement?.after)
@@ -48,7 +48,7 @@ pub fn draft_of(board: Board, fix: Fix) -> FixDraft {
     stage: fix.stage,
     cuts,
     is_everywhere: fix.only_in is none,
-    scenes: (fix.only_in else []).filter(scene => board.scenes.has(scene)),
+    scenes: fix.only_in else [],
     days: fix.days,
     loss: fix.loss,
     note: fix.note,

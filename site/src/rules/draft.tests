@@ -9,8 +9,8 @@ fn timed(before: Ms?, after: Ms?) -> FixDraft {
 test "a fix that's opened and saved is unchanged" {
   board = small_board()
   for _, fix in board.fixes {
-    expect draft_of(board, fix).finish() == fix
-    expect draft_of(board, Fix { ..fix, only_in: [cave] }).finish().only_in == [cave]
+    expect draft_of(fix).finish() == fix
+    expect draft_of(Fix { ..fix, only_in: [cave] }).finish().only_in == [cave]
   }
 }
 

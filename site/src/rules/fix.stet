@@ -65,7 +65,9 @@ pub fn Cut.percent(self) -> Int {
 
 expect Cut { estimate: 5, measurement: Measurement { before: 3, after: 1 } }.percent() == 67
 
-pub fn Fix.is_measured(self) -> Bool { @cuts.all((_, cut) => cut.measurement is not none) }
+pub fn Fix.is_measured(self) -> Bool {
+  not @cuts.is_empty() and @cuts.all((_, cut) => cut.measurement is not none)
+}
 
 pub fn Fix.can_be_in(self, stage: Stage) -> Bool { not stage.needs_measurement or @is_measured() }
 

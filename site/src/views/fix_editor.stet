@@ -10,7 +10,7 @@ import ./fix_fields { CutFields, Preview, SceneChoices }
 
 fn first_draft(id: FixId?, stage: Stage) -> FixDraft {
   if id is some(known) and state.board.fixes.get(known) is some(fix) {
-    return FixDraft { ..draft_of(state.board, fix), stage }
+    return FixDraft { ..draft_of(fix), stage }
   }
 
   var blank = FixDraft { stage }

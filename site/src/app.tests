@@ -1,5 +1,5 @@
 import test_tabs { css, open_blank_tab, open_tab, role }
-import ./pages { cards_in, frame_times, open_small_board, worth_on }
+import ./pages { add_fix, cards_in, frame_times, open_small_board, worth_on }
 
 with test_tabs
 
@@ -65,6 +65,14 @@ test "replacing a board asks first, and can be undone" {
   expect frame_times(tab).size == 8
   tab.click("Undo")
   expect cards_in(tab, "trying") == ["Lazy AI"]
+}
+
+test "a sample whose changes have been undone is replaced without asking" {
+  tab = open_tab("/")
+  add_fix(tab, "Passing thought")
+  tab.click("Undo last change")
+  tab.click("Start your own")
+  expect frame_times(tab) == []
 }
 
 test "the page says so when the saved board can't be read" {

@@ -57,7 +57,8 @@ pub fn load_sample() { replace_board(sample.sample_board(), "Loaded the sample."
 action replace_board(next: Board, news: Text) {
   skip if running
 
-  has_work = state.board != sample.sample_board() and state.board != sample.empty_board()
+  starters = [sample.sample_board(), sample.empty_board()]
+  has_work = starters.all(starter => starter.in_place_of(state.board) != state.board)
   detail = "Export it first if you want to keep it."
   if has_work
       and not await dialog.confirm(

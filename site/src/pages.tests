@@ -13,6 +13,13 @@ pub fn open_with(board: Board) -> BrowserTab {
 
 pub fn open_small_board() -> BrowserTab { open_with(example.small_board()) }
 
+pub fn add_fix(tab: BrowserTab, title: Str) {
+  tab.click("New fix")
+  tab.type("Title", title)
+  tab.type("Estimate, % less", "10")
+  tab.click("Save fix")
+}
+
 pub fn frame_times(tab: BrowserTab) -> List<Text> { tab.texts(css(".scenes .frame-time")) }
 
 pub fn cards_in(tab: BrowserTab, stage: Str) -> List<Text> {

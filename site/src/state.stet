@@ -36,7 +36,7 @@ pub fn change<E>(make_change: pure fn(edit Board) fails E) fails E {
   offer_undo.stop()
 }
 
-pub fn replace_with(next: Board) { change(board => board = next) }
+pub fn replace_with(next: Board) { change(board => board = next.in_place_of(board)) }
 
 pub fn undo() {
   var version = copy @board
@@ -49,7 +49,7 @@ pub fn redo() {
 }
 
 fn restore(version: Board) {
-  @slot.set(version)
+  @slot.set(version.in_place_of(@board))
   offer_undo.stop()
 }
 

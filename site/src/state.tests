@@ -1,5 +1,5 @@
-import test_tabs { css, open_tab }
-import ./pages { cards_in, frame_times, open_small_board }
+import test_tabs { css, open_tab, role }
+import ./pages { add_fix, cards_in, frame_times, open_small_board }
 
 with test_tabs
 
@@ -51,4 +51,17 @@ test "two tabs keep each other's changes, and neither can undo the other's" {
   for tab in [first, second] {
     expect tab.texts(css(".stage .count")) == ["0", "3", "0", "1"]
   }
+}
+
+test "a form for a fix that another tab has undone can't overwrite the next fix" {
+  first = open_small_board()
+  add_fix(first, "Undone")
+  second = open_tab("/")
+  second.click("Edit Undone")
+  first.click("Undo last change")
+  add_fix(first, "Next")
+
+  second.click("Save fix")
+  expect cards_in(first, "idea").has("Next")
+  expect second.texts(role(:alert)) == ["That has been deleted, perhaps in another tab."]
 }

@@ -1,5 +1,5 @@
 import test_tabs { css }
-import ./pages { frame_times, open_small_board, worth_on }
+import ./pages { add_fix, frame_times, open_small_board, worth_on }
 
 with test_tabs
 
@@ -16,6 +16,15 @@ test "ticked fixes show on the scenes, and leave the ranking alone" {
   tab.click("Clear")
   expect frame_times(tab) == ["24.00 ms", "26.00 ms", "25.00 ms", "4.00 ms"]
   expect not tab.is_checked("What if Lazy AI")
+}
+
+test "a new fix doesn't inherit the tick of one that was undone" {
+  tab = open_small_board()
+  add_fix(tab, "First")
+  tab.click("What if First")
+  tab.click("Undo last change")
+  add_fix(tab, "Second")
+  expect not tab.is_checked("What if Second")
 }
 
 test "a ticked fix that's merged isn't counted twice" {

@@ -105,6 +105,15 @@ fn Board.take_id(edit self) -> Int {
   @next_id - 1
 }
 
+// This board, to take the place of `current`. The ids that `current` has given out stay used, since
+// a form or a What if may still hold one.
+pub fn Board.in_place_of(self, current: Board) -> Board {
+  claim identical(result, Board { ..self, next_id: result.next_id })
+  claim result.next_id >= current.next_id
+
+  Board { ..copy self, next_id: max(@next_id, current.next_id) }
+}
+
 pub fn Board.add_cost(edit self, take cost: Cost) -> ignorable CostId {
   id = CostId(@take_id())
   @costs[id] = cost

@@ -72,6 +72,8 @@ pub fn Fix.is_measured(self) -> Bool {
 pub fn Fix.can_be_in(self, stage: Stage) -> Bool { not stage.needs_measurement or @is_measured() }
 
 pub fn Fix.applies_to(self, scene: SceneId) -> Bool {
+  claim result == (@only_in is none or @only_in is some(chosen) and chosen.has(scene))
+
   scenes = @only_in else return true
   scenes.has(scene)
 }

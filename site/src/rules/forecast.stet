@@ -38,10 +38,11 @@ pub fn Forecast.new(board: Board) -> Forecast {
 }
 
 fn load_of(board: Board, id: SceneId, scene: Scene) -> Load {
+  claim result.id == id and result.name == scene.name
   claim result.work.map(it => it.cost) == board.costs.keys()
   claim every it in result.work {
     board.costs.get(it.cost)?.side == it.side
-      and it.time == scene.time(it.cost).units
+      and it.time == (scene.times.get(it.cost)?.units else 0)
       and it.savings == savings_on(board.fixes, id, it.cost)
   }
 
@@ -87,7 +88,11 @@ fn savings_on(fixes: Map<FixId, Fix>, scene: SceneId, cost: CostId) -> List<Savi
 // The frame with every merged fix, and with those that are `tried` as well.
 pub fn Load.frame(self, tried: [FixId]) -> Frame { frame_of(@work, tried) }
 
-pub fn Load.time(self, tried: [FixId]) -> Int { @frame(tried).time() }
+pub fn Load.time(self, tried: [FixId]) -> Int {
+  claim result == max(frame_of(@work, tried).logic, frame_of(@work, tried).drawing)
+
+  @frame(tried).time()
+}
 
 // A side's time as it was entered, before any fix.
 pub fn Load.entered(self, side: Side) -> Int {
@@ -100,6 +105,11 @@ pub fn Forecast.overrun(self, scene: Load, tried: [FixId]) -> Int {
 }
 
 pub fn Forecast.on_target(self, tried: [FixId]) -> List<SceneId> {
+  claim result.size == @scenes.count(scene => scene.time(tried) <= @budget)
+  claim every id: SceneId {
+    result.has(id) == any scene in @scenes { scene.id == id and scene.time(tried) <= @budget }
+  }
+
   @scenes.filter(scene => scene.time(tried) <= @budget).map(scene => scene.id)
 }
 

@@ -38,7 +38,8 @@ spec fn compounded(amount: Int, savings: [Saving], tried: [FixId]) -> Int {
 
   last = savings.last() else return amount
   left = compounded(amount, savings[..savings.size - 1], tried)
-  if last.counts(tried) { left * last.share.kept / last.share.whole } else { left }
+  if not last.is_merged and not tried.has(last.fix) { return left }
+  left * last.share.kept / last.share.whole
 }
 
 pub fn Work.time_left(self, tried: [FixId]) -> Time {
@@ -61,6 +62,13 @@ fn Work.time_on(self, side: Side, tried: [FixId]) -> Int {
 }
 
 pub fn frame_of(work: [Work], tried: [FixId]) -> Frame {
+  // A side's time is the sum of what's left of its own costs.
+  claim result.logic == work.filter(it => it.side == :logic).sum(it => it.time_left(tried))
+  claim result.drawing == work.filter(it => it.side == :drawing).sum(it => it.time_left(tried))
+
+  // So no cost is dropped, or counted on both sides.
+  claim result.logic + result.drawing == work.sum(it => it.time_left(tried))
+
   Frame {
     logic: work.sum(it => it.time_on(:logic, tried)),
     drawing: work.sum(it => it.time_on(:drawing, tried)),
@@ -68,6 +76,11 @@ pub fn frame_of(work: [Work], tried: [FixId]) -> Frame {
 }
 
 pub fn Frame.on(self, side: Side) -> Int {
+  claim result == match side {
+    :logic => @logic
+    :drawing => @drawing
+  }
+
   if side == :logic { @logic } else { @drawing }
 }
 
@@ -80,13 +93,23 @@ pub fn Frame.time(self) -> Int {
 }
 
 // In a tie, both sides are the slower one.
-pub fn Frame.waits_for(self, side: Side) -> Bool { @on(side) == @time() }
+pub fn Frame.waits_for(self, side: Side) -> Bool {
+  claim result == every other: Side { @on(side) >= @on(other) }
+
+  @on(side) == @time()
+}
 
 // If a fix was measured taking a cost from one time to another, the forecast for a cost of that
 // size is just what was measured.
 pub proof fn measurement_comes_true(work: Work, saving: Saving) {
   require work.savings == [saving] and work.time == saving.share.whole
   claim work.time_left([saving.fix]) == saving.share.kept
+}
+
+// A cost that no fix has reached takes just the time that was entered.
+pub proof fn untouched_cost_keeps_its_time(work: Work, tried: [FixId]) {
+  require every saving in work.savings { not saving.is_merged and not tried.has(saving.fix) }
+  claim work.time_left(tried) == work.time
 }
 
 // Trying more fixes never makes a side slower.

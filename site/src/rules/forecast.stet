@@ -2,13 +2,13 @@
 // of its costs, so a question doesn't have to search the fixes again.
 import ./board { Board, Cost, Fps, Scene }
 import ./fix { Fix, SceneId }
-import ./frame { CostId, FixId, Frame, Saving, Side, Work, frame_of }
+import ./frame { CostId, FixId, Frame, Saving, Side, Time, Work, frame_of }
 
 pub data Load { key id: SceneId, name: Text, work: List<Work> }
 
 pub data Forecast {
   // The longest frame that's on target.
-  budget: Int,
+  budget: Time,
   scenes: List<Load>,
   // The fixes that aren't merged yet.
   remaining: List<FixId>,
@@ -16,7 +16,7 @@ pub data Forecast {
 
 // A second's share for each frame, to the nearest hundredth of a millisecond. So 16.67 ms counts as
 // 60 fps, as a profiler would have it.
-pub fn budget_for(fps: Fps) -> Int {
+pub fn budget_for(fps: Fps) -> Time {
   claim (result * fps - 100_000).abs() * 2 <= fps
 
   (100_000 + fps / 2) / fps
@@ -131,4 +131,20 @@ pub proof fn no_credit_for_the_faster_side(
   claim load_of(board, id, scene).time([fix]) == load_of(board, id, scene).time([])
 
   frame.faster_side_earns_nothing(load_of(board, id, scene).work, slower, [fix])
+}
+
+// A fix leaves a side's time alone in every scene, unless it cuts a cost on that side.
+pub proof fn other_side_keeps_its_time(board: Board, fix: FixId, other: Side) {
+  require board.fixes.get(fix) is some(found)
+    and every cost, _ in found.cuts { board.costs.get(cost)?.side != other }
+  claim every load in Forecast(board).scenes {
+    load.frame([fix]).on(other) == load.frame([]).on(other)
+  }
+
+  prove every id, scene in board.scenes {
+    load_of(board, id, scene).frame([fix]).on(other)
+      == load_of(board, id, scene).frame([]).on(other)
+  } by {
+    frame.untouched_side_keeps_its_time(load_of(board, id, scene).work, other, [fix])
+  }
 }

@@ -134,8 +134,18 @@ pub proof fn faster_side_earns_nothing(work: [Work], slower: Side, tried: [FixId
   claim frame_of(work, tried).time() == frame_of(work, []).time()
 
   more_fixes_never_hurt(work, [], tried)
-  prove every it in work { it.time_on(slower, tried) == it.time_on(slower, []) } by {
-    if it.side == slower { compounds_alike(it.time * fine_steps, it.savings, tried) }
+  untouched_side_keeps_its_time(work, slower, tried)
+}
+
+pub proof fn untouched_side_keeps_its_time(work: [Work], side: Side, tried: [FixId]) {
+  require every it in work {
+    it.side != side or every saving in it.savings { not tried.has(saving.fix) }
+  }
+
+  claim frame_of(work, tried).on(side) == frame_of(work, []).on(side)
+
+  prove every it in work { it.time_on(side, tried) == it.time_on(side, []) } by {
+    if it.side == side { compounds_alike(it.time * fine_steps, it.savings, tried) }
   }
 }
 

@@ -30,3 +30,14 @@ test "a tie goes to the fix that looks better, and then to the quicker one" {
   board.add_fix(Fix { title: "Quick", cuts: guessed(physics, 25), days: 1 })
   expect summary(board)[3..] == ["Quick 0 125", "Sleepy physics 0 125", "Ugly 0 125"]
 }
+
+test "credit stops at the other side or at the target, whichever comes first" {
+  var board = small_board()
+  for scene in board.scenes.keys() { board.remove_scene(scene) }
+  id = board.add_fix(Fix { title: "No AI", cuts: guessed(ai, 100) })
+
+  // Logic falls from 50 ms to 10, and the budget is 20.
+  (drawing, nearer) = each((5, 3000), (20, 3000), (35, 1500), (50, 0), (60, 0))
+  board.add_scene(example.scene("Only", [40, 10, fix.Milliseconds.units(drawing * 100)]))
+  expect worth_of(Forecast(board), [id]).nearer == nearer
+}

@@ -1,19 +1,81 @@
 // A team profiles its scenes again from time to time. Those new times already include the merged
 // fixes, which would then be taken off twice. A new baseline prevents that.
-import ./board { Board }
-import ./fix { Milliseconds }
-import ./forecast { Forecast }
+import ./board { Board, Scene }
+import ./fix { Milliseconds, SceneId }
+import ./forecast { load_of }
+import ./frame
 
 // Makes today's times the entered ones, and archives the merged fixes that led to them.
 pub fn start_new_baseline(edit board: Board) {
+  spec before = old board
+
   claim every _, fix in board.fixes { fix.stage != :merged }
 
-  today = Forecast(board)
-  for scene in today.scenes {
-    for work in scene.work {
-      board.set_time(scene.id, work.cost, Milliseconds.units(work.time_left([])))
+  // No fix is lost or altered. The merged ones join the archive, and the rest stay.
+  claim board.fixes.entry_list()
+    == before.fixes.entry_list().filter(it => it.value.stage != :merged)
+  claim board.archive == before.archive + before.fixes.values().filter(fix => fix.stage == :merged)
+  claim identical(board.costs, before.costs) and board.scenes.keys() == before.scenes.keys()
+  claim board.project == before.project and board.target_fps == before.target_fps
+  claim every id, scene in before.scenes {
+    board.scenes.get(id) is some(new) and has_todays_times(new, before, id, scene)
+  }
+
+  // So the page shows the same frames as before: no saving is lost, or taken off twice.
+  claim every id, scene in before.scenes {
+    board.scenes.get(id) is some(new)
+      and load_of(board, id, new).frame([]) == load_of(before, id, scene).frame([])
+  }
+
+  entered = copy board
+  for id, scene in entered.scenes {
+    invariant identical(board.costs, entered.costs) and identical(board.fixes, entered.fixes)
+    invariant board.scenes.keys() == entered.scenes.keys()
+    invariant every other, was in entered.scenes {
+      _rest.has(other)
+        or board.scenes.get(other) is some(new) and has_todays_times(new, entered, other, was)
+    }
+
+    board.replace_scene(id, as_of_today(entered, id, scene)) catch _ {
+      panic("a scene went missing")
     }
   }
 
   board.archive_merged()
+  prove every id, scene in before.scenes {
+    board.scenes.get(id) is some(new)
+      and load_of(board, id, new).frame([]) == load_of(before, id, scene).frame([])
+  } by {
+    keeps_its_frame(before, board, id, scene, board.scenes[id])
+  }
+}
+
+proof fn keeps_its_frame(before: Board, after: Board, id: SceneId, scene: Scene, new: Scene) {
+  require identical(after.costs, before.costs) and has_todays_times(new, before, id, scene)
+  require every _, fix in after.fixes { fix.stage != :merged }
+  claim load_of(after, id, new).frame([]) == load_of(before, id, scene).frame([])
+
+  spec work = load_of(after, id, new).work
+  prove every it in work { it.time_left([]) == it.time } by {
+    frame.untouched_cost_keeps_its_time(it, [])
+  }
+
+  frame.same_costs_same_frame(work, [], load_of(before, id, scene).work, [])
+}
+
+spec fn has_todays_times(new: Scene, board: Board, id: SceneId, scene: Scene) -> Bool {
+  new.name == scene.name and every work in load_of(board, id, scene).work {
+    new.times.get(work.cost)?.units == work.time_left([])
+  }
+}
+
+fn as_of_today(board: Board, id: SceneId, scene: Scene) -> Scene {
+  claim has_todays_times(result, board, id, scene)
+
+  var today = Scene { name: scene.name, times: Map() }
+  for work in load_of(board, id, scene).work {
+    today.times[work.cost] = Milliseconds.units(work.time_left([]))
+  }
+
+  today
 }

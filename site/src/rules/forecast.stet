@@ -37,7 +37,7 @@ pub fn Forecast.new(board: Board) -> Forecast {
   }
 }
 
-fn load_of(board: Board, id: SceneId, scene: Scene) -> Load {
+pub fn load_of(board: Board, id: SceneId, scene: Scene) -> Load {
   claim result.id == id and result.name == scene.name
   claim result.work.map(it => it.cost) == board.costs.keys()
   claim every it in result.work {

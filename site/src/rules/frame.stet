@@ -149,6 +149,24 @@ pub proof fn untouched_side_keeps_its_time(work: [Work], side: Side, tried: [Fix
   }
 }
 
+pub proof fn same_costs_same_frame(
+  work: [Work],
+  tried: [FixId],
+  other: [Work],
+  other_tried: [FixId],
+) {
+  require work.size == other.size and every at in 0..work.size {
+    work[at].side == other[at].side
+      and work[at].time_left(tried) == other[at].time_left(other_tried)
+  }
+
+  claim frame_of(work, tried) == frame_of(other, other_tried)
+
+  prove every side: Side {
+    work.map(it => it.time_on(side, tried)) == other.map(it => it.time_on(side, other_tried))
+  }
+}
+
 proof fn compounds_to_less(amount: Int, savings: [Saving], fewer: [FixId], more: [FixId]) {
   require amount >= 0 and every fix in fewer { more.has(fix) }
   claim compounded(amount, savings, more) <= compounded(amount, savings, fewer)

@@ -36,7 +36,23 @@ pub table Problem   | message: Str {
   no_days           | "Say how many days of work it needs."
 }
 
+spec fn CutDraft.shows(self, cost: CostId, cut: Cut) -> Bool {
+  (@cost, @before, @after) == (cost, cut.measurement?.before, cut.measurement?.after)
+    and @estimate == cut.estimate
+}
+
+// Whether the form says just what the fix does. This leaves out the title and the note.
+spec fn FixDraft.shows(self, fix: Fix) -> Bool {
+  (@stage, @loss) == (fix.stage, fix.loss)
+    and @days == fix.days
+    and (if @is_everywhere { fix.only_in is none } else { fix.only_in == @scenes })
+    and @cuts.size == fix.cuts.size
+    and every at in 0..@cuts.size { @cuts[at].shows(fix.cuts.key_at(at), fix.cuts.value_at(at)) }
+}
+
 pub fn draft_of(fix: Fix) -> FixDraft {
+  claim result.shows(fix) and (result.title, result.note) == (fix.title, fix.note)
+
   var cuts = List<CutDraft>()
   for cost, cut in fix.cuts {
     (before, after) = (cut.measurement?.before, cut.measurement?.after)
@@ -79,7 +95,31 @@ pub fn CutDraft.finish(self) -> Cut {
   Cut { estimate: @estimate else fail Problem.no_estimate, measurement: @measurement() }
 }
 
+spec fn CutDraft.is_filled_in(self, stage: Stage) -> Bool {
+  @estimate is not none and match (@before, @after) {
+    (some(before), some(after)) => after <= before and before > 0
+    (none, none) => stage == :idea or stage == :trying
+    else => false
+  }
+}
+
 pub fn FixDraft.finish(self) -> Fix {
+  spec has_costs = not @cuts.is_empty() and every later in 0..@cuts.size {
+    @cuts[later].is_filled_in(@stage)
+      and every earlier in 0..later { @cuts[earlier].cost != @cuts[later].cost }
+  }
+
+  claim succeeds
+    == (not @title.trim().is_blank()
+      and has_costs
+      and (@is_everywhere or not @scenes.is_empty())
+      and @days is not none)
+
+  // What's saved is what was typed.
+  claim if succeeds {
+    @shows(result) and (result.title, result.note) == (@title.trim(), @note.trim())
+  }
+
   title = Name.of(@title.trim()) else fail Problem.no_title
   var cuts = Map<CostId, Cut>()
   for cut in @cuts {
@@ -94,6 +134,20 @@ pub fn FixDraft.finish(self) -> Fix {
   fix = Fix { title, stage: @stage, cuts, only_in, days, loss: @loss, note: @note.trim() }
   if not fix.can_be_in(@stage) { fail Problem.needs_measurement }
   fix
+}
+
+// Opening a fix's form and saving it gives the same fix, but for any spaces around its title or
+// note. The form asks first for a cost or a scene, if the fix has none.
+pub proof fn saves_unchanged(fix: Fix) {
+  require fix.can_be_in(fix.stage) and not fix.cuts.is_empty() and fix.only_in != []
+  claim draft_of(fix).finish() == Fix { ..fix, title: fix.title.trim(), note: fix.note.trim() }
+
+  spec draft = draft_of(fix)
+  utf8_chars_trimmed(fix.title, c => not is_blank_char(c))
+  prove not fix.title.trim().is_blank()
+  prove every at in 0..draft.cuts.size { draft.cuts[at].is_filled_in(fix.stage) }
+  prove draft.finish() succeeds
+  prove draft.finish().cuts.entry_list() == fix.cuts.entry_list()
 }
 
 // Saves a fix as a new one if it has no id yet.

@@ -34,3 +34,10 @@ test "every cost has to be measured before the fix counts as measured" {
   draft.cuts.push(CutDraft { row: 1, cost: physics, estimate: 10 })
   expect draft.finish() fails Problem.needs_measurement
 }
+
+test "a fix whose only scene was deleted isn't saved as one for every scene" {
+  var board = small_board()
+  id = board.add_fix(Fix { title: "Local", cuts: example.guessed(ai, 5), only_in: [cave] })
+  board.remove_scene(cave)
+  expect draft_of(board.fixes[id]).finish() fails Problem.no_scenes
+}

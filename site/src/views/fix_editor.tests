@@ -1,5 +1,10 @@
+import json
 import test_tabs { css, open_tab, role }
-import ../pages { cards_in, frame_times, on_card, open_small_board, worth_on }
+import ../pages { cards_in, frame_times, on_card, open_small_board, open_with, worth_on }
+import ../rules/board { Board }
+import ../rules/example
+import ../rules/fix { Cut }
+import ../rules/sample
 
 with test_tabs
 
@@ -52,6 +57,24 @@ test "a merged fix is previewed against the game without it" {
   tab.type("After, ms", "15")
   tab.click("Save fix")
   expect frame_times(tab)[0] == "19.00 ms"
+}
+
+test "opening a fix's form and saving it changes nothing" {
+  var board = sample.sample_board()
+  var cuts = example.measured(example.shadows, 0, 9999.99, 0.01)
+  cuts[example.ai] = Cut { estimate: 100 }
+  only_in = board.scenes.keys()[..3].reversed()
+  board.add_fix(Fix { title: "Half measured", stage: :trying, cuts, only_in, days: 0.1 })
+
+  tab = open_with(board)
+  for _, fix in board.fixes {
+    tab.click("Edit {fix.title}")
+    tab.click("Save fix")
+    expect not tab.is_visible("Save fix")
+  }
+
+  tab.click("Export this board")
+  expect json.decode<Board>(tab.downloads()[0].body) == board
 }
 
 test "a form with a mistake in it stays open and says why" {

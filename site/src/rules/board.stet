@@ -92,6 +92,22 @@ fn fix_within(fix: Fix, scenes: Map<SceneId, Scene>) -> Fix {
   Fix { ..fix, only_in: fix.only_in.map(chosen => chosen.filter(scene => scenes.has(scene))) }
 }
 
+// Whether `held` is the scene or fix that was `given`, as far as this board's costs and scenes go.
+spec fn Board.holds_scene(self, held: Scene, given: Scene) -> Bool {
+  held.name == given.name
+    and every cost, _ in @costs { held.times.get(cost) == given.times.get(cost) }
+}
+
+spec fn Board.holds_fix(self, held: Fix, given: Fix) -> Bool {
+  held == Fix { ..given, only_in: held.only_in }
+    and (held.only_in is none) == (given.only_in is none)
+    and every scene, _ in @scenes { held.applies_to(scene) == given.applies_to(scene) }
+}
+
+spec fn Board.accepts(self, fix: Fix) -> Bool {
+  fix.can_be_in(fix.stage) and every cost, _ in fix.cuts { @costs.has(cost) }
+}
+
 pub fn Board.costs_by_side(self) -> List<CostId> {
   @costs.keys().sorted_by(id => @costs.get(id)?.side == :drawing)
 }
@@ -115,6 +131,13 @@ pub fn Board.in_place_of(self, current: Board) -> Board {
 }
 
 pub fn Board.add_cost(edit self, take cost: Cost) -> ignorable CostId {
+  claim @costs.get(result) == cost and not (old @costs).has(result)
+  claim every id, other in old @costs { @costs.get(id) == other }
+
+  // A new cost takes no time until someone enters one.
+  claim every _, scene in @scenes { not scene.times.has(result) }
+  claim identical(@scenes, old @scenes) and identical(@fixes, old @fixes)
+
   id = CostId(@take_id())
   @costs[id] = cost
   id
@@ -126,29 +149,67 @@ pub fn Board.replace_cost(edit self, id: CostId, take cost: Cost) {
 }
 
 pub fn Board.remove_cost(edit self, id: CostId) {
+  claim if fails { identical(self, old self) } else { not @costs.has(id) }
+  claim every other, cost in old @costs { other == id or @costs.get(other) == cost }
+  claim identical(@fixes, old @fixes)
+  claim every scene_id, scene in old @scenes {
+    @scenes.get(scene_id) is some(kept)
+      and every cost, time in scene.times { cost == id or kept.times.get(cost) == time }
+  }
+
   if @fixes.any((_, fix) => fix.cuts.has(id)) { fail Refusal.cost_in_use }
   @costs.retain((other, _) => other != id)
   for _, edit scene in @scenes { scene.times.retain((other, _) => other != id) }
 }
 
 pub fn Board.add_scene(edit self, scene: Scene) -> ignorable SceneId {
+  claim @scenes.get(result) is some(added) and @holds_scene(added, scene)
+  claim every id, other in old @scenes { id != result and @scenes.get(id) == other }
+
+  // Only the fixes that are for every scene reach a new one.
+  claim every _, fix in @fixes { fix.applies_to(result) == (fix.only_in is none) }
+  claim identical(@costs, old @costs) and identical(@fixes, old @fixes)
+
   id = SceneId(@take_id())
   @scenes[id] = scene.within(@costs)
   id
 }
 
 pub fn Board.replace_scene(edit self, id: SceneId, scene: Scene) {
+  claim succeeds == old @scenes.has(id)
+  claim if fails {
+    identical(self, old self)
+  } else {
+    @scenes.get(id) is some(saved) and @holds_scene(saved, scene)
+  }
+
+  claim every other, kept in old @scenes { other == id or @scenes.get(other) == kept }
+  claim identical(@costs, old @costs) and identical(@fixes, old @fixes)
+
   if not @scenes.has(id) { fail Refusal.gone }
   @scenes[id] = scene.within(@costs)
 }
 
 // Does nothing if the scene or the cost has been deleted.
 pub fn Board.set_time(edit self, id: SceneId, cost: CostId, time: Ms) {
+  claim identical(@costs, old @costs) and identical(@fixes, old @fixes)
+  claim every scene_id, scene in old @scenes {
+    @scenes.get(scene_id) is some(kept) and every other, _ in @costs {
+      kept.time(other) == if (scene_id, other) == (id, cost) { time } else { scene.time(other) }
+    }
+  }
+
   if @costs.has(cost) and edit @scenes.get(id) is some(scene) { scene.times[cost] = time }
 }
 
 // A fix that was only for this scene is left applying to none.
 pub fn Board.remove_scene(edit self, id: SceneId) {
+  claim not @scenes.has(id) and identical(@costs, old @costs)
+  claim every other, scene in old @scenes { other == id or @scenes.get(other) == scene }
+  claim every fix_id, fix in old @fixes {
+    @fixes.get(fix_id) is some(kept) and @holds_fix(kept, fix)
+  }
+
   @scenes.retain((other, _) => other != id)
   for _, edit fix in @fixes {
     if edit fix.only_in is some(chosen) { chosen.retain(other => other != id) }
@@ -161,7 +222,15 @@ fn Board.check_fix(self, fix: Fix) {
 }
 
 pub fn Board.add_fix(edit self, fix: Fix) -> ignorable FixId {
+  claim succeeds == (old self).accepts(fix)
+  claim if fails {
+    identical(self, old self)
+  } else {
+    @fixes.get(result) is some(added) and @holds_fix(added, fix)
+  }
+
   claim every id, other in old @fixes { @fixes.get(id) == other }
+  claim identical(@scenes, old @scenes)
 
   @check_fix(fix)
   id = FixId(@take_id())
@@ -170,7 +239,14 @@ pub fn Board.add_fix(edit self, fix: Fix) -> ignorable FixId {
 }
 
 pub fn Board.replace_fix(edit self, id: FixId, fix: Fix) {
-  claim if fails { identical(self, old self) }
+  claim succeeds == (old @fixes.has(id) and (old self).accepts(fix))
+  claim if fails {
+    identical(self, old self)
+  } else {
+    @fixes.get(id) is some(saved) and @holds_fix(saved, fix)
+  }
+
+  claim every other, kept in old @fixes { other == id or @fixes.get(other) == kept }
   claim identical(@scenes, old @scenes)
 
   if not @fixes.has(id) { fail Refusal.gone }
@@ -181,13 +257,24 @@ pub fn Board.replace_fix(edit self, id: FixId, fix: Fix) {
 pub fn Board.move_fix(edit self, id: FixId, stage: Stage) {
   claim succeeds == (old @fixes.get(id) is some(fix) and fix.can_be_in(stage))
   claim if fails { identical(self, old self) } else { @fixes.get(id)?.stage == stage }
+  claim if succeeds {
+    every other, fix in old @fixes {
+      @fixes.get(other) == if other == id { Fix { ..fix, stage } } else { fix }
+    }
+  }
+
   claim identical(@scenes, old @scenes)
 
   fix = @fixes.get(id) else fail Refusal.gone
   @replace_fix(id, Fix { ..fix, stage })
 }
 
-pub fn Board.remove_fix(edit self, id: FixId) { @fixes.retain((other, _) => other != id) }
+pub fn Board.remove_fix(edit self, id: FixId) {
+  claim not @fixes.has(id) and identical(@scenes, old @scenes)
+  claim every other, fix in old @fixes { other == id or @fixes.get(other) == fix }
+
+  @fixes.retain((other, _) => other != id)
+}
 
 pub fn Board.archive_merged(edit self) {
   @archive += @fixes.values().filter(fix => fix.stage == :merged)

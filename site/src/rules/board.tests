@@ -74,3 +74,7 @@ test "a form that names something deleted is saved without it" {
     expect board.fixes.get(id) == Fix { ..local, only_in: [cave] }
   }
 }
+
+test "any board reads back from its export" (board: Board) {
+  expect json.try_decode<Board>(json.pretty(json.encode(board))) == board
+}

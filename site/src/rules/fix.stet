@@ -69,7 +69,13 @@ pub fn Fix.is_measured(self) -> Bool {
   not @cuts.is_empty() and @cuts.all((_, cut) => cut.measurement is not none)
 }
 
-pub fn Fix.can_be_in(self, stage: Stage) -> Bool { not stage.needs_measurement or @is_measured() }
+pub fn Fix.can_be_in(self, stage: Stage) -> Bool {
+  // Board says what mustn't be let in. This says that the rest is.
+  claim if stage == :idea or stage == :trying { result }
+  claim if @cuts.size > 0 and every _, cut in @cuts { cut.measurement is not none } { result }
+
+  not stage.needs_measurement or @is_measured()
+}
 
 pub fn Fix.applies_to(self, scene: SceneId) -> Bool {
   claim result == (@only_in is none or @only_in is some(chosen) and chosen.has(scene))

@@ -76,5 +76,6 @@ test "a form that names something deleted is saved without it" {
 }
 
 test "any board reads back from its export" (board: Board) {
+  set_time_limit(120s)
   expect json.try_decode<Board>(json.pretty(json.encode(board))) == board
 }

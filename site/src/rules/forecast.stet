@@ -4,7 +4,8 @@ import ./board { Board, Cost, Fps, Scene }
 import ./fix { Fix, SceneId }
 import ./frame { CostId, FixId, Frame, Saving, Side, Time, Work, frame_of }
 
-pub data Load { key id: SceneId, name: Text, work: List<Work> }
+// A Map has no more costs than this, so their times can't overflow when they're added up.
+pub data Load { key id: SceneId, name: Text, work: List<Work> } where work.size < 1 << 32
 
 pub data Forecast {
   // The longest frame that's on target.
@@ -89,6 +90,7 @@ fn savings_on(fixes: Map<FixId, Fix>, scene: SceneId, cost: CostId) -> List<Savi
 pub fn Load.frame(self, tried: [FixId]) -> Frame { frame_of(@work, tried) }
 
 pub fn Load.time(self, tried: [FixId]) -> Int {
+  claim never panics
   claim result == max(frame_of(@work, tried).logic, frame_of(@work, tried).drawing)
 
   @frame(tried).time()

@@ -23,6 +23,12 @@ spec fn needs_both(budget: Int, scene: Load, first: FixId, second: FixId) -> Boo
   now > budget and (only_both_rescue or only_both_save)
 }
 
+spec fn helped_scenes(forecast: Forecast, first: FixId, second: FixId) -> [Help] {
+  forecast.scenes.filter(scene => needs_both(forecast.budget, scene, first, second)).map(scene => {
+    Help { scene: scene.id, is_rescued: scene.time([first, second]) <= forecast.budget }
+  })
+}
+
 // Each scene's frame time with some fixes. There are many more pairs than fixes, so the times with
 // no fix and with one are worked out once and shared.
 fn times_with(forecast: Forecast, tried: [FixId]) -> List<Int> {
@@ -48,6 +54,8 @@ fn helps_of(
         and help.is_rescued == (scene.time([first, second]) <= forecast.budget)
     }
   }
+
+  claim result == helped_scenes(forecast, first, second)
 
   var helps = List<Help>()
   for at, scene in forecast.scenes {
@@ -84,6 +92,11 @@ pub fn find_pairs(forecast: Forecast) -> List<Pair> {
 
   claim every j in 0..fixes.size {
     every i in 0..j { is_listed_if_needed(forecast, result, fixes[i], fixes[j]) }
+  }
+
+  // A pair lists all of the scenes that need it, and no others.
+  claim every pair in result {
+    pair.helps == helped_scenes(forecast, pair.first, pair.second)
   }
 
   now = times_with(forecast, [])

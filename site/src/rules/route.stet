@@ -21,15 +21,66 @@ pub data Route { steps: List<Step>, shortfalls: List<Shortfall> }
 
 pub fn Route.fixes(self) -> List<FixId> { @steps.map(step => step.fix) }
 
+// Whether `fixes` bring up every scene that the `others` would.
+spec fn does_as_well(forecast: Forecast, fixes: [FixId], others: [FixId]) -> Bool {
+  every scene in forecast.scenes {
+    if scene.time(others) <= forecast.budget { scene.time(fixes) <= forecast.budget }
+  }
+}
+
+spec fn without(fixes: [FixId], fix: FixId) -> [FixId] { fixes.filter(other => other != fix) }
+
 pub fn plan_route(forecast: Forecast, ranking: [Ranked], most_loss: Loss) -> Route {
+  spec permitted = ranking.filter(it => Int(it.fix.loss) <= Int(most_loss)).map(it => it.id)
+
+  // A route keeps to the visual loss that's allowed, reaches all that it could, and needs each
+  // step.
+  claim every fix in result.fixes() { permitted.has(fix) }
+  claim does_as_well(forecast, result.fixes(), permitted)
+  claim every fix in result.fixes() {
+    not does_as_well(forecast, without(result.fixes(), fix), permitted)
+  }
+
   allowed = ranking.filter(it => Int(it.fix.loss) <= Int(most_loss))
 
   // The fixes that hurt the picture most are the first to be let go, and then the longest jobs.
   candidates = allowed.sorted_by(it => (Int(it.fix.loss), it.fix.days)).reversed().map(it => it.id)
   needed = essentials(forecast, candidates)
+  steps = put_in_order(forecast, allowed.filter(it => needed.has(it.id)))
+
+  spec fixes = steps.map(step => step.fix)
+  prove every fix in permitted { candidates.has(fix) }
+  prove every fix in candidates { permitted.has(fix) }
+  prove every fix in needed { allowed.any(it => it.id == fix) }
+  prove every it in allowed {
+    if needed.has(it.id) { allowed.filter(other => needed.has(other.id)).has(it) }
+  }
+
+  prove every it in allowed {
+    if needed.has(it.id) { fixes.has(it.id) }
+  }
+
+  prove every fix in needed { fixes.has(fix) }
+  prove every fix in fixes { needed.has(fix) }
+  proof more_do_as_well(forecast, permitted, candidates)
+  proof more_do_as_well(forecast, candidates, permitted)
+  proof more_do_as_well(forecast, needed, fixes)
+  prove every fix in fixes { not does_as_well(forecast, without(fixes, fix), permitted) } by {
+    more_do_as_well(forecast, without(fixes, fix), without(needed, fix))
+  }
+
   Route {
-    steps: put_in_order(forecast, allowed.filter(it => needed.has(it.id))),
+    steps,
     shortfalls: forecast.scenes.flat_map(scene => shortfalls(forecast.budget, scene, candidates)),
+  }
+}
+
+proof fn more_do_as_well(forecast: Forecast, fewer: [FixId], more: [FixId]) {
+  require every fix in fewer { more.has(fix) }
+  claim does_as_well(forecast, more, fewer)
+
+  prove every scene in forecast.scenes { scene.time(more) <= scene.time(fewer) } by {
+    frame.more_fixes_never_hurt(scene.work, fewer, more)
   }
 }
 
@@ -37,14 +88,23 @@ pub fn plan_route(forecast: Forecast, ranking: [Ranked], most_loss: Loss) -> Rou
 // each time wouldn't do, since that never picks the fixes that only help together.
 fn essentials(forecast: Forecast, candidates: [FixId]) -> List<FixId> {
   claim every fix in result { candidates.has(fix) }
-  claim every scene in forecast.scenes {
-    if scene.time(candidates) <= forecast.budget { scene.time(result) <= forecast.budget }
-  }
+  claim does_as_well(forecast, result, candidates)
+  claim every fix in result { not does_as_well(forecast, without(result, fix), candidates) }
 
   reachable = forecast.scenes.filter(scene => scene.time(candidates) <= forecast.budget)
   var kept: List<FixId> = candidates
-  for fix in candidates {
+  for at, fix in candidates {
+    invariant every done in candidates[..at] {
+      if kept.has(done) { not does_as_well(forecast, without(kept, done), candidates) }
+    }
+
     fewer = kept.filter(other => other != fix)
+    prove every done in candidates[..at] {
+      does_as_well(forecast, without(kept, done), without(fewer, done))
+    } by {
+      more_do_as_well(forecast, without(fewer, done), without(kept, done))
+    }
+
     if reachable.all(scene => scene.time(fewer) <= forecast.budget) { kept = fewer }
   }
 
@@ -53,8 +113,17 @@ fn essentials(forecast: Forecast, candidates: [FixId]) -> List<FixId> {
 
 // Each step is the fix that's worth most once the earlier ones are done.
 fn put_in_order(forecast: Forecast, take waiting: List<Ranked>) -> List<Step> {
+  claim every fix: FixId {
+    result.map(step => step.fix).has(fix) == (old waiting).any(it => it.id == fix)
+  }
+
   var steps = List<Step>(), done = List<FixId>(), day: Tenths = 0
   while waiting.min_by(it => urgency(forecast, done, it)) is some(best) {
+    invariant every fix: FixId {
+      (steps.any(step => step.fix == fix) or waiting.any(it => it.id == fix))
+        == (old waiting).any(it => it.id == fix)
+    }
+
     (fix, ends) = (best.id, day + best.fix.days)
     before = forecast.on_target(done)
     done.push(fix)

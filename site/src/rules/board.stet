@@ -254,16 +254,27 @@ pub fn Board.replace_fix(edit self, id: FixId, fix: Fix) {
   @fixes[id] = fix_within(fix, @scenes)
 }
 
+// Whether all that differs between two lists of fixes is that this one is now at this stage.
+pub spec fn only_moves(
+  before: [MapEntry<FixId, Fix>],
+  after: [MapEntry<FixId, Fix>],
+  id: FixId,
+  stage: Stage,
+) -> Bool {
+  after.size == before.size and every at in 0..before.size {
+    moved = if before[at].key == id { Fix { ..before[at].value, stage } } else { before[at].value }
+    after[at].key == before[at].key and identical(after[at].value, moved)
+  }
+}
+
 pub fn Board.move_fix(edit self, id: FixId, stage: Stage) {
   claim succeeds == (old @fixes.get(id) is some(fix) and fix.can_be_in(stage))
   claim if fails { identical(self, old self) } else { @fixes.get(id)?.stage == stage }
   claim if succeeds {
-    every other, fix in old @fixes {
-      @fixes.get(other) == if other == id { Fix { ..fix, stage } } else { fix }
-    }
+    only_moves(old @fixes.entry_list(), @fixes.entry_list(), id, stage)
   }
 
-  claim identical(@scenes, old @scenes)
+  claim identical(@scenes, old @scenes) and identical(@costs, old @costs)
 
   fix = @fixes.get(id) else fail Refusal.gone
   @replace_fix(id, Fix { ..fix, stage })

@@ -1,6 +1,6 @@
 // A board, laid out for asking "what if?" many times. Each scene lists the savings that reach each
 // of its costs, so a question doesn't have to search the fixes again.
-import ./board { Board, Cost, Fps, Scene }
+import ./board { Board, Cost, Fps, Scene, only_moves }
 import ./fix { Fix, SceneId }
 import ./frame { CostId, FixId, Frame, Saving, Side, Time, Work, frame_of }
 
@@ -57,6 +57,15 @@ pub fn load_of(board: Board, id: SceneId, scene: Scene) -> Load {
   Load { id, name: scene.name, work }
 }
 
+// The savings are in the order of the fixes, which matters to their rounding.
+spec fn savings_in(fixes: [MapEntry<FixId, Fix>], scene: SceneId, cost: CostId) -> [Saving] {
+  last = fixes.last() else return []
+  earlier = savings_in(fixes[..fixes.size - 1], scene, cost)
+  if not last.value.applies_to(scene) { return earlier }
+  cut = last.value.cuts.get(cost) else return earlier
+  earlier + [Saving { fix: last.key, is_merged: last.value.stage == :merged, share: cut.share() }]
+}
+
 fn savings_on(fixes: Map<FixId, Fix>, scene: SceneId, cost: CostId) -> List<Saving> {
   // Each saving is a fix's one share of this cost, so a measurement can't be counted beside its
   // estimate.
@@ -75,6 +84,8 @@ fn savings_on(fixes: Map<FixId, Fix>, scene: SceneId, cost: CostId) -> List<Savi
   claim every id, fix in fixes {
     if fix.applies_to(scene) and fix.cuts.has(cost) { result.any(saving => saving.fix == id) }
   }
+
+  claim result == savings_in(fixes.entry_list(), scene, cost)
 
   var savings = List<Saving>()
   for id, fix in fixes {
@@ -148,5 +159,48 @@ pub proof fn other_side_keeps_its_time(board: Board, fix: FixId, other: Side) {
       == load_of(board, id, scene).frame([]).on(other)
   } by {
     frame.untouched_side_keeps_its_time(load_of(board, id, scene).work, other, [fix])
+  }
+}
+
+// Merging a fix gives each scene just the frame that was forecast for it. `move_fix` claims what
+// this requires.
+pub proof fn merge_comes_true(before: Board, after: Board, fix: FixId, id: SceneId, scene: Scene) {
+  require identical(after.costs, before.costs)
+    and only_moves(before.fixes.entry_list(), after.fixes.entry_list(), fix, :merged)
+
+  spec promised = load_of(before, id, scene)
+  spec merged = load_of(after, id, scene)
+  claim merged.frame([]) == promised.frame([fix])
+
+  prove every at in 0..merged.work.size {
+    merged.work[at].time_left([]) == promised.work[at].time_left([fix])
+  } by {
+    merged_savings(
+      before.fixes.entry_list(),
+      after.fixes.entry_list(),
+      fix,
+      id,
+      merged.work[at].cost,
+    )
+    frame.same_savings_same_time(merged.work[at], [], promised.work[at], [fix])
+  }
+
+  frame.same_costs_same_frame(merged.work, [], promised.work, [fix])
+}
+
+proof fn merged_savings(
+  before: [MapEntry<FixId, Fix>],
+  after: [MapEntry<FixId, Fix>],
+  fix: FixId,
+  scene: SceneId,
+  cost: CostId,
+) {
+  require only_moves(before, after, fix, :merged)
+  claim frame.count_alike(savings_in(after, scene, cost), [], savings_in(before, scene, cost), [
+    fix,
+  ])
+
+  if before.size > 0 {
+    merged_savings(before[..before.size - 1], after[..after.size - 1], fix, scene, cost)
   }
 }

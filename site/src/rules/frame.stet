@@ -182,3 +182,26 @@ proof fn compounds_alike(amount: Int, savings: [Saving], tried: [FixId]) {
 
   if savings.size > 0 { compounds_alike(amount, savings[..savings.size - 1], tried) }
 }
+
+// Whether two lists have the same shares, of which the same ones count.
+pub spec fn count_alike(
+  savings: [Saving],
+  tried: [FixId],
+  other: [Saving],
+  other_tried: [FixId],
+) -> Bool {
+  savings.size == other.size and every at in 0..savings.size {
+    savings[at].share == other[at].share
+      and savings[at].counts(tried) == other[at].counts(other_tried)
+  }
+}
+
+pub proof fn same_savings_same_time(work: Work, tried: [FixId], other: Work, other_tried: [FixId]) {
+  require work.time == other.time and count_alike(work.savings, tried, other.savings, other_tried)
+  claim work.time_left(tried) == other.time_left(other_tried)
+
+  prove every n in 0..=work.savings.size {
+    compounded(work.time * fine_steps, work.savings[..n], tried)
+      == compounded(work.time * fine_steps, other.savings[..n], other_tried)
+  }
+}

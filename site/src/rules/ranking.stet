@@ -64,6 +64,9 @@ pub proof fn credit_stops_at_the_other_side(board: Board, id: FixId, other: Side
     credit(forecast.budget, scene, [id]) <= scene.time([]) - scene.frame([]).on(other)
   }
 
+  claim worth_of(forecast, [id]).nearer
+    <= forecast.scenes.sum(scene => scene.time([]) - scene.frame([]).on(other))
+
   other_side_keeps_its_time(board, id, other)
 }
 

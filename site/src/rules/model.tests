@@ -1,143 +1,182 @@
-// Compares the rules with a slow, plain model, on generated boards.
+// Compares the rules with the model in plain.tests, on generated boards.
 import ./baseline { start_new_baseline }
-import ./board { Board, Cost, Scene }
-import ./fix { Cut, Fix, Loss, Measurement, Milliseconds, Ms, SceneId, Stage }
+import ./board { Board }
+import ./draft { draft_of }
+import ./fix { Loss }
 import ./forecast { Forecast }
-import ./frame { CostId, FixId }
-import ./pairs { find_pairs }
-import ./ranking { rank }
+import ./frame { FixId, Side }
+import ./pairs { best_first, find_pairs }
+import ./plain {
+  Plain, all_fixes, all_scenes, cost_index, fix_id, fix_index, generate, scene_index,
+}
+import ./ranking { eases_a_slow_scene, rank }
 import ./route { plan_route }
 
-type Quarters = Int where 0 <= it <= 4
-
-// Costs 0 and 1 are logic, and 2 and 3 are drawing.
-type CostIndex = Int where 0 <= it <= 3
-
-// The figures are the quarters of a cost that the fix leaves.
-data PlainFix {
-  cost: CostIndex,
-  guessed: Quarters,
-  measured: Quarters?,
-  is_merged: Bool,
-  skips_first_scene: Bool,
-  loss: Loss,
+fn frames(forecast: Forecast, tried: [FixId]) -> List<frame.Frame> {
+  forecast.scenes.map(scene => scene.frame(tried))
 }
 
-data Plain { scenes: [[Quarters; 4]; 3], fixes: [PlainFix; 5] }
-
-const budget = 3333
-
-// With this unit, five fixes in quarters leave nothing to round.
-const exact_unit = 1024
-
-fn Plain.has_merged(self, at: Int) -> Bool {
-  @fixes[at].is_merged and @fixes[at].measured is not none
-}
-
-fn Plain.time(self, scene: Int, tried: [Int]) -> Int {
-  var times = @scenes[scene].map(count => count * exact_unit)
-  for at, fix in @fixes {
-    if fix.skips_first_scene and scene == 0 { continue }
-    if @has_merged(at) or tried.has(at) {
-      times[fix.cost] = times[fix.cost] * (fix.measured else fix.guessed) / 4
+test "each side takes what the model says, whichever fixes are tried" (
+  seed: u64,
+  is_tried: [Bool; 5],
+) {
+  model = generate(seed)
+  forecast = Forecast(model.board())
+  tried = all_fixes.filter(at => is_tried[at])
+  expect forecast.on_target(tried.map(fix_id)).map(scene_index) == model.on_target(tried)
+  for at, scene in forecast.scenes {
+    for side in Side.all {
+      expect scene.frame(tried.map(fix_id)).on(side) == model.side(at, side, tried)
+      expect scene.entered(side) == Plain { ..model, fixes: [] }.side(at, side, [])
     }
   }
-
-  max(times[0] + times[1], times[2] + times[3])
 }
 
-fn Plain.rescued(self, tried: [Int]) -> List<Int> {
-  [0, 1, 2].filter(scene => @time(scene, []) > budget and @time(scene, tried) <= budget)
-}
+// The model rounds as the rules do, so this judges that rounding by exact fractions.
+test "a cost is the nearest hundredth to the exact one, except just above a half" (seed: u64) {
+  model = generate(seed)
+  for at, scene in Forecast(model.board()).scenes {
+    for cost, work in scene.work {
+      fractions = model.fractions(at, cost, all_fixes)
+      var exact = i128(work.time), divisor = i128(1)
+      for (kept, whole) in fractions { (exact, divisor) = (exact * kept, divisor * whole) }
+      (below, thousandths) = (Int(exact / divisor), Int(exact % divisor * 1000 / divisor))
 
-fn scene_index(id: SceneId) -> Int { Int(id) - 5 }
-
-fn fix_index(id: FixId) -> Int { Int(id) - 8 }
-
-fn Plain.board(self, unit: Int) -> Board {
-  var board = Board("Generated", 30)
-  for at in 0..4 {
-    board.add_cost(Cost { name: "Cost", side: if at < 2 { :logic } else { :drawing } })
-  }
-
-  for counts in @scenes {
-    id = board.add_scene(Scene { name: "Scene", times: Map() })
-    for at, count in counts {
-      board.set_time(id, CostId(at + 1), Milliseconds.units(count * unit))
+      // Each fix after the first can lose a thousandth of the last digit.
+      left = work.time_left(all_fixes.map(fix_id))
+      if thousandths < 500 {
+        expect left == below
+      } else {
+        expect left == below + 1 or left == below and thousandths < 500 + fractions.size - 1
+      }
     }
   }
-
-  for at, plain in @fixes {
-    var cut = Cut { estimate: 100 - plain.guessed * 25 }
-    if plain.measured is some(left) {
-      cut.measurement = Measurement { before: 4, after: Milliseconds.units(left * 100) }
-    }
-
-    board.add_fix(Fix {
-      title: "Fix",
-      stage: if @has_merged(at) { Stage.merged } else { Stage.trying },
-      cuts: Map.of([cut], it => (CostId(plain.cost + 1), it)),
-      only_in: if plain.skips_first_scene { board.scenes.keys()[1..] } else { none },
-      loss: plain.loss,
-    })
-  }
-
-  board
 }
 
-fn frames(board: Board, tried: [FixId]) -> List<frame.Frame> {
-  Forecast(board).scenes.map(scene => scene.frame(tried))
-}
+test "each fix is worth what the model says, and is ranked by that" (seed: u64) {
+  model = generate(seed)
+  forecast = Forecast(model.board())
+  ranked = rank(model.board(), forecast)
+  expect ranked.map(it => fix_index(it.id)) == model.unmerged().sorted_by(at => {
+    (
+      -model.rescued([at]).size,
+      -model.nearer([at]),
+      Int(model.fixes[at].loss),
+      model.fixes[at].tenths,
+    )
+  })
 
-test "each fix is worth what the model says" (plain: Plain) {
-  board = plain.board(exact_unit)
-  for it in rank(board, Forecast(board)) {
+  for it in ranked {
     tried = [fix_index(it.id)]
-    expect it.worth.rescued.map(scene_index) == plain.rescued(tried)
-    expect it.worth.nearer == [0, 1, 2].sum(scene => {
-      max(plain.time(scene, []), budget) - max(plain.time(scene, tried), budget)
+    expect it.worth.rescued.map(scene_index) == model.rescued(tried)
+    expect it.worth.nearer == model.nearer(tried)
+    expect eases_a_slow_scene(forecast, it.id) == all_scenes.any(scene => {
+      not model.on_target([]).has(scene)
+        and Side.all.any(side => model.side(scene, side, tried) < model.side(scene, side, []))
     })
   }
 }
 
-test "the pairs rescue just the scenes that the model says need both" (plain: Plain) {
-  pairs = find_pairs(Forecast(plain.board(exact_unit)))
-  for second in 0..5 {
-    for first in 0..second {
-      alone = plain.rescued([first]) + plain.rescued([second])
-      listed = pairs.filter(pair => pair.fixes().map(fix_index) == [first, second])
-      rescued = listed.flat_map(pair => pair.helps).filter(help => help.is_rescued)
-      expect rescued.map(help => scene_index(help.scene))
-        == plain.rescued([first, second]).filter(scene => not alone.has(scene))
+test "the pairs are the model's, whether they rescue a scene or only save it time" (seed: u64) {
+  model = generate(seed)
+  var expected = List<(Int, Int, List<(Int, Bool)>)>()
+  for second in model.unmerged() {
+    for first in model.unmerged().filter(at => at < second) {
+      needing = model.needing_both(first, second)
+      if not needing.is_empty() { expected.push((first, second, needing)) }
     }
   }
+
+  expected.sort_by(((first, second, needing)) => {
+    (-needing.count(it => it.1), model.fixes[first].tenths + model.fixes[second].tenths)
+  })
+
+  listed = best_first(model.board(), find_pairs(Forecast(model.board()))).map(pair => {
+    helps = pair.helps.map(help => (scene_index(help.scene), help.is_rescued))
+    (fix_index(pair.first), fix_index(pair.second), helps)
+  })
+
+  expect listed == expected
 }
 
-test "a route rescues all that can be, and needs every step" (plain: Plain, most_loss: Loss) {
-  board = plain.board(exact_unit)
-  route = plan_route(Forecast(board), rank(board, Forecast(board)), most_loss)
-  allowed = [0, 1, 2, 3, 4].filter(at => Int(plain.fixes[at].loss) <= Int(most_loss))
+test "a route rescues all that can be, and needs every step" (seed: u64, most_loss: Loss) {
+  model = generate(seed)
+  forecast = Forecast(model.board())
+  route = plan_route(forecast, rank(model.board(), forecast), most_loss)
+  allowed = model.unmerged().filter(at => Int(model.fixes[at].loss) <= Int(most_loss))
   steps = route.fixes().map(fix_index)
 
-  expect steps.all(at => allowed.has(at)) and plain.rescued(steps) == plain.rescued(allowed)
-  expect steps.all(at => plain.rescued(steps.filter(other => other != at)) != plain.rescued(steps))
-  expect Set.of(route.shortfalls.map(it => scene_index(it.scene)))
-    == Set.of([0, 1, 2].filter(scene => plain.time(scene, allowed) > budget))
-}
+  expect steps.all(at => allowed.has(at)) and model.rescued(steps) == model.rescued(allowed)
+  expect steps.all(at => model.rescued(steps.filter(other => other != at)) != model.rescued(steps))
+  for at, step in route.steps {
+    (earlier, done) = (steps[..at], steps[..at + 1])
+    expect step.starts.units == earlier.sum(it => model.fixes[it].tenths)
+    expect step.ends.units == done.sum(it => model.fixes[it].tenths)
+    expect step.on_target.map(scene_index) == model.on_target(done)
+    expect step.gained.map(scene_index)
+      == model.rescued(done).filter(it => not model.rescued(earlier).has(it))
+    expect steps[at..].all(it => {
+      (model.rescued(earlier + [it]).size, model.nearer(earlier + [it]))
+        <= (model.rescued(done).size, model.nearer(done))
+    })
+  }
 
-test "a merge gives exactly what was forecast, even with rounding" (plain: Plain, unit: u16) {
-  var board = plain.board(unit)
-  for id in Forecast(board).remaining.reversed() {
-    promised = frames(board, [id])
-    board.move_fix(id, :merged) catch :needs_measurement { continue }
-    expect frames(board, []) == promised
+  too_slow = all_scenes.flat_map(scene => {
+    Side.all.map(side => (scene, side, model.side(scene, side, allowed) - model.budget()))
+  })
+
+  expect route.shortfalls.map(it => (scene_index(it.scene), it.side, it.over))
+    == too_slow.filter(it => it.2 > 0)
+  for it in route.shortfalls {
+    scene = scene_index(it.scene)
+    expect model.sides[cost_index(it.largest)] == it.side
+    expect model.cost(scene, cost_index(it.largest), allowed) == it.largest_time
+    for cost, side in model.sides {
+      expect side != it.side or model.cost(scene, cost, allowed) <= it.largest_time
+    }
   }
 }
 
-test "a new baseline leaves today's times as they were" (plain: Plain, unit: u16) {
-  var board = plain.board(unit)
-  today = frames(board, [])
+test "a merge gives exactly what was forecast, even with rounding" (seed: u64) {
+  var board = generate(seed).board()
+  for id in Forecast(board).remaining.reversed() {
+    promised = frames(Forecast(board), [id])
+    board.move_fix(id, :merged) catch :needs_measurement { continue }
+    expect frames(Forecast(board), []) == promised
+  }
+}
+
+test "a new baseline leaves today's times as they were" (seed: u64) {
+  var board = generate(seed).board()
+  today = frames(Forecast(board), [])
   start_new_baseline(edit board)
-  expect frames(board, []) == today
+  expect frames(Forecast(board), []) == today
   expect board.archive.size + board.fixes.size == 5
+}
+
+test "a form's preview counts its fix once, even if that's merged" (seed: u64) {
+  var model = generate(seed)
+  model.fixes[0].only_in = none
+  board = model.board()
+  (forecast, id) =
+    draft_of(board.fixes[fix_id(0)]).preview(board, fix_id(0)) else panic("no preview")
+
+  model.fixes[0].stage = :idea
+  expect forecast.scenes.map(scene => scene.time([])) == all_scenes.map(at => model.time(at, []))
+  expect forecast.scenes.map(scene => scene.time([id])) == all_scenes.map(at => model.time(at, [0]))
+}
+
+// Otherwise, the tests above could pass by comparing nothing.
+test "the generated boards often have the cases that are easy to get wrong" {
+  boards = List.filled_by(200, seed => generate(u64(seed)))
+  helps = boards.flat_map(it => all_fixes.flat_map(last => {
+    all_fixes[..last].flat_map(first => it.needing_both(first, last))
+  }))
+
+  expect helps.count(((_, is_rescued)) => is_rescued) >= 40
+  expect helps.count(((_, is_rescued)) => not is_rescued) >= 20
+  expect boards.count(
+    it => all_scenes.any(scene => all_fixes.any(at => it.time(scene, [at]) == it.budget()))
+  ) >= 10
+  expect boards.count(it => it.fractions(0, 0, all_fixes).size > 2) >= 40
 }

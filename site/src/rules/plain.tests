@@ -1,0 +1,166 @@
+// A slow, plain model of a board, which shares no arithmetic with the rules. Its costs, scenes and
+// fixes go by their positions, and its times are in hundredths of a millisecond.
+import random
+import ./board { Board, Cost, Scene }
+import ./fix { Cut, Fix, Loss, Measurement, Milliseconds, SceneId, Stage, Tenths }
+import ./frame { CostId, FixId, Side }
+
+pub data PlainCut { cost: Int, estimate: Int, before_and_after: (Int, Int)? }
+pub data PlainFix { cuts: List<PlainCut>, only_in: List<Int>?, stage: Stage, loss: Loss, tenths: Int }
+pub data Plain { fps: Int, sides: List<Side>, scenes: List<List<Int>>, fixes: List<PlainFix> }
+
+const scene_count = 3
+const cost_count = 4
+
+pub const all_scenes = [0, 1, 2]
+pub const all_fixes = [0, 1, 2, 3, 4]
+
+pub fn cost_index(id: CostId) -> Int { Int(id) - 1 }
+
+pub fn scene_index(id: SceneId) -> Int { Int(id) - 1 - cost_count }
+
+pub fn fix_index(id: FixId) -> Int { Int(id) - 1 - cost_count - scene_count }
+
+pub fn fix_id(at: Int) -> FixId { FixId(at + 1 + cost_count + scene_count) }
+
+pub fn Plain.budget(self) -> Int { (100_000.0 / F64(@fps)).round().to_int() else panic("no budget") }
+
+// The fractions that a cost is multiplied by, each as what's kept and the whole.
+pub fn Plain.fractions(self, scene: Int, cost: Int, tried: [Int]) -> List<(Int, Int)> {
+  var fractions = List<(Int, Int)>()
+  for at, fix in @fixes {
+    if fix.only_in is some(scenes) and not scenes.has(scene) { continue }
+    if fix.stage != :merged and not tried.has(at) { continue }
+    for cut in fix.cuts.filter(it => it.cost == cost) {
+      (before, after) = cut.before_and_after else (100, 100 - cut.estimate)
+      fractions.push((after, before))
+    }
+  }
+
+  fractions
+}
+
+pub fn Plain.cost(self, scene: Int, cost: Int, tried: [Int]) -> Int {
+  var thousandths = @scenes[scene][cost] * 1000
+  for (kept, whole) in @fractions(scene, cost, tried) { thousandths = thousandths * kept / whole }
+  thousandths / 1000 + if thousandths % 1000 >= 500 { 1 } else { 0 }
+}
+
+pub fn Plain.side(self, scene: Int, side: Side, tried: [Int]) -> Int {
+  var total = 0
+  for cost, its_side in @sides {
+    if its_side == side { total += @cost(scene, cost, tried) }
+  }
+
+  total
+}
+
+pub fn Plain.time(self, scene: Int, tried: [Int]) -> Int {
+  max(@side(scene, :logic, tried), @side(scene, :drawing, tried))
+}
+
+pub fn Plain.on_target(self, tried: [Int]) -> List<Int> {
+  all_scenes.filter(scene => @time(scene, tried) <= @budget())
+}
+
+pub fn Plain.rescued(self, tried: [Int]) -> List<Int> {
+  @on_target(tried).filter(scene => not @on_target([]).has(scene))
+}
+
+pub fn Plain.nearer(self, tried: [Int]) -> Int {
+  all_scenes.sum(scene => max(@time(scene, []), @budget()) - max(@time(scene, tried), @budget()))
+}
+
+pub fn Plain.unmerged(self) -> List<Int> { all_fixes.filter(at => @fixes[at].stage != :merged) }
+
+// Each scene that needs both fixes, and whether they rescue it.
+pub fn Plain.needing_both(self, first: Int, second: Int) -> List<(Int, Bool)> {
+  var needing = List<(Int, Bool)>()
+  for scene in all_scenes {
+    best_alone = min(@time(scene, [first]), @time(scene, [second]))
+    both = @time(scene, [first, second])
+    if best_alone <= @budget() { continue }
+    if both <= @budget() {
+      needing.push((scene, true))
+    } else if best_alone == @time(scene, []) and both < best_alone {
+      needing.push((scene, false))
+    }
+  }
+
+  needing
+}
+
+pub fn Plain.board(self) -> Board {
+  var board = Board("Generated", @fps)
+  costs = @sides.map(side => board.add_cost(Cost { name: "Cost", side }))
+  scenes = @scenes.map(_ => board.add_scene(Scene { name: "Scene", times: Map() }))
+  for row, times in @scenes {
+    // A scene may have no entry for a cost, which then takes no time.
+    for column, time in times {
+      if time > 0 { board.set_time(scenes[row], costs[column], Milliseconds.units(time)) }
+    }
+  }
+
+  for plain in @fixes {
+    board.add_fix(Fix {
+      title: "Fix",
+      stage: plain.stage,
+      cuts: Map.of(plain.cuts, cut => (costs[cut.cost], cut.real())),
+      only_in: plain.only_in.map(rows => rows.map(row => scenes[row])),
+      days: Tenths.units(plain.tenths),
+      loss: plain.loss,
+    })
+  }
+
+  board
+}
+
+fn PlainCut.real(self) -> Cut {
+  measurement = @before_and_after.map(((before, after)) => {
+    Measurement { before: Milliseconds.units(before), after: Milliseconds.units(after) }
+  })
+
+  Cut { estimate: @estimate, measurement }
+}
+
+pub fn generate(seed: u64) -> Plain {
+  var rng = random.new(seed)
+  fps = if rng.below(2) == 0 { [1, 25, 30, 50, 60, 144, 1000][rng.below(7)] } else { 1 + rng.below(1000) }
+  var plain = Plain { fps, sides: [:logic, :drawing], scenes: [], fixes: [] }
+  while plain.sides.size < cost_count { plain.sides.push(Side.all[rng.below(2)]) }
+  rng.shuffle(edit plain.sides)
+
+  for _ in all_scenes { plain.scenes.push(generate_times(edit rng, plain.sides, plain.budget())) }
+  for _ in all_fixes { plain.fixes.push(generate_fix(edit rng)) }
+  plain
+}
+
+// Times that were drawn freely would seldom tie, or land on the budget. So some scenes are in
+// quarters of the budget, and in some, one cost on each side takes the same time.
+fn generate_times(edit rng: random.Rng, sides: [Side], budget: Int) -> List<Int> {
+  match rng.below(8) {
+    0 => sides.map(_ => rng.between(0, 999_999))
+    1 | 2 => sides.map(_ => rng.between(0, budget))
+    3 | 4 => sides.map(_ => budget / 4 * rng.below(6))
+    else => {
+      time = [budget + 1, budget * 2, budget * 4, budget * 9][rng.below(4)]
+      List.filled_by(cost_count, at => if sides.find(sides[at]) == at { time } else { 0 })
+    }
+  }
+}
+
+fn generate_fix(edit rng: random.Rng) -> PlainFix {
+  stage = Stage.all[rng.below(4)]
+  var costs: List<Int> = [0, 1, 2, 3]
+  rng.shuffle(edit costs)
+  cuts = costs[..[1, 1, 2, 4][rng.below(4)]].map(cost => {
+    is_round = rng.below(2) == 0
+    estimate = if is_round { 25 * rng.below(5) } else { rng.below(101) }
+    before = if is_round { 4 } else { 1 + rng.below([12, 999_999][rng.below(2)]) }
+    is_measured = stage == :measured or stage == :merged or rng.below(3) == 0
+    PlainCut { cost, estimate, before_and_after: if is_measured { (before, rng.below(before + 1)) } else { none } }
+  })
+
+  only_in: List<Int>? = if rng.below(3) == 0 { all_scenes.filter(_ => rng.below(2) == 0) } else { none }
+  PlainFix { cuts, only_in, stage, loss: Loss.all[rng.below(3)], tenths: 5 * rng.below(4) }
+}

@@ -1,5 +1,5 @@
 import test_tabs { css, open_blank_tab, open_tab, role }
-import ./pages { add_fix, cards_in, frame_times, open_small_board, worth_on }
+import ./pages { add_fix, add_logic_cost, cards_in, frame_times, open_small_board, worth_on }
 
 with test_tabs
 
@@ -98,10 +98,7 @@ test "a board from the first layout opens, and a new cost inherits none of its t
 
   expect cards_in(tab, "trying") == ["Hollow"] and cards_in(tab, "merged") == []
   tab.click("Scene times")
-  tab.click("Edit costs")
-  tab.type("New logic cost", "Audio")
-  tab.press("enter")
-  tab.click("Done")
+  add_logic_cost(tab, "Audio")
   expect tab.value("Audio in Cave") == "0.00" and frame_times(tab) == ["20.00 ms"]
 }
 

@@ -20,6 +20,14 @@ pub fn add_fix(tab: BrowserTab, title: Str) {
   tab.click("Save fix")
 }
 
+// The tab has to be showing Scene times.
+pub fn add_logic_cost(tab: BrowserTab, name: Str) {
+  tab.click("Edit costs")
+  tab.type("New logic cost", name)
+  tab.press("enter")
+  tab.click("Done")
+}
+
 pub fn frame_times(tab: BrowserTab) -> List<Text> { tab.texts(css(".scenes .frame-time")) }
 
 pub fn cards_in(tab: BrowserTab, stage: Str) -> List<Text> {

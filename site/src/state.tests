@@ -1,5 +1,5 @@
 import test_tabs { css, open_tab, role }
-import ./pages { add_fix, cards_in, frame_times, open_small_board }
+import ./pages { add_fix, add_logic_cost, cards_in, frame_times, open_small_board }
 
 with test_tabs
 
@@ -64,4 +64,30 @@ test "a form for a fix that another tab has undone can't overwrite the next fix"
   second.click("Save fix")
   expect cards_in(first, "idea").has("Next")
   expect second.texts(role(:alert)) == ["That has been deleted, perhaps in another tab."]
+}
+
+test "a form that's open when another tab starts an empty board can't overwrite its first fix" {
+  first = open_small_board()
+  second = open_tab("/")
+  second.click("Edit Lazy AI")
+  for step in ["More", "Start an empty board", "Replace"] { first.click(step) }
+  add_fix(first, "Fresh")
+
+  second.click("Save fix")
+  expect cards_in(first, "idea") == ["Fresh"]
+}
+
+test "a scene's form doesn't bring back a time whose cost another tab has undone" {
+  first = open_small_board()
+  first.click("Scene times")
+  add_logic_cost(first, "Audio")
+  second = open_tab("/")
+  second.click("Edit scene Menu")
+  second.type("Audio", "30")
+  first.click("Undo last change")
+  second.click("Save scene")
+
+  add_logic_cost(first, "Network")
+  first.reload()
+  expect frame_times(first) == ["24.00 ms", "26.00 ms", "25.00 ms", "4.00 ms"]
 }

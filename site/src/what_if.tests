@@ -34,3 +34,15 @@ test "a ticked fix that's merged isn't counted twice" {
   expect frame_times(tab) == ["14.00 ms", "24.00 ms", "25.00 ms", "2.00 ms"]
   expect tab.texts(css(".score")) == ["2 of 4 scenes on target"]
 }
+
+test "a fix stops being tried when it's unticked, or a board is imported" {
+  tab = open_small_board()
+  for title in ["Small shadows", "Lazy AI", "Small shadows"] { tab.click("What if {title}") }
+  expect frame_times(tab) == ["24.00 ms", "26.00 ms", "20.00 ms", "4.00 ms"]
+
+  tab.click("Export this board")
+  tab.add_file("board.json", "application/json", tab.downloads()[0].body)
+  tab.type(css("input[type=file]"), "board.json")
+  tab.click("Replace")
+  expect frame_times(tab)[2] == "25.00 ms"
+}

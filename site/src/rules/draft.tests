@@ -41,3 +41,11 @@ test "a fix whose only scene was deleted isn't saved as one for every scene" {
   board.remove_scene(cave)
   expect draft_of(board.fixes[id]).finish() fails Problem.no_scenes
 }
+
+test "a new row is told apart from the others, even after one is removed" {
+  var draft = FixDraft {}
+  for _ in 0..3 { draft.add_cut(small_board()) }
+  draft.cuts.remove(each(0..3))
+  for _ in 0..3 { draft.add_cut(small_board()) }
+  expect draft.cuts.size == 4 and Set.of(draft.cuts.map(cut => cut.row)).size == 4
+}

@@ -6,7 +6,15 @@ import ./fix { Cut, Fix, Loss, Measurement, Milliseconds, SceneId, Stage, Tenths
 import ./frame { CostId, FixId, Side }
 
 pub data PlainCut { cost: Int, estimate: Int, before_and_after: (Int, Int)? }
-pub data PlainFix { cuts: List<PlainCut>, only_in: List<Int>?, stage: Stage, loss: Loss, tenths: Int }
+
+pub data PlainFix {
+  cuts: List<PlainCut>,
+  only_in: List<Int>?,
+  stage: Stage,
+  loss: Loss,
+  tenths: Int,
+}
+
 pub data Plain { fps: Int, sides: List<Side>, scenes: List<List<Int>>, fixes: List<PlainFix> }
 
 const scene_count = 3
@@ -23,7 +31,9 @@ pub fn fix_index(id: FixId) -> Int { Int(id) - 1 - cost_count - scene_count }
 
 pub fn fix_id(at: Int) -> FixId { FixId(at + 1 + cost_count + scene_count) }
 
-pub fn Plain.budget(self) -> Int { (100_000.0 / F64(@fps)).round().to_int() else panic("no budget") }
+pub fn Plain.budget(self) -> Int {
+  (100_000.0 / F64(@fps)).round().to_int() else panic("no budget")
+}
 
 // The fractions that a cost is multiplied by, each as what's kept and the whole.
 pub fn Plain.fractions(self, scene: Int, cost: Int, tried: [Int]) -> List<(Int, Int)> {
@@ -97,7 +107,9 @@ pub fn Plain.board(self) -> Board {
   for row, times in @scenes {
     // A scene may have no entry for a cost, which then takes no time.
     for column, time in times {
-      if time > 0 { board.set_time(scenes[row], costs[column], Milliseconds.units(time)) }
+      if time > 0 {
+        board.set_time(scenes[row], costs[column], Milliseconds.units(time))
+      }
     }
   }
 
@@ -125,12 +137,20 @@ fn PlainCut.real(self) -> Cut {
 
 pub fn generate(seed: u64) -> Plain {
   var rng = random.new(seed)
-  fps = if rng.below(2) == 0 { [1, 25, 30, 50, 60, 144, 1000][rng.below(7)] } else { 1 + rng.below(1000) }
+  fps = if rng.below(2) == 0 {
+    [1, 25, 30, 50, 60, 144, 1000][rng.below(7)]
+  } else {
+    1 + rng.below(1000)
+  }
+
   var plain = Plain { fps, sides: [:logic, :drawing], scenes: [], fixes: [] }
   while plain.sides.size < cost_count { plain.sides.push(Side.all[rng.below(2)]) }
   rng.shuffle(edit plain.sides)
 
-  for _ in all_scenes { plain.scenes.push(generate_times(edit rng, plain.sides, plain.budget())) }
+  for _ in all_scenes {
+    plain.scenes.push(generate_times(edit rng, plain.sides, plain.budget()))
+  }
+
   for _ in all_fixes { plain.fixes.push(generate_fix(edit rng)) }
   plain
 }
@@ -158,9 +178,18 @@ fn generate_fix(edit rng: random.Rng) -> PlainFix {
     estimate = if is_round { 25 * rng.below(5) } else { rng.below(101) }
     before = if is_round { 4 } else { 1 + rng.below([12, 999_999][rng.below(2)]) }
     is_measured = stage == :measured or stage == :merged or rng.below(3) == 0
-    PlainCut { cost, estimate, before_and_after: if is_measured { (before, rng.below(before + 1)) } else { none } }
+    PlainCut {
+      cost,
+      estimate,
+      before_and_after: if is_measured { (before, rng.below(before + 1)) } else { none },
+    }
   })
 
-  only_in: List<Int>? = if rng.below(3) == 0 { all_scenes.filter(_ => rng.below(2) == 0) } else { none }
+  only_in: List<Int>? = if rng.below(3) == 0 {
+    all_scenes.filter(_ => rng.below(2) == 0)
+  } else {
+    none
+  }
+
   PlainFix { cuts, only_in, stage, loss: Loss.all[rng.below(3)], tenths: 5 * rng.below(4) }
 }

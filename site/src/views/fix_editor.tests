@@ -77,6 +77,23 @@ test "opening a fix's form and saving it changes nothing" {
   expect json.decode<Board>(tab.downloads()[0].body) == board
 }
 
+test "a fix's stage, days, visual loss, note and scenes are saved as they were left" {
+  tab = open_small_board()
+  tab.click("Edit Lazy AI")
+  tab.type("Stage", "Idea")
+  tab.type("Days of work", "7.5")
+  tab.type("Visual quality", "Obvious visual loss")
+  tab.type("Note", "Guards stand still")
+  tab.click("Applies to every scene")
+  for scene in ["Field", "Docks", "Field"] { tab.click(role(:checkbox, scene)) }
+  tab.click("Save fix")
+
+  expect cards_in(tab, "idea").has("Lazy AI")
+  expect tab.texts(on_card("Lazy AI", ":is(.scope, .days, .loss)"))
+    == ["in 1 scene", "7.5 days", "Obvious visual loss. Guards stand still"]
+  expect worth_on(tab, "Lazy AI") == "No credit The other side sets the frame time"
+}
+
 test "a form with a mistake in it stays open and says why" {
   tab = open_small_board()
   tab.click("New fix")

@@ -62,3 +62,12 @@ test "a pair that only breaks a tie claims no scene" {
   expect tab.texts(css(".help p")) == ["Tie. Neither saves any time by itself."]
   expect tab.texts(css(".pair footer > :not(button)")) == ["4 days"]
 }
+
+test "a pair isn't credited with a scene that it only saves time in" {
+  var board = small_board()
+  board.add_scene(example.scene("Tie", [100, 0, 100, 0]))
+  tab = open_with(board)
+  expect tab.texts(on_card("Lazy AI", ".partner")) == ["1 more scene with Small shadows"]
+  tab.click("Pairs")
+  expect tab.count(css(".help")) == 2 and tab.texts(css(".pair .gain")) == ["+1 scene"]
+}

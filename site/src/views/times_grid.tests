@@ -65,3 +65,14 @@ test "a cost can't lose its name, take another's, or go while a fix needs it" {
   tab.click("Done")
   expect tab.texts(css("thead th")).last() == "Sea"
 }
+
+test "a cost that's renamed keeps its side and its times" {
+  tab = open_small_board()
+  tab.click("Scene times")
+  tab.click("Edit costs")
+  tab.type("Name of AI", "Thinking")
+  tab.type("Name of Water", "Sea")
+  tab.click("Done")
+  expect tab.texts(css("thead th")) == ["Scene", "Thinking", "Physics", "Shadows", "Sea"]
+  expect frame_times(tab) == ["24.00 ms", "26.00 ms", "25.00 ms", "4.00 ms"]
+}

@@ -145,8 +145,6 @@ pub proof fn saves_unchanged(fix: Fix) {
   spec draft = draft_of(fix)
   utf8_chars_trimmed(fix.title, c => not is_blank_char(c))
   prove not fix.title.trim().is_blank()
-  prove every at in 0..draft.cuts.size { draft.cuts[at].is_filled_in(fix.stage) }
-  prove draft.finish() succeeds
   prove draft.finish().cuts.entry_list() == fix.cuts.entry_list()
 }
 

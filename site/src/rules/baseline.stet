@@ -9,6 +9,7 @@ import ./frame
 pub fn start_new_baseline(edit board: Board) {
   spec before = old board
 
+  claim never panics
   claim every _, fix in board.fixes { fix.stage != :merged }
 
   // No fix is lost or altered. The merged ones join the archive, and the rest stay.

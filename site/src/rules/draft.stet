@@ -122,7 +122,10 @@ pub fn FixDraft.finish(self) -> Fix {
 
   title = Name.of(@title.trim()) else fail Problem.no_title
   var cuts = Map<CostId, Cut>()
-  for cut in @cuts {
+  for at, cut in @cuts {
+    invariant cuts.size == at
+      and every done in 0..at { @cuts[done].shows(cuts.key_at(done), cuts.value_at(done)) }
+
     if cuts.has(cut.cost) { fail Problem.repeated_cost }
     cuts[cut.cost] = cut.finish()
   }

@@ -70,9 +70,8 @@ pub fn Fix.is_measured(self) -> Bool {
 }
 
 pub fn Fix.can_be_in(self, stage: Stage) -> Bool {
-  // Board says what mustn't be let in. This says that the rest is.
-  claim if stage == :idea or stage == :trying { result }
-  claim if @cuts.size > 0 and every _, cut in @cuts { cut.measurement is not none } { result }
+  spec is_timed = @cuts.size > 0 and every _, cut in @cuts { cut.measurement is not none }
+  claim result == (stage == :idea or stage == :trying or is_timed)
 
   not stage.needs_measurement or @is_measured()
 }

@@ -98,7 +98,13 @@ fn savings_on(fixes: Map<FixId, Fix>, scene: SceneId, cost: CostId) -> List<Savi
 }
 
 // The frame with every merged fix, and with those that are `tried` as well.
-pub fn Load.frame(self, tried: [FixId]) -> Frame { frame_of(@work, tried) }
+pub fn Load.frame(self, tried: [FixId]) -> Frame {
+  claim every side: Side {
+    result.on(side) == @work.filter(it => it.side == side).sum(it => it.time_left(tried))
+  }
+
+  frame_of(@work, tried)
+}
 
 pub fn Load.time(self, tried: [FixId]) -> Int {
   claim never panics

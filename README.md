@@ -24,30 +24,42 @@ The board is saved in the browser, and can be exported and imported as JSON. Cha
 
 These are proved for every input, of the code in site/src/rules.
 
-- **A frame takes as long as its slower side.** A fix that cuts nothing on that side leaves the frame time as it was, and a fix that changes no frame time is worth nothing. Adding up a side's costs is only tested.
+- **A frame takes as long as its slower side,** and a side takes the sum of what's left of its costs. A fix that cuts nothing on the slower side leaves the frame time as it was, and a fix that changes no frame time is worth nothing.
 - **Overlapping fixes never save more than the cost that they act on.** Each shrinks what the others have left, and trying one more never makes a side slower.
 - **A measurement replaces its estimate.** A fix counts once for each cost, by its measurement if it has one. By itself, on a cost of the size that was measured, it gives just the time that was measured.
-- **Nothing is in Measured or Merged without a measurement** of each of its costs. A saved or imported board is checked for this as it's read.
-- **The ranking has every unmerged fix once, with those that gain more scenes first.** A fix gains just the scenes that are over the target without it and on target with it.
-- **Every pair that's found is needed by some scene, and none that's needed is missed.** A slow scene needs a pair if the two bring it up to target and neither does alone, or if the two save it time and neither saves any alone.
+- **A fix in Measured or Merged has at least one cost, and a measurement of each.** Merging it gives every scene just the frame that was forecast.
+- **A fix gains just the scenes that are over the target without it and on target with it.** Its "nearer by" is the frame time that it saves in the slow scenes. That stops at the target, and where a side that it leaves alone becomes the slower one.
+- **The ranking has every unmerged fix once.** More scenes come first, then nearer, then less visual loss, and then fewer days.
+- **Every pair that's found is needed by some scene, and none that's needed is missed.** It lists just the scenes that need it. A slow scene needs a pair if the two bring it up to target and neither does alone, or if the two save it time and neither saves any alone.
+- **A route keeps to the visual loss that's allowed, reaches every scene that those fixes could, and has no fix to spare.** It may not be the route with the fewest days.
+- **A new baseline leaves both sides of every scene as they were,** and enters today's time for each cost. The merged fixes join the archive and the others stay, all unaltered.
+- **A fix's form saves what's in it.** Opening it and saving gives the same fix, with its measurements and its scenes, apart from spaces around the title or the note. That leaves out a fix that has no cost, or whose chosen scenes have all been deleted, since its form asks for one first.
+- **A new cost starts with no time in any scene,** and a new scene gets only the fixes that are for every scene. Adding, saving, moving or deleting one fix or scene leaves the others as they were.
 
-These are only tested, by hand-worked examples and, for most of the arithmetic, on generated boards.
+A saved or imported board is checked as it's read. It's refused if a fix is in Measured or Merged without measurements, if a scene or a fix names a cost or a scene that isn't there, or if one of its ids hasn't been given out yet. The archive isn't checked, since it counts toward nothing.
 
-- The "nearer by" figure, how ties in the ranking are broken, and that a pair lists all of its scenes.
-- That a merge gives just what was forecast, and that a new baseline leaves today's times alone.
-- That a route reaches every scene that can be reached, with no step to spare. It may not be the route with the fewest days.
-- All that the page draws, and its forms, dragging, Undo, saving and files.
+The proofs stop at those functions. That the page gives them the current board, and draws their answers, is only tested. So is the rest, by hand-worked examples and, for the arithmetic, against a plain model on generated boards:
+
+- How near a cost's rounding is to the exact fraction.
+- The order of the pairs. Which of two fixes a route prefers, the order and figures of its steps, and what it says is out of reach.
+- Why a fix gets no credit, a form's preview, and the percentages and frame rates that are shown.
+- Where a pasted block lands. That a refused block changes nothing is proved.
+- That a board reads back from its export, and that an older one loses nothing that it showed.
+- The forms' fields, the scene's form, editing costs, dragging, What if, Undo, saving and files.
 
 ## Where the brief was silent
 
 - One target applies to every scene. Times are kept to 0.01 ms and the budget is rounded to match, so 16.67 ms counts as 60 fps. A cost can take up to 9999.99 ms.
-- Ties on scenes go to the fix that takes more off the slow scenes' overruns, then to less visual loss, and then to fewer days. A column keeps itself in that order.
+- Each fix on a cost rounds down to 0.00001 ms, and the cost is then rounded to the nearest 0.01 ms. So with several fixes, an exact time on or just above a half can come out 0.01 ms lower.
+- A column keeps itself in the ranking's order.
+- A board from before exports had `"stet_version": 2` is mended as it's read. Its times for costs that aren't there, and its fixes' scenes that aren't there, are dropped. A Measured or Merged fix with no costs goes back to Trying.
+- If two tabs change the same fix or scene, the form that's saved last wins. It's saved without any scene or time that the other tab has deleted. Undo doesn't free an id, so a form can't be saved over a fix that was added after its own was undone.
 - A measurement is one cost's time before and after. Its ratio is used in every scene that the fix applies to, and it stays if the card moves back. A fix can't be recorded as making a cost slower.
 - Every pair is tried at each change. With 80 fixes, 40 scenes and 16 costs, a change took about half a second in the tests' browser.
 
 ## The code
 
-site/src/rules has the arithmetic and its claims, with no page in it. Start at frame.stet. site/src/state.stet keeps the board, and site/src/views draws it.
+site/src/rules has the arithmetic and its claims, with no page in it. Start at frame.stet. The plain model is in plain.tests. site/src/state.stet keeps the board, and site/src/views draws it.
 
 The page uses Stet's look, sortable, data_table, undo, uploads, icons, dialog, toasts, tabs, menus, tooltips and shortcuts. It leaves three parts that might have fitted:
 

@@ -91,3 +91,37 @@ test "a scene's form doesn't bring back a time whose cost another tab has undone
   first.reload()
   expect frame_times(first) == ["24.00 ms", "26.00 ms", "25.00 ms", "4.00 ms"]
 }
+
+const changed_elsewhere =
+  "Another tab has changed this since you opened it. Cancel, and open it again."
+
+test "a fix's form doesn't erase a measurement and a merge from another tab" {
+  first = open_small_board()
+  second = open_tab("/")
+  second.click("Edit Lazy AI")
+  first.click("Measure Lazy AI")
+  first.type("Before, ms", "20")
+  first.type("After, ms", "10")
+  first.click("Save fix")
+  first.click("Merge Lazy AI")
+
+  second.type("Note", "Guards stand still")
+  second.click("Save fix")
+  expect cards_in(first, "merged") == ["Lazy AI"] and frame_times(first)[2] == "15.00 ms"
+  expect second.texts(role(:alert)) == [changed_elsewhere]
+  expect second.value("Note") == "Guards stand still"
+}
+
+test "a scene's form doesn't bring back the times from before another tab's new baseline" {
+  first = open_small_board()
+  first.click("Merge Small shadows")
+  second = open_tab("/")
+  second.click("Edit scene Cave")
+  first.click("Scene times")
+  first.click("Start a new baseline")
+
+  second.type("Name", "Grotto")
+  second.click("Save scene")
+  expect frame_times(first)[0] == "14.00 ms"
+  expect second.texts(role(:alert)) == [changed_elsewhere]
+}

@@ -37,7 +37,7 @@ pub fn start_new_baseline(edit board: Board) {
         or board.scenes.get(other) is some(new) and has_todays_times(new, entered, other, was)
     }
 
-    board.replace_scene(id, as_of_today(entered, id, scene)) catch _ {
+    board.replace_scene(id, scene, as_of_today(entered, id, scene)) catch _ {
       panic("a scene went missing")
     }
   }

@@ -175,8 +175,15 @@ pub fn Board.add_scene(edit self, scene: Scene) -> ignorable SceneId {
   id
 }
 
-pub fn Board.replace_scene(edit self, id: SceneId, scene: Scene) {
-  claim succeeds == old @scenes.has(id)
+// `seen` is the scene as it was when the edit began.
+pub fn Board.replace_scene(edit self, id: SceneId, seen: Scene, scene: Scene) {
+  claim succeeds == (old @scenes.get(id) == seen.within(old @costs))
+
+  // Nothing is overwritten that the person who's saving hasn't seen.
+  claim if succeeds {
+    old @scenes.get(id) is some(lost) and @holds_scene(lost, seen)
+  }
+
   claim if fails {
     identical(self, old self)
   } else {
@@ -238,8 +245,13 @@ pub fn Board.add_fix(edit self, fix: Fix) -> ignorable FixId {
   id
 }
 
-pub fn Board.replace_fix(edit self, id: FixId, fix: Fix) {
-  claim succeeds == (old @fixes.has(id) and (old self).accepts(fix))
+// `seen` is the fix as it was when the edit began.
+pub fn Board.replace_fix(edit self, id: FixId, seen: Fix, fix: Fix) {
+  claim succeeds
+    == (old @fixes.get(id) == fix_within(seen, old @scenes) and (old self).accepts(fix))
+
+  // Nothing is overwritten that the person who's saving hasn't seen.
+  claim if succeeds { old @fixes.get(id) is some(lost) and @holds_fix(lost, seen) }
   claim if fails {
     identical(self, old self)
   } else {
@@ -277,7 +289,9 @@ pub fn Board.move_fix(edit self, id: FixId, stage: Stage) {
   claim identical(@scenes, old @scenes) and identical(@costs, old @costs)
 
   fix = @fixes.get(id) else fail Refusal.gone
-  @replace_fix(id, Fix { ..fix, stage })
+  moved = Fix { ..copy fix, stage }
+  @check_fix(moved)
+  @fixes[id] = moved
 }
 
 pub fn Board.remove_fix(edit self, id: FixId) {

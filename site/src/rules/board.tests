@@ -61,7 +61,7 @@ test "a form that names something deleted is saved without it" {
   board.remove_cost(water)
   board.remove_scene(docks)
 
-  board.replace_scene(cave, example.scene("Cave", [1, 2, 3, 4]))
+  board.replace_scene(cave, small_board().scenes[cave], example.scene("Cave", [1, 2, 3, 4]))
   board.set_time(cave, water, 5)
   added = board.add_scene(example.scene("Cave", [1, 2, 3, 4]))
   for id in [cave, added] {
@@ -69,7 +69,7 @@ test "a form that names something deleted is saved without it" {
   }
 
   local = Fix { title: "Local", cuts: guessed(ai, 5), only_in: [cave, docks] }
-  board.replace_fix(lazy_ai, local)
+  board.replace_fix(lazy_ai, small_board().fixes[lazy_ai], local)
   for id in [lazy_ai, board.add_fix(local)] {
     expect board.fixes.get(id) == Fix { ..local, only_in: [cave] }
   }

@@ -151,18 +151,24 @@ pub proof fn saves_unchanged(fix: Fix) {
   prove draft.finish().cuts.entry_list() == fix.cuts.entry_list()
 }
 
-// Saves a fix as a new one if it has no id yet.
-pub fn save_fix(edit board: Board, id: FixId?, fix: Fix) -> ignorable FixId {
-  known = id else return board.add_fix(fix)
-  board.replace_fix(known, fix)
-  known
+// Saves a fix over the one that its form opened, or else as a new one.
+pub fn save_fix(edit board: Board, original: (FixId, Fix)?, fix: Fix) -> ignorable FixId {
+  (id, seen) = original else return board.add_fix(fix)
+  board.replace_fix(id, seen, fix)
+  id
 }
 
 // The board's forecast with the draft as a fix that's still to be merged, and that fix's id. It's
 // none until the draft says enough to forecast from.
 pub fn FixDraft.preview(self, board: Board, id: FixId?) -> (Forecast, FixId)? {
   fix = FixDraft { ..self, title: "Draft", stage: :idea, days: 0 }.finish() catch _ { return none }
+  original: (FixId, Fix)? = if id is some(known) {
+    (known, copy (try board.fixes.get(known)))
+  } else {
+    none
+  }
+
   var trial = copy board
-  saved = save_fix(edit trial, id, fix) catch _ { return none }
+  saved = save_fix(edit trial, original, fix) catch _ { return none }
   (Forecast(trial), saved)
 }

@@ -8,17 +8,22 @@ import ../rules/frame { FixId }
 import ../state
 import ./fix_fields { CutFields, Preview, SceneChoices }
 
-fn first_draft(id: FixId?, stage: Stage) -> FixDraft {
-  if id is some(known) and state.board.fixes.get(known) is some(fix) {
-    return FixDraft { ..draft_of(fix), stage }
-  }
+fn look_up(id: FixId?) -> (FixId, Fix)? {
+  known = try id
+  (known, try state.board.fixes.get(known))
+}
+
+fn first_draft(original: (FixId, Fix)?, stage: Stage) -> FixDraft {
+  if original is some((_, fix)) { return FixDraft { ..draft_of(fix), stage } }
 
   var blank = FixDraft { stage }
   blank.add_cut(state.board)
   blank
 }
 
-fn store(id: FixId?, fix: Fix) { state.change(board => save_fix(edit board, id, fix)) }
+fn store(original: (FixId, Fix)?, fix: Fix) {
+  state.change(board => save_fix(edit board, original, fix))
+}
 
 fn delete(id: FixId) {
   title = state.title_of(id)
@@ -28,8 +33,9 @@ fn delete(id: FixId) {
 }
 
 pub view FixEditor(id: FixId?, stage: Stage) {
-  var opened = first_draft(id, stage)
-  var draft = first_draft(id, stage)
+  var original = look_up(id)
+  var opened = first_draft(@original, stage)
+  var draft = first_draft(@original, stage)
   var problem: Text? = none
 
   live is_measuring = stage.needs_measurement and @opened.cuts.any(cut => cut.before is none)
@@ -47,7 +53,7 @@ pub view FixEditor(id: FixId?, stage: Stage) {
       return
     }
 
-    store(id, fix) catch refusal {
+    store(@original, fix) catch refusal {
       @problem = refusal.message
       return
     }

@@ -11,8 +11,13 @@ import ./wording { fps, ms }
 data Entry { key cost: CostId, name: Text, side: Side, time: Ms? }
 data SceneDraft { name: Text, entries: List<Entry> }
 
-fn first_draft(id: SceneId?) -> SceneDraft {
-  scene = if id is some(known) { state.board.scenes.get(known) } else { none }
+fn look_up(id: SceneId?) -> (SceneId, Scene)? {
+  known = try id
+  (known, try state.board.scenes.get(known))
+}
+
+fn first_draft(original: (SceneId, Scene)?) -> SceneDraft {
+  scene = original.map(((_, found)) => found)
   entries = state.board.costs.map((cost, about) => {
     Entry {
       cost,
@@ -29,9 +34,9 @@ fn SceneDraft.total(self, side: Side) -> Int {
   @entries.filter(entry => entry.side == side).sum(entry => entry.time?.units else 0)
 }
 
-fn store(id: SceneId?, scene: Scene) {
-  state.change(board => if id is some(known) {
-    board.replace_scene(known, scene)
+fn store(original: (SceneId, Scene)?, scene: Scene) {
+  state.change(board => if original is some((id, seen)) {
+    board.replace_scene(id, seen, scene)
   } else {
     board.add_scene(scene)
   })
@@ -45,8 +50,9 @@ fn delete(id: SceneId) {
 }
 
 pub view SceneEditor(id: SceneId?) {
-  var opened = first_draft(id)
-  var draft = first_draft(id)
+  var original = look_up(id)
+  var opened = first_draft(@original)
+  var draft = first_draft(@original)
   var problem: Text? = none
 
   live heading = if id is none { "New scene" } else { "Edit scene" }
@@ -60,7 +66,7 @@ pub view SceneEditor(id: SceneId?) {
 
     var times = Map<CostId, Ms>()
     for entry in @draft.entries { times[entry.cost] = entry.time else 0 }
-    store(id, Scene { name, times }) catch refusal {
+    store(@original, Scene { name, times }) catch refusal {
       @problem = refusal.message
       return
     }

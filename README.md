@@ -34,6 +34,7 @@ These are proved for every input, of the code in site/src/rules.
 - **A route keeps to the visual loss that's allowed, reaches every scene that those fixes could, and has no fix to spare.** It may not be the route with the fewest days.
 - **A new baseline leaves both sides of every scene as they were,** and enters today's time for each cost. The merged fixes join the archive and the others stay, all unaltered.
 - **A fix's form saves what's in it.** Opening it and saving gives the same fix, with its measurements and its scenes, apart from spaces around the title or the note. That leaves out a fix that has no cost, or whose chosen scenes have all been deleted, since its form asks for one first.
+- **A form overwrites only the fix or scene that it opened.** If that has changed since, saving is refused and nothing changes.
 - **A new cost starts with no time in any scene,** and a new scene gets only the fixes that are for every scene. Adding, saving, moving or deleting one fix or scene leaves the others as they were.
 
 A saved or imported board is checked as it's read. It's refused if a fix is in Measured or Merged without measurements, if a scene or a fix names a cost or a scene that isn't there, or if one of its ids hasn't been given out yet. The archive isn't checked, since it counts toward nothing.
@@ -53,7 +54,7 @@ The proofs stop at those functions. That the page gives them the current board, 
 - Each fix on a cost rounds down to 0.00001 ms, and the cost is then rounded to the nearest 0.01 ms. So with several fixes, an exact time on or just above a half can come out 0.01 ms lower.
 - A column keeps itself in the ranking's order.
 - A board from before exports had `"stet_version": 2` is mended as it's read. Its times for costs that aren't there, and its fixes' scenes that aren't there, are dropped. A Measured or Merged fix with no costs goes back to Trying.
-- If two tabs change the same fix or scene, the form that's saved last wins. It's saved without any scene or time that the other tab has deleted. Undo doesn't free an id, so a form can't be saved over a fix that was added after its own was undone.
+- A form isn't saved if another tab has changed its fix or scene since it opened. It stays open, so that what was typed can be copied. It is saved if the other tab has only deleted a scene or a cost that it names, and then leaves that out. Undo doesn't free an id, so a form can't be saved over a fix that was added after its own was undone.
 - A measurement is one cost's time before and after. Its ratio is used in every scene that the fix applies to, and it stays if the card moves back. A fix can't be recorded as making a cost slower.
 - Every pair is tried at each change. With 80 fixes, 40 scenes and 16 costs, a change took about half a second in the tests' browser.
 

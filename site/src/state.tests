@@ -125,3 +125,18 @@ test "a scene's form doesn't bring back the times from before another tab's new 
   expect frame_times(first)[0] == "14.00 ms"
   expect second.texts(role(:alert)) == [changed_elsewhere]
 }
+
+test "a form still saves when another tab has changed only other things" {
+  first = open_small_board()
+  second = open_tab("/")
+  (form, field, button) =
+    each(("Edit Lazy AI", "Title", "Save fix"), ("Edit scene Cave", "Name", "Save scene"))
+
+  second.click(form)
+  first.click("Merge Small shadows")
+  first.click("Scene times")
+  add_logic_cost(first, "Audio")
+  second.type(field, "Renamed")
+  second.click(button)
+  expect second.is_visible("Renamed") and cards_in(second, "merged") == ["Small shadows"]
+}

@@ -33,12 +33,12 @@ pub fn start_new_baseline(edit board: Board) {
     invariant identical(board.costs, entered.costs) and identical(board.fixes, entered.fixes)
     invariant board.scenes.keys() == entered.scenes.keys()
     invariant every other, was in entered.scenes {
-      _rest.has(other)
-        or board.scenes.get(other) is some(new) and has_todays_times(new, entered, other, was)
+      board.scenes.get(other) is some(new)
+        and if _rest.has(other) { new == was } else { has_todays_times(new, entered, other, was) }
     }
 
     board.replace_scene(id, scene, as_of_today(entered, id, scene)) catch _ {
-      panic("a scene went missing")
+      panic("a scene changed before its turn")
     }
   }
 

@@ -12,6 +12,7 @@ pub data Scene { name: Name, times: Map<CostId, Ms> }
 
 pub table Refusal   | message: Str {
   gone              | "That has been deleted, perhaps in another tab."
+  changed           | "Another tab has changed this since you opened it. Cancel, and open it again."
   unknown_cost      | "One of its costs has been deleted, perhaps in another tab."
   needs_measurement | "A fix has to be measured before it can be in Measured or Merged."
   cost_in_use       | "A cost can't be deleted while a fix acts on it."
@@ -193,7 +194,8 @@ pub fn Board.replace_scene(edit self, id: SceneId, seen: Scene, scene: Scene) {
   claim every other, kept in old @scenes { other == id or @scenes.get(other) == kept }
   claim identical(@costs, old @costs) and identical(@fixes, old @fixes)
 
-  if not @scenes.has(id) { fail Refusal.gone }
+  current = @scenes.get(id) else fail Refusal.gone
+  if current != seen.within(@costs) { fail Refusal.changed }
   @scenes[id] = scene.within(@costs)
 }
 
@@ -261,7 +263,8 @@ pub fn Board.replace_fix(edit self, id: FixId, seen: Fix, fix: Fix) {
   claim every other, kept in old @fixes { other == id or @fixes.get(other) == kept }
   claim identical(@scenes, old @scenes)
 
-  if not @fixes.has(id) { fail Refusal.gone }
+  current = @fixes.get(id) else fail Refusal.gone
+  if current != fix_within(seen, @scenes) { fail Refusal.changed }
   @check_fix(fix)
   @fixes[id] = fix_within(fix, @scenes)
 }

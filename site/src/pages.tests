@@ -28,6 +28,11 @@ pub fn add_logic_cost(tab: BrowserTab, name: Str) {
   tab.click("Done")
 }
 
+pub fn import_board(tab: BrowserTab, file: [u8]) {
+  tab.add_file("board.json", "application/json", file)
+  tab.type(css("input[type=file]"), "board.json")
+}
+
 pub fn frame_times(tab: BrowserTab) -> List<Text> { tab.texts(css(".scenes .frame-time")) }
 
 pub fn cards_in(tab: BrowserTab, stage: Str) -> List<Text> {

@@ -1,5 +1,5 @@
-import test_tabs { css, open_tab, role }
-import ./pages { add_fix, add_logic_cost, cards_in, frame_times, open_small_board }
+import test_tabs { css, open_tab, role, wait }
+import ./pages { add_fix, add_logic_cost, cards_in, frame_times, import_board, open_small_board }
 
 with test_tabs
 
@@ -31,6 +31,17 @@ test "a toast's Undo is only for the change that it names" {
   tab.click("Merge Small shadows")
   tab.click("Start Flat water")
   expect not tab.is_visible("Undo")
+}
+
+test "importing the board that's already there offers no Undo of the change before" {
+  tab = open_small_board()
+  tab.click("Merge Small shadows")
+  wait(10s)  // The merge's own toast has gone by then.
+  tab.click("Export this board")
+  import_board(tab, tab.downloads()[0].body)
+  tab.click("Replace")
+  if tab.is_visible("Undo") { tab.click("Undo") }
+  expect cards_in(tab, "merged") == ["Small shadows"]
 }
 
 test "a toast's Undo goes when a form opens" {

@@ -1,10 +1,12 @@
 // A porting team's board, which ranks speed fixes by the scenes that they'd bring up to target.
+import extra/undo { History }
 import widgets/dialog
 import widgets/shortcuts
 import widgets/toasts
 import widgets/tooltips
 import ./commands
 import ./dialogs
+import ./state
 import ./views/costs_editor { CostsEditor }
 import ./views/fix_editor { FixEditor }
 import ./views/help { Help }
@@ -12,6 +14,9 @@ import ./views/scene_editor { SceneEditor }
 import ./views/scene_panel { ScenePanel }
 import ./views/top_bar { TopBar }
 import ./views/workspace { Workspace }
+
+// A toast offers Undo only for a step that has just been taken, or its button would undo another.
+claim before state.offer_undo(_) { History.record called }
 
 view Page() {
   var listener = shortcuts.Listener()

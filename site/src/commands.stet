@@ -70,7 +70,6 @@ action replace_board(next: Board, news: Text) {
     return
   }
 
-  state.replace_with(next)
   what_if.clear()
-  state.offer_undo(news)
+  if state.replace_with(next) { state.offer_undo(news) } else { toasts.show(news) }
 }

@@ -23,20 +23,22 @@ pub live pairs = best_first(@board, find_pairs(@forecast))
 
 pub fn title_of(id: FixId) -> Text { @board.fixes.get(id)?.title else "" }
 
-// Every change to the board goes through here, and is one step for Undo.
-pub fn change<E>(make_change: pure fn(edit Board) fails E) fails E {
+// Every change to the board goes through here, and is one step for Undo. Returns false if it left
+// the board as it was, which isn't a step.
+pub fn change<E>(make_change: pure fn(edit Board) fails E) -> ignorable Bool fails E {
   before = @slot.change(board => {
     untouched = copy board
     make_change(edit board)
     untouched
   })
 
-  if before == @board { return }
+  if before == @board { return false }
   @history.record(before)
   offer_undo.stop()
+  true
 }
 
-pub fn replace_with(next: Board) { change(board => board = next.in_place_of(board)) }
+pub fn replace_with(next: Board) -> Bool { change(board => board = next.in_place_of(board)) }
 
 pub fn undo() {
   var version = copy @board

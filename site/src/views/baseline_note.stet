@@ -3,8 +3,9 @@ import ../rules/baseline { start_new_baseline }
 import ../state
 
 fn start_baseline() {
-  state.change(board => start_new_baseline(edit board))
-  state.offer_undo("The times now include the merged fixes.")
+  if state.change(board => start_new_baseline(edit board)) {
+    state.offer_undo("The times now include the merged fixes.")
+  }
 }
 
 pub view BaselineNote() {

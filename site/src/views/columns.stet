@@ -26,12 +26,12 @@ fn fixes_in(stage: Stage) -> List<FixId> {
 }
 
 fn move_to(id: FixId, stage: Stage) {
-  state.change(board => board.move_fix(id, stage)) catch refusal {
+  has_moved = state.change(board => board.move_fix(id, stage)) catch refusal {
     if refusal == :needs_measurement { return dialogs.open(:fix(id, stage)) }
     return toasts.show(refusal.message, kind: :warning)
   }
 
-  if stage == :merged {
+  if has_moved and stage == :merged {
     on_target = state.forecast.on_target([]).size
     state.offer_undo(
       "Merged “{state.title_of(id)}”. That makes {scene_count(on_target)} on target."

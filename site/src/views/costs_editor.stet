@@ -13,8 +13,9 @@ fn rename(id: CostId, cost: Cost) { state.change(board => board.replace_cost(id,
 
 fn remove(id: CostId) {
   name = copy (state.board.costs.get(id)?.name else "")
-  state.change(board => board.remove_cost(id))
-  state.offer_undo("Deleted “{name}” and its times.")
+  if state.change(board => board.remove_cost(id)) {
+    state.offer_undo("Deleted “{name}” and its times.")
+  }
 }
 
 pub view CostsEditor() {

@@ -27,9 +27,8 @@ fn store(original: (FixId, Fix)?, fix: Fix) {
 
 fn delete(id: FixId) {
   title = state.title_of(id)
-  state.change(board => board.remove_fix(id))
   dialogs.close()
-  state.offer_undo("Deleted “{title}”.")
+  if state.change(board => board.remove_fix(id)) { state.offer_undo("Deleted “{title}”.") }
 }
 
 pub view FixEditor(id: FixId?, stage: Stage) {

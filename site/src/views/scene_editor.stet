@@ -44,9 +44,8 @@ fn store(original: (SceneId, Scene)?, scene: Scene) {
 
 fn delete(id: SceneId) {
   name = state.forecast.names([id]).join("")
-  state.change(board => board.remove_scene(id))
   dialogs.close()
-  state.offer_undo("Deleted “{name}”.")
+  if state.change(board => board.remove_scene(id)) { state.offer_undo("Deleted “{name}”.") }
 }
 
 pub view SceneEditor(id: SceneId?) {

@@ -1,5 +1,7 @@
-import test_tabs { css, open_tab, role, wait }
+import json
+import test_tabs { BrowserTab, css, open_tab, role, wait }
 import ./pages { add_fix, add_logic_cost, cards_in, frame_times, import_board, open_small_board }
+import ./rules/board { Board }
 
 with test_tabs
 
@@ -62,6 +64,21 @@ test "two tabs keep each other's changes, and neither can undo the other's" {
   for tab in [first, second] {
     expect tab.texts(css(".stage .count")) == ["0", "3", "0", "1"]
   }
+}
+
+// A tab that's frozen, or in the back/forward cache, isn't told when another one saves.
+fn rename_unheard(tab: BrowserTab) {
+  var saved = json.decode<Board>(tab.stored(:local, "board") else panic("nothing is saved"))
+  saved.project = "Theirs"
+  tab.store(:local, "board", json.encode(saved), is_heard: false)
+}
+
+test "Undo doesn't erase another tab's work that this one wasn't told of" {
+  tab = open_small_board()
+  tab.click("Start Flat water")
+  rename_unheard(tab)
+  tab.click("Undo last change")
+  expect tab.value("Project") == "Theirs" and tab.is_disabled("Undo last change")
 }
 
 test "a form for a fix that another tab has undone can't overwrite the next fix" {

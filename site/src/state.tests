@@ -81,6 +81,33 @@ test "Undo doesn't erase another tab's work that this one wasn't told of" {
   expect tab.value("Project") == "Theirs" and tab.is_disabled("Undo last change")
 }
 
+table Button | label: Str {
+  undo       | "Undo last change"
+  redo       | "Redo"
+  toast      | "Undo"
+  merge      | "Merge Small shadows"
+  start      | "Start Flat water"
+}
+
+fn press_each(tab: BrowserTab, buttons: [Button]) {
+  for button in buttons {
+    if tab.is_visible(button.label) and tab.is_enabled(button.label) { tab.click(button.label) }
+  }
+}
+
+test "no buttons, in any order, erase another tab's work that this one wasn't told of" (
+  before: [Button; 3],
+  after: [Button; 2],
+) {
+  set_time_limit(120s)
+  tab = open_small_board()
+  press_each(tab, before)
+  rename_unheard(tab)
+  press_each(tab, after)
+  tab.reload()
+  expect tab.value("Project") == "Theirs"
+}
+
 test "a form for a fix that another tab has undone can't overwrite the next fix" {
   first = open_small_board()
   add_fix(first, "Undone")

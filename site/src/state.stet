@@ -50,9 +50,20 @@ pub fn redo() {
   if @history.redo(edit version) { restore(version) }
 }
 
+// A tab that was frozen may not have heard of another's change, so this looks at what's saved.
 fn restore(version: Board) {
-  @slot.set(version.in_place_of(@board))
+  shown = copy @board
+  is_restored = @slot.change(saved => {
+    if saved != shown { return false }
+    saved = version.in_place_of(saved)
+    true
+  })
+
   offer_undo.stop()
+  if not is_restored {
+    forget_history()
+    toasts.show("Another tab has changed the board, so Undo has started over.", kind: :warning)
+  }
 }
 
 // Undo would erase another tab's work, so it starts over when there has been some.

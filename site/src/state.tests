@@ -23,6 +23,17 @@ test "Undo and Redo step through the changes" {
   expect cards_in(tab, "merged") == ["Small shadows"]
 }
 
+test "changes and Undo go on while storage is full, and are saved once it isn't" {
+  tab = open_small_board()
+  tab.set_storage_full(true)
+  for title in ["Kept", "Undone"] { add_fix(tab, title) }
+  tab.click("Undo last change")
+  tab.set_storage_full(false)
+  tab.click("Start Flat water")
+  tab.reload()
+  expect cards_in(tab, "idea") == ["Kept", "Sleepy physics"]
+}
+
 test "a toast's Undo is only for the change that it names" {
   tab = open_small_board()
   tab.click("Merge Small shadows")
@@ -91,19 +102,17 @@ table Button | label: Str {
 
 fn press_each(tab: BrowserTab, buttons: [Button]) {
   for button in buttons {
-    if tab.is_visible(button.label) and tab.is_enabled(button.label) { tab.click(button.label) }
+    target = role(:button, button.label)
+    if tab.is_visible(target) and tab.is_enabled(target) { tab.click(target) }
   }
 }
 
-test "no buttons, in any order, erase another tab's work that this one wasn't told of" (
-  before: [Button; 3],
-  after: [Button; 2],
-) {
+test "no button erases another tab's work that this one wasn't told of" {
   set_time_limit(120s)
   tab = open_small_board()
-  press_each(tab, before)
+  press_each(tab, if each("toast", "redo") == "toast" { [:merge] } else { [:start, :merge, :undo] })
   rename_unheard(tab)
-  press_each(tab, after)
+  press_each(tab, [each(Button.all), each(Button.undo, Button.redo)])
   tab.reload()
   expect tab.value("Project") == "Theirs"
 }

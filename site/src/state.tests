@@ -2,6 +2,7 @@ import json
 import test_tabs { BrowserTab, css, open_tab, role, wait }
 import ./pages { add_fix, add_logic_cost, cards_in, frame_times, import_board, open_small_board }
 import ./rules/board { Board }
+import ./rules/example { small_board }
 
 with test_tabs
 
@@ -203,4 +204,52 @@ test "a form still saves when another tab has changed only other things" {
   second.type(field, "Renamed")
   second.click(button)
   expect second.is_visible("Renamed") and cards_in(second, "merged") == ["Small shadows"]
+}
+
+// The small board's ids, in a file where they stand for other things.
+fn other_project() -> List<u8> {
+  json.encode(small_board()).replace("Lazy AI", "Stranger").replace("Shadows", "Audio").into_bytes()
+}
+
+test "a form that's open when another tab imports a board can't delete a fix of that board" {
+  first = open_small_board()
+  second = open_tab("/")
+  second.click("Edit Lazy AI")
+  import_board(first, other_project())
+  first.click("Replace")
+
+  second.click("Delete fix")
+  expect cards_in(first, "trying") == ["Stranger"]
+}
+
+test "a time that was typed for one cost doesn't go to another when a board is imported" {
+  first = open_small_board()
+  second = open_tab("/")
+  second.click("Add scene")
+  second.type("Name", "Bridge")
+  second.type("Shadows", "30")
+  import_board(first, other_project())
+  first.click("Replace")
+
+  second.click("Save scene")
+  first.click("Scene times")
+  expect first.value("Audio in Bridge") == "0.00"
+}
+
+test "a tick on an imported fix doesn't pass to another fix when the import is undone" {
+  tab = open_small_board()
+  import_board(tab, other_project())
+  tab.click("Replace")
+  tab.click("What if Stranger")
+  tab.click("Undo last change")
+  expect not tab.is_checked("What if Lazy AI")
+}
+
+test "a file that has used up every id doesn't stop fixes from being added" {
+  tab = open_small_board()
+  text = json.encode(small_board()).replace(`"next_id":13`, `"next_id":` + "{Int.max_value()}")
+  import_board(tab, text.bytes)
+  tab.click("Replace")
+  add_fix(tab, "Next")
+  expect cards_in(tab, "idea").has("Next")
 }

@@ -38,7 +38,7 @@ pub fn change<E>(make_change: pure fn(edit Board) fails E) -> ignorable Bool fai
   true
 }
 
-pub fn replace_with(next: Board) -> Bool { change(board => board = next.in_place_of(board)) }
+pub fn replace_with(next: Board) -> Bool { change(board => board.replace_with(next)) }
 
 pub fn undo() {
   var version = copy @board

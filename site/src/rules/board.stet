@@ -131,6 +131,20 @@ pub fn Board.in_place_of(self, current: Board) -> Board {
   Board { ..copy self, next_id: max(@next_id, current.next_id) }
 }
 
+// Puts another board here, such as an imported one.
+pub fn Board.replace_with(edit self, next: Board) {
+  // A form or a What if may still hold an id, so none comes to mean something else.
+  claim every id, _ in @costs { Int(id) >= old @next_id }
+  claim every id, _ in @scenes { Int(id) >= old @next_id }
+  claim every id, _ in @fixes { Int(id) >= old @next_id }
+
+  // Only its parts take ids, so a file can't use them all up.
+  spec parts = next.costs.size + next.scenes.size + next.fixes.size
+  claim 0 <= @next_id - old @next_id <= parts + next.archive.sum(fix => fix.cuts.size)
+
+  self = next.in_place_of(self)
+}
+
 pub fn Board.add_cost(edit self, take cost: Cost) -> ignorable CostId {
   claim @costs.get(result) == cost and not (old @costs).has(result)
   claim every id, other in old @costs { @costs.get(id) == other }

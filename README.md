@@ -35,6 +35,7 @@ These are proved for every input, of the code in site/src/rules.
 - **A new baseline leaves both sides of every scene as they were,** and enters today's time for each cost. The merged fixes join the archive and the others stay, all unaltered.
 - **A fix's form saves what's in it.** Opening it and saving gives the same fix, with its measurements and its scenes, apart from spaces around the title or the note. That leaves out a fix that has no cost, or whose chosen scenes have all been deleted, since its form asks for one first.
 - **A form overwrites only the fix or scene that it opened.** If that has changed since, saving is refused and nothing changes.
+- **A board that replaces another gets new ids,** so an open form or a What if can't take one of its fixes, scenes or costs for an old one.
 - **A new cost starts with no time in any scene,** and a new scene gets only the fixes that are for every scene. Adding, saving, moving or deleting one fix or scene leaves the others as they were.
 
 A saved or imported board is checked as it's read. It's refused if a fix is in Measured or Merged without measurements, if a scene or a fix names a cost or a scene that isn't there, or if one of its ids hasn't been given out yet. The archive isn't checked, since it counts toward nothing.

@@ -58,7 +58,7 @@ action replace_board(next: Board, news: Text) {
   skip if running
 
   starters = [sample.sample_board(), sample.empty_board()]
-  has_work = starters.all(starter => starter.in_place_of(state.board) != state.board)
+  has_work = starters.all(starter => not starter.is_like(state.board))
   detail = "Export it first if you want to keep it."
   if has_work
       and not await dialog.confirm(
@@ -70,6 +70,5 @@ action replace_board(next: Board, news: Text) {
     return
   }
 
-  what_if.clear()
-  if state.replace_with(next) { state.offer_undo(news) } else { toasts.show(news) }
+  if state.change(board => board.replace_with(next)) { state.offer_undo(news) }
 }

@@ -38,8 +38,6 @@ pub fn change<E>(make_change: pure fn(edit Board) fails E) -> ignorable Bool fai
   true
 }
 
-pub fn replace_with(next: Board) -> Bool { change(board => board.replace_with(next)) }
-
 pub fn undo() {
   var version = copy @board
   if @history.undo(edit version) { restore(version) }

@@ -131,18 +131,73 @@ pub fn Board.in_place_of(self, current: Board) -> Board {
   Board { ..copy self, next_id: max(@next_id, current.next_id) }
 }
 
+spec fn Board.starts_from(self, first_id: Int) -> Bool {
+  @next_id >= first_id
+    and (every id, _ in @costs { Int(id) >= first_id })
+    and (every id, _ in @scenes { Int(id) >= first_id })
+    and (every id, _ in @fixes { Int(id) >= first_id })
+}
+
+spec fn Board.parts(self) -> Int { @costs.size + @scenes.size + @fixes.size }
+
 // Puts another board here, such as an imported one.
 pub fn Board.replace_with(edit self, next: Board) {
   // A form or a What if may still hold an id, so none comes to mean something else.
-  claim every id, _ in @costs { Int(id) >= old @next_id }
-  claim every id, _ in @scenes { Int(id) >= old @next_id }
-  claim every id, _ in @fixes { Int(id) >= old @next_id }
+  claim @starts_from(old @next_id)
 
   // Only its parts take ids, so a file can't use them all up.
-  spec parts = next.costs.size + next.scenes.size + next.fixes.size
-  claim 0 <= @next_id - old @next_id <= parts + next.archive.sum(fix => fix.cuts.size)
+  claim @next_id == old @next_id + next.parts()
 
-  self = next.in_place_of(self)
+  self = next.renumbered(@next_id)
+}
+
+// Whether two boards differ only in their ids.
+pub fn Board.is_like(self, other: Board) -> Bool { @renumbered(1) == other.renumbered(1) }
+
+fn Board.renumbered(self, first_id: Int) -> Board {
+  claim result.starts_from(first_id) and result.next_id == first_id + @parts()
+
+  var board = Board { ..Board(@project, @target_fps), next_id: first_id }
+  var costs = Map<CostId, CostId>(), scenes = Map<SceneId, SceneId>()
+  for at, it in @costs.entry_list() {
+    invariant board.starts_from(first_id) and board.next_id == first_id + at
+
+    costs[it.key] = board.add_cost(it.value)
+  }
+
+  for at, it in @scenes.entry_list() {
+    invariant board.starts_from(first_id) and board.next_id == first_id + @costs.size + at
+
+    scenes[it.key] = board.add_scene(Scene { ..it.value, times: rekeyed(it.value.times, costs) })
+  }
+
+  for at, fix in @fixes.values() {
+    invariant board.starts_from(first_id)
+      and board.next_id == first_id + @costs.size + @scenes.size + at
+
+    board.add_fix(with_ids(fix, costs, scenes)) catch _ { panic("a fix broke a rule of its board") }
+  }
+
+  board.archive = @archive.map(fix => with_ids(fix, costs, scenes))
+  board
+}
+
+// These two leave out a cost or a scene that has been deleted, which only the archive can name.
+fn with_ids(fix: Fix, costs: Map<CostId, CostId>, scenes: Map<SceneId, SceneId>) -> Fix {
+  only_in = fix.only_in.map(chosen => chosen.filter_map(scene => scenes.get(scene)))
+  Fix { ..fix, cuts: rekeyed(fix.cuts, costs), only_in }
+}
+
+fn rekeyed<T: Copy + Owned>(
+  by_cost: Map<CostId, T>,
+  new_ids: Map<CostId, CostId>,
+) -> Map<CostId, T> {
+  var renamed = Map<CostId, T>()
+  for cost, value in by_cost {
+    if new_ids.get(cost) is some(id) { renamed[id] = value }
+  }
+
+  renamed
 }
 
 pub fn Board.add_cost(edit self, take cost: Cost) -> ignorable CostId {

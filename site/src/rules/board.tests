@@ -1,3 +1,4 @@
+import ./plain
 import ./example {
   ai, cave, docks, flat_water, guessed, lazy_ai, small_board, small_shadows, water,
 }
@@ -73,6 +74,38 @@ test "a form that names something deleted is saved without it" {
   for id in [lazy_ai, board.add_fix(local)] {
     expect board.fixes.get(id) == Fix { ..local, only_in: [cave] }
   }
+}
+
+// These two have positions in place of ids, and leave out what has been deleted.
+fn times_of(board: Board) -> List<(Text, List<Ms>)> {
+  board.scenes.map((_, scene) => (scene.name, board.costs.map((cost, _) => scene.time(cost))))
+}
+
+fn fixes_of(board: Board, fixes: [Fix]) -> List<(Fix, List<(Int?, fix.Cut)>, List<Int>?)> {
+  fixes.map(it => {
+    cuts = it.cuts
+      .map((cost, cut) => (board.costs.keys().find(cost), cut))
+      .filter(cut => cut.0 is not none)
+    only_in = it.only_in.map(chosen => chosen.filter_map(scene => board.scenes.keys().find(scene)))
+    (Fix { ..it, cuts: Map(), only_in: none }, cuts, only_in)
+  })
+}
+
+test "a board that replaces another has all that it had" (seed: u64, has_archive: Bool) {
+  var next = plain.generate(seed).board()
+  if has_archive { next.archive_merged() }
+  next.remove_scene(next.scenes.key_at(0))
+
+  // Only the archive can still name this cost.
+  _ = next.remove_cost(next.costs.key_at(0)) catch :cost_in_use {}
+
+  var board = small_board()
+  board.replace_with(next)
+  expect (board.project, board.target_fps) == (next.project, next.target_fps)
+  expect board.costs.values() == next.costs.values() and times_of(board) == times_of(next)
+  expect fixes_of(board, board.fixes.values()) == fixes_of(next, next.fixes.values())
+  expect fixes_of(board, board.archive) == fixes_of(next, next.archive)
+  expect board.is_like(next) and not board.is_like(small_board())
 }
 
 test "any board reads back from its export" (board: Board) {

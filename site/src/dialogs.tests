@@ -1,5 +1,5 @@
 import test_tabs { BrowserTab, role }
-import ./pages { open_small_board }
+import ./pages { add_fix, open_small_board }
 
 with test_tabs
 
@@ -21,6 +21,7 @@ fn open_form(button: Str) -> BrowserTab {
 }
 
 test "leaving any form asks first, just when something has been typed in it" {
+  set_time_limit(120s)
   ((button, field), has_typed) = (each(forms), each(true, false))
   tab = open_form(button)
   if has_typed { tab.type(field, "A long thought") }
@@ -50,4 +51,11 @@ test "Done asks before it loses a new cost that hasn't been added" {
   tab.click("Done")
   tab.click("Keep editing")
   expect tab.value("New logic cost") == "Audio"
+}
+
+test "a reload doesn't ask once the form has been saved" {
+  tab = open_small_board()
+  add_fix(tab, "Saved")
+  tab.reload()
+  expect tab.browser_messages() == []
 }

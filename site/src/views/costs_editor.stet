@@ -1,11 +1,11 @@
 // The list of costs that scenes are timed by. Each change here is made at once.
 import icons { Icon }
-import widgets/dialog
 import ../dialogs
 import ../rules/board { Cost }
 import ../rules/fix { Name }
 import ../rules/frame { CostId, Side }
 import ../state
+import ./form_dialog { FormDialog }
 
 fn add(cost: Cost) { state.change(board => board.add_cost(cost)) }
 
@@ -20,26 +20,29 @@ fn remove(id: CostId) {
 
 pub view CostsEditor() {
   var problem: Text? = none
+  var new_logic = ""
+  var new_drawing = ""
 
-  <dialog.Dialog class="editor stack" aria-label="Costs" on.close={dialogs.close()}>
+  live has_new_name = not @new_logic.is_blank() or not @new_drawing.is_blank()
+
+  <FormDialog class="editor stack" aria-label="Costs" has_changes={@has_new_name}>
     <h2>"Costs"</h2>
     <p class="lead">
       "Split each side as your profiler does. A side's time is the sum of its costs."
     </p>
     <div class="sides">
-      for side in Side.all { <SideCosts side={side} problem={edit @problem}/> }
+      <SideCosts side={:logic} new_name={edit @new_logic} problem={edit @problem}/>
+      <SideCosts side={:drawing} new_name={edit @new_drawing} problem={edit @problem}/>
     </div>
     // The message shares the button's row, so that it can't move the button during a click.
     <div class="ending">
       if @problem is some(message) { <p class="danger" role="alert">{message}</p> }
-      <button class="primary" on.click={dialogs.close()}>"Done"</button>
+      <button class="primary" on.click={dialogs.dismiss(@has_new_name)}>"Done"</button>
     </div>
-  </dialog.Dialog>
+  </FormDialog>
 }
 
-view SideCosts(side: Side, edit problem: Text?) {
-  var new_name = ""
-
+view SideCosts(side: Side, edit new_name: Text, edit problem: Text?) {
   // Gives the name if a cost can have it, and otherwise says why not.
   fn checked_name(typed: Str, id: CostId?) -> Name? {
     name = Name.of(typed.trim())

@@ -1,12 +1,12 @@
 // The form for a new fix, for changing one, and for recording its measurement.
 import icons { Icon }
-import widgets/dialog
 import ../dialogs
 import ../rules/draft { FixDraft, draft_of, save_fix }
 import ../rules/fix { Fix, Loss, Stage }
 import ../rules/frame { FixId }
 import ../state
 import ./fix_fields { CutFields, Preview, SceneChoices }
+import ./form_dialog { FormDialog }
 
 fn look_up(id: FixId?) -> (FixId, Fix)? {
   known = try id
@@ -60,7 +60,7 @@ pub view FixEditor(id: FixId?, stage: Stage) {
     dialogs.close()
   }
 
-  <dialog.Dialog class="editor" aria-label={@heading} on.close={dialogs.dismiss(@draft != @opened)}>
+  <FormDialog class="editor" aria-label={@heading} has_changes={@draft != @opened}>
     <form on.submit={save()} on.input={@problem = none}>
       <h2>{@heading}</h2>
       <div class="field-row">
@@ -102,5 +102,5 @@ pub view FixEditor(id: FixId?, stage: Stage) {
         <button class="primary">"Save fix"</button>
       </footer>
     </form>
-  </dialog.Dialog>
+  </FormDialog>
 }

@@ -1,11 +1,11 @@
 // The form for a scene's name and times.
 import icons { Icon }
-import widgets/dialog
 import ../dialogs
 import ../rules/board { Scene }
 import ../rules/fix { Ms, Name, SceneId }
 import ../rules/frame { CostId, Frame, Side }
 import ../state
+import ./form_dialog { FormDialog }
 import ./wording { fps, ms }
 
 data Entry { key cost: CostId, name: Text, side: Side, time: Ms? }
@@ -73,7 +73,7 @@ pub view SceneEditor(id: SceneId?) {
     dialogs.close()
   }
 
-  <dialog.Dialog class="editor" aria-label={@heading} on.close={dialogs.dismiss(@draft != @opened)}>
+  <FormDialog class="editor" aria-label={@heading} has_changes={@draft != @opened}>
     <form on.submit={save()} on.input={@problem = none}>
       <h2>{@heading}</h2>
       <label>"Name" <input autofocus value={edit @draft.name}/></label>
@@ -95,7 +95,7 @@ pub view SceneEditor(id: SceneId?) {
         <button class="primary">"Save scene"</button>
       </footer>
     </form>
-  </dialog.Dialog>
+  </FormDialog>
 }
 
 view SideFields(edit draft: SceneDraft, side: Side) {

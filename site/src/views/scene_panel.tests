@@ -1,4 +1,4 @@
-import test_tabs { css, open_tab }
+import test_tabs { css, open_tab, role, wait }
 import ../pages { frame_times, open_small_board, open_with }
 import ../rules/example
 
@@ -41,4 +41,15 @@ test "a scene that's tried down to exactly its budget is drawn as on target" {
   expect tab.texts(css(".on-target .name")) == ["Field", "Menu"]
   expect tab.texts(css(".time.over")) == ["24.00", "26.00", "30.00"]
   expect tab.attribute(css(".scene:last-child [data-side=logic] .saving"), "style") == "width: 25%;"
+}
+
+test "the keyboard can find out what's left of each cost, as the mouse can from the bars" {
+  tab = open_small_board()
+  tab.click("Merge Small shadows")
+  tab.click("What if Lazy AI")
+  tab.focus("Edit scene Cave")
+  tab.press("tab")
+  wait(1s)
+  expect tab.texts(role(:tooltip))
+    == ["AI: 12.00 ms, Physics: 8.00 ms, Shadows: 8.00 ms, Water: 10.00 ms"]
 }

@@ -108,6 +108,21 @@ test "the help opens from the keyboard" {
   expect tab.is_visible(role(:dialog, "How it works"))
 }
 
+// Where the keyboard finds what each tooltip says, if it isn't on a button.
+const tips_with_another_way: List<Text> = [
+  ".cut",                                // The fix's form.
+  ".scope",                              // The fix's form.
+  ".pips i",                             // The scenes that each step lists.
+  ".scene:has(button[data-tip]) .cost",  // The tooltip on the scene's name.
+]
+
+test "no tooltip is for the mouse alone" {
+  tab = open_tab("/")
+  tab.click(role(:tab, each("Board", "Ranking", "Pairs", "Route", "Scene times")))
+  expect tab.count(css("[data-tip]:not(button)")) > 0
+  expect tab.count(css("[data-tip]:not(button, {tips_with_another_way.join(", ")})")) == 0
+}
+
 test "nothing that someone clicks or types at random breaks the page" {
   set_time_limit(120s)
   open_small_board().run_random_steps(80)

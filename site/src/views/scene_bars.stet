@@ -1,7 +1,7 @@
 // Draws a scene as two bars that start together, one for each side, against the target's line.
 import ../rules/board { Cost }
 import ../rules/forecast { Forecast, Load }
-import ../rules/frame { CostId, FixId, Side }
+import ../rules/frame { CostId, FixId, Side, Work }
 import ../state
 import ./wording { figure, ms, percent_of }
 
@@ -10,6 +10,15 @@ import ./wording { figure, ms, percent_of }
 pub fn scale_for(scenes: [Load], budget: Int) -> Int {
   longest = scenes.map(scene => max(scene.entered(:logic), scene.entered(:drawing))).max() else 0
   max(longest, budget * 11 / 10)
+}
+
+fn name_of(work: Work) -> Text { state.board.costs.get(work.cost)?.name else "" }
+
+fn cost_tip(work: Work, tried: [FixId]) -> Text { "{name_of(work)}: {ms(work.time_left(tried))}" }
+
+// What the bars' tooltips say, all in one, for the keyboard.
+pub fn scene_tip(scene: Load, tried: [FixId]) -> Text {
+  scene.work.sorted_by(work => Int(work.side)).map(work => cost_tip(work, tried)).join(", ")
 }
 
 pub view SceneBars(scene: Load, tried: [FixId], scale: Int) {
@@ -28,9 +37,9 @@ view Lane(scene: Load, side: Side, tried: [FixId], scale: Int) {
     <span class="sr-only">"{side.label} "</span>
     <div class="track" aria-hidden="true">
       for work in scene.work if work.side == side {
-        (name, left) = (state.board.costs.get(work.cost)?.name else "", work.time_left(tried))
-        <div class="cost" style.width="{percent_of(left, scale)}%" data-tip="{name}: {ms(left)}">
-          <span>{name}</span>
+        width = percent_of(work.time_left(tried), scale)
+        <div class="cost" style.width="{width}%" data-tip={cost_tip(work, tried)}>
+          <span>{name_of(work)}</span>
         </div>
       }
       <div class="saving" style.width="{percent_of(now - time, scale)}%"></div>

@@ -5,7 +5,7 @@ import ../rules/forecast { Load }
 import ../rules/frame { FixId }
 import ../state
 import ../what_if
-import ./scene_bars { SceneBars, scale_for }
+import ./scene_bars { SceneBars, scale_for, scene_tip }
 import ./wording { days, figure, fps, ms }
 
 pub view ScenePanel() {
@@ -65,6 +65,7 @@ view SceneRow(scene: Load, tried: [FixId], scale: Int) {
       <button
         class="plain name"
         aria-label="Edit scene {scene.name}"
+        data-tip={scene_tip(scene, tried)}
         on.click={dialogs.open(:scene(scene.id))}
       >
         {scene.name}

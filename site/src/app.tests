@@ -82,6 +82,16 @@ test "the page says so when the saved board can't be read" {
   expect tab.has_text(role(:alert), "couldn't be read")
 }
 
+test "a board that can't be read can still be downloaded after the sample has been changed" {
+  tab = open_blank_tab()
+  tab.store(:local, "board", `{"stet_version":3,"project":"From a later build"}`)
+  tab.visit("/")
+  tab.click("Start your own")
+  tab.click("More")
+  tab.click("Download the unreadable board")
+  expect tab.downloads()[0].text() == `{"stet_version":3,"project":"From a later build"}`
+}
+
 test "a board from the first layout opens, and a new cost inherits none of its times" {
   old_board = `{"project":"Old","target_fps":30,"costs":[[1,{"name":"AI","side":"logic"}]],`
     + `"scenes":[[2,{"name":"Cave","times":[[1,20],[4,30]]}]],`

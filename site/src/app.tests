@@ -1,5 +1,7 @@
+import json
 import test_tabs { css, open_blank_tab, open_tab, role }
 import ./pages { add_fix, add_logic_cost, cards_in, frame_times, open_small_board, worth_on }
+import ./rules/example
 
 with test_tabs
 
@@ -90,6 +92,20 @@ test "a board that can't be read can still be downloaded after the sample has be
   tab.click("More")
   tab.click("Download the unreadable board")
   expect tab.downloads()[0].text() == `{"stet_version":3,"project":"From a later build"}`
+}
+
+test "whatever is unreadable, and whatever is done next, the saved text comes back as it was" {
+  text = each("not a board", "[]", json.encode(example.small_board()).replace("trying", "merged"))
+  tab = open_blank_tab()
+  tab.store(:local, "board", text)
+  tab.visit("/")
+  changes = each(0..3)
+  for n in 0..changes { add_fix(tab, "Fix {n}") }
+  if each(true, false) { tab.reload() }
+
+  tab.click("More")
+  tab.click("Download the unreadable board")
+  expect tab.downloads()[0].text() == text
 }
 
 test "a board from the first layout opens, and a new cost inherits none of its times" {

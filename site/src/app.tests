@@ -108,6 +108,12 @@ test "whatever is unreadable, and whatever is done next, the saved text comes ba
   expect tab.downloads()[0].text() == text
 }
 
+test "there's no unreadable board to download when the saved one is fine" {
+  tab = open_small_board()
+  tab.click("More")
+  expect tab.is_visible("Load the sample") and not tab.is_visible("Download the unreadable board")
+}
+
 test "a board from the first layout opens, and a new cost inherits none of its times" {
   old_board = `{"project":"Old","target_fps":30,"costs":[[1,{"name":"AI","side":"logic"}]],`
     + `"scenes":[[2,{"name":"Cave","times":[[1,20],[4,30]]}]],`

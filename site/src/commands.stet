@@ -36,6 +36,8 @@ pub fn export_board() {
   Files.download(File([json.pretty(json.encode(state.board))], "frame-time-board.json"))
 }
 
+pub fn download_unreadable(text: Str) { Files.download(File([text], "unreadable-board.json")) }
+
 pub action import_board(file: File) {
   skip if running
 

@@ -16,10 +16,17 @@ pub live can_undo = @history.can_undo()
 pub live can_redo = @history.can_redo()
 pub live is_unreadable = @slot.is_unreadable
 
+// A saved board that couldn't be read. The slot moves its text to the second key at the next save.
+live saved_text = storage.slot("board", "", from_text: as_is)
+live set_aside = storage.slot("board.unread", "", from_text: as_is)
+pub live unreadable_text = if @is_unreadable { @saved_text.found } else { @set_aside.found }
+
 pub live board = @slot.value
 pub live forecast = Forecast(@board)
 pub live ranking = rank(@board, @forecast)
 pub live pairs = best_first(@board, find_pairs(@forecast))
+
+fn as_is(text: Str) -> Text? { text }
 
 pub fn title_of(id: FixId) -> Text { @board.fixes.get(id)?.title else "" }
 

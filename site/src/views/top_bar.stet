@@ -64,6 +64,11 @@ view Tools() {
       <MenuItem on.click={commands.run(:help)}>"How it works"</MenuItem>
       <MenuItem on.click={commands.start_empty()}>"Start an empty board"</MenuItem>
       <MenuItem on.click={commands.load_sample()}>"Load the sample"</MenuItem>
+      if state.unreadable_text is some(text) {
+        <MenuItem on.click={commands.download_unreadable(text)}>
+          "Download the unreadable board"
+        </MenuItem>
+      }
     </Menu>
     <button class="primary" on.click={commands.run(:new_fix)}>
       <Icon name={icons.plus}/> "New fix"

@@ -206,7 +206,7 @@ pub fn Board.add_cost(edit self, take cost: Cost) -> ignorable CostId {
 
   // A new cost takes no time until someone enters one.
   claim every _, scene in @scenes { not scene.times.has(result) }
-  claim identical(@scenes, old @scenes) and identical(@fixes, old @fixes)
+  claim identical(self, Board { ..old self, costs: @costs, next_id: @next_id })
 
   id = CostId(@take_id())
   @costs[id] = cost
@@ -214,6 +214,11 @@ pub fn Board.add_cost(edit self, take cost: Cost) -> ignorable CostId {
 }
 
 pub fn Board.replace_cost(edit self, id: CostId, take cost: Cost) {
+  claim succeeds == old @costs.has(id)
+  claim if fails { identical(self, old self) } else { @costs.get(id) == cost }
+  claim every other, kept in old @costs { other == id or @costs.get(other) == kept }
+  claim identical(self, Board { ..old self, costs: @costs })
+
   if not @costs.has(id) { fail Refusal.gone }
   @costs[id] = cost
 }
@@ -221,7 +226,7 @@ pub fn Board.replace_cost(edit self, id: CostId, take cost: Cost) {
 pub fn Board.remove_cost(edit self, id: CostId) {
   claim if fails { identical(self, old self) } else { not @costs.has(id) }
   claim every other, cost in old @costs { other == id or @costs.get(other) == cost }
-  claim identical(@fixes, old @fixes)
+  claim identical(self, Board { ..old self, costs: @costs, scenes: @scenes })
   claim every scene_id, scene in old @scenes {
     @scenes.get(scene_id) is some(kept)
       and every cost, time in scene.times { cost == id or kept.times.get(cost) == time }
@@ -238,7 +243,7 @@ pub fn Board.add_scene(edit self, scene: Scene) -> ignorable SceneId {
 
   // Only the fixes that are for every scene reach a new one.
   claim every _, fix in @fixes { fix.applies_to(result) == (fix.only_in is none) }
-  claim identical(@costs, old @costs) and identical(@fixes, old @fixes)
+  claim identical(self, Board { ..old self, scenes: @scenes, next_id: @next_id })
 
   id = SceneId(@take_id())
   @scenes[id] = scene.within(@costs)
@@ -261,7 +266,7 @@ pub fn Board.replace_scene(edit self, id: SceneId, seen: Scene, scene: Scene) {
   }
 
   claim every other, kept in old @scenes { other == id or @scenes.get(other) == kept }
-  claim identical(@costs, old @costs) and identical(@fixes, old @fixes)
+  claim identical(self, Board { ..old self, scenes: @scenes })
 
   current = @scenes.get(id) else fail Refusal.gone
   if current != seen.within(@costs) { fail Refusal.changed }
@@ -270,7 +275,7 @@ pub fn Board.replace_scene(edit self, id: SceneId, seen: Scene, scene: Scene) {
 
 // Does nothing if the scene or the cost has been deleted.
 pub fn Board.set_time(edit self, id: SceneId, cost: CostId, time: Ms) {
-  claim identical(@costs, old @costs) and identical(@fixes, old @fixes)
+  claim identical(self, Board { ..old self, scenes: @scenes })
   claim every scene_id, scene in old @scenes {
     @scenes.get(scene_id) is some(kept) and every other, _ in @costs {
       kept.time(other) == if (scene_id, other) == (id, cost) { time } else { scene.time(other) }
@@ -282,7 +287,8 @@ pub fn Board.set_time(edit self, id: SceneId, cost: CostId, time: Ms) {
 
 // A fix that was only for this scene is left applying to none.
 pub fn Board.remove_scene(edit self, id: SceneId) {
-  claim not @scenes.has(id) and identical(@costs, old @costs)
+  claim not @scenes.has(id)
+  claim identical(self, Board { ..old self, scenes: @scenes, fixes: @fixes })
   claim every other, scene in old @scenes { other == id or @scenes.get(other) == scene }
   claim every fix_id, fix in old @fixes {
     @fixes.get(fix_id) is some(kept) and @holds_fix(kept, fix)
@@ -308,7 +314,7 @@ pub fn Board.add_fix(edit self, fix: Fix) -> ignorable FixId {
   }
 
   claim every id, other in old @fixes { @fixes.get(id) == other }
-  claim identical(@scenes, old @scenes)
+  claim identical(self, Board { ..old self, fixes: @fixes, next_id: @next_id })
 
   @check_fix(fix)
   id = FixId(@take_id())
@@ -330,7 +336,7 @@ pub fn Board.replace_fix(edit self, id: FixId, seen: Fix, fix: Fix) {
   }
 
   claim every other, kept in old @fixes { other == id or @fixes.get(other) == kept }
-  claim identical(@scenes, old @scenes)
+  claim identical(self, Board { ..old self, fixes: @fixes })
 
   current = @fixes.get(id) else fail Refusal.gone
   if current != fix_within(seen, @scenes) { fail Refusal.changed }
@@ -358,7 +364,7 @@ pub fn Board.move_fix(edit self, id: FixId, stage: Stage) {
     only_moves(old @fixes.entry_list(), @fixes.entry_list(), id, stage)
   }
 
-  claim identical(@scenes, old @scenes) and identical(@costs, old @costs)
+  claim identical(self, Board { ..old self, fixes: @fixes })
 
   fix = @fixes.get(id) else fail Refusal.gone
   moved = Fix { ..copy fix, stage }
@@ -367,7 +373,8 @@ pub fn Board.move_fix(edit self, id: FixId, stage: Stage) {
 }
 
 pub fn Board.remove_fix(edit self, id: FixId) {
-  claim not @fixes.has(id) and identical(@scenes, old @scenes)
+  claim not @fixes.has(id)
+  claim identical(self, Board { ..old self, fixes: @fixes })
   claim every other, fix in old @fixes { other == id or @fixes.get(other) == fix }
 
   @fixes.retain((other, _) => other != id)

@@ -15,6 +15,7 @@ fn read_time(cell: Str) -> Ms? {
 // any cell is wrong, none is taken.
 pub fn paste_times(edit board: Board, scene: SceneId, cost: CostId, block: [List<Text>]) {
   claim if fails { identical(board, old board) }
+  claim identical(board.fixes, old board.fixes) and identical(board.archive, old board.archive)
 
   (scenes, costs) = (board.scenes.keys(), board.costs_by_side())
   (some(top), some(left)) = (scenes.find(scene), costs.find(cost)) else return

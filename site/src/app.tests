@@ -1,6 +1,8 @@
 import json
 import test_tabs { css, open_blank_tab, open_tab, role }
-import ./pages { add_fix, add_logic_cost, cards_in, frame_times, open_small_board, worth_on }
+import ./pages {
+  add_fix, add_logic_cost, cards_in, frame_times, import_board, open_small_board, worth_on,
+}
 import ./rules/example
 
 with test_tabs
@@ -41,8 +43,7 @@ test "a board that's exported can be imported in another browser" {
 
   other = open_tab("/", browser: "colleague")
   other.click("What if Cache crowd paths")
-  other.add_file("board.json", "application/json", tab.downloads()[0].body)
-  other.type(css("input[type=file]"), "board.json")
+  import_board(other, tab.downloads()[0].body)
   expect frame_times(other) == ["14.00 ms", "24.00 ms", "25.00 ms", "2.00 ms"]
   expect other.value("Project") == "Tiny" and other.value("Target frame rate") == "50"
 }
@@ -124,8 +125,7 @@ test "a board from the first layout opens, and a new cost inherits none of its t
     tab.visit("/")
   } else {
     tab.visit("/")
-    tab.add_file("board.json", "application/json", old_board.bytes)
-    tab.type(css("input[type=file]"), "board.json")
+    import_board(tab, old_board.bytes)
   }
 
   expect cards_in(tab, "trying") == ["Hollow"] and cards_in(tab, "merged") == []

@@ -1,5 +1,5 @@
 import test_tabs { css }
-import ./pages { add_fix, frame_times, open_small_board, worth_on }
+import ./pages { add_fix, frame_times, import_board, open_small_board, worth_on }
 
 with test_tabs
 
@@ -41,8 +41,7 @@ test "a fix stops being tried when it's unticked, or a board is imported" {
   expect frame_times(tab) == ["24.00 ms", "26.00 ms", "20.00 ms", "4.00 ms"]
 
   tab.click("Export this board")
-  tab.add_file("board.json", "application/json", tab.downloads()[0].body)
-  tab.type(css("input[type=file]"), "board.json")
+  import_board(tab, tab.downloads()[0].body)
   tab.click("Replace")
   expect frame_times(tab)[2] == "25.00 ms"
 }

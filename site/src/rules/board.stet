@@ -122,8 +122,8 @@ fn Board.take_id(edit self) -> Int {
   @next_id - 1
 }
 
-// This board, to take the place of `current`. The ids that `current` has given out stay used, since
-// a form or a What if may still hold one.
+// This version of the board, for Undo or Redo to put in place of `current`. The ids that `current`
+// has given out stay used, since a form or a What if may still hold one.
 pub fn Board.in_place_of(self, current: Board) -> Board {
   claim identical(result, Board { ..self, next_id: result.next_id })
   claim result.next_id >= current.next_id

@@ -22,7 +22,7 @@ pub view Workspace() {
   <main>
     if state.is_unreadable {
       <p class="alert warning" role="alert">
-        "The board that's saved in this browser couldn't be read, so this is the sample. You can download it from the More menu."
+        "The board that's saved in this browser couldn't be read, so this is the sample. You can download the unreadable one from the More menu."
       </p>
     }
     <tabs.Tabs

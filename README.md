@@ -7,6 +7,16 @@ A board for a team that's porting a game to a weaker machine. It ranks speed fix
     stet test           # runs the tests, some of them in Chromium
     stet release        # writes the site to site/dist
 
+## Open questions for the owner
+
+The brief doesn't settle these. Each says what the page does today.
+
+1. **Can a fix make a cost slower?** It can't be recorded. So a fix that moves work from drawing to logic, as culling does, is credited with its saving and not charged for the rest.
+2. **Which build are a new scene's times from?** They're taken to be from before every merged fix. If they're from today's build, and nobody starts a new baseline first, 30 ms of shadows show as 15 under a merged fix that halves them. The scene's form warns of this, and could ask instead.
+3. **Should a route be the quickest?** It lets go of the longest jobs first, so it can suggest four 4-day fixes where one 5-day fix would do. Finding the fewest days needs a search.
+4. **How large can a board get?** Every pair is tried at each change. With 16 costs, 80 fixes and 40 scenes, a change took about half a second in the tests' browser. With 200 fixes and 100 scenes, it took over five seconds.
+5. **May a crash lose the last minute's changes?** The board is in the browser's local storage, which a killed browser may not have written yet. Stet's `:unsent` area guards against that, but saved boards would have to be moved there.
+
 ## Using it
 
 A first visit shows a sample. Press **Start your own**, set the target, and add each scene's times for logic and drawing. Then add fixes, each of which takes a percentage off some costs.
@@ -16,9 +26,9 @@ A first visit shows a sample. Press **Start your own**, set the target, and add 
 - **Pairs** shows the fixes that only help a scene together.
 - **Route** suggests which fixes to do, within the visual loss that you allow, and says what's still out of reach.
 - **Scene times** takes blocks pasted from a spreadsheet. Before you enter times from a newer build, **start a new baseline** there, so that merged fixes aren't taken off twice.
-- Tick **What if** on any fixes to see them on the scenes' bars.
+- Tick **What if** on any fixes to see them on the scenes' bars. A scene's name has a tooltip with what's left of each cost.
 
-The board is saved in the browser, and can be exported and imported as JSON. Changes can be undone until the page is reloaded or another tab changes the board. Press `?` for the shortcuts.
+The board is saved in the browser, and can be exported and imported as JSON. Changes can be undone until the page is reloaded or another tab changes the board. Press `?` for the shortcuts. If the saved board can't be read, as after a rollback, the page shows the sample and offers the saved text under **More**.
 
 ## Its rules
 
@@ -34,20 +44,22 @@ These are proved for every input, of the code in site/src/rules.
 - **A route keeps to the visual loss that's allowed, reaches every scene that those fixes could, and has no fix to spare.** It may not be the route with the fewest days.
 - **A new baseline leaves both sides of every scene as they were,** and enters today's time for each cost. The merged fixes join the archive and the others stay, all unaltered.
 - **A fix's form saves what's in it.** Opening it and saving gives the same fix, with its measurements and its scenes, apart from spaces around the title or the note. That leaves out a fix that has no cost, or whose chosen scenes have all been deleted, since its form asks for one first.
-- **A form overwrites only the fix or scene that it opened.** If that has changed since, saving is refused and nothing changes.
-- **A board that replaces another gets new ids,** so an open form or a What if can't take one of its fixes, scenes or costs for an old one.
-- **A new cost starts with no time in any scene,** and a new scene gets only the fixes that are for every scene. Adding, saving, moving or deleting one fix or scene leaves the others as they were.
+- **An edit overwrites only the version of a fix or scene that it began from.** If that has changed since, saving is refused and nothing changes. That a form passes the version that it opened is only tested.
+- **A board that replaces another gets new ids,** so an open form or a What if can't take one of its fixes, scenes or costs for an old one. That it keeps all that it held is only tested.
+- **A new cost starts with no time in any scene,** and a new scene gets only the fixes that are for every scene. Adding, saving, moving or deleting one fix or scene leaves the others as they were, along with the costs, the target and the archive.
 
 A saved or imported board is checked as it's read. It's refused if a fix is in Measured or Merged without measurements, if a scene or a fix names a cost or a scene that isn't there, or if one of its ids hasn't been given out yet. The archive isn't checked, since it counts toward nothing.
 
-The proofs stop at those functions. That the page gives them the current board, and draws their answers, is only tested. So is the rest, by hand-worked examples and, for the arithmetic, against a plain model on generated boards:
+One rule of the page is proved too: a toast offers Undo only after a step has been recorded.
+
+Otherwise the proofs stop at those functions. That the page gives them the current board, and draws their answers, is only tested. So is the rest, by hand-worked examples and, for the arithmetic, against a plain model on generated boards:
 
 - How near a cost's rounding is to the exact fraction.
 - The order of the pairs. Which of two fixes a route prefers, the order and figures of its steps, and what it says is out of reach.
 - Why a fix gets no credit, a form's preview, and the percentages and frame rates that are shown.
 - Where a pasted block lands. That a refused block changes nothing is proved.
 - That a board reads back from its export, and that an older one loses nothing that it showed.
-- The forms' fields, the scene's form, editing costs, dragging, What if, Undo, saving and files.
+- The forms' fields, the scene's form, editing costs, dragging, What if, Undo, saving, files, and asking before typing is lost.
 
 ## Where the brief was silent
 
@@ -55,9 +67,10 @@ The proofs stop at those functions. That the page gives them the current board, 
 - Each fix on a cost rounds down to 0.00001 ms, and the cost is then rounded to the nearest 0.01 ms. So with several fixes, an exact time on or just above a half can come out 0.01 ms lower.
 - A column keeps itself in the ranking's order.
 - A board from before exports had `"stet_version": 2` is mended as it's read. Its times for costs that aren't there, and its fixes' scenes that aren't there, are dropped. A Measured or Merged fix with no costs goes back to Trying.
-- A form isn't saved if another tab has changed its fix or scene since it opened. It stays open, so that what was typed can be copied. It is saved if the other tab has only deleted a scene or a cost that it names, and then leaves that out. Undo doesn't free an id, so a form can't be saved over a fix that was added after its own was undone.
-- A measurement is one cost's time before and after. Its ratio is used in every scene that the fix applies to, and it stays if the card moves back. A fix can't be recorded as making a cost slower.
-- Every pair is tried at each change. With 80 fixes, 40 scenes and 16 costs, a change took about half a second in the tests' browser.
+- Closing a form by Escape, a click outside or a reload asks first if anything has been typed, and Cancel doesn't. The project's name, the target, a cost's name and a cell of Scene times are saved at Enter or when the focus leaves, so a reload loses an entry there that's half typed.
+- An import drops an archived fix's measurement of a cost that has been deleted.
+- A form isn't saved if another tab has changed its fix or scene since it opened. It stays open, so that what was typed can be copied. If the other tab has only deleted one of a fix's scenes, or one of a scene's costs, the form is saved without that. Undo doesn't free an id, so a form can't be saved over a fix that was added after its own was undone.
+- A measurement is one cost's time before and after. Its ratio is used in every scene that the fix applies to, and it stays if the card moves back.
 
 ## The code
 

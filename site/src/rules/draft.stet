@@ -146,8 +146,6 @@ pub proof fn saves_unchanged(fix: Fix) {
   claim draft_of(fix).finish() == Fix { ..fix, title: fix.title.trim(), note: fix.note.trim() }
 
   spec draft = draft_of(fix)
-  utf8_chars_trimmed(fix.title, c => not is_blank_char(c))
-  prove not fix.title.trim().is_blank()
   prove draft.finish().cuts.entry_list() == fix.cuts.entry_list()
 }
 

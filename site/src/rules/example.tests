@@ -38,13 +38,17 @@ pub fn scene(name: Str, times: [Ms]) -> Scene {
   result
 }
 
-pub fn small_board() -> Board {
+pub fn costs_only() -> Board {
   var board = Board("Tiny", 50)
   board.add_cost(Cost { name: "AI", side: :logic })
   board.add_cost(Cost { name: "Physics", side: :logic })
   board.add_cost(Cost { name: "Shadows", side: :drawing })
   board.add_cost(Cost { name: "Water", side: :drawing })
+  board
+}
 
+pub fn small_board() -> Board {
+  var board = costs_only()
   board.add_scene(scene("Cave", [6, 8, 20, 4]))
   board.add_scene(scene("Docks", [16, 8, 16, 10]))
   board.add_scene(scene("Field", [20, 5, 8, 2]))
@@ -61,5 +65,13 @@ pub fn small_board() -> Board {
   })
 
   board.add_fix(Fix { title: "Flat water", cuts: guessed(water, 50), days: 0.5, loss: :obvious })
+  board
+}
+
+// Cave alone, with a merged fix that halves its 20 ms of Shadows. So its frame takes 12 ms.
+pub fn merged_board() -> Board {
+  var board = costs_only()
+  board.add_scene(scene("Cave", [10, 0, 20, 2]))
+  board.add_fix(Fix { title: "Half shadows", stage: :merged, cuts: measured(shadows, 50, 20, 10) })
   board
 }

@@ -4,8 +4,9 @@ import test_tabs { BrowserTab, css, open_blank_tab }
 import ./rules/board { Board }
 import ./rules/example
 
-pub fn open_with(board: Board) -> BrowserTab {
+pub fn open_with(board: Board, language: Str = "en-US") -> BrowserTab {
   tab = open_blank_tab()
+  tab.set_language(language)
   tab.store(:local, "board", json.encode(board))
   tab.visit("/")
   tab

@@ -1,5 +1,5 @@
 // Every place where a time can be typed or pasted.
-import test_tabs { role }
+import test_tabs { BrowserTab, css, role }
 import ../pages { frame_times, open_with }
 import ../rules/example { merged_board }
 
@@ -26,4 +26,63 @@ test "a measurement is rounded, and then has to take some time before the fix" {
   tab.click("Save fix")
   tab.click("Edit Half shadows")
   expect tab.value("Before, ms") == "6.50" and tab.value("After, ms") == "4.40"
+}
+
+type Place = cell | pasted_cell | pasted_block | scene_form | before | after
+
+// Enters the text and saves it. Returns what the place then holds, or none if the page refused it
+// and gave the range.
+fn enter(tab: BrowserTab, place: Place, text: Str) -> Text? {
+  (opener, field) = match place {
+    :cell | :pasted_cell | :pasted_block => ("Scene times", "AI in Cave")
+    :scene_form => ("Edit scene Cave", "AI")
+    :before => ("Edit Half shadows", "Before, ms")
+    :after => ("Edit Half shadows", "After, ms")
+  }
+
+  saved = tab.stored(:local, "board")
+  tab.click(opener)
+  if place == :before { tab.type("After, ms", "0") }
+  if place == :after { tab.type("Before, ms", "9999.99") }
+  match place {
+    :pasted_cell => tab.paste(field, text)
+    :pasted_block => tab.paste(field, "{text}\t1")
+    else => tab.type(field, text)
+  }
+
+  tab.press("enter")
+  if tab.has_text(css("body"), "from 0 to 9999.99") {
+    expect tab.stored(:local, "board") == saved
+    return none
+  }
+
+  tab.reload()
+  tab.click(opener)
+  tab.value(field)
+}
+
+test "every place rounds a time, halves up, and then applies the limits" {
+  set_time_limit(120s)
+  (tab, place) = (open_with(merged_board()), each(Place.all))
+  expect enter(tab, place, "12.345") == "12.35"
+  expect enter(tab, place, "1.005") == "1.01"
+  expect enter(tab, place, "9999.994") == "9999.99"
+  for text in ["9999.995", "fast", "-4"] {
+    expect enter(tab, place, text) is none
+    tab.reload()
+  }
+}
+
+type Microseconds = Int where 5 <= it < 9_999_995
+
+test "any time is saved as its nearest hundredth" (place: Place, time: Microseconds, more: u8) {
+  set_time_limit(120s)
+  nearest = (time + 5) / 10
+  expect enter(open_with(merged_board()), place, "{time / 1000}.{(time % 1000).zero_pad(3)}{more}")
+    == "{nearest / 100}.{(nearest % 100).zero_pad(2)}"
+}
+
+test "every place takes the decimal comma of a reader who writes one" {
+  tab = open_with(merged_board(), language: "de")
+  expect enter(tab, each(Place.all), "12,5") == "12.50"
 }

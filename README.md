@@ -57,13 +57,14 @@ Otherwise the proofs stop at those functions. That the page gives them the curre
 - How near a cost's rounding is to the exact fraction.
 - The order of the pairs. Which of two fixes a route prefers, the order and figures of its steps, and what it says is out of reach.
 - Why a fix gets no credit, a form's preview, and the percentages and frame rates that are shown.
-- Where a pasted block lands. That a refused block changes nothing is proved.
+- How a time is read and rounded, and where a pasted block lands. That a refused block changes nothing is proved.
 - That a board reads back from its export, and that an older one loses nothing that it showed.
 - The forms' fields, the scene's form, editing costs, dragging, What if, Undo, saving, files, and asking before typing is lost.
 
 ## Where the brief was silent
 
 - One target applies to every scene. Times are kept to 0.01 ms and the budget is rounded to match, so 16.67 ms counts as 60 fps. A cost can take up to 9999.99 ms.
+- A time that's typed or pasted is rounded to 0.01 ms, halves up, before its limits are applied. It may have a decimal comma if the browser's language does. One time that's pasted into a cell replaces it, as a block does, unless typing has begun there.
 - Each fix on a cost rounds down to 0.00001 ms, and the cost is then rounded to the nearest 0.01 ms. So with several fixes, an exact time on or just above a half can come out 0.01 ms lower.
 - A column keeps itself in the ranking's order.
 - A board from before exports had `"stet_version": 2` is mended as it's read. Its times for costs that aren't there, and its fixes' scenes that aren't there, are dropped. A Measured or Merged fix with no costs goes back to Trying.

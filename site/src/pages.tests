@@ -14,6 +14,10 @@ pub fn open_with(board: Board, language: Str = "en-US") -> BrowserTab {
 
 pub fn open_small_board() -> BrowserTab { open_with(example.small_board()) }
 
+pub fn saved_board(tab: BrowserTab) -> Board {
+  json.decode<Board>(tab.stored(:local, "board") else panic("nothing is saved"))
+}
+
 pub fn add_fix(tab: BrowserTab, title: Str) {
   tab.click("New fix")
   tab.type("Title", title)

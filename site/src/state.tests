@@ -1,7 +1,6 @@
 import json
 import test_tabs { BrowserTab, css, open_tab, role, wait }
-import ./pages { add_fix, add_logic_cost, cards_in, frame_times, import_board, open_small_board }
-import ./rules/board { Board }
+import ./pages { add_fix, add_logic_cost, cards_in, frame_times, import_board, open_small_board, saved_board }
 import ./rules/example { small_board }
 
 with test_tabs
@@ -80,7 +79,7 @@ test "two tabs keep each other's changes, and neither can undo the other's" {
 
 // A tab that's frozen, or in the back/forward cache, isn't told when another one saves.
 fn rename_unheard(tab: BrowserTab) {
-  var saved = json.decode<Board>(tab.stored(:local, "board") else panic("nothing is saved"))
+  var saved = saved_board(tab)
   saved.project = "Theirs"
   tab.store(:local, "board", json.encode(saved), is_heard: false)
 }

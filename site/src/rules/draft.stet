@@ -1,15 +1,16 @@
 // A fix while it's being edited, when any of its fields may be blank or at odds with another.
 import ./board { Board }
-import ./fix { Cut, Days, Fix, Loss, Measurement, Ms, Name, Percent, SceneId, Stage }
+import ./fix { Cut, Days, Fix, Loss, Measurement, Name, Percent, SceneId, Stage }
 import ./forecast { Forecast }
 import ./frame { CostId, FixId }
+import ./time_entry { TimeEntry, allowed_times, entry_of }
 
 pub data CutDraft {
   key row: Int,
   cost: CostId,
   estimate: Percent? = none,
-  before: Ms? = none,
-  after: Ms? = none,
+  before: TimeEntry = TimeEntry {},
+  after: TimeEntry = TimeEntry {},
 }
 
 pub data FixDraft {
@@ -28,6 +29,7 @@ pub table Problem   | message: Str {
   no_cuts           | "Choose a cost for the fix to shrink."
   repeated_cost     | "A cost can be listed only once."
   no_estimate       | "Estimate how much each cost will shrink."
+  not_a_time        | "A time has to be a number {allowed_times}."
   half_measured     | "A measurement needs both times, before and after."
   measured_nothing  | "A cost has to take some time before the fix."
   measured_slower   | "That's slower than before. If the fix saves nothing, enter the same time twice."
@@ -37,7 +39,8 @@ pub table Problem   | message: Str {
 }
 
 spec fn CutDraft.shows(self, cost: CostId, cut: Cut) -> Bool {
-  (@cost, @before, @after) == (cost, cut.measurement?.before, cut.measurement?.after)
+  (@cost, @before.time, @after.time) == (cost, cut.measurement?.before, cut.measurement?.after)
+    and not (@before.is_refused() or @after.is_refused())
     and @estimate == cut.estimate
 }
 
@@ -55,7 +58,7 @@ pub fn draft_of(fix: Fix) -> FixDraft {
 
   var cuts = List<CutDraft>()
   for cost, cut in fix.cuts {
-    (before, after) = (cut.measurement?.before, cut.measurement?.after)
+    (before, after) = (entry_of(cut.measurement?.before), entry_of(cut.measurement?.after))
     cuts.push(CutDraft { row: cuts.size, cost, estimate: cut.estimate, before, after })
   }
 
@@ -84,8 +87,9 @@ pub fn FixDraft.set_scene(edit self, scene: SceneId, is_chosen: Bool) {
 }
 
 fn CutDraft.measurement(self) -> Measurement? {
-  if @before is none and @after is none { return none }
-  (some(before), some(after)) = (@before, @after) else fail Problem.half_measured
+  if @before.is_refused() or @after.is_refused() { fail Problem.not_a_time }
+  if @before.time is none and @after.time is none { return none }
+  (some(before), some(after)) = (@before.time, @after.time) else fail Problem.half_measured
   if before == 0 { fail Problem.measured_nothing }
   if after > before { fail Problem.measured_slower }
   Measurement { before, after }
@@ -96,7 +100,8 @@ pub fn CutDraft.finish(self) -> Cut {
 }
 
 spec fn CutDraft.is_filled_in(self, stage: Stage) -> Bool {
-  @estimate is not none and match (@before, @after) {
+  if @before.is_refused() or @after.is_refused() { return false }
+  @estimate is not none and match (@before.time, @after.time) {
     (some(before), some(after)) => after <= before and before > 0
     (none, none) => stage == :idea or stage == :trying
     else => false

@@ -1,9 +1,12 @@
 import ./example { ai, cave, physics, small_board }
+import ./fix { Ms }
 
 fn with_cuts(cuts: [CutDraft]) -> FixDraft { FixDraft { title: "Fix", cuts } }
 
 fn timed(before: Ms?, after: Ms?) -> FixDraft {
-  with_cuts([CutDraft { row: 0, cost: ai, estimate: 10, before, after }])
+  with_cuts([
+    CutDraft { row: 0, cost: ai, estimate: 10, before: entry_of(before), after: entry_of(after) },
+  ])
 }
 
 test "a fix that's opened and saved is unchanged" {

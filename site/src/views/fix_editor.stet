@@ -37,7 +37,7 @@ pub view FixEditor(id: FixId?, stage: Stage) {
   var draft = first_draft(@original, stage)
   var problem: Text? = none
 
-  live is_measuring = stage.needs_measurement and @opened.cuts.any(cut => cut.before is none)
+  live is_measuring = stage.needs_measurement and @opened.cuts.any(cut => cut.before.time is none)
   live heading = if id is none {
     "New fix"
   } else if @is_measuring {

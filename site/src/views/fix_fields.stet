@@ -5,10 +5,11 @@ import ../rules/frame { FixId, Side }
 import ../rules/ranking { worth_of }
 import ../state
 import ./fix_parts { WorthLine }
+import ./time_input { TimeInput }
 import ./wording { figure, ms }
 
 pub view CutFields(edit draft: FixDraft, is_measuring: Bool) {
-  live first_unmeasured = @draft.cuts.find_where(cut => cut.before is none)
+  live first_unmeasured = @draft.cuts.find_where(cut => cut.before.time is none)
   var focused_row = if is_measuring { @first_unmeasured } else { none }
 
   <fieldset>
@@ -38,7 +39,10 @@ pub view CutFields(edit draft: FixDraft, is_measuring: Bool) {
 }
 
 view CutRow(edit cut: CutDraft, takes_focus: Bool, can_remove: Bool, on.remove) {
-  <div class="cut-row" class.replaced={@cut.before is not none and @cut.after is not none}>
+  <div
+    class="cut-row"
+    class.replaced={@cut.before.time is not none and @cut.after.time is not none}
+  >
     <label class="which">
       "Cost"
       <select value={edit @cut.cost}>
@@ -55,9 +59,12 @@ view CutRow(edit cut: CutDraft, takes_focus: Bool, can_remove: Bool, on.remove) 
       "Estimate, % less" <input inputmode="numeric" value={edit @cut.estimate}/>
     </label>
     <label class="before">
-      "Before, ms" <input inputmode="decimal" autofocus={takes_focus} value={edit @cut.before}/>
+      "Before, ms"
+      <TimeInput autofocus={takes_focus} entry={@cut.before} on.entry={@cut.before = value}/>
     </label>
-    <label class="after">"After, ms" <input inputmode="decimal" value={edit @cut.after}/></label>
+    <label class="after">
+      "After, ms" <TimeInput entry={@cut.after} on.entry={@cut.after = value}/>
+    </label>
     <button
       type="button"
       class="ghost icon"

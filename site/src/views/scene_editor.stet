@@ -4,11 +4,13 @@ import ../dialogs
 import ../rules/board { Scene }
 import ../rules/fix { Ms, Name, SceneId }
 import ../rules/frame { CostId, Frame, Side }
+import ../rules/time_entry { TimeEntry, allowed_times, entry_of }
 import ../state
 import ./form_dialog { FormDialog }
+import ./time_input { TimeInput }
 import ./wording { fps, ms }
 
-data Entry { key cost: CostId, name: Text, side: Side, time: Ms? }
+data Entry { key cost: CostId, name: Text, side: Side, field: TimeEntry }
 data SceneDraft { name: Text, entries: List<Entry> }
 
 fn look_up(id: SceneId?) -> (SceneId, Scene)? {
@@ -23,7 +25,7 @@ fn first_draft(original: (SceneId, Scene)?) -> SceneDraft {
       cost,
       name: about.name,
       side: about.side,
-      time: if scene is some(found) { found.time(cost) } else { none },
+      field: entry_of(scene.map(found => found.time(cost))),
     }
   })
 
@@ -31,7 +33,7 @@ fn first_draft(original: (SceneId, Scene)?) -> SceneDraft {
 }
 
 fn SceneDraft.total(self, side: Side) -> Int {
-  @entries.filter(entry => entry.side == side).sum(entry => entry.time?.units else 0)
+  @entries.filter(entry => entry.side == side).sum(entry => entry.field.time?.units else 0)
 }
 
 fn store(original: (SceneId, Scene)?, scene: Scene) {
@@ -63,8 +65,13 @@ pub view SceneEditor(id: SceneId?) {
       return
     }
 
+    if @draft.entries.any(entry => entry.field.is_refused()) {
+      @problem = "A time has to be a number {allowed_times}."
+      return
+    }
+
     var times = Map<CostId, Ms>()
-    for entry in @draft.entries { times[entry.cost] = entry.time else 0 }
+    for entry in @draft.entries { times[entry.cost] = entry.field.time else 0 }
     store(@original, Scene { name, times }) catch refusal {
       @problem = refusal.message
       return
@@ -103,10 +110,10 @@ view SideFields(edit draft: SceneDraft, side: Side) {
     <h3>"{side.label} " <span>{ms(@draft.total(side))}</span></h3>
     for at, entry in @draft.entries if entry.side == side {
       <label>
-        {entry.name} <input
-          inputmode="decimal"
+        {entry.name} <TimeInput
           placeholder="0.00"
-          value={edit @draft.entries[at].time}
+          entry={entry.field}
+          on.entry={@draft.entries[at].field = value}
         />
       </label>
     }

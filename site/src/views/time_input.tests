@@ -1,7 +1,7 @@
 // Every place where a time can be typed or pasted.
 import test_tabs { BrowserTab, css, role }
-import ../pages { frame_times, open_with }
-import ../rules/example { merged_board }
+import ../pages { frame_times, open_with, saved_board }
+import ../rules/example { ai, cave, merged_board, shadows }
 
 with test_tabs
 
@@ -56,9 +56,13 @@ fn enter(tab: BrowserTab, place: Place, text: Str) -> Text? {
     return none
   }
 
-  tab.reload()
-  tab.click(opener)
-  tab.value(field)
+  board = saved_board(tab)
+  measurement = board.fixes.value_at(0).cuts[shadows].measurement else panic("it's merged")
+  match place {
+    :before => "{measurement.before}"
+    :after => "{measurement.after}"
+    else => "{board.scenes[cave].time(ai)}"
+  }
 }
 
 test "every place rounds a time, halves up, and then applies the limits" {
@@ -66,6 +70,7 @@ test "every place rounds a time, halves up, and then applies the limits" {
   (tab, place) = (open_with(merged_board()), each(Place.all))
   expect enter(tab, place, "12.345") == "12.35"
   expect enter(tab, place, "1.005") == "1.01"
+  expect enter(tab, place, "0.0050") == "0.01"
   expect enter(tab, place, "9999.994") == "9999.99"
   for text in ["9999.995", "fast", "-4"] {
     expect enter(tab, place, text) is none
@@ -73,16 +78,44 @@ test "every place rounds a time, halves up, and then applies the limits" {
   }
 }
 
-type Microseconds = Int where 5 <= it < 9_999_995
-
-test "any time is saved as its nearest hundredth" (place: Place, time: Microseconds, more: u8) {
+test "any time is saved as its nearest hundredth" {
   set_time_limit(120s)
-  nearest = (time + 5) / 10
-  expect enter(open_with(merged_board()), place, "{time / 1000}.{(time % 1000).zero_pad(3)}{more}")
-    == "{nearest / 100}.{(nearest % 100).zero_pad(2)}"
+  (tab, place) = (open_with(merged_board()), each(Place.all))
+  for _ in 0..4 {
+    (time, more) = (5 + Random.below(9_999_990), Random.below(1000))
+    nearest = (time + 5) / 10
+    expect enter(tab, place, "{time / 1000}.{(time % 1000).zero_pad(3)}{more}")
+      == "{nearest / 100}.{(nearest % 100).zero_pad(2)}"
+  }
 }
 
 test "every place takes the decimal comma of a reader who writes one" {
   tab = open_with(merged_board(), language: "de")
   expect enter(tab, each(Place.all), "12,5") == "12.50"
+}
+
+test "a form's field shows the rounded time once it's left" {
+  tab = open_with(merged_board())
+  tab.click("Edit scene Cave")
+  tab.type("AI", "12.345")
+  expect tab.value("AI") == "12.345"
+  tab.press("tab")
+  expect tab.value("AI") == "12.35"
+}
+
+test "a paste into a cell that's being typed in adds to the typing" {
+  tab = open_with(merged_board())
+  tab.click("Scene times")
+  tab.type("AI in Cave", "1")
+  tab.paste("AI in Cave", "2.345")
+  tab.press("enter")
+  expect tab.value("AI in Cave") == "12.35"
+}
+
+test "a cell shows its saved time again after an entry that's refused, or that rounds to it" {
+  tab = open_with(merged_board())
+  tab.click("Scene times")
+  tab.type("AI in Cave", each("fast", "10.001"))
+  tab.press("enter")
+  expect tab.value("AI in Cave") == "10.00" and tab.is_disabled("Undo last change")
 }

@@ -11,4 +11,3 @@ input {
   font-variant-numeric: tabular-nums;
 }
 input:hover { border-color: var(--side); }
-input:invalid { border-color: var(--over); }

@@ -6,11 +6,13 @@ import extra/data_table/clipboard_text
 import widgets/toasts
 import ../dialogs
 import ../rules/board { Board }
-import ../rules/fix { Ms, SceneId }
+import ../rules/fix { SceneId }
 import ../rules/frame { CostId }
-import ../rules/pasting { paste_times }
+import ../rules/pasting { paste_times, read_cell }
+import ../rules/time_entry { allowed_times }
 import ../state
 import ./baseline_note { BaselineNote }
+import ./time_input { reader_decimal_mark }
 
 data Row { id: Int, name: Text }
 Row is fields.Fields
@@ -26,16 +28,24 @@ fn columns_for(board: Board) -> List<data_table.Column> {
   columns
 }
 
-fn set_time(scene: SceneId, cost: CostId, time: Ms?) {
-  state.change(board => board.set_time(scene, cost, time else 0))
+fn set_time(scene: SceneId, cost: CostId, cell: Str) {
+  time = read_cell(cell, reader_decimal_mark()) else {
+    toasts.show("Nothing was changed, since “{cell}” isn't a time {allowed_times}.", kind: :warning)
+    return
+  }
+
+  state.change(board => board.set_time(scene, cost, time))
 }
 
 fn paste(scene: SceneId, cost: CostId, block: [List<Text>]) {
-  state.change(board => paste_times(edit board, scene, cost, block)) catch error {
+  decimal_mark = reader_decimal_mark()
+  state.change(
+    board => paste_times(edit board, scene, cost, block, decimal_mark: decimal_mark)
+  ) catch error {
     toasts.show(
       match error {
         :too_large => "Nothing was pasted, since that block runs off the table."
-        :not_a_time(cell) => "Nothing was pasted, since “{cell}” isn't a time from 0 to 9999.99."
+        :not_a_time(cell) => "Nothing was pasted, since “{cell}” isn't a time {allowed_times}."
       },
       kind: :warning,
     )
@@ -77,17 +87,21 @@ pub view Times() {
 view TimeField(scene: SceneId, cost: CostId) {
   row = state.board.scenes.get(scene) else return
   about = state.board.costs.get(cost) else return
-  time: Ms? = row.time(cost)
+  saved = "{row.time(cost)}"
 
   <input
     aria-label="{about.name} in {row.name}"
     inputmode="decimal"
     data-side={about.side.name}
-    value={time}
+    value={saved}
     on.change={set_time(scene, cost, value)}
     on.paste={
       block = clipboard_text.read(event.text)
-      if block.sum(cells => cells.size) > 1 {
+      count = block.sum(cells => cells.size)
+
+      // One cell replaces this one too, or its digits would join the decimals and be rounded away.
+      // But it's left to the browser once someone has begun to type here.
+      if count > 1 or count == 1 and value == saved {
         event.prevent_default()
         paste(scene, cost, block)
       }

@@ -1,0 +1,27 @@
+// A form's field for a time.
+import browser
+import ../rules/fix { Milliseconds }
+import ../rules/time_entry { TimeEntry, entry_of, read_entry }
+
+// `locale.decimal_mark` would give that of the page's language, which is always English.
+pub fn reader_decimal_mark() -> Text {
+  if NumberFormat(window.navigator.language).format(0.5).has(',') { "," } else { "." }
+}
+
+pub view TimeInput(entry: TimeEntry, on.entry: TimeEntry, ...input) {
+  // Once the typing is over, a time that was rounded shows as it will be saved.
+  fn show_rounding() {
+    if entry.time is some(time) and Milliseconds.read(entry.text) != time {
+      on.entry(entry_of(time))
+    }
+  }
+
+  <input
+    inputmode="decimal"
+    aria-invalid={entry.is_refused()}
+    value={entry.text}
+    on.input={on.entry(read_entry(value, reader_decimal_mark()))}
+    on.change={show_rounding()}
+    ...
+  />
+}

@@ -1,5 +1,6 @@
-import test_tabs { css, role }
-import ../pages { frame_times, open_small_board, worth_on }
+import test_tabs { BrowserTab, css, role }
+import ../pages { frame_times, open_small_board, open_with, worth_on }
+import ../rules/example { merged_board }
 
 with test_tabs
 
@@ -46,4 +47,20 @@ test "a deleted scene stops counting, and can be brought back" {
   expect worth_on(tab, "Small shadows") == "2.00 ms nearer No scene reaches the target"
   tab.click("Undo")
   expect worth_on(tab, "Small shadows") == "+1 scene Cave"
+}
+
+fn begin_docks(tab: BrowserTab) {
+  tab.click("Add scene")
+  tab.type("Name", "Docks")
+  tab.type("AI", "10")
+  tab.type("Shadows", "30")
+}
+
+test "while a fix is merged, a new scene isn't saved until its build is chosen" {
+  tab = open_with(merged_board())
+  begin_docks(tab)
+  tab.click("Save scene")
+  expect frame_times(tab) == ["12.00 ms"]
+  expect tab.texts(role(:alert)) == ["Choose which build these times are from."]
+  expect tab.texts(css(".verdict strong")) == ["Choose which build these times are from."]
 }

@@ -1,6 +1,7 @@
 import test_tabs { BrowserTab, css, role }
 import ../pages { frame_times, open_small_board, open_with, worth_on }
 import ../rules/example { merged_board }
+import ../rules/plain
 
 with test_tabs
 
@@ -63,4 +64,27 @@ test "while a fix is merged, a new scene isn't saved until its build is chosen" 
   expect frame_times(tab) == ["12.00 ms"]
   expect tab.texts(role(:alert)) == ["Choose which build these times are from."]
   expect tab.texts(css(".verdict strong")) == ["Choose which build these times are from."]
+}
+
+test "on any board, a scene shows the frame that its form gave, and the others keep theirs" {
+  set_time_limit(120s)
+  boards =
+    List.filled_by(20, seed => plain.generate(u64(seed))).filter(it => it.unmerged().size < 5)
+  (model, is_new, build) =
+    (each(boards[..4]), each(true, false), each("Before the merged fixes", "Today's build"))
+  tab = open_with(model.board())
+  var expected = frame_times(tab)
+  tab.click(if is_new { "Add scene" } else { css(".scene:last-child .name") })
+  tab.type("Name", "Profiled")
+  for side in ["logic", "drawing"] {
+    tab.type(css(".side[data-side={side}] label:first-of-type input"), "{Random.below(2000)}")
+  }
+
+  if tab.is_visible(role(:radio, build)) { tab.click(role(:radio, build)) }
+  promised = tab.texts(css(".verdict strong"))[0].replace("A frame takes ", "")
+  tab.click("Save scene")
+
+  if not is_new { _ = expected.pop() }
+  expected.push(promised.cut_text(" (").0)
+  expect frame_times(tab) == expected
 }

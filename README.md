@@ -26,6 +26,7 @@ A first visit shows a sample. Press **Start your own**, set the target, and add 
 - **Pairs** shows the fixes that only help a scene together.
 - **Route** suggests which fixes to do, within the visual loss that you allow, and says what's still out of reach.
 - **Scene times** takes blocks pasted from a spreadsheet. Before you enter times from a newer build, **start a new baseline** there, so that merged fixes aren't taken off twice.
+- While any fix is merged, **a scene's form asks which build** its times are from. Saving with "Today's build" starts a new baseline, in the same step for Undo.
 - Tick **What if** on any fixes to see them on the scenes' bars. A scene's name has a tooltip with what's left of each cost.
 
 The board is saved in the browser, and can be exported and imported as JSON. Changes can be undone until the page is reloaded or another tab changes the board. Press `?` for the shortcuts. If the saved board can't be read, as after a rollback, the page shows the sample and offers the saved text under **More**.
@@ -43,6 +44,7 @@ These are proved for every input, of the code in site/src/rules.
 - **Every pair that's found is needed by some scene, and none that's needed is missed.** It lists just the scenes that need it. A slow scene needs a pair if the two bring it up to target and neither does alone, or if the two save it time and neither saves any alone.
 - **A route keeps to the visual loss that's allowed, reaches every scene that those fixes could, and has no fix to spare.** It may not be the route with the fewest days.
 - **A new baseline leaves both sides of every scene as they were,** and enters today's time for each cost. The merged fixes join the archive and the others stay, all unaltered.
+- **A scene's form saves the times in its fields, and no other scene's frame changes.** While a fix is merged, it needs a build. Nothing is taken off the times from today's build. A refused save changes nothing, and one from before the merged fixes leaves the cards alone.
 - **A fix's form saves what's in it.** Opening it and saving gives the same fix, with its measurements and its scenes, apart from spaces around the title or the note. That leaves out a fix that has no cost, or whose chosen scenes have all been deleted, since its form asks for one first.
 - **An edit overwrites only the version of a fix or scene that it began from.** If that has changed since, saving is refused and nothing changes. That a form passes the version that it opened is only tested.
 - **A board that replaces another gets new ids,** so an open form or a What if can't take one of its fixes, scenes or costs for an old one. That it keeps all that it held is only tested.
@@ -59,7 +61,8 @@ Otherwise the proofs stop at those functions. That the page gives them the curre
 - Why a fix gets no credit, a form's preview, and the percentages and frame rates that are shown.
 - How a time is read and rounded, and where a pasted block lands. That a refused block changes nothing is proved.
 - That a board reads back from its export, and that an older one loses nothing that it showed.
-- The forms' fields, the scene's form, editing costs, dragging, What if, Undo, saving, files, and asking before typing is lost.
+- Which times a build puts in a scene's form, and that opening and saving a scene changes nothing.
+- The forms' fields, editing costs, dragging, What if, Undo, saving, files, and asking before typing is lost.
 
 ## Where the brief was silent
 
@@ -70,7 +73,7 @@ Otherwise the proofs stop at those functions. That the page gives them the curre
 - A board from before exports had `"stet_version": 2` is mended as it's read. Its times for costs that aren't there, and its fixes' scenes that aren't there, are dropped. A Measured or Merged fix with no costs goes back to Trying.
 - Closing a form by Escape, a click outside or a reload asks first if anything has been typed, and Cancel doesn't. The project's name, the target, a cost's name and a cell of Scene times are saved at Enter or when the focus leaves, so a reload loses an entry there that's half typed.
 - An import drops an archived fix's measurement of a cost that has been deleted.
-- A form isn't saved if another tab has changed its fix or scene since it opened. It stays open, so that what was typed can be copied. If the other tab has only deleted one of a fix's scenes, or one of a scene's costs, the form is saved without that. Undo doesn't free an id, so a form can't be saved over a fix that was added after its own was undone.
+- A form isn't saved if another tab has changed its fix or scene since it opened. It stays open, so that what was typed can be copied. If the other tab has only deleted one of a fix's scenes, or one of a scene's costs, the form is saved without that. A scene's form follows another tab's merges, and if it has missed one, its first save is refused. Undo doesn't free an id, so a form can't be saved over a fix that was added after its own was undone.
 - A measurement is one cost's time before and after. Its ratio is used in every scene that the fix applies to, and it stays if the card moves back.
 
 ## The code

@@ -1,6 +1,8 @@
 import json
 import test_tabs { BrowserTab, css, open_tab, role, wait }
-import ./pages { add_fix, add_logic_cost, cards_in, frame_times, import_board, open_small_board, saved_board }
+import ./pages {
+  add_fix, add_logic_cost, cards_in, frame_times, import_board, open_small_board, saved_board,
+}
 import ./rules/example { small_board }
 
 with test_tabs

@@ -51,6 +51,38 @@ pub fn start_new_baseline(edit board: Board) {
   }
 }
 
+// Starts a new baseline, if any fix is merged, given that one scene's times are already today's.
+pub fn start_baseline_from(edit board: Board, id: SceneId) {
+  require board.scenes.has(id)
+
+  spec before = old board
+  claim board.scenes.get(id) is some(kept) and every work in load_of(board, id, kept).work {
+    work.time_left([]) == before.scenes[id].time(work.cost).units
+  }
+
+  claim every other, scene in before.scenes {
+    other == id
+      or board.scenes.get(other) is some(new)
+        and load_of(board, other, new).frame([]) == load_of(before, other, scene).frame([])
+  }
+
+  if not board.merged().is_empty() {
+    profiled = copy board.scenes[id]
+    start_new_baseline(edit board)
+
+    // That took the merged fixes off this scene too, so its times are put back.
+    reduced = copy board.scenes[id]
+    board.replace_scene(id, reduced, profiled) catch _ { panic("a scene differs from itself") }
+  }
+
+  prove every _, fix in board.fixes { fix.stage != :merged }
+  prove every work in load_of(board, id, board.scenes[id]).work {
+    work.time_left([]) == work.time
+  } by {
+    frame.untouched_cost_keeps_its_time(work, [])
+  }
+}
+
 proof fn keeps_its_frame(before: Board, after: Board, id: SceneId, scene: Scene, new: Scene) {
   require identical(after.costs, before.costs) and has_todays_times(new, before, id, scene)
   require every _, fix in after.fixes { fix.stage != :merged }
@@ -70,7 +102,7 @@ spec fn has_todays_times(new: Scene, board: Board, id: SceneId, scene: Scene) ->
   }
 }
 
-fn as_of_today(board: Board, id: SceneId, scene: Scene) -> Scene {
+pub fn as_of_today(board: Board, id: SceneId, scene: Scene) -> Scene {
   claim has_todays_times(result, board, id, scene)
 
   var today = Scene { name: scene.name, times: Map() }

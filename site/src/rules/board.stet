@@ -13,6 +13,7 @@ pub data Scene { name: Name, times: Map<CostId, Ms> }
 pub table Refusal   | message: Str {
   gone              | "That has been deleted, perhaps in another tab."
   changed           | "Another tab has changed this since you opened it. Cancel, and open it again."
+  merged_changed    | "Another tab has changed the merged fixes. Check the form, and save again."
   unknown_cost      | "One of its costs has been deleted, perhaps in another tab."
   needs_measurement | "A fix has to be measured before it can be in Measured or Merged."
   cost_in_use       | "A cost can't be deleted while a fix acts on it."
@@ -112,6 +113,8 @@ spec fn Board.accepts(self, fix: Fix) -> Bool {
 pub fn Board.costs_by_side(self) -> List<CostId> {
   @costs.keys().sorted_by(id => @costs.get(id)?.side == :drawing)
 }
+
+pub fn Board.merged(self) -> Map<FixId, Fix> { @fixes.filter((_, fix) => fix.stage == :merged) }
 
 pub fn Board.days_for(self, fixes: [FixId]) -> Tenths {
   fixes.filter_map(id => @fixes.get(id)?.days).sum(days => days)
@@ -265,7 +268,10 @@ pub fn Board.replace_scene(edit self, id: SceneId, seen: Scene, scene: Scene) {
     @scenes.get(id) is some(saved) and @holds_scene(saved, scene)
   }
 
-  claim every other, kept in old @scenes { other == id or @scenes.get(other) == kept }
+  claim every other, kept in old @scenes {
+    other == id or identical(@scenes.get(other), some(kept))
+  }
+
   claim identical(self, Board { ..old self, scenes: @scenes })
 
   current = @scenes.get(id) else fail Refusal.gone

@@ -9,7 +9,7 @@ fn start_baseline() {
 }
 
 pub view BaselineNote() {
-  merged = state.board.fixes.count((_, fix) => fix.stage == :merged)
+  merged = state.board.merged().size
 
   if merged == 0 { return }
 

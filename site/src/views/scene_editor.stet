@@ -1,47 +1,18 @@
 // The form for a scene's name and times.
 import icons { Icon }
 import ../dialogs
-import ../rules/board { Scene }
-import ../rules/fix { Ms, Name, SceneId }
-import ../rules/frame { CostId, Frame, Side }
-import ../rules/time_entry { TimeEntry, allowed_times, entry_of }
+import ../rules/board { Refusal, Scene }
+import ../rules/fix { SceneId }
+import ../rules/frame { Side }
+import ../rules/scene_draft { Build, Problem, SceneDraft }
 import ../state
 import ./form_dialog { FormDialog }
 import ./time_input { TimeInput }
 import ./wording { fps, ms }
 
-data Entry { key cost: CostId, name: Text, side: Side, field: TimeEntry }
-data SceneDraft { name: Text, entries: List<Entry> }
-
-fn look_up(id: SceneId?) -> (SceneId, Scene)? {
-  known = try id
-  (known, try state.board.scenes.get(known))
-}
-
-fn first_draft(original: (SceneId, Scene)?) -> SceneDraft {
-  scene = original.map(((_, found)) => found)
-  entries = state.board.costs.map((cost, about) => {
-    Entry {
-      cost,
-      name: about.name,
-      side: about.side,
-      field: entry_of(scene.map(found => found.time(cost))),
-    }
-  })
-
-  SceneDraft { name: scene?.name else "", entries }
-}
-
-fn SceneDraft.total(self, side: Side) -> Int {
-  @entries.filter(entry => entry.side == side).sum(entry => entry.field.time?.units else 0)
-}
-
-fn store(original: (SceneId, Scene)?, scene: Scene) {
-  state.change(board => if original is some((id, seen)) {
-    board.replace_scene(id, seen, scene)
-  } else {
-    board.add_scene(scene)
-  })
+fn store(draft: SceneDraft, scene: Scene) {
+  shown = copy state.board
+  state.change(board => draft.save(scene, shown, edit board))
 }
 
 fn delete(id: SceneId) {
@@ -50,29 +21,32 @@ fn delete(id: SceneId) {
   if state.change(board => board.remove_scene(id)) { state.offer_undo("Deleted “{name}”.") }
 }
 
+fn verdict(draft: SceneDraft) -> Text {
+  time = draft.preview(state.board) catch reason {
+    return match reason {
+      Problem(problem) => problem.message
+      Refusal(refusal) => refusal.message
+    }
+  }
+
+  "A frame takes {ms(time)} ({fps(time)})."
+}
+
 pub view SceneEditor(id: SceneId?) {
-  var original = look_up(id)
-  var opened = first_draft(@original)
-  var draft = first_draft(@original)
+  var opened = SceneDraft(state.board, id)
+  var draft = SceneDraft(state.board, id)
   var problem: Text? = none
 
   live heading = if id is none { "New scene" } else { "Edit scene" }
-  live frame = Frame { logic: @draft.total(:logic), drawing: @draft.total(:drawing) }
+  live merged = state.board.merged().size
 
   fn save() {
-    name = Name.of(@draft.name.trim()) else {
-      @problem = "Give the scene a name."
+    scene = @draft.finish(state.board) catch mistake {
+      @problem = mistake.message
       return
     }
 
-    if @draft.entries.any(entry => entry.field.is_refused()) {
-      @problem = "A time has to be a number {allowed_times}."
-      return
-    }
-
-    var times = Map<CostId, Ms>()
-    for entry in @draft.entries { times[entry.cost] = entry.field.time else 0 }
-    store(@original, Scene { name, times }) catch refusal {
+    store(@draft, scene) catch refusal {
       @problem = refusal.message
       return
     }
@@ -84,12 +58,19 @@ pub view SceneEditor(id: SceneId?) {
     <form on.submit={save()} on.input={@problem = none}>
       <h2>{@heading}</h2>
       <label>"Name" <input autofocus value={edit @draft.name}/></label>
+      if @merged > 0 { <BuildChoice build={edit @draft.build}/> }
       <div class="sides">
         for side in Side.all { <SideFields draft={edit @draft} side={side}/> }
       </div>
       <p class="verdict">
-        <strong>"A frame takes {ms(@frame.time())} ({fps(@frame.time())}). "</strong>
-        "Enter the times without the board's fixes, since merged ones are taken off for you. To use a newer build's, start a new baseline under Scene times."
+        <strong>"{verdict(@draft)} "</strong>
+        if @merged == 0 {
+          "Enter the times without the board's fixes. Each is taken off for you once it's merged."
+        } else if @draft.build == :today {
+          "Saving starts a new baseline: the other scenes' entered times become today's, and {@merged.with_noun("merged card", "merged cards")} will be archived."
+        } else if @draft.build == :before_merges {
+          "The merged fixes are taken off these times for you."
+        }
       </p>
       <footer>
         if @problem is some(message) { <p class="alert danger" role="alert">{message}</p> }
@@ -105,15 +86,29 @@ pub view SceneEditor(id: SceneId?) {
   </FormDialog>
 }
 
+view BuildChoice(edit build: Build?) {
+  <fieldset>
+    <legend>"Which build are these times from?"</legend>
+    <div class="row">
+      for choice in Build.all {
+        <label>
+          <input type="radio" name="build" checked={@build == choice} on.change={@build = choice}/>
+          {choice.label}
+        </label>
+      }
+    </div>
+  </fieldset>
+}
+
 view SideFields(edit draft: SceneDraft, side: Side) {
   <div class="side" role="group" aria-label="{side.label} times" data-side={side.name}>
-    <h3>"{side.label} " <span>{ms(@draft.total(side))}</span></h3>
-    for at, entry in @draft.entries if entry.side == side {
+    <h3>"{side.label} " <span>{ms(@draft.total(state.board, side))}</span></h3>
+    for id, cost in @draft.costs if cost.side == side key id {
       <label>
-        {entry.name} <TimeInput
+        {cost.name} <TimeInput
           placeholder="0.00"
-          entry={entry.field}
-          on.entry={@draft.entries[at].field = value}
+          entry={@draft.field(state.board, id)}
+          on.entry={@draft.typed[id] = value}
         />
       </label>
     }

@@ -1,6 +1,7 @@
-import test_tabs { BrowserTab, css, role }
-import ../pages { frame_times, open_small_board, open_with, worth_on }
-import ../rules/example { merged_board }
+import json
+import test_tabs { BrowserTab, css, open_tab, role }
+import ../pages { cards_in, frame_times, open_small_board, open_with, saved_board, worth_on }
+import ../rules/example { merged_board, small_shadows }
 import ../rules/plain
 
 with test_tabs
@@ -87,4 +88,103 @@ test "on any board, a scene shows the frame that its form gave, and the others k
   if not is_new { _ = expected.pop() }
   expected.push(promised.cut_text(" (").0)
   expect frame_times(tab) == expected
+}
+
+test "with no fix merged, the form doesn't ask for a build" {
+  tab = open_small_board()
+  tab.click(each("Add scene", "Edit scene Cave"))
+  expect tab.is_visible("Save scene") and tab.count(role(:radio)) == 0
+}
+
+test "a scene from today's build starts a baseline, in the same step for Undo" {
+  tab = open_with(merged_board())
+  begin_docks(tab)
+  tab.click("Today's build")
+  expect tab.texts(css(".verdict strong")) == ["A frame takes 30.00 ms (33 fps)."]
+  expect tab.has_text(css(".verdict"), "1 merged card will be archived")
+  tab.click("Save scene")
+  expect frame_times(tab) == ["12.00 ms", "30.00 ms"] and cards_in(tab, "merged") == []
+  tab.click("Scene times")
+  expect tab.value("Shadows in Cave") == "10.00"
+
+  tab.click("Undo last change")
+  expect frame_times(tab) == ["12.00 ms"] and tab.value("Shadows in Cave") == "20.00"
+  tab.click("Board")
+  expect cards_in(tab, "merged") == ["Half shadows"]
+}
+
+test "a scene from before the merged fixes has them taken off, in its form too" {
+  tab = open_with(merged_board())
+  begin_docks(tab)
+  tab.click("Before the merged fixes")
+  expect tab.texts(css(".verdict strong")) == ["A frame takes 15.00 ms (66 fps)."]
+  expect not tab.has_text(css(".verdict"), "archived")
+  tab.click("Save scene")
+  expect frame_times(tab) == ["12.00 ms", "15.00 ms"]
+    and cards_in(tab, "merged") == ["Half shadows"]
+}
+
+test "choosing a build fills in the fields that haven't been typed in" {
+  tab = open_with(merged_board())
+  tab.click("Edit scene Cave")
+  expect tab.is_checked("Before the merged fixes") and tab.value("Shadows") == "20.00"
+  expect tab.texts(css(".verdict strong")) == ["A frame takes 12.00 ms (83 fps)."]
+  tab.type("Water", "5")
+  tab.click("Today's build")
+  expect (tab.value("Shadows"), tab.value("Water")) == ("10.00", "5")
+  tab.click("Before the merged fixes")
+  expect (tab.value("Shadows"), tab.value("Water")) == ("20.00", "5")
+  tab.click("Today's build")
+  expect tab.texts(css(".verdict strong")) == ["A frame takes 15.00 ms (66 fps)."]
+
+  if each("cancel", "save") == "cancel" {
+    tab.click("Cancel")
+    expect frame_times(tab) == ["12.00 ms"] and cards_in(tab, "merged") == ["Half shadows"]
+  } else {
+    tab.click("Save scene")
+    expect frame_times(tab) == ["15.00 ms"] and cards_in(tab, "merged") == []
+  }
+}
+
+test "a field that was cleared, or typed in with its old time, stays too" {
+  tab = open_with(merged_board())
+  tab.click("Edit scene Cave")
+  text = each("", "20.00")
+  tab.type("Shadows", text)
+  tab.click("Today's build")
+  expect tab.value("Shadows") == text
+}
+
+test "a save from today's build that's refused starts no baseline" {
+  tab = open_with(merged_board())
+  tab.click("Edit scene Cave")
+  tab.click("Today's build")
+  match each("name", "time", "other tab") {
+    "name" => tab.type("Name", "")
+    "time" => tab.type("AI", "fast")
+    else => {
+      other = open_tab("/")
+      other.click("Edit scene Cave")
+      other.type("Name", "Grotto")
+      other.click("Save scene")
+    }
+  }
+
+  tab.click("Save scene")
+  expect tab.count(role(:alert)) == 1 and saved_board(tab).fixes == merged_board().fixes
+}
+
+test "a merge that this tab wasn't told of stops the save, and the form then asks" {
+  tab = open_small_board()
+  begin_docks(tab)
+  var theirs = saved_board(tab)
+  theirs.move_fix(small_shadows, :merged)
+  tab.store(:local, "board", json.encode(theirs), is_heard: false)
+  tab.click("Save scene")
+  expect tab.has_text(role(:alert), "Another tab has changed the merged fixes.")
+  expect saved_board(tab) == theirs
+
+  tab.click("Today's build")
+  tab.click("Save scene")
+  expect frame_times(tab) == ["14.00 ms", "24.00 ms", "25.00 ms", "2.00 ms", "30.00 ms"]
 }

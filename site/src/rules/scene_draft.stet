@@ -1,0 +1,121 @@
+// A scene while it's being edited, and what saving it does to the board.
+import ./baseline { as_of_today, start_baseline_from }
+import ./board { Board, Cost, Refusal, Scene }
+import ./fix { Name, SceneId }
+import ./forecast { load_of }
+import ./frame { CostId, Side }
+import ./time_entry { TimeEntry, allowed_times, entry_of }
+
+// The build of the game that a scene's times were taken from.
+pub table Build | label: Str {
+  before_merges | "Before the merged fixes"
+  today         | "Today's build"
+}
+
+pub table Problem | message: Str {
+  no_name         | "Give the scene a name."
+  no_build        | "Choose which build these times are from."
+  not_a_time      | "A time has to be a number {allowed_times}."
+}
+
+pub data SceneDraft {
+  // The scene and the costs as they were when the form opened.
+  original: (SceneId, Scene)?,
+  costs: Map<CostId, Cost>,
+  name: Text = "",
+  build: Build? = none,
+  // Only the fields that have been typed in. The others follow the build.
+  typed: Map<CostId, TimeEntry> = Map(),
+}
+
+pub fn SceneDraft.new(board: Board, id: SceneId?) -> SceneDraft {
+  blank = SceneDraft { original: none, costs: board.costs }
+  known = id else return blank
+  scene = board.scenes.get(known) else return blank
+  SceneDraft { ..blank, original: (known, scene), name: scene.name, build: :before_merges }
+}
+
+// The times for the fields that haven't been typed in. A new scene has none.
+fn SceneDraft.untyped(self, board: Board) -> Scene? {
+  (id, scene) = try @original
+  if @build == :today { as_of_today(board, id, scene) } else { scene }
+}
+
+pub fn SceneDraft.field(self, board: Board, cost: CostId) -> TimeEntry {
+  // What was typed stays, whichever build is chosen.
+  claim if @typed.get(cost) is some(entry) { result == entry }
+
+  @typed.get(cost) else entry_of(@untyped(board).map(scene => scene.time(cost)))
+}
+
+pub fn SceneDraft.total(self, board: Board, side: Side) -> Int {
+  costs = @costs.filter((_, cost) => cost.side == side).keys()
+  costs.sum(cost => @field(board, cost).time?.units else 0)
+}
+
+pub fn SceneDraft.finish(self, board: Board) -> Scene {
+  claim succeeds
+    == (not @name.trim().is_blank()
+      and (@build is not none or every _, fix in board.fixes { fix.stage != :merged })
+      and every _, entry in @typed { not entry.is_refused() })
+
+  // What's saved is what the fields show.
+  claim if succeeds {
+    every cost: CostId { result.time(cost) == (@field(board, cost).time else 0) }
+  }
+
+  name = Name.of(@name.trim()) else fail Problem.no_name
+  if @build is none and not board.merged().is_empty() { fail Problem.no_build }
+  if @typed.any((_, entry) => entry.is_refused()) { fail Problem.not_a_time }
+
+  var times = @untyped(board)?.times else Map()
+  for cost, entry in @typed { times[cost] = entry.time else 0 }
+  Scene { name, times }
+}
+
+// Puts the finished scene on the board. `shown` is the board that the form was drawn from, which is
+// out of date if its tab has missed another's change.
+pub fn SceneDraft.save(self, scene: Scene, shown: Board, edit board: Board) -> ignorable SceneId {
+  spec before = old board
+
+  // A refused save starts no baseline, and nor does one from before the merged fixes.
+  claim if fails { identical(board, before) }
+  claim if @build != :today {
+    identical(board.fixes, before.fixes) and identical(board.archive, before.archive)
+  }
+
+  // Nothing is taken off a time from today's build.
+  claim if succeeds and @build == :today {
+    board.scenes.get(result) is some(saved) and every work in load_of(board, result, saved).work {
+      work.time_left([]) == scene.time(work.cost).units
+    }
+  }
+
+  // No other scene's frame changes.
+  claim if succeeds {
+    every id, other in before.scenes {
+      id == result
+        or board.scenes.get(id) is some(kept)
+          and load_of(board, id, kept).frame([]) == load_of(before, id, other).frame([])
+    }
+  }
+
+  if board.merged() != shown.merged() { fail Refusal.merged_changed }
+  id = put_scene(edit board, @original, scene)
+  if @build == :today { start_baseline_from(edit board, id) }
+  id
+}
+
+fn put_scene(edit board: Board, original: (SceneId, Scene)?, scene: Scene) -> SceneId {
+  (id, seen) = original else return board.add_scene(scene)
+  board.replace_scene(id, seen, scene)
+  id
+}
+
+// The time that the scene will show once it's saved.
+pub fn SceneDraft.preview(self, board: Board) -> Int {
+  scene = SceneDraft { ..self, name: "Draft" }.finish(board)
+  var trial = copy board
+  id = @save(scene, board, edit trial)
+  load_of(trial, id, trial.scenes[id]).time([])
+}

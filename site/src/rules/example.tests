@@ -75,3 +75,14 @@ pub fn merged_board() -> Board {
   board.add_fix(Fix { title: "Half shadows", stage: :merged, cuts: measured(shadows, 50, 20, 10) })
   board
 }
+
+// Four scenes with 24 ms of Shadows. Each has a 4-day fix of its own, which is enough for it.
+pub fn four_slow_scenes() -> Board {
+  var board = costs_only()
+  for name in ["A", "B", "C", "D"] {
+    id = board.add_scene(scene(name, [10, 0, 24]))
+    board.add_fix(Fix { title: name, cuts: guessed(shadows, 25), only_in: [id], days: 4 })
+  }
+
+  board
+}

@@ -1,10 +1,10 @@
 import ./board { Board }
-import ./example { ai, guessed, shadows, small_board }
-import ./fix { Fix }
+import ./example { ai, four_slow_scenes, guessed, shadows, small_board }
+import ./fix { Days, Fix }
 
-fn titles(board: Board) -> List<Text> {
+fn titles(board: Board, most_loss: Loss = :obvious) -> List<Text> {
   forecast = Forecast(board)
-  route = plan_route(forecast, ranking.rank(board, forecast), :obvious)
+  route = plan_route(forecast, ranking.rank(board, forecast), most_loss)
   route.fixes().map(id => board.fixes.get(id)?.title else "?")
 }
 
@@ -13,4 +13,26 @@ test "of two fixes that would do, a route takes the one that looks better, and t
   board.add_fix(Fix { title: "Clean shadows", cuts: guessed(shadows, 50), days: 20 })
   board.add_fix(Fix { title: "Quick AI", cuts: guessed(ai, 25), days: 1 })
   expect titles(board) == ["Clean shadows", "Quick AI"]
+}
+
+test "one fix for every scene beats four that take as long or longer" {
+  var board = four_slow_scenes()
+  days: Days = Tenths.units(each(50, 160, 170))
+  board.add_fix(Fix { title: "All", cuts: guessed(shadows, 25), days })
+  expect titles(board).sorted() == if days <= 16 { ["All"] } else { ["A", "B", "C", "D"] }
+}
+
+test "no saving of days is worth a visual loss" {
+  var board = four_slow_scenes()
+  board.add_fix(Fix { title: "All", cuts: guessed(shadows, 25), days: 5, loss: :slight })
+  expect titles(board, most_loss: each(Loss.all)).sorted() == ["A", "B", "C", "D"]
+}
+
+test "two fixes that only help together beat four that take longer" {
+  var board = four_slow_scenes()
+  for title in ["One", "Two"] {
+    board.add_fix(Fix { title, cuts: guessed(shadows, 10), days: 5 })
+  }
+
+  expect titles(board) == ["One", "Two"]
 }

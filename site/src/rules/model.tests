@@ -1,13 +1,12 @@
 // Compares the rules with the model in plain.tests, on generated boards.
 import ./baseline { start_new_baseline }
-import ./board { Board }
 import ./draft { draft_of }
 import ./fix { Loss }
 import ./forecast { Forecast }
 import ./frame { FixId, Side }
 import ./pairs { best_first, find_pairs }
 import ./plain {
-  Plain, all_fixes, all_scenes, cost_index, fix_id, fix_index, generate, scene_index,
+  Plain, all_fixes, all_scenes, cost_index, fix_id, fix_index, generate, generate_port, scene_index,
 }
 import ./ranking { eases_a_slow_scene, rank }
 import ./route { plan_route }
@@ -133,6 +132,26 @@ test "a route rescues all that can be, and needs every step" (seed: u64, most_lo
     expect model.cost(scene, cost_index(it.largest), allowed) == it.largest_time
     for cost, side in model.sides {
       expect side != it.side or model.cost(scene, cost, allowed) <= it.largest_time
+    }
+  }
+}
+
+test "no list of allowed fixes that reaches as many scenes is better than the route" (
+  seed: u64,
+  most_loss: Loss,
+) {
+  for model in [generate(seed), generate_port(seed, fixes: 9, scenes: 3, costs: 4, merged: 1)] {
+    board = model.board()
+    route = plan_route(Forecast(board), rank(board, Forecast(board)), most_loss)
+    steps = route.fixes().filter_map(id => board.fixes.keys().find(id))
+
+    allowed = model.unmerged().filter(at => Int(model.fixes[at].loss) <= Int(most_loss))
+    var lists: List<List<Int>> = [[]]
+    for at in allowed { lists += lists.map(list => list + [at]) }
+    reachable = model.on_target(allowed)
+    expect model.on_target(steps) == reachable
+    for list in lists.filter(it => model.price(it) < model.price(steps)) {
+      expect model.on_target(list) != reachable
     }
   }
 }

@@ -23,6 +23,8 @@ const cost_count = 4
 pub const all_scenes = [0, 1, 2]
 pub const all_fixes = [0, 1, 2, 3, 4]
 
+fn positions(count: Int) -> List<Int> { List.filled_by(count, at => at) }
+
 pub fn cost_index(id: CostId) -> Int { Int(id) - 1 }
 
 pub fn scene_index(id: SceneId) -> Int { Int(id) - 1 - cost_count }
@@ -70,7 +72,7 @@ pub fn Plain.time(self, scene: Int, tried: [Int]) -> Int {
 }
 
 pub fn Plain.on_target(self, tried: [Int]) -> List<Int> {
-  all_scenes.filter(scene => @time(scene, tried) <= @budget())
+  positions(@scenes.size).filter(scene => @time(scene, tried) <= @budget())
 }
 
 pub fn Plain.rescued(self, tried: [Int]) -> List<Int> {
@@ -81,7 +83,19 @@ pub fn Plain.nearer(self, tried: [Int]) -> Int {
   all_scenes.sum(scene => max(@time(scene, []), @budget()) - max(@time(scene, tried), @budget()))
 }
 
-pub fn Plain.unmerged(self) -> List<Int> { all_fixes.filter(at => @fixes[at].stage != :merged) }
+pub fn Plain.unmerged(self) -> List<Int> {
+  positions(@fixes.size).filter(at => @fixes[at].stage != :merged)
+}
+
+// Routes are compared by this, and the least is the best.
+pub fn Plain.price(self, route: [Int]) -> (Int, Int, Int, Int) {
+  (
+    route.count(at => @fixes[at].loss == :obvious),
+    route.count(at => @fixes[at].loss == :slight),
+    route.sum(at => @fixes[at].tenths),
+    route.size,
+  )
+}
 
 // Each scene that needs both fixes, and whether they rescue it.
 pub fn Plain.needing_both(self, first: Int, second: Int) -> List<(Int, Bool)> {
@@ -192,4 +206,56 @@ fn generate_fix(edit rng: random.Rng) -> PlainFix {
   }
 
   PlainFix { cuts, only_in, stage, loss: Loss.all[rng.below(3)], tenths: 5 * rng.below(4) }
+}
+
+// A board of any size at 50 fps, on which there are many routes to choose from. Each fix takes up
+// to `most_percent` off `cuts` costs, and a side needs up to `need` percent of all that they could
+// save.
+pub fn generate_port(
+  seed: u64,
+  fixes: Int = 80,
+  scenes: Int = 40,
+  costs: Int = 16,
+  cuts: Int = 2,
+  most_percent: Int = 30,
+  need: Int = 70,
+  merged: Int = 0,
+) -> Plain {
+  var rng = random.new(seed)
+  var plain = Plain {
+    fps: 50,
+    sides: List.filled_by(costs, at => Side.all[at % 2]),
+    scenes: [],
+    fixes: [],
+  }
+
+  for at in 0..fixes {
+    var order = positions(costs)
+    rng.shuffle(edit order)
+    some_scenes = positions(scenes).filter(_ => rng.below(2) == 0)
+    plain.fixes.push(PlainFix {
+      cuts: order[..cuts].map(cost => {
+        PlainCut { cost, estimate: 0, before_and_after: (1000, 999 - rng.below(most_percent * 10)) }
+      }),
+      only_in: if rng.below(3) == 0 { some_scenes } else { none },
+      stage: if at < merged { :merged } else { :measured },
+      loss: Loss.all[[0, 0, 0, 1, 2][rng.below(5)]],
+      tenths: 5 * rng.below(20),
+    })
+  }
+
+  rng.shuffle(edit plain.fixes)
+  for scene in 0..scenes {
+    plain.scenes.push(plain.sides.map(_ => 10_000 + rng.below(90_000)))
+    wholes = Side.all.map(side => {
+      (today, least) = (plain.side(scene, side, []), plain.side(scene, side, plain.unmerged()))
+      today - (today - least) * rng.between(need / 2, need) / 100
+    })
+
+    for cost, side in plain.sides {
+      plain.scenes[scene][cost] = plain.scenes[scene][cost] * plain.budget() / wholes[Int(side)]
+    }
+  }
+
+  plain
 }

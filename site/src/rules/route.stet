@@ -3,7 +3,7 @@
 import ./fix { Loss, SceneId, Tenths }
 import ./forecast { Forecast, Load }
 import ./frame { CostId, FixId, Side }
-import ./ranking { Ranked, worth_of }
+import ./ranking { Ranked }
 
 pub data Step {
   key fix: FixId,
@@ -118,7 +118,8 @@ fn put_in_order(forecast: Forecast, take waiting: List<Ranked>) -> List<Step> {
   }
 
   var steps = List<Step>(), done = List<FixId>(), day: Tenths = 0
-  while waiting.min_by(it => urgency(forecast, done, it)) is some(best) {
+  var left = copy forecast
+  while waiting.min_by(it => still_to_gain(left, it.id)) is some(best) {
     invariant every fix: FixId {
       (steps.any(step => step.fix == fix) or waiting.any(it => it.id == fix))
         == (old waiting).any(it => it.id == fix)
@@ -131,15 +132,28 @@ fn put_in_order(forecast: Forecast, take waiting: List<Ranked>) -> List<Step> {
     gained = on_target.filter(scene => not before.has(scene))
     steps.push(Step { fix, starts: day, ends, gained, on_target })
     day = ends
+    count_as_done(edit left, fix)
     waiting.retain(it => it.id != fix)
   }
 
   steps
 }
 
-fn urgency(forecast: Forecast, done: [FixId], next: Ranked) -> (Int, Int) {
-  worth = worth_of(forecast, done + [next.id])
-  (-worth.rescued.size, -worth.nearer)
+// How many scenes would be slow after this fix, and by how much in all.
+fn still_to_gain(left: Forecast, next: FixId) -> (Int, Int) {
+  overruns = left.scenes.map(scene => left.overrun(scene, [next]))
+  (overruns.count(over => over > 0), overruns.sum())
+}
+
+// Marking a fix as merged is much quicker than looking for it among those tried, at every saving.
+fn count_as_done(edit left: Forecast, fix: FixId) {
+  for edit scene in left.scenes {
+    for edit work in scene.work {
+      for edit saving in work.savings {
+        if saving.fix == fix { saving.is_merged = true }
+      }
+    }
+  }
 }
 
 fn shortfalls(budget: Int, scene: Load, tried: [FixId]) -> List<Shortfall> {

@@ -1,6 +1,7 @@
 import ./board { Board }
 import ./example { ai, four_slow_scenes, guessed, shadows, small_board }
 import ./fix { Days, Fix }
+import ./plain { generate_port }
 
 fn titles(board: Board, most_loss: Loss = :obvious) -> List<Text> {
   forecast = Forecast(board)
@@ -35,4 +36,18 @@ test "two fixes that only help together beat four that take longer" {
   }
 
   expect titles(board) == ["One", "Two"]
+}
+
+test "each step is the first-ranked of the fixes that are then worth most" (seed: u64) {
+  board = generate_port(seed, fixes: 12, scenes: 5, costs: 4, merged: 2).board()
+  forecast = Forecast(board)
+  ranked = ranking.rank(board, forecast)
+  steps = put_in_order(forecast, ranked).map(step => step.fix)
+  for at, fix in steps {
+    waiting = ranked.map(it => it.id).filter(id => steps[at..].has(id))
+    expect fix == waiting.min_by(id => {
+      worth = ranking.worth_of(forecast, steps[..at] + [id])
+      (-worth.rescued.size, -worth.nearer)
+    })
+  }
 }

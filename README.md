@@ -24,7 +24,7 @@ A first visit shows a sample. Press **Start your own**, set the target, and add 
 - **Board** has the cards. Drag one through Idea, Trying, Measured and Merged, or click its title to edit it.
 - **Ranking** has the same figures in a table that sorts.
 - **Pairs** shows the fixes that only help a scene together.
-- **Route** suggests which fixes to do, within the visual loss that you allow, and says what's still out of reach.
+- **Route** suggests which fixes to do, within the visual loss that you allow, and says what's still out of reach. On a large board its search may give up, and it then says that there may be a better route.
 - **Scene times** takes blocks pasted from a spreadsheet. Before you enter times from a newer build, **start a new baseline** there, so that merged fixes aren't taken off twice.
 - While any fix is merged, **a scene's form asks which build** its times are from. Saving with "Today's build" starts a new baseline, in the same step for Undo.
 - Tick **What if** on any fixes to see them on the scenes' bars. A scene's name has a tooltip with what's left of each cost.
@@ -42,7 +42,8 @@ These are proved for every input, of the code in site/src/rules.
 - **A fix gains just the scenes that are over the target without it and on target with it.** Its "nearer by" is the frame time that it saves in the slow scenes. That stops at the target, and where a side that it leaves alone becomes the slower one.
 - **The ranking has every unmerged fix once.** More scenes come first, then nearer, then less visual loss, and then fewer days.
 - **Every pair that's found is needed by some scene, and none that's needed is missed.** It lists just the scenes that need it. A slow scene needs a pair if the two bring it up to target and neither does alone, or if the two save it time and neither saves any alone.
-- **A route keeps to the visual loss that's allowed, reaches every scene that those fixes could, and has no fix to spare.** It may not be the route with the fewest days.
+- **A route keeps to the visual loss that's allowed, reaches every scene that those fixes could, and has no fix to spare.**
+- **Unless its search gave up, there's no better route.** The best has the fewest fixes of obvious loss, then the fewest of slight loss, then the fewest days, and then the fewest fixes. The search never gives up on 12 allowed fixes or fewer. When it does, the route is no worse than starting with them all and dropping each that isn't needed, by loss and then by days.
 - **A new baseline leaves both sides of every scene as they were,** and enters today's time for each cost. The merged fixes join the archive and the others stay, all unaltered.
 - **A scene's form saves the times in its fields, and no other scene's frame changes.** While a fix is merged, it needs a build. Nothing is taken off the times from today's build. A refused save changes nothing, and one from before the merged fixes leaves the cards alone.
 - **A fix's form saves what's in it.** Opening it and saving gives the same fix, with its measurements and its scenes, apart from spaces around the title or the note. That leaves out a fix that has no cost, or whose chosen scenes have all been deleted, since its form asks for one first.
@@ -57,7 +58,7 @@ One rule of the page is proved too: a toast offers Undo only after a step has be
 Otherwise the proofs stop at those functions. That the page gives them the current board, and draws their answers, is only tested. So is the rest, by hand-worked examples and, for the arithmetic, against a plain model on generated boards:
 
 - How near a cost's rounding is to the exact fraction.
-- The order of the pairs. Which of two fixes a route prefers, the order and figures of its steps, and what it says is out of reach.
+- The order of the pairs. The order and figures of a route's steps, and what it says is out of reach.
 - Why a fix gets no credit, a form's preview, and the percentages and frame rates that are shown.
 - How a time is read and rounded, and where a pasted block lands. That a refused block changes nothing is proved.
 - That a board reads back from its export, and that an older one loses nothing that it showed.
@@ -69,6 +70,7 @@ Otherwise the proofs stop at those functions. That the page gives them the curre
 - One target applies to every scene. Times are kept to 0.01 ms and the budget is rounded to match, so 16.67 ms counts as 60 fps. A cost can take up to 9999.99 ms.
 - A time that's typed or pasted is rounded to 0.01 ms, halves up, before its limits are applied. It may have a decimal comma if the browser's language does. One time that's pasted into a cell replaces it, as a block does, unless typing has begun there.
 - Each fix on a cost rounds down to 0.00001 ms, and the cost is then rounded to the nearest 0.01 ms. So with several fixes, an exact time on or just above a half can come out 0.01 ms lower.
+- The route's search gives up after a fixed amount of work and not of time, so a board gives the same route on any machine.
 - A column keeps itself in the ranking's order.
 - A board from before exports had `"stet_version": 2` is mended as it's read. Its times for costs that aren't there, and its fixes' scenes that aren't there, are dropped. A Measured or Merged fix with no costs goes back to Trying.
 - Closing a form by Escape, a click outside or a reload asks first if anything has been typed, and Cancel doesn't. The project's name, the target, a cost's name and a cell of Scene times are saved at Enter or when the focus leaves, so a reload loses an entry there that's half typed.

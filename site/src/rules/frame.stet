@@ -57,7 +57,7 @@ pub fn Work.time_left(self, tried: [FixId]) -> Time {
   (left + fine_steps / 2) / fine_steps
 }
 
-fn Work.time_on(self, side: Side, tried: [FixId]) -> Int {
+pub fn Work.time_on(self, side: Side, tried: [FixId]) -> Int {
   if @side == side { @time_left(tried) } else { 0 }
 }
 
@@ -112,9 +112,10 @@ pub proof fn untouched_cost_keeps_its_time(work: Work, tried: [FixId]) {
   claim work.time_left(tried) == work.time
 }
 
-// Trying more fixes never makes a side slower.
+// Trying more fixes never makes a cost or a side slower.
 pub proof fn more_fixes_never_hurt(work: [Work], fewer: [FixId], more: [FixId]) {
   require every fix in fewer { more.has(fix) }
+  claim every it in work { it.time_left(more) <= it.time_left(fewer) }
   claim every side: Side {
     frame_of(work, more).on(side) <= frame_of(work, fewer).on(side)
   }

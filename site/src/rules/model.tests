@@ -149,11 +149,32 @@ test "no list of allowed fixes that reaches as many scenes is better than the ro
     var lists: List<List<Int>> = [[]]
     for at in allowed { lists += lists.map(list => list + [at]) }
     reachable = model.on_target(allowed)
-    expect model.on_target(steps) == reachable
+    expect route.is_best and model.on_target(steps) == reachable
     for list in lists.filter(it => model.price(it) < model.price(steps)) {
       expect model.on_target(list) != reachable
     }
   }
+}
+
+test "wherever the search gives up, the route is no worse than dropping the dearest fixes first" (
+  seed: u64,
+  effort: u16,
+) {
+  model = generate_port(seed, fixes: 16, scenes: 3, costs: 4, merged: 1)
+  board = model.board()
+  route =
+    plan_route(Forecast(board), rank(board, Forecast(board)), :obvious, effort: Int(effort) * 4)
+  steps = route.fixes().filter_map(id => board.fixes.keys().find(id))
+
+  var kept = rank(board, Forecast(board)).filter_map(it => board.fixes.keys().find(it.id))
+  reachable = model.on_target(kept)
+  for at in kept.sorted_by(it => model.price([it])).reversed() {
+    fewer = kept.filter(other => other != at)
+    if model.on_target(fewer) == reachable { kept = fewer }
+  }
+
+  expect model.on_target(steps) == reachable and model.price(steps) <= model.price(kept)
+  expect steps.all(at => model.on_target(steps.filter(other => other != at)) != reachable)
 }
 
 test "a merge gives exactly what was forecast, even with rounding" (seed: u64) {

@@ -1,9 +1,12 @@
 // A suggested list of fixes that brings up every scene that can be brought up. It has nothing to
-// spare, but some other list may take fewer days.
+// spare, and it's the best such list unless the search gave up.
 import ./fix { Loss, SceneId, Tenths }
 import ./forecast { Forecast, Load }
 import ./frame { CostId, FixId, Side }
 import ./ranking { Ranked }
+import ./route_search {
+  Option, Options, are_among, does_as_well, more_fixes_cost_more, price, search, usual_effort,
+}
 
 pub data Step {
   key fix: FixId,
@@ -17,20 +20,33 @@ pub data Step {
 // A side that would still be too slow with every fix that's allowed.
 pub data Shortfall { scene: SceneId, side: Side, over: Int, largest: CostId, largest_time: Int }
 
-pub data Route { steps: List<Step>, shortfalls: List<Shortfall> }
+pub data Route { steps: List<Step>, shortfalls: List<Shortfall>, is_best: Bool }
 
 pub fn Route.fixes(self) -> List<FixId> { @steps.map(step => step.fix) }
 
-// Whether `fixes` bring up every scene that the `others` would.
-spec fn does_as_well(forecast: Forecast, fixes: [FixId], others: [FixId]) -> Bool {
-  every scene in forecast.scenes {
-    if scene.time(others) <= forecast.budget { scene.time(fixes) <= forecast.budget }
-  }
-}
-
 spec fn without(fixes: [FixId], fix: FixId) -> [FixId] { fixes.filter(other => other != fix) }
 
-pub fn plan_route(forecast: Forecast, ranking: [Ranked], most_loss: Loss) -> Route {
+// The fixes that hurt the picture most are the first to be let go, and then the longest jobs.
+fn options_of(ranking: [Ranked], most_loss: Loss) -> Options {
+  spec allowed = ranking.filter(it => Int(it.fix.loss) <= Int(most_loss))
+  claim is_permutation(result, allowed.map(it => Option {
+    fix: it.id,
+    loss: it.fix.loss,
+    days: it.fix.days,
+  }))
+
+  options = ranking
+    .filter(it => Int(it.fix.loss) <= Int(most_loss))
+    .map(it => Option { fix: it.id, loss: it.fix.loss, days: it.fix.days })
+  options.sorted_by(it => (Int(it.loss), it.days)).reversed()
+}
+
+pub fn plan_route(
+  forecast: Forecast,
+  ranking: [Ranked],
+  most_loss: Loss,
+  effort: Int = usual_effort,
+) -> Route {
   spec permitted = ranking.filter(it => Int(it.fix.loss) <= Int(most_loss)).map(it => it.id)
 
   // A route keeps to the visual loss that's allowed, reaches all that it could, and needs each
@@ -41,22 +57,38 @@ pub fn plan_route(forecast: Forecast, ranking: [Ranked], most_loss: Loss) -> Rou
     not does_as_well(forecast, without(result.fixes(), fix), permitted)
   }
 
-  allowed = ranking.filter(it => Int(it.fix.loss) <= Int(most_loss))
+  // Unless it says otherwise, there's no better one. It never gives up on 12 fixes or fewer.
+  spec offered = options_of(ranking, most_loss)
+  claim if permitted.size <= 12 { result.is_best }
+  claim if result.is_best {
+    every rival: List<FixId> {
+      if are_among(rival, permitted) and does_as_well(forecast, rival, permitted) {
+        price(offered, result.fixes()) <= price(offered, rival)
+      }
+    }
+  }
 
-  // The fixes that hurt the picture most are the first to be let go, and then the longest jobs.
-  candidates = allowed.sorted_by(it => (Int(it.fix.loss), it.fix.days)).reversed().map(it => it.id)
-  needed = essentials(forecast, candidates)
-  steps = put_in_order(forecast, allowed.filter(it => needed.has(it.id)))
+  // Even if it gives up, it's no worse than letting go of one fix at a time.
+  claim price(offered, result.fixes())
+    <= price(offered, essentials(forecast, offered.map(it => it.fix)))
+
+  options = options_of(ranking, most_loss)
+  candidates = options.map(it => it.fix)
+  found = search(forecast, options, essentials(forecast, candidates), effort)
+
+  // A search that gave up may have left a fix to spare.
+  needed = essentials(forecast, found.fixes)
+  steps = put_in_order(forecast, ranking.filter(it => needed.has(it.id)))
 
   spec fixes = steps.map(step => step.fix)
   prove every fix in permitted { candidates.has(fix) }
   prove every fix in candidates { permitted.has(fix) }
-  prove every fix in needed { allowed.any(it => it.id == fix) }
-  prove every it in allowed {
-    if needed.has(it.id) { allowed.filter(other => needed.has(other.id)).has(it) }
+  prove every fix in needed { ranking.any(it => it.id == fix) }
+  prove every it in ranking {
+    if needed.has(it.id) { ranking.filter(other => needed.has(other.id)).has(it) }
   }
 
-  prove every it in allowed {
+  prove every it in ranking {
     if needed.has(it.id) { fixes.has(it.id) }
   }
 
@@ -64,7 +96,9 @@ pub fn plan_route(forecast: Forecast, ranking: [Ranked], most_loss: Loss) -> Rou
   prove every fix in fixes { needed.has(fix) }
   proof more_do_as_well(forecast, permitted, candidates)
   proof more_do_as_well(forecast, candidates, permitted)
+  proof more_do_as_well(forecast, found.fixes, candidates)
   proof more_do_as_well(forecast, needed, fixes)
+  proof more_fixes_cost_more(options, fixes, found.fixes)
   prove every fix in fixes { not does_as_well(forecast, without(fixes, fix), permitted) } by {
     more_do_as_well(forecast, without(fixes, fix), without(needed, fix))
   }
@@ -72,6 +106,7 @@ pub fn plan_route(forecast: Forecast, ranking: [Ranked], most_loss: Loss) -> Rou
   Route {
     steps,
     shortfalls: forecast.scenes.flat_map(scene => shortfalls(forecast.budget, scene, candidates)),
+    is_best: found.is_best,
   }
 }
 

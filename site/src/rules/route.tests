@@ -51,3 +51,28 @@ test "each step is the first-ranked of the fixes that are then worth most" (seed
     })
   }
 }
+
+test "with no effort to spare, the search gives up on 13 fixes but not on 12" {
+  merged = each(1, 2)
+  board = generate_port(1, fixes: 14, scenes: 3, costs: 4, merged: merged).board()
+  forecast = Forecast(board)
+  expect plan_route(forecast, ranking.rank(board, forecast), :obvious, effort: 0).is_best
+    == (merged == 2)
+}
+
+test "a search that gives up still finds each fix that replaces four" {
+  var board = example.costs_only()
+  for _ in 0..10 {
+    scenes = List.filled_by(4, _ => board.add_scene(example.scene("Slow", [10, 0, 24])))
+    cuts = guessed(shadows, 25)
+    for id in scenes {
+      board.add_fix(Fix { title: "One", cuts, only_in: [id], days: 4 })
+    }
+
+    board.add_fix(Fix { title: "Four", cuts, only_in: scenes, days: 5 })
+  }
+
+  forecast = Forecast(board)
+  route = plan_route(forecast, ranking.rank(board, forecast), :obvious, effort: usual_effort / 20)
+  expect not route.is_best and board.days_for(route.fixes()) == 50
+}

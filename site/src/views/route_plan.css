@@ -1,6 +1,7 @@
 section.sheet { display: grid; gap: 0.6rem; padding-block: 1rem; container-type: inline-size; overflow-wrap: anywhere; }
 header { display: flex; flex-wrap: wrap; align-items: center; justify-content: space-between; gap: 0.5rem; }
 h2 { margin: 0; font-size: 1.0625rem; }
+.alert { margin: 0; }
 small { color: var(--muted-foreground); }
 
 ol { margin: 0; padding: 0; }

@@ -20,7 +20,7 @@ pub view RoutePlan() {
 
   <div class="intro">
     <p class="lead">
-      "Enough fixes for every scene that can reach the target, with none to spare. It avoids visual loss first, and then long jobs."
+      "Enough fixes for every scene that can reach the target, with none to spare. It avoids visual loss first, and then takes the fewest days."
     </p>
     <div class="segmented" role="group" aria-label="Visual loss to allow">
       for loss in Loss.all {
@@ -71,6 +71,11 @@ view Steps(route: Route, last: Step) {
         <Icon name={icons.flask_conical}/> "Try this route"
       </button>
     </header>
+    if not route.is_best {
+      <p class="alert warning">
+        "There were too many routes to try them all. This is the best that was found, and there may be a better one."
+      </p>
+    }
     <ol>
       for step in route.steps { <StepRow step={step} total={last.ends}/> }
     </ol>

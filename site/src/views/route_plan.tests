@@ -1,6 +1,8 @@
 import test_tabs { css }
 import ../pages { open_small_board, open_with }
-import ../rules/example { small_board }
+import ../rules/example { four_slow_scenes, guessed, shadows, small_board }
+import ../rules/fix { Fix }
+import ../rules/plain { generate_port }
 import ../rules/sample
 
 with test_tabs
@@ -40,4 +42,31 @@ test "there's no route when there's nothing to do" {
   empty = open_with(sample.empty_board())
   empty.click("Route")
   expect empty.is_visible("Add some scenes and fixes, and a route will appear here.")
+}
+
+test "one 5-day fix is suggested in place of four 4-day ones" {
+  var board = four_slow_scenes()
+  board.add_fix(Fix { title: "All", cuts: guessed(shadows, 25), days: 5 })
+  tab = open_with(board)
+  tab.click("Route")
+  expect tab.is_visible("1 fix and 5 days to have 4 of 4 scenes on target")
+}
+
+test "the sample's routes are the best that there are" {
+  tab = open_with(sample.sample_board())
+  tab.click("Route")
+  expect tab.is_visible("4 fixes and 7.5 days to have 7 of 8 scenes on target")
+  expect not tab.has_text(css("main"), "there may be a better one")
+  tab.click("No loss")
+  expect tab.is_visible("3 fixes and 5.5 days to have 6 of 8 scenes on target")
+  expect not tab.has_text(css("main"), "there may be a better one")
+}
+
+// `stet profile` on this test shows how long Route takes to open.
+test "with 80 fixes, 40 scenes and 16 costs, the search gives up and says so" {
+  set_time_limit(120s)
+  tab = open_with(generate_port(1).board())
+  tab.click("Route")
+  expect tab.has_text(css("main h2"), "to have 40 of 40 scenes on target")
+  expect tab.has_text(css("main"), "there may be a better one")
 }

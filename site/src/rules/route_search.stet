@@ -1,0 +1,281 @@
+// Looks for the best list of fixes for a route. It takes or leaves one fix at a time, and turns
+// back as soon as what's left can't reach the scenes, or can't beat the best list so far.
+import ./fix { Days, Loss }
+import ./forecast { Forecast }
+import ./frame { FixId, Side, Work, frame_of }
+
+// With this many fixes to choose from, or fewer, the search never gives up.
+const always_searched = 12
+
+// Effort is counted, not timed, so that a board always gives the same route. This much takes a
+// browser about half a second.
+pub const usual_effort = 1_000_000_000
+
+// A fix that a route may use.
+pub data Option { fix: FixId, loss: Loss, days: Days }
+
+// A Map has no more fixes than this, so their days can't overflow when they're added up.
+pub type Options = List<Option> where it.size < 1 << 32
+
+// Routes are compared by this, and the least is the best.
+pub fn price(options: Options, fixes: [FixId]) -> (Int, Int, Int, Int) {
+  claim never panics
+
+  (
+    options.count(it => it.loss == :obvious and fixes.has(it.fix)),
+    options.count(it => it.loss == :slight and fixes.has(it.fix)),
+    options.sum(it => if fixes.has(it.fix) { it.days.units } else { 0 }),
+    options.count(it => fixes.has(it.fix)),
+  )
+}
+
+// Whether `fixes` bring up every scene that the `others` would.
+pub spec fn does_as_well(forecast: Forecast, fixes: [FixId], others: [FixId]) -> Bool {
+  every scene in forecast.scenes {
+    if scene.time(others) <= forecast.budget { scene.time(fixes) <= forecast.budget }
+  }
+}
+
+pub spec fn are_among(fixes: [FixId], others: [FixId]) -> Bool {
+  every fix in fixes { others.has(fix) }
+}
+
+// `is_best` is false if the search gave up.
+pub data Found { fixes: List<FixId>, is_best: Bool }
+
+// Improves on `first`. It's quickest if the options that cost most come first.
+pub fn search(forecast: Forecast, options: Options, first: [FixId], effort: Int) -> Found {
+  spec all = options.map(it => it.fix)
+  proved require are_among(first, all) and does_as_well(forecast, first, all)
+
+  claim are_among(result.fixes, all) and does_as_well(forecast, result.fixes, all)
+  claim price(options, result.fixes) <= price(options, first)
+  claim if options.size <= 12 { result.is_best }
+  claim if result.is_best {
+    every rival: List<FixId> {
+      if are_among(rival, all) and does_as_well(forecast, rival, all) {
+        price(options, result.fixes) <= price(options, rival)
+      }
+    }
+  }
+
+  fixes = options.map(it => it.fix)
+  goals = goals_of(forecast, fixes)
+  terms = Terms { options, budget: forecast.budget }
+  var progress = Progress { best: first, effort_left: effort }
+
+  // On a large board, the full search never gets back to its first choices. So this begins by
+  // seeing which of the route's fixes each other fix could replace.
+  for fix in fixes.reversed() {
+    invariant are_among(progress.best, fixes) and meets(goals, terms.budget, progress.best)
+    invariant price(options, progress.best) <= price(options, first)
+
+    if progress.best.has(fix) { continue }
+    current = fixes.filter(it => progress.best.has(it))
+    _ = progress.explore(terms, goals, [fix], current)
+  }
+
+  is_best = progress.explore(terms, goals, [], fixes)
+  Found { fixes: progress.best, is_best }
+}
+
+// One side of a scene, which has to fit in the budget. `size` is the steps that it takes to time.
+data Goal { work: [Work], side: Side, size: Int } where work.size < 1 << 32
+
+fn Goal.new(work: [Work], side: Side) -> Goal {
+  Goal { work, side, size: work.sum(it => if it.side == side { it.savings.size + 2 } else { 1 }) }
+}
+
+fn Goal.time(self, tried: [FixId]) -> Int {
+  claim never panics
+  claim result == frame_of(@work, tried).on(@side)
+
+  @work.sum(it => it.time_on(@side, tried))
+}
+
+fn Goal.is_cut_by(self, fix: FixId) -> Bool {
+  @work.any(it => it.side == @side and it.time > 0 and it.savings.any(saving => saving.fix == fix))
+}
+
+spec fn meets(goals: [Goal], budget: Int, fixes: [FixId]) -> Bool {
+  every goal in goals { goal.time(fixes) <= budget }
+}
+
+// Both sides of every scene that the fixes can reach. The tightest come first, since they're the
+// likeliest to rule a list out.
+fn goals_of(forecast: Forecast, fixes: [FixId]) -> List<Goal> {
+  claim every tried: List<FixId> {
+    meets(result, forecast.budget, tried) == does_as_well(forecast, tried, fixes)
+  }
+
+  var goals = List<Goal>()
+  for at, scene in forecast.scenes {
+    invariant every tried: List<FixId> {
+      meets(goals, forecast.budget, tried) == every done in forecast.scenes[..at] {
+        if done.time(fixes) <= forecast.budget { done.time(tried) <= forecast.budget }
+      }
+    }
+
+    if scene.time(fixes) <= forecast.budget {
+      goals.push(Goal(scene.work, :logic))
+      goals.push(Goal(scene.work, :drawing))
+    }
+  }
+
+  goals.sorted_by(goal => -goal.time(fixes))
+}
+
+data Terms { options: Options, budget: Int }
+data Progress { best: List<FixId>, effort_left: Int }
+
+// Each step looks for a fix among those that are tried, and then does a little arithmetic.
+fn effort_of(steps: Int, tried: [FixId]) -> Int { steps * (tried.size + 16) }
+
+// Whether a list has all the fixes that are `taken`, and otherwise only some that are `open`.
+spec fn lies_between(fixes: [FixId], taken: [FixId], open: [FixId]) -> Bool {
+  are_among(taken, fixes) and every fix in fixes { taken.has(fix) or open.has(fix) }
+}
+
+// Whether `best` is the list from `before`, or else a better one of those that were explored.
+spec fn Terms.is_sound(
+  self,
+  best: [FixId],
+  before: [FixId],
+  goals: [Goal],
+  taken: [FixId],
+  open: [FixId],
+) -> Bool {
+  price(@options, best) <= price(@options, before)
+    and (identical(best, before) or lies_between(best, taken, open) and meets(goals, @budget, best))
+}
+
+spec fn Terms.is_unbeaten(
+  self,
+  best: [FixId],
+  goals: [Goal],
+  taken: [FixId],
+  open: [FixId],
+) -> Bool {
+  every rival: List<FixId> {
+    if lies_between(rival, taken, open) and meets(goals, @budget, rival) {
+      price(@options, best) <= price(@options, rival)
+    }
+  }
+}
+
+// Tries the `taken` fixes with every choice of the `open` ones. Returns false if it gave up.
+fn Progress.explore(edit self, terms: Terms, goals: [Goal], taken: [FixId], open: [FixId]) -> Bool {
+  claim terms.is_sound(@best, old @best, goals, taken, open)
+  claim if result { terms.is_unbeaten(@best, goals, taken, open) }
+  claim result or terms.options.size > always_searched
+
+  prove every more: List<FixId> {
+    if are_among(taken, more) {
+      price(terms.options, taken) <= price(terms.options, more)
+        and every goal in goals { goal.time(more) <= goal.time(taken) }
+    }
+  } by {
+    more_fixes_cost_more(terms.options, taken, more)
+    more_fixes_save_more(goals, taken, more)
+  }
+
+  if price(terms.options, taken) >= price(terms.options, @best) { return true }
+
+  @effort_left -= effort_of(goals.sum(goal => goal.size) + 2 * terms.options.size, taken)
+  unmet = goals.filter(goal => goal.time(taken) > terms.budget)
+  prove every more: List<FixId> {
+    if are_among(taken, more) {
+      meets(unmet, terms.budget, more) == meets(goals, terms.budget, more)
+    }
+  }
+
+  if not unmet.is_empty() { return @choose(terms, unmet, taken, open) }
+
+  @best = taken
+  true
+}
+
+// Goes on from `explore`, with the goals that the `taken` fixes don't meet.
+fn Progress.choose(edit self, terms: Terms, goals: [Goal], taken: [FixId], open: [FixId]) -> Bool {
+  claim terms.is_sound(@best, old @best, goals, taken, open)
+  claim if result { terms.is_unbeaten(@best, goals, taken, open) }
+  claim result or terms.options.size > always_searched
+
+  if @effort_left < 0 and terms.options.size > always_searched { return false }
+
+  left = affordable(terms.options, @best, taken, open)
+  @effort_left -= effort_of((open.size - left.size + 2) * terms.options.size, @best)
+
+  most = taken + left
+  prove every fewer: List<FixId> {
+    if are_among(fewer, most) {
+      every goal in goals { goal.time(most) <= goal.time(fewer) }
+    }
+  } by {
+    more_fixes_save_more(goals, fewer, most)
+  }
+
+  missed = goals.find_where(goal => goal.time(most) > terms.budget)
+  timed = if missed is some(at) { at + 1 } else { goals.size }
+  @effort_left -= effort_of(goals[..timed].sum(goal => goal.size), most)
+  if missed is not none { return true }
+
+  (next, rest) = pick(goals, left)
+  more = taken + [next]
+  prove open.has(next) and are_among(rest, open)
+  @choose(terms, goals, taken, rest) and @explore(terms, goals, more, rest)
+}
+
+// Drops open fixes from the front, for as long as each would cost too much to beat `best`.
+fn affordable(options: Options, best: [FixId], taken: [FixId], open: [FixId]) -> List<FixId> {
+  claim are_among(result, open)
+  claim every rival: List<FixId> {
+    if lies_between(rival, taken, open) and price(options, rival) < price(options, best) {
+      lies_between(rival, taken, result)
+    }
+  }
+
+  to_beat = price(options, best)
+  for at, fix in open {
+    invariant every rival: List<FixId> {
+      if are_among(taken, rival) and price(options, rival) < to_beat {
+        every dear in open[..at] { not rival.has(dear) }
+      }
+    }
+
+    more = taken + [fix]
+    if price(options, more) < to_beat { return open[at..] }
+    prove every rival: List<FixId> {
+      if are_among(more, rival) { price(options, rival) >= to_beat }
+    } by {
+      more_fixes_cost_more(options, more, rival)
+    }
+  }
+
+  []
+}
+
+// The first fix that cuts one of the goals, and the others. Those that it passed over go last.
+fn pick(goals: [Goal], open: [FixId]) -> (FixId, List<FixId>) {
+  claim every fix: FixId { open.has(fix) == (fix == result.0 or result.1.has(fix)) }
+
+  at = open.find_where(fix => goals.any(goal => goal.is_cut_by(fix)))
+    else panic("a goal was met by fixes that don't cut it")
+  (open[at], open[at + 1..] + open[..at])
+}
+
+pub proof fn more_fixes_cost_more(options: Options, fewer: [FixId], more: [FixId]) {
+  claim if are_among(fewer, more) { price(options, fewer) <= price(options, more) }
+}
+
+proof fn more_fixes_save_more(goals: [Goal], fewer: [FixId], more: [FixId]) {
+  claim if are_among(fewer, more) {
+    every goal in goals { goal.time(more) <= goal.time(fewer) }
+  }
+
+  if are_among(fewer, more) {
+    prove every goal in goals { goal.time(more) <= goal.time(fewer) } by {
+      frame.more_fixes_never_hurt(goal.work, fewer, more)
+    }
+  }
+}

@@ -7,16 +7,6 @@ A board for a team that's porting a game to a weaker machine. It ranks speed fix
     stet test           # runs the tests, some of them in Chromium
     stet release        # writes the site to site/dist
 
-## Open questions for the owner
-
-The brief doesn't settle these. Each says what the page does today.
-
-1. **Can a fix make a cost slower?** It can't be recorded. So a fix that moves work from drawing to logic, as culling does, is credited with its saving and not charged for the rest.
-2. **Which build are a new scene's times from?** They're taken to be from before every merged fix. If they're from today's build, and nobody starts a new baseline first, 30 ms of shadows show as 15 under a merged fix that halves them. The scene's form warns of this, and could ask instead.
-3. **Should a route be the quickest?** It lets go of the longest jobs first, so it can suggest four 4-day fixes where one 5-day fix would do. Finding the fewest days needs a search.
-4. **How large can a board get?** Every pair is tried at each change. With 16 costs, 80 fixes and 40 scenes, a change took about half a second in the tests' browser. With 200 fixes and 100 scenes, it took over five seconds.
-5. **May a crash lose the last minute's changes?** The board is in the browser's local storage, which a killed browser may not have written yet. Stet's `:unsent` area guards against that, but saved boards would have to be moved there.
-
 ## Using it
 
 A first visit shows a sample. Press **Start your own**, set the target, and add each scene's times for logic and drawing. Then add fixes, each of which takes a percentage off some costs.
@@ -30,6 +20,12 @@ A first visit shows a sample. Press **Start your own**, set the target, and add 
 - Tick **What if** on any fixes to see them on the scenes' bars. A scene's name has a tooltip with what's left of each cost.
 
 The board is saved in the browser, and can be exported and imported as JSON. Changes can be undone until the page is reloaded or another tab changes the board. Press `?` for the shortcuts. If the saved board can't be read, as after a rollback, the page shows the sample and offers the saved text under **More**.
+
+## Limits
+
+- For now a fix only shrinks costs. One that moves work from drawing to logic is credited with its saving, and not charged for the rest.
+- The board is meant for up to 80 fixes and 40 scenes. Larger ones work, slowly.
+- A killed browser may lose its last changes.
 
 ## Its rules
 

@@ -5,7 +5,9 @@ import ../rules/time_entry { TimeEntry, entry_of, read_entry }
 
 // `locale.decimal_mark` would give that of the page's language, which is always English.
 pub fn reader_decimal_mark() -> Text {
-  if NumberFormat(window.navigator.language).format(0.5).has(',') { "," } else { "." }
+  // On Linux, a browser can give a language that it then rejects, such as "en-US@posix".
+  numbers = NumberFormat(window.navigator.language) catch _ { return "." }
+  if numbers.format(0.5).has(',') { "," } else { "." }
 }
 
 pub view TimeInput(entry: TimeEntry, on.entry: TimeEntry, ...input) {

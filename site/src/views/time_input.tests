@@ -119,3 +119,10 @@ test "a cell shows its saved time again after an entry that's refused, or that r
   tab.press("enter")
   expect tab.value("AI in Cave") == "10.00" and tab.is_disabled("Undo last change")
 }
+
+test "a paste with no text leaves a cell alone" {
+  tab = open_with(merged_board())
+  tab.click("Scene times")
+  tab.paste("AI in Cave", "", html: "<img>")
+  expect tab.value("AI in Cave") == "10.00"
+}

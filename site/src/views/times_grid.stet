@@ -97,11 +97,10 @@ view TimeField(scene: SceneId, cost: CostId) {
     on.change={set_time(scene, cost, value)}
     on.paste={
       block = clipboard_text.read(event.text)
-      count = block.sum(cells => cells.size)
 
       // One cell replaces this one too, or its digits would join the decimals and be rounded away.
       // But it's left to the browser once someone has begun to type here.
-      if count > 1 or count == 1 and value == saved {
+      if block.sum(cells => cells.size) > 1 or value == saved and not event.text.is_blank() {
         event.prevent_default()
         paste(scene, cost, block)
       }

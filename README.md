@@ -54,7 +54,7 @@ One rule of the page is proved too: a toast offers Undo only after a step has be
 Otherwise the proofs stop at those functions. That the page gives them the current board, and draws their answers, is only tested. So is the rest, by hand-worked examples and, for the arithmetic, against a plain model on generated boards:
 
 - How near a cost's rounding is to the exact fraction.
-- The order of the pairs. The order and figures of a route's steps, and what it says is out of reach.
+- The order of the pairs. Counting up a route's losses and days, which the search and its claims share. The order and figures of its steps, and what it says is out of reach.
 - Why a fix gets no credit, a form's preview, and the percentages and frame rates that are shown.
 - How a time is read and rounded, and where a pasted block lands. That a refused block changes nothing is proved.
 - That a board reads back from its export, and that an older one loses nothing that it showed.

@@ -95,7 +95,7 @@ fn fix_within(fix: Fix, scenes: Map<SceneId, Scene>) -> Fix {
 }
 
 // Whether `held` is the scene or fix that was `given`, as far as this board's costs and scenes go.
-spec fn Board.holds_scene(self, held: Scene, given: Scene) -> Bool {
+pub spec fn Board.holds_scene(self, held: Scene, given: Scene) -> Bool {
   held.name == given.name
     and every cost, _ in @costs { held.times.get(cost) == given.times.get(cost) }
 }
@@ -104,6 +104,11 @@ spec fn Board.holds_fix(self, held: Fix, given: Fix) -> Bool {
   held == Fix { ..given, only_in: held.only_in }
     and (held.only_in is none) == (given.only_in is none)
     and every scene, _ in @scenes { held.applies_to(scene) == given.applies_to(scene) }
+}
+
+// Whether a scene is as it was `seen`, but for any cost that has been deleted since.
+pub spec fn Board.still_has(self, id: SceneId, seen: Scene) -> Bool {
+  @scenes.get(id) == seen.within(@costs)
 }
 
 spec fn Board.accepts(self, fix: Fix) -> Bool {

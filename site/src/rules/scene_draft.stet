@@ -78,6 +78,18 @@ pub fn SceneDraft.finish(self, board: Board) -> Scene {
 pub fn SceneDraft.save(self, scene: Scene, shown: Board, edit board: Board) -> ignorable SceneId {
   spec before = old board
 
+  // It's refused only if another tab has changed the merged fixes, or this scene.
+  claim succeeds
+    == (before.merged() == shown.merged()
+      and if @original is some((id, seen)) { before.still_has(id, seen) })
+  claim if succeeds {
+    board.scenes.get(result) is some(saved) and board.holds_scene(saved, scene)
+  }
+
+  claim if succeeds {
+    if @original is some((id, _)) { result == id } else { not before.scenes.has(result) }
+  }
+
   // A refused save starts no baseline, and nor does one from before the merged fixes.
   claim if fails { identical(board, before) }
   claim if @build != :today {
@@ -102,6 +114,7 @@ pub fn SceneDraft.save(self, scene: Scene, shown: Board, edit board: Board) -> i
 
   if board.merged() != shown.merged() { fail Refusal.merged_changed }
   id = put_scene(edit board, @original, scene)
+  prove every cost, _ in board.costs { board.scenes[id].time(cost) == scene.time(cost) }
   if @build == :today { start_baseline_from(edit board, id) }
   id
 }

@@ -9,7 +9,7 @@ A board for a team that's porting a game to a weaker machine. It ranks speed fix
 
 ## Using it
 
-A first visit shows a sample. Press **Start your own**, set the target, and add each scene's times for logic and drawing. Then add fixes, each of which takes a percentage off some costs.
+A first visit shows a sample. Press **Start your own**, set the target, and add each scene's times for logic and drawing. Then add fixes, each of which takes a percentage off some costs, or adds time to them.
 
 - **Board** has the cards. Drag one through Idea, Trying, Measured and Merged, or click its title to edit it.
 - **Ranking** has the same figures in a table that sorts.
@@ -21,9 +21,16 @@ A first visit shows a sample. Press **Start your own**, set the target, and add 
 
 The board is saved in the browser, and can be exported and imported as JSON. Changes can be undone until the page is reloaded or another tab changes the board. Press `?` for the shortcuts. If the saved board can't be read, as after a rollback, the page shows the sample and offers the saved text under **More**.
 
+## What a fix does
+
+- For each of its costs, a fix's estimate takes off a percentage or adds 0 to 9999.99 ms. A measurement that's faster afterwards works by its ratio, and any other adds the difference.
+- A scene uses its own measurement, or else that of **Other scenes**, or else the estimate. Measured and Merged need the one for Other scenes. A scene's measurements go when it's deleted, or when the fix is saved without it.
+- A cost takes what the savings leave of its entered time, plus all added time. No fix shrinks added time until a new baseline makes it part of the entered time. A baseline that would enter more than 9999.99 ms is refused, naming the scene.
+- A fix loses the scenes that are on target without it and over with it. Fixes rank by scenes gained less scenes lost. "Nearer by" is the fall in the time over target, summed over all scenes, and a rise reads as "further".
+- The best route ends with the most scenes on target. Its steps name the scenes that they lose, and it lists each scene that it leaves slow.
+
 ## Limits
 
-- For now a fix only shrinks costs. One that moves work from drawing to logic is credited with its saving, and not charged for the rest.
 - The board is meant for up to 80 fixes and 40 scenes. Larger ones work, slowly.
 - A killed browser may lose its last changes.
 

@@ -57,7 +57,7 @@ pub fn start_baseline_from(edit board: Board, id: SceneId) {
 
   spec before = old board
   claim board.scenes.get(id) is some(kept) and every work in load_of(board, id, kept).work {
-    work.time_left([]) == before.scenes[id].time(work.cost).units
+    work.time_with([]) == before.scenes[id].time(work.cost).units
   }
 
   claim every other, scene in before.scenes {
@@ -77,7 +77,7 @@ pub fn start_baseline_from(edit board: Board, id: SceneId) {
 
   prove every _, fix in board.fixes { fix.stage != :merged }
   prove every work in load_of(board, id, board.scenes[id]).work {
-    work.time_left([]) == work.time
+    work.time_with([]) == work.time
   } by {
     frame.untouched_cost_keeps_its_time(work, [])
   }
@@ -89,7 +89,7 @@ proof fn keeps_its_frame(before: Board, after: Board, id: SceneId, scene: Scene,
   claim load_of(after, id, new).frame([]) == load_of(before, id, scene).frame([])
 
   spec work = load_of(after, id, new).work
-  prove every it in work { it.time_left([]) == it.time } by {
+  prove every it in work { it.time_with([]) == it.time } by {
     frame.untouched_cost_keeps_its_time(it, [])
   }
 
@@ -98,7 +98,7 @@ proof fn keeps_its_frame(before: Board, after: Board, id: SceneId, scene: Scene,
 
 spec fn has_todays_times(new: Scene, board: Board, id: SceneId, scene: Scene) -> Bool {
   new.name == scene.name and every work in load_of(board, id, scene).work {
-    new.times.get(work.cost)?.units == work.time_left([])
+    new.times.get(work.cost)?.units == work.time_with([])
   }
 }
 
@@ -107,7 +107,7 @@ pub fn as_of_today(board: Board, id: SceneId, scene: Scene) -> Scene {
 
   var today = Scene { name: scene.name, times: Map() }
   for work in load_of(board, id, scene).work {
-    today.times[work.cost] = Milliseconds.units(work.time_left([]))
+    today.times[work.cost] = Milliseconds.units(work.time_with([]))
   }
 
   today

@@ -2,7 +2,7 @@
 // of its costs, so a question doesn't have to search the fixes again.
 import ./board { Board, Cost, Fps, Scene, only_moves }
 import ./fix { Fix, SceneId }
-import ./frame { CostId, FixId, Frame, Saving, Side, Time, Work, frame_of }
+import ./frame { CostId, FixId, Frame, Effect, Side, Time, Work, frame_of }
 
 // A Map has no more costs than this, so their times can't overflow when they're added up.
 pub data Load { key id: SceneId, name: Text, work: List<Work> } where work.size < 1 << 32
@@ -44,37 +44,37 @@ pub fn load_of(board: Board, id: SceneId, scene: Scene) -> Load {
   claim every it in result.work {
     board.costs.get(it.cost)?.side == it.side
       and it.time == (scene.times.get(it.cost)?.units else 0)
-      and it.savings == savings_on(board.fixes, id, it.cost)
+      and it.effects == effects_on(board.fixes, id, it.cost)
   }
 
   work = board.costs.map((cost, about) => Work {
     cost,
     side: about.side,
     time: scene.time(cost).units,
-    savings: savings_on(board.fixes, id, cost),
+    effects: effects_on(board.fixes, id, cost),
   })
 
   Load { id, name: scene.name, work }
 }
 
 // The savings are in the order of the fixes, which matters to their rounding.
-spec fn savings_in(fixes: [MapEntry<FixId, Fix>], scene: SceneId, cost: CostId) -> [Saving] {
+spec fn effects_in(fixes: [MapEntry<FixId, Fix>], scene: SceneId, cost: CostId) -> [Effect] {
   last = fixes.last() else return []
-  earlier = savings_in(fixes[..fixes.size - 1], scene, cost)
+  earlier = effects_in(fixes[..fixes.size - 1], scene, cost)
   if not last.value.applies_to(scene) { return earlier }
   cut = last.value.cuts.get(cost) else return earlier
-  earlier + [Saving { fix: last.key, is_merged: last.value.stage == :merged, share: cut.share() }]
+  earlier + [Effect { fix: last.key, is_merged: last.value.stage == :merged, share: cut.share() }]
 }
 
-fn savings_on(fixes: Map<FixId, Fix>, scene: SceneId, cost: CostId) -> List<Saving> {
+fn effects_on(fixes: Map<FixId, Fix>, scene: SceneId, cost: CostId) -> List<Effect> {
   // Each saving is a fix's one share of this cost, so a measurement can't be counted beside its
   // estimate.
-  claim every saving in result {
-    fixes.get(saving.fix) is some(fix)
+  claim every effect in result {
+    fixes.get(effect.fix) is some(fix)
       and fix.applies_to(scene)
       and fix.cuts.get(cost) is some(cut)
-      and saving.share == cut.share()
-      and saving.is_merged == (fix.stage == :merged)
+      and effect.share == cut.share()
+      and effect.is_merged == (fix.stage == :merged)
   }
 
   claim every later in 0..result.size {
@@ -82,25 +82,25 @@ fn savings_on(fixes: Map<FixId, Fix>, scene: SceneId, cost: CostId) -> List<Savi
   }
 
   claim every id, fix in fixes {
-    if fix.applies_to(scene) and fix.cuts.has(cost) { result.any(saving => saving.fix == id) }
+    if fix.applies_to(scene) and fix.cuts.has(cost) { result.any(effect => effect.fix == id) }
   }
 
-  claim result == savings_in(fixes.entry_list(), scene, cost)
+  claim result == effects_in(fixes.entry_list(), scene, cost)
 
-  var savings = List<Saving>()
+  var effects = List<Effect>()
   for id, fix in fixes {
     if fix.applies_to(scene) and fix.cuts.get(cost) is some(cut) {
-      savings.push(Saving { fix: id, is_merged: fix.stage == :merged, share: cut.share() })
+      effects.push(Effect { fix: id, is_merged: fix.stage == :merged, share: cut.share() })
     }
   }
 
-  savings
+  effects
 }
 
 // The frame with every merged fix, and with those that are `tried` as well.
 pub fn Load.frame(self, tried: [FixId]) -> Frame {
   claim every side: Side {
-    result.on(side) == @work.filter(it => it.side == side).sum(it => it.time_left(tried))
+    result.on(side) == @work.filter(it => it.side == side).sum(it => it.time_with(tried))
   }
 
   frame_of(@work, tried)
@@ -179,22 +179,22 @@ pub proof fn merge_comes_true(before: Board, after: Board, fix: FixId, id: Scene
   claim merged.frame([]) == promised.frame([fix])
 
   prove every at in 0..merged.work.size {
-    merged.work[at].time_left([]) == promised.work[at].time_left([fix])
+    merged.work[at].time_with([]) == promised.work[at].time_with([fix])
   } by {
-    merged_savings(
+    merged_effects(
       before.fixes.entry_list(),
       after.fixes.entry_list(),
       fix,
       id,
       merged.work[at].cost,
     )
-    frame.same_savings_same_time(merged.work[at], [], promised.work[at], [fix])
+    frame.same_effects_same_time(merged.work[at], [], promised.work[at], [fix])
   }
 
   frame.same_costs_same_frame(merged.work, [], promised.work, [fix])
 }
 
-proof fn merged_savings(
+proof fn merged_effects(
   before: [MapEntry<FixId, Fix>],
   after: [MapEntry<FixId, Fix>],
   fix: FixId,
@@ -202,11 +202,11 @@ proof fn merged_savings(
   cost: CostId,
 ) {
   require only_moves(before, after, fix, :merged)
-  claim frame.count_alike(savings_in(after, scene, cost), [], savings_in(before, scene, cost), [
+  claim frame.count_alike(effects_in(after, scene, cost), [], effects_in(before, scene, cost), [
     fix,
   ])
 
   if before.size > 0 {
-    merged_savings(before[..before.size - 1], after[..after.size - 1], fix, scene, cost)
+    merged_effects(before[..before.size - 1], after[..after.size - 1], fix, scene, cost)
   }
 }

@@ -21,53 +21,53 @@ pub table Side | label: Str {
 pub data Share { kept: Time, whole: Time } where kept <= whole and whole > 0
 
 // What one fix does to one cost.
-pub data Saving { fix: FixId, is_merged: Bool, share: Share }
+pub data Effect { fix: FixId, is_merged: Bool, share: Share }
 
 // One cost in one scene, with the savings of all the fixes that act on it. `time` is what the team
 // entered, before any of them.
-pub data Work { key cost: CostId, side: Side, time: Time, savings: List<Saving> }
+pub data Work { key cost: CostId, side: Side, time: Time, effects: List<Effect> }
 
 pub data Frame { logic: Int, drawing: Int }
 
 // A merged fix always counts. Any other counts only if it's among those that are `tried`.
-fn Saving.counts(self, tried: [FixId]) -> Bool { @is_merged or tried.has(@fix) }
+fn Effect.counts(self, tried: [FixId]) -> Bool { @is_merged or tried.has(@fix) }
 
 // Each fix shrinks what the others have left, so two that halve a cost leave a quarter of it.
-spec fn compounded(amount: Int, savings: [Saving], tried: [FixId]) -> Int {
+spec fn compounded(amount: Int, effects: [Effect], tried: [FixId]) -> Int {
   claim if amount >= 0 { 0 <= result <= amount }
 
-  last = savings.last() else return amount
-  left = compounded(amount, savings[..savings.size - 1], tried)
+  last = effects.last() else return amount
+  left = compounded(amount, effects[..effects.size - 1], tried)
   if not last.is_merged and not tried.has(last.fix) { return left }
   left * last.share.kept / last.share.whole
 }
 
-pub fn Work.time_left(self, tried: [FixId]) -> Time {
+pub fn Work.time_with(self, tried: [FixId]) -> Time {
   // However many fixes overlap, they never save more than the cost that they act on.
   claim 0 <= @time - result <= @time
-  claim result == (compounded(@time * fine_steps, @savings, tried) + fine_steps / 2) / fine_steps
+  claim result == (compounded(@time * fine_steps, @effects, tried) + fine_steps / 2) / fine_steps
 
   var left: Int = @time * fine_steps
-  for at, saving in @savings {
-    invariant left == compounded(@time * fine_steps, @savings[..at], tried)
+  for at, effect in @effects {
+    invariant left == compounded(@time * fine_steps, @effects[..at], tried)
 
-    if saving.counts(tried) { left = left * saving.share.kept / saving.share.whole }
+    if effect.counts(tried) { left = left * effect.share.kept / effect.share.whole }
   }
 
   (left + fine_steps / 2) / fine_steps
 }
 
 pub fn Work.time_on(self, side: Side, tried: [FixId]) -> Int {
-  if @side == side { @time_left(tried) } else { 0 }
+  if @side == side { @time_with(tried) } else { 0 }
 }
 
 pub fn frame_of(work: [Work], tried: [FixId]) -> Frame {
   // A side's time is the sum of what's left of its own costs.
-  claim result.logic == work.filter(it => it.side == :logic).sum(it => it.time_left(tried))
-  claim result.drawing == work.filter(it => it.side == :drawing).sum(it => it.time_left(tried))
+  claim result.logic == work.filter(it => it.side == :logic).sum(it => it.time_with(tried))
+  claim result.drawing == work.filter(it => it.side == :drawing).sum(it => it.time_with(tried))
 
   // So no cost is dropped, or counted on both sides.
-  claim result.logic + result.drawing == work.sum(it => it.time_left(tried))
+  claim result.logic + result.drawing == work.sum(it => it.time_with(tried))
 
   Frame {
     logic: work.sum(it => it.time_on(:logic, tried)),
@@ -101,27 +101,27 @@ pub fn Frame.waits_for(self, side: Side) -> Bool {
 
 // If a fix was measured taking a cost from one time to another, the forecast for a cost of that
 // size is just what was measured.
-pub proof fn measurement_comes_true(work: Work, saving: Saving) {
-  require work.savings == [saving] and work.time == saving.share.whole
-  claim work.time_left([saving.fix]) == saving.share.kept
+pub proof fn measurement_comes_true(work: Work, effect: Effect) {
+  require work.effects == [effect] and work.time == effect.share.whole
+  claim work.time_with([effect.fix]) == effect.share.kept
 }
 
 // A cost that no fix has reached takes just the time that was entered.
 pub proof fn untouched_cost_keeps_its_time(work: Work, tried: [FixId]) {
-  require every saving in work.savings { not saving.is_merged and not tried.has(saving.fix) }
-  claim work.time_left(tried) == work.time
+  require every effect in work.effects { not effect.is_merged and not tried.has(effect.fix) }
+  claim work.time_with(tried) == work.time
 }
 
 // Trying more fixes never makes a cost or a side slower.
 pub proof fn more_fixes_never_hurt(work: [Work], fewer: [FixId], more: [FixId]) {
   require every fix in fewer { more.has(fix) }
-  claim every it in work { it.time_left(more) <= it.time_left(fewer) }
+  claim every it in work { it.time_with(more) <= it.time_with(fewer) }
   claim every side: Side {
     frame_of(work, more).on(side) <= frame_of(work, fewer).on(side)
   }
 
-  prove every it in work { it.time_left(more) <= it.time_left(fewer) } by {
-    compounds_to_less(it.time * fine_steps, it.savings, fewer, more)
+  prove every it in work { it.time_with(more) <= it.time_with(fewer) } by {
+    compounds_to_less(it.time * fine_steps, it.effects, fewer, more)
   }
 }
 
@@ -129,7 +129,7 @@ pub proof fn more_fixes_never_hurt(work: [Work], fewer: [FixId], more: [FixId]) 
 pub proof fn faster_side_earns_nothing(work: [Work], slower: Side, tried: [FixId]) {
   require frame_of(work, []).waits_for(slower)
   require every it in work {
-    it.side != slower or every saving in it.savings { not tried.has(saving.fix) }
+    it.side != slower or every effect in it.effects { not tried.has(effect.fix) }
   }
 
   claim frame_of(work, tried).time() == frame_of(work, []).time()
@@ -140,13 +140,13 @@ pub proof fn faster_side_earns_nothing(work: [Work], slower: Side, tried: [FixId
 
 pub proof fn untouched_side_keeps_its_time(work: [Work], side: Side, tried: [FixId]) {
   require every it in work {
-    it.side != side or every saving in it.savings { not tried.has(saving.fix) }
+    it.side != side or every effect in it.effects { not tried.has(effect.fix) }
   }
 
   claim frame_of(work, tried).on(side) == frame_of(work, []).on(side)
 
   prove every it in work { it.time_on(side, tried) == it.time_on(side, []) } by {
-    if it.side == side { compounds_alike(it.time * fine_steps, it.savings, tried) }
+    if it.side == side { compounds_alike(it.time * fine_steps, it.effects, tried) }
   }
 }
 
@@ -158,7 +158,7 @@ pub proof fn same_costs_same_frame(
 ) {
   require work.size == other.size and every at in 0..work.size {
     work[at].side == other[at].side
-      and work[at].time_left(tried) == other[at].time_left(other_tried)
+      and work[at].time_with(tried) == other[at].time_with(other_tried)
   }
 
   claim frame_of(work, tried) == frame_of(other, other_tried)
@@ -168,41 +168,41 @@ pub proof fn same_costs_same_frame(
   }
 }
 
-proof fn compounds_to_less(amount: Int, savings: [Saving], fewer: [FixId], more: [FixId]) {
+proof fn compounds_to_less(amount: Int, effects: [Effect], fewer: [FixId], more: [FixId]) {
   require amount >= 0 and every fix in fewer { more.has(fix) }
-  claim compounded(amount, savings, more) <= compounded(amount, savings, fewer)
+  claim compounded(amount, effects, more) <= compounded(amount, effects, fewer)
 
-  if savings.size > 0 {
-    compounds_to_less(amount, savings[..savings.size - 1], fewer, more)
+  if effects.size > 0 {
+    compounds_to_less(amount, effects[..effects.size - 1], fewer, more)
   }
 }
 
-proof fn compounds_alike(amount: Int, savings: [Saving], tried: [FixId]) {
-  require every saving in savings { not tried.has(saving.fix) }
-  claim compounded(amount, savings, tried) == compounded(amount, savings, [])
+proof fn compounds_alike(amount: Int, effects: [Effect], tried: [FixId]) {
+  require every effect in effects { not tried.has(effect.fix) }
+  claim compounded(amount, effects, tried) == compounded(amount, effects, [])
 
-  if savings.size > 0 { compounds_alike(amount, savings[..savings.size - 1], tried) }
+  if effects.size > 0 { compounds_alike(amount, effects[..effects.size - 1], tried) }
 }
 
 // Whether two lists have the same shares, of which the same ones count.
 pub spec fn count_alike(
-  savings: [Saving],
+  effects: [Effect],
   tried: [FixId],
-  other: [Saving],
+  other: [Effect],
   other_tried: [FixId],
 ) -> Bool {
-  savings.size == other.size and every at in 0..savings.size {
-    savings[at].share == other[at].share
-      and savings[at].counts(tried) == other[at].counts(other_tried)
+  effects.size == other.size and every at in 0..effects.size {
+    effects[at].share == other[at].share
+      and effects[at].counts(tried) == other[at].counts(other_tried)
   }
 }
 
-pub proof fn same_savings_same_time(work: Work, tried: [FixId], other: Work, other_tried: [FixId]) {
-  require work.time == other.time and count_alike(work.savings, tried, other.savings, other_tried)
-  claim work.time_left(tried) == other.time_left(other_tried)
+pub proof fn same_effects_same_time(work: Work, tried: [FixId], other: Work, other_tried: [FixId]) {
+  require work.time == other.time and count_alike(work.effects, tried, other.effects, other_tried)
+  claim work.time_with(tried) == other.time_with(other_tried)
 
-  prove every n in 0..=work.savings.size {
-    compounded(work.time * fine_steps, work.savings[..n], tried)
-      == compounded(work.time * fine_steps, other.savings[..n], other_tried)
+  prove every n in 0..=work.effects.size {
+    compounded(work.time * fine_steps, work.effects[..n], tried)
+      == compounded(work.time * fine_steps, other.effects[..n], other_tried)
   }
 }

@@ -1,34 +1,34 @@
 const first = FixId(1)
 const second = FixId(2)
 
-fn keeping(percent: Time, fix: FixId, is_merged: Bool = false) -> Saving {
-  Saving { fix, is_merged, share: Share { kept: percent, whole: 100 } }
+fn keeping(percent: Time, fix: FixId, is_merged: Bool = false) -> Effect {
+  Effect { fix, is_merged, share: Share { kept: percent, whole: 100 } }
 }
 
-fn taking(time: Time, side: Side, savings: [Saving]) -> Work {
-  Work { cost: CostId(time), side, time, savings }
+fn taking(time: Time, side: Side, effects: [Effect]) -> Work {
+  Work { cost: CostId(time), side, time, effects }
 }
 
 test "overlapping fixes each shrink what the other leaves" {
   shadows = taking(1000, :drawing, [keeping(40, first), keeping(30, second)])
-  expect shadows.time_left([]) == 1000
-  expect shadows.time_left([first]) == 400
-  expect shadows.time_left([second]) == 300
+  expect shadows.time_with([]) == 1000
+  expect shadows.time_with([first]) == 400
+  expect shadows.time_with([second]) == 300
 
   // Added up, they would save 13 ms of a cost that takes 10.
-  expect shadows.time_left([first, second]) == 120
+  expect shadows.time_with([first, second]) == 120
 }
 
 test "a merged fix counts once, whether or not it's tried" {
   physics = taking(800, :logic, [keeping(50, first, is_merged: true)])
-  expect physics.time_left([]) == 400
-  expect physics.time_left([first, first]) == 400
+  expect physics.time_with([]) == 400
+  expect physics.time_with([first, first]) == 400
 }
 
 test "a cost is rounded once, to the nearest hundredth" {
   tiny = taking(5, :logic, [keeping(50, first), keeping(50, second)])
-  expect tiny.time_left([first]) == 3
-  expect tiny.time_left([first, second]) == 1
+  expect tiny.time_with([first]) == 3
+  expect tiny.time_with([first, second]) == 1
 }
 
 test "the bottleneck shifts when the slower side drops below the other" {

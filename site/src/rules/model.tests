@@ -42,7 +42,7 @@ test "a cost is the nearest hundredth to the exact one, except just above a half
       (below, thousandths) = (Int(exact / divisor), Int(exact % divisor * 1000 / divisor))
 
       // Each fix after the first can lose a thousandth of the last digit.
-      left = work.time_left(all_fixes.map(fix_id))
+      left = work.time_with(all_fixes.map(fix_id))
       if thousandths < 500 {
         expect left == below
       } else {

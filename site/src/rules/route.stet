@@ -184,8 +184,8 @@ fn still_to_gain(left: Forecast, next: FixId) -> (Int, Int) {
 fn count_as_done(edit left: Forecast, fix: FixId) {
   for edit scene in left.scenes {
     for edit work in scene.work {
-      for edit saving in work.savings {
-        if saving.fix == fix { saving.is_merged = true }
+      for edit effect in work.effects {
+        if effect.fix == fix { effect.is_merged = true }
       }
     }
   }
@@ -194,14 +194,14 @@ fn count_as_done(edit left: Forecast, fix: FixId) {
 fn shortfalls(budget: Int, scene: Load, tried: [FixId]) -> List<Shortfall> {
   frame = scene.frame(tried)
   Side.all.filter(side => frame.on(side) > budget).filter_map(side => {
-    largest = try scene.work.filter(it => it.side == side).max_by(it => it.time_left(tried))
+    largest = try scene.work.filter(it => it.side == side).max_by(it => it.time_with(tried))
     over = frame.on(side) - budget
     Shortfall {
       scene: scene.id,
       side,
       over,
       largest: largest.cost,
-      largest_time: largest.time_left(tried),
+      largest_time: largest.time_with(tried),
     }
   })
 }

@@ -83,7 +83,7 @@ pub fn search(forecast: Forecast, options: Options, first: [FixId], effort: Int)
 data Goal { work: [Work], side: Side, size: Int } where work.size < 1 << 32
 
 fn Goal.new(work: [Work], side: Side) -> Goal {
-  Goal { work, side, size: work.sum(it => if it.side == side { it.savings.size + 2 } else { 1 }) }
+  Goal { work, side, size: work.sum(it => if it.side == side { it.effects.size + 2 } else { 1 }) }
 }
 
 fn Goal.time(self, tried: [FixId]) -> Int {
@@ -94,7 +94,7 @@ fn Goal.time(self, tried: [FixId]) -> Int {
 }
 
 fn Goal.is_cut_by(self, fix: FixId) -> Bool {
-  @work.any(it => it.side == @side and it.time > 0 and it.savings.any(saving => saving.fix == fix))
+  @work.any(it => it.side == @side and it.time > 0 and it.effects.any(effect => effect.fix == fix))
 }
 
 spec fn meets(goals: [Goal], budget: Int, fixes: [FixId]) -> Bool {

@@ -99,7 +99,7 @@ pub fn SceneDraft.save(self, scene: Scene, shown: Board, edit board: Board) -> i
   // Nothing is taken off a time from today's build.
   claim if succeeds and @build == :today {
     board.scenes.get(result) is some(saved) and every work in load_of(board, result, saved).work {
-      work.time_left([]) == scene.time(work.cost).units
+      work.time_with([]) == scene.time(work.cost).units
     }
   }
 

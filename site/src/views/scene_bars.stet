@@ -14,7 +14,7 @@ pub fn scale_for(scenes: [Load], budget: Int) -> Int {
 
 fn name_of(work: Work) -> Text { state.board.costs.get(work.cost)?.name else "" }
 
-fn cost_tip(work: Work, tried: [FixId]) -> Text { "{name_of(work)}: {ms(work.time_left(tried))}" }
+fn cost_tip(work: Work, tried: [FixId]) -> Text { "{name_of(work)}: {ms(work.time_with(tried))}" }
 
 // What the bars' tooltips say, all in one, for the keyboard.
 pub fn scene_tip(scene: Load, tried: [FixId]) -> Text {
@@ -37,7 +37,7 @@ view Lane(scene: Load, side: Side, tried: [FixId], scale: Int) {
     <span class="sr-only">"{side.label} "</span>
     <div class="track" aria-hidden="true">
       for work in scene.work if work.side == side {
-        width = percent_of(work.time_left(tried), scale)
+        width = percent_of(work.time_with(tried), scale)
         <div class="cost" style.width="{width}%" data-tip={cost_tip(work, tried)}>
           <span>{name_of(work)}</span>
         </div>

@@ -1,85 +1,90 @@
 // A team profiles its scenes again from time to time. Those new times already include the merged
 // fixes, which would then be taken off twice. A new baseline prevents that.
 import ./board { Board, Scene }
-import ./fix { Milliseconds, SceneId }
+import ./fix { Milliseconds, Ms, Name, SceneId }
 import ./forecast { load_of }
-import ./frame
+import ./frame { CostId }
 
-// Makes today's times the entered ones, and archives the merged fixes that led to them.
-pub fn start_new_baseline(edit board: Board) {
+// Added time has taken one of this scene's costs past what can be entered.
+pub data TooSlow { scene: Text }
+
+pub fn TooSlow.message(self) -> Text {
+  "A new baseline can't be started, since it would enter more than 9999.99 ms for a cost in {@scene}."
+}
+
+// Whether a baseline can enter today's times for every scene but the `profiled` one.
+pub spec fn can_start_baseline(board: Board, profiled: SceneId?) -> Bool {
+  every id, scene in board.scenes { profiled == id or fits_today(board, id, scene) }
+}
+
+pub spec fn fits_today(board: Board, id: SceneId, scene: Scene) -> Bool {
+  every work in load_of(board, id, scene).work { work.time_with([]) <= 999_999 }
+}
+
+// Makes today's times the entered ones, and archives the merged fixes that led to them. A scene
+// that's `profiled` has today's times already.
+pub fn start_new_baseline(edit board: Board, profiled: SceneId? = none) {
   spec before = old board
 
   claim never panics
-  claim every _, fix in board.fixes { fix.stage != :merged }
+  claim succeeds == can_start_baseline(before, profiled)
+  claim if fails {
+    identical(board, before)
+  } else {
+    every _, fix in board.fixes { fix.stage != :merged }
+  }
 
   // No fix is lost or altered. The merged ones join the archive, and the rest stay.
-  claim board.fixes.entry_list()
-    == before.fixes.entry_list().filter(it => it.value.stage != :merged)
-  claim board.archive == before.archive + before.fixes.values().filter(fix => fix.stage == :merged)
+  claim if succeeds {
+    board.fixes.entry_list() == before.fixes.entry_list().filter(it => it.value.stage != :merged)
+      and board.archive
+        == before.archive + before.fixes.values().filter(fix => fix.stage == :merged)
+  }
+
   claim identical(board.costs, before.costs) and board.scenes.keys() == before.scenes.keys()
   claim board.project == before.project and board.target_fps == before.target_fps
-  claim every id, scene in before.scenes {
-    board.scenes.get(id) is some(new) and has_todays_times(new, before, id, scene)
-  }
-
-  // So the page shows the same frames as before: no saving is lost, or taken off twice.
-  claim every id, scene in before.scenes {
-    board.scenes.get(id) is some(new)
-      and load_of(board, id, new).frame([]) == load_of(before, id, scene).frame([])
-  }
-
-  entered = copy board
-  for id, scene in entered.scenes {
-    invariant identical(board.costs, entered.costs) and identical(board.fixes, entered.fixes)
-    invariant board.scenes.keys() == entered.scenes.keys()
-    invariant every other, was in entered.scenes {
-      board.scenes.get(other) is some(new)
-        and if _rest.has(other) { new == was } else { has_todays_times(new, entered, other, was) }
-    }
-
-    board.replace_scene(id, scene, as_of_today(entered, id, scene)) catch _ {
-      panic("a scene changed before its turn")
+  claim if succeeds {
+    every id, scene in before.scenes {
+      board.scenes.get(id) is some(new)
+        and if profiled == id { new == scene } else { has_todays_times(new, before, id, scene) }
     }
   }
 
+  // So the page shows the same frames as before: nothing is lost, or counted twice.
+  claim if succeeds {
+    every id, scene in before.scenes {
+      profiled == id
+        or board.scenes.get(id) is some(new)
+          and load_of(board, id, new).frame([]) == load_of(before, id, scene).frame([])
+    }
+  }
+
+  var next = copy board
+  for id, scene in board.scenes {
+    invariant identical(next.costs, board.costs) and identical(next.fixes, board.fixes)
+    invariant next.scenes.keys() == board.scenes.keys()
+    invariant every other, was in board.scenes {
+      next.scenes.get(other) is some(new)
+        and if _rest.has(other) or profiled == other {
+          new == was
+        } else {
+          has_todays_times(new, board, other, was)
+        }
+    }
+
+    if profiled == id { continue }
+    today = as_of_today(board, id, scene)
+    next.replace_scene(id, scene, today) catch _ { panic("a scene changed before its turn") }
+  }
+
+  board = next
   board.archive_merged()
   prove every id, scene in before.scenes {
-    board.scenes.get(id) is some(new)
-      and load_of(board, id, new).frame([]) == load_of(before, id, scene).frame([])
+    profiled == id
+      or board.scenes.get(id) is some(new)
+        and load_of(board, id, new).frame([]) == load_of(before, id, scene).frame([])
   } by {
-    keeps_its_frame(before, board, id, scene, board.scenes[id])
-  }
-}
-
-// Starts a new baseline, if any fix is merged, given that one scene's times are already today's.
-pub fn start_baseline_from(edit board: Board, id: SceneId) {
-  require board.scenes.has(id)
-
-  spec before = old board
-  claim board.scenes.get(id) is some(kept) and every work in load_of(board, id, kept).work {
-    work.time_with([]) == before.scenes[id].time(work.cost).units
-  }
-
-  claim every other, scene in before.scenes {
-    other == id
-      or board.scenes.get(other) is some(new)
-        and load_of(board, other, new).frame([]) == load_of(before, other, scene).frame([])
-  }
-
-  if not board.merged().is_empty() {
-    profiled = copy board.scenes[id]
-    start_new_baseline(edit board)
-
-    // That took the merged fixes off this scene too, so its times are put back.
-    reduced = copy board.scenes[id]
-    board.replace_scene(id, reduced, profiled) catch _ { panic("a scene differs from itself") }
-  }
-
-  prove every _, fix in board.fixes { fix.stage != :merged }
-  prove every work in load_of(board, id, board.scenes[id]).work {
-    work.time_with([]) == work.time
-  } by {
-    frame.untouched_cost_keeps_its_time(work, [])
+    if profiled != id { keeps_its_frame(before, board, id, scene, board.scenes[id]) }
   }
 }
 
@@ -102,13 +107,34 @@ spec fn has_todays_times(new: Scene, board: Board, id: SceneId, scene: Scene) ->
   }
 }
 
-pub fn as_of_today(board: Board, id: SceneId, scene: Scene) -> Scene {
-  claim has_todays_times(result, board, id, scene)
+fn as_of_today(board: Board, id: SceneId, scene: Scene) -> Scene {
+  claim succeeds == fits_today(board, id, scene)
+  claim if succeeds { has_todays_times(result, board, id, scene) }
 
-  var today = Scene { name: scene.name, times: Map() }
-  for work in load_of(board, id, scene).work {
-    today.times[work.cost] = Milliseconds.units(work.time_with([]))
+  scene_with(scene.name, todays_times(board, id, scene))
+}
+
+// With added time, these may be more than can be entered.
+pub fn todays_times(board: Board, id: SceneId, scene: Scene) -> Map<CostId, Milliseconds> {
+  claim result.keys() == board.costs.keys()
+  claim every work in load_of(board, id, scene).work {
+    result.get(work.cost)?.units == work.time_with([])
   }
 
-  today
+  Map.of(load_of(board, id, scene).work, it => (it.cost, Milliseconds.units(it.time_with([]))))
+}
+
+pub fn scene_with(name: Name, times: Map<CostId, Milliseconds>) -> Scene {
+  claim succeeds == every _, time in times { 0 <= time <= 9999.99 }
+  claim if succeeds {
+    result.name == name
+      and every cost: CostId { result.times.get(cost)?.units == times.get(cost)?.units }
+  }
+
+  var scene = Scene { name, times: Map() }
+  for cost, time in times {
+    scene.times[cost] = Ms.of(time) else fail TooSlow { scene: name }
+  }
+
+  scene
 }

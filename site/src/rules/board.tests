@@ -42,7 +42,7 @@ test "a board reads back from JSON, unless it breaks a rule" {
   expect json.try_decode<Board>(text) == small_board()
   expect json.try_decode<Board>(text.replace(`"trying"`, `"merged"`)) is none
   expect json.try_decode<Board>(text.replace(`"next_id":13`, `"next_id":12`)) is none
-  expect json.try_decode<Board>(text.replace(`"after":10`, `"after":30`)) is none
+  expect json.try_decode<Board>(text.replace(`"after":10`, `"after":-1`)) is none
 }
 
 test "a file can't merge a fix with no costs, or name a cost or a scene that isn't there" {

@@ -31,8 +31,6 @@ pub table Problem   | message: Str {
   no_estimate       | "Estimate how much each cost will shrink."
   not_a_time        | "A time has to be a number {allowed_times}."
   half_measured     | "A measurement needs both times, before and after."
-  measured_nothing  | "A cost has to take some time before the fix."
-  measured_slower   | "That's slower than before. If the fix saves nothing, enter the same time twice."
   needs_measurement | "Enter each cost's time before and after, or keep the fix in Idea or Trying."
   no_scenes         | "Choose at least one scene."
   no_days           | "Say how many days of work it needs."
@@ -90,8 +88,6 @@ fn CutDraft.measurement(self) -> Measurement? {
   if @before.is_refused() or @after.is_refused() { fail Problem.not_a_time }
   if @before.time is none and @after.time is none { return none }
   (some(before), some(after)) = (@before.time, @after.time) else fail Problem.half_measured
-  if before == 0 { fail Problem.measured_nothing }
-  if after > before { fail Problem.measured_slower }
   Measurement { before, after }
 }
 
@@ -102,7 +98,7 @@ pub fn CutDraft.finish(self) -> Cut {
 spec fn CutDraft.is_filled_in(self, stage: Stage) -> Bool {
   if @before.is_refused() or @after.is_refused() { return false }
   @estimate is not none and match (@before.time, @after.time) {
-    (some(before), some(after)) => after <= before and before > 0
+    (some(_), some(_)) => true
     (none, none) => stage == :idea or stage == :trying
     else => false
   }

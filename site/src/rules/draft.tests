@@ -17,11 +17,11 @@ test "a fix that's opened and saved is unchanged" {
   }
 }
 
-test "a measurement has to be whole, and no slower than before" {
+test "a measurement has to be whole, and may be slower than before or start from 0" {
   expect timed(5, none).finish() fails Problem.half_measured
   expect timed(none, 5).finish() fails Problem.half_measured
-  expect timed(0, 0).finish() fails Problem.measured_nothing
-  expect timed(5, 5.01).finish() fails Problem.measured_slower
+  expect timed(0, 0).finish().cuts[ai].change() == :adds(0)
+  expect timed(5, 5.01).finish().cuts[ai].change() == :adds(1)
   expect timed(5, 5).finish().is_measured()
 }
 

@@ -1,6 +1,6 @@
-// A fix: which costs it shrinks, by how much, and how far along it is.
+// A fix: which costs it changes, by how much, and how far along it is.
 import json { Json }
-import ./frame { CostId, Share }
+import ./frame { Change, CostId, Share }
 
 pub type SceneId = distinct Int
 
@@ -26,7 +26,18 @@ pub table Loss | amount: Str | label: Str {
 }
 
 // A cost's time in the profiler, without the fix and then with it.
-pub data Measurement { before: Ms, after: Ms } where after <= before and before > 0
+pub data Measurement { before: Ms, after: Ms }
+
+// A cost that got faster shrinks by that ratio. Otherwise the difference is added.
+pub fn Measurement.change(self) -> Change {
+  claim match result {
+    :keeps(share) => @after < @before and (share.kept, share.whole) == (@after.units, @before.units)
+    :adds(time) => @before.units + time == @after.units
+  }
+
+  if @after >= @before { return :adds(@after.units - @before.units) }
+  :keeps(Share { kept: @after.units, whole: @before.units })
+}
 
 // What a fix does to one cost. The estimate is kept once there's a measurement, but only to show
 // how good a guess it was.
@@ -45,25 +56,16 @@ pub data Fix {
 
 pub Fix is Json
 
-pub fn Cut.share(self) -> Share {
+pub fn Cut.change(self) -> Change {
   // A measurement replaces the estimate, which then plays no part.
   claim if @measurement is some(taken) {
-    result.kept == taken.after.units and result.whole == taken.before.units
+    result == taken.change()
   } else {
-    result.kept + @estimate == 100 and result.whole == 100
+    result is :keeps(share) and share.kept + @estimate == 100 and share.whole == 100
   }
 
-  taken = @measurement else return Share { kept: 100 - @estimate, whole: 100 }
-  Share { kept: taken.after.units, whole: taken.before.units }
+  @measurement?.change() else :keeps(Share { kept: 100 - @estimate, whole: 100 })
 }
-
-// The cut as a whole percentage, for showing. Forecasts use the exact share.
-pub fn Cut.percent(self) -> Int {
-  share = @share()
-  ((share.whole - share.kept) * 100 + share.whole / 2) / share.whole
-}
-
-expect Cut { estimate: 5, measurement: Measurement { before: 3, after: 1 } }.percent() == 67
 
 pub fn Fix.is_measured(self) -> Bool {
   not @cuts.is_empty() and @cuts.all((_, cut) => cut.measurement is not none)

@@ -1,4 +1,4 @@
-// A board, laid out for asking "what if?" many times. Each scene lists the savings that reach each
+// A board, laid out for asking "what if?" many times. Each scene lists the effects that reach each
 // of its costs, so a question doesn't have to search the fixes again.
 import ./board { Board, Cost, Fps, Scene, only_moves }
 import ./fix { Fix, SceneId }
@@ -57,23 +57,23 @@ pub fn load_of(board: Board, id: SceneId, scene: Scene) -> Load {
   Load { id, name: scene.name, work }
 }
 
-// The savings are in the order of the fixes, which matters to their rounding.
+// The effects are in the order of the fixes, which matters to their rounding.
 spec fn effects_in(fixes: [MapEntry<FixId, Fix>], scene: SceneId, cost: CostId) -> [Effect] {
   last = fixes.last() else return []
   earlier = effects_in(fixes[..fixes.size - 1], scene, cost)
   if not last.value.applies_to(scene) { return earlier }
   cut = last.value.cuts.get(cost) else return earlier
-  earlier + [Effect { fix: last.key, is_merged: last.value.stage == :merged, share: cut.share() }]
+  earlier + [Effect { fix: last.key, is_merged: last.value.stage == :merged, change: cut.change() }]
 }
 
 fn effects_on(fixes: Map<FixId, Fix>, scene: SceneId, cost: CostId) -> List<Effect> {
-  // Each saving is a fix's one share of this cost, so a measurement can't be counted beside its
+  // Each effect is a fix's one change to this cost, so a measurement can't be counted beside its
   // estimate.
   claim every effect in result {
     fixes.get(effect.fix) is some(fix)
       and fix.applies_to(scene)
       and fix.cuts.get(cost) is some(cut)
-      and effect.share == cut.share()
+      and effect.change == cut.change()
       and effect.is_merged == (fix.stage == :merged)
   }
 
@@ -90,7 +90,7 @@ fn effects_on(fixes: Map<FixId, Fix>, scene: SceneId, cost: CostId) -> List<Effe
   var effects = List<Effect>()
   for id, fix in fixes {
     if fix.applies_to(scene) and fix.cuts.get(cost) is some(cut) {
-      effects.push(Effect { fix: id, is_merged: fix.stage == :merged, share: cut.share() })
+      effects.push(Effect { fix: id, is_merged: fix.stage == :merged, change: cut.change() })
     }
   }
 

@@ -20,10 +20,21 @@ pub table Side | label: Str {
 // The part of a cost that a fix leaves behind, as a fraction.
 pub data Share { kept: Time, whole: Time } where kept <= whole and whole > 0
 
-// What one fix does to one cost.
-pub data Effect { fix: FixId, is_merged: Bool, share: Share }
+// The share as a whole percentage that's taken off, for showing. Forecasts use the exact share.
+pub fn Share.percent_off(self) -> Int { ((@whole - @kept) * 100 + @whole / 2) / @whole }
 
-// One cost in one scene, with the savings of all the fixes that act on it. `time` is what the team
+expect Share { kept: 1, whole: 3 }.percent_off() == 67
+
+pub type Change = keeps(Share) | adds(Time)
+
+pub fn Change.added(self) -> Time {
+  if self is :adds(time) { time } else { 0 }
+}
+
+// What one fix does to one cost.
+pub data Effect { fix: FixId, is_merged: Bool, change: Change }
+
+// One cost in one scene, with the effects of all the fixes that act on it. `time` is what the team
 // entered, before any of them.
 pub data Work { key cost: CostId, side: Side, time: Time, effects: List<Effect> }
 
@@ -38,23 +49,40 @@ spec fn compounded(amount: Int, effects: [Effect], tried: [FixId]) -> Int {
 
   last = effects.last() else return amount
   left = compounded(amount, effects[..effects.size - 1], tried)
+  :keeps(share) = last.change else return left
   if not last.is_merged and not tried.has(last.fix) { return left }
-  left * last.share.kept / last.share.whole
+  left * share.kept / share.whole
 }
 
-pub fn Work.time_with(self, tried: [FixId]) -> Time {
-  // However many fixes overlap, they never save more than the cost that they act on.
-  claim 0 <= @time - result <= @time
-  claim result == (compounded(@time * fine_steps, @effects, tried) + fine_steps / 2) / fine_steps
+// What the savings leave of the time that was entered.
+spec fn Work.left(self, tried: [FixId]) -> Int {
+  // However many fixes overlap, they never save more than that.
+  claim 0 <= result <= @time
 
-  var left: Int = @time * fine_steps
+  (compounded(@time * fine_steps, @effects, tried) + fine_steps / 2) / fine_steps
+}
+
+spec fn added_by(effects: [Effect], tried: [FixId]) -> Int {
+  effects.sum(it => if it.is_merged or tried.has(it.fix) { it.change.added() } else { 0 })
+}
+
+pub fn Work.time_with(self, tried: [FixId]) -> Int {
+  // Added time is charged in full, whatever the savings are.
+  claim result == @left(tried) + added_by(@effects, tried)
+  claim 0 <= result - added_by(@effects, tried) <= @time
+
+  var left: Int = @time * fine_steps, added = 0
   for at, effect in @effects {
     invariant left == compounded(@time * fine_steps, @effects[..at], tried)
+    invariant added == added_by(@effects[..at], tried)
 
-    if effect.counts(tried) { left = left * effect.share.kept / effect.share.whole }
+    match effect.change {
+      :keeps(share) => if effect.counts(tried) { left = left * share.kept / share.whole }
+      :adds(time) => if effect.counts(tried) { added += time }
+    }
   }
 
-  (left + fine_steps / 2) / fine_steps
+  (left + fine_steps / 2) / fine_steps + added
 }
 
 pub fn Work.time_on(self, side: Side, tried: [FixId]) -> Int {
@@ -99,11 +127,11 @@ pub fn Frame.waits_for(self, side: Side) -> Bool {
   @on(side) == @time()
 }
 
-// If a fix was measured taking a cost from one time to another, the forecast for a cost of that
-// size is just what was measured.
-pub proof fn measurement_comes_true(work: Work, effect: Effect) {
-  require work.effects == [effect] and work.time == effect.share.whole
-  claim work.time_with([effect.fix]) == effect.share.kept
+// If a fix was measured taking a cost from one time to a shorter one, the forecast for a cost of
+// that size is just what was measured.
+pub proof fn share_comes_true(work: Work, effect: Effect, share: Share) {
+  require work.effects == [effect] and effect.change == :keeps(share) and work.time == share.whole
+  claim work.time_with([effect.fix]) == share.kept
 }
 
 // A cost that no fix has reached takes just the time that was entered.
@@ -184,7 +212,7 @@ proof fn compounds_alike(amount: Int, effects: [Effect], tried: [FixId]) {
   if effects.size > 0 { compounds_alike(amount, effects[..effects.size - 1], tried) }
 }
 
-// Whether two lists have the same shares, of which the same ones count.
+// Whether two lists have the same changes, of which the same ones count.
 pub spec fn count_alike(
   effects: [Effect],
   tried: [FixId],
@@ -192,7 +220,7 @@ pub spec fn count_alike(
   other_tried: [FixId],
 ) -> Bool {
   effects.size == other.size and every at in 0..effects.size {
-    effects[at].share == other[at].share
+    effects[at].change == other[at].change
       and effects[at].counts(tried) == other[at].counts(other_tried)
   }
 }

@@ -1,12 +1,13 @@
 // Compares the rules with the model in plain.tests, on generated boards.
-import ./baseline { start_new_baseline }
+import ./baseline { TooSlow, start_new_baseline }
 import ./draft { draft_of }
 import ./fix { Loss }
 import ./forecast { Forecast }
 import ./frame { FixId, Side }
 import ./pairs { best_first, find_pairs }
 import ./plain {
-  Plain, all_fixes, all_scenes, cost_index, fix_id, fix_index, generate, generate_port, scene_index,
+  Plain, all_fixes, all_scenes, cost_index, fix_id, fix_index, generate, generate_mixed,
+  generate_port, scene_index,
 }
 import ./ranking { eases_a_slow_scene, rank }
 import ./route { plan_route }
@@ -19,7 +20,7 @@ test "each side takes what the model says, whichever fixes are tried" (
   seed: u64,
   is_tried: [Bool; 5],
 ) {
-  model = generate(seed)
+  model = generate_mixed(seed)
   forecast = Forecast(model.board())
   tried = all_fixes.filter(at => is_tried[at])
   expect forecast.on_target(tried.map(fix_id)).map(scene_index) == model.on_target(tried)
@@ -33,7 +34,7 @@ test "each side takes what the model says, whichever fixes are tried" (
 
 // The model rounds as the rules do, so this judges that rounding by exact fractions.
 test "a cost is the nearest hundredth to the exact one, except just above a half" (seed: u64) {
-  model = generate(seed)
+  model = generate_mixed(seed)
   for at, scene in Forecast(model.board()).scenes {
     for cost, work in scene.work {
       fractions = model.fractions(at, cost, all_fixes)
@@ -42,7 +43,7 @@ test "a cost is the nearest hundredth to the exact one, except just above a half
       (below, thousandths) = (Int(exact / divisor), Int(exact % divisor * 1000 / divisor))
 
       // Each fix after the first can lose a thousandth of the last digit.
-      left = work.time_with(all_fixes.map(fix_id))
+      left = work.time_with(all_fixes.map(fix_id)) - model.added(at, cost, all_fixes)
       if thousandths < 500 {
         expect left == below
       } else {
@@ -178,7 +179,7 @@ test "wherever the search gives up, the route is no worse than dropping the dear
 }
 
 test "a merge gives exactly what was forecast, even with rounding" (seed: u64) {
-  var board = generate(seed).board()
+  var board = generate_mixed(seed).board()
   for id in Forecast(board).remaining.reversed() {
     promised = frames(Forecast(board), [id])
     board.move_fix(id, :merged) catch :needs_measurement { continue }
@@ -186,8 +187,15 @@ test "a merge gives exactly what was forecast, even with rounding" (seed: u64) {
   }
 }
 
-test "a new baseline leaves today's times as they were" (seed: u64) {
-  var board = generate(seed).board()
+test "a new baseline leaves today's times as they were, or else is refused" (seed: u64) {
+  model = generate_mixed(seed)
+  var board = model.board()
+  if model.too_slow(all_scenes) is some(scene) {
+    expect start_new_baseline(edit board) fails TooSlow { scene: "Scene {scene}" }
+    expect board == model.board()
+    return
+  }
+
   today = frames(Forecast(board), [])
   start_new_baseline(edit board)
   expect frames(Forecast(board), []) == today
@@ -195,7 +203,7 @@ test "a new baseline leaves today's times as they were" (seed: u64) {
 }
 
 test "a form's preview counts its fix once, even if that's merged" (seed: u64) {
-  var model = generate(seed)
+  var model = generate_mixed(seed)
   model.fixes[0].only_in = none
   board = model.board()
   (forecast, id) =

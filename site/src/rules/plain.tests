@@ -37,25 +37,42 @@ pub fn Plain.budget(self) -> Int {
   (100_000.0 / F64(@fps)).round().to_int() else panic("no budget")
 }
 
-// The fractions that a cost is multiplied by, each as what's kept and the whole.
-pub fn Plain.fractions(self, scene: Int, cost: Int, tried: [Int]) -> List<(Int, Int)> {
-  var fractions = List<(Int, Int)>()
+// The cuts that count toward a cost in a scene.
+fn Plain.cuts_on(self, scene: Int, cost: Int, tried: [Int]) -> List<PlainCut> {
+  var cuts = List<PlainCut>()
   for at, fix in @fixes {
     if fix.only_in is some(scenes) and not scenes.has(scene) { continue }
     if fix.stage != :merged and not tried.has(at) { continue }
-    for cut in fix.cuts.filter(it => it.cost == cost) {
-      (before, after) = cut.before_and_after else (100, 100 - cut.estimate)
-      fractions.push((after, before))
-    }
+    cuts += fix.cuts.filter(it => it.cost == cost)
   }
 
-  fractions
+  cuts
+}
+
+// A cut is taken to be a time before and a time after, even if it's only an estimate.
+fn Plain.timings(self, scene: Int, cost: Int, tried: [Int]) -> List<(Int, Int)> {
+  @cuts_on(scene, cost, tried).map(cut => cut.before_and_after else (100, 100 - cut.estimate))
+}
+
+// The fractions that a cost is multiplied by, each as what's kept and the whole.
+pub fn Plain.fractions(self, scene: Int, cost: Int, tried: [Int]) -> List<(Int, Int)> {
+  @timings(scene, cost, tried).filter(((before, after)) => after < before).map(it => (it.1, it.0))
+}
+
+pub fn Plain.added(self, scene: Int, cost: Int, tried: [Int]) -> Int {
+  @timings(scene, cost, tried).sum(((before, after)) => max(after - before, 0))
 }
 
 pub fn Plain.cost(self, scene: Int, cost: Int, tried: [Int]) -> Int {
   var thousandths = @scenes[scene][cost] * 1000
   for (kept, whole) in @fractions(scene, cost, tried) { thousandths = thousandths * kept / whole }
-  thousandths / 1000 + if thousandths % 1000 >= 500 { 1 } else { 0 }
+  rounded = thousandths / 1000 + if thousandths % 1000 >= 500 { 1 } else { 0 }
+  rounded + @added(scene, cost, tried)
+}
+
+// The first scene, if there is one, that a baseline would give more time than can be entered.
+pub fn Plain.too_slow(self, scenes: [Int]) -> Int? {
+  scenes.first_where(scene => positions(@sides.size).any(cost => @cost(scene, cost, []) > 999_999))
 }
 
 pub fn Plain.side(self, scene: Int, side: Side, tried: [Int]) -> Int {
@@ -117,7 +134,8 @@ pub fn Plain.needing_both(self, first: Int, second: Int) -> List<(Int, Bool)> {
 pub fn Plain.board(self) -> Board {
   var board = Board("Generated", @fps)
   costs = @sides.map(side => board.add_cost(Cost { name: "Cost", side }))
-  scenes = @scenes.map(_ => board.add_scene(Scene { name: "Scene", times: Map() }))
+  scenes =
+    positions(@scenes.size).map(at => board.add_scene(Scene { name: "Scene {at}", times: Map() }))
   for row, times in @scenes {
     // A scene may have no entry for a cost, which then takes no time.
     for column, time in times {
@@ -167,6 +185,25 @@ pub fn generate(seed: u64) -> Plain {
 
   for _ in all_fixes { plain.fixes.push(generate_fix(edit rng)) }
   plain
+}
+
+// As `generate`, but on most boards some of the cuts add time.
+pub fn generate_mixed(seed: u64) -> Plain {
+  var plain = generate(seed), rng = random.new(seed +% 1)
+  (budget, odds) = (plain.budget(), rng.below(4))
+  for edit fix in plain.fixes {
+    for edit cut in fix.cuts {
+      if rng.below(5) < odds { cut.before_and_after = generate_slower(edit rng, budget) }
+    }
+  }
+
+  plain
+}
+
+fn generate_slower(edit rng: random.Rng, budget: Int) -> (Int, Int) {
+  added = [0, 1, budget / 4, budget / 2, rng.below(budget), budget, 999_999][rng.below(7)]
+  before = [0, rng.between(0, 999_999 - added)][rng.below(2)]
+  (before, before + added)
 }
 
 // Times that were drawn freely would seldom tie, or land on the budget. So some scenes are in

@@ -180,7 +180,7 @@ fn still_to_gain(left: Forecast, next: FixId) -> (Int, Int) {
   (overruns.count(over => over > 0), overruns.sum())
 }
 
-// Marking a fix as merged is much quicker than looking for it among those tried, at every saving.
+// Marking a fix as merged is much quicker than looking for it among those tried, at every effect.
 fn count_as_done(edit left: Forecast, fix: FixId) {
   for edit scene in left.scenes {
     for edit work in scene.work {

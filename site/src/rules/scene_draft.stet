@@ -1,7 +1,7 @@
 // A scene while it's being edited, and what saving it does to the board.
-import ./baseline { as_of_today, start_baseline_from }
+import ./baseline { can_start_baseline, scene_with, start_new_baseline, todays_times }
 import ./board { Board, Cost, Refusal, Scene }
-import ./fix { Name, SceneId }
+import ./fix { Milliseconds, Name, SceneId }
 import ./forecast { load_of }
 import ./frame { CostId, Side }
 import ./time_entry { TimeEntry, allowed_times, entry_of }
@@ -36,16 +36,17 @@ pub fn SceneDraft.new(board: Board, id: SceneId?) -> SceneDraft {
 }
 
 // The times for the fields that haven't been typed in. A new scene has none.
-fn SceneDraft.untyped(self, board: Board) -> Scene? {
+fn SceneDraft.untyped(self, board: Board) -> Map<CostId, Milliseconds>? {
   (id, scene) = try @original
-  if @build == :today { as_of_today(board, id, scene) } else { scene }
+  if @build == :today { return todays_times(board, id, scene) }
+  Map.of(scene.times.entry_list(), it => (it.key, Milliseconds.units(it.value.units)))
 }
 
 pub fn SceneDraft.field(self, board: Board, cost: CostId) -> TimeEntry {
   // What was typed stays, whichever build is chosen.
   claim if @typed.get(cost) is some(entry) { result == entry }
 
-  @typed.get(cost) else entry_of(@untyped(board).map(scene => scene.time(cost)))
+  @typed.get(cost) else entry_of(@untyped(board).map(times => times.get(cost) else 0))
 }
 
 pub fn SceneDraft.total(self, board: Board, side: Side) -> Int {
@@ -57,7 +58,7 @@ pub fn SceneDraft.finish(self, board: Board) -> Scene {
   claim succeeds
     == (not @name.trim().is_blank()
       and (@build is not none or every _, fix in board.fixes { fix.stage != :merged })
-      and every _, entry in @typed { not entry.is_refused() })
+      and every cost: CostId { not @field(board, cost).is_refused() })
 
   // What's saved is what the fields show.
   claim if succeeds {
@@ -68,9 +69,9 @@ pub fn SceneDraft.finish(self, board: Board) -> Scene {
   if @build is none and not board.merged().is_empty() { fail Problem.no_build }
   if @typed.any((_, entry) => entry.is_refused()) { fail Problem.not_a_time }
 
-  var times = @untyped(board)?.times else Map()
+  var times = @untyped(board) else Map()
   for cost, entry in @typed { times[cost] = entry.time else 0 }
-  Scene { name, times }
+  scene_with(name, times)
 }
 
 // Puts the finished scene on the board. `shown` is the board that the form was drawn from, which is
@@ -78,10 +79,12 @@ pub fn SceneDraft.finish(self, board: Board) -> Scene {
 pub fn SceneDraft.save(self, scene: Scene, shown: Board, edit board: Board) -> ignorable SceneId {
   spec before = old board
 
-  // It's refused only if another tab has changed the merged fixes, or this scene.
+  // It's refused only if another tab has changed the merged fixes or this scene, or if another
+  // scene is too slow for the baseline that it would start.
   claim succeeds
     == (before.merged() == shown.merged()
-      and if @original is some((id, seen)) { before.still_has(id, seen) })
+      and if @original is some((id, seen)) { before.still_has(id, seen) }
+      and if @build == :today { can_start_baseline(before, @original.map(it => it.0)) })
   claim if succeeds {
     board.scenes.get(result) is some(saved) and board.holds_scene(saved, scene)
   }
@@ -113,9 +116,11 @@ pub fn SceneDraft.save(self, scene: Scene, shown: Board, edit board: Board) -> i
   }
 
   if board.merged() != shown.merged() { fail Refusal.merged_changed }
-  id = put_scene(edit board, @original, scene)
-  prove every cost, _ in board.costs { board.scenes[id].time(cost) == scene.time(cost) }
-  if @build == :today { start_baseline_from(edit board, id) }
+  var next = copy board
+  id = put_scene(edit next, @original, scene)
+  prove every cost, _ in next.costs { next.scenes[id].time(cost) == scene.time(cost) }
+  if @build == :today { start_new_baseline(edit next, profiled: id) }
+  board = next
   id
 }
 
@@ -127,7 +132,8 @@ fn put_scene(edit board: Board, original: (SceneId, Scene)?, scene: Scene) -> Sc
 
 // The time that the scene will show once it's saved.
 pub fn SceneDraft.preview(self, board: Board) -> Int {
-  scene = SceneDraft { ..self, name: "Draft" }.finish(board)
+  name: Text = if @name.trim().is_blank() { "this scene" } else { @name }
+  scene = SceneDraft { ..self, name }.finish(board)
   var trial = copy board
   id = @save(scene, board, edit trial)
   load_of(trial, id, trial.scenes[id]).time([])

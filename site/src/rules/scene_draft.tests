@@ -1,8 +1,9 @@
-import ./plain { all_scenes, generate }
+import ./baseline { TooSlow }
+import ./plain { all_scenes, generate_mixed }
 import ./time_entry { read_entry }
 
 test "opening a scene and saving it changes nothing" (seed: u64) {
-  shown = generate(seed).board()
+  shown = generate_mixed(seed).board()
   var board = copy shown
   for id in shown.scenes.keys() {
     draft = SceneDraft(shown, id)
@@ -12,7 +13,7 @@ test "opening a scene and saving it changes nothing" (seed: u64) {
 }
 
 test "the fields and the frame are the model's, for either build" (seed: u64, build: Build) {
-  model = generate(seed)
+  model = generate_mixed(seed)
   board = model.board()
   for scene in all_scenes {
     var draft = SceneDraft { ..SceneDraft(board, board.scenes.key_at(scene)), build }
@@ -26,9 +27,17 @@ test "the fields and the frame are the model's, for either build" (seed: u64, bu
 
     saved.scenes[scene][0] = 700
     for at, cost in board.costs.keys() {
-      expect draft.field(board, cost).time?.units == saved.scenes[scene][at]
+      (field, time) = (draft.field(board, cost), saved.scenes[scene][at])
+      expect Milliseconds.read(field.text)?.units == time
+      expect if time > 999_999 { field.is_refused() } else { field.time?.units == time }
     }
 
-    expect draft.preview(board) == saved.time(scene, [])
+    others = all_scenes.filter(it => it != scene)
+    too_slow: Int? = if saved.too_slow([scene]) is none { model.too_slow(others) } else { scene }
+    if build == :today and too_slow is some(named) {
+      expect draft.preview(board) fails TooSlow { scene: "Scene {named}" }
+    } else {
+      expect draft.preview(board) == saved.time(scene, [])
+    }
   }
 }

@@ -9,11 +9,13 @@ pub data TimeEntry { text: Text = "", time: Ms? = none }
 
 pub fn TimeEntry.is_refused(self) -> Bool { @time is none and not @text.is_blank() }
 
-pub fn entry_of(time: Ms?) -> TimeEntry {
-  claim result.time == time and not result.is_refused()
+// A time that's past the limits is shown, but refused.
+pub fn entry_of(time: Milliseconds?) -> TimeEntry {
+  claim result.is_refused() == (time is some(known) and not 0 <= known <= 9999.99)
+  claim result.is_refused() or result.time?.units == time?.units
 
   known = time else return TimeEntry {}
-  TimeEntry { text: "{known}", time }
+  TimeEntry { text: "{known}", time: Ms.of(known) }
 }
 
 // `decimal_mark` is that of the person's language. A point is always taken as one too.

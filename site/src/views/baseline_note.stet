@@ -1,11 +1,14 @@
 // Warns that fresh times would count the merged fixes twice, and offers the way round that.
+import widgets/toasts
 import ../rules/baseline { start_new_baseline }
 import ../state
 
 fn start_baseline() {
-  if state.change(board => start_new_baseline(edit board)) {
-    state.offer_undo("The times now include the merged fixes.")
+  has_started = state.change(board => start_new_baseline(edit board)) catch refusal {
+    return toasts.show(refusal.message(), kind: :warning)
   }
+
+  if has_started { state.offer_undo("The times now include the merged fixes.") }
 }
 
 pub view BaselineNote() {

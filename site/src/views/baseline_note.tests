@@ -1,5 +1,6 @@
 import test_tabs { css }
-import ../pages { cards_in, frame_times, open_small_board, worth_on }
+import ../pages { cards_in, frame_times, open_small_board, open_with, saved_board, worth_on }
+import ../rules/trade_offs { ai, board_with, field, merged_cull, sleep_fix }
 
 with test_tabs
 
@@ -20,4 +21,36 @@ test "after a new baseline, a fresh time isn't cut again by a merged fix" {
   expect worth_on(tab, "Lazy AI") == "+2 scenes Docks, Field"
   tab.click("1 archived fix")
   expect tab.texts(css(".archive b")) == ["Small shadows", "Slight visual loss."]
+}
+
+test "a fix shrinks added time only once a baseline has entered it" {
+  tab = open_with(board_with([merged_cull(), sleep_fix()]))
+  expect frame_times(tab) == ["18.00 ms", "21.00 ms", "16.50 ms"]
+  tab.click("What if Sleep")
+  expect tab.texts(css(".lane[data-side=logic] .time"))[1] == "11.50"
+  tab.click("Clear")
+
+  tab.click("Scene times")
+  tab.click("Start a new baseline")
+  expect frame_times(tab) == ["18.00 ms", "21.00 ms", "16.50 ms"]
+  expect tab.value("AI in Field") == "21.00"
+  tab.click("Board")
+  tab.click("What if Sleep")
+  expect tab.texts(css(".lane[data-side=logic] .time"))[1] == "10.50"
+}
+
+test "a baseline that would enter more than 9999.99 ms is refused, and names the scene" {
+  var board = board_with([merged_cull()])
+  board.set_time(field, ai, 9999)
+  tab = open_with(board)
+  expect frame_times(tab) == ["18.00 ms", "10001.00 ms", "16.50 ms"]
+  tab.click("Scene times")
+  tab.click("Start a new baseline")
+  expect tab.has_text(css("body"), "would enter more than 9999.99 ms for a cost in Field.")
+  expect saved_board(tab) == board and tab.is_disabled("Undo last change")
+
+  tab.type("AI in Field", "9997.99")
+  tab.press("enter")
+  tab.click("Start a new baseline")
+  expect tab.value("AI in Field") == "9999.99"
 }

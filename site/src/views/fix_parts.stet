@@ -6,7 +6,7 @@ import ../rules/frame { FixId }
 import ../rules/ranking { Worth, eases_a_slow_scene }
 import ../state
 import ../what_if
-import ./wording { ms, scene_count }
+import ./wording { change_text, ms, scene_count }
 
 pub view Cuts(fix: Fix) {
   <div class="cuts">
@@ -18,11 +18,11 @@ pub view Cuts(fix: Fix) {
           data-side={cost.side.name}
           data-tip="Measured from {taken.before} to {taken.after} ms, which replaces the estimate of {cut.estimate}%"
         >
-          "{cost.name} −{cut.percent()}% " <s>"{cut.estimate}%"</s>
+          "{cost.name} {change_text(cut.change())} " <s>"{cut.estimate}%"</s>
         </span>
       } else {
         <span class="cut guess" data-side={cost.side.name}>
-          "{cost.name} −{cut.percent()}% est."
+          "{cost.name} {change_text(cut.change())} est."
         </span>
       }
     }

@@ -1,6 +1,7 @@
 // The form for a scene's name and times.
 import icons { Icon }
 import ../dialogs
+import ../rules/baseline { TooSlow }
 import ../rules/board { Refusal, Scene }
 import ../rules/fix { SceneId }
 import ../rules/frame { Side }
@@ -26,6 +27,7 @@ fn verdict(draft: SceneDraft) -> Text {
     return match reason {
       Problem(problem) => problem.message
       Refusal(refusal) => refusal.message
+      TooSlow(refusal) => refusal.message()
     }
   }
 
@@ -41,13 +43,13 @@ pub view SceneEditor(id: SceneId?) {
   live merged = state.board.merged().size
 
   fn save() {
-    scene = @draft.finish(state.board) catch mistake {
-      @problem = mistake.message
-      return
-    }
+    store(@draft, @draft.finish(state.board)) catch reason {
+      @problem = match reason {
+        Problem(mistake) => mistake.message
+        Refusal(refusal) => refusal.message
+        TooSlow(refusal) => refusal.message()
+      }
 
-    store(@draft, scene) catch refusal {
-      @problem = refusal.message
       return
     }
 

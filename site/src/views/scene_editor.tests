@@ -3,6 +3,7 @@ import test_tabs { BrowserTab, css, open_tab, role }
 import ../pages { cards_in, frame_times, open_small_board, open_with, saved_board, worth_on }
 import ../rules/example { merged_board, small_shadows }
 import ../rules/plain
+import ../rules/trade_offs { ai, board_with, field, merged_cull }
 
 with test_tabs
 
@@ -187,4 +188,30 @@ test "a merge that this tab wasn't told of stops the save, and the form then ask
   tab.click("Today's build")
   tab.click("Save scene")
   expect frame_times(tab) == ["14.00 ms", "24.00 ms", "25.00 ms", "2.00 ms", "30.00 ms"]
+}
+
+test "a save from today's build names the scene that's too slow for a baseline, and changes nothing" {
+  var board = board_with([merged_cull()])
+  board.set_time(field, ai, 9999)
+  tab = open_with(board)
+  tab.click(each("Edit scene Town", "Edit scene Field"))
+  tab.click("Today's build")
+  tab.click("Save scene")
+  for said in [role(:alert), css(".verdict strong")] {
+    expect tab.has_text(said, "would enter more than 9999.99 ms for a cost in Field.")
+  }
+
+  expect saved_board(tab) == board
+}
+
+test "nothing is added to a time from today's build, so it can't be too slow for the baseline" {
+  var board = board_with([merged_cull()])
+  board.set_time(field, ai, 9999)
+  tab = open_with(board)
+  tab.click("Edit scene Field")
+  tab.click("Today's build")
+  expect tab.value("AI") == "10001.00"
+  tab.type("AI", "9999.99")
+  tab.click("Save scene")
+  expect frame_times(tab) == ["18.00 ms", "9999.99 ms", "16.50 ms"]
 }

@@ -13,14 +13,16 @@ test "a profiler's 12.345 that's typed over a cell becomes 12.35" {
   expect frame_times(tab) == ["12.35 ms"] and tab.value("AI in Cave") == "12.35"
 }
 
-test "a measurement is rounded, and then has to take some time before the fix" {
+test "a measurement is rounded, and may then start from 0" {
   tab = open_with(merged_board())
   tab.click("Edit Half shadows")
   tab.type("Before, ms", "0.004")
-  tab.type("After, ms", "0")
+  tab.type("After, ms", "1")
   tab.click("Save fix")
-  expect tab.texts(role(:alert)) == ["A cost has to take some time before the fix."]
+  expect frame_times(tab) == ["23.00 ms"]
 
+  tab.click("Edit Half shadows")
+  expect tab.value("Before, ms") == "0.00"
   tab.type("Before, ms", "6.504")
   tab.type("After, ms", "4.396")
   tab.click("Save fix")

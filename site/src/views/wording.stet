@@ -1,10 +1,18 @@
 // How the page writes its figures.
 import ../rules/fix { Tenths }
+import ../rules/frame { Change }
 
 // A time in hundredths of a millisecond, without its unit.
 pub fn figure(time: Int) -> Text { "{time / 100}.{(time % 100).zero_pad(2)}" }
 
 pub fn ms(time: Int) -> Text { "{figure(time)} ms" }
+
+pub fn change_text(change: Change) -> Text {
+  match change {
+    :keeps(share) => "−{share.percent_off()}%"
+    :adds(time) => "+{ms(time)}"
+  }
+}
 
 // The rate is rounded down, so a scene that misses 30 fps never reads as 30. The half step allows
 // for the rounding of the time itself, so that 16.67 ms reads as 60.

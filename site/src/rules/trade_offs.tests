@@ -1,0 +1,37 @@
+// A board whose fixes don't only save time. At 50 fps, the budget is 20 ms.
+//
+//            AI (logic) | Shadows (drawing)
+//   Town        10      |   24
+//   Field       19      |   12
+//   Cave        10      |   22
+import ./board { Board, Cost }
+import ./example { guessed, measured, scene }
+import ./fix { Fix, SceneId }
+import ./frame { CostId }
+
+pub const ai = CostId(1)
+pub const shadows = CostId(2)
+
+pub const town = SceneId(3)
+pub const field = SceneId(4)
+pub const cave = SceneId(5)
+
+pub fn board_with(fixes: [Fix]) -> Board {
+  var board = Board("Trade-offs", 50)
+  board.add_cost(Cost { name: "AI", side: :logic })
+  board.add_cost(Cost { name: "Shadows", side: :drawing })
+  board.add_scene(scene("Town", [10, 24]))
+  board.add_scene(scene("Field", [19, 12]))
+  board.add_scene(scene("Cave", [10, 22]))
+  for fix in fixes { board.add_fix(fix) }
+  board
+}
+
+// It was measured taking 25% off Shadows, and adding 2 ms to AI.
+pub fn merged_cull() -> Fix {
+  var cuts = measured(shadows, 25, 24, 18)
+  cuts[ai] = measured(ai, 0, 10, 12)[ai]
+  Fix { title: "Cull", stage: :merged, cuts, days: 2 }
+}
+
+pub fn sleep_fix() -> Fix { Fix { title: "Sleep", cuts: guessed(ai, 50), days: 4 } }

@@ -48,7 +48,7 @@ test "a board reads back from JSON, unless it breaks a rule" {
 test "a file can't merge a fix with no costs, or name a cost or a scene that isn't there" {
   text = json.encode(small_board())
   (part, damaged) = each(
-    (`"idea","cuts":[[4,{"estimate":50}]]`, `"merged","cuts":[]`),
+    (`"idea","cuts":[[4,{"stet_version":2,"estimate":{"takes_off":50}}]]`, `"merged","cuts":[]`),
     (`[4,10.00]`, `[13,10.00]`),
     (`"days":0.5`, `"only_in":[5,13]`),
   )

@@ -1,14 +1,22 @@
 // A fix while it's being edited, when any of its fields may be blank or at odds with another.
 import ./board { Board }
-import ./fix { Cut, Days, Fix, Loss, Measurement, Name, Percent, SceneId, Stage }
+import ./fix { Cut, Days, Estimate, Fix, Loss, Measurement, Name, Percent, SceneId, Stage }
 import ./forecast { Forecast }
 import ./frame { CostId, FixId }
 import ./time_entry { TimeEntry, allowed_times, entry_of }
 
+pub table Direction | label: Str {
+  takes_off         | "Takes off"
+  adds              | "Adds"
+}
+
 pub data CutDraft {
   key row: Int,
   cost: CostId,
-  estimate: Percent? = none,
+  // The estimate is one of these two fields. The other keeps its typing, but isn't shown or saved.
+  direction: Direction = :takes_off,
+  percent: Percent? = none,
+  added: TimeEntry = TimeEntry {},
   before: TimeEntry = TimeEntry {},
   after: TimeEntry = TimeEntry {},
 }
@@ -26,9 +34,9 @@ pub data FixDraft {
 
 pub table Problem   | message: Str {
   no_title          | "Give the fix a title."
-  no_cuts           | "Choose a cost for the fix to shrink."
+  no_cuts           | "Choose a cost for the fix to change."
   repeated_cost     | "A cost can be listed only once."
-  no_estimate       | "Estimate how much each cost will shrink."
+  no_estimate       | "Estimate how much each cost will change."
   not_a_time        | "A time has to be a number {allowed_times}."
   half_measured     | "A measurement needs both times, before and after."
   needs_measurement | "Enter each cost's time before and after, or keep the fix in Idea or Trying."
@@ -39,7 +47,10 @@ pub table Problem   | message: Str {
 spec fn CutDraft.shows(self, cost: CostId, cut: Cut) -> Bool {
   (@cost, @before.time, @after.time) == (cost, cut.measurement?.before, cut.measurement?.after)
     and not (@before.is_refused() or @after.is_refused())
-    and @estimate == cut.estimate
+    and match cut.estimate {
+      :takes_off(percent) => @direction == :takes_off and @percent == percent
+      :adds(time) => @direction == :adds and @added.time == time
+    }
 }
 
 // Whether the form says just what the fix does. This leaves out the title and the note.
@@ -51,14 +62,22 @@ spec fn FixDraft.shows(self, fix: Fix) -> Bool {
     and every at in 0..@cuts.size { @cuts[at].shows(fix.cuts.key_at(at), fix.cuts.value_at(at)) }
 }
 
+fn row_for(row: Int, cost: CostId, cut: Cut) -> CutDraft {
+  claim result.shows(cost, cut)
+
+  (before, after) = (entry_of(cut.measurement?.before), entry_of(cut.measurement?.after))
+  timed = CutDraft { row, cost, before, after }
+  match cut.estimate {
+    :takes_off(percent) => CutDraft { ..timed, percent }
+    :adds(time) => CutDraft { ..timed, direction: :adds, added: entry_of(time) }
+  }
+}
+
 pub fn draft_of(fix: Fix) -> FixDraft {
   claim result.shows(fix) and (result.title, result.note) == (fix.title, fix.note)
 
   var cuts = List<CutDraft>()
-  for cost, cut in fix.cuts {
-    (before, after) = (entry_of(cut.measurement?.before), entry_of(cut.measurement?.after))
-    cuts.push(CutDraft { row: cuts.size, cost, estimate: cut.estimate, before, after })
-  }
+  for cost, cut in fix.cuts { cuts.push(row_for(cuts.size, cost, cut)) }
 
   FixDraft {
     title: fix.title,
@@ -91,13 +110,18 @@ fn CutDraft.measurement(self) -> Measurement? {
   Measurement { before, after }
 }
 
-pub fn CutDraft.finish(self) -> Cut {
-  Cut { estimate: @estimate else fail Problem.no_estimate, measurement: @measurement() }
+fn CutDraft.estimate(self) -> Estimate {
+  if @direction == :takes_off { return :takes_off(@percent else fail Problem.no_estimate) }
+  if @added.is_refused() { fail Problem.not_a_time }
+  :adds(@added.time else fail Problem.no_estimate)
 }
+
+pub fn CutDraft.finish(self) -> Cut { Cut { estimate: @estimate(), measurement: @measurement() } }
 
 spec fn CutDraft.is_filled_in(self, stage: Stage) -> Bool {
   if @before.is_refused() or @after.is_refused() { return false }
-  @estimate is not none and match (@before.time, @after.time) {
+  has_estimate = if @direction == :adds { @added.time is not none } else { @percent is not none }
+  has_estimate and match (@before.time, @after.time) {
     (some(_), some(_)) => true
     (none, none) => stage == :idea or stage == :trying
     else => false

@@ -5,7 +5,7 @@ fn with_cuts(cuts: [CutDraft]) -> FixDraft { FixDraft { title: "Fix", cuts } }
 
 fn timed(before: Ms?, after: Ms?) -> FixDraft {
   with_cuts([
-    CutDraft { row: 0, cost: ai, estimate: 10, before: entry_of(before), after: entry_of(after) },
+    CutDraft { row: 0, cost: ai, percent: 10, before: entry_of(before), after: entry_of(after) },
   ])
 }
 
@@ -26,7 +26,7 @@ test "a measurement has to be whole, and may be slower than before or start from
 }
 
 test "a draft needs its costs, each once, and somewhere to apply" {
-  cut = CutDraft { row: 0, cost: ai, estimate: 10 }
+  cut = CutDraft { row: 0, cost: ai, percent: 10 }
   expect with_cuts([]).finish() fails Problem.no_cuts
   expect with_cuts([cut, cut]).finish() fails Problem.repeated_cost
   expect FixDraft { ..with_cuts([cut]), is_everywhere: false }.finish() fails Problem.no_scenes
@@ -34,7 +34,7 @@ test "a draft needs its costs, each once, and somewhere to apply" {
 
 test "every cost has to be measured before the fix counts as measured" {
   var draft = FixDraft { ..timed(5, 4), stage: :measured }
-  draft.cuts.push(CutDraft { row: 1, cost: physics, estimate: 10 })
+  draft.cuts.push(CutDraft { row: 1, cost: physics, percent: 10 })
   expect draft.finish() fails Problem.needs_measurement
 }
 

@@ -25,11 +25,14 @@ pub const small_shadows = FixId(11)
 pub const flat_water = FixId(12)
 
 pub fn guessed(cost: CostId, estimate: Percent) -> Map<CostId, Cut> {
-  Map.of([cost], id => (id, Cut { estimate }))
+  Map.of([cost], id => (id, Cut { estimate: :takes_off(estimate) }))
 }
 
 pub fn measured(cost: CostId, estimate: Percent, before: Ms, after: Ms) -> Map<CostId, Cut> {
-  Map.of([cost], id => (id, Cut { estimate, measurement: Measurement { before, after } }))
+  Map.of(
+    [cost],
+    id => (id, Cut { estimate: :takes_off(estimate), measurement: Measurement { before, after } }),
+  )
 }
 
 pub fn scene(name: Str, times: [Ms]) -> Scene {

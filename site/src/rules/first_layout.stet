@@ -1,7 +1,7 @@
-// A board as it was first saved and exported. Board's `upgrade` converts one as it's read.
+// A board and a cut as they were first saved and exported. An `upgrade` converts each as it's read.
 import json { Json }
 import ./board { Cost, Fps, Scene }
-import ./fix { Fix, SceneId }
+import ./fix { Fix, Measurement, Percent, SceneId }
 import ./frame { CostId, FixId }
 
 pub type BoardV1 {
@@ -24,3 +24,7 @@ pub type BoardV1 {
   claim every id, _ in @fixes { Int(id) < @next_id }
 
 pub BoardV1 is Json
+
+pub data CutV1 { estimate: Percent, measurement: Measurement? = none }
+
+pub CutV1 is Json

@@ -27,7 +27,13 @@ test "a board in the first layout loses nothing" {
   baseline.start_new_baseline(edit board)
   text = json.encode(board)
   expect text.contains(`"stet_version":2,`)
-  expect json.try_decode<Board>(text.replace(`"stet_version":2,`, "")) == board
+
+  var first = text.replace(`"stet_version":2,`, "")
+  for percent in ["5", "25", "50", "90"] {
+    first = first.replace(`{"takes_off":` + percent + "}", percent)
+  }
+
+  expect json.try_decode<Board>(first) == board
 }
 
 test "a new cost doesn't inherit a time that was given for its id" {

@@ -1,5 +1,6 @@
 // A fix: which costs it changes, by how much, and how far along it is.
 import json { Json }
+import ./first_layout { CutV1 }
 import ./frame { Change, CostId, Share }
 
 pub type SceneId = distinct Int
@@ -39,9 +40,32 @@ pub fn Measurement.change(self) -> Change {
   :keeps(Share { kept: @after.units, whole: @before.units })
 }
 
+pub type Estimate = takes_off(Percent) | adds(Ms)
+
+pub fn Estimate.change(self) -> Change {
+  claim match self {
+    :takes_off(percent) =>
+      result is :keeps(share) and (share.kept + percent, share.whole) == (100, 100)
+    :adds(time) => result is :adds(added) and added == time.units
+  }
+
+  match self {
+    :takes_off(percent) => :keeps(Share { kept: 100 - percent, whole: 100 })
+    :adds(time) => :adds(time.units)
+  }
+}
+
 // What a fix does to one cost. The estimate is kept once there's a measurement, but only to show
 // how good a guess it was.
-pub data Cut { estimate: Percent, measurement: Measurement? = none }
+pub data Cut { estimate: Estimate, measurement: Measurement? = none }
+
+pub Cut is Json {
+  version = 2
+
+  fn upgrade(take old: CutV1) -> Cut {
+    Cut { estimate: :takes_off(old.estimate), measurement: old.measurement }
+  }
+}
 
 pub data Fix {
   title: Name,
@@ -58,13 +82,9 @@ pub Fix is Json
 
 pub fn Cut.change(self) -> Change {
   // A measurement replaces the estimate, which then plays no part.
-  claim if @measurement is some(taken) {
-    result == taken.change()
-  } else {
-    result is :keeps(share) and share.kept + @estimate == 100 and share.whole == 100
-  }
+  claim result == if @measurement is some(taken) { taken.change() } else { @estimate.change() }
 
-  @measurement?.change() else :keeps(Share { kept: 100 - @estimate, whole: 100 })
+  @measurement?.change() else @estimate.change()
 }
 
 pub fn Fix.is_measured(self) -> Bool {

@@ -2,10 +2,11 @@
 // fixes go by their positions, and its times are in hundredths of a millisecond.
 import random
 import ./board { Board, Cost, Scene }
-import ./fix { Cut, Fix, Loss, Measurement, Milliseconds, SceneId, Stage, Tenths }
+import ./fix { Cut, Estimate, Fix, Loss, Measurement, Milliseconds, SceneId, Stage, Tenths }
 import ./frame { CostId, FixId, Side }
 
-pub data PlainCut { cost: Int, estimate: Int, before_and_after: (Int, Int)? }
+// The estimate is a percentage to take off, unless the cut `adds`, when it's a time.
+pub data PlainCut { cost: Int, estimate: Int, adds: Bool = false, before_and_after: (Int, Int)? }
 
 pub data PlainFix {
   cuts: List<PlainCut>,
@@ -51,7 +52,10 @@ fn Plain.cuts_on(self, scene: Int, cost: Int, tried: [Int]) -> List<PlainCut> {
 
 // A cut is taken to be a time before and a time after, even if it's only an estimate.
 fn Plain.timings(self, scene: Int, cost: Int, tried: [Int]) -> List<(Int, Int)> {
-  @cuts_on(scene, cost, tried).map(cut => cut.before_and_after else (100, 100 - cut.estimate))
+  @cuts_on(scene, cost, tried).map(cut => {
+    guess = if cut.adds { (0, cut.estimate) } else { (100, 100 - cut.estimate) }
+    cut.before_and_after else guess
+  })
 }
 
 // The fractions that a cost is multiplied by, each as what's kept and the whole.
@@ -164,7 +168,13 @@ fn PlainCut.real(self) -> Cut {
     Measurement { before: Milliseconds.units(before), after: Milliseconds.units(after) }
   })
 
-  Cut { estimate: @estimate, measurement }
+  estimate: Estimate = if @adds {
+    :adds(Milliseconds.units(@estimate))
+  } else {
+    :takes_off(@estimate)
+  }
+
+  Cut { estimate, measurement }
 }
 
 pub fn generate(seed: u64) -> Plain {
@@ -193,7 +203,14 @@ pub fn generate_mixed(seed: u64) -> Plain {
   (budget, odds) = (plain.budget(), rng.below(4))
   for edit fix in plain.fixes {
     for edit cut in fix.cuts {
-      if rng.below(5) < odds { cut.before_and_after = generate_slower(edit rng, budget) }
+      if rng.below(5) < odds {
+        (before, after) = generate_slower(edit rng, budget)
+        (cut.adds, cut.estimate) = (true, after - before)
+      }
+
+      if rng.below(5) < odds and cut.before_and_after is not none {
+        cut.before_and_after = generate_slower(edit rng, budget)
+      }
     }
   }
 

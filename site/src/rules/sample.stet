@@ -45,10 +45,10 @@ fn add_scene(edit board: Board, name: Name, times: [Ms]) {
   board.add_scene(scene)
 }
 
-fn guess(estimate: Percent) -> Cut { Cut { estimate } }
+fn guess(estimate: Percent) -> Cut { Cut { estimate: :takes_off(estimate) } }
 
 fn checked(estimate: Percent, before: Ms, after: Ms) -> Cut {
-  Cut { estimate, measurement: Measurement { before, after } }
+  Cut { estimate: :takes_off(estimate), measurement: Measurement { before, after } }
 }
 
 fn cutting(board: Board, cuts: [(Str, Cut)]) -> Map<CostId, Cut> {

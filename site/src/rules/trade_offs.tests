@@ -6,7 +6,7 @@
 //   Cave        10      |   22
 import ./board { Board, Cost }
 import ./example { guessed, measured, scene }
-import ./fix { Fix, SceneId }
+import ./fix { Cut, Days, Fix, Measurement, Ms, SceneId }
 import ./frame { CostId }
 
 pub const ai = CostId(1)
@@ -27,11 +27,18 @@ pub fn board_with(fixes: [Fix]) -> Board {
   board
 }
 
-// It was measured taking 25% off Shadows, and adding 2 ms to AI.
+pub fn cull(added: Ms = 2) -> Fix {
+  var cuts = guessed(shadows, 25)
+  cuts[ai] = Cut { estimate: :adds(added) }
+  Fix { title: "Cull", cuts, days: 2 }
+}
+
 pub fn merged_cull() -> Fix {
   var cuts = measured(shadows, 25, 24, 18)
-  cuts[ai] = measured(ai, 0, 10, 12)[ai]
-  Fix { title: "Cull", stage: :merged, cuts, days: 2 }
+  cuts[ai] = Cut { estimate: :adds(2), measurement: Measurement { before: 10, after: 12 } }
+  Fix { ..cull(), stage: :merged, cuts }
 }
+
+pub fn cache(days: Days = 1) -> Fix { Fix { title: "Cache", cuts: guessed(shadows, 10), days } }
 
 pub fn sleep_fix() -> Fix { Fix { title: "Sleep", cuts: guessed(ai, 50), days: 4 } }

@@ -5,6 +5,7 @@ import ../rules/board { Board }
 import ../rules/example
 import ../rules/fix { Cut }
 import ../rules/sample
+import ../rules/trade_offs { board_with, cull, sleep_fix }
 
 with test_tabs
 
@@ -62,7 +63,8 @@ test "a merged fix is previewed against the game without it" {
 test "opening a fix's form and saving it changes nothing" {
   var board = sample.sample_board()
   var cuts = example.measured(example.shadows, 0, 9999.99, 0.01)
-  cuts[example.ai] = Cut { estimate: 100 }
+  cuts[example.ai] = Cut { estimate: :takes_off(100) }
+  cuts[example.water] = Cut { estimate: :adds(9999.99) }
   only_in = board.scenes.keys()[..3].reversed()
   board.add_fix(Fix { title: "Half measured", stage: :trying, cuts, only_in, days: 0.1 })
 
@@ -139,4 +141,39 @@ test "a fix that another tab has deleted can't be saved, until that's undone" {
   other.click("Undo")
   tab.click("Save fix")
   expect cards_in(tab, "trying") == ["Lazy AI"] and not tab.is_visible("Save fix")
+}
+
+test "an estimate can add time, which a saving on the same cost doesn't shrink" {
+  tab = open_with(board_with([sleep_fix()]))
+  tab.click("New fix")
+  tab.type("Title", "Cull")
+  tab.type("Estimate, % less", "80")
+  tab.type("Effect", "Adds")
+  tab.click("Save fix")
+  expect tab.texts(role(:alert)) == ["Estimate how much each cost will change."]
+  tab.type("Estimate, ms more", "2")
+  tab.click("Save fix")
+  expect tab.texts(on_card("Cull", ".cut")) == ["AI +2.00 ms est."]
+
+  for title in ["Cull", "Sleep"] { tab.click("What if {title}") }
+  expect tab.texts(css(".lane[data-side=logic] .time")) == ["7.00", "11.50", "7.00"]
+}
+
+test "either kind of measurement replaces either kind of estimate" {
+  (shadows, ai, chips, times) = each(
+    ("18", "12", "Shadows −25% 25%, AI +2.00 ms +2.00 ms", "18.00 ms, 21.00 ms, 16.50 ms"),
+    ("25", "5", "Shadows +1.00 ms 25%, AI −50% +2.00 ms", "25.00 ms, 13.00 ms, 23.00 ms"),
+  )
+
+  tab = open_with(board_with([cull()]))
+  tab.click("Edit Cull")
+  for (row, before, after) in [(1, "24", shadows), (2, "10", ai)] {
+    tab.type(css(".cut-row:nth-of-type({row}) .before input"), before)
+    tab.type(css(".cut-row:nth-of-type({row}) .after input"), after)
+  }
+
+  tab.type("Stage", "Merged")
+  tab.click("Save fix")
+  expect tab.texts(on_card("Cull", ".cut")).join(", ") == chips
+  expect frame_times(tab).join(", ") == times
 }

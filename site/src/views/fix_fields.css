@@ -1,8 +1,8 @@
 fieldset { display: grid; gap: 0.6rem; min-width: 0; }
 
-.cut-row { display: grid; grid-template-columns: 1.5fr 1.15fr 1fr 1fr auto; align-items: end; gap: 0.5rem; }
+.cut-row { display: grid; grid-template-columns: 1.3fr 1.25fr 1.35fr 1fr 1fr auto; align-items: end; gap: 0.5rem; }
 .cut-row label { min-width: 0; font-size: 0.8125rem; }
-.replaced .estimate input:not(:focus) { text-decoration: line-through; color: var(--muted-foreground); }
+.replaced .estimate :global(input:not(:focus)) { text-decoration: line-through; color: var(--muted-foreground); }
 
 .under { display: flex; align-items: center; justify-content: space-between; gap: 1rem; color: var(--muted-foreground); }
 .under button { flex: none; }
@@ -20,5 +20,6 @@ fieldset { display: grid; gap: 0.6rem; min-width: 0; }
 
 @media (max-width: 36rem) {
   .cut-row { grid-template-columns: 1.4fr 1fr 1fr auto; }
-  .which { grid-column: 1 / -1; }
+  .which { grid-column: 1 / 3; }
+  .direction { grid-column: 3 / -1; }
 }

@@ -1,6 +1,6 @@
 // The larger parts of a fix's form.
 import icons { Icon }
-import ../rules/draft { CutDraft, FixDraft }
+import ../rules/draft { CutDraft, Direction, FixDraft }
 import ../rules/frame { FixId, Side }
 import ../rules/ranking { worth_of }
 import ../state
@@ -13,7 +13,7 @@ pub view CutFields(edit draft: FixDraft, is_measuring: Bool) {
   var focused_row = if is_measuring { @first_unmeasured } else { none }
 
   <fieldset>
-    <legend>"What it shrinks"</legend>
+    <legend>"What it changes"</legend>
     for at, cut in @draft.cuts key cut.row {
       <CutRow
         cut={edit @draft.cuts[at]}
@@ -55,9 +55,21 @@ view CutRow(edit cut: CutDraft, takes_focus: Bool, can_remove: Bool, on.remove) 
         }
       </select>
     </label>
-    <label class="estimate">
-      "Estimate, % less" <input inputmode="numeric" value={edit @cut.estimate}/>
+    <label class="direction">
+      "Effect"
+      <select value={edit @cut.direction}>
+        for choice in Direction.all { <option value={choice.name}>{choice.label}</option> }
+      </select>
     </label>
+    if @cut.direction == :takes_off {
+      <label class="estimate">
+        "Estimate, % less" <input inputmode="numeric" value={edit @cut.percent}/>
+      </label>
+    } else {
+      <label class="estimate">
+        "Estimate, ms more" <TimeInput entry={@cut.added} on.entry={@cut.added = value}/>
+      </label>
+    }
     <label class="before">
       "Before, ms"
       <TimeInput autofocus={takes_focus} entry={@cut.before} on.entry={@cut.before = value}/>

@@ -1,12 +1,16 @@
 // The pieces that describe a fix, wherever it's shown.
 import icons { Icon }
-import ../rules/fix { Fix }
+import ../rules/fix { Estimate, Fix }
 import ../rules/forecast { Forecast }
 import ../rules/frame { FixId }
 import ../rules/ranking { Worth, eases_a_slow_scene }
 import ../state
 import ../what_if
 import ./wording { change_text, ms, scene_count }
+
+fn estimate_text(estimate: Estimate) -> Text {
+  if estimate is :takes_off(percent) { "{percent}%" } else { change_text(estimate.change()) }
+}
 
 pub view Cuts(fix: Fix) {
   <div class="cuts">
@@ -16,9 +20,9 @@ pub view Cuts(fix: Fix) {
         <span
           class="cut"
           data-side={cost.side.name}
-          data-tip="Measured from {taken.before} to {taken.after} ms, which replaces the estimate of {cut.estimate}%"
+          data-tip="Measured from {taken.before} to {taken.after} ms, which replaces the estimate of {estimate_text(cut.estimate)}"
         >
-          "{cost.name} {change_text(cut.change())} " <s>"{cut.estimate}%"</s>
+          "{cost.name} {change_text(cut.change())} " <s>{estimate_text(cut.estimate)}</s>
         </span>
       } else {
         <span class="cut guess" data-side={cost.side.name}>

@@ -30,7 +30,7 @@ test "a measurement is rounded, and may then start from 0" {
   expect tab.value("Before, ms") == "6.50" and tab.value("After, ms") == "4.40"
 }
 
-type Place = cell | pasted_cell | pasted_block | scene_form | before | after
+type Place = cell | pasted_cell | pasted_block | scene_form | added | before | after
 
 // Enters the text and saves it. Returns what the place then holds, or none if the page refused it
 // and gave the range.
@@ -38,12 +38,14 @@ fn enter(tab: BrowserTab, place: Place, text: Str) -> Text? {
   (opener, field) = match place {
     :cell | :pasted_cell | :pasted_block => ("Scene times", "AI in Cave")
     :scene_form => ("Edit scene Cave", "AI")
+    :added => ("Edit Half shadows", "Estimate, ms more")
     :before => ("Edit Half shadows", "Before, ms")
     :after => ("Edit Half shadows", "After, ms")
   }
 
   saved = tab.stored(:local, "board")
   tab.click(opener)
+  if place == :added { tab.type("Effect", "Adds") }
   if place == :before { tab.type("After, ms", "0") }
   if place == :after { tab.type("Before, ms", "9999.99") }
   match place {
@@ -59,8 +61,10 @@ fn enter(tab: BrowserTab, place: Place, text: Str) -> Text? {
   }
 
   board = saved_board(tab)
-  measurement = board.fixes.value_at(0).cuts[shadows].measurement else panic("it's merged")
+  cut = board.fixes.value_at(0).cuts[shadows]
+  measurement = cut.measurement else panic("it's merged")
   match place {
+    :added => if cut.estimate is :adds(time) { "{time}" } else { "a percentage" }
     :before => "{measurement.before}"
     :after => "{measurement.after}"
     else => "{board.scenes[cave].time(ai)}"

@@ -1,5 +1,6 @@
 import test_tabs { css }
-import ./pages { add_fix, frame_times, import_board, open_small_board, worth_on }
+import ./pages { add_fix, frame_times, import_board, open_small_board, open_with, worth_on }
+import ./rules/trade_offs { board_with, cull, sleep_fix }
 
 with test_tabs
 
@@ -44,4 +45,13 @@ test "a fix stops being tried when it's unticked, or a board is imported" {
   import_board(tab, tab.downloads()[0].body)
   tab.click("Replace")
   expect frame_times(tab)[2] == "25.00 ms"
+}
+
+test "a trial names the scenes that it gains and loses" {
+  tab = open_with(board_with([cull(), sleep_fix()]))
+  tab.click("What if Cull")
+  expect tab.texts(css(".changes")) == ["+2 scenes Town, Cave −1 scene Loses Field"]
+  tab.click("What if Sleep")
+  expect tab.texts(css(".changes")) == ["+2 scenes Town, Cave"]
+  expect tab.texts(css(".lane[data-side=logic] .time"))[1] == "11.50"
 }

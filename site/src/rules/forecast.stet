@@ -118,6 +118,10 @@ pub fn Load.entered(self, side: Side) -> Int {
   @work.filter(it => it.side == side).sum(it => it.time)
 }
 
+pub fn Forecast.adds_time(self, fix: FixId) -> Bool {
+  @scenes.any(scene => frame.adds_time(scene.work, fix))
+}
+
 // How far the scene is from its target, which is 0 once it's there.
 pub fn Forecast.overrun(self, scene: Load, tried: [FixId]) -> Int {
   max(scene.time(tried) - @budget, 0)
@@ -136,7 +140,8 @@ pub fn Forecast.names(self, scenes: [SceneId]) -> List<Text> {
   @scenes.filter(scene => scenes.has(scene.id)).map(scene => scene.name)
 }
 
-// A fix that cuts nothing on a scene's slower side leaves its frame time as it was.
+// A fix that cuts nothing on a scene's slower side saves none of its frame time, and leaves that as
+// it was unless it adds time.
 pub proof fn no_credit_for_the_faster_side(
   board: Board,
   id: SceneId,
@@ -147,9 +152,12 @@ pub proof fn no_credit_for_the_faster_side(
   require load_of(board, id, scene).frame([]).waits_for(slower)
   require board.fixes.get(fix) is some(found)
     and every cost, _ in found.cuts { board.costs.get(cost)?.side != slower }
-  claim load_of(board, id, scene).time([fix]) == load_of(board, id, scene).time([])
 
-  frame.faster_side_earns_nothing(load_of(board, id, scene).work, slower, [fix])
+  spec load = load_of(board, id, scene)
+  claim load.time([fix]) >= load.time([])
+  claim frame.adds_time(load.work, fix) or load.time([fix]) == load.time([])
+
+  frame.faster_side_earns_nothing(load.work, slower, [fix])
 }
 
 // A fix leaves a side's time alone in every scene, unless it cuts a cost on that side.

@@ -127,6 +127,16 @@ pub fn Frame.waits_for(self, side: Side) -> Bool {
   @on(side) == @time()
 }
 
+pub fn adds_time(work: [Work], fix: FixId) -> Bool {
+  work.any(it => it.effects.any(effect => effect.fix == fix and effect.change.added() > 0))
+}
+
+// Whether `more` is the `fewer` fixes along with some that add no time.
+pub spec fn only_saves_more(work: [Work], fewer: [FixId], more: [FixId]) -> Bool {
+  (every fix in fewer { more.has(fix) })
+    and every fix in more { fewer.has(fix) or not adds_time(work, fix) }
+}
+
 // If a fix was measured taking a cost from one time to a shorter one, the forecast for a cost of
 // that size is just what was measured.
 pub proof fn share_comes_true(work: Work, effect: Effect, share: Share) {
@@ -140,9 +150,9 @@ pub proof fn untouched_cost_keeps_its_time(work: Work, tried: [FixId]) {
   claim work.time_with(tried) == work.time
 }
 
-// Trying more fixes never makes a cost or a side slower.
+// Trying more fixes never makes a cost or a side slower, unless they add time.
 pub proof fn more_fixes_never_hurt(work: [Work], fewer: [FixId], more: [FixId]) {
-  require every fix in fewer { more.has(fix) }
+  require only_saves_more(work, fewer, more)
   claim every it in work { it.time_with(more) <= it.time_with(fewer) }
   claim every side: Side {
     frame_of(work, more).on(side) <= frame_of(work, fewer).on(side)
@@ -150,19 +160,23 @@ pub proof fn more_fixes_never_hurt(work: [Work], fewer: [FixId], more: [FixId]) 
 
   prove every it in work { it.time_with(more) <= it.time_with(fewer) } by {
     compounds_to_less(it.time * fine_steps, it.effects, fewer, more)
+    prove added_by(it.effects, more) <= added_by(it.effects, fewer)
   }
 }
 
-// Fixes that leave a scene's slower side alone do nothing for its frame time.
+// Fixes that leave a scene's slower side alone save nothing of its frame time.
 pub proof fn faster_side_earns_nothing(work: [Work], slower: Side, tried: [FixId]) {
   require frame_of(work, []).waits_for(slower)
   require every it in work {
     it.side != slower or every effect in it.effects { not tried.has(effect.fix) }
   }
 
-  claim frame_of(work, tried).time() == frame_of(work, []).time()
+  claim frame_of(work, tried).time() >= frame_of(work, []).time()
+  claim if only_saves_more(work, [], tried) {
+    frame_of(work, tried).time() == frame_of(work, []).time()
+  }
 
-  more_fixes_never_hurt(work, [], tried)
+  if only_saves_more(work, [], tried) { more_fixes_never_hurt(work, [], tried) }
   untouched_side_keeps_its_time(work, slower, tried)
 }
 

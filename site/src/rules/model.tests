@@ -54,12 +54,12 @@ test "a cost is the nearest hundredth to the exact one, except just above a half
 }
 
 test "each fix is worth what the model says, and is ranked by that" (seed: u64) {
-  model = generate(seed)
+  model = generate_mixed(seed)
   forecast = Forecast(model.board())
   ranked = rank(model.board(), forecast)
   expect ranked.map(it => fix_index(it.id)) == model.unmerged().sorted_by(at => {
     (
-      -model.rescued([at]).size,
+      model.lost([at]).size - model.rescued([at]).size,
       -model.nearer([at]),
       Int(model.fixes[at].loss),
       model.fixes[at].tenths,
@@ -69,6 +69,7 @@ test "each fix is worth what the model says, and is ranked by that" (seed: u64) 
   for it in ranked {
     tried = [fix_index(it.id)]
     expect it.worth.rescued.map(scene_index) == model.rescued(tried)
+    expect it.worth.lost.map(scene_index) == model.lost(tried)
     expect it.worth.nearer == model.nearer(tried)
     expect eases_a_slow_scene(forecast, it.id) == all_scenes.any(scene => {
       not model.on_target([]).has(scene)
@@ -227,4 +228,9 @@ test "the generated boards often have the cases that are easy to get wrong" {
     it => all_scenes.any(scene => all_fixes.any(at => it.time(scene, [at]) == it.budget()))
   ) >= 10
   expect boards.count(it => it.fractions(0, 0, all_fixes).size > 2) >= 40
+
+  mixed = List.filled_by(200, seed => generate_mixed(u64(seed)))
+  expect mixed.count(it => it.unmerged().any(at => not it.lost([at]).is_empty())) >= 20
+  expect mixed.count(it => it.unmerged().any(at => it.nearer([at]) < 0)) >= 40
+  expect mixed.count(it => it.too_slow(all_scenes) is not none) >= 10
 }

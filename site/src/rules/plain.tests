@@ -100,6 +100,10 @@ pub fn Plain.rescued(self, tried: [Int]) -> List<Int> {
   @on_target(tried).filter(scene => not @on_target([]).has(scene))
 }
 
+pub fn Plain.lost(self, tried: [Int]) -> List<Int> {
+  @on_target([]).filter(scene => not @on_target(tried).has(scene))
+}
+
 pub fn Plain.nearer(self, tried: [Int]) -> Int {
   all_scenes.sum(scene => max(@time(scene, []), @budget()) - max(@time(scene, tried), @budget()))
 }
@@ -201,6 +205,12 @@ pub fn generate(seed: u64) -> Plain {
 pub fn generate_mixed(seed: u64) -> Plain {
   var plain = generate(seed), rng = random.new(seed +% 1)
   (budget, odds) = (plain.budget(), rng.below(4))
+
+  // This scene is likely to be on target, and so can be lost.
+  if rng.below(2) == 0 {
+    plain.scenes[1] = plain.sides.map(_ => rng.between(budget / 4, budget / 2))
+  }
+
   for edit fix in plain.fixes {
     for edit cut in fix.cuts {
       if rng.below(5) < odds {

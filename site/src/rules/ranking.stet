@@ -7,18 +7,21 @@ import ./frame { FixId, Side }
 pub data Worth {
   // The scenes that would come up to target.
   rescued: List<SceneId>,
-  // How much nearer to target the slow scenes would be, in all. Time that's saved beyond the target
-  // doesn't count.
+  // The scenes that are on target today, and would be over it.
+  lost: List<SceneId>,
+  // The fall in the time over target, summed over all scenes. It's negative for a rise.
   nearer: Int,
 }
+
+pub fn Worth.net_scenes(self) -> Int { @rescued.size - @lost.size }
 
 pub data Ranked { key id: FixId, fix: Fix, worth: Worth }
 
 // A slow scene's credit runs from today's frame time down to the first thing that stops it: the
-// time that's left on either side, or the target.
+// time that's left on either side, or the target. Any scene is charged for what it then goes over.
 spec fn credit(budget: Int, scene: Load, tried: [FixId]) -> Int {
   (today, then) = (scene.time([]), scene.frame(tried))
-  if today <= budget { 0 } else { today - max(max(then.logic, then.drawing), budget) }
+  max(today, budget) - max(max(then.logic, then.drawing), budget)
 }
 
 pub fn worth_of(forecast: Forecast, tried: [FixId]) -> Worth {
@@ -31,25 +34,44 @@ pub fn worth_of(forecast: Forecast, tried: [FixId]) -> Worth {
     }
   }
 
+  // Every scene that would be lost is named, and no other.
+  claim result.lost.size
+    == forecast.scenes.count(scene => scene.time([]) <= forecast.budget < scene.time(tried))
+  claim every id: SceneId {
+    result.lost.has(id) == any scene in forecast.scenes {
+      scene.id == id and scene.time([]) <= forecast.budget < scene.time(tried)
+    }
+  }
+
   // A fix that changes no frame time is worth nothing, however much work it saves.
   claim if forecast.scenes.all(scene => scene.time(tried) == scene.time([])) {
-    result.rescued.is_empty() and result.nearer == 0
+    result.rescued.is_empty() and result.lost.is_empty() and result.nearer == 0
   }
 
-  slow = forecast.scenes.filter(scene => scene.time([]) > forecast.budget)
-  Worth {
-    rescued: slow.filter(scene => scene.time(tried) <= forecast.budget).map(scene => scene.id),
-    nearer: slow.sum(scene => forecast.overrun(scene, []) - forecast.overrun(scene, tried)),
+  var rescued = List<SceneId>(), lost = List<SceneId>(), nearer = 0
+  for scene in forecast.scenes {
+    (today, then) = (forecast.overrun(scene, []), forecast.overrun(scene, tried))
+    if today > 0 and then == 0 { rescued.push(scene.id) }
+    if today == 0 and then > 0 { lost.push(scene.id) }
+    nearer += today - then
   }
+
+  Worth { rescued, lost, nearer }
 }
 
-// No fix is worth less than nothing, or more than the slow scenes are over the target.
+// No fix is worth more than the slow scenes are over the target. One that adds no time loses no
+// scene, and isn't worth less than nothing.
 pub proof fn credit_stops_at_the_target(forecast: Forecast, tried: [FixId]) {
   spec overruns = forecast.scenes.sum(scene => max(scene.time([]) - forecast.budget, 0))
-  claim 0 <= worth_of(forecast, tried).nearer <= overruns
+  spec worth = worth_of(forecast, tried)
+  spec only_saves = every fix in tried { not forecast.adds_time(fix) }
+  claim worth.nearer <= overruns
+  claim if only_saves { worth.nearer >= 0 and worth.lost.is_empty() }
 
-  prove every scene in forecast.scenes { scene.time(tried) <= scene.time([]) } by {
-    frame.more_fixes_never_hurt(scene.work, [], tried)
+  if only_saves {
+    prove every scene in forecast.scenes { scene.time(tried) <= scene.time([]) } by {
+      frame.more_fixes_never_hurt(scene.work, [], tried)
+    }
   }
 }
 
@@ -70,10 +92,11 @@ pub proof fn credit_stops_at_the_other_side(board: Board, id: FixId, other: Side
   other_side_keeps_its_time(board, id, other)
 }
 
-// Scenes come first. Ties go to the fix that gets the slow scenes nearer, then to the one that
-// looks better, and then to the quicker one.
+// Scenes gained less scenes lost come first. Ties go to the fix that gets the scenes nearer, then
+// to the one that looks better, and then to the quicker one.
 spec fn may_precede(upper: Ranked, lower: Ranked) -> Bool {
-  (gains, other_gains) = (upper.worth.rescued.size, lower.worth.rescued.size)
+  gains = upper.worth.rescued.size - upper.worth.lost.size
+  other_gains = lower.worth.rescued.size - lower.worth.lost.size
   if gains != other_gains { return gains > other_gains }
   if upper.worth.nearer != lower.worth.nearer { return upper.worth.nearer > lower.worth.nearer }
   if upper.fix.loss == lower.fix.loss { return upper.fix.days <= lower.fix.days }
@@ -88,7 +111,7 @@ pub fn rank(board: Board, forecast: Forecast) -> List<Ranked> {
   }
 
   claim every at in 1..result.size {
-    result[at - 1].worth.rescued.size >= result[at].worth.rescued.size
+    result[at - 1].worth.net_scenes() >= result[at].worth.net_scenes()
   }
 
   claim every at in 1..result.size { may_precede(result[at - 1], result[at]) }
@@ -100,13 +123,21 @@ pub fn rank(board: Board, forecast: Forecast) -> List<Ranked> {
     }
   }
 
-  ranking.sort_by(it => (-it.worth.rescued.size, -it.worth.nearer, Int(it.fix.loss), it.fix.days))
+  ranking.sort_by(it => (-it.worth.net_scenes(), -it.worth.nearer, Int(it.fix.loss), it.fix.days))
   ranking
 }
 
 // Whether a fix shortens either side of a slow scene, even if the frame has to wait for the other.
 pub fn eases_a_slow_scene(forecast: Forecast, fix: FixId) -> Bool {
-  forecast.scenes.any(
-    scene => forecast.overrun(scene, []) > 0 and scene.frame([fix]) != scene.frame([])
-  )
+  forecast.scenes.any(scene => {
+    today = scene.frame([])
+    if today.time() <= forecast.budget { return false }
+    then = scene.frame([fix])
+    then.logic < today.logic or then.drawing < today.drawing
+  })
+}
+
+// Whether a fix gets any scene nearer to the target, even if it puts another further away.
+pub fn nears_a_scene(forecast: Forecast, fix: FixId) -> Bool {
+  forecast.scenes.any(scene => forecast.overrun(scene, [fix]) < forecast.overrun(scene, []))
 }

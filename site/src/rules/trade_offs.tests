@@ -27,6 +27,14 @@ pub fn board_with(fixes: [Fix]) -> Board {
   board
 }
 
+// Its only scene is slow on both sides.
+pub fn docks_with(fixes: [Fix]) -> Board {
+  var board = board_with(fixes)
+  for id in [town, field, cave] { board.remove_scene(id) }
+  board.add_scene(scene("Docks", [29, 30]))
+  board
+}
+
 pub fn cull(added: Ms = 2) -> Fix {
   var cuts = guessed(shadows, 25)
   cuts[ai] = Cut { estimate: :adds(added) }

@@ -52,7 +52,7 @@ pub view Columns() {
   live cards = sortable.board(@lists, id => id, id => state.title_of(id), on.move: drop_card(value))
 
   <p class="lead">
-    "Fixes are ranked by the scenes that they'd bring up to target. Merge one, and the rest are ranked again."
+    "Fixes are ranked by the scenes that they'd bring up to target, less any that they'd lose. Merge one, and the rest are ranked again."
   </p>
   <div class="stages">
     for at, stage in Stage.all key stage {

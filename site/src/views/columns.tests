@@ -1,5 +1,7 @@
 import test_tabs { css }
-import ../pages { cards_in, frame_times, on_card, open_small_board, worth_on }
+import ../pages { cards_in, frame_times, on_card, open_small_board, open_with, worth_on }
+import ../rules/example { scene }
+import ../rules/trade_offs { board_with, cave, cull, docks_with, town }
 
 with test_tabs
 
@@ -71,4 +73,20 @@ test "a double click moves one card by one stage" {
   tab = open_small_board()
   tab.double_click("Start Flat water")
   expect cards_in(tab, "idea") == ["Sleepy physics"] and not tab.is_visible("Save fix")
+}
+
+test "a card names the scenes that its fix would lose, and says if it gets further away" {
+  var board = board_with([cull()])
+  expect worth_on(open_with(board), "Cull") == "+2 scenes Town, Cave −1 scene Loses Field"
+
+  for id in [town, cave] { board.remove_scene(id) }
+  expect worth_on(open_with(board), "Cull")
+    == "−1 scene Loses Field 1.00 ms further No scene reaches the target"
+
+  var docks = docks_with([cull()])
+  expect worth_on(open_with(docks), "Cull") == "1.00 ms further No scene reaches the target"
+
+  // This one goes from 30 ms to 29, as Docks goes from 30 to 31.
+  docks.add_scene(scene("Pier", [27, 30]))
+  expect worth_on(open_with(docks), "Cull") == "No credit It adds as much time as it saves"
 }

@@ -177,3 +177,12 @@ test "either kind of measurement replaces either kind of estimate" {
   expect tab.texts(on_card("Cull", ".cut")).join(", ") == chips
   expect frame_times(tab).join(", ") == times
 }
+
+test "the preview names the scenes that are lost, and lists those that get slower" {
+  tab = open_with(board_with([cull()]))
+  tab.click("Edit Cull")
+  expect tab.texts(css(".preview .worth")) == ["+2 scenes Town, Cave −1 scene Loses Field"]
+  expect tab.texts(css(".preview li"))
+    == ["Town 24.00 → 18.00 ms", "Field 19.00 → 21.00 ms", "Cave 22.00 → 16.50 ms"]
+  expect tab.texts(css(".preview li .bad")) == ["19.00 → 21.00 ms"]
+}

@@ -17,6 +17,7 @@ fieldset { display: grid; gap: 0.6rem; min-width: 0; }
 .preview li { display: flex; justify-content: space-between; gap: 0.5rem; margin: 0; font-size: 0.8125rem; }
 .preview b { font-weight: 550; font-variant-numeric: tabular-nums; white-space: nowrap; }
 .good { color: var(--good); }
+.bad { color: var(--over); }
 
 @media (max-width: 36rem) {
   .cut-row { grid-template-columns: 1.4fr 1fr 1fr auto; }

@@ -122,9 +122,9 @@ pub view Preview(draft: FixDraft, id: FixId?) {
       <ul>
         for scene in forecast.scenes {
           (before, after) = (scene.time([]), scene.time([fix]))
-          if after < before {
+          if after != before {
             <li>
-              <span>"{scene.name} "</span> <b class.good={after <= forecast.budget}>
+              <span>"{scene.name} "</span> <b class.good={after <= forecast.budget} class.bad={after > max(before, forecast.budget)}>
                 "{figure(before)} → {ms(after)}"
               </b>
             </li>

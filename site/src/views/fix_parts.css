@@ -9,8 +9,9 @@ p { margin: 0; }
 .scope { color: var(--muted-foreground); }
 
 .worth { line-height: 1.25; font-size: 0.9375rem; }
-.worth small { display: block; font-size: 0.75rem; color: var(--muted-foreground); }
+small { display: block; font-size: 0.75rem; color: var(--muted-foreground); }
 .good { color: var(--good); }
+.bad { color: var(--over); }
 .nothing { color: var(--muted-foreground); }
 
 .loss { display: flex; gap: 0.35rem; font-size: 0.75rem; line-height: 1.3; color: var(--muted-foreground); }

@@ -1,12 +1,12 @@
 // The pieces that describe a fix, wherever it's shown.
 import icons { Icon }
-import ../rules/fix { Estimate, Fix }
+import ../rules/fix { Estimate, Fix, SceneId }
 import ../rules/forecast { Forecast }
 import ../rules/frame { FixId }
-import ../rules/ranking { Worth, eases_a_slow_scene }
+import ../rules/ranking { Worth, eases_a_slow_scene, nears_a_scene }
 import ../state
 import ../what_if
-import ./wording { change_text, ms, scene_count }
+import ./wording { change_text, distance, scene_count }
 
 fn estimate_text(estimate: Estimate) -> Text {
   if estimate is :takes_off(percent) { "{percent}%" } else { change_text(estimate.change()) }
@@ -39,20 +39,35 @@ pub view Cuts(fix: Fix) {
 
 pub view WorthLine(forecast: Forecast, id: FixId, worth: Worth) {
   <p class="worth">
-    if not worth.rescued.is_empty() {
-      <strong class="good">"+{scene_count(worth.rescued.size)} "</strong>
-      <small>{forecast.names(worth.rescued).join(", ")}</small>
-    } else if worth.nearer > 0 {
-      <strong>"{ms(worth.nearer)} nearer "</strong>
+    <SceneChanges forecast={forecast} gained={worth.rescued} lost={worth.lost}/>
+    if worth.rescued.is_empty() and worth.nearer != 0 {
+      <strong class.bad={worth.nearer < 0}>"{distance(worth.nearer)} "</strong>
       <small>"No scene reaches the target"</small>
-    } else if eases_a_slow_scene(forecast, id) {
+    } else if worth.rescued.is_empty() and worth.lost.is_empty() {
       <strong class="nothing">"No credit "</strong>
-      <small>"The other side sets the frame time"</small>
-    } else {
-      <strong class="nothing">"No credit "</strong>
-      <small>"It saves nothing in a slow scene"</small>
+      <small>{why_no_credit(forecast, id)}</small>
     }
   </p>
+}
+
+fn why_no_credit(forecast: Forecast, id: FixId) -> Str {
+  if not eases_a_slow_scene(forecast, id) { return "It saves nothing in a slow scene" }
+  if forecast.adds_time(id) and nears_a_scene(forecast, id) {
+    "It adds as much time as it saves"
+  } else {
+    "The other side sets the frame time"
+  }
+}
+
+pub view SceneChanges(forecast: Forecast, gained: [SceneId], lost: [SceneId]) {
+  if not gained.is_empty() {
+    <strong class="good">"+{scene_count(gained.size)} "</strong>
+    <small>"{forecast.names(gained).join(", ")} "</small>
+  }
+  if not lost.is_empty() {
+    <strong class="bad">"−{scene_count(lost.size)} "</strong>
+    <small>"Loses {forecast.names(lost).join(", ")} "</small>
+  }
 }
 
 pub view LossNote(fix: Fix) {

@@ -3,4 +3,5 @@
 .named button:hover { text-decoration: underline; }
 
 .gained b { color: var(--good); }
-.gained small { display: block; color: var(--muted-foreground); }
+.lost b { color: var(--over); }
+small { display: block; color: var(--muted-foreground); }

@@ -7,7 +7,7 @@ import ../rules/frame { FixId }
 import ../rules/ranking { Ranked }
 import ../state
 import ./fix_parts { Cuts, TryBox }
-import ./wording { ms }
+import ./wording { distance, ms }
 
 // The values that the table sorts by.
 data Row {
@@ -26,7 +26,7 @@ Row is fields.Fields
 const columns = [
   column("rank", "Rank"),
   column("title", "Fix", cell_class: "wrap"),
-  column("scenes", "Scenes gained", cell_class: "wrap"),
+  column("scenes", "Scenes gained or lost", cell_class: "wrap"),
   column("nearer", "Nearer by"),
   column("days", "Days"),
   column("stage", "Stage"),
@@ -41,7 +41,7 @@ fn rows_for(ranking: [Ranked]) -> List<Row> {
       rank: at + 1,
       id: Int(id),
       title: fix.title,
-      scenes: worth.rescued.size,
+      scenes: worth.net_scenes(),
       nearer: worth.nearer,
       days: fix.days,
       stage: fix.stage,
@@ -57,7 +57,7 @@ pub view RankingTable() {
   live table = data_table.table(@rows, row => "{row.id}", columns, default_sort: "rank")
 
   <p class="lead">
-    "Each fix is judged by itself, on top of what's merged. Scenes gained come first, and then how much nearer the slow scenes get to the target, in all."
+    "Each fix is judged by itself, on top of what's merged. Scenes gained less scenes lost come first, and then how much nearer the scenes get to the target, in all."
   </p>
   <div class="sheet">
     <data_table.Table
@@ -87,14 +87,31 @@ view Cell(row: Row, field: Str) {
       </button>
       <Cuts fix={fix}/>
     </div>
-    "scenes" => if row.scenes == 0 {
+    "scenes" => if worth.rescued.is_empty() and worth.lost.is_empty() {
       <span class="muted">"0"</span>
     } else {
-      <div class="gained">
-        <b>"+{row.scenes} "</b> <small>{state.forecast.names(worth.rescued).join(", ")}</small>
+      <div>
+        if not worth.rescued.is_empty() {
+          <div class="gained">
+            <b>"+{worth.rescued.size} "</b> <small>
+              "{state.forecast.names(worth.rescued).join(", ")} "
+            </small>
+          </div>
+        }
+        if not worth.lost.is_empty() {
+          <div class="lost">
+            <b>"−{worth.lost.size} "</b> <small>
+              "Loses {state.forecast.names(worth.lost).join(", ")}"
+            </small>
+          </div>
+        }
       </div>
     }
-    "nearer" => "{ms(row.nearer)}"
+    "nearer" => if row.nearer < 0 {
+      <span class="danger">{distance(row.nearer)}</span>
+    } else {
+      "{ms(row.nearer)}"
+    }
     "days" => "{row.days}"
     "stage" => "{fix.stage.label}"
     "loss" => <span class.danger={fix.loss == :obvious}>{fix.loss.amount}</span>

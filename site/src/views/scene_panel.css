@@ -6,6 +6,8 @@ ul { margin: 0; padding: 0; list-style: none; }
 .summary.trial { background: color-mix(in oklab, var(--primary) 14%, transparent); }
 .basis { margin: 0; font-size: 0.8125rem; color: var(--muted-foreground); }
 
+.changes { margin: 0; font-size: 0.8125rem; line-height: 1.3; overflow-wrap: anywhere; }
+
 .score { margin: 0; font-size: 1rem; font-weight: 500; }
 .score strong { font-size: 1.75rem; font-weight: 750; letter-spacing: -0.03em; }
 

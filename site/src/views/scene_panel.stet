@@ -3,8 +3,10 @@ import icons { Icon }
 import ../dialogs
 import ../rules/forecast { Load }
 import ../rules/frame { FixId }
+import ../rules/ranking { worth_of }
 import ../state
 import ../what_if
+import ./fix_parts { SceneChanges }
 import ./scene_bars { SceneBars, scale_for, scene_tip }
 import ./wording { days, figure, fps, ms }
 
@@ -50,6 +52,10 @@ view Score() {
           "With {@tried.size.with_noun("more fix", "more fixes")}, in {days(state.board.days_for(@tried))}. Today it's {@now}."
         }
       </p>
+      if not @tried.is_empty() {
+        worth = worth_of(state.forecast, @tried)
+        <p class="changes"><SceneChanges forecast={state.forecast} gained={worth.rescued} lost={worth.lost}/></p>
+      }
     </div>
     if not @tried.is_empty() {
       <button class="small" on.click={what_if.clear()}>"Clear"</button>

@@ -7,6 +7,10 @@ pub fn figure(time: Int) -> Text { "{time / 100}.{(time % 100).zero_pad(2)}" }
 
 pub fn ms(time: Int) -> Text { "{figure(time)} ms" }
 
+pub fn distance(nearer: Int) -> Text {
+  if nearer < 0 { "{ms(-nearer)} further" } else { "{ms(nearer)} nearer" }
+}
+
 pub fn change_text(change: Change) -> Text {
   match change {
     :keeps(share) => "−{share.percent_off()}%"

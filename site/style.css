@@ -11,6 +11,7 @@
   --canvas: light-dark(#f2f3f8, #0d0f15);
   --ghost: color-mix(in oklab, var(--foreground) 11%, transparent);
   --hatch: repeating-linear-gradient(135deg, var(--primary-text) 0 1.5px, transparent 1.5px 5px);
+  --growth: repeating-linear-gradient(45deg, var(--over) 0 2px, transparent 2px 5px);
 }
 
 /* Logic is blue and drawing is amber, wherever they appear. */

@@ -40,12 +40,13 @@ view PairCard(pair: Pair) {
     </h2>
     for help in pair.helps {
       scene = state.forecast.scenes.first_where(it => it.id == help.scene) else continue
+      scale = scale_for([scene], state.forecast.budget, [[pair.first], [pair.second], pair.fixes()])
       <div class="help">
         <p><strong>"{scene.name}. "</strong> {reason(scene, help)}</p>
-        <Outcome label="Today" scene={scene} tried={[]}/>
-        <Outcome label="A alone" scene={scene} tried={[pair.first]}/>
-        <Outcome label="B alone" scene={scene} tried={[pair.second]}/>
-        <Outcome label="Both" scene={scene} tried={pair.fixes()}/>
+        <Outcome label="Today" scene={scene} tried={[]} scale={scale}/>
+        <Outcome label="A alone" scene={scene} tried={[pair.first]} scale={scale}/>
+        <Outcome label="B alone" scene={scene} tried={[pair.second]} scale={scale}/>
+        <Outcome label="Both" scene={scene} tried={pair.fixes()} scale={scale}/>
       </div>
     }
     <footer>
@@ -79,9 +80,8 @@ fn reason(scene: Load, help: Help) -> Text {
   }
 }
 
-view Outcome(label: Str, scene: Load, tried: [FixId]) {
+view Outcome(label: Str, scene: Load, tried: [FixId], scale: Int) {
   (frame, budget) = (scene.frame(tried), state.forecast.budget)
-  scale = scale_for([scene], budget)
 
   <div class="outcome" class.on-target={frame.time() <= budget}>
     <span>"{label} "</span>

@@ -38,6 +38,11 @@
 .saving { background: var(--hatch); }
 .saved { background: var(--ghost); }
 
+/* Growth lies over the costs: a line along the foot if it's merged, and hatching if it's tried. */
+.grown, .growing { position: absolute; inset-block: 1px; pointer-events: none; }
+.grown { border-block-end: 4px solid var(--over); }
+.growing { background: var(--growth); }
+
 .time { font-size: 0.75rem; line-height: 1; text-align: end; font-variant-numeric: tabular-nums; color: var(--muted-foreground); }
 .slower .time { font-weight: 650; }
 .time.over { color: var(--over); }

@@ -6,10 +6,15 @@ import ../state
 import ./wording { figure, ms, percent_of }
 
 // The time at a bar's full length. It goes by the times as entered, so that a fix shortens a bar
-// and doesn't change the scale.
-pub fn scale_for(scenes: [Load], budget: Int) -> Int {
-  longest = scenes.map(scene => max(scene.entered(:logic), scene.entered(:drawing))).max() else 0
-  max(longest, budget * 11 / 10)
+// and doesn't change the scale. It grows only if a bar wouldn't fit, today or with some `trials`.
+pub fn scale_for(scenes: [Load], budget: Int, trials: [List<FixId>]) -> Int {
+  var longest = budget * 11 / 10
+  for scene in scenes {
+    longest = max(max(longest, scene.time([])), max(scene.entered(:logic), scene.entered(:drawing)))
+    for tried in trials { longest = max(longest, scene.time(tried)) }
+  }
+
+  longest
 }
 
 fn name_of(work: Work) -> Text { state.board.costs.get(work.cost)?.name else "" }
@@ -31,7 +36,7 @@ pub view SceneBars(scene: Load, tried: [FixId], scale: Int) {
 
 view Lane(scene: Load, side: Side, tried: [FixId], scale: Int) {
   frame = scene.frame(tried)
-  (time, now) = (frame.on(side), scene.frame([]).on(side))
+  (time, now, entered) = (frame.on(side), scene.frame([]).on(side), scene.entered(side))
 
   <div class="lane" data-side={side.name} class.slower={frame.waits_for(side)}>
     <span class="sr-only">"{side.label} "</span>
@@ -42,9 +47,20 @@ view Lane(scene: Load, side: Side, tried: [FixId], scale: Int) {
           <span>{name_of(work)}</span>
         </div>
       }
-      <div class="saving" style.width="{percent_of(now - time, scale)}%"></div>
-      <div class="saved" style.width="{percent_of(scene.entered(side) - now, scale)}%"></div>
+      <div class="saving" style.width="{percent_of(max(now - time, 0), scale)}%"></div>
+      <div class="saved" style.width="{percent_of(max(entered - max(now, time), 0), scale)}%"></div>
+      if now > entered { <Growth class="grown" from={entered} to={now} scale={scale}/> }
+      if time > now { <Growth class="growing" from={now} to={time} scale={scale}/> }
     </div>
     <span class="time" class.over={time > state.forecast.budget}>{figure(time)}</span>
   </div>
+}
+
+// Marks the stretch of a bar that fixes have added.
+view Growth(from: Int, to: Int, scale: Int, ...div) {
+  <div
+    style.inset-inline-start="{percent_of(from, scale)}%"
+    style.width="{percent_of(to - from, scale)}%"
+    ...
+  ></div>
 }

@@ -16,6 +16,7 @@ ul { margin: 0; padding: 0; list-style: none; }
 .legend li::before { content: ""; width: 0.7rem; height: 0.7rem; border-radius: 2px; background: var(--side); }
 .legend .saved::before { background: var(--ghost); }
 .legend .saving::before { background: var(--hatch); }
+.legend .growth::before { background: var(--growth); }
 .legend .target::before { width: 2px; background: var(--foreground); }
 
 .rows { display: grid; gap: 0.7rem; }

@@ -12,7 +12,7 @@ import ./wording { days, figure, fps, ms }
 
 pub view ScenePanel() {
   live scenes = state.forecast.scenes
-  live scale = scale_for(@scenes, state.forecast.budget)
+  live scale = scale_for(@scenes, state.forecast.budget, [what_if.tried])
 
   <aside class="scenes" aria-label="Scenes">
     <Score/>
@@ -21,6 +21,7 @@ pub view ScenePanel() {
       <li data-side="drawing">"Drawing"</li>
       <li class="saved">"Merged"</li>
       <li class="saving">"What if"</li>
+      <li class="growth">"Added"</li>
       <li class="target">{ms(state.forecast.budget)}</li>
     </ul>
     <ul class="rows">
@@ -54,7 +55,9 @@ view Score() {
       </p>
       if not @tried.is_empty() {
         worth = worth_of(state.forecast, @tried)
-        <p class="changes"><SceneChanges forecast={state.forecast} gained={worth.rescued} lost={worth.lost}/></p>
+        <p class="changes">
+          <SceneChanges forecast={state.forecast} gained={worth.rescued} lost={worth.lost}/>
+        </p>
       }
     </div>
     if not @tried.is_empty() {

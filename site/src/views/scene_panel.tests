@@ -1,6 +1,7 @@
 import test_tabs { css, open_tab, role, wait }
 import ../pages { frame_times, open_small_board, open_with }
 import ../rules/example
+import ../rules/trade_offs { board_with, cull, merged_cull }
 
 with test_tabs
 
@@ -52,4 +53,25 @@ test "the keyboard can find out what's left of each cost, as the mouse can from 
   wait(1s)
   expect tab.texts(role(:tooltip))
     == ["AI: 12.00 ms, Physics: 8.00 ms, Shadows: 8.00 ms, Water: 10.00 ms"]
+}
+
+test "the bars show growth, and the scale makes room for it" {
+  tab = open_with(board_with([merged_cull(), cull(added: 29)]))
+  expect tab.count(css(".growing")) == 0
+  tab.click("What if Cull")
+
+  // Field's logic was entered as 19 ms, is 21 today, and would be 50.
+  field = ".scene:nth-child(2) [data-side=logic]"
+  styles = [".cost", ".saving", ".saved", ".grown", ".growing"].map(part => {
+    tab.attribute(css("{field} {part}"), "style") else ""
+  })
+
+  expect styles == [
+    "width: 100%;",
+    "width: 0%;",
+    "width: 0%;",
+    "inset-inline-start: 38%; width: 4%;",
+    "inset-inline-start: 42%; width: 58%;",
+  ]
+  expect tab.count(css("[data-side=drawing] :is(.grown, .growing)")) == 0
 }

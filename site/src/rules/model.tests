@@ -79,7 +79,7 @@ test "each fix is worth what the model says, and is ranked by that" (seed: u64) 
 }
 
 test "the pairs are the model's, whether they rescue a scene or only save it time" (seed: u64) {
-  model = generate(seed)
+  model = generate_mixed(seed)
   var expected = List<(Int, Int, List<(Int, Bool)>)>()
   for second in model.unmerged() {
     for first in model.unmerged().filter(at => at < second) {
@@ -93,6 +93,8 @@ test "the pairs are the model's, whether they rescue a scene or only save it tim
   })
 
   listed = best_first(model.board(), find_pairs(Forecast(model.board()))).map(pair => {
+    expect pair.lost(Forecast(model.board())).map(scene_index)
+      == model.lost(pair.fixes().map(fix_index))
     helps = pair.helps.map(help => (scene_index(help.scene), help.is_rescued))
     (fix_index(pair.first), fix_index(pair.second), helps)
   })

@@ -5,8 +5,8 @@ import ./fix { SceneId }
 import ./forecast { Forecast, Load }
 import ./frame { FixId }
 
-// A scene that needs both fixes. If they don't rescue it, they at least break a tie between its
-// sides, where neither alone would save any time.
+// A scene that needs both fixes. If they don't rescue it, they at least save it time, where
+// each alone would save none, or would slow it.
 pub data Help { key scene: SceneId, is_rescued: Bool }
 
 pub data Pair { first: FixId, second: FixId, helps: List<Help> }
@@ -15,11 +15,24 @@ pub fn Pair.fixes(self) -> List<FixId> { [@first, @second] }
 
 pub fn Pair.rescued(self) -> Int { @helps.count(help => help.is_rescued) }
 
+// The scenes that are on target today, and would be over it with both fixes.
+pub fn Pair.lost(self, forecast: Forecast) -> List<SceneId> {
+  claim every id: SceneId {
+    result.has(id) == any scene in forecast.scenes {
+      scene.id == id and scene.time([]) <= forecast.budget < scene.time([@first, @second])
+    }
+  }
+
+  forecast.scenes
+    .filter(scene => scene.time([]) <= forecast.budget < scene.time([@first, @second]))
+    .map(scene => scene.id)
+}
+
 spec fn needs_both(budget: Int, scene: Load, first: FixId, second: FixId) -> Bool {
   (now, both) = (scene.time([]), scene.time([first, second]))
   alone = [scene.time([first]), scene.time([second])]
   only_both_rescue = both <= budget and alone.all(time => time > budget)
-  only_both_save = both < now and alone.all(time => time == now)
+  only_both_save = both < now and alone.all(time => time >= now)
   now > budget and (only_both_rescue or only_both_save)
 }
 
@@ -62,7 +75,7 @@ fn helps_of(
     if min(now[at], min(one[at], other[at])) <= forecast.budget { continue }
     both = scene.time([first, second])
     is_rescued = both <= forecast.budget
-    if is_rescued or (both < now[at] and one[at] == now[at] and other[at] == now[at]) {
+    if is_rescued or (both < now[at] and one[at] >= now[at] and other[at] >= now[at]) {
       helps.push(Help { scene: scene.id, is_rescued })
     }
   }

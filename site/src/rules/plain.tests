@@ -128,10 +128,10 @@ pub fn Plain.needing_both(self, first: Int, second: Int) -> List<(Int, Bool)> {
   for scene in all_scenes {
     best_alone = min(@time(scene, [first]), @time(scene, [second]))
     both = @time(scene, [first, second])
-    if best_alone <= @budget() { continue }
+    if min(@time(scene, []), best_alone) <= @budget() { continue }
     if both <= @budget() {
       needing.push((scene, true))
-    } else if best_alone == @time(scene, []) and both < best_alone {
+    } else if both < @time(scene, []) <= best_alone {
       needing.push((scene, false))
     }
   }

@@ -26,3 +26,4 @@ footer { display: flex; flex-wrap: wrap; align-items: center; gap: 0.4rem; font-
 .partner { display: flex; align-items: start; justify-content: start; gap: 0.35rem; font-size: 0.75rem; line-height: 1.3; text-align: start; color: var(--primary-text); }
 .partner :global(svg) { flex: none; width: 1em; height: 1em; margin-block-start: 0.15em; }
 .partner:hover { text-decoration: underline; }
+.lost { color: var(--over); }

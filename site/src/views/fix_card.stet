@@ -65,11 +65,17 @@ view Partner(id: FixId) {
     "Saves time"
   }
 
+  lost = state.forecast.names(pair.lost(state.forecast))
+
   <button
     class="plain partner"
     data-tip="Try them together"
     on.click={what_if.toggle_only(pair.fixes())}
   >
-    <Icon name={icons.link}/> <span>"{gain} with {partner}"</span>
+    <Icon name={icons.link}/> 
+    <span>
+      "{gain} with {partner}"
+      if not lost.is_empty() { <span class="lost">", but loses {lost.join(", ")}"</span> }
+    </span>
   </button>
 }

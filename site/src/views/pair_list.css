@@ -18,5 +18,7 @@ h2 b { display: inline-block; width: 1.25rem; margin-inline-end: 0.2rem; border-
 .sides div { height: 6px; border-radius: 2px; background: var(--side); }
 .sides::after { content: ""; position: absolute; inset-block: 0; inset-inline-start: var(--target); border-inline-start: 2px solid var(--foreground); }
 
+.lost { margin: 0; font-size: 0.875rem; line-height: 1.25; }
+
 footer { display: flex; align-items: center; gap: 0.5rem; margin-block-start: auto; font-size: 0.875rem; }
 footer button { margin-inline-start: auto; }

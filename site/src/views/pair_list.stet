@@ -5,6 +5,7 @@ import ../rules/frame { FixId, Side }
 import ../rules/pairs { Help, Pair }
 import ../state
 import ../what_if
+import ./fix_parts { SceneChanges }
 import ./scene_bars { scale_for }
 import ./wording { days, ms, percent_of, scene_count }
 
@@ -31,6 +32,7 @@ pub view PairList() {
 
 view PairCard(pair: Pair) {
   (first, second) = (state.title_of(pair.first), state.title_of(pair.second))
+  lost = pair.lost(state.forecast)
   is_tried = what_if.is_exactly(pair.fixes())
 
   <li class="pair sheet" class.tried={is_tried}>
@@ -42,12 +44,15 @@ view PairCard(pair: Pair) {
       scene = state.forecast.scenes.first_where(it => it.id == help.scene) else continue
       scale = scale_for([scene], state.forecast.budget, [[pair.first], [pair.second], pair.fixes()])
       <div class="help">
-        <p><strong>"{scene.name}. "</strong> {reason(scene, help)}</p>
+        <p><strong>"{scene.name}. "</strong> {reason(scene, pair, help)}</p>
         <Outcome label="Today" scene={scene} tried={[]} scale={scale}/>
         <Outcome label="A alone" scene={scene} tried={[pair.first]} scale={scale}/>
         <Outcome label="B alone" scene={scene} tried={[pair.second]} scale={scale}/>
         <Outcome label="Both" scene={scene} tried={pair.fixes()} scale={scale}/>
       </div>
+    }
+    if not lost.is_empty() {
+      <p class="lost"><SceneChanges forecast={state.forecast} gained={[]} lost={lost}/></p>
     }
     <footer>
       if pair.rescued() > 0 {
@@ -66,18 +71,26 @@ view PairCard(pair: Pair) {
   </li>
 }
 
-fn reason(scene: Load, help: Help) -> Text {
+fn reason(scene: Load, pair: Pair, help: Help) -> Text {
   now = scene.frame([])
   if not help.is_rescued { return "Neither saves any time by itself." }
   if min(now.logic, now.drawing) > state.forecast.budget {
     return "Both sides are over the target."
   }
 
-  if now.waits_for(:logic) {
-    "Neither saves enough logic."
+  (slow, other) = if now.waits_for(:logic) {
+    (Side.logic, Side.drawing)
   } else {
-    "Neither saves enough drawing."
+    (Side.drawing, Side.logic)
   }
+
+  for (letter, fix) in [("A", pair.first), ("B", pair.second)] {
+    if scene.frame([fix]).on(slow) <= state.forecast.budget {
+      return "By itself, {letter} puts {other.name} over the target."
+    }
+  }
+
+  "Neither saves enough {slow.name}."
 }
 
 view Outcome(label: Str, scene: Load, tried: [FixId], scale: Int) {

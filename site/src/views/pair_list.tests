@@ -1,7 +1,8 @@
 import test_tabs { css }
 import ../pages { frame_times, on_card, open_small_board, open_with }
-import ../rules/example { ai, guessed, small_board }
+import ../rules/example { ai, guessed, scene, small_board }
 import ../rules/fix { Fix }
+import ../rules/trade_offs { cull, docks_with, sleep_fix }
 
 with test_tabs
 
@@ -70,4 +71,25 @@ test "a pair isn't credited with a scene that it only saves time in" {
   expect tab.texts(on_card("Lazy AI", ".partner")) == ["1 more scene with Small shadows"]
   tab.click("Pairs")
   expect tab.count(css(".help")) == 2 and tab.texts(css(".pair .gain")) == ["+1 scene"]
+}
+
+test "a fix that slows a scene saves it no time alone, so it can be one of a pair" {
+  tab = open_with(docks_with([cull(), sleep_fix()]))
+  tab.click("Pairs")
+  expect tab.texts(css(".help p")) == ["Docks. Neither saves any time by itself."]
+  expect tab.texts(css(".outcome"))
+    == ["Today 30.00 ms", "A alone 31.00 ms", "B alone 30.00 ms", "Both 22.50 ms"]
+  expect tab.count(css(".pair .lost")) == 0
+}
+
+test "a pair names the scenes that it would lose" {
+  var board = docks_with([cull(added: 12), sleep_fix()])
+  board.remove_scene(board.scenes.key_at(0))
+  board.add_scene(scene("Town", [10, 24]))
+  board.add_scene(scene("Field", [19, 12]))
+  tab = open_with(board)
+  expect tab.texts(on_card("Cull", ".partner")) == ["1 more scene with Sleep, but loses Field"]
+  tab.click("Pairs")
+  expect tab.texts(css(".help p")) == ["Town. By itself, A puts logic over the target."]
+  expect tab.texts(css(".pair :is(.lost, .gain)")) == ["−1 scene Loses Field", "+1 scene"]
 }

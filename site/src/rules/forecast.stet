@@ -2,7 +2,7 @@
 // of its costs, so a question doesn't have to search the fixes again.
 import ./board { Board, Cost, Fps, Scene, only_moves }
 import ./fix { Fix, SceneId }
-import ./frame { CostId, FixId, Frame, Effect, Side, Time, Work, frame_of }
+import ./frame { CostId, FixId, Frame, Effect, Side, Time, Work, frame_of, side_at_best }
 
 // A Map has no more costs than this, so their times can't overflow when they're added up.
 pub data Load { key id: SceneId, name: Text, work: List<Work> } where work.size < 1 << 32
@@ -134,6 +134,25 @@ pub fn Forecast.on_target(self, tried: [FixId]) -> List<SceneId> {
   }
 
   @scenes.filter(scene => scene.time(tried) <= @budget).map(scene => scene.id)
+}
+
+// How many scenes would be on target.
+pub fn Forecast.reached(self, tried: [FixId]) -> Int {
+  @scenes.count(scene => scene.time(tried) <= @budget)
+}
+
+// No list reaches more than this, if it has all of the `fewest` fixes and only some of the `most`.
+pub fn Forecast.reached_at_best(self, fewest: [FixId], most: [FixId]) -> Int {
+  @scenes.count(scene => {
+    side_at_best(scene.work, :logic, fewest, most) <= @budget
+      and side_at_best(scene.work, :drawing, fewest, most) <= @budget
+  })
+}
+
+// How many scenes would be slow, and by how much in all.
+pub fn Forecast.still_to_gain(self, tried: [FixId]) -> (Int, Int) {
+  overruns = @scenes.map(scene => @overrun(scene, tried))
+  (overruns.count(over => over > 0), overruns.sum())
 }
 
 pub fn Forecast.names(self, scenes: [SceneId]) -> List<Text> {

@@ -71,18 +71,29 @@ pub fn Work.time_with(self, tried: [FixId]) -> Int {
   claim result == @left(tried) + added_by(@effects, tried)
   claim 0 <= result - added_by(@effects, tried) <= @time
 
+  @time_at_best(tried, tried)
+}
+
+// The least that the cost could take, with all of the `fewest` fixes and any others of the `most`.
+pub fn Work.time_at_best(self, fewest: [FixId], most: [FixId]) -> Int {
+  claim result == @left(most) + added_by(@effects, fewest)
+
   var left: Int = @time * fine_steps, added = 0
   for at, effect in @effects {
-    invariant left == compounded(@time * fine_steps, @effects[..at], tried)
-    invariant added == added_by(@effects[..at], tried)
+    invariant left == compounded(@time * fine_steps, @effects[..at], most)
+    invariant added == added_by(@effects[..at], fewest)
 
     match effect.change {
-      :keeps(share) => if effect.counts(tried) { left = left * share.kept / share.whole }
-      :adds(time) => if effect.counts(tried) { added += time }
+      :keeps(share) => if effect.counts(most) { left = left * share.kept / share.whole }
+      :adds(time) => if effect.counts(fewest) { added += time }
     }
   }
 
   (left + fine_steps / 2) / fine_steps + added
+}
+
+pub fn side_at_best(work: [Work], side: Side, fewest: [FixId], most: [FixId]) -> Int {
+  work.sum(it => if it.side == side { it.time_at_best(fewest, most) } else { 0 })
 }
 
 pub fn Work.time_on(self, side: Side, tried: [FixId]) -> Int {

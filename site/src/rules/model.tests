@@ -1,7 +1,7 @@
 // Compares the rules with the model in plain.tests, on generated boards.
 import ./baseline { TooSlow, start_new_baseline }
 import ./draft { draft_of }
-import ./fix { Loss }
+import ./fix { Loss, Percent }
 import ./forecast { Forecast }
 import ./frame { FixId, Side }
 import ./pairs { best_first, find_pairs }
@@ -11,6 +11,7 @@ import ./plain {
 }
 import ./ranking { eases_a_slow_scene, rank }
 import ./route { plan_route }
+import ./route_search { usual_effort }
 
 fn frames(forecast: Forecast, tried: [FixId]) -> List<frame.Frame> {
   forecast.scenes.map(scene => scene.frame(tried))
@@ -102,7 +103,10 @@ test "the pairs are the model's, whether they rescue a scene or only save it tim
   expect listed == expected
 }
 
-test "a route rescues all that can be, and needs every step" (seed: u64, most_loss: Loss) {
+test "if no time is added, a route rescues all that can be, and needs every step" (
+  seed: u64,
+  most_loss: Loss,
+) {
   model = generate(seed)
   forecast = Forecast(model.board())
   route = plan_route(forecast, rank(model.board(), forecast), most_loss)
@@ -131,6 +135,7 @@ test "a route rescues all that can be, and needs every step" (seed: u64, most_lo
   expect route.shortfalls.map(it => (scene_index(it.scene), it.side, it.over))
     == too_slow.filter(it => it.2 > 0)
   for it in route.shortfalls {
+    expect it.is_out_of_reach
     scene = scene_index(it.scene)
     expect model.sides[cost_index(it.largest)] == it.side
     expect model.cost(scene, cost_index(it.largest), allowed) == it.largest_time
@@ -179,6 +184,78 @@ test "wherever the search gives up, the route is no worse than dropping the dear
 
   expect model.on_target(steps) == reachable and model.price(steps) <= model.price(kept)
   expect steps.all(at => model.on_target(steps.filter(other => other != at)) != reachable)
+}
+
+fn mixed_boards(seed: u64) -> List<Plain> {
+  port = generate_port(seed, fixes: 9, scenes: 4, costs: 4, merged: 1)
+  [generate_mixed(seed), port.with_trades(seed, 40, 300), port.with_trades(seed, 100, 100)]
+}
+
+test "with added time, no list has more scenes on target, or as many for less" (
+  seed: u64,
+  most_loss: Loss,
+  has_effort: Bool,
+) {
+  for model in mixed_boards(seed) {
+    board = model.board()
+    effort = if has_effort { usual_effort } else { 0 }
+    route = plan_route(Forecast(board), rank(board, Forecast(board)), most_loss, effort: effort)
+    steps = route.fixes().filter_map(id => board.fixes.keys().find(id))
+
+    allowed = model.unmerged().filter(at => Int(model.fixes[at].loss) <= Int(most_loss))
+    var lists: List<List<Int>> = [[]]
+    for at in allowed { lists += lists.map(list => list + [at]) }
+    expect route.is_best and steps.all(at => allowed.has(at))
+    expect model.standing(steps) == lists.map(list => model.standing(list)).min()
+    for it in route.shortfalls.filter(it => it.is_out_of_reach) {
+      expect lists.all(
+        list => not model.on_target(list).any(at => board.scenes.key_at(at) == it.scene)
+      )
+    }
+  }
+}
+
+test "a route names the scenes that each step gains and loses, and each that it leaves slow" (
+  seed: u64,
+) {
+  for model in mixed_boards(seed) {
+    board = model.board()
+    route = plan_route(Forecast(board), rank(board, Forecast(board)), :obvious)
+    (steps, scenes) =
+      (route.fixes().filter_map(id => board.fixes.keys().find(id)), board.scenes.keys())
+    for at, step in route.steps {
+      (before, after) = (model.on_target(steps[..at]), model.on_target(steps[..at + 1]))
+      expect step.gained == after.filter(it => not before.has(it)).map(it => scenes[it])
+      expect step.lost == before.filter(it => not after.has(it)).map(it => scenes[it])
+    }
+
+    for at, id in scenes {
+      listed = route.shortfalls.filter(it => it.scene == id)
+      expect listed.is_empty() == model.on_target(steps).has(at)
+      tried = if listed.any(it => it.is_out_of_reach) { model.unmerged() } else { steps }
+      expect listed.map(it => (it.side, it.over))
+        == Side.all
+          .map(side => (side, model.side(at, side, tried) - model.budget()))
+          .filter(it => it.1 > 0)
+    }
+  }
+}
+
+test "wherever the search gives up, the route does as well as nothing and as everything" (
+  seed: u64,
+  effort: u16,
+  percent: Percent,
+) {
+  model =
+    generate_port(seed, fixes: 16, scenes: 5, costs: 4, merged: 1).with_trades(seed, percent, 200)
+  board = model.board()
+  route =
+    plan_route(Forecast(board), rank(board, Forecast(board)), :obvious, effort: Int(effort) * 4)
+  steps = route.fixes().filter_map(id => board.fixes.keys().find(id))
+
+  reached = model.on_target(steps).size
+  expect reached >= max(model.on_target([]).size, model.on_target(model.unmerged()).size)
+  expect steps.all(at => model.on_target(steps.filter(other => other != at)).size < reached)
 }
 
 test "a merge gives exactly what was forecast, even with rounding" (seed: u64) {

@@ -113,6 +113,10 @@ pub fn Plain.unmerged(self) -> List<Int> {
 }
 
 // Routes are compared by this, and the least is the best.
+pub fn Plain.standing(self, route: [Int]) -> (Int, (Int, Int, Int, Int)) {
+  (-@on_target(route).size, @price(route))
+}
+
 pub fn Plain.price(self, route: [Int]) -> (Int, Int, Int, Int) {
   (
     route.count(at => @fixes[at].loss == :obvious),
@@ -319,6 +323,19 @@ pub fn generate_port(
     for cost, side in plain.sides {
       plain.scenes[scene][cost] = plain.scenes[scene][cost] * plain.budget() / wholes[Int(side)]
     }
+  }
+
+  plain
+}
+
+// Makes `percent` of the fixes add up to `most` to some other cost, as well as what they save.
+pub fn Plain.with_trades(self, seed: u64, percent: Int, most: Int) -> Plain {
+  var plain = copy self, rng = random.new(seed +% 1)
+  for edit fix in plain.fixes {
+    if rng.below(100) >= percent { continue }
+    cost = rng.below(@sides.size)
+    fix.cuts.retain(cut => cut.cost != cost)
+    fix.cuts.push(PlainCut { cost, estimate: 0, before_and_after: (0, 1 + rng.below(most)) })
   }
 
   plain

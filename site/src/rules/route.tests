@@ -1,7 +1,8 @@
-import ./board { Board }
+import ./board { Board, Scene }
 import ./example { ai, four_slow_scenes, guessed, shadows, small_board }
-import ./fix { Days, Fix }
+import ./fix { Cut, Days, Fix }
 import ./plain { generate_port }
+import ./trade_offs
 
 fn titles(board: Board, most_loss: Loss = :obvious) -> List<Text> {
   forecast = Forecast(board)
@@ -75,4 +76,31 @@ test "a search that gives up still finds each fix that replaces four" {
   forecast = Forecast(board)
   route = plan_route(forecast, ranking.rank(board, forecast), :obvious, effort: usual_effort / 20)
   expect not route.is_best and board.days_for(route.fixes()) == 50
+}
+
+test "a fix that only made up for another goes too, when that one does" {
+  var board = trade_offs.board_with([trade_offs.cull(), trade_offs.sleep_fix(), trade_offs.cache()])
+  board.remove_scene(trade_offs.town)
+  [cull, sleep_fix, cache] = board.fixes.keys() else panic("there are three")
+  expect essentials(Forecast(board), [sleep_fix, cull, cache]) == [cache]
+}
+
+test "a search that gives up still finds two trades that only help together, and leaves a bad one" {
+  var board = generate_port(1, fixes: 40, scenes: 8, costs: 6).board()
+  (logic, drawing) = (board.costs.key_at(0), board.costs.key_at(1))
+  id = board.add_scene(Scene {
+    name: "Knot",
+    times: Map.of([logic, drawing], cost => (cost, 9000)),
+  })
+
+  for (from, to) in [(logic, drawing), (drawing, logic)] {
+    var cuts = guessed(from, 100)
+    cuts[to] = Cut { estimate: :adds(15) }
+    board.add_fix(Fix { title: "Half", cuts, only_in: [id], days: 30 })
+  }
+
+  board.add_fix(Fix { title: "Bad", cuts: example.measured(logic, 0, 0, 50) })
+  forecast = Forecast(board)
+  route = plan_route(forecast, ranking.rank(board, forecast), :obvious, effort: 3_000_000)
+  expect not route.is_best and forecast.reached(route.fixes()) == 9
 }

@@ -1,5 +1,8 @@
 // Looks for the best list of fixes for a route. It takes or leaves one fix at a time, and turns
 // back as soon as what's left can't reach the scenes, or can't beat the best list so far.
+//
+// It decides first on the trades, which are the fixes that add time somewhere. The rest are savers.
+// More of those never hurt, so it's then known which scenes can be reached.
 import ./fix { Days, Loss }
 import ./forecast { Forecast }
 import ./frame { FixId, Side, Work, frame_of }
@@ -17,7 +20,6 @@ pub data Option { fix: FixId, loss: Loss, days: Days }
 // A Map has no more fixes than this, so their days can't overflow when they're added up.
 pub type Options = List<Option> where it.size < 1 << 32
 
-// Routes are compared by this, and the least is the best.
 pub fn price(options: Options, fixes: [FixId]) -> (Int, Int, Int, Int) {
   claim never panics
 
@@ -27,6 +29,15 @@ pub fn price(options: Options, fixes: [FixId]) -> (Int, Int, Int, Int) {
     options.sum(it => if fixes.has(it.fix) { it.days.units } else { 0 }),
     options.count(it => fixes.has(it.fix)),
   )
+}
+
+// Routes are compared by this, and the least is the best.
+pub fn standing(
+  forecast: Forecast,
+  options: Options,
+  fixes: [FixId],
+) -> (Int, (Int, Int, Int, Int)) {
+  (-forecast.reached(fixes), price(options, fixes))
 }
 
 // Whether `fixes` bring up every scene that the `others` would.
@@ -46,37 +57,76 @@ pub data Found { fixes: List<FixId>, is_best: Bool }
 // Improves on `first`. It's quickest if the options that cost most come first.
 pub fn search(forecast: Forecast, options: Options, first: [FixId], effort: Int) -> Found {
   spec all = options.map(it => it.fix)
-  proved require are_among(first, all) and does_as_well(forecast, first, all)
+  proved require are_among(first, all)
 
-  claim are_among(result.fixes, all) and does_as_well(forecast, result.fixes, all)
-  claim price(options, result.fixes) <= price(options, first)
+  claim are_among(result.fixes, all)
+  claim standing(forecast, options, result.fixes) <= standing(forecast, options, first)
   claim if options.size <= 12 { result.is_best }
   claim if result.is_best {
     every rival: List<FixId> {
-      if are_among(rival, all) and does_as_well(forecast, rival, all) {
-        price(options, result.fixes) <= price(options, rival)
+      if are_among(rival, all) {
+        standing(forecast, options, result.fixes) <= standing(forecast, options, rival)
       }
     }
   }
 
   fixes = options.map(it => it.fix)
-  goals = goals_of(forecast, fixes)
+  (trades, savers) = trades_and_savers(forecast, fixes)
   terms = Terms { options, budget: forecast.budget }
   var progress = Progress { best: first, effort_left: effort }
 
   // On a large board, the full search never gets back to its first choices. So this begins by
-  // seeing which of the route's fixes each other fix could replace.
+  // seeing which of the route's savers each other fix could replace.
+  goals = goals_of(forecast, first + savers)
   for fix in fixes.reversed() {
-    invariant are_among(progress.best, fixes) and meets(goals, terms.budget, progress.best)
-    invariant price(options, progress.best) <= price(options, first)
+    invariant are_among(progress.best, fixes)
+    invariant standing(forecast, options, progress.best) <= standing(forecast, options, first)
 
     if progress.best.has(fix) { continue }
-    current = fixes.filter(it => progress.best.has(it))
-    _ = progress.explore(terms, goals, [fix], current)
+    held = trades.filter(it => progress.best.has(it))
+    current = savers.filter(it => progress.best.has(it))
+    _ = progress.explore(terms, goals, held + [fix], current)
   }
 
-  is_best = progress.explore(terms, goals, [], fixes)
+  var reached = forecast.reached(progress.best)
+  is_best = progress.weigh(edit reached, forecast, terms, [], trades, savers)
   Found { fixes: progress.best, is_best }
+}
+
+pub fn trades_and_savers(forecast: Forecast, fixes: [FixId]) -> (List<FixId>, List<FixId>) {
+  trades = fixes.filter(fix => forecast.adds_time(fix))
+  (trades, fixes.filter(fix => not trades.has(fix)))
+}
+
+// The effort of timing every scene once.
+pub fn effort_of_timing(forecast: Forecast, tried: [FixId]) -> Int {
+  effort_of(forecast.scenes.sum(scene => scene.work.sum(it => it.effects.size + 3)), tried)
+}
+
+// Tries the `taken` fixes with every choice of the `trades` and the `savers`. Returns false if it
+// gave up. `reached` is how many scenes the best list has on target.
+fn Progress.weigh(
+  edit self,
+  edit reached: Int,
+  forecast: Forecast,
+  terms: Terms,
+  taken: [FixId],
+  trades: [FixId],
+  savers: [FixId],
+) -> Bool {
+  most = taken + trades + savers
+  hope = forecast.reached_at_best(taken, most)
+  if (-hope, price(terms.options, taken)) >= (-reached, price(terms.options, @best)) { return true }
+
+  if trades.is_empty() {
+    if hope > reached { (@best, reached) = (most, hope) }
+    return @explore(terms, goals_of(forecast, most), taken, savers)
+  }
+
+  if @effort_left < 0 and terms.options.size > always_searched { return false }
+  @effort_left -= 2 * effort_of_timing(forecast, most)
+  @weigh(edit reached, forecast, terms, taken, trades[1..], savers)
+    and @weigh(edit reached, forecast, terms, taken + [trades[0]], trades[1..], savers)
 }
 
 // One side of a scene, which has to fit in the budget. `size` is the steps that it takes to time.
@@ -163,7 +213,8 @@ spec fn Terms.is_unbeaten(
   }
 }
 
-// Tries the `taken` fixes with every choice of the `open` ones. Returns false if it gave up.
+// Tries the `taken` fixes with every choice of the `open` ones, which are savers. Returns false if
+// it gave up.
 fn Progress.explore(edit self, terms: Terms, goals: [Goal], taken: [FixId], open: [FixId]) -> Bool {
   claim terms.is_sound(@best, old @best, goals, taken, open)
   claim if result { terms.is_unbeaten(@best, goals, taken, open) }

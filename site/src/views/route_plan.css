@@ -15,6 +15,9 @@ li::before { content: counter(step); border-radius: 50%; background: var(--ghost
 .pips i { width: 0.8rem; height: 0.8rem; border-radius: 50%; background: var(--ghost); }
 .pips .on { background: color-mix(in oklab, var(--good) 45%, transparent); }
 .pips .new { background: var(--good); }
+.pips .lost { background: var(--over); }
+.loses { color: var(--over); }
+small.loses { display: block; }
 
 .shortfall { margin: 0; padding-inline-start: 0.7rem; border-inline-start: 3px solid var(--side); font-size: 0.875rem; }
 

@@ -1,4 +1,4 @@
-// The suggested route to the target, and the scenes that it can't reach.
+// The suggested route to the target, and the scenes that it leaves slow.
 import icons { Icon }
 import ../rules/fix { Loss, Tenths }
 import ../rules/route { Route, Shortfall, Step, plan_route }
@@ -20,7 +20,7 @@ pub view RoutePlan() {
 
   <div class="intro">
     <p class="lead">
-      "Enough fixes for every scene that can reach the target, with none to spare. It avoids visual loss first, and then takes the fewest days."
+      "The fixes that put the most scenes on target, with none to spare. It then avoids visual loss, and then takes the fewest days."
     </p>
     <div class="segmented" role="group" aria-label="Visual loss to allow">
       for loss in Loss.all {
@@ -30,19 +30,24 @@ pub view RoutePlan() {
       }
     </div>
   </div>
+  if not @route.is_best {
+    <p class="alert warning">
+      "There were too many routes to try them all. This is the best that was found, and there may be a better one."
+    </p>
+  }
   if @route.steps.last() is some(last) {
     <Steps route={@route} last={last}/>
   } else {
     <p class="sheet empty">{why_no_steps(@route)}</p>
   }
-  if not @route.shortfalls.is_empty() {
-    <section class="sheet">
-      <h2>"Out of reach, even with every fix that's allowed"</h2>
-      for shortfall in @route.shortfalls key (shortfall.scene, shortfall.side) {
-        <ShortfallLine shortfall={shortfall}/>
-      }
-    </section>
-  }
+  <Shortfalls
+    heading="Left slow by this route"
+    shortfalls={@route.shortfalls.filter(it => not it.is_out_of_reach)}
+  />
+  <Shortfalls
+    heading="Out of reach, even with every fix that's allowed"
+    shortfalls={@route.shortfalls.filter(it => it.is_out_of_reach)}
+  />
 }
 
 fn why_no_steps(route: Route) -> Str {
@@ -50,10 +55,15 @@ fn why_no_steps(route: Route) -> Str {
     return "Add some scenes and fixes, and a route will appear here."
   }
 
-  if route.shortfalls.is_empty() {
-    "Every scene is on target. Ship it!"
+  if route.shortfalls.is_empty() { return "Every scene is on target. Ship it!" }
+  if route.shortfalls.all(it => it.is_out_of_reach) {
+    return "These fixes can't bring up another scene."
+  }
+
+  if route.is_best {
+    "These fixes can't put more scenes on target than there are today."
   } else {
-    "These fixes can't bring up another scene."
+    "No route was found that puts more scenes on target than there are today."
   }
 }
 
@@ -71,11 +81,6 @@ view Steps(route: Route, last: Step) {
         <Icon name={icons.flask_conical}/> "Try this route"
       </button>
     </header>
-    if not route.is_best {
-      <p class="alert warning">
-        "There were too many routes to try them all. This is the best that was found, and there may be a better one."
-      </p>
-    }
     <ol>
       for step in route.steps { <StepRow step={step} total={last.ends}/> }
     </ol>
@@ -103,6 +108,7 @@ view StepRow(step: Step, total: Tenths) {
           <i
             class.on={step.on_target.has(scene.id)}
             class.new={step.gained.has(scene.id)}
+            class.lost={step.lost.has(scene.id)}
             data-tip={scene.name}
           ></i>
         }
@@ -114,16 +120,33 @@ view StepRow(step: Step, total: Tenths) {
           "+ {state.forecast.names(step.gained).join(", ")}"
         }
       </small>
+      if not step.lost.is_empty() {
+        <small class="loses">"− Loses {state.forecast.names(step.lost).join(", ")}"</small>
+      }
     </div>
   </li>
 }
 
-view ShortfallLine(shortfall: Shortfall) {
+view Shortfalls(heading: Str, shortfalls: List<Shortfall>) {
+  if shortfalls.is_empty() { return }
+
+  today = state.forecast.on_target([])
+
+  <section class="sheet">
+    <h2>{heading}</h2>
+    for shortfall in shortfalls key (shortfall.scene, shortfall.side) {
+      <ShortfallLine shortfall={shortfall} is_lost={today.has(shortfall.scene)}/>
+    }
+  </section>
+}
+
+view ShortfallLine(shortfall: Shortfall, is_lost: Bool) {
   scene = state.board.scenes.get(shortfall.scene) else return
   cost = state.board.costs.get(shortfall.largest) else return
 
   <p class="shortfall" data-side={shortfall.side.name}>
     <b>"{scene.name} "</b>
+    if is_lost { <span class="loses">"is lost, "</span> "and " }
     "needs another {ms(shortfall.over)} off {shortfall.side.name}. The largest cost left there is {cost.name}, at {ms(shortfall.largest_time)}."
   </p>
 }

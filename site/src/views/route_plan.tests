@@ -4,6 +4,7 @@ import ../rules/example { four_slow_scenes, guessed, shadows, small_board }
 import ../rules/fix { Fix }
 import ../rules/plain { generate_port }
 import ../rules/sample
+import ../rules/trade_offs { board_with, cache, cull, docks_with, sleep_fix }
 
 with test_tabs
 
@@ -62,11 +63,55 @@ test "the sample's routes are the best that there are" {
   expect not tab.has_text(css("main"), "there may be a better one")
 }
 
+test "a route that can't have every scene takes the quickest way to the most, and lists the rest" {
+  tab = open_with(board_with([cull(), cache()]))
+  tab.click("Route")
+  expect tab.texts(css("main h2"))
+    == ["1 fix and 1 day to have 2 of 3 scenes on target", "Left slow by this route"]
+  expect tab.texts(css(".what > b")) == ["Cache"]
+  expect tab.texts(css(".shortfall")) == [
+    "Town needs another 1.60 ms off drawing. The largest cost left there is Shadows, at 21.60 ms.",
+  ]
+}
+
+test "a route says which scenes it loses" {
+  tab = open_with(board_with([cull(), cache(days: 3)]))
+  tab.click("Route")
+  expect tab.texts(css(".what > b")) == ["Cull"]
+  expect tab.texts(css(".gain small")) == ["+ Town, Cave", "− Loses Field"]
+  expect tab.texts(css(".shortfall")) == [
+    "Field is lost, and needs another 1.00 ms off logic. The largest cost left there is AI, at 21.00 ms.",
+  ]
+}
+
+test "a later step can win back a scene that an earlier one lost" {
+  tab = open_with(board_with([cull(), cache(days: each(1, 3)), sleep_fix()]))
+  tab.click("Route")
+  expect tab.texts(css("main h2")) == ["2 fixes and 6 days to have 3 of 3 scenes on target"]
+  expect tab.texts(css(".what > b")) == ["Cull", "Sleep"]
+  expect tab.texts(css(".gain small")) == ["+ Town, Cave", "− Loses Field", "+ Field"]
+}
+
+test "a route with no steps still lists the scenes that are slow" {
+  tab = open_with(docks_with([cull(), sleep_fix()]))
+  tab.click("Route")
+  expect tab.is_visible("These fixes can't put more scenes on target than there are today.")
+  expect tab.count(css(".what")) == 0 and tab.texts(css(".shortfall b")) == ["Docks", "Docks"]
+}
+
 // `stet profile` on this test shows how long Route takes to open.
 test "with 80 fixes, 40 scenes and 16 costs, the search gives up and says so" {
   set_time_limit(120s)
   tab = open_with(generate_port(1).board())
   tab.click("Route")
   expect tab.has_text(css("main h2"), "to have 40 of 40 scenes on target")
+  expect tab.has_text(css("main"), "there may be a better one")
+}
+
+test "it does so too if half of those fixes add time" {
+  set_time_limit(120s)
+  tab = open_with(generate_port(1).with_trades(1, 50, 100).board())
+  tab.click("Route")
+  expect tab.has_text(css("main h2"), "of 40 scenes on target")
   expect tab.has_text(css("main"), "there may be a better one")
 }

@@ -2,7 +2,7 @@
 // of its costs, so a question doesn't have to search the fixes again.
 import ./board { Board, Cost, Fps, Scene, only_moves }
 import ./fix { Fix, SceneId }
-import ./frame { CostId, FixId, Frame, Effect, Side, Time, Work, frame_of, side_at_best }
+import ./frame { CostId, FixId, Frame, Effect, Side, Time, Work, fits_at_best, frame_of }
 
 // A Map has no more costs than this, so their times can't overflow when they're added up.
 pub data Load { key id: SceneId, name: Text, work: List<Work> } where work.size < 1 << 32
@@ -63,7 +63,7 @@ spec fn effects_in(fixes: [MapEntry<FixId, Fix>], scene: SceneId, cost: CostId) 
   earlier = effects_in(fixes[..fixes.size - 1], scene, cost)
   if not last.value.applies_to(scene) { return earlier }
   cut = last.value.cuts.get(cost) else return earlier
-  earlier + [Effect { fix: last.key, is_merged: last.value.stage == :merged, change: cut.change() }]
+  earlier + [Effect(last.key, last.value.stage == :merged, cut.change())]
 }
 
 fn effects_on(fixes: Map<FixId, Fix>, scene: SceneId, cost: CostId) -> List<Effect> {
@@ -73,8 +73,7 @@ fn effects_on(fixes: Map<FixId, Fix>, scene: SceneId, cost: CostId) -> List<Effe
     fixes.get(effect.fix) is some(fix)
       and fix.applies_to(scene)
       and fix.cuts.get(cost) is some(cut)
-      and effect.change == cut.change()
-      and effect.is_merged == (fix.stage == :merged)
+      and effect == Effect(effect.fix, fix.stage == :merged, cut.change())
   }
 
   claim every later in 0..result.size {
@@ -90,7 +89,7 @@ fn effects_on(fixes: Map<FixId, Fix>, scene: SceneId, cost: CostId) -> List<Effe
   var effects = List<Effect>()
   for id, fix in fixes {
     if fix.applies_to(scene) and fix.cuts.get(cost) is some(cut) {
-      effects.push(Effect { fix: id, is_merged: fix.stage == :merged, change: cut.change() })
+      effects.push(Effect(id, fix.stage == :merged, cut.change()))
     }
   }
 
@@ -143,10 +142,9 @@ pub fn Forecast.reached(self, tried: [FixId]) -> Int {
 
 // No list reaches more than this, if it has all of the `fewest` fixes and only some of the `most`.
 pub fn Forecast.reached_at_best(self, fewest: [FixId], most: [FixId]) -> Int {
-  @scenes.count(scene => {
-    side_at_best(scene.work, :logic, fewest, most) <= @budget
-      and side_at_best(scene.work, :drawing, fewest, most) <= @budget
-  })
+  proved require every fix in fewest { most.has(fix) }
+
+  @scenes.count(scene => fits_at_best(scene.work, @budget, fewest, most))
 }
 
 // How many scenes would be slow, and by how much in all.

@@ -27,12 +27,22 @@ expect Share { kept: 1, whole: 3 }.percent_off() == 67
 
 pub type Change = keeps(Share) | adds(Time)
 
-pub fn Change.added(self) -> Time {
-  if self is :adds(time) { time } else { 0 }
-}
+// What one fix does to one cost. The change is laid out flat, since it's read millions of times.
+pub data Effect { fix: FixId, is_merged: Bool, kept: Time, whole: Time, added: Time }
+  where kept <= whole and whole > 0
 
-// What one fix does to one cost.
-pub data Effect { fix: FixId, is_merged: Bool, change: Change }
+pub fn Effect.new(fix: FixId, is_merged: Bool, change: Change) -> Effect {
+  claim (result.fix, result.is_merged) == (fix, is_merged)
+  claim match change {
+    :keeps(share) => (result.kept, result.whole, result.added) == (share.kept, share.whole, 0)
+    :adds(time) => (result.kept, result.whole, result.added) == (1, 1, time)
+  }
+
+  match change {
+    :keeps(Share { kept, whole }) => Effect { fix, is_merged, kept, whole, added: 0 }
+    :adds(added) => Effect { fix, is_merged, kept: 1, whole: 1, added }
+  }
+}
 
 // One cost in one scene, with the effects of all the fixes that act on it. `time` is what the team
 // entered, before any of them.
@@ -41,7 +51,18 @@ pub data Work { key cost: CostId, side: Side, time: Time, effects: List<Effect> 
 pub data Frame { logic: Int, drawing: Int }
 
 // A merged fix always counts. Any other counts only if it's among those that are `tried`.
-fn Effect.counts(self, tried: [FixId]) -> Bool { @is_merged or tried.has(@fix) }
+fn Effect.counts(self, tried: [FixId]) -> Bool {
+  claim result == (@is_merged or tried.has(@fix))
+
+  if @is_merged { return true }
+
+  // Most of a route's time goes here, and a browser runs this loop faster than it does `has`.
+  for fix in tried {
+    if fix == @fix { return true }
+  }
+
+  false
+}
 
 // Each fix shrinks what the others have left, so two that halve a cost leave a quarter of it.
 spec fn compounded(amount: Int, effects: [Effect], tried: [FixId]) -> Int {
@@ -49,9 +70,8 @@ spec fn compounded(amount: Int, effects: [Effect], tried: [FixId]) -> Int {
 
   last = effects.last() else return amount
   left = compounded(amount, effects[..effects.size - 1], tried)
-  :keeps(share) = last.change else return left
   if not last.is_merged and not tried.has(last.fix) { return left }
-  left * share.kept / share.whole
+  left * last.kept / last.whole
 }
 
 // What the savings leave of the time that was entered.
@@ -63,7 +83,7 @@ spec fn Work.left(self, tried: [FixId]) -> Int {
 }
 
 spec fn added_by(effects: [Effect], tried: [FixId]) -> Int {
-  effects.sum(it => if it.is_merged or tried.has(it.fix) { it.change.added() } else { 0 })
+  effects.sum(it => if it.is_merged or tried.has(it.fix) { it.added } else { 0 })
 }
 
 pub fn Work.time_with(self, tried: [FixId]) -> Int {
@@ -76,6 +96,7 @@ pub fn Work.time_with(self, tried: [FixId]) -> Int {
 
 // The least that the cost could take, with all of the `fewest` fixes and any others of the `most`.
 pub fn Work.time_at_best(self, fewest: [FixId], most: [FixId]) -> Int {
+  proved require every fix in fewest { most.has(fix) }
   claim result == @left(most) + added_by(@effects, fewest)
 
   var left: Int = @time * fine_steps, added = 0
@@ -83,17 +104,23 @@ pub fn Work.time_at_best(self, fewest: [FixId], most: [FixId]) -> Int {
     invariant left == compounded(@time * fine_steps, @effects[..at], most)
     invariant added == added_by(@effects[..at], fewest)
 
-    match effect.change {
-      :keeps(share) => if effect.counts(most) { left = left * share.kept / share.whole }
-      :adds(time) => if effect.counts(fewest) { added += time }
-    }
+    if not effect.counts(most) { continue }
+    left = left * effect.kept / effect.whole
+    if effect.added > 0 and effect.counts(fewest) { added += effect.added }
   }
 
   (left + fine_steps / 2) / fine_steps + added
 }
 
-pub fn side_at_best(work: [Work], side: Side, fewest: [FixId], most: [FixId]) -> Int {
-  work.sum(it => if it.side == side { it.time_at_best(fewest, most) } else { 0 })
+// If this is false, the scene is slow with every list that has all of the `fewest` fixes and only
+// some of the `most`.
+pub fn fits_at_best(work: [Work], budget: Int, fewest: [FixId], most: [FixId]) -> Bool {
+  proved require every fix in fewest { most.has(fix) }
+
+  Side.all.all(
+    side => work.sum(it => if it.side == side { it.time_at_best(fewest, most) } else { 0 })
+      <= budget
+  )
 }
 
 pub fn Work.time_on(self, side: Side, tried: [FixId]) -> Int {
@@ -139,7 +166,7 @@ pub fn Frame.waits_for(self, side: Side) -> Bool {
 }
 
 pub fn adds_time(work: [Work], fix: FixId) -> Bool {
-  work.any(it => it.effects.any(effect => effect.fix == fix and effect.change.added() > 0))
+  work.any(it => it.effects.any(effect => effect.fix == fix and effect.added > 0))
 }
 
 // Whether `more` is the `fewer` fixes along with some that add no time.
@@ -150,9 +177,9 @@ pub spec fn only_saves_more(work: [Work], fewer: [FixId], more: [FixId]) -> Bool
 
 // If a fix was measured taking a cost from one time to a shorter one, the forecast for a cost of
 // that size is just what was measured.
-pub proof fn share_comes_true(work: Work, effect: Effect, share: Share) {
-  require work.effects == [effect] and effect.change == :keeps(share) and work.time == share.whole
-  claim work.time_with([effect.fix]) == share.kept
+pub proof fn share_comes_true(work: Work, fix: FixId, share: Share) {
+  require work.effects == [Effect(fix, false, :keeps(share))] and work.time == share.whole
+  claim work.time_with([fix]) == share.kept
 }
 
 // A cost that no fix has reached takes just the time that was entered.
@@ -245,7 +272,8 @@ pub spec fn count_alike(
   other_tried: [FixId],
 ) -> Bool {
   effects.size == other.size and every at in 0..effects.size {
-    effects[at].change == other[at].change
+    (effects[at].kept, effects[at].whole, effects[at].added)
+        == (other[at].kept, other[at].whole, other[at].added)
       and effects[at].counts(tried) == other[at].counts(other_tried)
   }
 }

@@ -2,7 +2,7 @@ const first = FixId(1)
 const second = FixId(2)
 
 fn keeping(percent: Time, fix: FixId, is_merged: Bool = false) -> Effect {
-  Effect { fix, is_merged, change: :keeps(Share { kept: percent, whole: 100 }) }
+  Effect(fix, is_merged, :keeps(Share { kept: percent, whole: 100 }))
 }
 
 fn taking(time: Time, side: Side, effects: [Effect]) -> Work {
@@ -45,7 +45,7 @@ test "the bottleneck shifts when the slower side drops below the other" {
 }
 
 test "no saving shrinks added time, whichever fix comes first" {
-  effects = [Effect { fix: first, is_merged: false, change: :adds(200) }, keeping(50, second)]
+  effects = [Effect(first, false, :adds(200)), keeping(50, second)]
   ai = taking(1900, :logic, each(effects, effects.reversed()))
   expect ai.time_with([first]) == 2100 and ai.time_with([second]) == 950
   expect ai.time_with([first, second]) == 1150

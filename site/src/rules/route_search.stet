@@ -5,7 +5,7 @@
 // More of those never hurt, so it's then known which scenes can be reached.
 import ./fix { Days, Loss }
 import ./forecast { Forecast }
-import ./frame { FixId, Side, Work, frame_of }
+import ./frame { FixId, Side, Work, fits_at_best, frame_of }
 
 // With this many fixes to choose from, or fewer, the search never gives up.
 const always_searched = 12
@@ -89,7 +89,8 @@ pub fn search(forecast: Forecast, options: Options, first: [FixId], effort: Int)
   }
 
   var reached = forecast.reached(progress.best)
-  is_best = progress.weigh(edit reached, forecast, terms, [], trades, savers)
+  hopes = forecast.scenes.map(scene => Hope { work: scene.work })
+  is_best = progress.weigh(edit reached, Trading { forecast, terms, savers }, hopes, [], trades)
   Found { fixes: progress.best, is_best }
 }
 
@@ -103,30 +104,37 @@ pub fn effort_of_timing(forecast: Forecast, tried: [FixId]) -> Int {
   effort_of(forecast.scenes.sum(scene => scene.work.sum(it => it.effects.size + 3)), tried)
 }
 
-// Tries the `taken` fixes with every choice of the `trades` and the `savers`. Returns false if it
+// A scene that may yet be on target.
+data Hope { work: [Work] }
+
+data Trading { forecast: read Forecast, terms: read Terms, savers: [FixId] }
+
+// Tries the `taken` fixes with every choice of the `trades` and the savers. Returns false if it
 // gave up. `reached` is how many scenes the best list has on target.
 fn Progress.weigh(
   edit self,
   edit reached: Int,
-  forecast: Forecast,
-  terms: Terms,
+  trading: Trading,
+  hopes: [Hope],
   taken: [FixId],
   trades: [FixId],
-  savers: [FixId],
 ) -> Bool {
+  Trading { forecast, terms, savers } = trading
   most = taken + trades + savers
-  hope = forecast.reached_at_best(taken, most)
-  if (-hope, price(terms.options, taken)) >= (-reached, price(terms.options, @best)) { return true }
+  left = hopes.filter(hope => fits_at_best(hope.work, terms.budget, taken, most))
+  if (-left.size, price(terms.options, taken)) >= (-reached, price(terms.options, @best)) {
+    return true
+  }
 
   if trades.is_empty() {
-    if hope > reached { (@best, reached) = (most, hope) }
+    if left.size > reached { (@best, reached) = (most, left.size) }
     return @explore(terms, goals_of(forecast, most), taken, savers)
   }
 
   if @effort_left < 0 and terms.options.size > always_searched { return false }
   @effort_left -= 2 * effort_of_timing(forecast, most)
-  @weigh(edit reached, forecast, terms, taken, trades[1..], savers)
-    and @weigh(edit reached, forecast, terms, taken + [trades[0]], trades[1..], savers)
+  @weigh(edit reached, trading, left, taken, trades[1..])
+    and @weigh(edit reached, trading, left, taken + [trades[0]], trades[1..])
 }
 
 // One side of a scene, which has to fit in the budget. `size` is the steps that it takes to time.

@@ -54,8 +54,8 @@ pub fn first_route(forecast: Forecast, options: Options, edit effort: Int) -> Li
 
   fixes = options.map(it => it.fix)
   var best = essentials(forecast, fixes)
-  (trades, savers) = trades_and_savers(forecast, fixes)
-  if not trades.is_empty() {
+  if forecast.reached(best) < forecast.reached_at_best([], fixes) {
+    (trades, savers) = trades_and_savers(forecast, fixes)
     chosen = scout(forecast, trades, savers, edit effort)
     scouted = essentials(forecast, fixes.filter(fix => chosen.has(fix)))
     if standing(forecast, options, scouted) < standing(forecast, options, best) { best = scouted }

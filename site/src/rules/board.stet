@@ -1,7 +1,7 @@
 // All that a team has entered, and the changes that they can make to it. Nothing here is worked out
 // from anything else: merging a fix leaves the scenes' times as they were entered.
 import json { Json }
-import ./fix { Fix, Ms, Name, SceneId, Stage, Tenths }
+import ./fix { Cut, Fix, Ms, Name, SceneId, Stage, Tenths }
 import ./first_layout { BoardV1 }
 import ./frame { CostId, FixId, Side }
 
@@ -47,6 +47,12 @@ pub type Board {
   claim every _, scene in @scenes {
     every cost, _ in scene.times { @costs.has(cost) }
   }
+  // A fix has measurements only for scenes that are on the board, and that it applies to.
+  claim every _, fix in @fixes {
+    every _, cut in fix.cuts {
+      every scene, _ in cut.in_scenes { @scenes.has(scene) and fix.applies_to(scene) }
+    }
+  }
   // Ids aren't used twice, so nothing new replaces something old.
   claim every id, _ in @costs { Int(id) < @next_id }
   claim every id, _ in @scenes { Int(id) < @next_id }
@@ -91,7 +97,16 @@ fn Scene.within(self, costs: Map<CostId, Cost>) -> Scene {
 }
 
 fn fix_within(fix: Fix, scenes: Map<SceneId, Scene>) -> Fix {
-  Fix { ..fix, only_in: fix.only_in.map(chosen => chosen.filter(scene => scenes.has(scene))) }
+  var kept = Fix {
+    ..fix,
+    only_in: fix.only_in.map(chosen => chosen.filter(scene => scenes.has(scene))),
+  }
+
+  for _, edit cut in kept.cuts {
+    cut.in_scenes.retain((scene, _) => scenes.has(scene) and fix.applies_to(scene))
+  }
+
+  kept
 }
 
 // Whether `held` is the scene or fix that was `given`, as far as this board's costs and scenes go.
@@ -101,9 +116,20 @@ pub spec fn Board.holds_scene(self, held: Scene, given: Scene) -> Bool {
 }
 
 spec fn Board.holds_fix(self, held: Fix, given: Fix) -> Bool {
-  held == Fix { ..given, only_in: held.only_in }
+  held == Fix { ..given, only_in: held.only_in, cuts: held.cuts }
+    and (every cost, _ in held.cuts { given.cuts.has(cost) })
+    and (every cost, cut in given.cuts {
+      held.cuts.get(cost) is some(kept) and @holds_cut(kept, cut, given)
+    })
     and (held.only_in is none) == (given.only_in is none)
     and every scene, _ in @scenes { held.applies_to(scene) == given.applies_to(scene) }
+}
+
+spec fn Board.holds_cut(self, held: Cut, given: Cut, fix: Fix) -> Bool {
+  (held.estimate, held.measurement) == (given.estimate, given.measurement)
+    and every scene, _ in @scenes {
+      not fix.applies_to(scene) or held.in_scenes.get(scene) == given.in_scenes.get(scene)
+    }
 }
 
 // Whether a scene is as it was `seen`, but for any cost that has been deleted since.
@@ -193,16 +219,18 @@ fn Board.renumbered(self, first_id: Int) -> Board {
 // These two leave out a cost or a scene that has been deleted, which only the archive can name.
 fn with_ids(fix: Fix, costs: Map<CostId, CostId>, scenes: Map<SceneId, SceneId>) -> Fix {
   only_in = fix.only_in.map(chosen => chosen.filter_map(scene => scenes.get(scene)))
-  Fix { ..fix, cuts: rekeyed(fix.cuts, costs), only_in }
+  var cuts = rekeyed(fix.cuts, costs)
+  for _, edit cut in cuts { cut.in_scenes = rekeyed(cut.in_scenes, scenes) }
+  Fix { ..fix, cuts, only_in }
 }
 
-fn rekeyed<T: Copy + Owned>(
-  by_cost: Map<CostId, T>,
-  new_ids: Map<CostId, CostId>,
-) -> Map<CostId, T> {
-  var renamed = Map<CostId, T>()
-  for cost, value in by_cost {
-    if new_ids.get(cost) is some(id) { renamed[id] = value }
+fn rekeyed<Id: Key + Copy + Owned, T: Copy + Owned>(
+  by_id: Map<Id, T>,
+  new_ids: Map<Id, Id>,
+) -> Map<Id, T> {
+  var renamed = Map<Id, T>()
+  for was, value in by_id {
+    if new_ids.get(was) is some(id) { renamed[id] = value }
   }
 
   renamed
@@ -249,8 +277,11 @@ pub fn Board.add_scene(edit self, scene: Scene) -> ignorable SceneId {
   claim @scenes.get(result) is some(added) and @holds_scene(added, scene)
   claim every id, other in old @scenes { id != result and @scenes.get(id) == other }
 
-  // Only the fixes that are for every scene reach a new one.
-  claim every _, fix in @fixes { fix.applies_to(result) == (fix.only_in is none) }
+  // Only the fixes that are for every scene reach a new one, and none has measured it.
+  claim every _, fix in @fixes {
+    fix.applies_to(result) == (fix.only_in is none) and not fix.is_measured_in(result)
+  }
+
   claim identical(self, Board { ..old self, scenes: @scenes, next_id: @next_id })
 
   id = SceneId(@take_id())
@@ -296,7 +327,7 @@ pub fn Board.set_time(edit self, id: SceneId, cost: CostId, time: Ms) {
   if @costs.has(cost) and edit @scenes.get(id) is some(scene) { scene.times[cost] = time }
 }
 
-// A fix that was only for this scene is left applying to none.
+// The scene's measurements go with it. A fix that was only for this scene is left applying to none.
 pub fn Board.remove_scene(edit self, id: SceneId) {
   claim not @scenes.has(id)
   claim identical(self, Board { ..old self, scenes: @scenes, fixes: @fixes })
@@ -308,6 +339,7 @@ pub fn Board.remove_scene(edit self, id: SceneId) {
   @scenes.retain((other, _) => other != id)
   for _, edit fix in @fixes {
     if edit fix.only_in is some(chosen) { chosen.retain(other => other != id) }
+    for _, edit cut in fix.cuts { cut.in_scenes.retain((other, _) => other != id) }
   }
 }
 

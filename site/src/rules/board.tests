@@ -1,4 +1,5 @@
 import ./plain
+import ./trade_offs { board_with, measured_cache, town }
 import ./example {
   ai, cave, docks, flat_water, guessed, lazy_ai, small_board, small_shadows, water,
 }
@@ -48,7 +49,10 @@ test "a board reads back from JSON, unless it breaks a rule" {
 test "a file can't merge a fix with no costs, or name a cost or a scene that isn't there" {
   text = json.encode(small_board())
   (part, damaged) = each(
-    (`"idea","cuts":[[4,{"stet_version":2,"estimate":{"takes_off":50}}]]`, `"merged","cuts":[]`),
+    (
+      `"idea","cuts":[[4,{"stet_version":2,"estimate":{"takes_off":50},"in_scenes":[]}]]`,
+      `"merged","cuts":[]`,
+    ),
     (`[4,10.00]`, `[13,10.00]`),
     (`"days":0.5`, `"only_in":[5,13]`),
   )
@@ -81,10 +85,16 @@ fn times_of(board: Board) -> List<(Text, List<Ms>)> {
   board.scenes.map((_, scene) => (scene.name, board.costs.map((cost, _) => scene.time(cost))))
 }
 
-fn fixes_of(board: Board, fixes: [Fix]) -> List<(Fix, List<(Int?, fix.Cut)>, List<Int>?)> {
+fn fixes_of(
+  board: Board,
+  fixes: [Fix],
+) -> List<(Fix, List<(Int?, fix.Cut, List<fix.Measurement?>)>, List<Int>?)> {
   fixes.map(it => {
     cuts = it.cuts
-      .map((cost, cut) => (board.costs.keys().find(cost), cut))
+      .map((cost, cut) => {
+        own = board.scenes.keys().map(scene => copy cut.in_scenes.get(scene))
+        (board.costs.keys().find(cost), Cut { ..cut, in_scenes: Map() }, own)
+      })
       .filter(cut => cut.0 is not none)
     only_in = it.only_in.map(chosen => chosen.filter_map(scene => board.scenes.keys().find(scene)))
     (Fix { ..it, cuts: Map(), only_in: none }, cuts, only_in)
@@ -92,7 +102,7 @@ fn fixes_of(board: Board, fixes: [Fix]) -> List<(Fix, List<(Int?, fix.Cut)>, Lis
 }
 
 test "a board that replaces another has all that it had" (seed: u64, has_archive: Bool) {
-  var next = plain.generate(seed).board()
+  var next = plain.generate_mixed(seed).board()
   if has_archive { next.archive_merged() }
   next.remove_scene(next.scenes.key_at(0))
 
@@ -111,4 +121,31 @@ test "a board that replaces another has all that it had" (seed: u64, has_archive
 test "any board reads back from its export" (board: Board) {
   set_time_limit(120s)
   expect json.try_decode<Board>(json.pretty(json.encode(board))) == board
+}
+
+test "a board with added times and scenes' own measurements reads back from its export" (
+  seed: u64,
+) {
+  board = plain.generate_mixed(seed).board()
+  expect json.try_decode<Board>(json.pretty(json.encode(board))) == board
+}
+
+test "a file can't have a measurement for a scene that isn't there, or that its fix leaves out" {
+  text = json.encode(board_with([measured_cache()]))
+  (part, damaged) =
+    each((`"in_scenes":[[3,`, `"in_scenes":[[7,`), (`"days":`, `"only_in":[4,5],"days":`))
+  expect json.try_decode<Board>(text) is not none
+  expect json.try_decode<Board>(text.replace(part, damaged)) is none
+}
+
+test "a scene's measurements go when it's deleted, or when the fix is saved without it" {
+  var board = board_with([measured_cache()])
+  id = board.fixes.key_at(0)
+  if each("deleted", "left out") == "deleted" {
+    board.remove_scene(town)
+  } else {
+    board.replace_fix(id, measured_cache(), Fix { ..measured_cache(), only_in: [trade_offs.field] })
+  }
+
+  expect board.fixes[id].cuts.value_at(0).in_scenes.keys() == [trade_offs.field]
 }

@@ -10,6 +10,9 @@ pub table Direction | label: Str {
   adds              | "Adds"
 }
 
+// The two fields of a measurement.
+pub data Timing { before: TimeEntry = TimeEntry {}, after: TimeEntry = TimeEntry {} }
+
 pub data CutDraft {
   key row: Int,
   cost: CostId,
@@ -17,8 +20,9 @@ pub data CutDraft {
   direction: Direction = :takes_off,
   percent: Percent? = none,
   added: TimeEntry = TimeEntry {},
-  before: TimeEntry = TimeEntry {},
-  after: TimeEntry = TimeEntry {},
+  other_scenes: Timing = Timing {},
+  // A scene that's unticked keeps its typing here, but that isn't shown or saved.
+  in_scenes: Map<SceneId, Timing> = Map(),
 }
 
 pub data FixDraft {
@@ -44,29 +48,62 @@ pub table Problem   | message: Str {
   no_days           | "Say how many days of work it needs."
 }
 
-spec fn CutDraft.shows(self, cost: CostId, cut: Cut) -> Bool {
-  (@cost, @before.time, @after.time) == (cost, cut.measurement?.before, cut.measurement?.after)
+// A problem with one scene's measurement, in one of the form's rows.
+pub data SceneProblem { row: Int, cost: CostId, scene: SceneId, problem: Problem }
+
+pub fn Timing.is_whole(self) -> Bool { @before.time is not none and @after.time is not none }
+
+spec fn Timing.is_blank(self) -> Bool { @shows(none) }
+
+spec fn Timing.shows(self, measurement: Measurement?) -> Bool {
+  (@before.time, @after.time) == (measurement?.before, measurement?.after)
     and not (@before.is_refused() or @after.is_refused())
+}
+
+fn timing_of(measurement: Measurement?) -> Timing {
+  claim result.shows(measurement)
+
+  Timing { before: entry_of(measurement?.before), after: entry_of(measurement?.after) }
+}
+
+pub fn CutDraft.timing_in(self, scene: SceneId) -> Timing { @in_scenes.get(scene) else Timing {} }
+
+// The scenes that have a row for a measurement of their own.
+pub fn FixDraft.chosen_scenes(self, board: Board) -> List<SceneId> {
+  claim every scene: SceneId {
+    result.has(scene) == (board.scenes.has(scene) and (@is_everywhere or @scenes.has(scene)))
+  }
+
+  board.scenes.keys().filter(scene => @is_everywhere or @scenes.has(scene))
+}
+
+spec fn CutDraft.shows(self, cost: CostId, cut: Cut, scenes: [SceneId]) -> Bool {
+  @cost == cost
+    and @other_scenes.shows(cut.measurement)
+    and (every scene in scenes { @timing_in(scene).shows(cut.in_scenes.get(scene)) })
     and match cut.estimate {
       :takes_off(percent) => @direction == :takes_off and @percent == percent
       :adds(time) => @direction == :adds and @added.time == time
     }
 }
 
-// Whether the form says just what the fix does. This leaves out the title and the note.
-spec fn FixDraft.shows(self, fix: Fix) -> Bool {
+// Whether the form says just what the fix does in these scenes. This leaves out the title and the
+// note.
+spec fn FixDraft.shows(self, fix: Fix, scenes: [SceneId]) -> Bool {
   (@stage, @loss) == (fix.stage, fix.loss)
     and @days == fix.days
     and (if @is_everywhere { fix.only_in is none } else { fix.only_in == @scenes })
     and @cuts.size == fix.cuts.size
-    and every at in 0..@cuts.size { @cuts[at].shows(fix.cuts.key_at(at), fix.cuts.value_at(at)) }
+    and every at in 0..@cuts.size {
+      @cuts[at].shows(fix.cuts.key_at(at), fix.cuts.value_at(at), scenes)
+    }
 }
 
 fn row_for(row: Int, cost: CostId, cut: Cut) -> CutDraft {
-  claim result.shows(cost, cut)
+  claim every scenes: List<SceneId> { result.shows(cost, cut, scenes) }
 
-  (before, after) = (entry_of(cut.measurement?.before), entry_of(cut.measurement?.after))
-  timed = CutDraft { row, cost, before, after }
+  var timed = CutDraft { row, cost, other_scenes: timing_of(cut.measurement) }
+  for scene, own in cut.in_scenes { timed.in_scenes[scene] = timing_of(own) }
   match cut.estimate {
     :takes_off(percent) => CutDraft { ..timed, percent }
     :adds(time) => CutDraft { ..timed, direction: :adds, added: entry_of(time) }
@@ -74,7 +111,8 @@ fn row_for(row: Int, cost: CostId, cut: Cut) -> CutDraft {
 }
 
 pub fn draft_of(fix: Fix) -> FixDraft {
-  claim result.shows(fix) and (result.title, result.note) == (fix.title, fix.note)
+  claim every scenes: List<SceneId> { result.shows(fix, scenes) }
+  claim (result.title, result.note) == (fix.title, fix.note)
 
   var cuts = List<CutDraft>()
   for cost, cut in fix.cuts { cuts.push(row_for(cuts.size, cost, cut)) }
@@ -103,7 +141,10 @@ pub fn FixDraft.set_scene(edit self, scene: SceneId, is_chosen: Bool) {
   if is_chosen { @scenes.push(scene) }
 }
 
-fn CutDraft.measurement(self) -> Measurement? {
+fn Timing.finish(self) -> Measurement? {
+  claim succeeds == (@is_whole() or @is_blank())
+  claim if succeeds { @shows(result) }
+
   if @before.is_refused() or @after.is_refused() { fail Problem.not_a_time }
   if @before.time is none and @after.time is none { return none }
   (some(before), some(after)) = (@before.time, @after.time) else fail Problem.half_measured
@@ -116,21 +157,36 @@ fn CutDraft.estimate(self) -> Estimate {
   :adds(@added.time else fail Problem.no_estimate)
 }
 
-pub fn CutDraft.finish(self) -> Cut { Cut { estimate: @estimate(), measurement: @measurement() } }
-
-spec fn CutDraft.is_filled_in(self, stage: Stage) -> Bool {
-  if @before.is_refused() or @after.is_refused() { return false }
-  has_estimate = if @direction == :adds { @added.time is not none } else { @percent is not none }
-  has_estimate and match (@before.time, @after.time) {
-    (some(_), some(_)) => true
-    (none, none) => stage == :idea or stage == :trying
-    else => false
+fn CutDraft.finish(self, scenes: [SceneId]) -> Cut {
+  claim succeeds == @is_filled_in(:idea, scenes)
+  claim if succeeds {
+    @shows(@cost, result, scenes) and every scene, _ in result.in_scenes { scenes.has(scene) }
   }
+
+  var cut = Cut { estimate: @estimate(), measurement: @other_scenes.finish() }
+  for scene in scenes {
+    own = @timing_in(scene).finish() catch problem {
+      fail SceneProblem { row: @row, cost: @cost, scene, problem }
+    }
+
+    if own is some(taken) { cut.in_scenes[scene] = taken }
+  }
+
+  cut
 }
 
-pub fn FixDraft.finish(self) -> Fix {
+spec fn CutDraft.is_filled_in(self, stage: Stage, scenes: [SceneId]) -> Bool {
+  has_estimate = if @direction == :adds { @added.time is not none } else { @percent is not none }
+  has_estimate
+    and (@other_scenes.is_whole()
+      or @other_scenes.is_blank() and (stage == :idea or stage == :trying))
+    and every scene in scenes { @timing_in(scene).is_whole() or @timing_in(scene).is_blank() }
+}
+
+pub fn FixDraft.finish(self, board: Board) -> Fix {
+  spec rows = @chosen_scenes(board)
   spec has_costs = not @cuts.is_empty() and every later in 0..@cuts.size {
-    @cuts[later].is_filled_in(@stage)
+    @cuts[later].is_filled_in(@stage, rows)
       and every earlier in 0..later { @cuts[earlier].cost != @cuts[later].cost }
   }
 
@@ -142,17 +198,26 @@ pub fn FixDraft.finish(self) -> Fix {
 
   // What's saved is what was typed.
   claim if succeeds {
-    @shows(result) and (result.title, result.note) == (@title.trim(), @note.trim())
+    @shows(result, rows) and (result.title, result.note) == (@title.trim(), @note.trim())
   }
 
+  // A scene that the fix is saved without keeps no measurement.
+  claim if succeeds {
+    every _, cut in result.cuts {
+      every scene, _ in cut.in_scenes { rows.has(scene) }
+    }
+  }
+
+  scenes = @chosen_scenes(board)
   title = Name.of(@title.trim()) else fail Problem.no_title
   var cuts = Map<CostId, Cut>()
   for at, cut in @cuts {
-    invariant cuts.size == at
-      and every done in 0..at { @cuts[done].shows(cuts.key_at(done), cuts.value_at(done)) }
+    invariant cuts.size == at and every done in 0..at {
+      @cuts[done].shows(cuts.key_at(done), cuts.value_at(done), scenes)
+    }
 
     if cuts.has(cut.cost) { fail Problem.repeated_cost }
-    cuts[cut.cost] = cut.finish()
+    cuts[cut.cost] = cut.finish(scenes)
   }
 
   if cuts.is_empty() { fail Problem.no_cuts }
@@ -166,12 +231,14 @@ pub fn FixDraft.finish(self) -> Fix {
 
 // Opening a fix's form and saving it gives the same fix, but for any spaces around its title or
 // note. The form asks first for a cost or a scene, if the fix has none.
-pub proof fn saves_unchanged(fix: Fix) {
-  require fix.can_be_in(fix.stage) and not fix.cuts.is_empty() and fix.only_in != []
-  claim draft_of(fix).finish() == Fix { ..fix, title: fix.title.trim(), note: fix.note.trim() }
+pub proof fn saves_unchanged(board: Board, id: FixId, fix: Fix) {
+  require identical(board.fixes.get(id), some(fix))
+    and not fix.cuts.is_empty()
+    and fix.only_in != []
+  claim draft_of(fix).finish(board) == Fix { ..fix, title: fix.title.trim(), note: fix.note.trim() }
 
   spec draft = draft_of(fix)
-  prove draft.finish().cuts.entry_list() == fix.cuts.entry_list()
+  prove draft.finish(board).cuts.entry_list() == fix.cuts.entry_list()
 }
 
 // Saves a fix over the one that its form opened, or else as a new one.
@@ -184,7 +251,10 @@ pub fn save_fix(edit board: Board, original: (FixId, Fix)?, fix: Fix) -> ignorab
 // The board's forecast with the draft as a fix that's still to be merged, and that fix's id. It's
 // none until the draft says enough to forecast from.
 pub fn FixDraft.preview(self, board: Board, id: FixId?) -> (Forecast, FixId)? {
-  fix = FixDraft { ..self, title: "Draft", stage: :idea, days: 0 }.finish() catch _ { return none }
+  fix = FixDraft { ..self, title: "Draft", stage: :idea, days: 0 }.finish(board) catch _ {
+    return none
+  }
+
   original: (FixId, Fix)? = if id is some(known) {
     (known, copy (try board.fixes.get(known)))
   } else {

@@ -57,7 +57,12 @@ pub fn Estimate.change(self) -> Change {
 
 // What a fix does to one cost. The estimate is kept once there's a measurement, but only to show
 // how good a guess it was.
-pub data Cut { estimate: Estimate, measurement: Measurement? = none }
+pub data Cut {
+  estimate: Estimate,
+  // This is for the other scenes, which have none of their own.
+  measurement: Measurement? = none,
+  in_scenes: Map<SceneId, Measurement> = Map(),
+}
 
 pub Cut is Json {
   version = 2
@@ -80,11 +85,24 @@ pub data Fix {
 
 pub Fix is Json
 
+// What the cut does in a scene that has no measurement of its own.
 pub fn Cut.change(self) -> Change {
   // A measurement replaces the estimate, which then plays no part.
   claim result == if @measurement is some(taken) { taken.change() } else { @estimate.change() }
 
   @measurement?.change() else @estimate.change()
+}
+
+pub fn Cut.change_in(self, scene: SceneId) -> Change {
+  // A scene's own measurement replaces all else there, and no other scene's plays any part.
+  claim result == if @in_scenes.get(scene) is some(own) { own.change() } else { @change() }
+
+  @in_scenes.get(scene)?.change() else @change()
+}
+
+// Whether a scene has its own measurement of any of the fix's costs.
+pub fn Fix.is_measured_in(self, scene: SceneId) -> Bool {
+  @cuts.any((_, cut) => cut.in_scenes.has(scene))
 }
 
 pub fn Fix.is_measured(self) -> Bool {

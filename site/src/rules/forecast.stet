@@ -1,7 +1,7 @@
 // A board, laid out for asking "what if?" many times. Each scene lists the effects that reach each
 // of its costs, so a question doesn't have to search the fixes again.
 import ./board { Board, Cost, Fps, Scene, only_moves }
-import ./fix { Fix, SceneId }
+import ./fix { Cut, Fix, SceneId }
 import ./frame { CostId, FixId, Frame, Effect, Side, Time, Work, fits_at_best, frame_of }
 
 // A Map has no more costs than this, so their times can't overflow when they're added up.
@@ -63,17 +63,17 @@ spec fn effects_in(fixes: [MapEntry<FixId, Fix>], scene: SceneId, cost: CostId) 
   earlier = effects_in(fixes[..fixes.size - 1], scene, cost)
   if not last.value.applies_to(scene) { return earlier }
   cut = last.value.cuts.get(cost) else return earlier
-  earlier + [Effect(last.key, last.value.stage == :merged, cut.change())]
+  earlier + [Effect(last.key, last.value.stage == :merged, cut.change_in(scene))]
 }
 
 fn effects_on(fixes: Map<FixId, Fix>, scene: SceneId, cost: CostId) -> List<Effect> {
   // Each effect is a fix's one change to this cost, so a measurement can't be counted beside its
-  // estimate.
+  // estimate, or beside another measurement.
   claim every effect in result {
     fixes.get(effect.fix) is some(fix)
       and fix.applies_to(scene)
       and fix.cuts.get(cost) is some(cut)
-      and effect == Effect(effect.fix, fix.stage == :merged, cut.change())
+      and effect == Effect(effect.fix, fix.stage == :merged, cut.change_in(scene))
   }
 
   claim every later in 0..result.size {
@@ -89,7 +89,7 @@ fn effects_on(fixes: Map<FixId, Fix>, scene: SceneId, cost: CostId) -> List<Effe
   var effects = List<Effect>()
   for id, fix in fixes {
     if fix.applies_to(scene) and fix.cuts.get(cost) is some(cut) {
-      effects.push(Effect(id, fix.stage == :merged, cut.change()))
+      effects.push(Effect(id, fix.stage == :merged, cut.change_in(scene)))
     }
   }
 
@@ -191,6 +191,17 @@ pub proof fn other_side_keeps_its_time(board: Board, fix: FixId, other: Side) {
   } by {
     frame.untouched_side_keeps_its_time(load_of(board, id, scene).work, other, [fix])
   }
+}
+
+// A scene's own measurement changes no other scene.
+pub proof fn own_measurement_stays_there(cut: Cut, measured: Cut, own: SceneId, other: SceneId) {
+  require own != other
+    and (measured.estimate, measured.measurement) == (cut.estimate, cut.measurement)
+  require every scene: SceneId {
+    scene == own or measured.in_scenes.get(scene) == cut.in_scenes.get(scene)
+  }
+
+  claim measured.change_in(other) == cut.change_in(other)
 }
 
 // Merging a fix gives each scene just the frame that was forecast for it. `move_fix` claims what

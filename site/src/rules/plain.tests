@@ -6,7 +6,13 @@ import ./fix { Cut, Estimate, Fix, Loss, Measurement, Milliseconds, SceneId, Sta
 import ./frame { CostId, FixId, Side }
 
 // The estimate is a percentage to take off, unless the cut `adds`, when it's a time.
-pub data PlainCut { cost: Int, estimate: Int, adds: Bool = false, before_and_after: (Int, Int)? }
+pub data PlainCut {
+  cost: Int,
+  estimate: Int,
+  adds: Bool = false,
+  before_and_after: (Int, Int)?,
+  by_scene: Map<Int, (Int, Int)> = Map(),
+}
 
 pub data PlainFix {
   cuts: List<PlainCut>,
@@ -54,7 +60,7 @@ fn Plain.cuts_on(self, scene: Int, cost: Int, tried: [Int]) -> List<PlainCut> {
 fn Plain.timings(self, scene: Int, cost: Int, tried: [Int]) -> List<(Int, Int)> {
   @cuts_on(scene, cost, tried).map(cut => {
     guess = if cut.adds { (0, cut.estimate) } else { (100, 100 - cut.estimate) }
-    cut.before_and_after else guess
+    cut.by_scene.get(scene) else (cut.before_and_after else guess)
   })
 }
 
@@ -161,7 +167,7 @@ pub fn Plain.board(self) -> Board {
     board.add_fix(Fix {
       title: "Fix",
       stage: plain.stage,
-      cuts: Map.of(plain.cuts, cut => (costs[cut.cost], cut.real())),
+      cuts: Map.of(plain.cuts, cut => (costs[cut.cost], cut.real(scenes))),
       only_in: plain.only_in.map(rows => rows.map(row => scenes[row])),
       days: Tenths.units(plain.tenths),
       loss: plain.loss,
@@ -171,18 +177,19 @@ pub fn Plain.board(self) -> Board {
   board
 }
 
-fn PlainCut.real(self) -> Cut {
-  measurement = @before_and_after.map(((before, after)) => {
-    Measurement { before: Milliseconds.units(before), after: Milliseconds.units(after) }
-  })
+fn timed(times: (Int, Int)) -> Measurement {
+  Measurement { before: Milliseconds.units(times.0), after: Milliseconds.units(times.1) }
+}
 
+fn PlainCut.real(self, scenes: [SceneId]) -> Cut {
   estimate: Estimate = if @adds {
     :adds(Milliseconds.units(@estimate))
   } else {
     :takes_off(@estimate)
   }
 
-  Cut { estimate, measurement }
+  in_scenes = Map.of(@by_scene.entry_list(), it => (scenes[it.key], timed(it.value)))
+  Cut { estimate, measurement: @before_and_after.map(timed), in_scenes }
 }
 
 pub fn generate(seed: u64) -> Plain {
@@ -205,7 +212,8 @@ pub fn generate(seed: u64) -> Plain {
   plain
 }
 
-// As `generate`, but on most boards some of the cuts add time.
+// As `generate`, but some scenes have their own measurements, and on most boards some cuts add
+// time.
 pub fn generate_mixed(seed: u64) -> Plain {
   var plain = generate(seed), rng = random.new(seed +% 1)
   (budget, odds) = (plain.budget(), rng.below(4))
@@ -224,6 +232,16 @@ pub fn generate_mixed(seed: u64) -> Plain {
 
       if rng.below(5) < odds and cut.before_and_after is not none {
         cut.before_and_after = generate_slower(edit rng, budget)
+      }
+
+      // Some of these are for scenes that the fix doesn't apply to, and count for nothing.
+      for scene in all_scenes.filter(_ => rng.below(4) == 0) {
+        is_slower = rng.below(5) < odds
+        cut.by_scene[scene] = if is_slower {
+          generate_slower(edit rng, budget)
+        } else {
+          (4, rng.below(4))
+        }
       }
     }
   }

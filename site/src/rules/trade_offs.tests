@@ -50,3 +50,11 @@ pub fn merged_cull() -> Fix {
 pub fn cache(days: Days = 1) -> Fix { Fix { title: "Cache", cuts: guessed(shadows, 10), days } }
 
 pub fn sleep_fix() -> Fix { Fix { title: "Sleep", cuts: guessed(ai, 50), days: 4 } }
+
+// It was measured in Town, in Field, and for the other scenes.
+pub fn measured_cache() -> Fix {
+  var cuts = measured(shadows, 10, 20, 19)
+  cuts[shadows].in_scenes[town] = Measurement { before: 24, after: 15 }
+  cuts[shadows].in_scenes[field] = Measurement { before: 12, after: 21 }
+  Fix { ..cache(), stage: :merged, cuts }
+}

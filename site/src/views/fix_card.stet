@@ -72,7 +72,7 @@ view Partner(id: FixId) {
     data-tip="Try them together"
     on.click={what_if.toggle_only(pair.fixes())}
   >
-    <Icon name={icons.link}/> 
+    <Icon name={icons.link}/>
     <span>
       "{gain} with {partner}"
       if not lost.is_empty() { <span class="lost">", but loses {lost.join(", ")}"</span> }

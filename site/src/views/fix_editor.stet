@@ -1,7 +1,7 @@
 // The form for a new fix, for changing one, and for recording its measurement.
 import icons { Icon }
 import ../dialogs
-import ../rules/draft { FixDraft, draft_of, save_fix }
+import ../rules/draft { FixDraft, Problem, SceneProblem, draft_of, save_fix }
 import ../rules/fix { Fix, Loss, Stage }
 import ../rules/frame { FixId }
 import ../state
@@ -31,13 +31,19 @@ fn delete(id: FixId) {
   if state.change(board => board.remove_fix(id)) { state.offer_undo("Deleted “{title}”.") }
 }
 
+fn message_for(found: SceneProblem) -> Text {
+  cost = state.board.costs.get(found.cost)?.name else "The cost"
+  "{cost} in {state.forecast.names([found.scene]).join("")}: {found.problem.message}"
+}
+
 pub view FixEditor(id: FixId?, stage: Stage) {
   var original = look_up(id)
   var opened = first_draft(@original, stage)
   var draft = first_draft(@original, stage)
   var problem: Text? = none
 
-  live is_measuring = stage.needs_measurement and @opened.cuts.any(cut => cut.before.time is none)
+  live is_measuring =
+    stage.needs_measurement and @opened.cuts.any(cut => cut.other_scenes.before.time is none)
   live heading = if id is none {
     "New fix"
   } else if @is_measuring {
@@ -47,8 +53,12 @@ pub view FixEditor(id: FixId?, stage: Stage) {
   }
 
   fn save() {
-    fix = @draft.finish() catch mistake {
-      @problem = mistake.message
+    fix = @draft.finish(state.board) catch mistake {
+      @problem = match mistake {
+        Problem(found) => found.message
+        SceneProblem(found) => message_for(found)
+      }
+
       return
     }
 

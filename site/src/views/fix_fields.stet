@@ -9,7 +9,7 @@ import ./time_input { TimeInput }
 import ./wording { figure, ms }
 
 pub view CutFields(edit draft: FixDraft, is_measuring: Bool) {
-  live first_unmeasured = @draft.cuts.find_where(cut => cut.before.time is none)
+  live first_unmeasured = @draft.cuts.find_where(cut => cut.other_scenes.before.time is none)
   var focused_row = if is_measuring { @first_unmeasured } else { none }
 
   <fieldset>
@@ -39,10 +39,7 @@ pub view CutFields(edit draft: FixDraft, is_measuring: Bool) {
 }
 
 view CutRow(edit cut: CutDraft, takes_focus: Bool, can_remove: Bool, on.remove) {
-  <div
-    class="cut-row"
-    class.replaced={@cut.before.time is not none and @cut.after.time is not none}
-  >
+  <div class="cut-row" class.replaced={@cut.other_scenes.is_whole()}>
     <label class="which">
       "Cost"
       <select value={edit @cut.cost}>
@@ -72,10 +69,15 @@ view CutRow(edit cut: CutDraft, takes_focus: Bool, can_remove: Bool, on.remove) 
     }
     <label class="before">
       "Before, ms"
-      <TimeInput autofocus={takes_focus} entry={@cut.before} on.entry={@cut.before = value}/>
+      <TimeInput
+        autofocus={takes_focus}
+        entry={@cut.other_scenes.before}
+        on.entry={@cut.other_scenes.before = value}
+      />
     </label>
     <label class="after">
-      "After, ms" <TimeInput entry={@cut.after} on.entry={@cut.after = value}/>
+      "After, ms"
+      <TimeInput entry={@cut.other_scenes.after} on.entry={@cut.other_scenes.after = value}/>
     </label>
     <button
       type="button"
@@ -124,7 +126,10 @@ pub view Preview(draft: FixDraft, id: FixId?) {
           (before, after) = (scene.time([]), scene.time([fix]))
           if after != before {
             <li>
-              <span>"{scene.name} "</span> <b class.good={after <= forecast.budget} class.bad={after > max(before, forecast.budget)}>
+              <span>"{scene.name} "</span> <b
+                class.good={after <= forecast.budget}
+                class.bad={after > max(before, forecast.budget)}
+              >
                 "{figure(before)} → {ms(after)}"
               </b>
             </li>

@@ -49,8 +49,12 @@ view Lane(scene: Load, side: Side, tried: [FixId], scale: Int) {
       }
       <div class="saving" style.width="{percent_of(max(now - time, 0), scale)}%"></div>
       <div class="saved" style.width="{percent_of(max(entered - max(now, time), 0), scale)}%"></div>
-      if now > entered { <Growth class="grown" from={entered} to={now} scale={scale}/> }
-      if time > now { <Growth class="growing" from={now} to={time} scale={scale}/> }
+      if now > entered {
+        <Growth class="grown" from={entered} to={now} scale={scale}/>
+      }
+      if time > now {
+        <Growth class="growing" from={now} to={time} scale={scale}/>
+      }
     </div>
     <span class="time" class.over={time > state.forecast.budget}>{figure(time)}</span>
   </div>

@@ -3,7 +3,7 @@ import test_tabs { BrowserTab, css, open_tab, role }
 import ../pages { cards_in, frame_times, open_small_board, open_with, saved_board, worth_on }
 import ../rules/example { merged_board, small_shadows }
 import ../rules/plain
-import ../rules/trade_offs { ai, board_with, field, merged_cull }
+import ../rules/trade_offs { ai, board_with, field, measured_cache, merged_cull }
 
 with test_tabs
 
@@ -214,4 +214,30 @@ test "nothing is added to a time from today's build, so it can't be too slow for
   tab.type("AI", "9999.99")
   tab.click("Save scene")
   expect frame_times(tab) == ["18.00 ms", "9999.99 ms", "16.50 ms"]
+}
+
+fn add_older_scene(tab: BrowserTab, name: Str, shadows: Str) {
+  tab.click("Add scene")
+  for (label, text) in [("Name", name), ("AI", "10"), ("Shadows", shadows)] {
+    tab.type(label, text)
+  }
+
+  tab.click("Before the merged fixes")
+  tab.click("Save scene")
+}
+
+test "a new scene gets the measurement for other scenes" {
+  tab = open_with(board_with([measured_cache()]))
+  add_older_scene(tab, "Docks", "30")
+  expect frame_times(tab) == ["15.00 ms", "21.00 ms", "20.90 ms", "28.50 ms"]
+}
+
+test "a deleted scene's measurement comes back with Undo, but not with a new scene of its name" {
+  tab = open_with(board_with([measured_cache()]))
+  for step in ["Edit scene Town", "Delete scene", "Undo last change"] { tab.click(step) }
+  expect frame_times(tab) == ["15.00 ms", "21.00 ms", "20.90 ms"]
+
+  for step in ["Edit scene Town", "Delete scene"] { tab.click(step) }
+  add_older_scene(tab, "Town", "24")
+  expect frame_times(tab) == ["21.00 ms", "20.90 ms", "22.80 ms"]
 }

@@ -43,7 +43,7 @@ pub table Problem   | message: Str {
   no_estimate       | "Estimate how much each cost will change."
   not_a_time        | "A time has to be a number {allowed_times}."
   half_measured     | "A measurement needs both times, before and after."
-  needs_measurement | "Enter each cost's time before and after, or keep the fix in Idea or Trying."
+  needs_measurement | "Enter each cost's time before and after for Other scenes, or keep the fix in Idea or Trying."
   no_scenes         | "Choose at least one scene."
   no_days           | "Say how many days of work it needs."
 }
@@ -67,6 +67,15 @@ fn timing_of(measurement: Measurement?) -> Timing {
 }
 
 pub fn CutDraft.timing_in(self, scene: SceneId) -> Timing { @in_scenes.get(scene) else Timing {} }
+
+// A row that's been emptied is forgotten, so that it doesn't count as a change to the form.
+pub fn CutDraft.set_timing(edit self, scene: SceneId, take timing: Timing) {
+  claim @timing_in(scene) == timing
+  claim every other: SceneId { other == scene or @timing_in(other) == (old self).timing_in(other) }
+  claim identical(self, CutDraft { ..old self, in_scenes: @in_scenes })
+
+  if timing == (Timing {}) { @in_scenes.retain((other, _) => other != scene) } else { @in_scenes[scene] = timing }
+}
 
 // The scenes that have a row for a measurement of their own.
 pub fn FixDraft.chosen_scenes(self, board: Board) -> List<SceneId> {

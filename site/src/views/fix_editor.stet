@@ -41,6 +41,7 @@ pub view FixEditor(id: FixId?, stage: Stage) {
   var opened = first_draft(@original, stage)
   var draft = first_draft(@original, stage)
   var problem: Text? = none
+  var unfolded = Set<Int>()
 
   live is_measuring =
     stage.needs_measurement and @opened.cuts.any(cut => cut.other_scenes.before.time is none)
@@ -54,6 +55,7 @@ pub view FixEditor(id: FixId?, stage: Stage) {
 
   fn save() {
     fix = @draft.finish(state.board) catch mistake {
+      if mistake is SceneProblem(found) { @unfolded.add(found.row) }
       @problem = match mistake {
         Problem(found) => found.message
         SceneProblem(found) => message_for(found)
@@ -87,7 +89,7 @@ pub view FixEditor(id: FixId?, stage: Stage) {
           "Days of work" <input inputmode="decimal" value={edit @draft.days}/>
         </label>
       </div>
-      <CutFields draft={edit @draft} is_measuring={@is_measuring}/>
+      <CutFields draft={edit @draft} unfolded={edit @unfolded} is_measuring={@is_measuring}/>
       <SceneChoices draft={edit @draft}/>
       <div class="field-row">
         <label>

@@ -124,7 +124,7 @@ test "removing a cost's row leaves the other's figures with it" {
   tab.click("Edit Flat water")
   tab.click("Another cost")
   tab.type(css(".cut-row:nth-of-type(2) .estimate input"), "7")
-  tab.click(css(".cut-row:nth-of-type(1) button"))
+  tab.click(css(".cut-row:nth-of-type(1) > button"))
   tab.click("Save fix")
   expect tab.texts(on_card("Flat water", ".cut")) == ["AI −7% est."]
 }

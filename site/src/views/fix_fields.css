@@ -1,6 +1,8 @@
 fieldset { display: grid; gap: 0.6rem; min-width: 0; }
 
-.cut-row { display: grid; grid-template-columns: 1.3fr 1.25fr 1.35fr 1fr 1fr auto; align-items: end; gap: 0.5rem; }
+.cut-row { display: grid; grid-template-columns: repeat(3, minmax(0, 1fr)) auto; align-items: end; gap: 0.5rem; }
+.cut-row + .cut-row { padding-block-start: 0.7rem; border-block-start: 1px solid var(--border); }
+.others { padding-block-end: 0.5rem; font-size: 0.8125rem; }
 .cut-row label { min-width: 0; font-size: 0.8125rem; }
 .replaced .estimate :global(input:not(:focus)) { text-decoration: line-through; color: var(--muted-foreground); }
 
@@ -18,9 +20,3 @@ fieldset { display: grid; gap: 0.6rem; min-width: 0; }
 .preview b { font-weight: 550; font-variant-numeric: tabular-nums; white-space: nowrap; }
 .good { color: var(--good); }
 .bad { color: var(--over); }
-
-@media (max-width: 36rem) {
-  .cut-row { grid-template-columns: 1.4fr 1fr 1fr auto; }
-  .which { grid-column: 1 / 3; }
-  .direction { grid-column: 3 / -1; }
-}

@@ -5,10 +5,12 @@ import ../rules/frame { FixId, Side }
 import ../rules/ranking { worth_of }
 import ../state
 import ./fix_parts { WorthLine }
+import ./scene_timings { SceneTimings }
 import ./time_input { TimeInput }
 import ./wording { figure, ms }
 
-pub view CutFields(edit draft: FixDraft, is_measuring: Bool) {
+pub view CutFields(edit draft: FixDraft, edit unfolded: Set<Int>, is_measuring: Bool) {
+  live scenes = @draft.chosen_scenes(state.board)
   live first_unmeasured = @draft.cuts.find_where(cut => cut.other_scenes.before.time is none)
   var focused_row = if is_measuring { @first_unmeasured } else { none }
 
@@ -20,11 +22,18 @@ pub view CutFields(edit draft: FixDraft, is_measuring: Bool) {
         takes_focus={@focused_row == at}
         can_remove={@draft.cuts.size > 1}
         on.remove={@draft.cuts.retain(other => other.row != cut.row)}
-      />
+      >
+        <SceneTimings
+          cut={edit @draft.cuts[at]}
+          scenes={@scenes}
+          is_unfolded={@unfolded.has(cut.row)}
+          on.fold={if @unfolded.has(cut.row) { _ = @unfolded.swap_remove(cut.row) } else { @unfolded.add(cut.row) }}
+        />
+      </CutRow>
     }
     <div class="under">
       <small>
-        "Time the cost in one scene, without the fix and then with it. That replaces the estimate."
+        "Time the cost without the fix and then with it. A scene uses its own measurement, or else that of Other scenes, or else the estimate."
       </small>
       <button
         type="button"
@@ -38,7 +47,7 @@ pub view CutFields(edit draft: FixDraft, is_measuring: Bool) {
   </fieldset>
 }
 
-view CutRow(edit cut: CutDraft, takes_focus: Bool, can_remove: Bool, on.remove) {
+view CutRow(edit cut: CutDraft, takes_focus: Bool, can_remove: Bool, children: view(), on.remove) {
   <div class="cut-row" class.replaced={@cut.other_scenes.is_whole()}>
     <label class="which">
       "Cost"
@@ -67,6 +76,16 @@ view CutRow(edit cut: CutDraft, takes_focus: Bool, can_remove: Bool, on.remove) 
         "Estimate, ms more" <TimeInput entry={@cut.added} on.entry={@cut.added = value}/>
       </label>
     }
+    <button
+      type="button"
+      class="ghost icon"
+      aria-label="Remove this cost"
+      disabled={not can_remove}
+      on.click={on.remove()}
+    >
+      <Icon name={icons.x}/>
+    </button>
+    <span class="others">"Other scenes"</span>
     <label class="before">
       "Before, ms"
       <TimeInput
@@ -79,15 +98,7 @@ view CutRow(edit cut: CutDraft, takes_focus: Bool, can_remove: Bool, on.remove) 
       "After, ms"
       <TimeInput entry={@cut.other_scenes.after} on.entry={@cut.other_scenes.after = value}/>
     </label>
-    <button
-      type="button"
-      class="ghost icon"
-      aria-label="Remove this cost"
-      disabled={not can_remove}
-      on.click={on.remove()}
-    >
-      <Icon name={icons.x}/>
-    </button>
+    children()
   </div>
 }
 

@@ -6,7 +6,7 @@ p { margin: 0; }
 .cut { padding: 0 0.35rem; border: 1px solid transparent; border-radius: 5px; background: color-mix(in oklab, var(--side) 32%, transparent); font-weight: 550; }
 .cut.guess { border: 1px dashed var(--side); background: color-mix(in oklab, var(--side) 9%, transparent); }
 .cut s { font-weight: 400; opacity: 0.75; }
-.scope { color: var(--muted-foreground); }
+.scope, .own { color: var(--muted-foreground); }
 
 .worth { line-height: 1.25; font-size: 0.9375rem; }
 small { display: block; font-size: 0.75rem; color: var(--muted-foreground); }

@@ -1,6 +1,6 @@
 // The pieces that describe a fix, wherever it's shown.
 import icons { Icon }
-import ../rules/fix { Estimate, Fix, SceneId }
+import ../rules/fix { Cut, Estimate, Fix, SceneId }
 import ../rules/forecast { Forecast }
 import ../rules/frame { FixId }
 import ../rules/ranking { Worth, eases_a_slow_scene, nears_a_scene }
@@ -12,7 +12,17 @@ fn estimate_text(estimate: Estimate) -> Text {
   if estimate is :takes_off(percent) { "{percent}%" } else { change_text(estimate.change()) }
 }
 
+// What a cut adds in the scenes that have their own measurement, if it adds anything there.
+fn own_additions(cut: Cut) -> Text? {
+  slower = cut.in_scenes.filter((_, own) => own.after > own.before)
+  most = change_text(:adds(try slower.values().map(own => own.after.units - own.before.units).max()))
+  if slower.size > 1 { return "up to {most} in {scene_count(slower.size)}" }
+  "{most} in {state.forecast.names(slower.keys()).join("")}"
+}
+
 pub view Cuts(fix: Fix) {
+  measured = state.board.scenes.keys().count(scene => fix.is_measured_in(scene))
+
   <div class="cuts">
     for id, cut in fix.cuts key id {
       cost = state.board.costs.get(id) else continue
@@ -29,11 +39,15 @@ pub view Cuts(fix: Fix) {
           "{cost.name} {change_text(cut.change())} est."
         </span>
       }
+      if own_additions(cut) is some(added) {
+        <span class="cut" data-side={cost.side.name}>"{cost.name} {added}"</span>
+      }
     }
     if fix.only_in is some(scenes) {
       names = state.forecast.names(scenes)
       <span class="scope" data-tip={names.join(", ")}>"in {scene_count(names.size)}"</span>
     }
+    if measured > 0 { <span class="own">"Own measurement in {scene_count(measured)}"</span> }
   </div>
 }
 

@@ -169,5 +169,6 @@ test "every tab and the fix's form fit a phone" {
   }
 
   tab.click("New fix")
+  tab.click("AI scene by scene")
   expect not tab.overflows_horizontally(role(:dialog, "New fix"))
 }

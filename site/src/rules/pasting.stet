@@ -1,10 +1,18 @@
-// Puts a block of cells from a spreadsheet into the scenes' times.
+// Puts a block of cells from a spreadsheet into the scenes' times, or into a cost's measurements.
 import ./board { Board }
+import ./draft { CutDraft }
 import ./fix { Ms, SceneId }
 import ./frame { CostId }
-import ./time_entry { read_entry }
+import ./time_entry { allowed_times, entry_of, read_entry }
 
 pub type PasteError = too_large | not_a_time(Text)
+
+pub fn PasteError.message(self) -> Text {
+  match self {
+    :too_large => "Nothing was pasted, since that block runs off the table."
+    :not_a_time(cell) => "Nothing was pasted, since “{cell}” isn't a time {allowed_times}."
+  }
+}
 
 // A blank cell counts as 0.
 pub fn read_cell(cell: Str, decimal_mark: Str) -> Ms? {
@@ -38,6 +46,39 @@ pub fn paste_times(
   }
 
   board = pasted
+}
+
+// The block's first cell goes to this row and column. The rows are the `scenes`, and the columns
+// are Before and After. A blank cell empties its field. If any cell is wrong, none is taken.
+pub fn paste_timings(
+  edit cut: CutDraft,
+  scenes: [SceneId],
+  top: Size,
+  left: Size,
+  block: [List<Text>],
+  decimal_mark: Str = ".",
+) {
+  claim if fails { identical(cut, old cut) }
+  claim identical(cut, CutDraft { ..old cut, in_scenes: cut.in_scenes })
+
+  width = block.map(row => row.size).max() else return
+  if top + block.size > scenes.size or left + width > 2 { fail PasteError.too_large }
+
+  var pasted = copy cut
+  for down, row in block {
+    var timing = pasted.timing_in(scenes[top + down])
+    for across in 0..width {
+      // A spreadsheet may leave out the blank cells at the end of a row.
+      cell = row.get(across) else ""
+      entry = read_entry(cell, decimal_mark)
+      if entry.is_refused() { fail PasteError.not_a_time(cell) }
+      if left + across == 0 { timing.before = entry_of(entry.time) } else { timing.after = entry_of(entry.time) }
+    }
+
+    pasted.set_timing(scenes[top + down], timing)
+  }
+
+  cut = pasted
 }
 
 expect ["12.345", " 7 ", ""].map(cell => read_cell(cell, ".")?.units) == [1235, 700, 0]

@@ -19,7 +19,7 @@ pub view BaselineNote() {
   <div class="baseline sheet">
     <p>
       <b>"Profiling a newer build? "</b>
-      "These times are from before {merged.with_noun("merged fix", "merged fixes")}. Start a new baseline first, so that no saving is counted twice. That puts today's times here, and archives the merged cards."
+      "These times are from before {merged.with_noun("merged fix", "merged fixes")}. Start a new baseline first, so that no fix is counted twice. That puts today's times here, and archives the merged cards."
     </p>
     <button on.click={start_baseline()}>"Start a new baseline"</button>
   </div>

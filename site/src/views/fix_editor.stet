@@ -73,7 +73,7 @@ pub view FixEditor(id: FixId?, stage: Stage) {
   }
 
   <FormDialog class="editor" aria-label={@heading} has_changes={@draft != @opened}>
-    <form on.submit={save()} on.input={@problem = none}>
+    <form on.submit={save()} on.input={@problem = none} on.paste={@problem = none}>
       <h2>{@heading}</h2>
       <div class="field-row">
         <label class="grow">

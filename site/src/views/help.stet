@@ -20,7 +20,11 @@ pub view Help() {
     </p>
     <p>
       <b>"A measurement replaces its estimate. "</b>
-      "Going from 10 ms to 8 counts as 20% off that cost, in every scene that the fix applies to, whatever the guess was."
+      "Going from 10 ms to 8 counts as 20% off that cost, whatever the guess was. Going from 10 to 12 adds 2 ms. A scene uses its own measurement, or else that of Other scenes, or else the estimate."
+    </p>
+    <p>
+      <b>"Added time is charged in full. "</b>
+      "No fix shrinks it until a new baseline enters it, so a fix can lose one scene as it gains another."
     </p>
     <p>
       <b>"Only merged fixes count toward today's times. "</b>

@@ -67,11 +67,11 @@ pub view SceneEditor(id: SceneId?) {
       <p class="verdict">
         <strong>"{verdict(@draft)} "</strong>
         if @merged == 0 {
-          "Enter the times without the board's fixes. Each is taken off for you once it's merged."
+          "Enter the times without the board's fixes. Each is applied for you once it's merged."
         } else if @draft.build == :today {
           "Saving starts a new baseline: the other scenes' entered times become today's, and {@merged.with_noun("merged card", "merged cards")} will be archived."
         } else if @draft.build == :before_merges {
-          "The merged fixes are taken off these times for you."
+          "The merged fixes are applied to these times for you."
         }
       </p>
       <footer>

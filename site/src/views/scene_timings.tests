@@ -1,7 +1,7 @@
 import test_tabs { BrowserTab, css, open_tab, role }
 import ../pages { cards_in, frame_times, import_board, on_card, open_with, saved_board, worth_on }
 import ../rules/fix { Fix }
-import ../rules/trade_offs { board_with, cache, measured_cache }
+import ../rules/trade_offs { board_with, cache, cave, measured_cache, town }
 
 with test_tabs
 
@@ -119,4 +119,55 @@ test "a form is saved without the measurement of a scene that another tab has de
   for step in ["Edit scene Town", "Delete scene"] { other.click(step) }
   tab.click("Save fix")
   expect frame_times(other) == ["20.00 ms", "20.90 ms"]
+}
+
+fn fields(tab: BrowserTab) -> List<Text> {
+  ["Town", "Field", "Cave"].map(scene => {
+    tab.value("Shadows in {scene}, before") + "/" + tab.value("Shadows in {scene}, after")
+  })
+}
+
+test "the rows take a block from a spreadsheet, in which a blank row has no measurement" {
+  tab = open_with(board_with([cache()]))
+  tab.click("What if Cache")
+  measure(tab, "Field", "1", "2")
+  open_rows(tab)
+  blank_row = each("\t", "")
+  tab.paste("Shadows in Town, before", "24\t15\r\n{blank_row}\r\n22\t22.005\r\n")
+  expect fields(tab) == ["24.00/15.00", "/", "22.00/22.01"]
+  tab.click("Save fix")
+  expect drawing_times(tab) == ["15.00", "10.80", "22.01"]
+}
+
+test "a block that doesn't fit, or has something else in it, changes no field" {
+  (field, block, reason) = each(
+    ("Town, before", "1\t2\n1\t2\n1\t2\n1\t2", "that block runs off the table."),
+    ("Town, after", "1\t2", "that block runs off the table."),
+    ("Town, before", "1\t2\n1\tfast", "“fast” isn't a time from 0 to 9999.99."),
+  )
+
+  tab = open_with(board_with([measured_cache()]))
+  open_rows(tab)
+  tab.paste("Shadows in {field}", block)
+  expect tab.is_visible("Nothing was pasted, since {reason}")
+  expect fields(tab) == ["24.00/15.00", "12.00/21.00", "/"]
+}
+
+test "a column or one time lands where it's pasted, and adds to any typing there" {
+  tab = open_with(board_with([measured_cache()]))
+  open_rows(tab)
+  tab.paste("Shadows in Field, after", "7\n8")
+  tab.paste("Shadows in Town, before", "30")
+  tab.type("Shadows in Cave, before", "1")
+  tab.paste("Shadows in Cave, before", "2.5")
+  expect fields(tab) == ["30.00/15.00", "12.00/7.00", "12.5/8.00"]
+}
+
+test "a block's rows are the scenes that the fix applies to, in the board's order" {
+  tab = open_with(board_with([Fix { ..cache(), only_in: [cave, town] }]))
+  tab.click("What if Cache")
+  open_rows(tab)
+  tab.paste("Shadows in Town, before", "24\t15\n22\t11")
+  tab.click("Save fix")
+  expect drawing_times(tab) == ["15.00", "12.00", "11.00"]
 }

@@ -30,7 +30,16 @@ test "a measurement is rounded, and may then start from 0" {
   expect tab.value("Before, ms") == "6.50" and tab.value("After, ms") == "4.40"
 }
 
-type Place = cell | pasted_cell | pasted_block | scene_form | added | before | after
+type Place =
+  | cell
+  | pasted_cell
+  | pasted_block
+  | scene_form
+  | added
+  | before
+  | after
+  | own_time
+  | pasted_own_time
 
 // Enters the text and saves it. Returns what the place then holds, or none if the page refused it
 // and gave the range.
@@ -41,6 +50,7 @@ fn enter(tab: BrowserTab, place: Place, text: Str) -> Text? {
     :added => ("Edit Half shadows", "Estimate, ms more")
     :before => ("Edit Half shadows", "Before, ms")
     :after => ("Edit Half shadows", "After, ms")
+    :own_time | :pasted_own_time => ("Edit Half shadows", "Shadows in Cave, after")
   }
 
   saved = tab.stored(:local, "board")
@@ -48,8 +58,13 @@ fn enter(tab: BrowserTab, place: Place, text: Str) -> Text? {
   if place == :added { tab.type("Effect", "Adds") }
   if place == :before { tab.type("After, ms", "0") }
   if place == :after { tab.type("Before, ms", "9999.99") }
+  if place is :own_time | :pasted_own_time {
+    tab.click("Shadows scene by scene")
+    tab.type("Shadows in Cave, before", "20")
+  }
+
   match place {
-    :pasted_cell => tab.paste(field, text)
+    :pasted_cell | :pasted_own_time => tab.paste(field, text)
     :pasted_block => tab.paste(field, "{text}\t1")
     else => tab.type(field, text)
   }
@@ -67,6 +82,7 @@ fn enter(tab: BrowserTab, place: Place, text: Str) -> Text? {
     :added => if cut.estimate is :adds(time) { "{time}" } else { "a percentage" }
     :before => "{measurement.before}"
     :after => "{measurement.after}"
+    :own_time | :pasted_own_time => "{cut.in_scenes[cave].after}"
     else => "{board.scenes[cave].time(ai)}"
   }
 }

@@ -42,13 +42,7 @@ fn paste(scene: SceneId, cost: CostId, block: [List<Text>]) {
   state.change(
     board => paste_times(edit board, scene, cost, block, decimal_mark: decimal_mark)
   ) catch error {
-    toasts.show(
-      match error {
-        :too_large => "Nothing was pasted, since that block runs off the table."
-        :not_a_time(cell) => "Nothing was pasted, since “{cell}” isn't a time {allowed_times}."
-      },
-      kind: :warning,
-    )
+    toasts.show(error.message(), kind: :warning)
   }
 }
 

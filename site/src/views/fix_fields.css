@@ -20,3 +20,8 @@ fieldset { display: grid; gap: 0.6rem; min-width: 0; }
 .preview b { font-weight: 550; font-variant-numeric: tabular-nums; white-space: nowrap; }
 .good { color: var(--good); }
 .bad { color: var(--over); }
+
+@media (max-width: 36rem) {
+  .which { grid-column: 1 / -1; }
+  .direction { grid-column: 1 / 3; }
+}

@@ -46,7 +46,11 @@ pub fn start_new_baseline(edit board: Board, profiled: SceneId? = none) {
   claim if succeeds {
     every id, scene in before.scenes {
       board.scenes.get(id) is some(new)
-        and if profiled == id { new == scene } else { has_todays_times(new, before, id, scene) }
+        and if profiled == id {
+          identical(new, scene)
+        } else {
+          has_todays_times(new, before, id, scene)
+        }
     }
   }
 
@@ -55,7 +59,14 @@ pub fn start_new_baseline(edit board: Board, profiled: SceneId? = none) {
     every id, scene in before.scenes {
       profiled == id
         or board.scenes.get(id) is some(new)
-          and load_of(board, id, new).frame([]) == load_of(before, id, scene).frame([])
+          and load_of(board, id, new).exact_frame([]) == load_of(before, id, scene).exact_frame([])
+    }
+  }
+
+  // Nothing is added to the profiled scene's times, or taken off them.
+  claim if succeeds and profiled is some(id) and before.scenes.get(id) is some(scene) {
+    every work in load_of(board, id, scene).work {
+      work.time_with([]) == scene.time(work.cost).units
     }
   }
 
@@ -66,7 +77,7 @@ pub fn start_new_baseline(edit board: Board, profiled: SceneId? = none) {
     invariant every other, was in board.scenes {
       next.scenes.get(other) is some(new)
         and if _rest.has(other) or profiled == other {
-          new == was
+          identical(new, was)
         } else {
           has_todays_times(new, board, other, was)
         }
@@ -80,9 +91,15 @@ pub fn start_new_baseline(edit board: Board, profiled: SceneId? = none) {
   board = next
   board.archive_merged()
   prove every id, scene in before.scenes {
+    every work in load_of(board, id, scene).work { work.time_with([]) == work.time }
+  } by {
+    shows_what_was_entered(board, id, scene)
+  }
+
+  prove every id, scene in before.scenes {
     profiled == id
       or board.scenes.get(id) is some(new)
-        and load_of(board, id, new).frame([]) == load_of(before, id, scene).frame([])
+        and load_of(board, id, new).exact_frame([]) == load_of(before, id, scene).exact_frame([])
   } by {
     if profiled != id { keeps_its_frame(before, board, id, scene, board.scenes[id]) }
   }
@@ -91,14 +108,19 @@ pub fn start_new_baseline(edit board: Board, profiled: SceneId? = none) {
 proof fn keeps_its_frame(before: Board, after: Board, id: SceneId, scene: Scene, new: Scene) {
   require identical(after.costs, before.costs) and has_todays_times(new, before, id, scene)
   require every _, fix in after.fixes { fix.stage != :merged }
-  claim load_of(after, id, new).frame([]) == load_of(before, id, scene).frame([])
+  claim load_of(after, id, new).exact_frame([]) == load_of(before, id, scene).exact_frame([])
 
-  spec work = load_of(after, id, new).work
-  prove every it in work { it.time_with([]) == it.time } by {
-    frame.untouched_cost_keeps_its_time(it, [])
+  shows_what_was_entered(after, id, new)
+  frame.same_costs_same_frame(load_of(after, id, new).work, [], load_of(before, id, scene).work, [])
+}
+
+proof fn shows_what_was_entered(board: Board, id: SceneId, scene: Scene) {
+  require every _, fix in board.fixes { fix.stage != :merged }
+  claim every work in load_of(board, id, scene).work { work.time_with([]) == work.time }
+
+  prove every work in load_of(board, id, scene).work { work.time_with([]) == work.time } by {
+    frame.untouched_cost_keeps_its_time(work, [])
   }
-
-  frame.same_costs_same_frame(work, [], load_of(before, id, scene).work, [])
 }
 
 spec fn has_todays_times(new: Scene, board: Board, id: SceneId, scene: Scene) -> Bool {

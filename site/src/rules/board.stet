@@ -97,6 +97,8 @@ fn Scene.within(self, costs: Map<CostId, Cost>) -> Scene {
 }
 
 fn fix_within(fix: Fix, scenes: Map<SceneId, Scene>) -> Fix {
+  claim is_within(result, fix, scenes)
+
   var kept = Fix {
     ..fix,
     only_in: fix.only_in.map(chosen => chosen.filter(scene => scenes.has(scene))),
@@ -107,6 +109,28 @@ fn fix_within(fix: Fix, scenes: Map<SceneId, Scene>) -> Fix {
   }
 
   kept
+}
+
+spec fn is_within(kept: Fix, fix: Fix, scenes: Map<SceneId, Scene>) -> Bool {
+  identical(kept, Fix { ..fix, only_in: kept.only_in, cuts: kept.cuts })
+    and (kept.only_in is none) == (fix.only_in is none)
+    and (if kept.only_in is some(chosen) {
+      every scene: SceneId {
+        chosen.has(scene) == (scenes.has(scene) and fix.applies_to(scene))
+      }
+    })
+    and kept.cuts.keys() == fix.cuts.keys()
+    and every cost, cut in kept.cuts {
+      fix.cuts.get(cost) is some(given)
+        and (cut.estimate, cut.measurement) == (given.estimate, given.measurement)
+        and every scene: SceneId {
+          if scenes.has(scene) and fix.applies_to(scene) {
+            cut.in_scenes.get(scene) == given.in_scenes.get(scene)
+          } else {
+            not cut.in_scenes.has(scene)
+          }
+        }
+    }
 }
 
 // Whether `held` is the scene or fix that was `given`, as far as this board's costs and scenes go.
@@ -130,6 +154,19 @@ spec fn Board.holds_cut(self, held: Cut, given: Cut, fix: Fix) -> Bool {
     and every scene, _ in @scenes {
       not fix.applies_to(scene) or held.in_scenes.get(scene) == given.in_scenes.get(scene)
     }
+}
+
+proof fn holds_alike(board: Board, held: Fix, same: Fix, given: Fix) {
+  require held == same and board.holds_fix(same, given)
+  claim board.holds_fix(held, given)
+
+  prove every cost, _ in given.cuts { held.cuts.get(cost) == same.cuts.get(cost) }
+  prove every cost, cut in given.cuts { board.holds_cut(held.cuts[cost], cut, given) } by {
+    prove held.cuts[cost].in_scenes == same.cuts[cost].in_scenes
+    prove every scene, _ in board.scenes {
+      held.cuts[cost].in_scenes.get(scene) == same.cuts[cost].in_scenes.get(scene)
+    }
+  }
 }
 
 // Whether a scene is as it was `seen`, but for any cost that has been deleted since.
@@ -275,7 +312,8 @@ pub fn Board.remove_cost(edit self, id: CostId) {
 
 pub fn Board.add_scene(edit self, scene: Scene) -> ignorable SceneId {
   claim @scenes.get(result) is some(added) and @holds_scene(added, scene)
-  claim every id, other in old @scenes { id != result and @scenes.get(id) == other }
+  claim every id, other in old @scenes { id != result and identical(@scenes.get(id), some(other)) }
+  claim every id, _ in @scenes { id == result or (old @scenes).has(id) }
 
   // Only the fixes that are for every scene reach a new one, and none has measured it.
   claim every _, fix in @fixes {
@@ -308,6 +346,7 @@ pub fn Board.replace_scene(edit self, id: SceneId, seen: Scene, scene: Scene) {
     other == id or identical(@scenes.get(other), some(kept))
   }
 
+  claim @scenes.keys() == old @scenes.keys()
   claim identical(self, Board { ..old self, scenes: @scenes })
 
   current = @scenes.get(id) else fail Refusal.gone
@@ -337,10 +376,16 @@ pub fn Board.remove_scene(edit self, id: SceneId) {
   }
 
   @scenes.retain((other, _) => other != id)
-  for _, edit fix in @fixes {
-    if edit fix.only_in is some(chosen) { chosen.retain(other => other != id) }
-    for _, edit cut in fix.cuts { cut.in_scenes.retain((other, _) => other != id) }
-  }
+  @fixes = fixes_within(@fixes, @scenes)
+}
+
+fn fixes_within(fixes: Map<FixId, Fix>, scenes: Map<SceneId, Scene>) -> Map<FixId, Fix> {
+  claim result.keys() == fixes.keys()
+  claim every id, fix in result { fixes.get(id) is some(was) and is_within(fix, was, scenes) }
+
+  var kept = Map<FixId, Fix>()
+  for id, fix in fixes { kept[id] = fix_within(fix, scenes) }
+  kept
 }
 
 fn Board.check_fix(self, fix: Fix) {
@@ -383,6 +428,7 @@ pub fn Board.replace_fix(edit self, id: FixId, seen: Fix, fix: Fix) {
 
   current = @fixes.get(id) else fail Refusal.gone
   if current != fix_within(seen, @scenes) { fail Refusal.changed }
+  proof holds_alike(self, current, fix_within(seen, @scenes), seen)
   @check_fix(fix)
   @fixes[id] = fix_within(fix, @scenes)
 }

@@ -71,10 +71,17 @@ pub fn CutDraft.timing_in(self, scene: SceneId) -> Timing { @in_scenes.get(scene
 // A row that's been emptied is forgotten, so that it doesn't count as a change to the form.
 pub fn CutDraft.set_timing(edit self, scene: SceneId, take timing: Timing) {
   claim @timing_in(scene) == timing
-  claim every other: SceneId { other == scene or @timing_in(other) == (old self).timing_in(other) }
+  claim every other: SceneId {
+    other == scene or @timing_in(other) == (old self).timing_in(other)
+  }
+
   claim identical(self, CutDraft { ..old self, in_scenes: @in_scenes })
 
-  if timing == (Timing {}) { @in_scenes.retain((other, _) => other != scene) } else { @in_scenes[scene] = timing }
+  if timing == (Timing {}) {
+    @in_scenes.retain((other, _) => other != scene)
+  } else {
+    @in_scenes[scene] = timing
+  }
 }
 
 // The scenes that have a row for a measurement of their own.
@@ -247,7 +254,31 @@ pub proof fn saves_unchanged(board: Board, id: FixId, fix: Fix) {
   claim draft_of(fix).finish(board) == Fix { ..fix, title: fix.title.trim(), note: fix.note.trim() }
 
   spec draft = draft_of(fix)
-  prove draft.finish(board).cuts.entry_list() == fix.cuts.entry_list()
+  spec rows = draft.chosen_scenes(board)
+  prove draft.shows(fix, rows)
+  prove every at in 0..draft.cuts.size { draft.cuts[at].is_filled_in(fix.stage, rows) }
+  prove every scene: SceneId {
+    rows.has(scene) == (board.scenes.has(scene) and fix.applies_to(scene))
+  }
+
+  prove draft.finish(board) succeeds
+
+  spec saved = draft.finish(board)
+  prove every at in 0..fix.cuts.size { saved.cuts.value_at(at) == fix.cuts.value_at(at) } by {
+    shows_one_cut(draft.cuts[at], saved.cuts.value_at(at), fix.cuts.value_at(at), rows)
+  }
+
+  prove saved.cuts.entry_list() == fix.cuts.entry_list()
+}
+
+proof fn shows_one_cut(row: CutDraft, cut: Cut, other: Cut, scenes: [SceneId]) {
+  require row.shows(row.cost, cut, scenes) and every scene, _ in cut.in_scenes { scenes.has(scene) }
+  require row.shows(row.cost, other, scenes)
+    and every scene, _ in other.in_scenes { scenes.has(scene) }
+  claim cut == other
+
+  prove every scene: SceneId { cut.in_scenes.get(scene) == other.in_scenes.get(scene) }
+  prove cut.in_scenes == other.in_scenes
 }
 
 // Saves a fix over the one that its form opened, or else as a new one.

@@ -1,7 +1,7 @@
 // A fix: which costs it changes, by how much, and how far along it is.
 import json { Json }
 import ./first_layout { CutV1 }
-import ./frame { Change, CostId, Share }
+import ./frame { Change, CostId, Effect, FixId, Share, Work }
 
 pub type SceneId = distinct Int
 
@@ -38,6 +38,14 @@ pub fn Measurement.change(self) -> Change {
 
   if @after >= @before { return :adds(@after.units - @before.units) }
   :keeps(Share { kept: @after.units, whole: @before.units })
+}
+
+// If a fix was measured taking a cost from one time to another, shorter or longer, the forecast for
+// a cost of that size is just what was measured.
+pub proof fn measurement_comes_true(work: Work, fix: FixId, is_merged: Bool, taken: Measurement) {
+  require work.effects == [Effect(fix, is_merged, taken.change())]
+    and work.time == taken.before.units
+  claim work.time_with([fix]) == taken.after.units
 }
 
 pub type Estimate = takes_off(Percent) | adds(Ms)

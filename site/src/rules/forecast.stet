@@ -4,8 +4,7 @@ import ./board { Board, Cost, Fps, Scene, only_moves }
 import ./fix { Cut, Fix, SceneId }
 import ./frame { CostId, FixId, Frame, Effect, Side, Time, Work, fits_at_best, frame_of }
 
-// A Map has no more costs than this, so their times can't overflow when they're added up.
-pub data Load { key id: SceneId, name: Text, work: List<Work> } where work.size < 1 << 32
+pub data Load { key id: SceneId, name: Text, work: List<Work> }
 
 pub data Forecast {
   // The longest frame that's on target.
@@ -84,6 +83,7 @@ fn effects_on(fixes: Map<FixId, Fix>, scene: SceneId, cost: CostId) -> List<Effe
     if fix.applies_to(scene) and fix.cuts.has(cost) { result.any(effect => effect.fix == id) }
   }
 
+  claim result.size <= fixes.size
   claim result == effects_in(fixes.entry_list(), scene, cost)
 
   var effects = List<Effect>()
@@ -96,8 +96,19 @@ fn effects_on(fixes: Map<FixId, Fix>, scene: SceneId, cost: CostId) -> List<Effe
   effects
 }
 
+pub spec fn Load.exact_side(self, side: Side, tried: [FixId]) -> Int {
+  frame.exact_side(@work, side, tried)
+}
+
+pub spec fn Load.exact_frame(self, tried: [FixId]) -> (Int, Int) {
+  (@exact_side(:logic, tried), @exact_side(:drawing, tried))
+}
+
+pub spec fn Load.exact_time(self, tried: [FixId]) -> Int { frame.exact_time(@work, tried) }
+
 // The frame with every merged fix, and with those that are `tried` as well.
 pub fn Load.frame(self, tried: [FixId]) -> Frame {
+  claim (result.logic, result.drawing) == @exact_frame(tried)
   claim every side: Side {
     result.on(side) == @work.filter(it => it.side == side).sum(it => it.time_with(tried))
   }
@@ -106,8 +117,7 @@ pub fn Load.frame(self, tried: [FixId]) -> Frame {
 }
 
 pub fn Load.time(self, tried: [FixId]) -> Int {
-  claim never panics
-  claim result == max(frame_of(@work, tried).logic, frame_of(@work, tried).drawing)
+  claim result == @exact_time(tried)
 
   @frame(tried).time()
 }
@@ -123,20 +133,28 @@ pub fn Forecast.adds_time(self, fix: FixId) -> Bool {
 
 // How far the scene is from its target, which is 0 once it's there.
 pub fn Forecast.overrun(self, scene: Load, tried: [FixId]) -> Int {
+  claim result == max(scene.exact_time(tried) - @budget, 0)
+
   max(scene.time(tried) - @budget, 0)
 }
 
 pub fn Forecast.on_target(self, tried: [FixId]) -> List<SceneId> {
-  claim result.size == @scenes.count(scene => scene.time(tried) <= @budget)
+  claim result.size == @scenes.count(scene => scene.exact_time(tried) <= @budget)
   claim every id: SceneId {
-    result.has(id) == any scene in @scenes { scene.id == id and scene.time(tried) <= @budget }
+    result.has(id) == any scene in @scenes { scene.id == id and scene.exact_time(tried) <= @budget }
   }
 
   @scenes.filter(scene => scene.time(tried) <= @budget).map(scene => scene.id)
 }
 
+pub spec fn Forecast.exact_reach(self, tried: [FixId]) -> Int {
+  @scenes.count(scene => scene.exact_time(tried) <= @budget)
+}
+
 // How many scenes would be on target.
 pub fn Forecast.reached(self, tried: [FixId]) -> Int {
+  claim result == @exact_reach(tried)
+
   @scenes.count(scene => scene.time(tried) <= @budget)
 }
 
@@ -166,13 +184,14 @@ pub proof fn no_credit_for_the_faster_side(
   fix: FixId,
   slower: Side,
 ) {
-  require load_of(board, id, scene).frame([]).waits_for(slower)
+  require load_of(board, id, scene).exact_side(slower, [])
+    == load_of(board, id, scene).exact_time([])
   require board.fixes.get(fix) is some(found)
     and every cost, _ in found.cuts { board.costs.get(cost)?.side != slower }
 
   spec load = load_of(board, id, scene)
-  claim load.time([fix]) >= load.time([])
-  claim frame.adds_time(load.work, fix) or load.time([fix]) == load.time([])
+  claim load.exact_time([fix]) >= load.exact_time([])
+  claim frame.adds_time(load.work, fix) or load.exact_time([fix]) == load.exact_time([])
 
   frame.faster_side_earns_nothing(load.work, slower, [fix])
 }
@@ -182,15 +201,21 @@ pub proof fn other_side_keeps_its_time(board: Board, fix: FixId, other: Side) {
   require board.fixes.get(fix) is some(found)
     and every cost, _ in found.cuts { board.costs.get(cost)?.side != other }
   claim every load in Forecast(board).scenes {
-    load.frame([fix]).on(other) == load.frame([]).on(other)
+    load.exact_side(other, [fix]) == load.exact_side(other, [])
   }
 
   prove every id, scene in board.scenes {
-    load_of(board, id, scene).frame([fix]).on(other)
-      == load_of(board, id, scene).frame([]).on(other)
+    load_of(board, id, scene).exact_side(other, [fix])
+      == load_of(board, id, scene).exact_side(other, [])
   } by {
     frame.untouched_side_keeps_its_time(load_of(board, id, scene).work, other, [fix])
   }
+}
+
+// A scene's load doesn't depend on the board's other scenes.
+pub proof fn other_scenes_play_no_part(board: Board, other: Board, id: SceneId, scene: Scene) {
+  require identical(board.costs, other.costs) and identical(board.fixes, other.fixes)
+  claim identical(load_of(board, id, scene), load_of(other, id, scene))
 }
 
 // A scene's own measurement changes no other scene.
@@ -212,7 +237,7 @@ pub proof fn merge_comes_true(before: Board, after: Board, fix: FixId, id: Scene
 
   spec promised = load_of(before, id, scene)
   spec merged = load_of(after, id, scene)
-  claim merged.frame([]) == promised.frame([fix])
+  claim merged.exact_frame([]) == promised.exact_frame([fix])
 
   prove every at in 0..merged.work.size {
     merged.work[at].time_with([]) == promised.work[at].time_with([fix])

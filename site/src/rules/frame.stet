@@ -47,6 +47,7 @@ pub fn Effect.new(fix: FixId, is_merged: Bool, change: Change) -> Effect {
 // One cost in one scene, with the effects of all the fixes that act on it. `time` is what the team
 // entered, before any of them.
 pub data Work { key cost: CostId, side: Side, time: Time, effects: List<Effect> }
+  where effects.size < 1 << 32  // A Map has no more fixes than this.
 
 pub data Frame { logic: Int, drawing: Int }
 
@@ -83,10 +84,14 @@ spec fn Work.left(self, tried: [FixId]) -> Int {
 }
 
 spec fn added_by(effects: [Effect], tried: [FixId]) -> Int {
+  claim 0 <= result <= max_time * effects.size
+
   effects.sum(it => if it.is_merged or tried.has(it.fix) { it.added } else { 0 })
 }
 
 pub fn Work.time_with(self, tried: [FixId]) -> Int {
+  claim never panics
+
   // Added time is charged in full, whatever the savings are.
   claim result == @left(tried) + added_by(@effects, tried)
   claim 0 <= result - added_by(@effects, tried) <= @time
@@ -97,6 +102,7 @@ pub fn Work.time_with(self, tried: [FixId]) -> Int {
 // The least that the cost could take, with all of the `fewest` fixes and any others of the `most`.
 pub fn Work.time_at_best(self, fewest: [FixId], most: [FixId]) -> Int {
   proved require every fix in fewest { most.has(fix) }
+  claim never panics
   claim result == @left(most) + added_by(@effects, fewest)
 
   var left: Int = @time * fine_steps, added = 0
@@ -112,23 +118,54 @@ pub fn Work.time_at_best(self, fewest: [FixId], most: [FixId]) -> Int {
   (left + fine_steps / 2) / fine_steps + added
 }
 
-// If this is false, the scene is slow with every list that has all of the `fewest` fixes and only
-// some of the `most`.
+fn Work.best_on(self, side: Side, fewest: [FixId], most: [FixId]) -> Int {
+  proved require every fix in fewest { most.has(fix) }
+  claim never panics
+
+  if @side == side { @time_at_best(fewest, most) } else { 0 }
+}
+
+spec fn best_side(work: [Work], side: Side, fewest: [FixId], most: [FixId]) -> Int {
+  require every fix in fewest { most.has(fix) }
+
+  work.sum(it => it.best_on(side, fewest, most))
+}
+
+// No list does better than this, if it has all of the `fewest` fixes and only some of the `most`.
+pub spec fn best_time(work: [Work], fewest: [FixId], most: [FixId]) -> Int {
+  require every fix in fewest { most.has(fix) }
+
+  max(best_side(work, :logic, fewest, most), best_side(work, :drawing, fewest, most))
+}
+
 pub fn fits_at_best(work: [Work], budget: Int, fewest: [FixId], most: [FixId]) -> Bool {
   proved require every fix in fewest { most.has(fix) }
+  claim result == (best_time(work, fewest, most) <= budget)
 
-  Side.all.all(
-    side => work.sum(it => if it.side == side { it.time_at_best(fewest, most) } else { 0 })
-      <= budget
-  )
+  work.sum(it => it.best_on(:logic, fewest, most)) <= budget
+    and work.sum(it => it.best_on(:drawing, fewest, most)) <= budget
 }
 
 pub fn Work.time_on(self, side: Side, tried: [FixId]) -> Int {
+  claim never panics
+
   if @side == side { @time_with(tried) } else { 0 }
 }
 
+// Nothing but memory limits how much time is added, so claims use these sums, which can't overflow.
+pub spec fn exact_side(work: [Work], side: Side, tried: [FixId]) -> Int {
+  work.sum(it => it.time_on(side, tried))
+}
+
+pub spec fn exact_time(work: [Work], tried: [FixId]) -> Int {
+  max(exact_side(work, :logic, tried), exact_side(work, :drawing, tried))
+}
+
 pub fn frame_of(work: [Work], tried: [FixId]) -> Frame {
-  // A side's time is the sum of what's left of its own costs.
+  claim result.logic == exact_side(work, :logic, tried)
+  claim result.drawing == exact_side(work, :drawing, tried)
+
+  // A side's time is the sum of its own costs.
   claim result.logic == work.filter(it => it.side == :logic).sum(it => it.time_with(tried))
   claim result.drawing == work.filter(it => it.side == :drawing).sum(it => it.time_with(tried))
 
@@ -175,13 +212,6 @@ pub spec fn only_saves_more(work: [Work], fewer: [FixId], more: [FixId]) -> Bool
     and every fix in more { fewer.has(fix) or not adds_time(work, fix) }
 }
 
-// If a fix was measured taking a cost from one time to a shorter one, the forecast for a cost of
-// that size is just what was measured.
-pub proof fn share_comes_true(work: Work, fix: FixId, share: Share) {
-  require work.effects == [Effect(fix, false, :keeps(share))] and work.time == share.whole
-  claim work.time_with([fix]) == share.kept
-}
-
 // A cost that no fix has reached takes just the time that was entered.
 pub proof fn untouched_cost_keeps_its_time(work: Work, tried: [FixId]) {
   require every effect in work.effects { not effect.is_merged and not tried.has(effect.fix) }
@@ -193,26 +223,44 @@ pub proof fn more_fixes_never_hurt(work: [Work], fewer: [FixId], more: [FixId]) 
   require only_saves_more(work, fewer, more)
   claim every it in work { it.time_with(more) <= it.time_with(fewer) }
   claim every side: Side {
-    frame_of(work, more).on(side) <= frame_of(work, fewer).on(side)
+    exact_side(work, side, more) <= exact_side(work, side, fewer)
   }
 
   prove every it in work { it.time_with(more) <= it.time_with(fewer) } by {
     compounds_to_less(it.time * fine_steps, it.effects, fewer, more)
-    prove added_by(it.effects, more) <= added_by(it.effects, fewer)
+    adds_alike(it.effects, fewer, more)
   }
+}
+
+// A list that lies between two others does no better than their best.
+pub proof fn best_is_unbeaten(work: [Work], fewest: [FixId], tried: [FixId], most: [FixId]) {
+  require (every fix in fewest { tried.has(fix) }) and every fix in tried { most.has(fix) }
+  claim best_time(work, fewest, most) <= exact_time(work, tried)
+
+  prove every it in work { it.time_at_best(fewest, most) <= it.time_with(tried) } by {
+    compounds_to_less(it.time * fine_steps, it.effects, tried, most)
+    prove added_by(it.effects, fewest) <= added_by(it.effects, tried)
+  }
+
+  prove every side: Side {
+    best_side(work, side, fewest, most) <= exact_side(work, side, tried)
+  }
+}
+
+proof fn adds_alike(effects: [Effect], tried: [FixId], other: [FixId]) {
+  require every it in effects { it.added == 0 or tried.has(it.fix) == other.has(it.fix) }
+  claim added_by(effects, tried) == added_by(effects, other)
 }
 
 // Fixes that leave a scene's slower side alone save nothing of its frame time.
 pub proof fn faster_side_earns_nothing(work: [Work], slower: Side, tried: [FixId]) {
-  require frame_of(work, []).waits_for(slower)
+  require exact_side(work, slower, []) == exact_time(work, [])
   require every it in work {
     it.side != slower or every effect in it.effects { not tried.has(effect.fix) }
   }
 
-  claim frame_of(work, tried).time() >= frame_of(work, []).time()
-  claim if only_saves_more(work, [], tried) {
-    frame_of(work, tried).time() == frame_of(work, []).time()
-  }
+  claim exact_time(work, tried) >= exact_time(work, [])
+  claim if only_saves_more(work, [], tried) { exact_time(work, tried) == exact_time(work, []) }
 
   if only_saves_more(work, [], tried) { more_fixes_never_hurt(work, [], tried) }
   untouched_side_keeps_its_time(work, slower, tried)
@@ -223,10 +271,13 @@ pub proof fn untouched_side_keeps_its_time(work: [Work], side: Side, tried: [Fix
     it.side != side or every effect in it.effects { not tried.has(effect.fix) }
   }
 
-  claim frame_of(work, tried).on(side) == frame_of(work, []).on(side)
+  claim exact_side(work, side, tried) == exact_side(work, side, [])
 
   prove every it in work { it.time_on(side, tried) == it.time_on(side, []) } by {
-    if it.side == side { compounds_alike(it.time * fine_steps, it.effects, tried) }
+    if it.side == side {
+      compounds_alike(it.time * fine_steps, it.effects, tried)
+      adds_alike(it.effects, tried, [])
+    }
   }
 }
 
@@ -241,7 +292,9 @@ pub proof fn same_costs_same_frame(
       and work[at].time_with(tried) == other[at].time_with(other_tried)
   }
 
-  claim frame_of(work, tried) == frame_of(other, other_tried)
+  claim every side: Side {
+    exact_side(work, side, tried) == exact_side(other, side, other_tried)
+  }
 
   prove every side: Side {
     work.map(it => it.time_on(side, tried)) == other.map(it => it.time_on(side, other_tried))
@@ -284,6 +337,7 @@ pub proof fn same_effects_same_time(work: Work, tried: [FixId], other: Work, oth
 
   prove every n in 0..=work.effects.size {
     compounded(work.time * fine_steps, work.effects[..n], tried)
-      == compounded(work.time * fine_steps, other.effects[..n], other_tried)
+        == compounded(work.time * fine_steps, other.effects[..n], other_tried)
+      and added_by(work.effects[..n], tried) == added_by(other.effects[..n], other_tried)
   }
 }

@@ -19,7 +19,8 @@ pub fn Pair.rescued(self) -> Int { @helps.count(help => help.is_rescued) }
 pub fn Pair.lost(self, forecast: Forecast) -> List<SceneId> {
   claim every id: SceneId {
     result.has(id) == any scene in forecast.scenes {
-      scene.id == id and scene.time([]) <= forecast.budget < scene.time([@first, @second])
+      scene.id == id
+        and scene.exact_time([]) <= forecast.budget < scene.exact_time([@first, @second])
     }
   }
 
@@ -29,8 +30,8 @@ pub fn Pair.lost(self, forecast: Forecast) -> List<SceneId> {
 }
 
 spec fn needs_both(budget: Int, scene: Load, first: FixId, second: FixId) -> Bool {
-  (now, both) = (scene.time([]), scene.time([first, second]))
-  alone = [scene.time([first]), scene.time([second])]
+  (now, both) = (scene.exact_time([]), scene.exact_time([first, second]))
+  alone = [scene.exact_time([first]), scene.exact_time([second])]
   only_both_rescue = both <= budget and alone.all(time => time > budget)
   only_both_save = both < now and alone.all(time => time >= now)
   now > budget and (only_both_rescue or only_both_save)
@@ -38,13 +39,20 @@ spec fn needs_both(budget: Int, scene: Load, first: FixId, second: FixId) -> Boo
 
 spec fn helped_scenes(forecast: Forecast, first: FixId, second: FixId) -> [Help] {
   forecast.scenes.filter(scene => needs_both(forecast.budget, scene, first, second)).map(scene => {
-    Help { scene: scene.id, is_rescued: scene.time([first, second]) <= forecast.budget }
+    Help { scene: scene.id, is_rescued: scene.exact_time([first, second]) <= forecast.budget }
   })
+}
+
+spec fn are_times_with(times: [Int], forecast: Forecast, tried: [FixId]) -> Bool {
+  times.size == forecast.scenes.size
+    and every at in 0..times.size { times[at] == forecast.scenes[at].exact_time(tried) }
 }
 
 // Each scene's frame time with some fixes. There are many more pairs than fixes, so the times with
 // no fix and with one are worked out once and shared.
 fn times_with(forecast: Forecast, tried: [FixId]) -> List<Int> {
+  claim are_times_with(result, forecast, tried)
+
   forecast.scenes.map(scene => scene.time(tried))
 }
 
@@ -56,15 +64,16 @@ fn helps_of(
   one: [Int],
   other: [Int],
 ) -> List<Help> {
-  proved require now == times_with(forecast, [])
-  proved require one == times_with(forecast, [first]) and other == times_with(forecast, [second])
+  proved require are_times_with(now, forecast, [])
+  proved require are_times_with(one, forecast, [first])
+    and are_times_with(other, forecast, [second])
   claim result.is_empty()
     == not forecast.scenes.any(scene => needs_both(forecast.budget, scene, first, second))
   claim every help in result {
     any scene in forecast.scenes {
       scene.id == help.scene
         and needs_both(forecast.budget, scene, first, second)
-        and help.is_rescued == (scene.time([first, second]) <= forecast.budget)
+        and help.is_rescued == (scene.exact_time([first, second]) <= forecast.budget)
     }
   }
 

@@ -72,7 +72,11 @@ pub fn paste_timings(
       cell = row.get(across) else ""
       entry = read_entry(cell, decimal_mark)
       if entry.is_refused() { fail PasteError.not_a_time(cell) }
-      if left + across == 0 { timing.before = entry_of(entry.time) } else { timing.after = entry_of(entry.time) }
+      if left + across == 0 {
+        timing.before = entry_of(entry.time)
+      } else {
+        timing.after = entry_of(entry.time)
+      }
     }
 
     pasted.set_timing(scenes[top + down], timing)

@@ -20,31 +20,33 @@ pub data Ranked { key id: FixId, fix: Fix, worth: Worth }
 // A slow scene's credit runs from today's frame time down to the first thing that stops it: the
 // time that's left on either side, or the target. Any scene is charged for what it then goes over.
 spec fn credit(budget: Int, scene: Load, tried: [FixId]) -> Int {
-  (today, then) = (scene.time([]), scene.frame(tried))
-  max(today, budget) - max(max(then.logic, then.drawing), budget)
+  (today, (logic, drawing)) = (scene.exact_time([]), scene.exact_frame(tried))
+  max(today, budget) - max(max(logic, drawing), budget)
 }
 
 pub fn worth_of(forecast: Forecast, tried: [FixId]) -> Worth {
   claim result.nearer == forecast.scenes.sum(scene => credit(forecast.budget, scene, tried))
-  claim result.rescued.size
-    == forecast.scenes.count(scene => scene.time(tried) <= forecast.budget < scene.time([]))
+  claim result.rescued.size == forecast.scenes.count(
+    scene => scene.exact_time(tried) <= forecast.budget < scene.exact_time([])
+  )
   claim every id: SceneId {
     result.rescued.has(id) == any scene in forecast.scenes {
-      scene.id == id and scene.time(tried) <= forecast.budget < scene.time([])
+      scene.id == id and scene.exact_time(tried) <= forecast.budget < scene.exact_time([])
     }
   }
 
   // Every scene that would be lost is named, and no other.
-  claim result.lost.size
-    == forecast.scenes.count(scene => scene.time([]) <= forecast.budget < scene.time(tried))
+  claim result.lost.size == forecast.scenes.count(
+    scene => scene.exact_time([]) <= forecast.budget < scene.exact_time(tried)
+  )
   claim every id: SceneId {
     result.lost.has(id) == any scene in forecast.scenes {
-      scene.id == id and scene.time([]) <= forecast.budget < scene.time(tried)
+      scene.id == id and scene.exact_time([]) <= forecast.budget < scene.exact_time(tried)
     }
   }
 
   // A fix that changes no frame time is worth nothing, however much work it saves.
-  claim if forecast.scenes.all(scene => scene.time(tried) == scene.time([])) {
+  claim if forecast.scenes.all(scene => scene.exact_time(tried) == scene.exact_time([])) {
     result.rescued.is_empty() and result.lost.is_empty() and result.nearer == 0
   }
 
@@ -62,16 +64,18 @@ pub fn worth_of(forecast: Forecast, tried: [FixId]) -> Worth {
 // No fix is worth more than the slow scenes are over the target. One that adds no time loses no
 // scene, and isn't worth less than nothing.
 pub proof fn credit_stops_at_the_target(forecast: Forecast, tried: [FixId]) {
-  spec overruns = forecast.scenes.sum(scene => max(scene.time([]) - forecast.budget, 0))
+  spec overruns = forecast.scenes.sum(scene => max(scene.exact_time([]) - forecast.budget, 0))
   spec worth = worth_of(forecast, tried)
   spec only_saves = every fix in tried { not forecast.adds_time(fix) }
   claim worth.nearer <= overruns
   claim if only_saves { worth.nearer >= 0 and worth.lost.is_empty() }
 
   if only_saves {
-    prove every scene in forecast.scenes { scene.time(tried) <= scene.time([]) } by {
+    prove every scene in forecast.scenes { scene.exact_time(tried) <= scene.exact_time([]) } by {
       frame.more_fixes_never_hurt(scene.work, [], tried)
     }
+
+    prove every scene in forecast.scenes { credit(forecast.budget, scene, tried) >= 0 }
   }
 }
 
@@ -83,11 +87,11 @@ pub proof fn credit_stops_at_the_other_side(board: Board, id: FixId, other: Side
 
   spec forecast = Forecast(board)
   claim every scene in forecast.scenes {
-    credit(forecast.budget, scene, [id]) <= scene.time([]) - scene.frame([]).on(other)
+    credit(forecast.budget, scene, [id]) <= scene.exact_time([]) - scene.exact_side(other, [])
   }
 
   claim worth_of(forecast, [id]).nearer
-    <= forecast.scenes.sum(scene => scene.time([]) - scene.frame([]).on(other))
+    <= forecast.scenes.sum(scene => scene.exact_time([]) - scene.exact_side(other, []))
 
   other_side_keeps_its_time(board, id, other)
 }

@@ -5,7 +5,8 @@ import ./forecast { Forecast, Load }
 import ./frame { CostId, FixId, Side, adds_time }
 import ./ranking { Ranked }
 import ./route_search {
-  Option, Options, are_among, does_as_well, more_fixes_cost_more, price, search, standing,
+  Found, Option, Options, are_among, are_savers, does_as_well, more_do_as_well,
+  more_fixes_cost_more, reaches_as_many, same_fixes_same_standing, price, search, standing,
   usual_effort,
 }
 import ./route_start { essentials, first_route, without }
@@ -59,9 +60,9 @@ pub fn plan_route(
   spec permitted = ranking.filter(it => Int(it.fix.loss) <= Int(most_loss)).map(it => it.id)
 
   // A route keeps to the visual loss that's allowed, and needs each step.
-  spec reached = forecast.reached(result.fixes())
+  spec reached = forecast.exact_reach(result.fixes())
   claim every fix in result.fixes() { permitted.has(fix) }
-  claim every fix in result.fixes() { forecast.reached(without(result.fixes(), fix)) < reached }
+  claim every fix in result.fixes() { forecast.exact_reach(without(result.fixes(), fix)) < reached }
 
   // Unless it says otherwise, there's no better one. It never gives up on 12 fixes or fewer.
   spec offered = options_of(ranking, most_loss)
@@ -77,31 +78,120 @@ pub fn plan_route(
   // Even if it gives up, it's no worse than doing nothing, doing everything, or letting go of one
   // fix at a time.
   spec trimmed = essentials(forecast, offered.map(it => it.fix))
-  claim reached >= forecast.reached([]) and reached >= forecast.reached(permitted)
+  claim reached >= forecast.exact_reach([]) and reached >= forecast.exact_reach(permitted)
   claim standing(forecast, offered, result.fixes()) <= standing(forecast, offered, trimmed)
 
   // If no time is added, it reaches every scene that it could.
-  claim if every fix in permitted { not forecast.adds_time(fix) } {
+  claim if are_savers(forecast, permitted) {
     does_as_well(forecast, result.fixes(), permitted)
       and price(offered, result.fixes()) <= price(offered, trimmed)
   }
 
+  // It names every scene that it loses, and lists each that it leaves slow.
+  claim names_its_losses(forecast, result.steps)
+  claim every scene in forecast.scenes {
+    scene.exact_time(result.fixes()) <= forecast.budget
+      or result.shortfalls.any(it => it.scene == scene.id)
+  }
+
   options = options_of(ranking, most_loss)
   candidates = options.map(it => it.fix)
+  prove are_among(candidates, permitted) and are_among(permitted, candidates)
+  proof same_fixes_same_standing(forecast, options, permitted, candidates)
+
+  found = choose_fixes(forecast, options, effort)
+  prove are_among(found.fixes, permitted)
+  prove every fix in permitted { ranking.any(it => it.id == fix) }
+  steps = steps_for(forecast, ranking, found.fixes)
+  fixes = steps.map(step => step.fix)
+  proof same_fixes_same_standing(forecast, options, fixes, found.fixes)
+  proof same_fixes_none_to_spare(forecast, options, found.fixes, fixes)
+  prove forecast.exact_reach(trimmed) >= forecast.exact_reach(permitted)
+  prove are_among(fixes, permitted)
+  prove every rival: List<FixId> { are_among(rival, permitted) == are_among(rival, candidates) }
+  prove if are_savers(forecast, permitted) {
+    does_as_well(forecast, fixes, permitted)
+      and forecast.exact_reach(fixes) == forecast.exact_reach(trimmed)
+  } by {
+    more_do_as_well(forecast, fixes, permitted, permitted)
+    reaches_as_many(forecast, permitted, fixes)
+  }
+
+  Route { steps, shortfalls: all_shortfalls(forecast, fixes, candidates), is_best: found.is_best }
+}
+
+spec fn has_none_to_spare(forecast: Forecast, fixes: [FixId]) -> Bool {
+  every fix in fixes {
+    forecast.exact_reach(without(fixes, fix)) < forecast.exact_reach(fixes)
+  }
+}
+
+proof fn same_fixes_none_to_spare(
+  forecast: Forecast,
+  options: Options,
+  fixes: [FixId],
+  others: [FixId],
+) {
+  require are_among(fixes, others)
+    and are_among(others, fixes)
+    and has_none_to_spare(forecast, fixes)
+  claim has_none_to_spare(forecast, others)
+
+  same_fixes_same_standing(forecast, options, fixes, others)
+  prove every fix in others {
+    forecast.exact_reach(without(others, fix)) == forecast.exact_reach(without(fixes, fix))
+  } by {
+    same_fixes_same_standing(forecast, options, without(fixes, fix), without(others, fix))
+  }
+}
+
+fn choose_fixes(forecast: Forecast, options: Options, effort: Int) -> Found {
+  spec all = options.map(it => it.fix)
+  spec chosen = standing(forecast, options, result.fixes)
+  claim are_among(result.fixes, all) and has_none_to_spare(forecast, result.fixes)
+  claim chosen <= standing(forecast, options, [])
+  claim chosen <= standing(forecast, options, essentials(forecast, all))
+  claim if options.size <= 12 { result.is_best }
+  claim if result.is_best {
+    every rival: List<FixId> {
+      not are_among(rival, all) or chosen <= standing(forecast, options, rival)
+    }
+  }
+
   var effort_left = effort
   first = first_route(forecast, options, edit effort_left)
   found = search(forecast, options, first, effort_left)
 
   // A search that gave up may have left a fix to spare.
   needed = essentials(forecast, found.fixes)
-  steps = put_in_order(forecast, ranking.filter(it => needed.has(it.id)))
+  proof more_fixes_cost_more(options, needed, found.fixes)
+  Found { fixes: needed, is_best: found.is_best }
+}
 
-  Route {
-    steps,
-    shortfalls: forecast.scenes.flat_map(
-      scene => shortfalls(forecast.budget, scene, needed, candidates)
-    ),
-    is_best: found.is_best,
+fn steps_for(forecast: Forecast, ranking: [Ranked], fixes: [FixId]) -> List<Step> {
+  proved require every fix in fixes { ranking.any(it => it.id == fix) }
+  claim are_among(result.map(step => step.fix), fixes)
+    and are_among(fixes, result.map(step => step.fix))
+  claim names_its_losses(forecast, result)
+
+  waiting = ranking.filter(it => fixes.has(it.id))
+  prove every it in ranking { not fixes.has(it.id) or waiting.has(it) }
+  prove every fix in fixes { waiting.any(it => it.id == fix) }
+  put_in_order(forecast, waiting)
+}
+
+spec fn is_on_target(forecast: Forecast, id: SceneId, tried: [FixId]) -> Bool {
+  any scene in forecast.scenes {
+    scene.id == id and scene.exact_time(tried) <= forecast.budget
+  }
+}
+
+// Whether each scene that's on target today either still is after the steps, or is named as lost.
+spec fn names_its_losses(forecast: Forecast, steps: [Step]) -> Bool {
+  every id: SceneId {
+    not is_on_target(forecast, id, [])
+      or is_on_target(forecast, id, steps.map(step => step.fix))
+      or any step in steps { step.lost.has(id) }
   }
 }
 
@@ -111,6 +201,8 @@ fn put_in_order(forecast: Forecast, take waiting: List<Ranked>) -> List<Step> {
     result.map(step => step.fix).has(fix) == (old waiting).any(it => it.id == fix)
   }
 
+  claim names_its_losses(forecast, result)
+
   var steps = List<Step>(), done = List<FixId>(), day: Tenths = 0
   var left = copy forecast
   while waiting.min_by(it => left.still_to_gain([it.id])) is some(best) {
@@ -118,6 +210,8 @@ fn put_in_order(forecast: Forecast, take waiting: List<Ranked>) -> List<Step> {
       (steps.any(step => step.fix == fix) or waiting.any(it => it.id == fix))
         == (old waiting).any(it => it.id == fix)
     }
+
+    invariant done == steps.map(step => step.fix) and names_its_losses(forecast, steps)
 
     (fix, ends) = (best.id, day + best.fix.days)
     before = forecast.on_target(done)
@@ -145,7 +239,20 @@ fn count_as_done(edit left: Forecast, fix: FixId) {
   }
 }
 
+fn all_shortfalls(forecast: Forecast, route: [FixId], allowed: [FixId]) -> List<Shortfall> {
+  claim every scene in forecast.scenes {
+    scene.exact_time(route) <= forecast.budget or result.any(it => it.scene == scene.id)
+  }
+
+  var found = List<Shortfall>()
+  for scene in forecast.scenes { found += shortfalls(forecast.budget, scene, route, allowed) }
+  found
+}
+
 fn shortfalls(budget: Int, scene: Load, route: [FixId], allowed: [FixId]) -> List<Shortfall> {
+  claim result.is_empty() == (scene.exact_time(route) <= budget)
+  claim every it in result { it.scene == scene.id }
+
   if scene.time(route) <= budget { return [] }
 
   // Doing every fix is a scene's best chance only if none of them adds time there.
@@ -153,14 +260,14 @@ fn shortfalls(budget: Int, scene: Load, route: [FixId], allowed: [FixId]) -> Lis
     scene.time(allowed) > budget and not allowed.any(fix => adds_time(scene.work, fix))
   tried = if is_out_of_reach { allowed } else { route }
   frame = scene.frame(tried)
-  Side.all.filter(side => frame.on(side) > budget).filter_map(side => {
-    largest = try scene.work.filter(it => it.side == side).max_by(it => it.time_with(tried))
-    over = frame.on(side) - budget
+  Side.all.filter(side => frame.on(side) > budget).map(side => {
+    largest = scene.work.filter(it => it.side == side).max_by(it => it.time_with(tried))
+      else panic("a side with no costs is over the target")
     Shortfall {
       scene: scene.id,
       is_out_of_reach,
       side,
-      over,
+      over: frame.on(side) - budget,
       largest: largest.cost,
       largest_time: largest.time_with(tried),
     }

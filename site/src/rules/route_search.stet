@@ -4,8 +4,8 @@
 // It decides first on the trades, which are the fixes that add time somewhere. The rest are savers.
 // More of those never hurt, so it's then known which scenes can be reached.
 import ./fix { Days, Loss }
-import ./forecast { Forecast }
-import ./frame { FixId, Side, Work, fits_at_best, frame_of }
+import ./forecast { Forecast, Load }
+import ./frame { FixId, Side, Work, adds_time, exact_side, exact_time, best_time, fits_at_best }
 
 // With this many fixes to choose from, or fewer, the search never gives up.
 const always_searched = 12
@@ -32,18 +32,18 @@ pub fn price(options: Options, fixes: [FixId]) -> (Int, Int, Int, Int) {
 }
 
 // Routes are compared by this, and the least is the best.
-pub fn standing(
+pub spec fn standing(
   forecast: Forecast,
   options: Options,
   fixes: [FixId],
 ) -> (Int, (Int, Int, Int, Int)) {
-  (-forecast.reached(fixes), price(options, fixes))
+  (-forecast.exact_reach(fixes), price(options, fixes))
 }
 
 // Whether `fixes` bring up every scene that the `others` would.
 pub spec fn does_as_well(forecast: Forecast, fixes: [FixId], others: [FixId]) -> Bool {
   every scene in forecast.scenes {
-    if scene.time(others) <= forecast.budget { scene.time(fixes) <= forecast.budget }
+    if scene.exact_time(others) <= forecast.budget { scene.exact_time(fixes) <= forecast.budget }
   }
 }
 
@@ -74,27 +74,55 @@ pub fn search(forecast: Forecast, options: Options, first: [FixId], effort: Int)
   (trades, savers) = trades_and_savers(forecast, fixes)
   terms = Terms { options, budget: forecast.budget }
   var progress = Progress { best: first, effort_left: effort }
-
-  // On a large board, the full search never gets back to its first choices. So this begins by
-  // seeing which of the route's savers each other fix could replace.
-  goals = goals_of(forecast, first + savers)
-  for fix in fixes.reversed() {
-    invariant are_among(progress.best, fixes)
-    invariant standing(forecast, options, progress.best) <= standing(forecast, options, first)
-
-    if progress.best.has(fix) { continue }
-    held = trades.filter(it => progress.best.has(it))
-    current = savers.filter(it => progress.best.has(it))
-    _ = progress.explore(terms, goals, held + [fix], current)
-  }
+  progress.swap(forecast, terms, fixes, trades, savers)
 
   var reached = forecast.reached(progress.best)
   hopes = forecast.scenes.map(scene => Hope { work: scene.work })
-  is_best = progress.weigh(edit reached, Trading { forecast, terms, savers }, hopes, [], trades)
+  prove every rival: List<FixId> {
+    forecast.exact_reach(rival) == count_met(hopes, forecast.budget, rival)
+  }
+
+  is_best = progress.weigh(edit reached, forecast, terms, hopes, [], trades, savers)
   Found { fixes: progress.best, is_best }
 }
 
+// On a large board, the full search never gets back to its first choices. So it begins by seeing
+// which of the route's savers each other fix could replace.
+fn Progress.swap(
+  edit self,
+  forecast: Forecast,
+  terms: Terms,
+  fixes: [FixId],
+  trades: [FixId],
+  savers: [FixId],
+) {
+  proved require terms.budget == forecast.budget and are_savers(forecast, savers)
+  proved require are_among(@best, fixes) and are_among(trades, fixes) and are_among(savers, fixes)
+  claim are_among(@best, fixes)
+  claim standing(forecast, terms.options, @best) <= standing(forecast, terms.options, old @best)
+
+  spec first = @best
+  most = @best + savers
+  goals = goals_of(forecast, most)
+  proof more_do_as_well(forecast, first, most, savers)
+  prove only_save(goals, savers)
+  for fix in fixes.reversed() {
+    invariant are_among(@best, fixes) and does_as_well(forecast, @best, first)
+    invariant price(terms.options, @best) <= price(terms.options, first)
+
+    if @best.has(fix) { continue }
+    held = trades.filter(it => @best.has(it))
+    current = savers.filter(it => @best.has(it))
+    _ = @explore(terms, goals, held + [fix], current)
+  }
+
+  proof reaches_as_many(forecast, @best, first)
+}
+
 pub fn trades_and_savers(forecast: Forecast, fixes: [FixId]) -> (List<FixId>, List<FixId>) {
+  claim every fix: FixId { fixes.has(fix) == (result.0.has(fix) or result.1.has(fix)) }
+  claim are_savers(forecast, result.1)
+
   trades = fixes.filter(fix => forecast.adds_time(fix))
   (trades, fixes.filter(fix => not trades.has(fix)))
 }
@@ -107,46 +135,166 @@ pub fn effort_of_timing(forecast: Forecast, tried: [FixId]) -> Int {
 // A scene that may yet be on target.
 data Hope { work: [Work] }
 
-data Trading { forecast: read Forecast, terms: read Terms, savers: [FixId] }
+spec fn count_met(hopes: [Hope], budget: Int, fixes: [FixId]) -> Int {
+  hopes.count(hope => exact_time(hope.work, fixes) <= budget)
+}
 
-// Tries the `taken` fixes with every choice of the `trades` and the savers. Returns false if it
+// Whether these are all the scenes that a list between `taken` and `open` might have on target.
+spec fn are_the_hopes(hopes: [Hope], forecast: Forecast, taken: [FixId], open: [FixId]) -> Bool {
+  every rival: List<FixId> {
+    if lies_between(rival, taken, open) {
+      forecast.exact_reach(rival) == count_met(hopes, forecast.budget, rival)
+    }
+  }
+}
+
+fn still_possible(hopes: [Hope], budget: Int, taken: [FixId], open: [FixId]) -> List<Hope> {
+  claim every rival: List<FixId> {
+    if lies_between(rival, taken, open) {
+      count_met(result, budget, rival) == count_met(hopes, budget, rival)
+    }
+  }
+
+  most = taken + open
+  prove every rival: List<FixId> {
+    if lies_between(rival, taken, open) {
+      every hope in hopes {
+        exact_time(hope.work, rival) > budget or best_time(hope.work, taken, most) <= budget
+      }
+    }
+  } by {
+    prove every hope in hopes {
+      exact_time(hope.work, rival) > budget or best_time(hope.work, taken, most) <= budget
+    } by {
+      frame.best_is_unbeaten(hope.work, taken, rival, most)
+    }
+  }
+
+  hopes.filter(hope => fits_at_best(hope.work, budget, taken, most))
+}
+
+// Whether `best` is the list from `before`, or else a better one of those that were weighed.
+spec fn Terms.improves(
+  self,
+  forecast: Forecast,
+  best: [FixId],
+  before: [FixId],
+  taken: [FixId],
+  open: [FixId],
+) -> Bool {
+  standing(forecast, @options, best) <= standing(forecast, @options, before)
+    and (identical(best, before) or lies_between(best, taken, open))
+}
+
+spec fn Terms.is_unrivaled(
+  self,
+  forecast: Forecast,
+  best: [FixId],
+  taken: [FixId],
+  open: [FixId],
+) -> Bool {
+  every rival: List<FixId> {
+    if lies_between(rival, taken, open) {
+      standing(forecast, @options, best) <= standing(forecast, @options, rival)
+    }
+  }
+}
+
+// Tries the `taken` fixes with every choice of the `trades` and the `savers`. Returns false if it
 // gave up. `reached` is how many scenes the best list has on target.
 fn Progress.weigh(
   edit self,
   edit reached: Int,
-  trading: Trading,
+  forecast: Forecast,
+  terms: Terms,
   hopes: [Hope],
   taken: [FixId],
   trades: [FixId],
+  savers: [FixId],
 ) -> Bool {
-  Trading { forecast, terms, savers } = trading
-  most = taken + trades + savers
-  left = hopes.filter(hope => fits_at_best(hope.work, terms.budget, taken, most))
+  proved require terms.budget == forecast.budget and reached == forecast.exact_reach(@best)
+  proved require are_savers(forecast, savers)
+    and are_the_hopes(hopes, forecast, taken, trades + savers)
+  claim reached == forecast.exact_reach(@best)
+  claim terms.improves(forecast, @best, old @best, taken, trades + savers)
+  claim if result { terms.is_unrivaled(forecast, @best, taken, trades + savers) }
+  claim result or terms.options.size > always_searched
+
+  open = trades + savers
+  left = still_possible(hopes, terms.budget, taken, open)
+  prove every rival: List<FixId> {
+    if lies_between(rival, taken, open) {
+      forecast.exact_reach(rival) <= left.size
+        and price(terms.options, taken) <= price(terms.options, rival)
+    }
+  } by {
+    more_fixes_cost_more(terms.options, taken, rival)
+  }
+
   if (-left.size, price(terms.options, taken)) >= (-reached, price(terms.options, @best)) {
     return true
   }
 
-  if trades.is_empty() {
-    if left.size > reached { (@best, reached) = (most, left.size) }
-    return @explore(terms, goals_of(forecast, most), taken, savers)
+  if trades.is_empty() { return @settle(edit reached, forecast, terms, taken, savers) }
+  if @effort_left < 0 and terms.options.size > always_searched { return false }
+
+  @effort_left -= 2 * effort_of_timing(forecast, taken + trades + savers)
+  (more, rest) = (taken + [trades[0]], trades[1..])
+  prove every rival: List<FixId> {
+    lies_between(rival, taken, open)
+      == (lies_between(rival, taken, rest + savers) or lies_between(rival, more, rest + savers))
   }
 
-  if @effort_left < 0 and terms.options.size > always_searched { return false }
-  @effort_left -= 2 * effort_of_timing(forecast, most)
-  @weigh(edit reached, trading, left, taken, trades[1..])
-    and @weigh(edit reached, trading, left, taken + [trades[0]], trades[1..])
+  @weigh(edit reached, forecast, terms, left, taken, rest, savers)
+    and @weigh(edit reached, forecast, terms, left, more, rest, savers)
+}
+
+// Goes on from `weigh` once only savers are left, so that no list reaches more than all of them do.
+fn Progress.settle(
+  edit self,
+  edit reached: Int,
+  forecast: Forecast,
+  terms: Terms,
+  taken: [FixId],
+  savers: [FixId],
+) -> Bool {
+  proved require terms.budget == forecast.budget and reached == forecast.exact_reach(@best)
+  proved require are_savers(forecast, savers)
+  claim reached == forecast.exact_reach(@best)
+  claim terms.improves(forecast, @best, old @best, taken, savers)
+  claim if result { terms.is_unrivaled(forecast, @best, taken, savers) }
+  claim result or terms.options.size > always_searched
+
+  most = taken + savers
+  reachable = forecast.reached(most)
+  prove every rival: List<FixId> {
+    if lies_between(rival, taken, savers) {
+      forecast.exact_reach(rival) <= reachable
+        and (forecast.exact_reach(rival) == reachable) == does_as_well(forecast, rival, most)
+    }
+  } by {
+    more_do_as_well(forecast, rival, most, savers)
+    reaches_as_many(forecast, most, rival)
+  }
+
+  if reachable < reached { return true }
+  if reachable > reached { (@best, reached) = (most, reachable) }
+  goals = goals_of(forecast, most)
+  prove only_save(goals, savers)
+  @explore(terms, goals, taken, savers)
 }
 
 // One side of a scene, which has to fit in the budget. `size` is the steps that it takes to time.
-data Goal { work: [Work], side: Side, size: Int } where work.size < 1 << 32
+data Goal { work: [Work], side: Side, size: Int }
 
 fn Goal.new(work: [Work], side: Side) -> Goal {
   Goal { work, side, size: work.sum(it => if it.side == side { it.effects.size + 2 } else { 1 }) }
 }
 
+spec fn Goal.exact_time(self, tried: [FixId]) -> Int { exact_side(@work, @side, tried) }
+
 fn Goal.time(self, tried: [FixId]) -> Int {
-  claim never panics
-  claim result == frame_of(@work, tried).on(@side)
+  claim result == @exact_time(tried)
 
   @work.sum(it => it.time_on(@side, tried))
 }
@@ -156,7 +304,7 @@ fn Goal.is_cut_by(self, fix: FixId) -> Bool {
 }
 
 spec fn meets(goals: [Goal], budget: Int, fixes: [FixId]) -> Bool {
-  every goal in goals { goal.time(fixes) <= budget }
+  every goal in goals { goal.exact_time(fixes) <= budget }
 }
 
 // Both sides of every scene that the fixes can reach. The tightest come first, since they're the
@@ -166,11 +314,19 @@ fn goals_of(forecast: Forecast, fixes: [FixId]) -> List<Goal> {
     meets(result, forecast.budget, tried) == does_as_well(forecast, tried, fixes)
   }
 
+  claim every goal in result {
+    any scene in forecast.scenes { identical(goal.work, scene.work) }
+  }
+
   var goals = List<Goal>()
   for at, scene in forecast.scenes {
+    invariant every goal in goals {
+      any it in forecast.scenes { identical(goal.work, it.work) }
+    }
+
     invariant every tried: List<FixId> {
       meets(goals, forecast.budget, tried) == every done in forecast.scenes[..at] {
-        if done.time(fixes) <= forecast.budget { done.time(tried) <= forecast.budget }
+        if done.exact_time(fixes) <= forecast.budget { done.exact_time(tried) <= forecast.budget }
       }
     }
 
@@ -190,7 +346,7 @@ data Progress { best: List<FixId>, effort_left: Int }
 fn effort_of(steps: Int, tried: [FixId]) -> Int { steps * (tried.size + 16) }
 
 // Whether a list has all the fixes that are `taken`, and otherwise only some that are `open`.
-spec fn lies_between(fixes: [FixId], taken: [FixId], open: [FixId]) -> Bool {
+pub spec fn lies_between(fixes: [FixId], taken: [FixId], open: [FixId]) -> Bool {
   are_among(taken, fixes) and every fix in fixes { taken.has(fix) or open.has(fix) }
 }
 
@@ -224,18 +380,19 @@ spec fn Terms.is_unbeaten(
 // Tries the `taken` fixes with every choice of the `open` ones, which are savers. Returns false if
 // it gave up.
 fn Progress.explore(edit self, terms: Terms, goals: [Goal], taken: [FixId], open: [FixId]) -> Bool {
+  proved require only_save(goals, open)
   claim terms.is_sound(@best, old @best, goals, taken, open)
   claim if result { terms.is_unbeaten(@best, goals, taken, open) }
   claim result or terms.options.size > always_searched
 
   prove every more: List<FixId> {
-    if are_among(taken, more) {
+    if lies_between(more, taken, open) {
       price(terms.options, taken) <= price(terms.options, more)
-        and every goal in goals { goal.time(more) <= goal.time(taken) }
+        and every goal in goals { goal.exact_time(more) <= goal.exact_time(taken) }
     }
   } by {
     more_fixes_cost_more(terms.options, taken, more)
-    more_fixes_save_more(goals, taken, more)
+    more_fixes_save_more(goals, taken, more, open)
   }
 
   if price(terms.options, taken) >= price(terms.options, @best) { return true }
@@ -243,7 +400,7 @@ fn Progress.explore(edit self, terms: Terms, goals: [Goal], taken: [FixId], open
   @effort_left -= effort_of(goals.sum(goal => goal.size) + 2 * terms.options.size, taken)
   unmet = goals.filter(goal => goal.time(taken) > terms.budget)
   prove every more: List<FixId> {
-    if are_among(taken, more) {
+    if lies_between(more, taken, open) {
       meets(unmet, terms.budget, more) == meets(goals, terms.budget, more)
     }
   }
@@ -256,6 +413,7 @@ fn Progress.explore(edit self, terms: Terms, goals: [Goal], taken: [FixId], open
 
 // Goes on from `explore`, with the goals that the `taken` fixes don't meet.
 fn Progress.choose(edit self, terms: Terms, goals: [Goal], taken: [FixId], open: [FixId]) -> Bool {
+  proved require only_save(goals, open)
   claim terms.is_sound(@best, old @best, goals, taken, open)
   claim if result { terms.is_unbeaten(@best, goals, taken, open) }
   claim result or terms.options.size > always_searched
@@ -267,11 +425,11 @@ fn Progress.choose(edit self, terms: Terms, goals: [Goal], taken: [FixId], open:
 
   most = taken + left
   prove every fewer: List<FixId> {
-    if are_among(fewer, most) {
-      every goal in goals { goal.time(most) <= goal.time(fewer) }
+    if lies_between(fewer, taken, left) {
+      every goal in goals { goal.exact_time(most) <= goal.exact_time(fewer) }
     }
   } by {
-    more_fixes_save_more(goals, fewer, most)
+    more_fixes_save_more(goals, fewer, most, open)
   }
 
   missed = goals.find_where(goal => goal.time(most) > terms.budget)
@@ -327,14 +485,75 @@ pub proof fn more_fixes_cost_more(options: Options, fewer: [FixId], more: [FixId
   claim if are_among(fewer, more) { price(options, fewer) <= price(options, more) }
 }
 
-proof fn more_fixes_save_more(goals: [Goal], fewer: [FixId], more: [FixId]) {
-  claim if are_among(fewer, more) {
-    every goal in goals { goal.time(more) <= goal.time(fewer) }
+spec fn only_save(goals: [Goal], fixes: [FixId]) -> Bool {
+  every goal in goals {
+    every fix in fixes { not adds_time(goal.work, fix) }
+  }
+}
+
+proof fn more_fixes_save_more(goals: [Goal], fewer: [FixId], more: [FixId], open: [FixId]) {
+  require only_save(goals, open) and lies_between(more, fewer, open)
+  claim every goal in goals { goal.exact_time(more) <= goal.exact_time(fewer) }
+
+  prove every goal in goals { goal.exact_time(more) <= goal.exact_time(fewer) } by {
+    frame.more_fixes_never_hurt(goal.work, fewer, more)
+  }
+}
+
+pub spec fn are_savers(forecast: Forecast, fixes: [FixId]) -> Bool {
+  every fix in fixes { not forecast.adds_time(fix) }
+}
+
+pub proof fn more_do_as_well(forecast: Forecast, fewer: [FixId], more: [FixId], savers: [FixId]) {
+  require are_savers(forecast, savers) and lies_between(more, fewer, savers)
+  claim does_as_well(forecast, more, fewer)
+
+  prove every scene in forecast.scenes { scene.exact_time(more) <= scene.exact_time(fewer) } by {
+    frame.more_fixes_never_hurt(scene.work, fewer, more)
+  }
+}
+
+// A list that reaches all of another's scenes reaches more of them, unless they're the same ones.
+pub proof fn reaches_as_many(forecast: Forecast, fixes: [FixId], others: [FixId]) {
+  require does_as_well(forecast, fixes, others)
+  claim forecast.exact_reach(fixes) >= forecast.exact_reach(others)
+  claim (forecast.exact_reach(fixes) == forecast.exact_reach(others))
+    == does_as_well(forecast, others, fixes)
+
+  counts_as_many(forecast.scenes, forecast.budget, fixes, others)
+}
+
+proof fn counts_as_many(scenes: [Load], budget: Int, fixes: [FixId], others: [FixId]) {
+  require every scene in scenes {
+    scene.exact_time(others) > budget or scene.exact_time(fixes) <= budget
   }
 
-  if are_among(fewer, more) {
-    prove every goal in goals { goal.time(more) <= goal.time(fewer) } by {
-      frame.more_fixes_never_hurt(goal.work, fewer, more)
-    }
+  spec more = scenes.count(scene => scene.exact_time(fixes) <= budget)
+  spec fewer = scenes.count(scene => scene.exact_time(others) <= budget)
+  claim more >= fewer
+  claim (more == fewer) == every scene in scenes {
+    scene.exact_time(fixes) > budget or scene.exact_time(others) <= budget
   }
+
+  if scenes.size > 0 {
+    counts_as_many(scenes[..scenes.size - 1], budget, fixes, others)
+  }
+}
+
+// The order of a list doesn't matter.
+pub proof fn same_fixes_same_standing(
+  forecast: Forecast,
+  options: Options,
+  fixes: [FixId],
+  others: [FixId],
+) {
+  require are_among(fixes, others) and are_among(others, fixes)
+  claim standing(forecast, options, fixes) == standing(forecast, options, others)
+  claim does_as_well(forecast, fixes, others) and does_as_well(forecast, others, fixes)
+
+  more_do_as_well(forecast, fixes, others, [])
+  more_do_as_well(forecast, others, fixes, [])
+  reaches_as_many(forecast, fixes, others)
+  more_fixes_cost_more(options, fixes, others)
+  more_fixes_cost_more(options, others, fixes)
 }

@@ -1,7 +1,7 @@
 // Quick ways to a good list of fixes, for a route's search to begin from and to end with.
 import ./forecast { Forecast }
 import ./frame { FixId }
-import ./route_search { Options, are_among, effort_of_timing, standing, trades_and_savers }
+import ./route_search { Options, are_among, effort_of_timing, price, standing, trades_and_savers }
 
 pub spec fn without(fixes: [FixId], fix: FixId) -> [FixId] { fixes.filter(other => other != fix) }
 
@@ -9,13 +9,21 @@ pub spec fn without(fixes: [FixId], fix: FixId) -> [FixId] { fixes.filter(other 
 // best fix each time wouldn't do, since that never picks the fixes that only help together.
 pub fn essentials(forecast: Forecast, candidates: [FixId]) -> List<FixId> {
   claim are_among(result, candidates)
-  claim forecast.reached(result) >= forecast.reached(candidates)
+  claim forecast.exact_reach(result) >= forecast.exact_reach(candidates)
   claim every fix in result {
-    forecast.reached(without(result, fix)) < forecast.reached(result)
+    forecast.exact_reach(without(result, fix)) < forecast.exact_reach(result)
   }
 
   var kept: List<FixId> = candidates, reached = forecast.reached(candidates)
-  for fix in candidates {
+  for at, fix in candidates {
+    invariant are_among(kept, candidates)
+      and reached == forecast.exact_reach(kept)
+      and reached >= forecast.exact_reach(candidates)
+    invariant kept.size < candidates.size
+      or identical(kept[..], candidates) and every done in candidates[..at] {
+        forecast.exact_reach(without(candidates, done)) < reached
+      }
+
     fewer = kept.filter(other => other != fix)
     if reached_unless_below(forecast, fewer, reached) is some(count) {
       (kept, reached) = (fewer, count)
@@ -29,14 +37,20 @@ pub fn essentials(forecast: Forecast, candidates: [FixId]) -> List<FixId> {
 // This stops as soon as too many scenes are slow.
 fn reached_unless_below(forecast: Forecast, fixes: [FixId], least: Int) -> Int? {
   proved require least <= forecast.scenes.size
-  claim if forecast.reached(fixes) < least {
+  claim if forecast.exact_reach(fixes) < least {
     result is none
   } else {
-    result == forecast.reached(fixes)
+    result == forecast.exact_reach(fixes)
   }
 
   var most: Int = forecast.scenes.size
-  for scene in forecast.scenes {
+  for at, scene in forecast.scenes {
+    invariant most
+        == forecast.scenes.size
+          - at
+          + forecast.scenes[..at].count(it => it.exact_time(fixes) <= forecast.budget)
+      and most >= least
+
     if scene.time(fixes) > forecast.budget { most -= 1 }
     if most < least { return none }
   }
@@ -58,10 +72,21 @@ pub fn first_route(forecast: Forecast, options: Options, edit effort: Int) -> Li
     (trades, savers) = trades_and_savers(forecast, fixes)
     chosen = scout(forecast, trades, savers, edit effort)
     scouted = essentials(forecast, fixes.filter(fix => chosen.has(fix)))
-    if standing(forecast, options, scouted) < standing(forecast, options, best) { best = scouted }
+    best = better_of(forecast, options, best, scouted)
   }
 
-  if standing(forecast, options, []) < standing(forecast, options, best) { [] } else { best }
+  better_of(forecast, options, best, [])
+}
+
+// A tie goes to the first.
+fn better_of(forecast: Forecast, options: Options, first: [FixId], second: [FixId]) -> List<FixId> {
+  claim result == first or result == second
+  claim standing(forecast, options, result) <= standing(forecast, options, first)
+  claim standing(forecast, options, result) <= standing(forecast, options, second)
+
+  is_beaten = (-forecast.reached(second), price(options, second))
+    < (-forecast.reached(first), price(options, first))
+  if is_beaten { second } else { first }
 }
 
 // Looks for the trades that reach the most scenes along with all the savers, whatever they cost.

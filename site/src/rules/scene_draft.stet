@@ -70,7 +70,19 @@ pub fn SceneDraft.finish(self, board: Board) -> Scene {
   if @typed.any((_, entry) => entry.is_refused()) { fail Problem.not_a_time }
 
   var times = @untyped(board) else Map()
-  for cost, entry in @typed { times[cost] = entry.time else 0 }
+  spec filled = times
+  for cost, entry in @typed {
+    invariant every other: CostId {
+      if @typed.get(other) is some(it) and not _rest.has(other) {
+        times.get(other)?.units == (it.time?.units else 0)
+      } else {
+        times.get(other) == filled.get(other)
+      }
+    }
+
+    times[cost] = entry.time else 0
+  }
+
   scene_with(name, times)
 }
 
@@ -111,7 +123,7 @@ pub fn SceneDraft.save(self, scene: Scene, shown: Board, edit board: Board) -> i
     every id, other in before.scenes {
       id == result
         or board.scenes.get(id) is some(kept)
-          and load_of(board, id, kept).frame([]) == load_of(before, id, other).frame([])
+          and load_of(board, id, kept).exact_frame([]) == load_of(before, id, other).exact_frame([])
     }
   }
 
@@ -119,6 +131,16 @@ pub fn SceneDraft.save(self, scene: Scene, shown: Board, edit board: Board) -> i
   var next = copy board
   id = put_scene(edit next, @original, scene)
   prove every cost, _ in next.costs { next.scenes[id].time(cost) == scene.time(cost) }
+  prove every other, kept in before.scenes {
+    other == id
+      or identical(next.scenes.get(other), some(kept))
+        and identical(load_of(next, other, kept), load_of(before, other, kept))
+  } by {
+    forecast.other_scenes_play_no_part(next, before, other, kept)
+  }
+
+  prove every other, _ in next.scenes { other == id or before.scenes.has(other) }
+  prove can_start_baseline(next, id) == can_start_baseline(before, @original.map(it => it.0))
   if @build == :today { start_new_baseline(edit next, profiled: id) }
   board = next
   id

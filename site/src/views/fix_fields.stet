@@ -27,7 +27,13 @@ pub view CutFields(edit draft: FixDraft, edit unfolded: Set<Int>, is_measuring: 
           cut={edit @draft.cuts[at]}
           scenes={@scenes}
           is_unfolded={@unfolded.has(cut.row)}
-          on.fold={if @unfolded.has(cut.row) { _ = @unfolded.swap_remove(cut.row) } else { @unfolded.add(cut.row) }}
+          on.fold={
+            if @unfolded.has(cut.row) {
+              _ = @unfolded.swap_remove(cut.row)
+            } else {
+              @unfolded.add(cut.row)
+            }
+          }
         />
       </CutRow>
     }

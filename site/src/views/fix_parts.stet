@@ -15,7 +15,8 @@ fn estimate_text(estimate: Estimate) -> Text {
 // What a cut adds in the scenes that have their own measurement, if it adds anything there.
 fn own_additions(cut: Cut) -> Text? {
   slower = cut.in_scenes.filter((_, own) => own.after > own.before)
-  most = change_text(:adds(try slower.values().map(own => own.after.units - own.before.units).max()))
+  most =
+    change_text(:adds(try slower.values().map(own => own.after.units - own.before.units).max()))
   if slower.size > 1 { return "up to {most} in {scene_count(slower.size)}" }
   "{most} in {state.forecast.names(slower.keys()).join("")}"
 }
@@ -47,7 +48,9 @@ pub view Cuts(fix: Fix) {
       names = state.forecast.names(scenes)
       <span class="scope" data-tip={names.join(", ")}>"in {scene_count(names.size)}"</span>
     }
-    if measured > 0 { <span class="own">"Own measurement in {scene_count(measured)}"</span> }
+    if measured > 0 {
+      <span class="own">"Own measurement in {scene_count(measured)}"</span>
+    }
   </div>
 }
 

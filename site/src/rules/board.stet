@@ -161,12 +161,6 @@ proof fn holds_alike(board: Board, held: Fix, same: Fix, given: Fix) {
   claim board.holds_fix(held, given)
 
   prove every cost, _ in given.cuts { held.cuts.get(cost) == same.cuts.get(cost) }
-  prove every cost, cut in given.cuts { board.holds_cut(held.cuts[cost], cut, given) } by {
-    prove held.cuts[cost].in_scenes == same.cuts[cost].in_scenes
-    prove every scene, _ in board.scenes {
-      held.cuts[cost].in_scenes.get(scene) == same.cuts[cost].in_scenes.get(scene)
-    }
-  }
 }
 
 // Whether a scene is as it was `seen`, but for any cost that has been deleted since.

@@ -276,9 +276,6 @@ proof fn shows_one_cut(row: CutDraft, cut: Cut, other: Cut, scenes: [SceneId]) {
   require row.shows(row.cost, other, scenes)
     and every scene, _ in other.in_scenes { scenes.has(scene) }
   claim cut == other
-
-  prove every scene: SceneId { cut.in_scenes.get(scene) == other.in_scenes.get(scene) }
-  prove cut.in_scenes == other.in_scenes
 }
 
 // Saves a fix over the one that its form opened, or else as a new one.

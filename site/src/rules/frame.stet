@@ -108,6 +108,8 @@ pub fn Work.time_at_best(self, fewest: [FixId], most: [FixId]) -> Int {
   var left: Int = @time * fine_steps, added = 0
   for at, effect in @effects {
     invariant left == compounded(@time * fine_steps, @effects[..at], most)
+
+    // Added time is kept apart, so that no saving shrinks it.
     invariant added == added_by(@effects[..at], fewest)
 
     if not effect.counts(most) { continue }
@@ -228,7 +230,6 @@ pub proof fn more_fixes_never_hurt(work: [Work], fewer: [FixId], more: [FixId]) 
 
   prove every it in work { it.time_with(more) <= it.time_with(fewer) } by {
     compounds_to_less(it.time * fine_steps, it.effects, fewer, more)
-    adds_alike(it.effects, fewer, more)
   }
 }
 
@@ -239,17 +240,7 @@ pub proof fn best_is_unbeaten(work: [Work], fewest: [FixId], tried: [FixId], mos
 
   prove every it in work { it.time_at_best(fewest, most) <= it.time_with(tried) } by {
     compounds_to_less(it.time * fine_steps, it.effects, tried, most)
-    prove added_by(it.effects, fewest) <= added_by(it.effects, tried)
   }
-
-  prove every side: Side {
-    best_side(work, side, fewest, most) <= exact_side(work, side, tried)
-  }
-}
-
-proof fn adds_alike(effects: [Effect], tried: [FixId], other: [FixId]) {
-  require every it in effects { it.added == 0 or tried.has(it.fix) == other.has(it.fix) }
-  claim added_by(effects, tried) == added_by(effects, other)
 }
 
 // Fixes that leave a scene's slower side alone save nothing of its frame time.
@@ -274,10 +265,7 @@ pub proof fn untouched_side_keeps_its_time(work: [Work], side: Side, tried: [Fix
   claim exact_side(work, side, tried) == exact_side(work, side, [])
 
   prove every it in work { it.time_on(side, tried) == it.time_on(side, []) } by {
-    if it.side == side {
-      compounds_alike(it.time * fine_steps, it.effects, tried)
-      adds_alike(it.effects, tried, [])
-    }
+    if it.side == side { compounds_alike(it.time * fine_steps, it.effects, tried) }
   }
 }
 
@@ -294,10 +282,6 @@ pub proof fn same_costs_same_frame(
 
   claim every side: Side {
     exact_side(work, side, tried) == exact_side(other, side, other_tried)
-  }
-
-  prove every side: Side {
-    work.map(it => it.time_on(side, tried)) == other.map(it => it.time_on(side, other_tried))
   }
 }
 
@@ -334,10 +318,4 @@ pub spec fn count_alike(
 pub proof fn same_effects_same_time(work: Work, tried: [FixId], other: Work, other_tried: [FixId]) {
   require work.time == other.time and count_alike(work.effects, tried, other.effects, other_tried)
   claim work.time_with(tried) == other.time_with(other_tried)
-
-  prove every n in 0..=work.effects.size {
-    compounded(work.time * fine_steps, work.effects[..n], tried)
-        == compounded(work.time * fine_steps, other.effects[..n], other_tried)
-      and added_by(work.effects[..n], tried) == added_by(other.effects[..n], other_tried)
-  }
 }

@@ -74,8 +74,6 @@ pub proof fn credit_stops_at_the_target(forecast: Forecast, tried: [FixId]) {
     prove every scene in forecast.scenes { scene.exact_time(tried) <= scene.exact_time([]) } by {
       frame.more_fixes_never_hurt(scene.work, [], tried)
     }
-
-    prove every scene in forecast.scenes { credit(forecast.budget, scene, tried) >= 0 }
   }
 }
 

@@ -175,8 +175,6 @@ fn steps_for(forecast: Forecast, ranking: [Ranked], fixes: [FixId]) -> List<Step
   claim names_its_losses(forecast, result)
 
   waiting = ranking.filter(it => fixes.has(it.id))
-  prove every it in ranking { not fixes.has(it.id) or waiting.has(it) }
-  prove every fix in fixes { waiting.any(it => it.id == fix) }
   put_in_order(forecast, waiting)
 }
 

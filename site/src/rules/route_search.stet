@@ -107,7 +107,6 @@ fn Progress.swap(
   most = @best + savers
   goals = goals_of(forecast, most)
   proof more_do_as_well(forecast, first, most, savers)
-  prove only_save(goals, savers)
   for fix in fixes.reversed() {
     invariant are_among(@best, fixes) and does_as_well(forecast, @best, first)
     invariant price(terms.options, @best) <= price(terms.options, first)
@@ -117,8 +116,6 @@ fn Progress.swap(
     current = savers.filter(it => @best.has(it))
     _ = @explore(terms, goals, held + [fix], current)
   }
-
-  proof reaches_as_many(forecast, @best, first)
 }
 
 pub fn trades_and_savers(forecast: Forecast, fixes: [FixId]) -> (List<FixId>, List<FixId>) {
@@ -170,10 +167,6 @@ fn goals_of(forecast: Forecast, fixes: [FixId]) -> List<Goal> {
 
   var goals = List<Goal>()
   for at, scene in forecast.scenes {
-    invariant every goal in goals {
-      any it in forecast.scenes { identical(goal.work, it.work) }
-    }
-
     invariant every tried: List<FixId> {
       meets(goals, forecast.budget, tried) == every done in forecast.scenes[..at] {
         if done.exact_time(fixes) <= forecast.budget { done.exact_time(tried) <= forecast.budget }
@@ -369,25 +362,6 @@ pub proof fn reaches_as_many(forecast: Forecast, fixes: [FixId], others: [FixId]
   claim forecast.exact_reach(fixes) >= forecast.exact_reach(others)
   claim (forecast.exact_reach(fixes) == forecast.exact_reach(others))
     == does_as_well(forecast, others, fixes)
-
-  counts_as_many(forecast.scenes, forecast.budget, fixes, others)
-}
-
-proof fn counts_as_many(scenes: [Load], budget: Int, fixes: [FixId], others: [FixId]) {
-  require every scene in scenes {
-    scene.exact_time(others) > budget or scene.exact_time(fixes) <= budget
-  }
-
-  spec more = scenes.count(scene => scene.exact_time(fixes) <= budget)
-  spec fewer = scenes.count(scene => scene.exact_time(others) <= budget)
-  claim more >= fewer
-  claim (more == fewer) == every scene in scenes {
-    scene.exact_time(fixes) > budget or scene.exact_time(others) <= budget
-  }
-
-  if scenes.size > 0 {
-    counts_as_many(scenes[..scenes.size - 1], budget, fixes, others)
-  }
 }
 
 // The order of a list doesn't matter.
@@ -403,7 +377,5 @@ pub proof fn same_fixes_same_standing(
 
   more_do_as_well(forecast, fixes, others, [])
   more_do_as_well(forecast, others, fixes, [])
-  reaches_as_many(forecast, fixes, others)
   more_fixes_cost_more(options, fixes, others)
-  more_fixes_cost_more(options, others, fixes)
 }

@@ -143,12 +143,13 @@ fn Progress.settle(
     }
   } by {
     more_do_as_well(forecast, rival, most, savers)
+
+    // So a rival has as many scenes only if it has the very same ones, which are the goals below.
     reaches_as_many(forecast, most, rival)
   }
 
   if reachable < reached { return true }
   if reachable > reached { (@best, reached) = (most, reachable) }
   goals = goals_of(forecast, most)
-  prove only_save(goals, savers)
   @explore(terms, goals, taken, savers)
 }

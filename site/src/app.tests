@@ -4,6 +4,7 @@ import ./pages {
   add_fix, add_logic_cost, cards_in, frame_times, import_board, open_small_board, worth_on,
 }
 import ./rules/example
+import ./rules/older_boards
 
 with test_tabs
 
@@ -132,6 +133,21 @@ test "a board from the first layout opens, and a new cost inherits none of its t
   tab.click("Scene times")
   add_logic_cost(tab, "Audio")
   expect tab.value("Audio in Cave") == "0.00" and frame_times(tab) == ["20.00 ms"]
+}
+
+test "a board from before a fix could add time opens with the same figures" {
+  tab = open_blank_tab()
+  if each("saved", "imported") == "saved" {
+    tab.store(:local, "board", older_boards.export)
+    tab.visit("/")
+  } else {
+    tab.visit("/")
+    import_board(tab, older_boards.export.bytes)
+  }
+
+  expect frame_times(tab) == ["24.00 ms", "26.00 ms", "25.00 ms", "4.00 ms"]
+  expect tab.texts(css(".cut"))
+    == ["Water −50% est.", "Physics −25% est.", "AI −25% est.", "Shadows −50% 90%"]
 }
 
 test "the help opens from the keyboard" {

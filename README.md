@@ -1,6 +1,6 @@
 # Frame Time Fix Board
 
-A board for a team that's porting a game to a weaker machine. It ranks speed fixes by the scenes that they would bring up to target, allowing for savings that overlap and bottlenecks that shift. It runs in the browser, with no server. It's written in Stet, whose pages are experimental and have been tried mostly in Chromium.
+A board for a team that's porting a game to a weaker machine. It ranks speed fixes by the scenes that they would bring up to target, allowing for savings that overlap, time that's added and bottlenecks that shift. It runs in the browser, with no server. It's written in Stet, whose pages are experimental and have been tried mostly in Chromium.
 
     stet run --watch    # serves it at http://127.0.0.1:8080
     stet prove          # proves the claims
@@ -11,13 +11,13 @@ A board for a team that's porting a game to a weaker machine. It ranks speed fix
 
 A first visit shows a sample. Press **Start your own**, set the target, and add each scene's times for logic and drawing. Then add fixes, each of which takes a percentage off some costs, or adds time to them.
 
-- **Board** has the cards. Drag one through Idea, Trying, Measured and Merged, or click its title to edit it.
+- **Board** has the cards. Drag one through Idea, Trying, Measured and Merged, or click its title to edit it. In the form, **Scene by scene** unfolds a cost's row for each scene, and those take blocks pasted from a spreadsheet.
 - **Ranking** has the same figures in a table that sorts.
 - **Pairs** shows the fixes that only help a scene together.
-- **Route** suggests which fixes to do, within the visual loss that you allow, and says what's still out of reach. On a large board its search may give up, and it then says that there may be a better route.
-- **Scene times** takes blocks pasted from a spreadsheet. Before you enter times from a newer build, **start a new baseline** there, so that merged fixes aren't taken off twice.
+- **Route** suggests which fixes to do, within the visual loss that you allow, and lists the scenes that it leaves slow. On a large board its search may give up, and it then says that there may be a better route.
+- **Scene times** takes blocks pasted from a spreadsheet. Before you enter times from a newer build, **start a new baseline** there, so that merged fixes aren't counted twice.
 - While any fix is merged, **a scene's form asks which build** its times are from. Saving with "Today's build" starts a new baseline, in the same step for Undo.
-- Tick **What if** on any fixes to see them on the scenes' bars. A scene's name has a tooltip with what's left of each cost.
+- Tick **What if** on any fixes to see them on the scenes' bars, where growth is red: hatched if it's tried, and underlined if it's merged. A scene's name has a tooltip with each cost's time.
 
 The board is saved in the browser, and can be exported and imported as JSON. Changes can be undone until the page is reloaded or another tab changes the board. Press `?` for the shortcuts. If the saved board can't be read, as after a rollback, the page shows the sample and offers the saved text under **More**.
 
@@ -31,55 +31,60 @@ The board is saved in the browser, and can be exported and imported as JSON. Cha
 
 ## Limits
 
-- The board is meant for up to 80 fixes and 40 scenes. Larger ones work, slowly.
+- The board is meant for up to 80 fixes and 40 scenes. Larger ones work, slowly. At that size, if every fix acts on all of 16 costs, a change or a long route can take two seconds or a little more.
 - A killed browser may lose its last changes.
 
 ## Its rules
 
 These are proved for every input, of the code in site/src/rules.
 
-- **A frame takes as long as its slower side,** and a side takes the sum of what's left of its costs. A fix that cuts nothing on the slower side leaves the frame time as it was, and a fix that changes no frame time is worth nothing.
-- **Overlapping fixes never save more than the cost that they act on.** Each shrinks what the others have left, and trying one more never makes a side slower.
-- **A measurement replaces its estimate.** A fix counts once for each cost, by its measurement if it has one. By itself, on a cost of the size that was measured, it gives just the time that was measured.
-- **A fix in Measured or Merged has at least one cost, and a measurement of each.** Merging it gives every scene just the frame that was forecast.
-- **A fix gains just the scenes that are over the target without it and on target with it.** Its "nearer by" is the frame time that it saves in the slow scenes. That stops at the target, and where a side that it leaves alone becomes the slower one.
-- **The ranking has every unmerged fix once.** More scenes come first, then nearer, then less visual loss, and then fewer days.
-- **Every pair that's found is needed by some scene, and none that's needed is missed.** It lists just the scenes that need it. A slow scene needs a pair if the two bring it up to target and neither does alone, or if the two save it time and neither saves any alone.
-- **A route keeps to the visual loss that's allowed, reaches every scene that those fixes could, and has no fix to spare.**
-- **Unless its search gave up, there's no better route.** The best has the fewest fixes of obvious loss, then the fewest of slight loss, then the fewest days, and then the fewest fixes. The search never gives up on 12 allowed fixes or fewer. When it does, the route is no worse than starting with them all and dropping each that isn't needed, by loss and then by days.
-- **A new baseline leaves both sides of every scene as they were,** and enters today's time for each cost. The merged fixes join the archive and the others stay, all unaltered.
-- **A scene's form saves the times in its fields, and no other scene's frame changes.** While a fix is merged, it needs a build. Nothing is taken off the times from today's build. A refused save changes nothing, and one from before the merged fixes leaves the cards alone.
-- **A fix's form saves what's in it.** Opening it and saving gives the same fix, with its measurements and its scenes, apart from spaces around the title or the note. That leaves out a fix that has no cost, or whose chosen scenes have all been deleted, since its form asks for one first.
+- **A frame takes as long as its slower side,** and a side takes the sum of its costs. A fix that leaves the slower side alone saves no frame time, and changes none unless it adds time. A fix that changes no frame time is worth nothing.
+- **Added time is charged in full, and overlapping fixes never save more than the entered cost.** Each saving shrinks what the others have left of that. Trying one more fix never makes a side slower, unless it adds time.
+- **In each scene, a fix counts once for each of its costs:** by that scene's own measurement, or else that of Other scenes, or else the estimate. A scene's own measurement changes no other scene. By itself, on a cost of the size that was measured, a measurement gives just the time that was measured.
+- **A fix in Measured or Merged has at least one cost, and a measurement of each for Other scenes.** Merging it gives every scene just the frame that was forecast.
+- **A fix gains just the scenes that are over the target without it and on target with it, and loses just those that go the other way.** Its "nearer by" is the fall in the time over target, summed over all scenes. That stops at the target, and where a side that it leaves alone becomes the slower one. A fix that adds no time loses nothing, and is never further.
+- **The ranking has every unmerged fix once.** Scenes gained less scenes lost come first, then nearer, then less visual loss, and then fewer days.
+- **Every pair that's found is needed by some scene, and none that's needed is missed.** It lists just the scenes that need it, and just those that it would lose. A slow scene needs a pair if the two bring it up to target and neither does alone, or if the two save it time and neither saves any alone. A fix that slows a scene saves it none.
+- **A route keeps to the visual loss that's allowed, and dropping any of its fixes would leave fewer scenes on target.** Each scene that it loses is named by a step, and each that it leaves slow is listed. If no allowed fix adds time, it reaches every scene that those fixes could.
+- **Unless its search gave up, there's no better route.** The best has the most scenes on target, then the fewest fixes of obvious loss, then the fewest of slight loss, then the fewest days, and then the fewest fixes. The search never gives up on 12 allowed fixes or fewer. When it does, the route has at least as many scenes on target as doing nothing, and as doing every allowed fix. Nor is it worse than starting with them all and dropping each that isn't needed, by loss and then by days.
+- **A new baseline leaves both sides of every scene as they were,** and enters today's time for each cost. The merged fixes join the archive and the others stay, all unaltered. It's refused just when it would enter more than 9999.99 ms, and then changes nothing. That it names the right scene is only tested.
+- **A scene's form saves the times in its fields, and no other scene's frame changes.** While a fix is merged, it needs a build. Nothing is taken off the times from today's build, or added to them. A refused save changes nothing, and one from before the merged fixes leaves the cards alone.
+- **A fix's form saves what's in it.** A half-filled row stops the save, a blank one has no measurement, and a scene that the fix is saved without keeps none. Opening it and saving gives the same fix, with its measurements and its scenes, apart from spaces around the title or the note. That leaves out a fix that has no cost, or whose chosen scenes have all been deleted, since its form asks for one first.
 - **An edit overwrites only the version of a fix or scene that it began from.** If that has changed since, saving is refused and nothing changes. That a form passes the version that it opened is only tested.
 - **A board that replaces another gets new ids,** so an open form or a What if can't take one of its fixes, scenes or costs for an old one. That it keeps all that it held is only tested.
-- **A new cost starts with no time in any scene,** and a new scene gets only the fixes that are for every scene. Adding, saving, moving or deleting one fix or scene leaves the others as they were, along with the costs, the target and the archive.
+- **A new cost starts with no time in any scene,** and a new scene gets only the fixes that are for every scene, with no measurement of its own. A deleted scene's measurements go with it. Otherwise adding, saving, moving or deleting one fix or scene leaves the others as they were, along with the costs, the target and the archive.
 
-A saved or imported board is checked as it's read. It's refused if a fix is in Measured or Merged without measurements, if a scene or a fix names a cost or a scene that isn't there, or if one of its ids hasn't been given out yet. The archive isn't checked, since it counts toward nothing.
+A saved or imported board is checked as it's read. It's refused if a fix is in Measured or Merged without measurements, if a scene or a fix names a cost or a scene that isn't there, if a fix has a measurement for a scene that it doesn't apply to, or if one of its ids hasn't been given out yet. The archive isn't checked, since it counts toward nothing.
 
 One rule of the page is proved too: a toast offers Undo only after a step has been recorded.
 
 Otherwise the proofs stop at those functions. That the page gives them the current board, and draws their answers, is only tested. So is the rest, by hand-worked examples and, for the arithmetic, against a plain model on generated boards:
 
 - How near a cost's rounding is to the exact fraction.
-- The order of the pairs. Counting up a route's losses and days, which the search and its claims share. The order and figures of its steps, and what it says is out of reach.
-- Why a fix gets no credit, a form's preview, and the percentages and frame rates that are shown.
+- The order of the pairs. Counting up a route's losses and days, which the search and its claims share. The order and figures of its steps, and the figures for the scenes that it leaves slow.
+- Why a fix gets no credit, what a card says it adds, the bars, a form's preview, and the percentages and frame rates that are shown.
 - How a time is read and rounded, and where a pasted block lands. That a refused block changes nothing is proved.
-- That a board reads back from its export, and that an older one loses nothing that it showed.
+- That a board reads back from its export, and that an older one loses nothing that it showed, and keeps its route.
 - Which times a build puts in a scene's form, and that opening and saving a scene changes nothing.
 - The forms' fields, editing costs, dragging, What if, Undo, saving, files, and asking before typing is lost.
 
 ## Where the brief was silent
 
 - One target applies to every scene. Times are kept to 0.01 ms and the budget is rounded to match, so 16.67 ms counts as 60 fps. A cost can take up to 9999.99 ms.
-- A time that's typed or pasted is rounded to 0.01 ms, halves up, before its limits are applied. It may have a decimal comma if the browser's language does. One time that's pasted into a cell replaces it, as a block does, unless typing has begun there.
+- A time that's typed or pasted is rounded to 0.01 ms, halves up, before its limits are applied. It may have a decimal comma if the browser's language does. One time that's pasted into a cell of Scene times or Scene by scene replaces it, as a block does, unless typing has begun there.
 - Each fix on a cost rounds down to 0.00001 ms, and the cost is then rounded to the nearest 0.01 ms. So with several fixes, an exact time on or just above a half can come out 0.01 ms lower.
 - The route's search gives up after a fixed amount of work and not of time, so a board gives the same route on any machine.
 - A column keeps itself in the ranking's order.
 - A board from before exports had `"stet_version": 2` is mended as it's read. Its times for costs that aren't there, and its fixes' scenes that aren't there, are dropped. A Measured or Merged fix with no costs goes back to Trying.
 - Closing a form by Escape, a click outside or a reload asks first if anything has been typed, and Cancel doesn't. The project's name, the target, a cost's name and a cell of Scene times are saved at Enter or when the focus leaves, so a reload loses an entry there that's half typed.
-- An import drops an archived fix's measurement of a cost that has been deleted.
+- An import drops an archived fix's measurement of a cost or a scene that has been deleted.
 - A form isn't saved if another tab has changed its fix or scene since it opened. It stays open, so that what was typed can be copied. If the other tab has only deleted one of a fix's scenes, or one of a scene's costs, the form is saved without that. A scene's form follows another tab's merges, and if it has missed one, its first save is refused. Undo doesn't free an id, so a form can't be saved over a fix that was added after its own was undone.
-- A measurement is one cost's time before and after. Its ratio is used in every scene that the fix applies to, and it stays if the card moves back.
+- A measurement is one cost's time before and after, and it stays if the card moves back. A scene's own works by its ratio or its difference too, so it follows that scene's entered time.
+- A scene that's unticked in a fix's form keeps its row's typing until the form is saved, and can't stop the save. A blank cell in a pasted block empties its field.
+- An archived fix is never altered, so it keeps a deleted scene's measurement until the board is imported. It counts toward nothing.
+- A scene's form with "Today's build" is refused if the baseline would enter more than 9999.99 ms for any scene. Its own scene goes by the times in the form, so typing over the long one lets it save.
+- Pairs stay in order of the scenes that they rescue, and then of days, whatever they lose.
+- A route lists a scene as out of reach only if no allowed fix adds time there, and then gives its figures with every allowed fix. Any other slow scene is "left slow", with the route's figures.
 
 ## The code
 
@@ -87,6 +92,6 @@ site/src/rules has the arithmetic and its claims, with no page in it. Start at f
 
 The page uses Stet's look, sortable, data_table, undo, uploads, icons, dialog, toasts, tabs, menus, tooltips and shortcuts. It leaves three parts that might have fitted:
 
-- data_table's grid edits only a record's own fields, and the costs are made as the page runs. So Scene times is a data table with a field in each cell.
+- data_table's grid edits only a record's own fields, and the costs are made as the page runs. So Scene times is a data table with a field in each cell. Scene by scene is plain rows of the form, since they line up under Other scenes, and a table's sorting or paging would move where a pasted block lands.
 - MultiSelect would hide the scenes that aren't chosen, where checkboxes show them all.
 - extra/panes keeps its panes side by side, and here the scenes go under the board on a narrow screen.

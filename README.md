@@ -24,7 +24,9 @@ The board is saved in the browser, and can be exported and imported as JSON. Cha
 ## What a fix does
 
 - For each of its costs, a fix's estimate takes off a percentage or adds 0 to 9999.99 ms. A measurement that's faster afterwards works by its ratio, and any other adds the difference.
-- A scene uses its own measurement, or else that of **Other scenes**, or else the estimate. Measured and Merged need the one for Other scenes. A scene's measurements go when it's deleted, or when the fix is saved without it.
+- A scene uses its own measurement, or else that of **Other scenes**, or else the estimate. A scene's measurements go when it's deleted, or when the fix is saved without it.
+- A cost is measured if it has Other scenes, or if each scene that the fix applies to has its own measurement of it. Measured and Merged need every cost measured. Otherwise the form names the cost and the first scene that lacks one. It names a half-filled row too, which stops the save at any stage.
+- If a cost is measured only scene by scene, its card strikes the estimate through, and shows the least and the most that was taken off. Scenes that got no faster stay out of that range.
 - A cost takes what the savings leave of its entered time, plus all added time. No fix shrinks added time until a new baseline makes it part of the entered time. A baseline that would enter more than 9999.99 ms is refused, naming the scene.
 - A fix loses the scenes that are on target without it and over with it. Fixes rank by scenes gained less scenes lost. "Nearer by" is the fall in the time over target, summed over all scenes, and a rise reads as "further".
 - The best route ends with the most scenes on target. Its steps name the scenes that they lose, and it lists each scene that it leaves slow.
@@ -80,6 +82,8 @@ Otherwise the proofs stop at those functions. That the page gives them the curre
 - An import drops an archived fix's measurement of a cost or a scene that has been deleted.
 - A form isn't saved if another tab has changed its fix or scene since it opened. It stays open, so that what was typed can be copied. If the other tab has only deleted one of a fix's scenes, or one of a scene's costs, the form is saved without that. A scene's form follows another tab's merges, and if it has missed one, its first save is refused. Undo doesn't free an id, so a form can't be saved over a fix that was added after its own was undone.
 - A measurement is one cost's time before and after, and it stays if the card moves back. A scene's own works by its ratio or its difference too, so it follows that scene's entered time.
+- **A scene that's added later doesn't get a Measured or Merged fix that has a cost with no Other scenes,** since today's times never rest on an estimate. If that fix was for every scene, it keeps its stage and becomes a fix for the scenes that it was timed in. The scene's form says so first. To widen it again, tick the new scene in the fix's form and time it there, or enter Other scenes. A fix that the same save archives is left as it was.
+- A fix that applies to no scene hasn't been timed in any, so it needs Other scenes to go to Measured or Merged. But one that's there already stays when its last scene is deleted.
 - A scene that's unticked in a fix's form keeps its row's typing until the form is saved, and can't stop the save. A blank cell in a pasted block empties its field.
 - An archived fix is never altered, so it keeps a deleted scene's measurement until the board is imported. It counts toward nothing.
 - A scene's form with "Today's build" is refused if the baseline would enter more than 9999.99 ms for any scene. Its own scene goes by the times in the form, so typing over the long one lets it save.

@@ -48,8 +48,9 @@ pub table Problem   | message: Str {
   no_days           | "Say how many days of work it needs."
 }
 
-// A problem with one scene's measurement, in one of the form's rows.
-pub data SceneProblem { row: Int, cost: CostId, scene: SceneId, problem: Problem }
+// A problem with one measurement, in one of the form's rows. It has no scene if it's the one for
+// Other scenes.
+pub data SceneProblem { row: Int, cost: CostId, scene: SceneId?, problem: Problem }
 
 pub fn Timing.is_whole(self) -> Bool { @before.time is not none and @after.time is not none }
 
@@ -179,7 +180,11 @@ fn CutDraft.finish(self, scenes: [SceneId]) -> Cut {
     @shows(@cost, result, scenes) and every scene, _ in result.in_scenes { scenes.has(scene) }
   }
 
-  var cut = Cut { estimate: @estimate(), measurement: @other_scenes.finish() }
+  var cut = Cut { estimate: @estimate() }
+  cut.measurement = @other_scenes.finish() catch :half_measured {
+    fail SceneProblem { row: @row, cost: @cost, scene: none, problem: :half_measured }
+  }
+
   for scene in scenes {
     own = @timing_in(scene).finish() catch problem {
       fail SceneProblem { row: @row, cost: @cost, scene, problem }

@@ -21,8 +21,15 @@ test "a fix that's opened and saved is unchanged" {
 }
 
 test "a measurement has to be whole, and may be slower than before or start from 0" {
-  expect timed(5, none).finish(small_board()) fails Problem.half_measured
-  expect timed(none, 5).finish(small_board()) fails Problem.half_measured
+  for half in [timed(5, none), timed(none, 5)] {
+    expect half.finish(small_board()) fails SceneProblem {
+      row: 0,
+      cost: ai,
+      scene: none,
+      problem: :half_measured,
+    }
+  }
+
   expect timed(0, 0).finish(small_board()).cuts[ai].change() == :adds(0)
   expect timed(5, 5.01).finish(small_board()).cuts[ai].change() == :adds(1)
   expect timed(5, 5).finish(small_board()).is_measured()

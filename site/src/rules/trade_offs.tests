@@ -6,7 +6,7 @@
 //   Cave        10      |   22
 import ./board { Board, Cost }
 import ./example { guessed, measured, scene }
-import ./fix { Cut, Days, Fix, Measurement, Ms, SceneId }
+import ./fix { Cut, Days, Fix, Measurement, Ms, SceneId, Stage }
 import ./frame { CostId }
 
 pub const ai = CostId(1)
@@ -50,6 +50,18 @@ pub fn merged_cull() -> Fix {
 pub fn cache(days: Days = 1) -> Fix { Fix { title: "Cache", cuts: guessed(shadows, 10), days } }
 
 pub fn sleep_fix() -> Fix { Fix { title: "Sleep", cuts: guessed(ai, 50), days: 4 } }
+
+// Each row is a scene, and its time before and after.
+pub fn timings(rows: [(SceneId, Ms, Ms)]) -> Map<SceneId, Measurement> {
+  Map.of(rows, ((scene, before, after)) => (scene, Measurement { before, after }))
+}
+
+// It was measured in each scene, and not for Other scenes.
+pub fn timed_cache(stage: Stage = :trying) -> Fix {
+  var fix = Fix { ..cache(), stage }
+  fix.cuts[shadows].in_scenes = timings([(town, 24, 18), (field, 12, 11.40), (cave, 22, 17.60)])
+  fix
+}
 
 // It was measured in Town, in Field, and for the other scenes.
 pub fn measured_cache() -> Fix {

@@ -33,7 +33,8 @@ fn delete(id: FixId) {
 
 fn message_for(found: SceneProblem) -> Text {
   cost = state.board.costs.get(found.cost)?.name else "The cost"
-  "{cost} in {state.forecast.names([found.scene]).join("")}: {found.problem.message}"
+  scene = found.scene.map(id => state.forecast.names([id]).join("")) else "Other scenes"
+  "{cost} in {scene}: {found.problem.message}"
 }
 
 pub view FixEditor(id: FixId?, stage: Stage) {
@@ -55,7 +56,7 @@ pub view FixEditor(id: FixId?, stage: Stage) {
 
   fn save() {
     fix = @draft.finish(state.board) catch mistake {
-      if mistake is SceneProblem(found) { @unfolded.add(found.row) }
+      if mistake is SceneProblem(found) and found.scene is not none { @unfolded.add(found.row) }
       @problem = match mistake {
         Problem(found) => found.message
         SceneProblem(found) => message_for(found)

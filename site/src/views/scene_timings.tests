@@ -1,7 +1,7 @@
 import test_tabs { BrowserTab, css, open_tab, role }
 import ../pages { cards_in, frame_times, import_board, on_card, open_with, saved_board, worth_on }
 import ../rules/fix { Fix }
-import ../rules/trade_offs { board_with, cache, cave, measured_cache, town }
+import ../rules/trade_offs { board_with, cache, cave, measured_cache, timed_cache, town }
 
 with test_tabs
 
@@ -93,6 +93,17 @@ test "a row that's half filled or isn't a time stops the save, and the form unfo
   tab.click("Save fix")
   expect tab.texts(role(:alert)) == ["Shadows in Field: {problem}"]
   expect tab.value("Shadows in Field, before") == text and saved_board(tab) == board_with([cache()])
+}
+
+test "a half-filled Other scenes stops the save and is named, even if every scene is timed" {
+  tab = open_with(board_with([timed_cache()]))
+  tab.click("Edit Cache")
+  tab.type("Stage", each("Trying", "Measured"))
+  tab.type("Before, ms", "20")
+  tab.click("Save fix")
+  expect tab.texts(role(:alert))
+    == ["Shadows in Other scenes: A measurement needs both times, before and after."]
+  expect tab.count(css("dialog .own")) == 0 and saved_board(tab) == board_with([timed_cache()])
 }
 
 test "a scene's measurement goes when the fix is saved without it, and not before" {

@@ -30,9 +30,13 @@ pub type Board {
   next_id: Int,
 }
   // Nothing is in Measured or Merged on a guess, so the current frame times never rest on one.
+  // allow(slow-guard): A forecast goes through every fix's costs in every scene too.
   claim every _, fix in @fixes {
     if fix.stage == :measured or fix.stage == :merged {
-      not fix.cuts.is_empty() and every _, cut in fix.cuts { cut.measurement is not none }
+      not fix.cuts.is_empty() and every _, cut in fix.cuts {
+        cut.measurement is not none
+          or every scene, _ in @scenes { cut.in_scenes.has(scene) or not fix.applies_to(scene) }
+      }
     }
   }
   // Only costs and scenes that are on the board are named, so a new one inherits no time or fix.
@@ -77,7 +81,12 @@ pub Board is Json {
 
     for id, scene in old.scenes { board.scenes[id] = scene.within(board.costs) }
     for id, fix in old.fixes {
-      stage = if fix.can_be_in(fix.stage) { fix.stage } else { Stage.trying }
+      stage = if fix.stage.needs_measurement and fix.cuts.is_empty() {
+        Stage.trying
+      } else {
+        fix.stage
+      }
+
       board.fixes[id] = Fix { ..fix_within(fix, board.scenes), stage }
     }
 
@@ -169,7 +178,16 @@ pub spec fn Board.still_has(self, id: SceneId, seen: Scene) -> Bool {
 }
 
 spec fn Board.accepts(self, fix: Fix) -> Bool {
-  fix.can_be_in(fix.stage) and every cost, _ in fix.cuts { @costs.has(cost) }
+  fix.can_be_in(fix.stage, @scenes_for(fix)) and every cost, _ in fix.cuts { @costs.has(cost) }
+}
+
+// The scenes that a fix applies to, in the board's order.
+pub fn Board.scenes_for(self, fix: Fix) -> List<SceneId> {
+  claim every scene: SceneId {
+    result.has(scene) == (@scenes.has(scene) and fix.applies_to(scene))
+  }
+
+  @scenes.keys().filter(scene => fix.applies_to(scene))
 }
 
 pub fn Board.costs_by_side(self) -> List<CostId> {
@@ -240,7 +258,7 @@ fn Board.renumbered(self, first_id: Int) -> Board {
     invariant board.starts_from(first_id)
       and board.next_id == first_id + @costs.size + @scenes.size + at
 
-    board.add_fix(with_ids(fix, costs, scenes)) catch _ { panic("a fix broke a rule of its board") }
+    board.put_fix(with_ids(fix, costs, scenes))
   }
 
   board.archive = @archive.map(fix => with_ids(fix, costs, scenes))
@@ -304,6 +322,22 @@ pub fn Board.remove_cost(edit self, id: CostId) {
   for _, edit scene in @scenes { scene.times.retain((other, _) => other != id) }
 }
 
+// Whether all that differs between two lists of fixes is that those which can't reach a new scene
+// are now for just these `scenes`.
+pub spec fn only_narrows(
+  before: [MapEntry<FixId, Fix>],
+  after: [MapEntry<FixId, Fix>],
+  scenes: List<SceneId>,
+) -> Bool {
+  after.size == before.size and every at in 0..before.size {
+    was = before[at].value
+    kept = if was.cannot_reach_new_scenes() { Fix { ..was, only_in: scenes } } else { was }
+    after[at].key == before[at].key and identical(after[at].value, kept)
+  }
+}
+
+// A Measured or Merged fix that has a cost with no Other scenes keeps to the scenes that it was
+// timed in. In the new one, it would have only its estimate to go by.
 pub fn Board.add_scene(edit self, scene: Scene) -> ignorable SceneId {
   claim @scenes.get(result) is some(added) and @holds_scene(added, scene)
   claim every id, other in old @scenes { id != result and identical(@scenes.get(id), some(other)) }
@@ -314,7 +348,12 @@ pub fn Board.add_scene(edit self, scene: Scene) -> ignorable SceneId {
     fix.applies_to(result) == (fix.only_in is none) and not fix.is_measured_in(result)
   }
 
-  claim identical(self, Board { ..old self, scenes: @scenes, next_id: @next_id })
+  claim only_narrows(old @fixes.entry_list(), @fixes.entry_list(), old @scenes.keys())
+  claim identical(self, Board { ..old self, scenes: @scenes, fixes: @fixes, next_id: @next_id })
+
+  for _, edit fix in @fixes {
+    if fix.cannot_reach_new_scenes() { fix.only_in = @scenes.keys() }
+  }
 
   id = SceneId(@take_id())
   @scenes[id] = scene.within(@costs)
@@ -383,7 +422,7 @@ fn fixes_within(fixes: Map<FixId, Fix>, scenes: Map<SceneId, Scene>) -> Map<FixI
 }
 
 fn Board.check_fix(self, fix: Fix) {
-  if not fix.can_be_in(fix.stage) { fail Refusal.needs_measurement }
+  if not fix.can_be_in(fix.stage, @scenes_for(fix)) { fail Refusal.needs_measurement }
   if fix.cuts.any((cost, _) => not @costs.has(cost)) { fail Refusal.unknown_cost }
 }
 
@@ -399,6 +438,15 @@ pub fn Board.add_fix(edit self, fix: Fix) -> ignorable FixId {
   claim identical(self, Board { ..old self, fixes: @fixes, next_id: @next_id })
 
   @check_fix(fix)
+  @put_fix(fix)
+}
+
+// This asks less than `add_fix`, since a fix keeps its stage when its last scene is deleted.
+fn Board.put_fix(edit self, fix: Fix) -> ignorable FixId {
+  require fix.cuts.all((cost, _) => @costs.has(cost))
+  require fix.can_be_in(fix.stage, @scenes_for(fix))
+    or not fix.cuts.is_empty() and @scenes_for(fix).is_empty()
+
   id = FixId(@take_id())
   @fixes[id] = fix_within(fix, @scenes)
   id
@@ -441,7 +489,8 @@ pub spec fn only_moves(
 }
 
 pub fn Board.move_fix(edit self, id: FixId, stage: Stage) {
-  claim succeeds == (old @fixes.get(id) is some(fix) and fix.can_be_in(stage))
+  claim succeeds
+    == (old @fixes.get(id) is some(fix) and fix.can_be_in(stage, (old self).scenes_for(fix)))
   claim if fails { identical(self, old self) } else { @fixes.get(id)?.stage == stage }
   claim if succeeds {
     only_moves(old @fixes.entry_list(), @fixes.entry_list(), id, stage)

@@ -1,5 +1,5 @@
 import ./plain
-import ./trade_offs { board_with, measured_cache, town }
+import ./trade_offs { board_with, measured_cache, timed_cache, town }
 import ./example {
   ai, cave, docks, flat_water, guessed, lazy_ai, small_board, small_shadows, water,
 }
@@ -148,4 +148,39 @@ test "a scene's measurements go when it's deleted, or when the fix is saved with
   }
 
   expect board.fixes[id].cuts.value_at(0).in_scenes.keys() == [trade_offs.field]
+}
+
+test "a new scene is left out of a Measured or Merged fix that has no Other scenes" (stage: Stage) {
+  var board = board_with([timed_cache(stage), measured_cache()])
+  scenes = board.scenes.keys()
+  board.add_scene(example.scene("Docks", [10, 30]))
+
+  only_in: List<SceneId>? = if stage == :measured or stage == :merged { scenes } else { none }
+  expect board.fixes.values() == [Fix { ..timed_cache(stage), only_in }, measured_cache()]
+  expect json.try_decode<Board>(json.encode(board)) == board
+}
+
+test "a merged fix outlasts the scenes that it was timed in, and reaches no other" {
+  var board = board_with([timed_cache(:merged)])
+  for scene in board.scenes.keys() { board.remove_scene(scene) }
+  if each(false, true) { board.add_scene(example.scene("Docks", [10, 30])) }
+  fix = board.fixes.value_at(0)
+  expect fix.stage == :merged and board.scenes_for(fix) == []
+
+  var imported = small_board()
+  imported.replace_with(json.decode<Board>(json.encode(board)))
+  expect imported.is_like(board)
+}
+
+test "a fix that applies to no scene hasn't been measured" {
+  var board = example.costs_only()
+  id = board.add_fix(Fix { title: "Hunch", cuts: guessed(ai, 5) })
+  expect board.move_fix(id, :measured) fails Refusal.needs_measurement
+}
+
+test "a file can't merge a fix that one of its scenes hasn't measured" {
+  var fix = timed_cache()
+  fix.cuts[trade_offs.shadows].in_scenes.retain((scene, _) => scene != town)
+  text = json.encode(board_with([fix]))
+  expect json.try_decode<Board>(text.replace(`"trying"`, `"merged"`)) is none
 }

@@ -43,7 +43,7 @@ pub table Problem   | message: Str {
   no_estimate       | "Estimate how much each cost will change."
   not_a_time        | "A time has to be a number {allowed_times}."
   half_measured     | "A measurement needs both times, before and after."
-  needs_measurement | "Enter each cost's time before and after for Other scenes, or keep the fix in Idea or Trying."
+  needs_measurement | "Enter each cost's time before and after, in each scene or for Other scenes, or keep the fix in Idea or Trying."
   no_scenes         | "Choose at least one scene."
   no_days           | "Say how many days of work it needs."
 }
@@ -68,6 +68,12 @@ fn timing_of(measurement: Measurement?) -> Timing {
 }
 
 pub fn CutDraft.timing_in(self, scene: SceneId) -> Timing { @in_scenes.get(scene) else Timing {} }
+
+// Whether the fields have a measurement for Other scenes, or else for each of the fix's `scenes`.
+pub fn CutDraft.is_measured(self, scenes: [SceneId]) -> Bool {
+  @other_scenes.is_whole()
+    or not scenes.is_empty() and scenes.all(scene => @timing_in(scene).is_whole())
+}
 
 // A row that's been emptied is forgotten, so that it doesn't count as a change to the form.
 pub fn CutDraft.set_timing(edit self, scene: SceneId, take timing: Timing) {
@@ -199,9 +205,12 @@ fn CutDraft.finish(self, scenes: [SceneId]) -> Cut {
 spec fn CutDraft.is_filled_in(self, stage: Stage, scenes: [SceneId]) -> Bool {
   has_estimate = if @direction == :adds { @added.time is not none } else { @percent is not none }
   has_estimate
-    and (@other_scenes.is_whole()
-      or @other_scenes.is_blank() and (stage == :idea or stage == :trying))
-    and every scene in scenes { @timing_in(scene).is_whole() or @timing_in(scene).is_blank() }
+    and (@other_scenes.is_whole() or @other_scenes.is_blank())
+    and (every scene in scenes { @timing_in(scene).is_whole() or @timing_in(scene).is_blank() })
+    and (stage == :idea
+      or stage == :trying
+      or @other_scenes.is_whole()
+      or scenes.size > 0 and every scene in scenes { @timing_in(scene).is_whole() })
 }
 
 pub fn FixDraft.finish(self, board: Board) -> Fix {
@@ -245,17 +254,23 @@ pub fn FixDraft.finish(self, board: Board) -> Fix {
   if not @is_everywhere and @scenes.is_empty() { fail Problem.no_scenes }
   only_in: List<SceneId>? = if @is_everywhere { none } else { @scenes }
   days = @days else fail Problem.no_days
-  fix = Fix { title, stage: @stage, cuts, only_in, days, loss: @loss, note: @note.trim() }
-  if not fix.can_be_in(@stage) { fail Problem.needs_measurement }
-  fix
+  if @stage.needs_measurement
+      and @cuts.first_where(cut => not cut.is_measured(scenes)) is some(cut) {
+    scene = scenes.first_where(it => not cut.timing_in(it).is_whole())
+    fail SceneProblem { row: cut.row, cost: cut.cost, scene, problem: :needs_measurement }
+  }
+
+  Fix { title, stage: @stage, cuts, only_in, days, loss: @loss, note: @note.trim() }
 }
 
 // Opening a fix's form and saving it gives the same fix, but for any spaces around its title or
-// note. The form asks first for a cost or a scene, if the fix has none.
+// note. The form asks first for a cost or a scene, if the fix has none, and for a measurement if
+// the fix's last ones went with the board's last scene.
 pub proof fn saves_unchanged(board: Board, id: FixId, fix: Fix) {
   require identical(board.fixes.get(id), some(fix))
     and not fix.cuts.is_empty()
     and fix.only_in != []
+  require not board.scenes.is_empty() or not fix.cannot_reach_new_scenes()
   claim draft_of(fix).finish(board) == Fix { ..fix, title: fix.title.trim(), note: fix.note.trim() }
 
   spec draft = draft_of(fix)

@@ -1,4 +1,4 @@
-import ./example { ai, cave, docks, physics, small_board }
+import ./example { ai, cave, docks, menu, physics, small_board }
 import ./fix { Ms }
 import ./plain { generate_mixed }
 
@@ -32,7 +32,7 @@ test "a measurement has to be whole, and may be slower than before or start from
 
   expect timed(0, 0).finish(small_board()).cuts[ai].change() == :adds(0)
   expect timed(5, 5.01).finish(small_board()).cuts[ai].change() == :adds(1)
-  expect timed(5, 5).finish(small_board()).is_measured()
+  expect timed(5, 5).finish(small_board()).can_be_in(:measured, [cave])
 }
 
 test "a draft needs its costs, each once, and somewhere to apply" {
@@ -47,7 +47,12 @@ test "a draft needs its costs, each once, and somewhere to apply" {
 test "every cost has to be measured before the fix counts as measured" {
   var draft = FixDraft { ..timed(5, 4), stage: :measured }
   draft.cuts.push(CutDraft { row: 1, cost: physics, percent: 10 })
-  expect draft.finish(small_board()) fails Problem.needs_measurement
+  expect draft.finish(small_board()) fails SceneProblem {
+    row: 1,
+    cost: physics,
+    scene: cave,
+    problem: :needs_measurement,
+  }
 }
 
 test "a fix whose only scene was deleted isn't saved as one for every scene" {
@@ -92,8 +97,29 @@ test "a half-filled row stops the save, unless its scene has been unticked or de
   expect draft.finish(board).cuts[ai].in_scenes.keys() == [cave]
 }
 
-test "Measured needs the measurement for other scenes, even if every scene has its own" {
+test "Measured needs each scene's measurement, and the first on the board that lacks one is named" {
   var draft = FixDraft { ..timed(none, none), stage: :measured }
-  for scene in small_board().scenes.keys() { draft.cuts[0].in_scenes[scene] = timing(5, 4) }
-  expect draft.finish(small_board()) fails Problem.needs_measurement
+  (draft.is_everywhere, draft.scenes) = (false, [menu, docks, cave])
+  for scene in [cave, docks, menu] {
+    expect draft.finish(small_board()) fails SceneProblem {
+      row: 0,
+      cost: ai,
+      scene,
+      problem: :needs_measurement,
+    }
+
+    draft.cuts[0].in_scenes[scene] = timing(5, 4)
+  }
+
+  expect draft.finish(small_board()).cuts[ai].measurement is none
+}
+
+test "on a board with no scenes, Measured needs Other scenes" {
+  draft = FixDraft { ..timed(none, none), stage: :measured }
+  expect draft.finish(example.costs_only()) fails SceneProblem {
+    row: 0,
+    cost: ai,
+    scene: none,
+    problem: :needs_measurement,
+  }
 }

@@ -84,7 +84,7 @@ pub data Fix {
   title: Name,
   stage: Stage = :idea,
   cuts: Map<CostId, Cut>,
-  // This is none if the fix applies to every scene, including any that's added later.
+  // This is none if the fix applies to every scene. `Board.add_scene` says when a new one gets it.
   only_in: List<SceneId>? = none,
   days: Days = 1,
   loss: Loss = :nothing,
@@ -113,15 +113,32 @@ pub fn Fix.is_measured_in(self, scene: SceneId) -> Bool {
   @cuts.any((_, cut) => cut.in_scenes.has(scene))
 }
 
-pub fn Fix.is_measured(self) -> Bool {
-  not @cuts.is_empty() and @cuts.all((_, cut) => cut.measurement is not none)
+// `scenes` are those that the cut's fix applies to. If there are none, it hasn't been timed in any.
+pub fn Cut.is_measured(self, scenes: [SceneId]) -> Bool {
+  @measurement is not none or not scenes.is_empty() and scenes.all(scene => @in_scenes.has(scene))
 }
 
-pub fn Fix.can_be_in(self, stage: Stage) -> Bool {
-  spec is_timed = @cuts.size > 0 and every _, cut in @cuts { cut.measurement is not none }
+// `scenes` are those that the fix applies to.
+pub fn Fix.can_be_in(self, stage: Stage, scenes: [SceneId]) -> Bool {
+  spec is_timed = @cuts.size > 0 and every _, cut in @cuts {
+    cut.measurement is not none
+      or scenes.size > 0 and every scene in scenes { cut.in_scenes.has(scene) }
+  }
+
   claim result == (stage == :idea or stage == :trying or is_timed)
 
-  not stage.needs_measurement or @is_measured()
+  not stage.needs_measurement
+    or not @cuts.is_empty() and @cuts.all((_, cut) => cut.is_measured(scenes))
+}
+
+// Whether the fix is for every scene, but would be in Measured or Merged on a guess in a new one.
+pub fn Fix.cannot_reach_new_scenes(self) -> Bool {
+  claim result
+    == (@only_in is none
+      and (@stage == :measured or @stage == :merged)
+      and any _, cut in @cuts { cut.measurement is none })
+
+  @only_in is none and @stage.needs_measurement and @cuts.any((_, cut) => cut.measurement is none)
 }
 
 pub fn Fix.applies_to(self, scene: SceneId) -> Bool {

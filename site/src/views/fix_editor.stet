@@ -44,8 +44,9 @@ pub view FixEditor(id: FixId?, stage: Stage) {
   var problem: Text? = none
   var unfolded = Set<Int>()
 
+  live scenes = @opened.chosen_scenes(state.board)
   live is_measuring =
-    stage.needs_measurement and @opened.cuts.any(cut => cut.other_scenes.before.time is none)
+    stage.needs_measurement and @opened.cuts.any(cut => not cut.is_measured(@scenes))
   live heading = if id is none {
     "New fix"
   } else if @is_measuring {

@@ -11,7 +11,7 @@ import ./wording { figure, ms }
 
 pub view CutFields(edit draft: FixDraft, edit unfolded: Set<Int>, is_measuring: Bool) {
   live scenes = @draft.chosen_scenes(state.board)
-  live first_unmeasured = @draft.cuts.find_where(cut => cut.other_scenes.before.time is none)
+  live first_unmeasured = @draft.cuts.find_where(cut => not cut.is_measured(@scenes))
   var focused_row = if is_measuring { @first_unmeasured } else { none }
 
   <fieldset>
@@ -19,6 +19,7 @@ pub view CutFields(edit draft: FixDraft, edit unfolded: Set<Int>, is_measuring: 
     for at, cut in @draft.cuts key cut.row {
       <CutRow
         cut={edit @draft.cuts[at]}
+        is_measured={cut.is_measured(@scenes)}
         takes_focus={@focused_row == at}
         can_remove={@draft.cuts.size > 1}
         on.remove={@draft.cuts.retain(other => other.row != cut.row)}
@@ -39,7 +40,7 @@ pub view CutFields(edit draft: FixDraft, edit unfolded: Set<Int>, is_measuring: 
     }
     <div class="under">
       <small>
-        "Time the cost without the fix and then with it. A scene uses its own measurement, or else that of Other scenes, or else the estimate."
+        "Time the cost without the fix and then with it, in each scene or for Other scenes. A scene uses its own measurement, or else that of Other scenes, or else the estimate."
       </small>
       <button
         type="button"
@@ -53,8 +54,15 @@ pub view CutFields(edit draft: FixDraft, edit unfolded: Set<Int>, is_measuring: 
   </fieldset>
 }
 
-view CutRow(edit cut: CutDraft, takes_focus: Bool, can_remove: Bool, children: view(), on.remove) {
-  <div class="cut-row" class.replaced={@cut.other_scenes.is_whole()}>
+view CutRow(
+  edit cut: CutDraft,
+  is_measured: Bool,
+  takes_focus: Bool,
+  can_remove: Bool,
+  children: view(),
+  on.remove,
+) {
+  <div class="cut-row" class.replaced={is_measured}>
     <label class="which">
       "Cost"
       <select value={edit @cut.cost}>

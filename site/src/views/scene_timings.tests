@@ -1,7 +1,9 @@
 import test_tabs { BrowserTab, css, open_tab, role }
 import ../pages { cards_in, frame_times, import_board, on_card, open_with, saved_board, worth_on }
-import ../rules/fix { Fix }
-import ../rules/trade_offs { board_with, cache, cave, measured_cache, timed_cache, town }
+import ../rules/fix { Fix, Measurement }
+import ../rules/trade_offs {
+  ai, board_with, cache, cave, cull, field, measured_cache, shadows, timed_cache, timings, town,
+}
 
 with test_tabs
 
@@ -151,7 +153,7 @@ test "the rows take a block from a spreadsheet, in which a blank row has no meas
 }
 
 test "a block that doesn't fit, or has something else in it, changes no field" {
-  (field, block, reason) = each(
+  (cell, block, reason) = each(
     ("Town, before", "1\t2\n1\t2\n1\t2\n1\t2", "that block runs off the table."),
     ("Town, after", "1\t2", "that block runs off the table."),
     ("Town, before", "1\t2\n1\tfast", "“fast” isn't a time from 0 to 9999.99."),
@@ -159,7 +161,7 @@ test "a block that doesn't fit, or has something else in it, changes no field" {
 
   tab = open_with(board_with([measured_cache()]))
   open_rows(tab)
-  tab.paste("Shadows in {field}", block)
+  tab.paste("Shadows in {cell}", block)
   expect tab.is_visible("Nothing was pasted, since {reason}")
   expect fields(tab) == ["24.00/15.00", "12.00/21.00", "/"]
 }
@@ -181,4 +183,90 @@ test "a block's rows are the scenes that the fix applies to, in the board's orde
   tab.paste("Shadows in Town, before", "24\t15\n22\t11")
   tab.click("Save fix")
   expect drawing_times(tab) == ["15.00", "12.00", "11.00"]
+}
+
+test "a fix that's timed in each scene goes to Measured by its button, by dragging or in its form" {
+  tab = open_with(board_with([timed_cache()]))
+  match each("button", "drag", "form") {
+    "button" => tab.click("Measure Cache")
+    "drag" => tab.drag(on_card("Cache", ".cuts"), css("[data-stage=measured] .cards"))
+    else => {
+      tab.click("Edit Cache")
+      tab.type("Stage", "Measured")
+      tab.click("Save fix")
+    }
+  }
+
+  expect saved_board(tab) == board_with([timed_cache(:measured)])
+  expect cards_in(tab, "measured") == ["Cache"] and worth_on(tab, "Cache") == "+2 scenes Town, Cave"
+  tab.click("Undo last change")
+  expect cards_in(tab, "trying") == ["Cache"]
+}
+
+test "once it's merged, its times last through a reload, an export and a new baseline" {
+  tab = open_with(board_with([timed_cache()]))
+  for step in ["Measure Cache", "Merge Cache"] { tab.click(step) }
+  tab.reload()
+  tab.click("Export this board")
+  other = open_tab("/", browser: "colleague")
+  import_board(other, tab.downloads()[0].body)
+  for it in [tab, other] {
+    expect frame_times(it) == ["18.00 ms", "19.00 ms", "17.60 ms"]
+    for step in ["Scene times", "Start a new baseline"] {
+      it.click(step)
+      expect drawing_times(it) == ["18.00", "11.40", "17.60"]
+    }
+  }
+}
+
+test "its form then asks for nothing more, and strikes the estimate through" {
+  tab = open_with(board_with([timed_cache(:merged)]))
+  tab.click("Edit Cache")
+  expect tab.is_visible(role(:dialog, "Edit fix")) and tab.is_focused("Title")
+  expect tab.count(css(".cut-row.replaced")) == 1
+  tab.click("Save fix")
+  expect not tab.is_visible("Save fix") and saved_board(tab) == board_with([timed_cache(:merged)])
+}
+
+test "if a scene lacks a measurement, the form names it, and Other scenes will do for it" {
+  tab = open_with(board_with([timed_cache()]))
+  measure(tab, "Cave", "", "")
+  for step in ["Measure Cache", "Save fix"] { tab.click(step) }
+  expect tab.has_text(role(:alert), "Shadows in Cave: Enter") and cards_in(tab, "measured") == []
+  expect tab.value("Shadows in Cave, before") == ""
+
+  tab.type("Before, ms", "20")
+  tab.type("After, ms", "19")
+  for step in ["Save fix", "Merge Cache"] { tab.click(step) }
+  expect frame_times(tab) == ["18.00 ms", "19.00 ms", "20.90 ms"]
+}
+
+fn merge(fix: Fix) -> BrowserTab {
+  tab = open_with(board_with([Fix { ..fix, stage: :trying }]))
+  for verb in ["Measure", "Merge"] { tab.click("{verb} {fix.title}") }
+  expect cards_in(tab, "merged") == [fix.title]
+  tab
+}
+
+test "a fix needs no measurement for a scene that it doesn't apply to" {
+  var fix = Fix { ..cache(), only_in: [town, cave] }
+  fix.cuts[shadows].in_scenes = timings([(town, 24, 18), (cave, 22, 17.60)])
+  tab = merge(fix)
+  expect frame_times(tab) == ["18.00 ms", "19.00 ms", "17.60 ms"]
+  expect drawing_times(tab)[1] == "12.00"
+}
+
+test "a scene that got slower has been measured too" {
+  var fix = timed_cache()
+  fix.cuts[shadows].in_scenes[field].after = 21
+  tab = merge(fix)
+  expect frame_times(tab) == ["18.00 ms", "21.00 ms", "17.60 ms"]
+}
+
+test "one cost can be measured for Other scenes, and another scene by scene" {
+  var fix = cull()
+  fix.cuts[shadows].measurement = Measurement { before: 24, after: 18 }
+  fix.cuts[ai].in_scenes = timings([(town, 10, 12), (field, 19, 19.50), (cave, 10, 11)])
+  tab = merge(fix)
+  expect frame_times(tab) == ["18.00 ms", "19.50 ms", "16.50 ms"]
 }

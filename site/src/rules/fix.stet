@@ -40,6 +40,10 @@ pub fn Measurement.change(self) -> Change {
   :keeps(Share { kept: @after.units, whole: @before.units })
 }
 
+fn Measurement.percent_off(self) -> Int? {
+  if @change() is :keeps(share) { share.percent_off() } else { none }
+}
+
 // If a fix was measured taking a cost from one time to another, shorter or longer, the forecast for
 // a cost of that size is just what was measured.
 pub proof fn measurement_comes_true(work: Work, fix: FixId, is_merged: Bool, taken: Measurement) {
@@ -116,6 +120,22 @@ pub fn Fix.is_measured_in(self, scene: SceneId) -> Bool {
 // `scenes` are those that the cut's fix applies to. If there are none, it hasn't been timed in any.
 pub fn Cut.is_measured(self, scenes: [SceneId]) -> Bool {
   @measurement is not none or not scenes.is_empty() and scenes.all(scene => @in_scenes.has(scene))
+}
+
+// The least and the most that the scenes' own measurements take off, in whole percentages.
+pub fn Cut.range_taken_off(self) -> (Int, Int)? {
+  // Scenes that got no faster stay out of it.
+  claim (result is none) == every _, own in @in_scenes { own.after >= own.before }
+  claim if result is some((least, most)) {
+    (every _, own in @in_scenes {
+      if own.percent_off() is some(percent) { least <= percent <= most }
+    })
+      and (any _, own in @in_scenes { own.percent_off() == least })
+      and (any _, own in @in_scenes { own.percent_off() == most })
+  }
+
+  percents = @in_scenes.values().filter_map(own => own.percent_off())
+  (try percents.min(), try percents.max())
 }
 
 // `scenes` are those that the fix applies to.

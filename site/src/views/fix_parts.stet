@@ -12,6 +12,11 @@ fn estimate_text(estimate: Estimate) -> Text {
   if estimate is :takes_off(percent) { "{percent}%" } else { change_text(estimate.change()) }
 }
 
+fn own_savings(cut: Cut) -> Text {
+  (least, most) = cut.range_taken_off() else return "no faster"
+  if least == most { "−{most}%" } else { "−{least}% to −{most}%" }
+}
+
 // What a cut adds in the scenes that have their own measurement, if it adds anything there.
 fn own_additions(cut: Cut) -> Text? {
   slower = cut.in_scenes.filter((_, own) => own.after > own.before)
@@ -22,7 +27,8 @@ fn own_additions(cut: Cut) -> Text? {
 }
 
 pub view Cuts(fix: Fix) {
-  measured = state.board.scenes.keys().count(scene => fix.is_measured_in(scene))
+  scenes = state.board.scenes_for(fix)
+  measured = scenes.count(scene => fix.is_measured_in(scene))
 
   <div class="cuts">
     for id, cut in fix.cuts key id {
@@ -35,6 +41,14 @@ pub view Cuts(fix: Fix) {
         >
           "{cost.name} {change_text(cut.change())} " <s>{estimate_text(cut.estimate)}</s>
         </span>
+      } else if cut.is_measured(scenes) {
+        <span
+          class="cut"
+          data-side={cost.side.name}
+          data-tip="Measured in each scene, which replaces the estimate of {estimate_text(cut.estimate)}"
+        >
+          "{cost.name} {own_savings(cut)} " <s>{estimate_text(cut.estimate)}</s>
+        </span>
       } else {
         <span class="cut guess" data-side={cost.side.name}>
           "{cost.name} {change_text(cut.change())} est."
@@ -44,7 +58,7 @@ pub view Cuts(fix: Fix) {
         <span class="cut" data-side={cost.side.name}>"{cost.name} {added}"</span>
       }
     }
-    if fix.only_in is some(scenes) {
+    if fix.only_in is not none {
       names = state.forecast.names(scenes)
       <span class="scope" data-tip={names.join(", ")}>"in {scene_count(names.size)}"</span>
     }

@@ -20,7 +20,7 @@ pub view Help() {
     </p>
     <p>
       <b>"A measurement replaces its estimate. "</b>
-      "Going from 10 ms to 8 counts as 20% off that cost, whatever the guess was. Going from 10 to 12 adds 2 ms. A scene uses its own measurement, or else that of Other scenes, or else the estimate."
+      "Going from 10 ms to 8 counts as 20% off that cost, whatever the guess was. Going from 10 to 12 adds 2 ms. A scene uses its own measurement, or else that of Other scenes, or else the estimate. A fix that's timed in each of its scenes needs no figure for Other scenes."
     </p>
     <p>
       <b>"Added time is charged in full. "</b>

@@ -21,6 +21,8 @@ fn measure(tab: BrowserTab, scene: Str, before: Str, after: Str) {
 
 fn drawing_times(tab: BrowserTab) -> List<Text> { tab.texts(css(".lane[data-side=drawing] .time")) }
 
+fn chips(tab: BrowserTab) -> List<Text> { tab.texts(css(".fix .cut")) }
+
 test "a scene uses its own measurement, or else that of other scenes, or else the estimate" {
   tab = open_with(board_with([cache()]))
   tab.click("What if Cache")
@@ -199,6 +201,7 @@ test "a fix that's timed in each scene goes to Measured by its button, by draggi
 
   expect saved_board(tab) == board_with([timed_cache(:measured)])
   expect cards_in(tab, "measured") == ["Cache"] and worth_on(tab, "Cache") == "+2 scenes Town, Cave"
+  expect chips(tab) == ["Shadows −5% to −25% 10%"] and tab.texts(css(".cut s")) == ["10%"]
   tab.click("Undo last change")
   expect cards_in(tab, "trying") == ["Cache"]
 }
@@ -231,6 +234,7 @@ test "its form then asks for nothing more, and strikes the estimate through" {
 test "if a scene lacks a measurement, the form names it, and Other scenes will do for it" {
   tab = open_with(board_with([timed_cache()]))
   measure(tab, "Cave", "", "")
+  expect chips(tab) == ["Shadows −10% est."]
   for step in ["Measure Cache", "Save fix"] { tab.click(step) }
   expect tab.has_text(role(:alert), "Shadows in Cave: Enter") and cards_in(tab, "measured") == []
   expect tab.value("Shadows in Cave, before") == ""
@@ -253,7 +257,7 @@ test "a fix needs no measurement for a scene that it doesn't apply to" {
   fix.cuts[shadows].in_scenes = timings([(town, 24, 18), (cave, 22, 17.60)])
   tab = merge(fix)
   expect frame_times(tab) == ["18.00 ms", "19.00 ms", "17.60 ms"]
-  expect drawing_times(tab)[1] == "12.00"
+  expect drawing_times(tab)[1] == "12.00" and chips(tab) == ["Shadows −20% to −25% 10%"]
 }
 
 test "a scene that got slower has been measured too" {
@@ -261,6 +265,7 @@ test "a scene that got slower has been measured too" {
   fix.cuts[shadows].in_scenes[field].after = 21
   tab = merge(fix)
   expect frame_times(tab) == ["18.00 ms", "21.00 ms", "17.60 ms"]
+  expect chips(tab) == ["Shadows −20% to −25% 10%", "Shadows +9.00 ms in Field"]
 }
 
 test "one cost can be measured for Other scenes, and another scene by scene" {
@@ -269,4 +274,15 @@ test "one cost can be measured for Other scenes, and another scene by scene" {
   fix.cuts[ai].in_scenes = timings([(town, 10, 12), (field, 19, 19.50), (cave, 10, 11)])
   tab = merge(fix)
   expect frame_times(tab) == ["18.00 ms", "19.50 ms", "16.50 ms"]
+  expect chips(tab)
+    == ["Shadows −25% 25%", "AI no faster +2.00 ms", "AI up to +2.00 ms in 3 scenes"]
+}
+
+test "a card gives one figure if the scenes' round alike, and leaves out one that didn't change" {
+  var fix = timed_cache()
+  fix.cuts[shadows].in_scenes = timings([(town, 24, 18), (field, 12, 12), (cave, 22, 16.55)])
+  tab = open_with(board_with([fix]))
+  expect chips(tab) == ["Shadows −25% 10%"]
+  tab.click(role(:tab, "Ranking"))
+  expect tab.texts(css("td .cut")) == ["Shadows −25% 10%"]
 }

@@ -1,9 +1,9 @@
 // A scene while it's being edited, and what saving it does to the board.
 import ./baseline { can_start_baseline, scene_with, start_new_baseline, todays_times }
-import ./board { Board, Cost, Refusal, Scene }
+import ./board { Board, Cost, Refusal, Scene, only_narrows }
 import ./fix { Milliseconds, Name, SceneId }
 import ./forecast { load_of }
-import ./frame { CostId, Side }
+import ./frame { CostId, FixId, Side }
 import ./time_entry { TimeEntry, allowed_times, entry_of }
 
 // The build of the game that a scene's times were taken from.
@@ -108,7 +108,16 @@ pub fn SceneDraft.save(self, scene: Scene, shown: Board, edit board: Board) -> i
   // A refused save starts no baseline, and nor does one from before the merged fixes.
   claim if fails { identical(board, before) }
   claim if @build != :today {
-    identical(board.fixes, before.fixes) and identical(board.archive, before.archive)
+    identical(board.archive, before.archive)
+      and if succeeds and @original is none {
+        only_narrows(before.fixes.entry_list(), board.fixes.entry_list(), before.scenes.keys())
+      } else {
+        identical(board.fixes, before.fixes)
+      }
+  }
+
+  claim if succeeds and @build == :today {
+    board.archive == before.archive + before.fixes.values().filter(fix => fix.stage == :merged)
   }
 
   // Nothing is taken off a time from today's build.
@@ -129,19 +138,13 @@ pub fn SceneDraft.save(self, scene: Scene, shown: Board, edit board: Board) -> i
 
   if board.merged() != shown.merged() { fail Refusal.merged_changed }
   var next = copy board
-  id = put_scene(edit next, @original, scene)
-  prove every cost, _ in next.costs { next.scenes[id].time(cost) == scene.time(cost) }
-  prove every other, kept in before.scenes {
-    other == id
-      or identical(next.scenes.get(other), some(kept))
-        and identical(load_of(next, other, kept), load_of(before, other, kept))
-  } by {
-    forecast.other_scenes_play_no_part(next, before, other, kept)
+
+  // The baseline comes first, so that a new scene doesn't alter the fixes that it archives.
+  if @build == :today {
+    start_new_baseline(edit next, profiled: @original.map(it => it.0))
   }
 
-  prove every other, _ in next.scenes { other == id or before.scenes.has(other) }
-  prove can_start_baseline(next, id) == can_start_baseline(before, @original.map(it => it.0))
-  if @build == :today { start_new_baseline(edit next, profiled: id) }
+  id = put_scene(edit next, @original, scene)
   board = next
   id
 }
@@ -150,6 +153,13 @@ fn put_scene(edit board: Board, original: (SceneId, Scene)?, scene: Scene) -> Sc
   (id, seen) = original else return board.add_scene(scene)
   board.replace_scene(id, seen, scene)
   id
+}
+
+// The cards that will stop being for every scene if this one is added.
+pub fn SceneDraft.fixes_left_out(self, board: Board) -> List<FixId> {
+  if @original is not none { return [] }
+  staying = board.fixes.filter((_, fix) => @build != :today or fix.stage != :merged)
+  staying.filter((_, fix) => fix.cannot_reach_new_scenes()).keys()
 }
 
 // The time that the scene will show once it's saved.

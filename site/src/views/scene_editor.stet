@@ -41,6 +41,7 @@ pub view SceneEditor(id: SceneId?) {
 
   live heading = if id is none { "New scene" } else { "Edit scene" }
   live merged = state.board.merged().size
+  live left_out = @draft.fixes_left_out(state.board).map(fix => "“{state.title_of(fix)}”")
 
   fn save() {
     store(@draft, @draft.finish(state.board)) catch reason {
@@ -74,6 +75,11 @@ pub view SceneEditor(id: SceneId?) {
           "The merged fixes are applied to these times for you."
         }
       </p>
+      if not @left_out.is_empty() {
+        <p class="alert warning left-out">
+          "This scene won't get {@left_out.join(", ")}, since a fix that's measured only scene by scene keeps to the scenes that it was timed in. You can add this one in the fix's form, with its measurement."
+        </p>
+      }
       <footer>
         if @problem is some(message) { <p class="alert danger" role="alert">{message}</p> }
         if id is some(known) {

@@ -1,9 +1,12 @@
 import json
 import test_tabs { BrowserTab, css, open_tab, role }
-import ../pages { cards_in, frame_times, open_small_board, open_with, saved_board, worth_on }
+import ../pages {
+  cards_in, frame_times, on_card, open_small_board, open_with, saved_board, worth_on,
+}
 import ../rules/example { merged_board, small_shadows }
+import ../rules/fix { Stage }
 import ../rules/plain
-import ../rules/trade_offs { ai, board_with, field, measured_cache, merged_cull }
+import ../rules/trade_offs { ai, board_with, field, measured_cache, merged_cull, timed_cache }
 
 with test_tabs
 
@@ -240,4 +243,52 @@ test "a deleted scene's measurement comes back with Undo, but not with a new sce
   for step in ["Edit scene Town", "Delete scene"] { tab.click(step) }
   add_older_scene(tab, "Town", "24")
   expect frame_times(tab) == ["21.00 ms", "20.90 ms", "22.80 ms"]
+}
+
+test "a new scene doesn't get the estimate of a fix that was merged scene by scene" {
+  tab = open_with(board_with([timed_cache(:merged)]))
+  begin_docks(tab)
+  tab.click("Before the merged fixes")
+  expect tab.has_text(css(".left-out"), "This scene won't get “Cache”")
+  expect tab.texts(css(".verdict strong")) == ["A frame takes 30.00 ms (33 fps)."]
+  tab.click("Save scene")
+  if each("undo", "time it") == "undo" {
+    tab.click("Undo last change")
+    expect saved_board(tab).is_like(board_with([timed_cache(:merged)]))
+    return
+  }
+
+  tab.reload()
+  expect frame_times(tab) == ["18.00 ms", "19.00 ms", "17.60 ms", "30.00 ms"]
+  expect cards_in(tab, "merged") == ["Cache"]
+    and tab.texts(on_card("Cache", ".scope")) == ["in 3 scenes"]
+
+  for step in ["Edit Cache", "Applies to every scene", "Save fix"] { tab.click(step) }
+  expect tab.has_text(role(:alert), "Shadows in Docks: ")
+  tab.type("Shadows in Docks, before", "30")
+  tab.type("Shadows in Docks, after", "21")
+  tab.click("Save fix")
+  expect frame_times(tab) == ["18.00 ms", "19.00 ms", "17.60 ms", "21.00 ms"]
+}
+
+test "a new scene from today's build archives such a fix as it was" {
+  tab = open_with(board_with([timed_cache(:merged)]))
+  begin_docks(tab)
+  tab.click("Today's build")
+  expect tab.count(css(".left-out")) == 0
+  tab.click("Save scene")
+  expect frame_times(tab) == ["18.00 ms", "19.00 ms", "17.60 ms", "30.00 ms"]
+  expect saved_board(tab).archive == [timed_cache(:merged)]
+}
+
+test "the form warns of a fix only if saving would leave it out" {
+  (stage, opener, warnings) = each(
+    (Stage.measured, "Add scene", 1),
+    (Stage.trying, "Add scene", 0),
+    (Stage.merged, "Edit scene Town", 0),
+  )
+
+  tab = open_with(board_with([timed_cache(stage), measured_cache()]))
+  tab.click(opener)
+  expect tab.count(css(".left-out")) == warnings
 }

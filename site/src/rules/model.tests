@@ -1,7 +1,8 @@
 // Compares the rules with the model in plain.tests, on generated boards.
 import ./baseline { TooSlow, start_new_baseline }
-import ./draft { draft_of }
-import ./fix { Loss, Percent }
+import ./draft { FixDraft, SceneProblem, draft_of }
+import ./example
+import ./fix { Loss, Percent, Stage }
 import ./forecast { Forecast }
 import ./frame { FixId, Side }
 import ./pairs { best_first, find_pairs }
@@ -258,6 +259,40 @@ test "wherever the search gives up, the route does as well as nothing and as eve
   expect steps.all(at => model.on_target(steps.filter(other => other != at)).size < reached)
 }
 
+test "a fix goes to Measured or Merged just when the model says, by a move or in its form" (
+  seed: u64,
+) {
+  model = generate_mixed(seed)
+  stage = each(Stage.measured, Stage.merged)
+  for at in all_fixes {
+    var board = model.board()
+    draft = FixDraft { ..draft_of(board.fixes[fix_id(at)]), stage }
+    if model.is_measured(at) {
+      board.move_fix(fix_id(at), stage)
+      expect model.fixes[at].only_in == [] or draft.finish(board) == board.fixes[fix_id(at)]
+    } else {
+      expect board.move_fix(fix_id(at), stage) fails :needs_measurement
+      expect model.fixes[at].only_in == []
+        or (draft.finish(board) fails SceneProblem { problem: :needs_measurement, .. })
+    }
+  }
+}
+
+test "no estimate plays a part in today's times, even in a scene that's added" (seed: u64) {
+  model = generate_mixed(seed)
+  var guessed_again = copy model
+  for edit fix in guessed_again.fixes {
+    for edit cut in fix.cuts { (cut.adds, cut.estimate) = (true, 777) }
+  }
+
+  var board = model.board(), other = guessed_again.board()
+  today = frames(Forecast(board), [])
+  board.add_scene(example.scene("New", [10, 20, 30, 40]))
+  other.add_scene(example.scene("New", [10, 20, 30, 40]))
+  expect frames(Forecast(board), []) == frames(Forecast(other), [])
+  expect frames(Forecast(board), [])[..today.size] == today
+}
+
 test "a merge gives exactly what was forecast, even with rounding" (seed: u64) {
   var board = generate_mixed(seed).board()
   for id in Forecast(board).remaining.reversed() {
@@ -312,4 +347,9 @@ test "the generated boards often have the cases that are easy to get wrong" {
   expect mixed.count(it => it.unmerged().any(at => not it.lost([at]).is_empty())) >= 20
   expect mixed.count(it => it.unmerged().any(at => it.nearer([at]) < 0)) >= 40
   expect mixed.count(it => it.too_slow(all_scenes) is not none) >= 10
+  expect mixed.count(it => it.fixes.any(fix => {
+    fix.stage == :merged
+      and fix.only_in is none
+      and fix.cuts.any(cut => cut.before_and_after is none)
+  })) >= 20
 }

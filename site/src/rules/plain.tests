@@ -118,6 +118,16 @@ pub fn Plain.unmerged(self) -> List<Int> {
   positions(@fixes.size).filter(at => @fixes[at].stage != :merged)
 }
 
+// Whether a fix may go to Measured and Merged.
+pub fn Plain.is_measured(self, at: Int) -> Bool {
+  scenes = @fixes[at].only_in else positions(@scenes.size)
+  for cut in @fixes[at].cuts.filter(it => it.before_and_after is none) {
+    if scenes.is_empty() or scenes.any(scene => cut.by_scene.get(scene) is none) { return false }
+  }
+
+  true
+}
+
 // Routes are compared by this, and the least is the best.
 pub fn Plain.standing(self, route: [Int]) -> (Int, (Int, Int, Int, Int)) {
   (-@on_target(route).size, @price(route))
@@ -212,8 +222,8 @@ pub fn generate(seed: u64) -> Plain {
   plain
 }
 
-// As `generate`, but some scenes have their own measurements, and on most boards some cuts add
-// time.
+// As `generate`, but some scenes have their own measurements, some cuts have no other, and on most
+// boards some cuts add time.
 pub fn generate_mixed(seed: u64) -> Plain {
   var plain = generate(seed), rng = random.new(seed +% 1)
   (budget, odds) = (plain.budget(), rng.below(4))
@@ -242,6 +252,14 @@ pub fn generate_mixed(seed: u64) -> Plain {
         } else {
           (4, rng.below(4))
         }
+      }
+    }
+  }
+
+  for edit fix in plain.fixes {
+    for edit cut in fix.cuts {
+      if fix.only_in != [] and rng.below(4) == 0 and cut.before_and_after.take() is some(times) {
+        for scene in all_scenes { _ = cut.by_scene.get_or_insert(scene, times) }
       }
     }
   }

@@ -114,7 +114,7 @@ proof fn keeps_its_frame(before: Board, after: Board, id: SceneId, scene: Scene,
   frame.same_costs_same_frame(load_of(after, id, new).work, [], load_of(before, id, scene).work, [])
 }
 
-proof fn shows_what_was_entered(board: Board, id: SceneId, scene: Scene) {
+pub proof fn shows_what_was_entered(board: Board, id: SceneId, scene: Scene) {
   require every _, fix in board.fixes { fix.stage != :merged }
   claim every work in load_of(board, id, scene).work { work.time_with([]) == work.time }
 

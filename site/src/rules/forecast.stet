@@ -1,7 +1,7 @@
 // A board, laid out for asking "what if?" many times. Each scene lists the effects that reach each
 // of its costs, so a question doesn't have to search the fixes again.
-import ./board { Board, Cost, Fps, Scene, only_moves }
-import ./fix { Cut, Fix, SceneId }
+import ./board { Board, Cost, Fps, Scene, only_moves, only_narrows }
+import ./fix { Cut, Estimate, Fix, SceneId }
 import ./frame { CostId, FixId, Frame, Effect, Side, Time, Work, fits_at_best, frame_of }
 
 pub data Load { key id: SceneId, name: Text, work: List<Work> }
@@ -216,6 +216,56 @@ pub proof fn other_side_keeps_its_time(board: Board, fix: FixId, other: Side) {
 pub proof fn other_scenes_play_no_part(board: Board, other: Board, id: SceneId, scene: Scene) {
   require identical(board.costs, other.costs) and identical(board.fixes, other.fixes)
   claim identical(load_of(board, id, scene), load_of(other, id, scene))
+}
+
+// Adding a scene changes no other scene's load. `add_scene` claims what this requires.
+pub proof fn narrowing_plays_no_part(before: Board, after: Board, id: SceneId, scene: Scene) {
+  require identical(after.costs, before.costs) and before.scenes.has(id)
+  require only_narrows(before.fixes.entry_list(), after.fixes.entry_list(), before.scenes.keys())
+  claim load_of(after, id, scene).exact_frame([]) == load_of(before, id, scene).exact_frame([])
+
+  spec (was, now) = (load_of(before, id, scene), load_of(after, id, scene))
+  prove every at in 0..now.work.size {
+    now.work[at].time_with([]) == was.work[at].time_with([])
+  } by {
+    narrowed_effects(
+      before.fixes.entry_list(),
+      after.fixes.entry_list(),
+      before.scenes.keys(),
+      id,
+      now.work[at].cost,
+    )
+    frame.same_effects_same_time(now.work[at], [], was.work[at], [])
+  }
+
+  frame.same_costs_same_frame(now.work, [], was.work, [])
+}
+
+proof fn narrowed_effects(
+  before: [MapEntry<FixId, Fix>],
+  after: [MapEntry<FixId, Fix>],
+  scenes: List<SceneId>,
+  scene: SceneId,
+  cost: CostId,
+) {
+  require only_narrows(before, after, scenes) and scenes.has(scene)
+  claim effects_in(after, scene, cost) == effects_in(before, scene, cost)
+
+  if before.size > 0 {
+    narrowed_effects(before[..before.size - 1], after[..after.size - 1], scenes, scene, cost)
+  }
+}
+
+// Whatever has been done to a board, no estimate plays a part in today's times.
+pub proof fn today_rests_on_no_guess(board: Board, id: SceneId, scene: Scene, guess: Estimate) {
+  require board.scenes.has(id)
+  claim every work in load_of(board, id, scene).work {
+    every effect in work.effects {
+      not effect.is_merged
+        or board.fixes.get(effect.fix)?.cuts.get(work.cost) is some(cut)
+          and effect == Effect(effect.fix, true, Cut { ..cut, estimate: guess }.change_in(id))
+    }
+  }
 }
 
 // A scene's own measurement changes no other scene.

@@ -144,7 +144,27 @@ pub fn SceneDraft.save(self, scene: Scene, shown: Board, edit board: Board) -> i
     start_new_baseline(edit next, profiled: @original.map(it => it.0))
   }
 
+  spec ready = next
   id = put_scene(edit next, @original, scene)
+  prove every cost, _ in next.costs { next.scenes[id].time(cost) == scene.time(cost) }
+  if @build == :today {
+    prove every _, fix in next.fixes { fix.stage != :merged }
+    proof baseline.shows_what_was_entered(next, id, next.scenes[id])
+  }
+
+  prove every other, kept in ready.scenes {
+    other == id
+      or identical(next.scenes.get(other), some(kept))
+        and load_of(next, other, kept).exact_frame([])
+          == load_of(ready, other, kept).exact_frame([])
+  } by {
+    if @original is none {
+      forecast.narrowing_plays_no_part(ready, next, other, kept)
+    } else {
+      forecast.other_scenes_play_no_part(next, ready, other, kept)
+    }
+  }
+
   board = next
   id
 }

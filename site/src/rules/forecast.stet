@@ -122,6 +122,27 @@ pub fn Load.time(self, tried: [FixId]) -> Int {
   @frame(tried).time()
 }
 
+// Enough added time could overflow a side's sum, so the proofs that timing can't crash stop at this
+// size. Nothing refuses a larger board.
+pub spec fn is_of_proved_size(board: Board) -> Bool {
+  board.costs.size <= frame.max_timed and board.fixes.size <= frame.max_timed
+}
+
+// `never panics` takes no condition, so it's claimed of this function, which times every scene as
+// the page does. Nothing needs to call it.
+pub fn timing_cannot_crash(board: Board, tried: [FixId]) {
+  proved require is_of_proved_size(board)
+  claim never panics
+
+  for scene in Forecast(board).scenes {
+    prove scene.work.size <= frame.max_timed
+    prove every it in scene.work { it.effects.size <= frame.max_timed }
+    proof frame.costs_are_small(scene.work, :logic, tried, tried)
+    proof frame.costs_are_small(scene.work, :drawing, tried, tried)
+    _ = (scene.frame(tried), scene.time(tried))
+  }
+}
+
 // A side's time as it was entered, before any fix.
 pub fn Load.entered(self, side: Side) -> Int {
   @work.filter(it => it.side == side).sum(it => it.time)

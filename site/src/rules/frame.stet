@@ -214,6 +214,18 @@ pub spec fn only_saves_more(work: [Work], fewer: [FixId], more: [FixId]) -> Bool
     and every fix in more { fewer.has(fix) or not adds_time(work, fix) }
 }
 
+// With no more costs than this, and no more fixes on each, a side's sum can't overflow.
+pub const max_timed = 1_000_000
+
+pub proof fn costs_are_small(work: [Work], side: Side, fewest: [FixId], most: [FixId]) {
+  require (every it in work { it.effects.size <= max_timed })
+    and every fix in fewest { most.has(fix) }
+  claim every it in work { 0 <= it.time_on(side, most) <= (max_timed + 1) * max_time }
+  claim every it in work {
+    0 <= it.best_on(side, fewest, most) <= (max_timed + 1) * max_time
+  }
+}
+
 // A cost that no fix has reached takes just the time that was entered.
 pub proof fn untouched_cost_keeps_its_time(work: Work, tried: [FixId]) {
   require every effect in work.effects { not effect.is_merged and not tried.has(effect.fix) }

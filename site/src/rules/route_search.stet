@@ -3,8 +3,9 @@
 //
 // It decides first on the trades, which are the fixes that add time somewhere. The rest are savers.
 // More of those never hurt, so it's then known which scenes can be reached.
+import ./board { Board }
 import ./fix { Days, Loss }
-import ./forecast { Forecast, Load }
+import ./forecast { Forecast, Load, is_of_proved_size }
 import ./frame { FixId, Side, Work, adds_time, exact_side, exact_time, best_time, fits_at_best }
 
 part route_trades
@@ -144,6 +145,27 @@ fn Goal.time(self, tried: [FixId]) -> Int {
   claim result == @exact_time(tried)
 
   @work.sum(it => it.time_on(@side, tried))
+}
+
+// As `timing_cannot_crash`, for the search's own two ways of timing a scene.
+pub fn search_timing_cannot_crash(
+  board: Board,
+  side: Side,
+  budget: Int,
+  fewest: [FixId],
+  most: [FixId],
+) {
+  proved require is_of_proved_size(board) and are_among(fewest, most)
+  claim never panics
+
+  for scene in Forecast(board).scenes {
+    prove scene.work.size <= frame.max_timed
+    prove every it in scene.work { it.effects.size <= frame.max_timed }
+    proof frame.costs_are_small(scene.work, side, fewest, most)
+    proof frame.costs_are_small(scene.work, :logic, fewest, most)
+    proof frame.costs_are_small(scene.work, :drawing, fewest, most)
+    _ = (Goal(scene.work, side).time(most), fits_at_best(scene.work, budget, fewest, most))
+  }
 }
 
 fn Goal.is_cut_by(self, fix: FixId) -> Bool {

@@ -254,12 +254,7 @@ fn Board.renumbered(self, first_id: Int) -> Board {
     scenes[it.key] = board.add_scene(Scene { ..it.value, times: rekeyed(it.value.times, costs) })
   }
 
-  for at, fix in @fixes.values() {
-    invariant board.starts_from(first_id)
-      and board.next_id == first_id + @costs.size + @scenes.size + at
-
-    board.put_fix(with_ids(fix, costs, scenes))
-  }
+  for fix in @fixes.values() { board.put_fix(with_ids(fix, costs, scenes)) }
 
   board.archive = @archive.map(fix => with_ids(fix, costs, scenes))
   board

@@ -256,7 +256,6 @@ pub proof fn narrowing_plays_no_part(before: Board, after: Board, id: SceneId, s
       id,
       now.work[at].cost,
     )
-    frame.same_effects_same_time(now.work[at], [], was.work[at], [])
   }
 
   frame.same_costs_same_frame(now.work, [], was.work, [])

@@ -43,7 +43,7 @@ pub table Problem   | message: Str {
   no_estimate       | "Estimate how much each cost will change."
   not_a_time        | "A time has to be a number {allowed_times}."
   half_measured     | "A measurement needs both times, before and after."
-  needs_measurement | "Enter each cost's time before and after, in each scene or for Other scenes, or keep the fix in Idea or Trying."
+  needs_measurement | "There's no measurement. Enter each cost's time before and after, in each scene or for Other scenes, or keep the fix in Idea or Trying."
   no_scenes         | "Choose at least one scene."
   no_days           | "Say how many days of work it needs."
 }

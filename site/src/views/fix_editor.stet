@@ -63,6 +63,8 @@ pub view FixEditor(id: FixId?, stage: Stage) {
         SceneProblem(found) => message_for(found)
       }
 
+      // The rows that have just unfolded may have pushed the message out of sight.
+      Window.scroll_into_view("fix-footer")
       return
     }
 
@@ -105,7 +107,7 @@ pub view FixEditor(id: FixId?, stage: Stage) {
         </label>
       </div>
       <Preview draft={@draft} id={id}/>
-      <footer>
+      <footer id="fix-footer">
         if @problem is some(message) { <p class="alert danger" role="alert">{message}</p> }
         if id is some(known) {
           <button type="button" class="ghost delete" on.click={delete(known)}>

@@ -1,5 +1,6 @@
 import test_tabs { BrowserTab, css, open_tab, role }
 import ../pages { cards_in, frame_times, import_board, on_card, open_with, saved_board, worth_on }
+import ../rules/example
 import ../rules/fix { Fix, Measurement }
 import ../rules/trade_offs {
   ai, board_with, cache, cave, cull, field, measured_cache, shadows, timed_cache, timings, town,
@@ -236,13 +237,25 @@ test "if a scene lacks a measurement, the form names it, and Other scenes will d
   measure(tab, "Cave", "", "")
   expect chips(tab) == ["Shadows −10% est."]
   for step in ["Measure Cache", "Save fix"] { tab.click(step) }
-  expect tab.has_text(role(:alert), "Shadows in Cave: Enter") and cards_in(tab, "measured") == []
+  expect tab.has_text(role(:alert), "Shadows in Cave: There's no measurement.")
+    and cards_in(tab, "measured") == []
   expect tab.value("Shadows in Cave, before") == ""
 
   tab.type("Before, ms", "20")
   tab.type("After, ms", "19")
   for step in ["Save fix", "Merge Cache"] { tab.click(step) }
   expect frame_times(tab) == ["18.00 ms", "19.00 ms", "20.90 ms"]
+}
+
+test "the refusal stays in sight when many rows unfold above it" {
+  var board = board_with([timed_cache()])
+  for at in 0..20 { board.add_scene(example.scene("Room {at}", [10, 20])) }
+  tab = open_with(board)
+  tab.resize(390, 800)
+  for step in ["Measure Cache", "Save fix"] { tab.click(step) }
+  expect tab.has_text(role(:alert), "Shadows in Room 0: ")
+  box = tab.bounding_box(role(:alert))
+  expect box.y >= 0.0 and box.y + box.height <= 800.0
 }
 
 fn merge(fix: Fix) -> BrowserTab {

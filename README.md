@@ -85,7 +85,7 @@ Otherwise the proofs stop at those functions. That the page gives them the curre
 - An import drops an archived fix's measurement of a cost or a scene that has been deleted.
 - A form isn't saved if another tab has changed its fix or scene since it opened. It stays open, so that what was typed can be copied. If the other tab has only deleted one of a fix's scenes, or one of a scene's costs, the form is saved without that. A scene's form follows another tab's merges, and if it has missed one, its first save is refused. Undo doesn't free an id, so a form can't be saved over a fix that was added after its own was undone.
 - A measurement is one cost's time before and after, and it stays if the card moves back. A scene's own works by its ratio or its difference too, so it follows that scene's entered time.
-- **A scene that's added later doesn't get a Measured or Merged fix that has a cost with no Other scenes,** since today's times never rest on an estimate. If that fix was for every scene, it keeps its stage and becomes a fix for the scenes that it was timed in. The scene's form says so first. To widen it again, tick the new scene in the fix's form and time it there, or enter Other scenes. A fix that the same save archives is left as it was.
+- **A scene that's added later doesn't get a Measured or Merged fix that has a cost with no Other scenes,** since today's times never rest on an estimate. If that fix was for every scene, it keeps its stage and becomes a fix for the scenes that it was timed in. The scene's form says so first. To widen it again, tick the new scene or **Applies to every scene** in the fix's form, which then asks for that scene's measurement or for Other scenes. A fix that the same save archives is left as it was.
 - A fix that applies to no scene hasn't been timed in any, so it needs Other scenes to go to Measured or Merged. But one that's there already stays when its last scene is deleted.
 - A scene that's unticked in a fix's form keeps its row's typing until the form is saved, and can't stop the save. A blank cell in a pasted block empties its field.
 - An archived fix is never altered, so it keeps a deleted scene's measurement until the board is imported. It counts toward nothing.

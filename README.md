@@ -38,39 +38,76 @@ The board is saved in the browser, and can be exported and imported as JSON. Cha
 
 ## Its rules
 
-These are proved for every input, of the code in site/src/rules.
+These are proved for every input, of the code in site/src/rules, except where a rule says otherwise. That the page hands that code the current board and what was typed, and draws its answers, is only tested.
 
-- **A frame takes as long as its slower side,** and a side takes the sum of its costs. A fix that leaves the slower side alone saves no frame time, and changes none unless it adds time. A fix that changes no frame time is worth nothing.
-- **Added time is charged in full, and overlapping fixes never save more than the entered cost.** Each saving shrinks what the others have left of that. Trying one more fix never makes a side slower, unless it adds time.
-- **In each scene, a fix counts once for each of its costs:** by that scene's own measurement, or else that of Other scenes, or else the estimate. A scene's own measurement changes no other scene. By itself, on a cost of the size that was measured, a measurement gives just the time that was measured.
-- **A fix in Measured or Merged has at least one cost, and each is measured for Other scenes or in every scene that the fix applies to.** So no estimate plays a part in today's times. Merging it gives every scene just the frame that was forecast.
-- **A fix that's timed in each of its scenes needs no other measurement,** to be moved or to be saved in its form, if it has at least one scene. Which cost and scene a refusal names is only tested.
-- **The range for a card is the least and the most that the scenes' own measurements take off,** without those that got no faster. Rounding each to a percentage is only tested.
-- **Timing a scene can't crash, on the page or in the route's search,** with or without added time, on a board of up to a million costs and a million fixes. Nothing refuses a larger board. This covers working out a scene's sides and frame, and not what's then done with them, such as adding up all the scenes.
-- **A fix gains just the scenes that are over the target without it and on target with it, and loses just those that go the other way.** Its "nearer by" is the fall in the time over target, summed over all scenes. That stops at the target, and where a side that it leaves alone becomes the slower one. A fix that adds no time loses nothing, and is never further.
-- **The ranking has every unmerged fix once.** Scenes gained less scenes lost come first, then nearer, then less visual loss, and then fewer days.
-- **Every pair that's found is needed by some scene, and none that's needed is missed.** It lists just the scenes that need it, and just those that it would lose. A slow scene needs a pair if the two bring it up to target and neither does alone, or if the two save it time and neither saves any alone. A fix that slows a scene saves it none.
-- **A route keeps to the visual loss that's allowed, and dropping any of its fixes would leave fewer scenes on target.** Each scene that it loses is named by a step, and each that it leaves slow is listed. If no allowed fix adds time, it reaches every scene that those fixes could.
-- **Unless its search gave up, there's no better route.** The best has the most scenes on target, then the fewest fixes of obvious loss, then the fewest of slight loss, then the fewest days, and then the fewest fixes. The search never gives up on 12 allowed fixes or fewer. When it does, the route has at least as many scenes on target as doing nothing, and as doing every allowed fix. Nor is it worse than starting with them all and dropping each that isn't needed, by loss and then by days.
-- **A new baseline leaves both sides of every scene as they were,** and enters today's time for each cost. The merged fixes join the archive and the others stay, all unaltered. It's refused just when it would enter more than 9999.99 ms, and then changes nothing. That it names the right scene is only tested.
-- **A scene's form saves the times in its fields, and no other scene's frame changes.** While a fix is merged, it needs a build. Nothing is taken off the times from today's build, or added to them. A refused save changes nothing, and one from before the merged fixes leaves the cards alone, apart from keeping a new scene out of some, as below. One from today's build archives the merged fixes unaltered.
-- **A fix's form saves what's in it.** A half-filled row stops the save, a blank one has no measurement, and a scene that the fix is saved without keeps none. Opening it and saving gives the same fix, with its measurements and its scenes, apart from spaces around the title or the note. That leaves out a fix that has no cost, or whose chosen scenes have all been deleted, since its form asks for one first. It also leaves out a Measured or Merged fix with no Other scenes, once the board has no scene left.
-- **An edit overwrites only the version of a fix or scene that it began from.** If that has changed since, saving is refused and nothing changes. That a form passes the version that it opened is only tested.
-- **A board that replaces another gets new ids,** so an open form or a What if can't take one of its fixes, scenes or costs for an old one. That it keeps all that it held is only tested.
-- **A new cost starts with no time in any scene,** and a new scene gets only the fixes that are for every scene, with no measurement of its own. A Measured or Merged fix for every scene that has a cost with no Other scenes becomes one for just the older scenes. A deleted scene's measurements go with it. Otherwise adding, saving, moving or deleting one fix or scene leaves the others as they were, along with the costs, the target and the archive.
+### Frame times
 
-A saved or imported board is checked as it's read. It's refused if a fix is in Measured or Merged with no cost, or with one that's measured neither for Other scenes nor in each of its scenes, if a scene or a fix names a cost or a scene that isn't there, if a fix has a measurement for a scene that it doesn't apply to, or if one of its ids hasn't been given out yet. The archive isn't checked, since it counts toward nothing.
+- **A frame takes as long as its slower side,** and a side takes the sum of its costs. A fix that leaves the slower side alone saves no frame time. A fix that changes no frame time is worth nothing.
+- **Overlapping fixes never save more than the entered cost,** since each shrinks what the others have left of it.
+- **Added time is charged in full.** Trying one more fix never makes a side slower, unless it adds time.
+- **In each scene, a fix counts once for each of its costs:** by that scene's own measurement, or else that of Other scenes, or else the estimate. A scene's own measurement changes no other scene.
+- **A measurement gives just the time that was measured,** if its Before is the scene's entered time and no other fix acts on that cost. Otherwise the board may show another time, even in the scene where it was taken.
+- **Merging a fix gives every scene just the frame that was forecast.**
+- **Working out a scene's frame can't crash,** on the page or in the route's search, with up to a million costs and a million fixes. That covers added time, but not later sums, such as those over all the scenes. A larger board isn't refused.
 
-One rule of the page is proved too: a toast offers Undo only after a step has been recorded.
+### Measured and Merged
 
-Otherwise the proofs stop at those functions. That the page gives them the current board, and draws their answers, is only tested. So is the rest, by hand-worked examples and, for the arithmetic, against a plain model on generated boards:
+- **Today's times rest on no estimate.** A fix in Measured or Merged has at least one cost, and each is measured for Other scenes or in every scene that the fix applies to.
+- **A fix that's timed in each of its scenes needs no other measurement,** to be moved or saved, if it has at least one scene. Its form still needs an estimate.
+- **A card's range runs from the least to the most that its scenes' own measurements take off,** leaving out those that got no faster. Working out each scene's percentage is only tested.
+
+### Ranking and pairs
+
+- **A fix gains just the scenes that it brings up to target, and loses just those that it puts over.**
+- **"Nearer by" is the fall in the time over target, summed over all scenes.** So a fix's credit stops at the target, or where a side that it leaves alone becomes the slower one. A fix that adds no time loses no scene, and is never further.
+- **The ranking has every unmerged fix once.** It goes by scenes gained less scenes lost, then by nearer, then by less visual loss, and then by fewer days.
+- **Pairs has every pair that a slow scene needs, and no other.** A scene needs a pair if the two bring it up to target and neither does alone, or if the two save it time and neither saves any alone. A pair lists just the scenes that need it, and just those that it would lose.
+
+### The route
+
+- **A route keeps to the visual loss that's allowed, and has no fix to spare:** dropping any one would leave fewer scenes on target.
+- **It names each scene that it loses, and lists each that it leaves slow.** Whether a slow scene is rightly called out of reach is only tested.
+- **Unless its search gave up, no list of the allowed fixes puts more scenes on target.** The search never gives up on 12 allowed fixes or fewer.
+- **Even if it gave up, the route does as well as doing nothing, and as doing every allowed fix,** by the number of scenes on target. If no allowed fix adds time, it reaches every scene that those fixes could.
+- **Ties go to the cheapest route, unless the search gave up.** That's the one with the fewest fixes of obvious loss, then the fewest of slight loss, then the fewest days, and then the fewest fixes. If it gave up, the route is still no worse than starting with every fix and dropping those that aren't needed, dearest first. The proofs use the search's own way of pricing and dropping fixes, so these counts and their order are only tested.
+
+### Changing the board
+
+- **A new baseline leaves both sides of every scene as they are today.** It enters today's time for each cost, moves the merged fixes to the archive, and alters no fix. It's refused just when it would enter more than 9999.99 ms, and then changes nothing. An unmerged fix may be worth more afterwards, since it can then shrink time that was added.
+- **A scene's form saves the times in its fields, and no other scene's frame changes.** While a fix is merged, the form needs a build. Times from today's build are taken as they are, and saving them archives the merged fixes unaltered. A refused save changes nothing.
+- **A fix's form saves what's in it.** A half-filled row stops the save, and a blank one has no measurement. A scene that the fix is saved without keeps no measurement.
+- **Opening a fix and saving it changes nothing,** but for spaces around its title or note. The form asks for more first if the fix has no cost, if all its chosen scenes have been deleted, or if it's Measured or Merged with no Other scenes on a board that has no scene left.
+- **A form isn't saved over another tab's change to its fix or scene.** The save is refused and nothing changes, unless that tab only deleted one of the fix's scenes, or one of the scene's costs. Delete and the cells of Scene times make no such check.
+- **After one board replaces another, nothing in it is mistaken for part of the old one** by an open form or a What if.
+- **A new cost starts with no time in any scene.**
+- **A new scene gets only the fixes that are for every scene,** with no measurement of its own. If such a fix is Measured or Merged, and has a cost with no Other scenes, it becomes a fix for just the older scenes.
+- **A deleted scene's measurements go with it.**
+- **Apart from the above, changing one fix or scene leaves the rest of the board alone,** whether it's added, saved, moved or deleted.
+- **A toast offers Undo only after a step has been recorded.** This is the one rule that's proved of the page itself.
+
+### Checked as a board is read
+
+A saved or imported board is refused if:
+
+- a fix in Measured or Merged has no cost, or has one that's measured neither for Other scenes nor in each of its scenes
+- a scene or a fix names a cost or a scene that isn't there
+- a fix has a measurement for a scene that it doesn't apply to
+- one of its ids hasn't been given out yet.
+
+The archive isn't checked, since it counts toward nothing.
+
+### Only tested
+
+These are tested by hand-worked examples and, for the arithmetic, against a plain model on generated boards:
 
 - How near a cost's rounding is to the exact fraction.
-- The order of the pairs. Counting up a route's losses and days, which the search and its claims share. The order and figures of its steps, and the figures for the scenes that it leaves slow.
-- Why a fix gets no credit, when a card strikes an estimate through, what it says is added, the warning in a new scene's form, the bars, a form's preview, and the percentages and frame rates that are shown.
+- The order of the pairs. The order and figures of a route's steps, and the figures for the scenes that it leaves slow.
+- Why a fix gets no credit, when a card strikes an estimate through, and what it says is added. The bars, a form's preview, and the percentages and frame rates that are shown.
+- Which cost or scene a refusal names, and the warning in a new scene's form.
 - How a time is read and rounded, and where a pasted block lands. That a refused block changes nothing is proved.
-- That a board reads back from its export, and that an older one loses nothing that it showed, and keeps its route.
+- That a board reads back from its export, and keeps all that it held when it's imported. That an older one loses nothing that it showed, and keeps its route.
 - Which times a build puts in a scene's form, and that opening and saving a scene changes nothing.
+- That a form remembers the version that it opened.
 - The forms' fields, editing costs, dragging, What if, Undo, saving, files, and asking before typing is lost.
 
 ## Where the brief was silent

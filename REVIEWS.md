@@ -34,3 +34,31 @@ Each of these follows README.md or looks deliberate, but could mislead a team. A
 - **A card can show a figure that no scene uses.** With Other scenes from 20 to 19, and 25% off in each scene's own row, it says "Shadows −5%". That will be so wherever someone made up Other scenes before the last change.
 - **Another tab's baseline overrides the build that a new scene's form has chosen.** With a merged fix that halves Shadows, enter Dock (Shadows 30) as from before the merged fixes, which previews as 15.00 ms. Start a baseline in another tab. The preview changes to 30.00 ms, the question goes, and the save isn't refused.
 - **Only a form's save looks for another tab's change.** Delete fix removes a fix that another tab has merged since the form opened, though Undo brings it back. A cell of Scene times overwrites a time that another tab saved during the typing.
+
+## 2027-01-09, of dd5d49e
+
+The code is the same as above, so I looked elsewhere, in the built page in Chromium. I found no wrong figure, and two small bugs.
+
+- About 18,000 random clicks and entries gave no error. In the last 6,000, the page matched a freshly loaded tab at each of 130 checks.
+- I tried sorting and paging the tables, pasting on a later page and after adding a cost, dragging by keyboard, Back after another tab's merge, blocked storage, unreadable saves, odd and long names, a German browser and a phone's width.
+- 16,000 pasted times that end in a half all rounded up.
+- On 26 generated boards of awkward shapes, such as 68 merged fixes with 12 that add time, or 150 fixes and 80 scenes, Route opened within 0.8 s.
+
+### Bugs
+
+1. **After a second unreadable board, More downloads the first one in its place.** It takes two rollbacks, so it's rare.
+   - Input: name the project `January`. Make the save unreadable, by changing the first `"stet_version":2` to 3 in localStorage's `board`, and reload. Name the project `March`, and do the same again. Then set the target to 60, and choose More, Download the unreadable board.
+   - Right answer: the March board, or a choice of both. README.md says that the page "offers the saved text under More", and the warning has just promised that.
+   - What it did: it downloaded January, with no warning, and did so after a reload too. Before the target was changed, it gave March. That board is still in localStorage, as `board.unread.2`, but the page has no way to get it.
+2. **On a phone, one long scene name hides every time in Scene times.**
+   - Input: in the sample, rename Harbor market to `Level_03_Harbor_Market_Night_Rain_Crowd_WorstCase`, and open Scene times in a window that's 375 px wide. `Harbor market at night, with rain and a full crowd` does it too.
+   - Right answer: the times can be scrolled into view, since the name is allowed and the page has a layout for phones.
+   - What it did: the pinned names covered the table. However far it was scrolled, no more than 10 px of any cell showed, so no scene's times could be read there. A scene's own form still has them.
+
+### For the owner to decide
+
+- **A scene that was timed as slow can count as on target.** On the small board, Cache is timed in Town from 30 to 22 ms, as in a heavier build than the one that was entered. Merged, it shows Town at 17.60 ms, and nothing says that 30 isn't the entered 24. README.md names this gap, but it's what the ticket "Record what a fix really does" complained of.
+- **A time that's pasted into Other scenes or a scene's form joins what's there.** With an After of 18.00, click after the digits, paste `22` and save. The field reads 18.0022 and is saved as 18.00, so a slower result is dropped without a word. Scene times and Scene by scene replace the old time.
+- **A target that isn't whole is dropped without a word.** In the sample, type `59.94` and press Tab, and it goes back to 30. Enter says only "This isn't valid."
+- **Days and percentages are refused without saying what's allowed.** `1.50` or `0.25` days, and an estimate of `12.5` or `25%`, get only "This isn't valid." So does `1,5` days in a German browser, where the same form takes `12,5` for a time.
+- **A scene with no times counts as on target.** On the small board, add Dock with only a name, and 1 of 3 becomes 2 of 4. Its row does say "no work".

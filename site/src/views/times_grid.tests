@@ -1,5 +1,6 @@
-import test_tabs { css, role }
-import ../pages { frame_times, open_small_board }
+import test_tabs { BrowserTab, css, open_tab, role }
+import ../pages { frame_times, open_small_board, open_with }
+import ../rules/trade_offs { board_with }
 
 with test_tabs
 
@@ -30,6 +31,49 @@ test "a pasted block is one step, and isn't taken if a cell is wrong" {
   expect tab.value("Shadows in Cave") == "30.00"
   tab.click("Undo last change")
   expect frame_times(tab)[..2] == ["24.00 ms", "26.00 ms"]
+}
+
+fn leave_cell(tab: BrowserTab, way: Str) {
+  if way == "click" { tab.click(role(:tab, "Board")) } else { tab.press(way) }
+  tab.click(role(:tab, "Scene times"))
+}
+
+test "a block that's pasted into a cleared cell keeps its first time, in one step for Undo" {
+  set_time_limit(120s)
+  tab = open_tab("/")
+  tab.click("Scene times")
+  row = tab.texts(css("tbody b")).find("Pine forest") else panic("it's in the sample")
+  tab.type("Shadows in Pine forest", "")
+  tab.paste("Shadows in Pine forest", "15\t14")
+  leave_cell(tab, each("tab", "enter", "click"))
+
+  next = each("look", "reload", "undo")
+  if next == "reload" { tab.reload() }
+  if next == "undo" { tab.click("Undo last change") }
+  tab.click(role(:tab, "Scene times"))
+  expect (tab.value("Shadows in Pine forest"), tab.value("Geometry in Pine forest"))
+    == if next == "undo" { ("14.60", "13.40") } else { ("15.00", "14.00") }
+  expect frame_times(tab)[row] == if next == "undo" { "38.60 ms" } else { "39.60 ms" }
+  expect tab.texts(css(".score")) == ["2 of 8 scenes on target"]
+}
+
+test "a block replaces half-typed text, and a refused one puts the saved time back" {
+  tab = open_with(board_with([]))
+  tab.click("Scene times")
+  for (cell, typed, block) in [
+    ("AI in Town", "7", "11\t25"),
+    ("Shadows in Field", "", "12\n19"),
+    ("Shadows in Town", "", "fast\n13"),
+  ] {
+    tab.type(cell, typed)
+    tab.paste(cell, block)
+    tab.press("tab")
+  }
+
+  expect tab.is_visible("Nothing was pasted, since “fast” isn't a time from 0 to 9999.99.")
+  expect ["AI in Town", "Shadows in Town", "Shadows in Field", "Shadows in Cave"].map(
+    cell => tab.value(cell)
+  ) == ["11.00", "25.00", "12.00", "19.00"]
 }
 
 test "a new cost gets a column on its own side" {

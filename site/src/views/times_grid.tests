@@ -1,5 +1,5 @@
 import test_tabs { BrowserTab, css, open_tab, role }
-import ../pages { frame_times, open_small_board, open_with }
+import ../pages { frame_times, open_small_board, open_with, saved_board }
 import ../rules/trade_offs { board_with }
 
 with test_tabs
@@ -74,6 +74,35 @@ test "a block replaces half-typed text, and a refused one puts the saved time ba
   expect ["AI in Town", "Shadows in Town", "Shadows in Field", "Shadows in Cave"].map(
     cell => tab.value(cell)
   ) == ["11.00", "25.00", "12.00", "19.00"]
+}
+
+test "whatever was typed in a cell, a block is saved whole, or else changes nothing" {
+  set_time_limit(120s)
+  tab = open_with(board_with([]))
+  tab.click("Scene times")
+  typed = each("", "7", "7.", "fast")
+  var expected = [[10, 24], [19, 12], [10, 22]]
+  for _ in 0..8 {
+    (top, left) = (Random.below(3), Random.below(2))
+    (height, width) = [(1, 2), (2, 1), (2, 2)][Random.below(3)]
+
+    // With so few times, a block often starts with the one that's saved already.
+    block = List.filled_by(height, _ => List.filled_by(width, _ => 10 + Random.below(2)))
+    junk = ["", "", "x"][Random.below(3)]
+    cell = "{["AI", "Shadows"][left]} in {["Town", "Field", "Cave"][top]}"
+    tab.type(cell, typed)
+    tab.paste(cell, block.map(row => row.map(time => "{time}").join("\t")).join("\n") + junk)
+    if junk == "" and top + height <= 3 and left + width <= 2 {
+      for down, row in block {
+        for across, time in row { expected[top + down][left + across] = time }
+      }
+    }
+
+    expect tab.value(cell) == "{expected[top][left]}.00"
+    tab.press(["tab", "enter"][Random.below(2)])
+    expect saved_board(tab).scenes.map((_, scene) => scene.times.map((_, time) => "{time}"))
+      == expected.map(row => row.map(time => "{time}.00"))
+  }
 }
 
 test "a new cost gets a column on its own side" {

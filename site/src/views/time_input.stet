@@ -1,4 +1,4 @@
-// A form's field for a time.
+// A field for a time.
 import browser
 import ../rules/fix { Milliseconds }
 import ../rules/time_entry { TimeEntry, entry_of, read_entry }
@@ -10,7 +10,8 @@ pub fn reader_decimal_mark() -> Text {
   if numbers.format(0.5).has(',') { "," } else { "." }
 }
 
-pub view TimeInput(entry: TimeEntry, on.entry: TimeEntry, ...input) {
+// `on.finish` is called when the typing is over, at Enter or as the focus leaves.
+pub view TimeInput(entry: TimeEntry, on.entry: TimeEntry, on.finish, ...input) {
   // Once the typing is over, a time that was rounded shows as it will be saved.
   fn show_rounding() {
     if entry.time is some(time) and Milliseconds.read(entry.text) != time {
@@ -23,7 +24,10 @@ pub view TimeInput(entry: TimeEntry, on.entry: TimeEntry, ...input) {
     aria-invalid={entry.is_refused()}
     value={entry.text}
     on.input={on.entry(read_entry(value, reader_decimal_mark()))}
-    on.change={show_rounding()}
+    on.change={
+      show_rounding()
+      on.finish()
+    }
     ...
   />
 }

@@ -1,6 +1,6 @@
 .sheet :global(:is(th, td):not(:first-child)) { padding-inline: 0.2rem; }
 
-input {
+.sheet :global(td input) {
   width: 100%;
   min-width: 3.9rem;
   padding-inline: 0.4rem;
@@ -10,4 +10,4 @@ input {
   text-align: end;
   font-variant-numeric: tabular-nums;
 }
-input:hover { border-color: var(--side); }
+.sheet :global(td input:hover) { border-color: var(--side); }

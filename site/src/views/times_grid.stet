@@ -9,10 +9,10 @@ import ../rules/board { Board }
 import ../rules/fix { SceneId }
 import ../rules/frame { CostId }
 import ../rules/pasting { paste_times, read_cell }
-import ../rules/time_entry { allowed_times }
+import ../rules/time_entry { TimeEntry, allowed_times, entry_of }
 import ../state
 import ./baseline_note { BaselineNote }
-import ./time_input { reader_decimal_mark }
+import ./time_input { TimeInput, reader_decimal_mark }
 
 data Row { id: Int, name: Text }
 Row is fields.Fields
@@ -79,23 +79,27 @@ pub view Times() {
 }
 
 view TimeField(scene: SceneId, cost: CostId) {
+  // What's here in place of the saved time. If the browser held it, a paste couldn't take it away.
+  var typing: TimeEntry? = none
+
   row = state.board.scenes.get(scene) else return
   about = state.board.costs.get(cost) else return
-  saved = "{row.time(cost)}"
+  saved = entry_of(row.time(cost))
 
-  <input
+  <TimeInput
     aria-label="{about.name} in {row.name}"
-    inputmode="decimal"
     data-side={about.side.name}
-    value={saved}
-    on.change={set_time(scene, cost, value)}
+    entry={@typing else saved}
+    on.entry={@typing = if value == saved { none } else { value }}
+    on.finish={if @typing.take() is some(typed) { set_time(scene, cost, typed.text) }}
     on.paste={
       block = clipboard_text.read(event.text)
 
       // One cell replaces this one too, or its digits would join the decimals and be rounded away.
       // But it's left to the browser once someone has begun to type here.
-      if block.sum(cells => cells.size) > 1 or value == saved and not event.text.is_blank() {
+      if block.sum(cells => cells.size) > 1 or @typing is none and not event.text.is_blank() {
         event.prevent_default()
+        @typing = none
         paste(scene, cost, block)
       }
     }

@@ -1,7 +1,9 @@
 // Every place where a time can be typed or pasted.
 import test_tabs { BrowserTab, css, role }
 import ../pages { frame_times, open_with, saved_board }
-import ../rules/example { ai, cave, merged_board, shadows }
+import ../rules/example { ai, cave, measured, merged_board, shadows }
+import ../rules/fix { Fix }
+import ../rules/trade_offs { board_with }
 
 with test_tabs
 
@@ -147,4 +149,27 @@ test "a paste with no text leaves a cell alone" {
   tab.click("Scene times")
   tab.paste("AI in Cave", "", html: "<img>")
   expect tab.value("AI in Cave") == "10.00"
+}
+
+fn paste_at_end(tab: BrowserTab, field: Str, text: Str) {
+  tab.press_in(field, "end")
+  tab.paste(field, text)
+}
+
+test "a time that's pasted after the digits of Other scenes replaces them, each time" {
+  cache = Fix { title: "Cache", stage: :measured, cuts: measured(trade_offs.shadows, 10, 24, 18) }
+  tab = open_with(board_with([cache]))
+  tab.click("Edit Cache")
+  for time in ["23", "22"] { paste_at_end(tab, "After, ms", time) }
+  expect tab.value("After, ms") == "22.00"
+  for step in ["Save fix", "Merge Cache"] { tab.click(step) }
+  expect frame_times(tab) == ["22.00 ms", "19.00 ms", "20.17 ms"]
+}
+
+test "so does one that's pasted into a scene's form" {
+  tab = open_with(board_with([]))
+  tab.click("Edit scene Cave")
+  paste_at_end(tab, "Shadows", "19")
+  tab.click("Save scene")
+  expect frame_times(tab)[2] == "19.00 ms"
 }

@@ -43,9 +43,8 @@ type Place =
   | own_time
   | pasted_own_time
 
-// Enters the text and saves it. Returns what the place then holds, or none if the page refused it
-// and gave the range.
-fn enter(tab: BrowserTab, place: Place, text: Str) -> Text? {
+// Returns the field's label.
+fn go_to(tab: BrowserTab, place: Place) -> Text {
   (opener, field) = match place {
     :cell | :pasted_cell | :pasted_block => ("Scene times", "AI in Cave")
     :scene_form => ("Edit scene Cave", "AI")
@@ -55,7 +54,6 @@ fn enter(tab: BrowserTab, place: Place, text: Str) -> Text? {
     :own_time | :pasted_own_time => ("Edit Half shadows", "Shadows in Cave, after")
   }
 
-  saved = tab.stored(:local, "board")
   tab.click(opener)
   if place == :added { tab.type("Effect", "Adds") }
   if place == :before { tab.type("After, ms", "0") }
@@ -65,6 +63,14 @@ fn enter(tab: BrowserTab, place: Place, text: Str) -> Text? {
     tab.type("Shadows in Cave, before", "20")
   }
 
+  field
+}
+
+// Enters the text and saves it. Returns what the place then holds, or none if the page refused it
+// and gave the range.
+fn enter(tab: BrowserTab, place: Place, text: Str) -> Text? {
+  saved = tab.stored(:local, "board")
+  field = go_to(tab, place)
   match place {
     :pasted_cell | :pasted_own_time => tab.paste(field, text)
     :pasted_block => tab.paste(field, "{text}\t1")
@@ -77,6 +83,10 @@ fn enter(tab: BrowserTab, place: Place, text: Str) -> Text? {
     return none
   }
 
+  saved_in(tab, place)
+}
+
+fn saved_in(tab: BrowserTab, place: Place) -> Text {
   board = saved_board(tab)
   cut = board.fixes.value_at(0).cuts[shadows]
   measurement = cut.measurement else panic("it's merged")
@@ -172,4 +182,55 @@ test "so does one that's pasted into a scene's form" {
   paste_at_end(tab, "Shadows", "19")
   tab.click("Save scene")
   expect frame_times(tab)[2] == "19.00 ms"
+}
+
+const every_field: List<Place> = [:cell, :scene_form, :added, :before, :after, :own_time]
+
+test "in every field, a pasted time is saved as it was pasted, whatever was there" {
+  set_time_limit(120s)
+  (tab, place) = (open_with(merged_board()), each(every_field))
+  for earlier in ["blank", "saved", "pasted", "typed and left", "typed and erased"] {
+    field = go_to(tab, place)
+    match earlier {
+      "blank" => tab.type(field, "")
+      "pasted" => paste_at_end(tab, field, "23")
+      "typed and left" => {
+        tab.type(field, "18.00")
+        tab.press("tab")
+      }
+      "typed and erased" => for key in ["end", "5", "backspace"] { tab.press_in(field, key) }
+      else => expect tab.value(field) != ""
+    }
+
+    // A spreadsheet ends even one cell with a new line.
+    time = "{Random.below(10_000)}.{Random.below(100).zero_pad(2)}"
+    paste_at_end(tab, field, time + ["", "\n", "\r\n"][Random.below(3)])
+    tab.press("enter")
+    expect saved_in(tab, place) == time
+  }
+}
+
+test "in every field, the page says so if a pasted time has joined some typing" {
+  set_time_limit(120s)
+  (tab, place) = (open_with(merged_board()), each(every_field))
+  field = go_to(tab, place)
+  tab.type(field, "18.00")
+  tab.paste(field, "22")
+  expect tab.is_visible("“22” has joined what you were typing, so the field reads 18.0022.")
+}
+
+test "a form's single field takes a block only if that has just one time in it" {
+  set_time_limit(120s)
+  (tab, place) = (open_with(merged_board()), each(Place.scene_form, Place.after))
+  field = go_to(tab, place)
+  for text in ["24\t18", "24\n18", "fast"] {
+    paste_at_end(tab, field, text)
+    tab.press("enter")
+    expect tab.has_text(role(:alert), "from 0 to 9999.99") and saved_board(tab) == merged_board()
+  }
+
+  paste_at_end(tab, field, "22\t")
+  expect tab.count(role(:alert)) == 0
+  tab.press("enter")
+  expect saved_in(tab, place) == "22.00"
 }

@@ -113,7 +113,8 @@ These are tested by hand-worked examples and, for the arithmetic, against a plai
 ## Where the brief was silent
 
 - One target applies to every scene. Times are kept to 0.01 ms and the budget is rounded to match, so 16.67 ms counts as 60 fps. A cost can take up to 9999.99 ms.
-- A time that's typed or pasted is rounded to 0.01 ms, halves up, before its limits are applied. It may have a decimal comma if the browser's language does. One time that's pasted into a cell of Scene times or Scene by scene replaces it, as a block does, unless typing has begun there.
+- A time that's typed or pasted is rounded to 0.01 ms, halves up, before its limits are applied. It may have a decimal comma if the browser's language does.
+- **In every field for a time, one pasted time replaces what's there,** unless typing has begun. It then joins the typing, and the page says so. Typing has begun if keys have changed the field, and not emptied it, since it last got the focus, an Enter or a paste that replaced it. Outside Scene times and Scene by scene, a paste of several times stops the save.
 - A pasted block replaces every cell that it covers, whatever was being typed. If Scene times refuses one, the cell goes back to its saved time.
 - Each fix on a cost rounds down to 0.00001 ms, and the cost is then rounded to the nearest 0.01 ms. So with several fixes, an exact time on or just above a half can come out 0.01 ms lower.
 - The route's search gives up after a fixed amount of work and not of time, so a board gives the same route on any machine.

@@ -58,7 +58,7 @@ pub view SceneEditor(id: SceneId?) {
   }
 
   <FormDialog class="editor" aria-label={@heading} has_changes={@draft != @opened}>
-    <form on.submit={save()} on.input={@problem = none}>
+    <form on.submit={save()} on.input={@problem = none} on.paste={@problem = none}>
       <h2>{@heading}</h2>
       <label>"Name" <input autofocus value={edit @draft.name}/></label>
       if @merged > 0 { <BuildChoice build={edit @draft.build}/> }

@@ -1,14 +1,12 @@
 // One cost's measurements scene by scene, which a fix's form keeps folded away until they're
 // wanted.
 import icons { Icon }
-import extra/data_table/clipboard_text
 import widgets/toasts
 import ../rules/draft { CutDraft, Timing }
 import ../rules/fix { SceneId }
 import ../rules/pasting { paste_timings }
-import ../rules/time_entry { TimeEntry }
 import ../state
-import ./time_input { TimeInput, reader_decimal_mark }
+import ./time_input { TimeCell, reader_decimal_mark }
 
 pub view SceneTimings(edit cut: CutDraft, scenes: List<SceneId>, is_unfolded: Bool, on.fold) {
   fn paste(top: Size, left: Size, block: [List<Text>]) {
@@ -45,14 +43,14 @@ pub view SceneTimings(edit cut: CutDraft, scenes: List<SceneId>, is_unfolded: Bo
         timing = @cut.timing_in(id)
         <div class="own">
           <span>{name}</span>
-          <Cell
+          <TimeCell
             aria-label="{cost} in {name}, before"
             placeholder="Before"
             entry={timing.before}
             on.entry={@cut.set_timing(id, Timing { ..@cut.timing_in(id), before: value })}
             on.block={paste(at, 0, value)}
           />
-          <Cell
+          <TimeCell
             aria-label="{cost} in {name}, after"
             placeholder="After"
             entry={timing.after}
@@ -70,26 +68,4 @@ pub view SceneTimings(edit cut: CutDraft, scenes: List<SceneId>, is_unfolded: Bo
       </small>
     }
   </div>
-}
-
-// As in Scene times, one pasted time replaces what's here, unless someone has begun to type.
-view Cell(entry: TimeEntry, on.entry: TimeEntry, on.block: List<List<Text>>, ...input) {
-  var is_typing = false
-
-  <TimeInput
-    entry={entry}
-    on.entry={
-      @is_typing = true
-      on.entry(value)
-    }
-    on.focus={@is_typing = false}
-    on.paste={
-      block = clipboard_text.read(event.text)
-      if block.sum(cells => cells.size) > 1 or not @is_typing and not event.text.is_blank() {
-        event.prevent_default()
-        on.block(block)
-      }
-    }
-    ...
-  />
 }

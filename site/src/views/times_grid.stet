@@ -2,7 +2,6 @@
 import fields
 import icons { Icon }
 import extra/data_table { column }
-import extra/data_table/clipboard_text
 import widgets/toasts
 import ../dialogs
 import ../rules/board { Board }
@@ -12,7 +11,7 @@ import ../rules/pasting { paste_times, read_cell }
 import ../rules/time_entry { TimeEntry, allowed_times, entry_of }
 import ../state
 import ./baseline_note { BaselineNote }
-import ./time_input { TimeInput, reader_decimal_mark }
+import ./time_input { TimeCell, reader_decimal_mark }
 
 data Row { id: Int, name: Text }
 Row is fields.Fields
@@ -86,22 +85,15 @@ view TimeField(scene: SceneId, cost: CostId) {
   about = state.board.costs.get(cost) else return
   saved = entry_of(row.time(cost))
 
-  <TimeInput
+  <TimeCell
     aria-label="{about.name} in {row.name}"
     data-side={about.side.name}
     entry={@typing else saved}
     on.entry={@typing = if value == saved { none } else { value }}
     on.finish={if @typing.take() is some(typed) { set_time(scene, cost, typed.text) }}
-    on.paste={
-      block = clipboard_text.read(event.text)
-
-      // One cell replaces this one too, or its digits would join the decimals and be rounded away.
-      // But it's left to the browser once someone has begun to type here.
-      if block.sum(cells => cells.size) > 1 or @typing is none and not event.text.is_blank() {
-        event.prevent_default()
-        @typing = none
-        paste(scene, cost, block)
-      }
+    on.block={
+      @typing = none
+      paste(scene, cost, value)
     }
   />
 }

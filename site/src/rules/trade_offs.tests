@@ -70,3 +70,10 @@ pub fn measured_cache() -> Fix {
   cuts[shadows].in_scenes[field] = Measurement { before: 12, after: 21 }
   Fix { ..cache(), stage: :merged, cuts }
 }
+
+// A fix to Shadows that's for one scene alone, and was timed there.
+pub fn timed_in(scene: SceneId, title: Str, stage: Stage, before: Ms, after: Ms) -> Fix {
+  var fix = Fix { ..cache(), title, stage, only_in: [scene] }
+  fix.cuts[shadows].in_scenes = timings([(scene, before, after)])
+  fix
+}

@@ -1,0 +1,58 @@
+import test_tabs { BrowserTab, css }
+import ../pages { frame_times, on_card, open_with, worth_on }
+import ../rules/trade_offs { board_with, field, timed_in, town }
+
+with test_tabs
+
+// What the fix's card says, which its form has to say too.
+fn warnings(tab: BrowserTab, title: Str) -> List<Text> {
+  said = tab.texts(on_card(title, ".mismatch li"))
+  tab.click("Edit {title}")
+  expect tab.texts(css("dialog .mismatch li")) == said
+  tab.click("Cancel")
+  said
+}
+
+test "a scene that was timed as slow and counts as on target is named, until it's archived" {
+  tab = open_with(board_with([timed_in(town, "Cache", :measured, 30, 22)]))
+  expect worth_on(tab, "Cache") == "+1 scene Town"
+  expect warnings(tab, "Cache") == ["Town: timed at 22.00 ms, counted at 17.60 ms"]
+
+  tab.click("Merge Cache")
+  expect frame_times(tab)[0] == "17.60 ms"
+  expect warnings(tab, "Cache") == ["Town: timed at 22.00 ms, counted at 17.60 ms"]
+
+  for step in ["Scene times", "Start a new baseline", "Board"] { tab.click(step) }
+  expect tab.count(css(".mismatch")) == 0
+}
+
+test "there's no warning if both frames are on target, or both are over" {
+  tab = open_with(board_with([timed_in(town, "Cache", :measured, 30, 22)]))
+  (before, after) = each(("30", "19"), ("24", "22"))
+  for step in ["Edit Cache", "Shadows scene by scene"] { tab.click(step) }
+  expect tab.count(css("dialog .mismatch")) == 1
+  tab.type("Shadows in Town, before", before)
+  tab.type("Shadows in Town, after", after)
+  expect tab.count(css("dialog .mismatch")) == 0
+  tab.click("Save fix")
+  expect tab.count(css(".mismatch")) == 0
+}
+
+test "a scene that was timed as on target and counts as slow is named too" {
+  blur = timed_in(field, "Blur", :merged, 12, 22)
+  tab = open_with(board_with([blur, timed_in(field, "Trim", :measured, 22, 19)]))
+  expect warnings(tab, "Trim") == ["Field: timed at 19.00 ms, counted at 20.36 ms"]
+  expect warnings(tab, "Blur") == []
+}
+
+test "a merged fix's After is ignored if another merged fix acts on that cost there" {
+  first = timed_in(town, "First", :merged, 24, 21)
+  tab = open_with(board_with([first, timed_in(town, "Second", :merged, 21, 18)]))
+  expect frame_times(tab)[0] == "18.00 ms"
+  expect warnings(tab, "First") == [] and warnings(tab, "Second") == []
+
+  // The form goes by the stage that's chosen in it.
+  tab.click("Edit First")
+  tab.type("Stage", "Measured")
+  expect tab.texts(css("dialog .mismatch li")) == ["Town: timed at 21.00 ms, counted at 18.00 ms"]
+}

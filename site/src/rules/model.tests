@@ -346,6 +346,9 @@ test "the generated boards often have the cases that are easy to get wrong" {
   mixed = List.filled_by(200, seed => generate_mixed(u64(seed)))
   expect mixed.count(it => it.unmerged().any(at => not it.lost([at]).is_empty())) >= 20
   expect mixed.count(it => it.unmerged().any(at => it.nearer([at]) < 0)) >= 40
+  warned = mixed.flat_map(it => all_fixes.flat_map(at => it.warnings(at)))
+  expect warned.count(((_, timed, counted)) => timed > counted) >= 10
+  expect warned.count(((_, timed, counted)) => timed < counted) >= 10
   expect mixed.count(it => it.too_slow(all_scenes) is not none) >= 10
   expect mixed.count(it => it.fixes.any(fix => {
     fix.stage == :merged

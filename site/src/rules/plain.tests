@@ -128,6 +128,32 @@ pub fn Plain.is_measured(self, at: Int) -> Bool {
   true
 }
 
+fn PlainFix.acts_on(self, scene: Int, cost: Int) -> Bool {
+  (@only_in?.has(scene) else true) and @cuts.any(cut => cut.cost == cost)
+}
+
+// The scene's frame with this fix, with the scene's own Afters in place of those costs.
+pub fn Plain.timed(self, scene: Int, at: Int) -> Int {
+  fix = @fixes[at]
+  var times = positions(@sides.size).map(cost => @cost(scene, cost, [at]))
+  for cut in fix.cuts.filter(it => fix.acts_on(scene, it.cost)) {
+    (_, after) = cut.by_scene.get(scene) else continue
+    merged = @fixes.count(it => it.stage == :merged and it.acts_on(scene, cut.cost))
+    if fix.stage != :merged or merged == 1 { times[cut.cost] = after }
+  }
+
+  var totals = [0, 0]
+  for cost, side in @sides { totals[Int(side)] += times[cost] }
+  max(totals[0], totals[1])
+}
+
+// Each scene that a fix warns of, with its frame as timed and as counted.
+pub fn Plain.warnings(self, at: Int) -> List<(Int, Int, Int)> {
+  positions(@scenes.size)
+    .map(scene => (scene, @timed(scene, at), @time(scene, [at])))
+    .filter(((_, timed, counted)) => min(timed, counted) <= @budget() < max(timed, counted))
+}
+
 // Routes are compared by this, and the least is the best.
 pub fn Plain.standing(self, route: [Int]) -> (Int, (Int, Int, Int, Int)) {
   (-@on_target(route).size, @price(route))
@@ -173,9 +199,9 @@ pub fn Plain.board(self) -> Board {
     }
   }
 
-  for plain in @fixes {
+  for at, plain in @fixes {
     board.add_fix(Fix {
-      title: "Fix",
+      title: "Fix {at}",
       stage: plain.stage,
       cuts: Map.of(plain.cuts, cut => (costs[cut.cost], cut.real(scenes))),
       only_in: plain.only_in.map(rows => rows.map(row => scenes[row])),
@@ -187,7 +213,7 @@ pub fn Plain.board(self) -> Board {
   board
 }
 
-fn timed(times: (Int, Int)) -> Measurement {
+fn measurement_of(times: (Int, Int)) -> Measurement {
   Measurement { before: Milliseconds.units(times.0), after: Milliseconds.units(times.1) }
 }
 
@@ -198,8 +224,8 @@ fn PlainCut.real(self, scenes: [SceneId]) -> Cut {
     :takes_off(@estimate)
   }
 
-  in_scenes = Map.of(@by_scene.entry_list(), it => (scenes[it.key], timed(it.value)))
-  Cut { estimate, measurement: @before_and_after.map(timed), in_scenes }
+  in_scenes = Map.of(@by_scene.entry_list(), it => (scenes[it.key], measurement_of(it.value)))
+  Cut { estimate, measurement: @before_and_after.map(measurement_of), in_scenes }
 }
 
 pub fn generate(seed: u64) -> Plain {

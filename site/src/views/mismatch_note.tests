@@ -1,6 +1,8 @@
 import test_tabs { BrowserTab, css }
 import ../pages { frame_times, on_card, open_with, worth_on }
+import ../rules/plain { all_fixes, generate_mixed }
 import ../rules/trade_offs { board_with, field, timed_in, town }
+import ./wording { ms }
 
 with test_tabs
 
@@ -55,4 +57,16 @@ test "a merged fix's After is ignored if another merged fix acts on that cost th
   tab.click("Edit First")
   tab.type("Stage", "Measured")
   expect tab.texts(css("dialog .mismatch li")) == ["Town: timed at 21.00 ms, counted at 18.00 ms"]
+}
+
+test "on any board, each card and form warns of just the scenes that the model does" {
+  set_time_limit(120s)
+  models = List.filled_by(200, seed => generate_mixed(u64(seed)))
+  model = each(models.filter(it => all_fixes.count(at => it.warnings(at) != []) > 1)[..6])
+  tab = open_with(model.board())
+  for at in all_fixes {
+    expect warnings(tab, "Fix {at}") == model.warnings(at).map(((scene, timed, counted)) => {
+      "Scene {scene}: timed at {ms(timed)}, counted at {ms(counted)}"
+    })
+  }
 }

@@ -31,6 +31,22 @@ The board is saved in the browser, and can be exported and imported as JSON. Cha
 - A fix loses the scenes that are on target without it and over with it. Fixes rank by scenes gained less scenes lost. "Nearer by" is the fall in the time over target, summed over all scenes, and a rise reads as "further".
 - The best route ends with the most scenes on target. Its steps name the scenes that they lose, and it lists each scene that it leaves slow.
 
+## When the profiler and the board disagree
+
+A measurement works by its ratio or its difference, so the board may not show the time that was measured. If Town was entered as 24 ms and timed from 30 to 22, it counts as 17.60. The board can't know which is right, so it keeps its figures, and warns by one rule:
+
+- Take a scene's frame with the merged fixes and this fix, which is the frame **as counted**. Work it out again with the scene's own Afters for this fix in place of those costs, which is the frame **as timed**.
+- If just one of the two is on target, the fix's card and form name the scene, and give both. A card names three scenes and counts the rest. A form names them all, once its costs are filled in, and goes by the stage that's chosen in it.
+- For a merged fix, an After is ignored if another merged fix acts on that cost in that scene. Archived fixes say nothing.
+
+A warning changes no frame, ranking, pair or route. And no warning doesn't mean that the two agree:
+
+- Nothing is said if both frames are on target, or both are over, however far apart they are.
+- Only a scene's own Afters are looked at, and never Other scenes or an estimate.
+- It takes one fix at a time, so a pair, a route or a What if isn't checked. Nor is a cost that two merged fixes act on in a scene, by either of them.
+- A new baseline enters the counted time, and the merged fix's warning goes with its card.
+- The board doesn't know which build an After is from. One that was timed before another fix was merged, or before a baseline, can give a false warning or hide a true one.
+
 ## Limits
 
 - The board is meant for up to 80 fixes and 40 scenes. Larger ones work, slowly. At that size, if every fix acts on all of 16 costs, a change or a long route can take two seconds or a little more.
@@ -47,6 +63,7 @@ These are proved for every input, of the code in site/src/rules, except where a 
 - **Added time is charged in full.** Trying one more fix never makes a side slower, unless it adds time.
 - **In each scene, a fix counts once for each of its costs:** by that scene's own measurement, or else that of Other scenes, or else the estimate. A scene's own measurement changes no other scene.
 - **A measurement gives just the time that was measured,** if its Before is the scene's entered time and no other fix acts on that cost. Otherwise the board may show another time, even in the scene where it was taken.
+- **A fix warns of just the scenes that are on target by one of the two frames,** as timed and as counted, and gives both. An After is ignored just when the rule above says. That a form warns as its card would is only tested.
 - **Merging a fix gives every scene just the frame that was forecast.**
 - **Working out a scene's frame can't crash,** on the page or in the route's search, with up to a million costs and a million fixes. That covers added time, but not later sums, such as those over all the scenes. A larger board isn't refused.
 

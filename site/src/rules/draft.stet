@@ -3,6 +3,7 @@ import ./board { Board }
 import ./fix { Cut, Days, Estimate, Fix, Loss, Measurement, Name, Percent, SceneId, Stage }
 import ./forecast { Forecast }
 import ./frame { CostId, FixId }
+import ./mismatch { Mismatch, mismatches }
 import ./time_entry { TimeEntry, allowed_times, entry_of }
 
 pub table Direction | label: Str {
@@ -301,9 +302,9 @@ pub fn save_fix(edit board: Board, original: (FixId, Fix)?, fix: Fix) -> ignorab
   id
 }
 
-// The board's forecast with the draft as a fix that's still to be merged, and that fix's id. It's
-// none until the draft says enough to forecast from.
-pub fn FixDraft.preview(self, board: Board, id: FixId?) -> (Forecast, FixId)? {
+// The board's forecast with the draft as a fix that's still to be merged, that fix's id, and what
+// it would warn of at the draft's stage. It's none until the draft says enough to forecast from.
+pub fn FixDraft.preview(self, board: Board, id: FixId?) -> (Forecast, FixId, List<Mismatch>)? {
   fix = FixDraft { ..self, title: "Draft", stage: :idea, days: 0 }.finish(board) catch _ {
     return none
   }
@@ -316,5 +317,7 @@ pub fn FixDraft.preview(self, board: Board, id: FixId?) -> (Forecast, FixId)? {
 
   var trial = copy board
   saved = save_fix(edit trial, original, fix) catch _ { return none }
-  (Forecast(trial), saved)
+  forecast = Forecast(trial)
+  found = mismatches(forecast, saved, Fix { ..fix, stage: @stage })
+  (forecast, saved, found)
 }

@@ -5,6 +5,7 @@ import ./example
 import ./fix { Loss, Percent, Stage }
 import ./forecast { Forecast }
 import ./frame { FixId, Side }
+import ./mismatch { mismatches }
 import ./pairs { best_first, find_pairs }
 import ./plain {
   Plain, all_fixes, all_scenes, cost_index, fix_id, fix_index, generate, generate_mixed,
@@ -321,12 +322,23 @@ test "a form's preview counts its fix once, even if that's merged" (seed: u64) {
   var model = generate_mixed(seed)
   model.fixes[0].only_in = none
   board = model.board()
-  (forecast, id) =
+  (forecast, id, _) =
     draft_of(board.fixes[fix_id(0)]).preview(board, fix_id(0)) else panic("no preview")
 
   model.fixes[0].stage = :idea
   expect forecast.scenes.map(scene => scene.time([])) == all_scenes.map(at => model.time(at, []))
   expect forecast.scenes.map(scene => scene.time([id])) == all_scenes.map(at => model.time(at, [0]))
+}
+
+test "a fix warns of the scenes that the model does, on its card and in its form" (seed: u64) {
+  model = generate_mixed(seed)
+  board = model.board()
+  for at in all_fixes {
+    fix = board.fixes[fix_id(at)]
+    found = mismatches(Forecast(board), fix_id(at), fix)
+    expect found.map(it => (scene_index(it.scene), it.timed, it.counted)) == model.warnings(at)
+    expect fix.only_in == [] or draft_of(fix).preview(board, fix_id(at))?.2 == found
+  }
 }
 
 // Otherwise, the tests above could pass by comparing nothing.

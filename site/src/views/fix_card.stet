@@ -3,9 +3,11 @@ import icons { Icon }
 import ../dialogs
 import ../rules/fix { Fix, Stage }
 import ../rules/frame { FixId }
+import ../rules/mismatch { mismatches }
 import ../state
 import ../what_if
 import ./fix_parts { Cuts, LossNote, TryBox, WorthLine }
+import ./mismatch_note { MismatchNote }
 import ./wording { days }
 
 table next_step(stage: Stage) -> (Str, Stage)? {
@@ -37,6 +39,7 @@ pub view FixCard(id: FixId, on.move: Stage) {
         <WorthLine forecast={state.forecast} id={id} worth={state.ranking[at].worth}/>
       </div>
     }
+    <MismatchNote found={mismatches(state.forecast, id, fix)} most={3}/>
     <Partner id={id}/>
     <LossNote fix={fix}/>
     if next_step(fix.stage) is some((verb, stage)) {

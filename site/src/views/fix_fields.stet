@@ -5,6 +5,7 @@ import ../rules/frame { FixId, Side }
 import ../rules/ranking { worth_of }
 import ../state
 import ./fix_parts { WorthLine }
+import ./mismatch_note { MismatchNote }
 import ./scene_timings { SceneTimings }
 import ./time_input { TimeInput }
 import ./wording { figure, ms }
@@ -144,7 +145,7 @@ pub view Preview(draft: FixDraft, id: FixId?) {
   live trial = draft.preview(state.board, id)
 
   <div class="preview">
-    if @trial is some((forecast, fix)) {
+    if @trial is some((forecast, fix, _)) {
       <WorthLine forecast={forecast} id={fix} worth={worth_of(forecast, [fix])}/>
       <ul>
         for scene in forecast.scenes {
@@ -165,4 +166,9 @@ pub view Preview(draft: FixDraft, id: FixId?) {
       <p class="muted">"Once its costs are filled in, you'll see here what the fix is worth."</p>
     }
   </div>
+  if @trial is some((_, _, found)) {
+    <MismatchNote found={found} most={found.size}>
+      "Only one of the two frames is on target, and the board keeps its own. The scene's entered time may be from another build than the Before, or a merged fix may have added time that no other can shrink until a new baseline."
+    </MismatchNote>
+  }
 }

@@ -1,7 +1,9 @@
 import test_tabs { BrowserTab, css }
 import ../pages { frame_times, on_card, open_with, worth_on }
+import ../rules/example
+import ../rules/fix { Measurement }
 import ../rules/plain { all_fixes, generate_mixed }
-import ../rules/trade_offs { board_with, field, timed_in, town }
+import ../rules/trade_offs { board_with, cache, field, shadows, timed_in, town }
 import ./wording { ms }
 
 with test_tabs
@@ -57,6 +59,21 @@ test "a merged fix's After is ignored if another merged fix acts on that cost th
   tab.click("Edit First")
   tab.type("Stage", "Measured")
   expect tab.texts(css("dialog .mismatch li")) == ["Town: timed at 21.00 ms, counted at 18.00 ms"]
+}
+
+test "a card names three scenes and counts the rest, and its form names them all" {
+  var board = board_with([]), fix = cache()
+  for at in 1..=5 {
+    room = board.add_scene(example.scene("Room {at}", [10, 24]))
+    fix.cuts[shadows].in_scenes[room] = Measurement { before: 30, after: 22 }
+  }
+
+  board.add_fix(fix)
+  tab = open_with(board)
+  rooms = [1, 2, 3, 4, 5].map(at => "Room {at}: timed at 22.00 ms, counted at 17.60 ms")
+  expect tab.texts(on_card("Cache", ".mismatch li")) == rooms[..3] + ["And 2 more scenes"]
+  tab.click("Edit Cache")
+  expect tab.texts(css("dialog .mismatch li")) == rooms
 }
 
 test "on any board, each card and form warns of just the scenes that the model does" {

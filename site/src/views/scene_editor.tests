@@ -292,3 +292,64 @@ test "the form warns of a fix only if saving would leave it out" {
   tab.click(opener)
   expect tab.count(css(".left-out")) == warnings
 }
+
+fn begin_dock(tab: BrowserTab, ai_time: Str, shadows_time: Str) {
+  tab.click("Add scene")
+  for (label, text) in [("Name", "Dock"), ("AI", ai_time), ("Shadows", shadows_time)] {
+    tab.type(label, text)
+  }
+}
+
+test "a new scene sends a fix that was Measured scene by scene back to Trying, and it's in reach" {
+  tab = open_with(board_with([timed_cache(:measured)]))
+  begin_dock(tab, "10", "21")
+  said = tab.texts(css("dialog .warning")).join(" ")
+  tab.click("Save scene")
+  expect saved_board(tab).fixes.values() == [timed_cache(:trying)]
+  expect said.contains("“Cache” will go back to Trying")
+
+  tab.click(role(:tab, "Route"))
+  expect tab.is_visible("1 fix and 1 day to have 4 of 4 scenes on target")
+  tab.click("Try this route")
+  expect tab.texts(css(".lane[data-side=drawing] .time"))[3] == "18.90"
+
+  for step in ["Board", "Measure Cache", "Save fix"] { tab.click(step) }
+  expect tab.has_text(role(:alert), "Shadows in Dock: There's no measurement.")
+  match each("undo", "own row", "other scenes") {
+    "undo" => {
+      for step in ["Cancel", "Undo last change"] { tab.click(step) }
+      expect saved_board(tab).is_like(board_with([timed_cache(:measured)]))
+    }
+    way => {
+      tab.type(if way == "own row" { "Shadows in Dock, before" } else { "Before, ms" }, "21")
+      tab.type(if way == "own row" { "Shadows in Dock, after" } else { "After, ms" }, "19")
+      tab.click("Save fix")
+    }
+  }
+
+  expect cards_in(tab, "measured") == ["Cache"]
+}
+
+const all_applied = "The merged fixes are applied"
+
+test "a scene's form says that its figures leave out a merged fix, and the time that it adds" {
+  var cull = merged_cull()
+  cull.cuts[trade_offs.shadows] = timed_cache().cuts[trade_offs.shadows]
+  tab = open_with(board_with([cull]))
+  left_out = "This scene's figures leave out all of “Cull”, including any time that it adds."
+  begin_dock(tab, "19", "10")
+  tab.click("Before the merged fixes")
+  expect not tab.has_text(css("dialog"), all_applied) and tab.has_text(css(".left-out"), left_out)
+  tab.click("Save scene")
+  expect frame_times(tab) == ["18.00 ms", "21.00 ms", "17.60 ms", "19.00 ms"]
+  expect cards_in(tab, "merged") == ["Cull"]
+
+  // It's no less so when Dock is opened again, or for the next scene that's added.
+  for opener in ["Edit scene Dock", "Add scene", "Edit scene Town"] {
+    tab.click(opener)
+    tab.click("Before the merged fixes")
+    expect tab.has_text(css("dialog"), all_applied) == (opener == "Edit scene Town")
+    expect tab.has_text(css("dialog"), left_out) == (opener != "Edit scene Town")
+    tab.click("Cancel")
+  }
+}

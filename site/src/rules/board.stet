@@ -343,6 +343,13 @@ pub fn Board.add_scene(edit self, scene: Scene) -> ignorable SceneId {
     fix.applies_to(result) == (fix.only_in is none) and not fix.is_measured_in(result)
   }
 
+  // A fix that's still to be merged can help the new scene, if it was for every scene.
+  claim every id, was in old @fixes {
+    if was.stage != :merged and was.only_in is none {
+      @fixes.get(id) is some(fix) and fix.applies_to(result)
+    }
+  }
+
   claim only_narrows(old @fixes.entry_list(), @fixes.entry_list(), old @scenes.keys())
   claim identical(self, Board { ..old self, scenes: @scenes, fixes: @fixes, next_id: @next_id })
 

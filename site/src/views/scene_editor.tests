@@ -353,3 +353,28 @@ test "a scene's form says that its figures leave out a merged fix, and the time 
     tab.click("Cancel")
   }
 }
+
+test "on any board, a new scene's form names just the fixes for every scene that its save alters" {
+  set_time_limit(120s)
+  stage = each(Stage.measured, Stage.merged)
+  boards = List.filled_by(60, seed => plain.generate_mixed(u64(seed)).board()).filter(board => {
+    board.merged().size > 0
+      and board.fixes.any((_, fix) => fix.stage == stage and fix.cannot_reach_new_scenes())
+  })
+
+  board = each(boards[..3])
+  tab = open_with(board)
+  tab.click("Add scene")
+  tab.type("Name", "Dock")
+  tab.click("Before the merged fixes")
+  (going_back, left_out, said) =
+    (tab.texts(css(".going-back")), tab.texts(css(".left-out")), tab.texts(css("dialog"))[0])
+  tab.click("Save scene")
+
+  for id, was in board.fixes.filter((_, fix) => fix.only_in is none) {
+    now = saved_board(tab).fixes[id]
+    expect going_back.any(it => it.contains(was.title)) == (now.stage != was.stage)
+    expect left_out.any(it => it.contains(was.title)) == (now.only_in is not none)
+    expect now.only_in is none or not said.contains(all_applied)
+  }
+}

@@ -97,7 +97,7 @@ These are proved for every input, of the code in site/src/rules, except where a 
 - **A form isn't saved over another tab's change to its fix or scene.** The save is refused and nothing changes, unless that tab only deleted one of the fix's scenes, or one of the scene's costs. Delete and the cells of Scene times make no such check.
 - **After one board replaces another, nothing in it is mistaken for part of the old one** by an open form or a What if.
 - **A new cost starts with no time in any scene.**
-- **A new scene gets only the fixes that are for every scene,** with no measurement of its own. If such a fix is Measured or Merged, and has a cost with no Other scenes, it becomes a fix for just the older scenes.
+- **A new scene gets only the fixes that are for every scene,** with no measurement of its own. Every unmerged one reaches it. If such a fix has a cost with no Other scenes, a Measured one goes back to Trying with its measurements, and a merged one becomes a fix for just the older scenes.
 - **A deleted scene's measurements go with it.**
 - **Apart from the above, changing one fix or scene leaves the rest of the board alone,** whether it's added, saved, moved or deleted.
 - **A toast offers Undo only after a step has been recorded.** This is the one rule that's proved of the page itself.
@@ -120,7 +120,7 @@ These are tested by hand-worked examples and, for the arithmetic, against a plai
 - How near a cost's rounding is to the exact fraction.
 - The order of the pairs. The order and figures of a route's steps, and the figures for the scenes that it leaves slow.
 - Why a fix gets no credit, when a card strikes an estimate through, and what it says is added. The bars, a form's preview, and the percentages and frame rates that are shown.
-- Which cost or scene a refusal names, and the warning in a new scene's form.
+- Which cost or scene a refusal names, and the warnings in a scene's form.
 - How a time is read and rounded, and where a pasted block lands. That a refused block changes nothing is proved.
 - That a board reads back from its export, and keeps all that it held when it's imported. That an older one loses nothing that it showed, and keeps its route.
 - Which times a build puts in a scene's form, and that opening and saving a scene changes nothing.
@@ -141,7 +141,8 @@ These are tested by hand-worked examples and, for the arithmetic, against a plai
 - An import drops an archived fix's measurement of a cost or a scene that has been deleted.
 - A form isn't saved if another tab has changed its fix or scene since it opened. It stays open, so that what was typed can be copied. If the other tab has only deleted one of a fix's scenes, or one of a scene's costs, the form is saved without that. A scene's form follows another tab's merges, and if it has missed one, its first save is refused. Undo doesn't free an id, so a form can't be saved over a fix that was added after its own was undone.
 - A measurement is one cost's time before and after, and it stays if the card moves back. A scene's own works by its ratio or its difference too, so it follows that scene's entered time.
-- **A scene that's added later doesn't get a Measured or Merged fix that has a cost with no Other scenes,** since today's times never rest on an estimate. If that fix was for every scene, it keeps its stage and becomes a fix for the scenes that it was timed in. The scene's form says so first. To widen it again, tick the new scene or **Applies to every scene** in the fix's form, which then asks for that scene's measurement or for Other scenes. A fix that the same save archives is left as it was.
+- **A new scene sends a Measured fix for every scene back to Trying, if it has a cost with no Other scenes.** The fix keeps its measurements, and goes by its estimate in the new scene. The scene's form says so first, and one Undo takes back both.
+- **A scene that's added later doesn't get a merged fix that has a cost with no Other scenes,** since today's times never rest on an estimate. If that fix was for every scene, it becomes a fix for the scenes that it was timed in. The form of any scene that such a fix doesn't apply to says that its figures leave out all of that fix, including any time that it adds. That's so even if you chose the fix's scenes yourself, since the board doesn't record who did. To widen it again, tick the new scene or **Applies to every scene** in the fix's form, which then asks for that scene's measurement or for Other scenes. A fix that the same save archives is left as it was.
 - A fix that applies to no scene hasn't been timed in any, so it needs Other scenes to go to Measured or Merged. But one that's there already stays when its last scene is deleted.
 - A scene that's unticked in a fix's form keeps its row's typing until the form is saved, and can't stop the save. A blank cell in a pasted block empties its field.
 - An archived fix is never altered, so it keeps a deleted scene's measurement until the board is imported. It counts toward nothing.

@@ -317,22 +317,29 @@ pub fn Board.remove_cost(edit self, id: CostId) {
   for _, edit scene in @scenes { scene.times.retain((other, _) => other != id) }
 }
 
-// Whether all that differs between two lists of fixes is that those which can't reach a new scene
-// are now for just these `scenes`.
-pub spec fn only_narrows(
+// Whether all that differs between two lists of fixes is in those which can't reach a new scene.
+// The merged ones are now for just these `scenes`, and the others are in Trying.
+pub spec fn only_makes_room(
   before: [MapEntry<FixId, Fix>],
   after: [MapEntry<FixId, Fix>],
   scenes: List<SceneId>,
 ) -> Bool {
   after.size == before.size and every at in 0..before.size {
     was = before[at].value
-    kept = if was.cannot_reach_new_scenes() { Fix { ..was, only_in: scenes } } else { was }
+    kept = if not was.cannot_reach_new_scenes() {
+      was
+    } else if was.stage == :merged {
+      Fix { ..was, only_in: scenes }
+    } else {
+      Fix { ..was, stage: :trying }
+    }
+
     after[at].key == before[at].key and identical(after[at].value, kept)
   }
 }
 
-// A Measured or Merged fix that has a cost with no Other scenes keeps to the scenes that it was
-// timed in. In the new one, it would have only its estimate to go by.
+// A fix that has a cost with no Other scenes has only its estimate to go by in the new scene. So a
+// Measured one goes back to Trying, and a merged one keeps to the scenes that it was timed in.
 pub fn Board.add_scene(edit self, scene: Scene) -> ignorable SceneId {
   claim @scenes.get(result) is some(added) and @holds_scene(added, scene)
   claim every id, other in old @scenes { id != result and identical(@scenes.get(id), some(other)) }
@@ -350,11 +357,12 @@ pub fn Board.add_scene(edit self, scene: Scene) -> ignorable SceneId {
     }
   }
 
-  claim only_narrows(old @fixes.entry_list(), @fixes.entry_list(), old @scenes.keys())
+  claim only_makes_room(old @fixes.entry_list(), @fixes.entry_list(), old @scenes.keys())
   claim identical(self, Board { ..old self, scenes: @scenes, fixes: @fixes, next_id: @next_id })
 
   for _, edit fix in @fixes {
-    if fix.cannot_reach_new_scenes() { fix.only_in = @scenes.keys() }
+    if not fix.cannot_reach_new_scenes() { continue }
+    if fix.stage == :merged { fix.only_in = @scenes.keys() } else { fix.stage = :trying }
   }
 
   id = SceneId(@take_id())

@@ -150,13 +150,20 @@ test "a scene's measurements go when it's deleted, or when the fix is saved with
   expect board.fixes[id].cuts.value_at(0).in_scenes.keys() == [trade_offs.field]
 }
 
-test "a new scene is left out of a Measured or Merged fix that has no Other scenes" (stage: Stage) {
+test "with no Other scenes, a new scene is left out of a merged fix, and sends a Measured one back" (
+  stage: Stage,
+) {
   var board = board_with([timed_cache(stage), measured_cache()])
   scenes = board.scenes.keys()
   board.add_scene(example.scene("Docks", [10, 30]))
 
-  only_in: List<SceneId>? = if stage == :measured or stage == :merged { scenes } else { none }
-  expect board.fixes.values() == [Fix { ..timed_cache(stage), only_in }, measured_cache()]
+  expected = match stage {
+    :merged => Fix { ..timed_cache(:merged), only_in: scenes }
+    :measured => timed_cache(:trying)
+    else => timed_cache(stage)
+  }
+
+  expect board.fixes.values() == [expected, measured_cache()]
   expect json.try_decode<Board>(json.encode(board)) == board
 }
 

@@ -158,8 +158,10 @@ pub fn Fix.cannot_reach_new_scenes(self) -> Bool {
       and (@stage == :measured or @stage == :merged)
       and any _, cut in @cuts { cut.measurement is none })
 
-  @only_in is none and @stage.needs_measurement and @cuts.any((_, cut) => cut.measurement is none)
+  @only_in is none and @stage.needs_measurement and @lacks_other_scenes()
 }
+
+pub fn Fix.lacks_other_scenes(self) -> Bool { @cuts.any((_, cut) => cut.measurement is none) }
 
 pub fn Fix.applies_to(self, scene: SceneId) -> Bool {
   claim result == (@only_in is none or @only_in is some(chosen) and chosen.has(scene))

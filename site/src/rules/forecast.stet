@@ -1,6 +1,6 @@
 // A board, laid out for asking "what if?" many times. Each scene lists the effects that reach each
 // of its costs, so a question doesn't have to search the fixes again.
-import ./board { Board, Cost, Fps, Scene, only_moves, only_narrows }
+import ./board { Board, Cost, Fps, Scene, only_moves, only_makes_room }
 import ./fix { Cut, Estimate, Fix, SceneId }
 import ./frame { CostId, FixId, Frame, Effect, Side, Time, Work, fits_at_best, frame_of }
 
@@ -240,16 +240,16 @@ pub proof fn other_scenes_play_no_part(board: Board, other: Board, id: SceneId, 
 }
 
 // Adding a scene changes no other scene's load. `add_scene` claims what this requires.
-pub proof fn narrowing_plays_no_part(before: Board, after: Board, id: SceneId, scene: Scene) {
+pub proof fn new_scene_plays_no_part(before: Board, after: Board, id: SceneId, scene: Scene) {
   require identical(after.costs, before.costs) and before.scenes.has(id)
-  require only_narrows(before.fixes.entry_list(), after.fixes.entry_list(), before.scenes.keys())
+  require only_makes_room(before.fixes.entry_list(), after.fixes.entry_list(), before.scenes.keys())
   claim load_of(after, id, scene).exact_frame([]) == load_of(before, id, scene).exact_frame([])
 
   spec (was, now) = (load_of(before, id, scene), load_of(after, id, scene))
   prove every at in 0..now.work.size {
     now.work[at].time_with([]) == was.work[at].time_with([])
   } by {
-    narrowed_effects(
+    effects_with_room(
       before.fixes.entry_list(),
       after.fixes.entry_list(),
       before.scenes.keys(),
@@ -261,18 +261,18 @@ pub proof fn narrowing_plays_no_part(before: Board, after: Board, id: SceneId, s
   frame.same_costs_same_frame(now.work, [], was.work, [])
 }
 
-proof fn narrowed_effects(
+proof fn effects_with_room(
   before: [MapEntry<FixId, Fix>],
   after: [MapEntry<FixId, Fix>],
   scenes: List<SceneId>,
   scene: SceneId,
   cost: CostId,
 ) {
-  require only_narrows(before, after, scenes) and scenes.has(scene)
+  require only_makes_room(before, after, scenes) and scenes.has(scene)
   claim effects_in(after, scene, cost) == effects_in(before, scene, cost)
 
   if before.size > 0 {
-    narrowed_effects(before[..before.size - 1], after[..after.size - 1], scenes, scene, cost)
+    effects_with_room(before[..before.size - 1], after[..after.size - 1], scenes, scene, cost)
   }
 }
 

@@ -1,6 +1,6 @@
 // A scene while it's being edited, and what saving it does to the board.
 import ./baseline { can_start_baseline, scene_with, start_new_baseline, todays_times }
-import ./board { Board, Cost, Refusal, Scene, only_narrows }
+import ./board { Board, Cost, Refusal, Scene, only_makes_room }
 import ./fix { Milliseconds, Name, SceneId }
 import ./forecast { load_of }
 import ./frame { CostId, FixId, Side }
@@ -110,7 +110,7 @@ pub fn SceneDraft.save(self, scene: Scene, shown: Board, edit board: Board) -> i
   claim if @build != :today {
     identical(board.archive, before.archive)
       and if succeeds and @original is none {
-        only_narrows(before.fixes.entry_list(), board.fixes.entry_list(), before.scenes.keys())
+        only_makes_room(before.fixes.entry_list(), board.fixes.entry_list(), before.scenes.keys())
       } else {
         identical(board.fixes, before.fixes)
       }
@@ -159,7 +159,7 @@ pub fn SceneDraft.save(self, scene: Scene, shown: Board, edit board: Board) -> i
           == load_of(ready, other, kept).exact_frame([])
   } by {
     if @original is none {
-      forecast.narrowing_plays_no_part(ready, next, other, kept)
+      forecast.new_scene_plays_no_part(ready, next, other, kept)
     } else {
       forecast.other_scenes_play_no_part(next, ready, other, kept)
     }
@@ -175,11 +175,19 @@ fn put_scene(edit board: Board, original: (SceneId, Scene)?, scene: Scene) -> Sc
   id
 }
 
-// The cards that will stop being for every scene if this one is added.
-pub fn SceneDraft.fixes_left_out(self, board: Board) -> List<FixId> {
+// The cards that will go back to Trying if this scene is added.
+pub fn SceneDraft.fixes_going_back(self, board: Board) -> List<FixId> {
   if @original is not none { return [] }
-  staying = board.fixes.filter((_, fix) => @build != :today or fix.stage != :merged)
-  staying.filter((_, fix) => fix.cannot_reach_new_scenes()).keys()
+  board.fixes.filter((_, fix) => fix.stage == :measured and fix.cannot_reach_new_scenes()).keys()
+}
+
+// The merged fixes that keep to the scenes they were timed in, of which this isn't one. They may
+// have stopped being for every scene already, when this one or another was added.
+pub fn SceneDraft.fixes_left_out(self, board: Board) -> List<FixId> {
+  if @build == :today { return [] }
+  timed = board.merged().filter((_, fix) => fix.lacks_other_scenes())
+  (scene, _) = @original else return timed.keys()
+  timed.filter((_, fix) => not fix.applies_to(scene)).keys()
 }
 
 // The time that the scene will show once it's saved.

@@ -5,4 +5,4 @@ fieldset .row { column-gap: 1.5rem; }
 
 .verdict { margin: 0; padding: 0.75rem 1rem; border-radius: 9px; background: var(--canvas); font-size: 0.8125rem; color: var(--muted-foreground); }
 .verdict strong { display: block; font-size: 0.9375rem; color: var(--foreground); }
-.left-out { margin: 0; font-size: 0.8125rem; }
+.warning { margin: 0; font-size: 0.8125rem; }

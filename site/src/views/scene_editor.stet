@@ -4,7 +4,7 @@ import ../dialogs
 import ../rules/baseline { TooSlow }
 import ../rules/board { Refusal, Scene }
 import ../rules/fix { SceneId }
-import ../rules/frame { Side }
+import ../rules/frame { FixId, Side }
 import ../rules/scene_draft { Build, Problem, SceneDraft }
 import ../state
 import ./form_dialog { FormDialog }
@@ -34,6 +34,8 @@ fn verdict(draft: SceneDraft) -> Text {
   "A frame takes {ms(time)} ({fps(time)})."
 }
 
+fn titles(fixes: [FixId]) -> Text { fixes.map(fix => "“{state.title_of(fix)}”").join(", ") }
+
 pub view SceneEditor(id: SceneId?) {
   var opened = SceneDraft(state.board, id)
   var draft = SceneDraft(state.board, id)
@@ -41,7 +43,8 @@ pub view SceneEditor(id: SceneId?) {
 
   live heading = if id is none { "New scene" } else { "Edit scene" }
   live merged = state.board.merged().size
-  live left_out = @draft.fixes_left_out(state.board).map(fix => "“{state.title_of(fix)}”")
+  live going_back = @draft.fixes_going_back(state.board)
+  live left_out = @draft.fixes_left_out(state.board)
 
   fn save() {
     store(@draft, @draft.finish(state.board)) catch reason {
@@ -71,13 +74,20 @@ pub view SceneEditor(id: SceneId?) {
           "Enter the times without the board's fixes. Each is applied for you once it's merged."
         } else if @draft.build == :today {
           "Saving starts a new baseline: the other scenes' entered times become today's, and {@merged.with_noun("merged card", "merged cards")} will be archived."
-        } else if @draft.build == :before_merges {
+        } else if @draft.build == :before_merges and @left_out.is_empty() {
           "The merged fixes are applied to these times for you."
         }
       </p>
       if not @left_out.is_empty() {
         <p class="alert warning left-out">
-          "This scene won't get {@left_out.join(", ")}, since a fix that's measured only scene by scene keeps to the scenes that it was timed in. You can add this one in the fix's form, with its measurement."
+          "This scene's figures leave out all of {titles(@left_out)}, including any time that "
+          if @left_out.size == 1 { "it adds. " } else { "they add. " }
+          "A merged fix that's measured only scene by scene keeps to the scenes that it was timed in. You can add this one in the fix's form, with its measurement."
+        </p>
+      }
+      if not @going_back.is_empty() {
+        <p class="alert warning going-back">
+          "{titles(@going_back)} will go back to Trying, with no measurement for this scene yet. The other scenes' measurements are kept."
         </p>
       }
       <footer>

@@ -249,7 +249,7 @@ test "a new scene doesn't get the estimate of a fix that was merged scene by sce
   tab = open_with(board_with([timed_cache(:merged)]))
   begin_docks(tab)
   tab.click("Before the merged fixes")
-  expect tab.has_text(css(".left-out"), "This scene won't get “Cache”")
+  expect tab.has_text(css(".left-out"), "leave out all of “Cache”")
   expect tab.texts(css(".verdict strong")) == ["A frame takes 30.00 ms (33 fps)."]
   tab.click("Save scene")
   if each("undo", "time it") == "undo" {
@@ -281,16 +281,27 @@ test "a new scene from today's build archives such a fix as it was" {
   expect saved_board(tab).archive == [timed_cache(:merged)]
 }
 
-test "the form warns of a fix only if saving would leave it out" {
+test "the form warns of a fix only if saving would leave it out, or send it back" {
   (stage, opener, warnings) = each(
-    (Stage.measured, "Add scene", 1),
-    (Stage.trying, "Add scene", 0),
-    (Stage.merged, "Edit scene Town", 0),
+    (Stage.merged, "Add scene", (1, 0)),
+    (Stage.measured, "Add scene", (0, 1)),
+    (Stage.trying, "Add scene", (0, 0)),
+    (Stage.merged, "Edit scene Town", (0, 0)),
+    (Stage.measured, "Edit scene Town", (0, 0)),
   )
 
   tab = open_with(board_with([timed_cache(stage), measured_cache()]))
   tab.click(opener)
-  expect tab.count(css(".left-out")) == warnings
+  expect (tab.count(css(".left-out")), tab.count(css(".going-back"))) == warnings
+}
+
+test "a new scene from today's build sends a Measured fix back too" {
+  tab = open_with(board_with([timed_cache(:measured), measured_cache()]))
+  begin_docks(tab)
+  tab.click("Today's build")
+  expect tab.has_text(css(".going-back"), "“Cache” will go back to Trying")
+  tab.click("Save scene")
+  expect saved_board(tab).fixes.values() == [timed_cache(:trying)]
 }
 
 fn begin_dock(tab: BrowserTab, ai_time: Str, shadows_time: Str) {

@@ -1,9 +1,11 @@
 // A scene's form that's open while another tab starts a new baseline.
+import json
 import test_tabs { BrowserTab, css, open_tab, role }
-import ../pages { frame_times, open_with }
+import ../pages { frame_times, open_with, saved_board }
+import ../rules/baseline { start_new_baseline }
 import ../rules/example { measured }
 import ../rules/fix { Fix }
-import ../rules/trade_offs { board_with, shadows }
+import ../rules/trade_offs { board_with, shadows, town }
 
 with test_tabs
 
@@ -47,4 +49,82 @@ test "times from today's build are saved at once" {
   expect not tab.has_text(css("dialog"), reason)
   tab.click("Save scene")
   expect frame_times(tab) == ["12.00 ms", "19.00 ms", "11.00 ms", "30.00 ms"]
+}
+
+type Way = by_button | by_a_scene | after_a_merge | before_a_merge | unheard | by_redo
+
+test "however a baseline starts, no scene is saved until its form has been refused for that" {
+  set_time_limit(120s)
+  (way, form) = (each(Way.all), each("new", "new with no build", "old"))
+
+  // Half leaves Cave alone, so the baseline doesn't change that scene.
+  first = Fix {
+    ..half(),
+    only_in: [town],
+    stage: if way == :after_a_merge { :measured } else { :merged },
+  }
+
+  tab = open_with(board_with([first, Fix { ..first, title: "Next", stage: :measured }]))
+  other = open_tab("/")
+  if way == :by_redo { start_baseline(other) }
+  if form == "old" { tab.click("Edit scene Cave") } else { begin_dock(tab) }
+  if way == :by_redo { other.click("Undo last change") }
+  if way == :after_a_merge { other.click("Merge Half") }
+  if form != "new with no build" or way == :by_redo {
+    for build in ["Today's build", "Before the merged fixes"] { tab.click(build) }
+  }
+
+  match way {
+    :by_a_scene => for step in ["Edit scene Town", "Today's build", "Save scene"] {
+      other.click(step)
+    }
+    :by_redo => other.click("Redo")
+    :unheard => {
+      var theirs = saved_board(tab)
+      start_new_baseline(edit theirs)
+      tab.store(:local, "board", json.encode(theirs), is_heard: false)
+    }
+    else => start_baseline(other)
+  }
+
+  if way == :before_a_merge { other.click("Merge Next") }
+  theirs_now = saved_board(tab)
+  for is_first in [true, false] {
+    if tab.count(role(:radio)) > 0 { tab.click("Before the merged fixes") }
+    tab.type("Shadows", "15")
+    tab.click("Save scene")
+    expect (saved_board(tab) == theirs_now) == is_first
+    expect tab.has_text(role(:alert), reason) == is_first
+  }
+
+  expect frame_times(tab).last() == "15.00 ms"
+}
+
+test "a double click on Save doesn't get past the refusal" {
+  tab = open_with(board_with([half()]))
+  begin_dock(tab)
+  start_baseline(open_tab("/"))
+  tab.double_click("Save scene")
+  expect frame_times(tab).size == 3 and tab.has_text(role(:alert), reason)
+}
+
+test "if the baseline is undone after the refusal, the form asks for the build again" {
+  tab = open_with(board_with([half()]))
+  other = open_tab("/")
+  begin_dock(tab)
+  tab.click("Before the merged fixes")
+  start_baseline(other)
+  tab.click("Save scene")
+  tab.type("Shadows", "15")
+  other.click("Undo last change")
+  tab.click("Save scene")
+  expect tab.texts(role(:alert)) == ["Choose which build these times are from."]
+}
+
+test "a baseline from before the form opened stops nothing" {
+  tab = open_with(board_with([half()]))
+  start_baseline(open_tab("/"))
+  begin_dock(tab)
+  tab.click("Save scene")
+  expect frame_times(tab).last() == "30.00 ms"
 }

@@ -95,6 +95,7 @@ These are proved for every input, of the code in site/src/rules, except where a 
 - **A fix's form saves what's in it.** A half-filled row stops the save, and a blank one has no measurement. A scene that the fix is saved without keeps no measurement.
 - **Opening a fix and saving it changes nothing,** but for spaces around its title or note. The form asks for more first if the fix has no cost, if all its chosen scenes have been deleted, or if it's Measured or Merged with no Other scenes on a board that has no scene left.
 - **A form isn't saved over another tab's change to its fix or scene.** The save is refused and nothing changes, unless that tab only deleted one of the fix's scenes, or one of the scene's costs. Delete and the cells of Scene times make no such check.
+- **Unless "Today's build" is chosen, a scene isn't saved after another tab's baseline until its form has been told of the fixes that were archived.** That it's told by one refused save, which gives the reason, is only tested.
 - **After one board replaces another, nothing in it is mistaken for part of the old one** by an open form or a What if.
 - **A new cost starts with no time in any scene.**
 - **A new scene gets only the fixes that are for every scene,** with no measurement of its own. Every unmerged one reaches it. If such a fix has a cost with no Other scenes, a Measured one goes back to Trying with its measurements, and a merged one becomes a fix for just the older scenes.
@@ -140,6 +141,7 @@ These are tested by hand-worked examples and, for the arithmetic, against a plai
 - Closing a form by Escape, a click outside or a reload asks first if anything has been typed, and Cancel doesn't. The project's name, the target, a cost's name and a cell of Scene times are saved at Enter or when the focus leaves, so a reload loses an entry there that's half typed.
 - An import drops an archived fix's measurement of a cost or a scene that has been deleted.
 - A form isn't saved if another tab has changed its fix or scene since it opened. It stays open, so that what was typed can be copied. If the other tab has only deleted one of a fix's scenes, or one of a scene's costs, the form is saved without that. A scene's form follows another tab's merges, and if it has missed one, its first save is refused. Undo doesn't free an id, so a form can't be saved over a fix that was added after its own was undone.
+- If another tab starts a baseline while a scene's form is open, the form says which fixes its times must now include, and its first save is refused, unless "Today's build" was chosen. It keeps its typing, but asks for the build again if any fix is merged. If the baseline changed the form's own scene, it has to be opened again, as after any other change. Another tab's import of a board that has an archive counts as a baseline here.
 - A measurement is one cost's time before and after, and it stays if the card moves back. A scene's own works by its ratio or its difference too, so it follows that scene's entered time.
 - **A new scene sends a Measured fix for every scene back to Trying, if it has a cost with no Other scenes.** The fix keeps its measurements, and goes by its estimate in the new scene. The scene's form says so first, and one Undo takes back both.
 - **A scene that's added later doesn't get a merged fix that has a cost with no Other scenes,** since today's times never rest on an estimate. If that fix was for every scene, it becomes a fix for the scenes that it was timed in. The form of any scene that such a fix doesn't apply to says that its figures leave out all of that fix, including any time that it adds. That's so even if you chose the fix's scenes yourself, since the board doesn't record who did. To widen it again, tick the new scene or **Applies to every scene** in the fix's form, which then asks for that scene's measurement or for Other scenes. A fix that the same save archives is left as it was.

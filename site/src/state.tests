@@ -190,6 +190,7 @@ test "a scene's form doesn't bring back the times from before another tab's new 
   second.click("Save scene")
   expect frame_times(first)[0] == "14.00 ms"
   expect second.texts(role(:alert)) == [changed_elsewhere]
+  expect second.has_text(css("dialog"), "these times must now include “Small shadows”.")
 }
 
 test "a form still saves when another tab has changed only other things" {

@@ -14,6 +14,7 @@ pub table Refusal   | message: Str {
   gone              | "That has been deleted, perhaps in another tab."
   changed           | "Another tab has changed this since you opened it. Cancel, and open it again."
   merged_changed    | "Another tab has changed the merged fixes. Check the form, and save again."
+  new_baseline      | "Another tab has started a new baseline, so these times must now include the fixes that it archived. Check them, and save again."
   unknown_cost      | "One of its costs has been deleted, perhaps in another tab."
   needs_measurement | "A fix has to be measured before it can be in Measured or Merged."
   cost_in_use       | "A cost can't be deleted while a fix acts on it."

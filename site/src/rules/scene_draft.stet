@@ -1,9 +1,9 @@
 // A scene while it's being edited, and what saving it does to the board.
 import ./baseline { can_start_baseline, scene_with, start_new_baseline, todays_times }
 import ./board { Board, Cost, Refusal, Scene, only_makes_room }
-import ./fix { Milliseconds, Name, SceneId }
+import ./fix { Fix, Milliseconds, Name, SceneId }
 import ./forecast { load_of }
-import ./frame { CostId, FixId, Side }
+import ./frame { CostId, Side }
 import ./time_entry { TimeEntry, allowed_times, entry_of }
 
 // The build of the game that a scene's times were taken from.
@@ -19,9 +19,12 @@ pub table Problem | message: Str {
 }
 
 pub data SceneDraft {
-  // The scene and the costs as they were when the form opened.
+  // The scene, the costs and the archive as they were when the form opened.
   original: (SceneId, Scene)?,
   costs: Map<CostId, Cost>,
+  archive: List<Fix>,
+  // The fixes that have been archived since, and for which a save has been refused already.
+  told_of: List<Fix> = [],
   name: Text = "",
   build: Build? = none,
   // Only the fields that have been typed in. The others follow the build.
@@ -29,10 +32,46 @@ pub data SceneDraft {
 }
 
 pub fn SceneDraft.new(board: Board, id: SceneId?) -> SceneDraft {
-  blank = SceneDraft { original: none, costs: board.costs }
+  blank = SceneDraft { original: none, costs: board.costs, archive: board.archive }
   known = id else return blank
   scene = board.scenes.get(known) else return blank
   SceneDraft { ..blank, original: (known, scene), name: scene.name, build: :before_merges }
+}
+
+pub fn SceneDraft.choose(edit self, build: Build, board: Board) {
+  @build = build
+
+  // If another tab has undone a baseline, this choice is about those fixes too.
+  if @archive.starts_with(board.archive) { (@archive, @told_of) = (board.archive, []) }
+}
+
+// The fixes that another tab's baseline has archived, which the times weren't meant to include.
+pub fn SceneDraft.newly_archived(self, board: Board) -> List<Fix> {
+  claim every fix in board.archive { @build == :today or @archive.has(fix) or result.has(fix) }
+  claim result.is_empty() == (@build == :today or @archive.starts_with(board.archive))
+
+  if @build == :today { return [] }
+  board.archive[board.archive.common_prefix(@archive).size..]
+}
+
+fn SceneDraft.has_missed_a_baseline(self, board: Board) -> Bool {
+  claim result
+    or @build == :today
+    or every fix in board.archive { @archive.has(fix) or @told_of.has(fix) }
+
+  // Two fixes may be alike, so they're counted as well.
+  archived = @newly_archived(board)
+  archived.size > @told_of.size or archived.any(fix => not @told_of.has(fix))
+}
+
+// Lets the next save past the baseline that has just stopped one. The build that was chosen was
+// about fixes that are no longer merged, so it's asked for again if any are.
+pub fn SceneDraft.accept_baseline(edit self, board: Board) {
+  claim not @has_missed_a_baseline(board)
+  claim identical(self, SceneDraft { ..old self, told_of: @told_of, build: none })
+
+  @build = none
+  @told_of = @newly_archived(board)
 }
 
 // The times for the fields that haven't been typed in. A new scene has none.
@@ -91,10 +130,11 @@ pub fn SceneDraft.finish(self, board: Board) -> Scene {
 pub fn SceneDraft.save(self, scene: Scene, shown: Board, edit board: Board) -> ignorable SceneId {
   spec before = old board
 
-  // It's refused only if another tab has changed the merged fixes or this scene, or if another
-  // scene is too slow for the baseline that it would start.
+  // It's refused only if another tab has started a baseline, or changed the merged fixes or this
+  // scene, or if another scene is too slow for the baseline that it would start.
   claim succeeds
-    == (before.merged() == shown.merged()
+    == (not @has_missed_a_baseline(before)
+      and before.merged() == shown.merged()
       and if @original is some((id, seen)) { before.still_has(id, seen) }
       and if @build == :today { can_start_baseline(before, @original.map(it => it.0)) })
   claim if succeeds {
@@ -103,6 +143,11 @@ pub fn SceneDraft.save(self, scene: Scene, shown: Board, edit board: Board) -> i
 
   claim if succeeds {
     if @original is some((id, _)) { result == id } else { not before.scenes.has(result) }
+  }
+
+  // No time is taken to include a fix without the person having said so, or been told.
+  claim if succeeds and @build != :today {
+    every fix in before.archive { @archive.has(fix) or @told_of.has(fix) }
   }
 
   // A refused save starts no baseline, and nor does one from before the merged fixes.
@@ -136,7 +181,8 @@ pub fn SceneDraft.save(self, scene: Scene, shown: Board, edit board: Board) -> i
     }
   }
 
-  if board.merged() != shown.merged() { fail Refusal.merged_changed }
+  has_missed = @has_missed_a_baseline(board)
+  if not has_missed and board.merged() != shown.merged() { fail Refusal.merged_changed }
   var next = copy board
 
   // The baseline comes first, so that a new scene doesn't alter the fixes that it archives.
@@ -146,6 +192,10 @@ pub fn SceneDraft.save(self, scene: Scene, shown: Board, edit board: Board) -> i
 
   spec ready = next
   id = put_scene(edit next, @original, scene)
+
+  // Any change to the scene itself comes first, since saving again won't get past that.
+  if has_missed { fail Refusal.new_baseline }
+
   prove every cost, _ in next.costs { next.scenes[id].time(cost) == scene.time(cost) }
   if @build == :today {
     prove every _, fix in next.fixes { fix.stage != :merged }
@@ -176,18 +226,18 @@ fn put_scene(edit board: Board, original: (SceneId, Scene)?, scene: Scene) -> Sc
 }
 
 // The cards that will go back to Trying if this scene is added.
-pub fn SceneDraft.fixes_going_back(self, board: Board) -> List<FixId> {
+pub fn SceneDraft.fixes_going_back(self, board: Board) -> List<Fix> {
   if @original is not none { return [] }
-  board.fixes.filter((_, fix) => fix.stage == :measured and fix.cannot_reach_new_scenes()).keys()
+  board.fixes.values().filter(fix => fix.stage == :measured and fix.cannot_reach_new_scenes())
 }
 
 // The merged fixes that keep to the scenes they were timed in, of which this isn't one. They may
 // have stopped being for every scene already, when this one or another was added.
-pub fn SceneDraft.fixes_left_out(self, board: Board) -> List<FixId> {
+pub fn SceneDraft.fixes_left_out(self, board: Board) -> List<Fix> {
   if @build == :today { return [] }
-  timed = board.merged().filter((_, fix) => fix.lacks_other_scenes())
-  (scene, _) = @original else return timed.keys()
-  timed.filter((_, fix) => not fix.applies_to(scene)).keys()
+  timed = board.merged().values().filter(fix => fix.lacks_other_scenes())
+  (scene, _) = @original else return timed
+  timed.filter(fix => not fix.applies_to(scene))
 }
 
 // The time that the scene will show once it's saved.
@@ -195,6 +245,6 @@ pub fn SceneDraft.preview(self, board: Board) -> Int {
   name: Text = if @name.trim().is_blank() { "this scene" } else { @name }
   scene = SceneDraft { ..self, name }.finish(board)
   var trial = copy board
-  id = @save(scene, board, edit trial)
+  id = SceneDraft { ..self, told_of: @newly_archived(board) }.save(scene, board, edit trial)
   load_of(trial, id, trial.scenes[id]).time([])
 }

@@ -94,7 +94,7 @@ test "however a baseline starts, no scene is saved until its form has been refus
     tab.type("Shadows", "15")
     tab.click("Save scene")
     expect (saved_board(tab) == theirs_now) == is_first
-    expect tab.has_text(role(:alert), reason) == is_first
+    expect (tab.count(role(:alert), showing: reason) == 1) == is_first
   }
 
   expect frame_times(tab).last() == "15.00 ms"

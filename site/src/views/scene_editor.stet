@@ -3,8 +3,8 @@ import icons { Icon }
 import ../dialogs
 import ../rules/baseline { TooSlow }
 import ../rules/board { Refusal, Scene }
-import ../rules/fix { SceneId }
-import ../rules/frame { FixId, Side }
+import ../rules/fix { Fix, SceneId }
+import ../rules/frame { Side }
 import ../rules/scene_draft { Build, Problem, SceneDraft }
 import ../state
 import ./form_dialog { FormDialog }
@@ -34,7 +34,7 @@ fn verdict(draft: SceneDraft) -> Text {
   "A frame takes {ms(time)} ({fps(time)})."
 }
 
-fn titles(fixes: [FixId]) -> Text { fixes.map(fix => "“{state.title_of(fix)}”").join(", ") }
+fn titles(fixes: [Fix]) -> Text { fixes.map(fix => "“{fix.title}”").join(", ") }
 
 pub view SceneEditor(id: SceneId?) {
   var opened = SceneDraft(state.board, id)
@@ -43,11 +43,13 @@ pub view SceneEditor(id: SceneId?) {
 
   live heading = if id is none { "New scene" } else { "Edit scene" }
   live merged = state.board.merged().size
+  live archived = @draft.newly_archived(state.board)
   live going_back = @draft.fixes_going_back(state.board)
   live left_out = @draft.fixes_left_out(state.board)
 
   fn save() {
     store(@draft, @draft.finish(state.board)) catch reason {
+      if reason is Refusal(:new_baseline) { @draft.accept_baseline(state.board) }
       @problem = match reason {
         Problem(mistake) => mistake.message
         Refusal(refusal) => refusal.message
@@ -64,20 +66,29 @@ pub view SceneEditor(id: SceneId?) {
     <form on.submit={save()} on.input={@problem = none} on.paste={@problem = none}>
       <h2>{@heading}</h2>
       <label>"Name" <input autofocus value={edit @draft.name}/></label>
-      if @merged > 0 { <BuildChoice build={edit @draft.build}/> }
+      if @merged > 0 {
+        <BuildChoice build={@draft.build} on.choose={@draft.choose(value, state.board)}/>
+      }
       <div class="sides">
         for side in Side.all { <SideFields draft={edit @draft} side={side}/> }
       </div>
       <p class="verdict">
         <strong>"{verdict(@draft)} "</strong>
         if @merged == 0 {
-          "Enter the times without the board's fixes. Each is applied for you once it's merged."
+          if @archived.is_empty() {
+            "Enter the times without the board's fixes. Each is applied for you once it's merged."
+          }
         } else if @draft.build == :today {
           "Saving starts a new baseline: the other scenes' entered times become today's, and {@merged.with_noun("merged card", "merged cards")} will be archived."
         } else if @draft.build == :before_merges and @left_out.is_empty() {
           "The merged fixes are applied to these times for you."
         }
       </p>
+      if not @archived.is_empty() {
+        <p class="alert warning">
+          "Another tab has started a new baseline, so these times must now include {titles(@archived)}."
+        </p>
+      }
       if not @left_out.is_empty() {
         <p class="alert warning left-out">
           "This scene's figures leave out all of {titles(@left_out)}, including any time that "
@@ -98,19 +109,22 @@ pub view SceneEditor(id: SceneId?) {
           </button>
         }
         <button type="button" on.click={dialogs.close()}>"Cancel"</button>
-        <button class="primary">"Save scene"</button>
+        // A double click's second half would get past a refusal that nobody has read.
+        <button class="primary" on.click={if event.click_count > 1 { event.prevent_default() }}>
+          "Save scene"
+        </button>
       </footer>
     </form>
   </FormDialog>
 }
 
-view BuildChoice(edit build: Build?) {
+view BuildChoice(build: Build?, on.choose: Build) {
   <fieldset>
     <legend>"Which build are these times from?"</legend>
     <div class="row">
       for choice in Build.all {
         <label>
-          <input type="radio" name="build" checked={@build == choice} on.change={@build = choice}/>
+          <input type="radio" name="build" checked={build == choice} on.change={on.choose(choice)}/>
           {choice.label}
         </label>
       }

@@ -1,6 +1,7 @@
+import json
 import test_tabs { BrowserTab, css, open_tab, role }
 import ../pages { frame_times, open_small_board, open_with, saved_board }
-import ../rules/trade_offs { board_with }
+import ../rules/trade_offs { board_with, town }
 
 with test_tabs
 
@@ -148,4 +149,15 @@ test "a cost that's renamed keeps its side and its times" {
   tab.click("Done")
   expect tab.texts(css("thead th")) == ["Scene", "Thinking", "Physics", "Shadows", "Sea"]
   expect frame_times(tab) == ["24.00 ms", "26.00 ms", "25.00 ms", "4.00 ms"]
+}
+
+test "a paste into a scene that another tab has deleted says so, if this one wasn't told" {
+  tab = open_with(board_with([]))
+  tab.click("Scene times")
+  var theirs = saved_board(tab)
+  theirs.remove_scene(town)
+  tab.store(:local, "board", json.encode(theirs), is_heard: false)
+  tab.paste("AI in Town", "11\n12")
+  expect tab.is_visible("Nothing was pasted, since another tab has deleted that scene or cost.")
+  expect saved_board(tab) == theirs
 }

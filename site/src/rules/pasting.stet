@@ -31,6 +31,13 @@ pub fn paste_times(
   claim if fails { identical(board, old board) }
   claim identical(board.fixes, old board.fixes) and identical(board.archive, old board.archive)
 
+  // A block is refused unless it has somewhere to go, and every cell is a time.
+  claim if succeeds {
+    (old board.scenes).has(scene) and (old board.costs).has(cost) and every row in block {
+      every cell in row { read_cell(cell, decimal_mark) is not none }
+    }
+  }
+
   (scenes, costs) = (board.scenes.keys(), board.costs_by_side())
   (some(top), some(left)) = (scenes.find(scene), costs.find(cost)) else return
   if top + block.size > scenes.size or block.any(row => left + row.size > costs.size) {

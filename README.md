@@ -122,7 +122,7 @@ These are tested by hand-worked examples and, for the arithmetic, against a plai
 - The order of the pairs. The order and figures of a route's steps, and the figures for the scenes that it leaves slow.
 - Why a fix gets no credit, when a card strikes an estimate through, and what it says is added. The bars, a form's preview, and the percentages and frame rates that are shown.
 - Which cost or scene a refusal names, and the warnings in a scene's form.
-- How a time is read and rounded, and where a pasted block lands. That a refused block changes nothing is proved.
+- How a time is read and rounded, and where a pasted block lands. It's proved that a refused block changes nothing, and that Scene times refuses one that starts off the board or has a cell that isn't a time or blank.
 - That a board reads back from its export, and keeps all that it held when it's imported. That an older one loses nothing that it showed, and keeps its route.
 - Which times a build puts in a scene's form, and that opening and saving a scene changes nothing.
 - That a form remembers the version that it opened.

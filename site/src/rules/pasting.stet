@@ -5,10 +5,11 @@ import ./fix { Ms, SceneId }
 import ./frame { CostId }
 import ./time_entry { allowed_times, entry_of, read_entry }
 
-pub type PasteError = too_large | not_a_time(Text)
+pub type PasteError = gone | too_large | not_a_time(Text)
 
 pub fn PasteError.message(self) -> Text {
   match self {
+    :gone => "Nothing was pasted, since another tab has deleted that scene or cost."
     :too_large => "Nothing was pasted, since that block runs off the table."
     :not_a_time(cell) => "Nothing was pasted, since “{cell}” isn't a time {allowed_times}."
   }
@@ -39,7 +40,7 @@ pub fn paste_times(
   }
 
   (scenes, costs) = (board.scenes.keys(), board.costs_by_side())
-  (some(top), some(left)) = (scenes.find(scene), costs.find(cost)) else return
+  (some(top), some(left)) = (scenes.find(scene), costs.find(cost)) else fail PasteError.gone
   if top + block.size > scenes.size or block.any(row => left + row.size > costs.size) {
     fail PasteError.too_large
   }

@@ -25,6 +25,11 @@ pub fn add_fix(tab: BrowserTab, title: Str) {
   tab.click("Save fix")
 }
 
+pub fn begin_scene(tab: BrowserTab, name: Str, ai: Str, shadows: Str) {
+  tab.click("Add scene")
+  for (label, text) in [("Name", name), ("AI", ai), ("Shadows", shadows)] { tab.type(label, text) }
+}
+
 // The tab has to be showing Scene times.
 pub fn add_logic_cost(tab: BrowserTab, name: Str) {
   tab.click("Edit costs")

@@ -1,7 +1,7 @@
 // A scene's form that's open while another tab starts a new baseline.
 import json
 import test_tabs { BrowserTab, css, open_tab, role }
-import ../pages { frame_times, open_with, saved_board }
+import ../pages { begin_scene, frame_times, open_with, saved_board }
 import ../rules/baseline { start_new_baseline }
 import ../rules/example { measured }
 import ../rules/fix { Fix }
@@ -13,10 +13,7 @@ fn half() -> Fix {
   Fix { title: "Half", stage: :merged, cuts: measured(shadows, 50, 24, 12) }
 }
 
-fn begin_dock(tab: BrowserTab) {
-  tab.click("Add scene")
-  for (label, text) in [("Name", "Dock"), ("AI", "10"), ("Shadows", "30")] { tab.type(label, text) }
-}
+fn begin_dock(tab: BrowserTab) { begin_scene(tab, "Dock", "10", "30") }
 
 fn start_baseline(tab: BrowserTab) {
   for step in ["Scene times", "Start a new baseline", "Board"] { tab.click(step) }

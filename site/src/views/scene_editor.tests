@@ -1,7 +1,7 @@
 import json
 import test_tabs { BrowserTab, css, open_tab, role }
 import ../pages {
-  cards_in, frame_times, on_card, open_small_board, open_with, saved_board, worth_on,
+  begin_scene, cards_in, frame_times, on_card, open_small_board, open_with, saved_board, worth_on,
 }
 import ../rules/example { merged_board, small_shadows }
 import ../rules/fix { Stage }
@@ -55,12 +55,7 @@ test "a deleted scene stops counting, and can be brought back" {
   expect worth_on(tab, "Small shadows") == "+1 scene Cave"
 }
 
-fn begin_docks(tab: BrowserTab) {
-  tab.click("Add scene")
-  tab.type("Name", "Docks")
-  tab.type("AI", "10")
-  tab.type("Shadows", "30")
-}
+fn begin_docks(tab: BrowserTab) { begin_scene(tab, "Docks", "10", "30") }
 
 test "while a fix is merged, a new scene isn't saved until its build is chosen" {
   tab = open_with(merged_board())
@@ -220,11 +215,7 @@ test "nothing is added to a time from today's build, so it can't be too slow for
 }
 
 fn add_older_scene(tab: BrowserTab, name: Str, shadows: Str) {
-  tab.click("Add scene")
-  for (label, text) in [("Name", name), ("AI", "10"), ("Shadows", shadows)] {
-    tab.type(label, text)
-  }
-
+  begin_scene(tab, name, "10", shadows)
   tab.click("Before the merged fixes")
   tab.click("Save scene")
 }
@@ -304,16 +295,9 @@ test "a new scene from today's build sends a Measured fix back too" {
   expect saved_board(tab).fixes.values() == [timed_cache(:trying)]
 }
 
-fn begin_dock(tab: BrowserTab, ai_time: Str, shadows_time: Str) {
-  tab.click("Add scene")
-  for (label, text) in [("Name", "Dock"), ("AI", ai_time), ("Shadows", shadows_time)] {
-    tab.type(label, text)
-  }
-}
-
 test "a new scene sends a fix that was Measured scene by scene back to Trying, and it's in reach" {
   tab = open_with(board_with([timed_cache(:measured)]))
-  begin_dock(tab, "10", "21")
+  begin_scene(tab, "Dock", "10", "21")
   said = tab.texts(css("dialog .warning")).join(" ")
   tab.click("Save scene")
   expect saved_board(tab).fixes.values() == [timed_cache(:trying)]
@@ -348,7 +332,7 @@ test "a scene's form says that its figures leave out a merged fix, and the time 
   cull.cuts[trade_offs.shadows] = timed_cache().cuts[trade_offs.shadows]
   tab = open_with(board_with([cull]))
   left_out = "This scene's figures leave out all of “Cull”, including any time that it adds."
-  begin_dock(tab, "19", "10")
+  begin_scene(tab, "Dock", "19", "10")
   tab.click("Before the merged fixes")
   expect not tab.has_text(css("dialog"), all_applied) and tab.has_text(css(".left-out"), left_out)
   tab.click("Save scene")

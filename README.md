@@ -12,6 +12,7 @@ A board for a team that's porting a game to a weaker machine. It ranks speed fix
 A first visit shows a sample. Press **Start your own**, set the target, and add each scene's times for logic and drawing. Then add fixes, each of which takes a percentage off some costs, or adds time to them.
 
 - **Board** has the cards. Drag one through Idea, Trying, Measured and Merged, or click its title to edit it. In the form, **Scene by scene** unfolds a cost's row for each scene, and those take blocks pasted from a spreadsheet.
+- A card **warns** if a scene was timed on one side of the target and is counted on the other, by the rule below.
 - **Ranking** has the same figures in a table that sorts.
 - **Pairs** shows the fixes that only help a scene together.
 - **Route** suggests which fixes to do, within the visual loss that you allow, and lists the scenes that it leaves slow. On a large board its search may give up, and it then says that there may be a better route.
@@ -122,10 +123,10 @@ These are tested by hand-worked examples and, for the arithmetic, against a plai
 - The order of the pairs. The order and figures of a route's steps, and the figures for the scenes that it leaves slow.
 - Why a fix gets no credit, when a card strikes an estimate through, and what it says is added. The bars, a form's preview, and the percentages and frame rates that are shown.
 - Which cost or scene a refusal names, and the warnings in a scene's form.
-- How a time is read and rounded, and where a pasted block lands. It's proved that a refused block changes nothing, and that Scene times refuses one that starts off the board or has a cell that isn't a time or blank.
+- How a time is read and rounded, when a paste replaces what's in a field, and where a pasted block lands. It's proved that a refused block changes nothing, and that Scene times refuses one that starts off the board or has a cell that isn't a time or blank.
 - That a board reads back from its export, and keeps all that it held when it's imported. That an older one loses nothing that it showed, and keeps its route.
 - Which times a build puts in a scene's form, and that opening and saving a scene changes nothing.
-- That a form remembers the version that it opened.
+- That a form remembers the version and the archive that it opened with.
 - The forms' fields, editing costs, dragging, What if, Undo, saving, files, and asking before typing is lost.
 
 ## Where the brief was silent

@@ -1,5 +1,7 @@
 # Reviews
 
+Each review is of the commit that it names. Of the bugs here, the block that's pasted into a cleared cell has been fixed since, and the other three are open.
+
 ## 2027-01-09, of c9825bd
 
 I drove the built page in Chromium, with real keys, clicks and pastes.

@@ -39,6 +39,9 @@ pub fn SceneDraft.new(board: Board, id: SceneId?) -> SceneDraft {
 }
 
 pub fn SceneDraft.choose(edit self, build: Build, board: Board) {
+  // Choosing a build doesn't count as having been told of a baseline.
+  claim (old @archive).starts_with(@archive) and (old @told_of).starts_with(@told_of)
+
   @build = build
 
   // If another tab has undone a baseline, this choice is about those fixes too.

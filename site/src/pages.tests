@@ -3,6 +3,7 @@ import json
 import test_tabs { BrowserTab, css, open_blank_tab }
 import ./rules/board { Board }
 import ./rules/example
+import ./rules/frame { Side }
 
 pub fn open_with(board: Board, language: Str = "en-US") -> BrowserTab {
   tab = open_blank_tab()
@@ -16,6 +17,15 @@ pub fn open_small_board() -> BrowserTab { open_with(example.small_board()) }
 
 pub fn saved_board(tab: BrowserTab) -> Board {
   json.decode<Board>(tab.stored(:local, "board") else panic("nothing is saved"))
+}
+
+// Saves a change as another tab would, without telling this one. A tab isn't told if it's frozen,
+// or in the back/forward cache.
+pub fn change_unheard<E>(tab: BrowserTab, make_change: fn(edit Board) fails E)
+    fails E | json.Error {
+  var theirs = saved_board(tab)
+  make_change(edit theirs)
+  tab.store(:local, "board", json.encode(theirs), is_heard: false)
 }
 
 pub fn add_fix(tab: BrowserTab, title: Str) {
@@ -44,6 +54,10 @@ pub fn import_board(tab: BrowserTab, file: [u8]) {
 }
 
 pub fn frame_times(tab: BrowserTab) -> List<Text> { tab.texts(css(".scenes .frame-time")) }
+
+pub fn side_times(tab: BrowserTab, side: Side) -> List<Text> {
+  tab.texts(css(".lane[data-side={side.name}] .time"))
+}
 
 pub fn cards_in(tab: BrowserTab, stage: Str) -> List<Text> {
   tab.texts(css("[data-stage={stage}] .title"))

@@ -1,7 +1,8 @@
 import json
 import test_tabs { BrowserTab, css, open_tab, role, wait }
 import ./pages {
-  add_fix, add_logic_cost, cards_in, frame_times, import_board, open_small_board, saved_board,
+  add_fix, add_logic_cost, cards_in, change_unheard, frame_times, import_board, open_small_board,
+  saved_board,
 }
 import ./rules/example { small_board }
 
@@ -79,17 +80,10 @@ test "two tabs keep each other's changes, and neither can undo the other's" {
   }
 }
 
-// A tab that's frozen, or in the back/forward cache, isn't told when another one saves.
-fn rename_unheard(tab: BrowserTab) {
-  var saved = saved_board(tab)
-  saved.project = "Theirs"
-  tab.store(:local, "board", json.encode(saved), is_heard: false)
-}
-
 test "Undo doesn't erase another tab's work that this one wasn't told of" {
   tab = open_small_board()
   tab.click("Start Flat water")
-  rename_unheard(tab)
+  change_unheard(tab, board => board.project = "Theirs")
   tab.click("Undo last change")
   expect tab.value("Project") == "Theirs" and tab.is_disabled("Undo last change")
 }
@@ -113,7 +107,7 @@ test "no button erases another tab's work that this one wasn't told of" {
   set_time_limit(120s)
   tab = open_small_board()
   press_each(tab, if each("toast", "redo") == "toast" { [:merge] } else { [:start, :merge, :undo] })
-  rename_unheard(tab)
+  change_unheard(tab, board => board.project = "Theirs")
   press_each(tab, [each(Button.all), each(Button.undo, Button.redo)])
   tab.reload()
   expect tab.value("Project") == "Theirs"

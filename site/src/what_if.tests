@@ -1,5 +1,7 @@
 import test_tabs { css }
-import ./pages { add_fix, frame_times, import_board, open_small_board, open_with, worth_on }
+import ./pages {
+  add_fix, frame_times, import_board, open_small_board, open_with, side_times, worth_on,
+}
 import ./rules/trade_offs { board_with, cull, sleep_fix }
 
 with test_tabs
@@ -53,5 +55,5 @@ test "a trial names the scenes that it gains and loses" {
   expect tab.texts(css(".changes")) == ["+2 scenes Town, Cave −1 scene Loses Field"]
   tab.click("What if Sleep")
   expect tab.texts(css(".changes")) == ["+2 scenes Town, Cave"]
-  expect tab.texts(css(".lane[data-side=logic] .time"))[1] == "11.50"
+  expect side_times(tab, :logic)[1] == "11.50"
 }

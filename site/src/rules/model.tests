@@ -12,11 +12,28 @@ import ./plain {
   generate_port, scene_index,
 }
 import ./ranking { eases_a_slow_scene, rank }
-import ./route { plan_route }
+import ./route { Route, plan_route }
 import ./route_search { usual_effort }
 
 fn frames(forecast: Forecast, tried: [FixId]) -> List<frame.Frame> {
   forecast.scenes.map(scene => scene.frame(tried))
+}
+
+// The route that the rules plan for a model's board, and its fixes by their positions in the model.
+fn planned(model: Plain, most_loss: Loss, effort: Int = usual_effort) -> (Route, List<Int>) {
+  board = model.board()
+  route = plan_route(Forecast(board), rank(board, Forecast(board)), most_loss, effort: effort)
+  (route, route.fixes().map(id => board.fixes.keys().find(id) else panic("no such fix")))
+}
+
+fn allowed_in(model: Plain, most_loss: Loss) -> List<Int> {
+  model.unmerged().filter(at => Int(model.fixes[at].loss) <= Int(most_loss))
+}
+
+fn subsets(fixes: [Int]) -> List<List<Int>> {
+  var lists: List<List<Int>> = [[]]
+  for at in fixes { lists += lists.map(list => list + [at]) }
+  lists
 }
 
 test "each side takes what the model says, whichever fixes are tried" (
@@ -110,10 +127,8 @@ test "if no time is added, a route rescues all that can be, and needs every step
   most_loss: Loss,
 ) {
   model = generate(seed)
-  forecast = Forecast(model.board())
-  route = plan_route(forecast, rank(model.board(), forecast), most_loss)
-  allowed = model.unmerged().filter(at => Int(model.fixes[at].loss) <= Int(most_loss))
-  steps = route.fixes().map(fix_index)
+  (route, steps) = planned(model, most_loss)
+  allowed = allowed_in(model, most_loss)
 
   expect steps.all(at => allowed.has(at)) and model.rescued(steps) == model.rescued(allowed)
   expect steps.all(at => model.rescued(steps.filter(other => other != at)) != model.rescued(steps))
@@ -152,16 +167,11 @@ test "no list of allowed fixes that reaches as many scenes is better than the ro
   most_loss: Loss,
 ) {
   for model in [generate(seed), generate_port(seed, fixes: 9, scenes: 3, costs: 4, merged: 1)] {
-    board = model.board()
-    route = plan_route(Forecast(board), rank(board, Forecast(board)), most_loss)
-    steps = route.fixes().filter_map(id => board.fixes.keys().find(id))
-
-    allowed = model.unmerged().filter(at => Int(model.fixes[at].loss) <= Int(most_loss))
-    var lists: List<List<Int>> = [[]]
-    for at in allowed { lists += lists.map(list => list + [at]) }
+    (route, steps) = planned(model, most_loss)
+    allowed = allowed_in(model, most_loss)
     reachable = model.on_target(allowed)
     expect route.is_best and model.on_target(steps) == reachable
-    for list in lists.filter(it => model.price(it) < model.price(steps)) {
+    for list in subsets(allowed).filter(it => model.price(it) < model.price(steps)) {
       expect model.on_target(list) != reachable
     }
   }
@@ -172,11 +182,9 @@ test "wherever the search gives up, the route is no worse than dropping the dear
   effort: u16,
 ) {
   model = generate_port(seed, fixes: 16, scenes: 3, costs: 4, merged: 1)
-  board = model.board()
-  route =
-    plan_route(Forecast(board), rank(board, Forecast(board)), :obvious, effort: Int(effort) * 4)
-  steps = route.fixes().filter_map(id => board.fixes.keys().find(id))
+  (_, steps) = planned(model, :obvious, effort: Int(effort) * 4)
 
+  board = model.board()
   var kept = rank(board, Forecast(board)).filter_map(it => board.fixes.keys().find(it.id))
   reachable = model.on_target(kept)
   for at in kept.sorted_by(it => model.price([it])).reversed() {
@@ -200,13 +208,9 @@ test "with added time, no list has more scenes on target, or as many for less" (
 ) {
   for model in mixed_boards(seed) {
     board = model.board()
-    effort = if has_effort { usual_effort } else { 0 }
-    route = plan_route(Forecast(board), rank(board, Forecast(board)), most_loss, effort: effort)
-    steps = route.fixes().filter_map(id => board.fixes.keys().find(id))
-
-    allowed = model.unmerged().filter(at => Int(model.fixes[at].loss) <= Int(most_loss))
-    var lists: List<List<Int>> = [[]]
-    for at in allowed { lists += lists.map(list => list + [at]) }
+    (route, steps) = planned(model, most_loss, effort: if has_effort { usual_effort } else { 0 })
+    allowed = allowed_in(model, most_loss)
+    lists = subsets(allowed)
     expect route.is_best and steps.all(at => allowed.has(at))
     expect model.standing(steps) == lists.map(list => model.standing(list)).min()
     for it in route.shortfalls.filter(it => it.is_out_of_reach) {
@@ -221,10 +225,8 @@ test "a route names the scenes that each step gains and loses, and each that it 
   seed: u64,
 ) {
   for model in mixed_boards(seed) {
-    board = model.board()
-    route = plan_route(Forecast(board), rank(board, Forecast(board)), :obvious)
-    (steps, scenes) =
-      (route.fixes().filter_map(id => board.fixes.keys().find(id)), board.scenes.keys())
+    (route, steps) = planned(model, :obvious)
+    scenes = model.board().scenes.keys()
     for at, step in route.steps {
       (before, after) = (model.on_target(steps[..at]), model.on_target(steps[..at + 1]))
       expect step.gained == after.filter(it => not before.has(it)).map(it => scenes[it])
@@ -250,10 +252,7 @@ test "wherever the search gives up, the route does as well as nothing and as eve
 ) {
   model =
     generate_port(seed, fixes: 16, scenes: 5, costs: 4, merged: 1).with_trades(seed, percent, 200)
-  board = model.board()
-  route =
-    plan_route(Forecast(board), rank(board, Forecast(board)), :obvious, effort: Int(effort) * 4)
-  steps = route.fixes().filter_map(id => board.fixes.keys().find(id))
+  (_, steps) = planned(model, :obvious, effort: Int(effort) * 4)
 
   reached = model.on_target(steps).size
   expect reached >= max(model.on_target([]).size, model.on_target(model.unmerged()).size)

@@ -1,5 +1,7 @@
 import test_tabs { css }
-import ../pages { cards_in, frame_times, open_small_board, open_with, saved_board, worth_on }
+import ../pages {
+  cards_in, frame_times, open_small_board, open_with, saved_board, side_times, worth_on,
+}
 import ../rules/trade_offs { ai, board_with, field, merged_cull, sleep_fix }
 
 with test_tabs
@@ -27,7 +29,7 @@ test "a fix shrinks added time only once a baseline has entered it" {
   tab = open_with(board_with([merged_cull(), sleep_fix()]))
   expect frame_times(tab) == ["18.00 ms", "21.00 ms", "16.50 ms"]
   tab.click("What if Sleep")
-  expect tab.texts(css(".lane[data-side=logic] .time"))[1] == "11.50"
+  expect side_times(tab, :logic)[1] == "11.50"
   tab.click("Clear")
 
   tab.click("Scene times")
@@ -36,7 +38,7 @@ test "a fix shrinks added time only once a baseline has entered it" {
   expect tab.value("AI in Field") == "21.00"
   tab.click("Board")
   tab.click("What if Sleep")
-  expect tab.texts(css(".lane[data-side=logic] .time"))[1] == "10.50"
+  expect side_times(tab, :logic)[1] == "10.50"
 }
 
 test "a baseline that would enter more than 9999.99 ms is refused, and names the scene" {

@@ -1,6 +1,8 @@
 import json
 import test_tabs { css, open_tab, role }
-import ../pages { cards_in, frame_times, on_card, open_small_board, open_with, worth_on }
+import ../pages {
+  cards_in, frame_times, on_card, open_small_board, open_with, side_times, worth_on,
+}
 import ../rules/board { Board }
 import ../rules/example
 import ../rules/fix { Cut }
@@ -156,7 +158,7 @@ test "an estimate can add time, which a saving on the same cost doesn't shrink" 
   expect tab.texts(on_card("Cull", ".cut")) == ["AI +2.00 ms est."]
 
   for title in ["Cull", "Sleep"] { tab.click("What if {title}") }
-  expect tab.texts(css(".lane[data-side=logic] .time")) == ["7.00", "11.50", "7.00"]
+  expect side_times(tab, :logic) == ["7.00", "11.50", "7.00"]
 }
 
 test "either kind of measurement replaces either kind of estimate" {

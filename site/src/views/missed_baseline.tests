@@ -1,7 +1,7 @@
 // A scene's form that's open while another tab starts a new baseline.
 import json
 import test_tabs { BrowserTab, css, open_tab, role }
-import ../pages { begin_scene, frame_times, open_with, saved_board }
+import ../pages { begin_scene, change_unheard, frame_times, open_with, saved_board }
 import ../rules/baseline { start_new_baseline }
 import ../rules/example { measured }
 import ../rules/fix { Fix }
@@ -76,11 +76,7 @@ test "however a baseline starts, no scene is saved until its form has been refus
       other.click(step)
     }
     :by_redo => other.click("Redo")
-    :unheard => {
-      var theirs = saved_board(tab)
-      start_new_baseline(edit theirs)
-      tab.store(:local, "board", json.encode(theirs), is_heard: false)
-    }
+    :unheard => change_unheard(tab, board => start_new_baseline(edit board))
     else => start_baseline(other)
   }
 

@@ -1,7 +1,7 @@
-import json
 import test_tabs { BrowserTab, css, open_tab, role }
 import ../pages {
-  begin_scene, cards_in, frame_times, on_card, open_small_board, open_with, saved_board, worth_on,
+  begin_scene, cards_in, change_unheard, frame_times, on_card, open_small_board, open_with,
+  saved_board, side_times, worth_on,
 }
 import ../rules/example { merged_board, small_shadows }
 import ../rules/fix { Stage }
@@ -176,9 +176,8 @@ test "a save from today's build that's refused starts no baseline" {
 test "a merge that this tab wasn't told of stops the save, and the form then asks" {
   tab = open_small_board()
   begin_docks(tab)
-  var theirs = saved_board(tab)
-  theirs.move_fix(small_shadows, :merged)
-  tab.store(:local, "board", json.encode(theirs), is_heard: false)
+  change_unheard(tab, board => board.move_fix(small_shadows, :merged))
+  theirs = saved_board(tab)
   tab.click("Save scene")
   expect tab.has_text(role(:alert), "Another tab has changed the merged fixes.")
   expect saved_board(tab) == theirs
@@ -306,7 +305,7 @@ test "a new scene sends a fix that was Measured scene by scene back to Trying, a
   tab.click(role(:tab, "Route"))
   expect tab.is_visible("1 fix and 1 day to have 4 of 4 scenes on target")
   tab.click("Try this route")
-  expect tab.texts(css(".lane[data-side=drawing] .time"))[3] == "18.90"
+  expect side_times(tab, :drawing)[3] == "18.90"
 
   for step in ["Board", "Measure Cache", "Save fix"] { tab.click(step) }
   expect tab.has_text(role(:alert), "Shadows in Dock: There's no measurement.")

@@ -1,5 +1,5 @@
 import test_tabs { css, open_tab, role, wait }
-import ../pages { frame_times, open_small_board, open_with }
+import ../pages { frame_times, open_small_board, open_with, side_times }
 import ../rules/example
 import ../rules/trade_offs { board_with, cull, merged_cull }
 
@@ -13,7 +13,7 @@ test "each scene takes as long as its slower side" {
   tab = open_small_board()
   expect frame_times(tab) == ["24.00 ms", "26.00 ms", "25.00 ms", "4.00 ms"]
   expect tab.texts(css(".rate")) == ["41 fps", "38 fps", "40 fps", "250 fps"]
-  expect tab.texts(css(".lane[data-side=logic] .time")) == ["14.00", "24.00", "25.00", "1.00"]
+  expect side_times(tab, :logic) == ["14.00", "24.00", "25.00", "1.00"]
   expect tab.texts(css(".lane.slower .time")) == ["24.00", "26.00", "25.00", "4.00"]
   expect tab.texts(css(".on-target .name")) == ["Menu"]
   expect tab.texts(css(".score")) == ["1 of 4 scenes on target"]

@@ -1,5 +1,7 @@
 import test_tabs { BrowserTab, css, open_tab, role }
-import ../pages { cards_in, frame_times, import_board, on_card, open_with, saved_board, worth_on }
+import ../pages {
+  cards_in, frame_times, import_board, on_card, open_with, saved_board, side_times, worth_on,
+}
 import ../rules/example
 import ../rules/fix { Fix, Measurement }
 import ../rules/trade_offs {
@@ -20,15 +22,13 @@ fn measure(tab: BrowserTab, scene: Str, before: Str, after: Str) {
   tab.click("Save fix")
 }
 
-fn drawing_times(tab: BrowserTab) -> List<Text> { tab.texts(css(".lane[data-side=drawing] .time")) }
-
 fn chips(tab: BrowserTab) -> List<Text> { tab.texts(css(".fix .cut")) }
 
 test "a scene uses its own measurement, or else that of other scenes, or else the estimate" {
   tab = open_with(board_with([cache()]))
   tab.click("What if Cache")
   measure(tab, "Town", "24", "15")
-  expect drawing_times(tab) == ["15.00", "10.80", "19.80"]
+  expect side_times(tab, :drawing) == ["15.00", "10.80", "19.80"]
   expect tab.texts(on_card("Cache", ".cuts > *"))
     == ["Shadows −10% est.", "Own measurement in 1 scene"]
 
@@ -37,7 +37,7 @@ test "a scene uses its own measurement, or else that of other scenes, or else th
   tab.type("Before, ms", "20")
   tab.type("After, ms", "19")
   tab.click("Save fix")
-  expect drawing_times(tab) == ["15.00", "11.40", "20.90"]
+  expect side_times(tab, :drawing) == ["15.00", "11.40", "20.90"]
 
   measure(tab, "Field", "12", "21")
   expect worth_on(tab, "Cache") == "+1 scene Town −1 scene Loses Field"
@@ -59,13 +59,13 @@ test "a scene's measurement can start from 0, and is undone like any other chang
   tab = open_with(board_with([cache()]))
   tab.click("What if Cache")
   measure(tab, "Field", "0", "1.5")
-  expect drawing_times(tab)[1] == "13.50"
+  expect side_times(tab, :drawing)[1] == "13.50"
   measure(tab, "Field", "0", "0")
-  expect drawing_times(tab)[1] == "12.00"
+  expect side_times(tab, :drawing)[1] == "12.00"
   measure(tab, "Field", "", "")
-  expect drawing_times(tab)[1] == "10.80" and tab.count(on_card("Cache", ".own")) == 0
+  expect side_times(tab, :drawing)[1] == "10.80" and tab.count(on_card("Cache", ".own")) == 0
   tab.click("Undo last change")
-  expect drawing_times(tab)[1] == "12.00"
+  expect side_times(tab, :drawing)[1] == "12.00"
 }
 
 test "a card gives the most that a fix adds in its scenes" {
@@ -123,7 +123,7 @@ test "a scene's measurement goes when the fix is saved without it, and not befor
   tab.click("Edit Cache")
   tab.click("Applies to every scene")
   tab.click("Save fix")
-  expect drawing_times(tab) == ["15.00", "11.40", "20.90"]
+  expect side_times(tab, :drawing) == ["15.00", "11.40", "20.90"]
 }
 
 test "a form is saved without the measurement of a scene that another tab has deleted" {
@@ -152,7 +152,7 @@ test "the rows take a block from a spreadsheet, in which a blank row has no meas
   tab.paste("Shadows in Town, before", "24\t15\r\n{blank_row}\r\n22\t22.005\r\n")
   expect fields(tab) == ["24.00/15.00", "/", "22.00/22.01"]
   tab.click("Save fix")
-  expect drawing_times(tab) == ["15.00", "10.80", "22.01"]
+  expect side_times(tab, :drawing) == ["15.00", "10.80", "22.01"]
 }
 
 test "a block that doesn't fit, or has something else in it, changes no field" {
@@ -185,7 +185,7 @@ test "a block's rows are the scenes that the fix applies to, in the board's orde
   open_rows(tab)
   tab.paste("Shadows in Town, before", "24\t15\n22\t11")
   tab.click("Save fix")
-  expect drawing_times(tab) == ["15.00", "12.00", "11.00"]
+  expect side_times(tab, :drawing) == ["15.00", "12.00", "11.00"]
 }
 
 test "a fix that's timed in each scene goes to Measured by its button, by dragging or in its form" {
@@ -218,7 +218,7 @@ test "once it's merged, its times last through a reload, an export and a new bas
     expect frame_times(it) == ["18.00 ms", "19.00 ms", "17.60 ms"]
     for step in ["Scene times", "Start a new baseline"] {
       it.click(step)
-      expect drawing_times(it) == ["18.00", "11.40", "17.60"]
+      expect side_times(it, :drawing) == ["18.00", "11.40", "17.60"]
     }
   }
 }
@@ -270,7 +270,7 @@ test "a fix needs no measurement for a scene that it doesn't apply to" {
   fix.cuts[shadows].in_scenes = timings([(town, 24, 18), (cave, 22, 17.60)])
   tab = merge(fix)
   expect frame_times(tab) == ["18.00 ms", "19.00 ms", "17.60 ms"]
-  expect drawing_times(tab)[1] == "12.00" and chips(tab) == ["Shadows −20% to −25% 10%"]
+  expect side_times(tab, :drawing)[1] == "12.00" and chips(tab) == ["Shadows −20% to −25% 10%"]
 }
 
 test "a scene that got slower has been measured too" {

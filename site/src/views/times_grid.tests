@@ -1,6 +1,5 @@
-import json
 import test_tabs { BrowserTab, css, open_tab, role }
-import ../pages { frame_times, open_small_board, open_with, saved_board }
+import ../pages { change_unheard, frame_times, open_small_board, open_with, saved_board }
 import ../rules/trade_offs { board_with, town }
 
 with test_tabs
@@ -154,9 +153,8 @@ test "a cost that's renamed keeps its side and its times" {
 test "a paste into a scene that another tab has deleted says so, if this one wasn't told" {
   tab = open_with(board_with([]))
   tab.click("Scene times")
-  var theirs = saved_board(tab)
-  theirs.remove_scene(town)
-  tab.store(:local, "board", json.encode(theirs), is_heard: false)
+  change_unheard(tab, board => board.remove_scene(town))
+  theirs = saved_board(tab)
   tab.paste("AI in Town", "11\n12")
   expect tab.is_visible("Nothing was pasted, since another tab has deleted that scene or cost.")
   expect saved_board(tab) == theirs

@@ -1,5 +1,7 @@
 import ./plain
-import ./trade_offs { board_with, measured_cache, timed_cache, town }
+import ./trade_offs {
+  board_with, measured_cache, timed_cache, trade_field, trade_shadows, trade_town,
+}
 import ./example {
   ai, cave, docks, flat_water, guessed, lazy_ai, small_board, small_shadows, water,
 }
@@ -142,12 +144,12 @@ test "a scene's measurements go when it's deleted, or when the fix is saved with
   var board = board_with([measured_cache()])
   id = board.fixes.key_at(0)
   if each("deleted", "left out") == "deleted" {
-    board.remove_scene(town)
+    board.remove_scene(trade_town)
   } else {
-    board.replace_fix(id, measured_cache(), Fix { ..measured_cache(), only_in: [trade_offs.field] })
+    board.replace_fix(id, measured_cache(), Fix { ..measured_cache(), only_in: [trade_field] })
   }
 
-  expect board.fixes[id].cuts.value_at(0).in_scenes.keys() == [trade_offs.field]
+  expect board.fixes[id].cuts.value_at(0).in_scenes.keys() == [trade_field]
 }
 
 test "with no Other scenes, a new scene is left out of a merged fix, and sends a Measured one back" (
@@ -187,7 +189,7 @@ test "a fix that applies to no scene hasn't been measured" {
 
 test "a file can't merge a fix that one of its scenes hasn't measured" {
   var fix = timed_cache()
-  fix.cuts[trade_offs.shadows].in_scenes.retain((scene, _) => scene != town)
+  fix.cuts[trade_shadows].in_scenes.retain((scene, _) => scene != trade_town)
   text = json.encode(board_with([fix]))
   expect json.try_decode<Board>(text.replace(`"trying"`, `"merged"`)) is none
 }

@@ -80,7 +80,7 @@ test "a search that gives up still finds each fix that replaces four" {
 
 test "a fix that only made up for another goes too, when that one does" {
   var board = trade_offs.board_with([trade_offs.cull(), trade_offs.sleep_fix(), trade_offs.cache()])
-  board.remove_scene(trade_offs.town)
+  board.remove_scene(trade_offs.trade_town)
   [cull, sleep_fix, cache] = board.fixes.keys() else panic("there are three")
   expect essentials(Forecast(board), [sleep_fix, cull, cache]) == [cache]
 }

@@ -9,12 +9,13 @@ import ./example { guessed, measured, scene }
 import ./fix { Cut, Days, Fix, Measurement, Ms, SceneId, Stage }
 import ./frame { CostId }
 
-pub const ai = CostId(1)
-pub const shadows = CostId(2)
+// The board in example.tests has some of the same names, with other ids.
+pub const trade_ai = CostId(1)
+pub const trade_shadows = CostId(2)
 
-pub const town = SceneId(3)
-pub const field = SceneId(4)
-pub const cave = SceneId(5)
+pub const trade_town = SceneId(3)
+pub const trade_field = SceneId(4)
+pub const trade_cave = SceneId(5)
 
 pub fn board_with(fixes: [Fix]) -> Board {
   var board = Board("Trade-offs", 50)
@@ -30,26 +31,28 @@ pub fn board_with(fixes: [Fix]) -> Board {
 // Its only scene is slow on both sides.
 pub fn docks_with(fixes: [Fix]) -> Board {
   var board = board_with(fixes)
-  for id in [town, field, cave] { board.remove_scene(id) }
+  for id in [trade_town, trade_field, trade_cave] { board.remove_scene(id) }
   board.add_scene(scene("Docks", [29, 30]))
   board
 }
 
 pub fn cull(added: Ms = 2) -> Fix {
-  var cuts = guessed(shadows, 25)
-  cuts[ai] = Cut { estimate: :adds(added) }
+  var cuts = guessed(trade_shadows, 25)
+  cuts[trade_ai] = Cut { estimate: :adds(added) }
   Fix { title: "Cull", cuts, days: 2 }
 }
 
 pub fn merged_cull() -> Fix {
-  var cuts = measured(shadows, 25, 24, 18)
-  cuts[ai] = Cut { estimate: :adds(2), measurement: Measurement { before: 10, after: 12 } }
+  var cuts = measured(trade_shadows, 25, 24, 18)
+  cuts[trade_ai] = Cut { estimate: :adds(2), measurement: Measurement { before: 10, after: 12 } }
   Fix { ..cull(), stage: :merged, cuts }
 }
 
-pub fn cache(days: Days = 1) -> Fix { Fix { title: "Cache", cuts: guessed(shadows, 10), days } }
+pub fn cache(days: Days = 1) -> Fix {
+  Fix { title: "Cache", cuts: guessed(trade_shadows, 10), days }
+}
 
-pub fn sleep_fix() -> Fix { Fix { title: "Sleep", cuts: guessed(ai, 50), days: 4 } }
+pub fn sleep_fix() -> Fix { Fix { title: "Sleep", cuts: guessed(trade_ai, 50), days: 4 } }
 
 // Each row is a scene, and its time before and after.
 pub fn timings(rows: [(SceneId, Ms, Ms)]) -> Map<SceneId, Measurement> {
@@ -59,21 +62,22 @@ pub fn timings(rows: [(SceneId, Ms, Ms)]) -> Map<SceneId, Measurement> {
 // It was measured in each scene, and not for Other scenes.
 pub fn timed_cache(stage: Stage = :trying) -> Fix {
   var fix = Fix { ..cache(), stage }
-  fix.cuts[shadows].in_scenes = timings([(town, 24, 18), (field, 12, 11.40), (cave, 22, 17.60)])
+  fix.cuts[trade_shadows].in_scenes =
+    timings([(trade_town, 24, 18), (trade_field, 12, 11.40), (trade_cave, 22, 17.60)])
   fix
 }
 
 // It was measured in Town, in Field, and for the other scenes.
 pub fn measured_cache() -> Fix {
-  var cuts = measured(shadows, 10, 20, 19)
-  cuts[shadows].in_scenes[town] = Measurement { before: 24, after: 15 }
-  cuts[shadows].in_scenes[field] = Measurement { before: 12, after: 21 }
+  var cuts = measured(trade_shadows, 10, 20, 19)
+  cuts[trade_shadows].in_scenes[trade_town] = Measurement { before: 24, after: 15 }
+  cuts[trade_shadows].in_scenes[trade_field] = Measurement { before: 12, after: 21 }
   Fix { ..cache(), stage: :merged, cuts }
 }
 
 // A fix to Shadows that's for one scene alone, and was timed there.
 pub fn timed_in(scene: SceneId, title: Str, stage: Stage, before: Ms, after: Ms) -> Fix {
   var fix = Fix { ..cache(), title, stage, only_in: [scene] }
-  fix.cuts[shadows].in_scenes = timings([(scene, before, after)])
+  fix.cuts[trade_shadows].in_scenes = timings([(scene, before, after)])
   fix
 }

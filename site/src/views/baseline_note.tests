@@ -2,7 +2,7 @@ import test_tabs { css }
 import ../pages {
   cards_in, frame_times, open_small_board, open_with, saved_board, side_times, worth_on,
 }
-import ../rules/trade_offs { ai, board_with, field, merged_cull, sleep_fix }
+import ../rules/trade_offs { board_with, merged_cull, sleep_fix, trade_ai, trade_field }
 
 with test_tabs
 
@@ -43,7 +43,7 @@ test "a fix shrinks added time only once a baseline has entered it" {
 
 test "a baseline that would enter more than 9999.99 ms is refused, and names the scene" {
   var board = board_with([merged_cull()])
-  board.set_time(field, ai, 9999)
+  board.set_time(trade_field, trade_ai, 9999)
   tab = open_with(board)
   expect frame_times(tab) == ["18.00 ms", "10001.00 ms", "16.50 ms"]
   tab.click("Scene times")

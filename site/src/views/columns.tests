@@ -1,7 +1,7 @@
 import test_tabs { css }
 import ../pages { cards_in, frame_times, on_card, open_small_board, open_with, worth_on }
 import ../rules/example { scene }
-import ../rules/trade_offs { board_with, cave, cull, docks_with, town }
+import ../rules/trade_offs { board_with, cull, docks_with, trade_cave, trade_town }
 
 with test_tabs
 
@@ -79,7 +79,7 @@ test "a card names the scenes that its fix would lose, and says if it gets furth
   var board = board_with([cull()])
   expect worth_on(open_with(board), "Cull") == "+2 scenes Town, Cave −1 scene Loses Field"
 
-  for id in [town, cave] { board.remove_scene(id) }
+  for id in [trade_town, trade_cave] { board.remove_scene(id) }
   expect worth_on(open_with(board), "Cull")
     == "−1 scene Loses Field 1.00 ms further No scene reaches the target"
 

@@ -3,7 +3,7 @@ import ../pages { frame_times, on_card, open_with, worth_on }
 import ../rules/example
 import ../rules/fix { Measurement }
 import ../rules/plain { all_fixes, generate_mixed }
-import ../rules/trade_offs { board_with, cache, field, shadows, timed_in, town }
+import ../rules/trade_offs { board_with, cache, timed_in, trade_field, trade_shadows, trade_town }
 import ./wording { ms }
 
 with test_tabs
@@ -18,7 +18,7 @@ fn warnings(tab: BrowserTab, title: Str) -> List<Text> {
 }
 
 test "a scene that was timed as slow and counts as on target is named, until it's archived" {
-  tab = open_with(board_with([timed_in(town, "Cache", :measured, 30, 22)]))
+  tab = open_with(board_with([timed_in(trade_town, "Cache", :measured, 30, 22)]))
   expect worth_on(tab, "Cache") == "+1 scene Town"
   expect warnings(tab, "Cache") == ["Town: timed at 22.00 ms, counted at 17.60 ms"]
 
@@ -31,7 +31,7 @@ test "a scene that was timed as slow and counts as on target is named, until it'
 }
 
 test "there's no warning if both frames are on target, or both are over" {
-  tab = open_with(board_with([timed_in(town, "Cache", :measured, 30, 22)]))
+  tab = open_with(board_with([timed_in(trade_town, "Cache", :measured, 30, 22)]))
   (before, after) = each(("30", "19"), ("24", "22"))
   for step in ["Edit Cache", "Shadows scene by scene"] { tab.click(step) }
   expect tab.count(css("dialog .mismatch")) == 1
@@ -43,15 +43,15 @@ test "there's no warning if both frames are on target, or both are over" {
 }
 
 test "a scene that was timed as on target and counts as slow is named too" {
-  blur = timed_in(field, "Blur", :merged, 12, 22)
-  tab = open_with(board_with([blur, timed_in(field, "Trim", :measured, 22, 19)]))
+  blur = timed_in(trade_field, "Blur", :merged, 12, 22)
+  tab = open_with(board_with([blur, timed_in(trade_field, "Trim", :measured, 22, 19)]))
   expect warnings(tab, "Trim") == ["Field: timed at 19.00 ms, counted at 20.36 ms"]
   expect warnings(tab, "Blur") == []
 }
 
 test "a merged fix's After is ignored if another merged fix acts on that cost there" {
-  first = timed_in(town, "First", :merged, 24, 21)
-  tab = open_with(board_with([first, timed_in(town, "Second", :merged, 21, 18)]))
+  first = timed_in(trade_town, "First", :merged, 24, 21)
+  tab = open_with(board_with([first, timed_in(trade_town, "Second", :merged, 21, 18)]))
   expect frame_times(tab)[0] == "18.00 ms"
   expect warnings(tab, "First") == [] and warnings(tab, "Second") == []
 
@@ -65,7 +65,7 @@ test "a card names three scenes and counts the rest, and its form names them all
   var board = board_with([]), fix = cache()
   for at in 1..=5 {
     room = board.add_scene(example.scene("Room {at}", [10, 24]))
-    fix.cuts[shadows].in_scenes[room] = Measurement { before: 30, after: 22 }
+    fix.cuts[trade_shadows].in_scenes[room] = Measurement { before: 30, after: 22 }
   }
 
   board.add_fix(fix)

@@ -5,12 +5,12 @@ import ../pages { begin_scene, change_unheard, frame_times, open_with, saved_boa
 import ../rules/baseline { start_new_baseline }
 import ../rules/example { measured }
 import ../rules/fix { Fix }
-import ../rules/trade_offs { board_with, shadows, town }
+import ../rules/trade_offs { board_with, trade_shadows, trade_town }
 
 with test_tabs
 
 fn half() -> Fix {
-  Fix { title: "Half", stage: :merged, cuts: measured(shadows, 50, 24, 12) }
+  Fix { title: "Half", stage: :merged, cuts: measured(trade_shadows, 50, 24, 12) }
 }
 
 fn begin_dock(tab: BrowserTab) { begin_scene(tab, "Dock", "10", "30") }
@@ -57,7 +57,7 @@ test "however a baseline starts, no scene is saved until its form has been refus
   // Half leaves Cave alone, so the baseline doesn't change that scene.
   first = Fix {
     ..half(),
-    only_in: [town],
+    only_in: [trade_town],
     stage: if way == :after_a_merge { :measured } else { :merged },
   }
 

@@ -6,7 +6,9 @@ import ../pages {
 import ../rules/example { merged_board, small_shadows }
 import ../rules/fix { Stage }
 import ../rules/plain
-import ../rules/trade_offs { ai, board_with, field, measured_cache, merged_cull, timed_cache }
+import ../rules/trade_offs {
+  board_with, measured_cache, merged_cull, timed_cache, trade_ai, trade_field, trade_shadows,
+}
 
 with test_tabs
 
@@ -189,7 +191,7 @@ test "a merge that this tab wasn't told of stops the save, and the form then ask
 
 test "a save from today's build names the scene that's too slow for a baseline, and changes nothing" {
   var board = board_with([merged_cull()])
-  board.set_time(field, ai, 9999)
+  board.set_time(trade_field, trade_ai, 9999)
   tab = open_with(board)
   tab.click(each("Edit scene Town", "Edit scene Field"))
   tab.click("Today's build")
@@ -203,7 +205,7 @@ test "a save from today's build names the scene that's too slow for a baseline, 
 
 test "nothing is added to a time from today's build, so it can't be too slow for the baseline" {
   var board = board_with([merged_cull()])
-  board.set_time(field, ai, 9999)
+  board.set_time(trade_field, trade_ai, 9999)
   tab = open_with(board)
   tab.click("Edit scene Field")
   tab.click("Today's build")
@@ -328,7 +330,7 @@ const all_applied = "The merged fixes are applied"
 
 test "a scene's form says that its figures leave out a merged fix, and the time that it adds" {
   var cull = merged_cull()
-  cull.cuts[trade_offs.shadows] = timed_cache().cuts[trade_offs.shadows]
+  cull.cuts[trade_shadows] = timed_cache().cuts[trade_shadows]
   tab = open_with(board_with([cull]))
   left_out = "This scene's figures leave out all of “Cull”, including any time that it adds."
   begin_scene(tab, "Dock", "19", "10")

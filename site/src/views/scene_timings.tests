@@ -5,7 +5,8 @@ import ../pages {
 import ../rules/example
 import ../rules/fix { Fix, Measurement }
 import ../rules/trade_offs {
-  ai, board_with, cache, cave, cull, field, measured_cache, shadows, timed_cache, timings, town,
+  board_with, cache, cull, measured_cache, timed_cache, timings, trade_ai, trade_cave, trade_field,
+  trade_shadows, trade_town,
 }
 
 with test_tabs
@@ -180,7 +181,7 @@ test "a column or one time lands where it's pasted, and adds to any typing there
 }
 
 test "a block's rows are the scenes that the fix applies to, in the board's order" {
-  tab = open_with(board_with([Fix { ..cache(), only_in: [cave, town] }]))
+  tab = open_with(board_with([Fix { ..cache(), only_in: [trade_cave, trade_town] }]))
   tab.click("What if Cache")
   open_rows(tab)
   tab.paste("Shadows in Town, before", "24\t15\n22\t11")
@@ -266,8 +267,8 @@ fn merge(fix: Fix) -> BrowserTab {
 }
 
 test "a fix needs no measurement for a scene that it doesn't apply to" {
-  var fix = Fix { ..cache(), only_in: [town, cave] }
-  fix.cuts[shadows].in_scenes = timings([(town, 24, 18), (cave, 22, 17.60)])
+  var fix = Fix { ..cache(), only_in: [trade_town, trade_cave] }
+  fix.cuts[trade_shadows].in_scenes = timings([(trade_town, 24, 18), (trade_cave, 22, 17.60)])
   tab = merge(fix)
   expect frame_times(tab) == ["18.00 ms", "19.00 ms", "17.60 ms"]
   expect side_times(tab, :drawing)[1] == "12.00" and chips(tab) == ["Shadows −20% to −25% 10%"]
@@ -275,7 +276,7 @@ test "a fix needs no measurement for a scene that it doesn't apply to" {
 
 test "a scene that got slower has been measured too" {
   var fix = timed_cache()
-  fix.cuts[shadows].in_scenes[field].after = 21
+  fix.cuts[trade_shadows].in_scenes[trade_field].after = 21
   tab = merge(fix)
   expect frame_times(tab) == ["18.00 ms", "21.00 ms", "17.60 ms"]
   expect chips(tab) == ["Shadows −20% to −25% 10%", "Shadows +9.00 ms in Field"]
@@ -283,8 +284,9 @@ test "a scene that got slower has been measured too" {
 
 test "one cost can be measured for Other scenes, and another scene by scene" {
   var fix = cull()
-  fix.cuts[shadows].measurement = Measurement { before: 24, after: 18 }
-  fix.cuts[ai].in_scenes = timings([(town, 10, 12), (field, 19, 19.50), (cave, 10, 11)])
+  fix.cuts[trade_shadows].measurement = Measurement { before: 24, after: 18 }
+  fix.cuts[trade_ai].in_scenes =
+    timings([(trade_town, 10, 12), (trade_field, 19, 19.50), (trade_cave, 10, 11)])
   tab = merge(fix)
   expect frame_times(tab) == ["18.00 ms", "19.50 ms", "16.50 ms"]
   expect chips(tab)
@@ -293,7 +295,8 @@ test "one cost can be measured for Other scenes, and another scene by scene" {
 
 test "a card gives one figure if the scenes' round alike, and leaves out one that didn't change" {
   var fix = timed_cache()
-  fix.cuts[shadows].in_scenes = timings([(town, 24, 18), (field, 12, 12), (cave, 22, 16.55)])
+  fix.cuts[trade_shadows].in_scenes =
+    timings([(trade_town, 24, 18), (trade_field, 12, 12), (trade_cave, 22, 16.55)])
   tab = open_with(board_with([fix]))
   expect chips(tab) == ["Shadows −25% 10%"]
   tab.click(role(:tab, "Ranking"))

@@ -3,7 +3,7 @@ import test_tabs { BrowserTab, css, role }
 import ../pages { frame_times, open_with, saved_board }
 import ../rules/example { ai, cave, measured, merged_board, shadows }
 import ../rules/fix { Fix }
-import ../rules/trade_offs { board_with }
+import ../rules/trade_offs { board_with, trade_shadows }
 
 with test_tabs
 
@@ -167,7 +167,8 @@ fn paste_at_end(tab: BrowserTab, field: Str, text: Str) {
 }
 
 test "a time that's pasted after the digits of Other scenes replaces them, each time" {
-  cache = Fix { title: "Cache", stage: :measured, cuts: measured(trade_offs.shadows, 10, 24, 18) }
+  cache = Fix { title: "Cache", stage: :measured, cuts: measured(trade_shadows, 10, 24, 18) }
+
   tab = open_with(board_with([cache]))
   tab.click("Edit Cache")
   for time in ["23", "22"] { paste_at_end(tab, "After, ms", time) }

@@ -1,6 +1,6 @@
 import test_tabs { BrowserTab, css, open_tab, role }
 import ../pages { change_unheard, frame_times, open_small_board, open_with, saved_board }
-import ../rules/trade_offs { board_with, town }
+import ../rules/trade_offs { board_with, trade_town }
 
 with test_tabs
 
@@ -153,7 +153,7 @@ test "a cost that's renamed keeps its side and its times" {
 test "a paste into a scene that another tab has deleted says so, if this one wasn't told" {
   tab = open_with(board_with([]))
   tab.click("Scene times")
-  change_unheard(tab, board => board.remove_scene(town))
+  change_unheard(tab, board => board.remove_scene(trade_town))
   theirs = saved_board(tab)
   tab.paste("AI in Town", "11\n12")
   expect tab.is_visible("Nothing was pasted, since another tab has deleted that scene or cost.")

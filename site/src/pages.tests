@@ -40,6 +40,12 @@ pub fn begin_scene(tab: BrowserTab, name: Str, ai: Str, shadows: Str) {
   for (label, text) in [("Name", name), ("AI", ai), ("Shadows", shadows)] { tab.type(label, text) }
 }
 
+// Opens the rows for Shadows in the form of a fix called Cache.
+pub fn open_rows(tab: BrowserTab) {
+  tab.click("Edit Cache")
+  tab.click("Shadows scene by scene")
+}
+
 // The tab has to be showing Scene times.
 pub fn add_logic_cost(tab: BrowserTab, name: Str) {
   tab.click("Edit costs")
@@ -51,6 +57,14 @@ pub fn add_logic_cost(tab: BrowserTab, name: Str) {
 pub fn import_board(tab: BrowserTab, file: [u8]) {
   tab.add_file("board.json", "application/json", file)
   tab.type(css("input[type=file]"), "board.json")
+}
+
+// The small board's ids, in a file where they stand for other things.
+pub fn other_project() -> List<u8> {
+  json.encode(example.small_board())
+    .replace("Lazy AI", "Stranger")
+    .replace("Shadows", "Audio")
+    .into_bytes()
 }
 
 pub fn frame_times(tab: BrowserTab) -> List<Text> { tab.texts(css(".scenes .frame-time")) }

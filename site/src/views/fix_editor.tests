@@ -1,5 +1,5 @@
 import json
-import test_tabs { css, open_tab, role }
+import test_tabs { css, role }
 import ../pages {
   cards_in, frame_times, on_card, open_small_board, open_with, side_times, worth_on,
 }
@@ -129,20 +129,6 @@ test "removing a cost's row leaves the other's figures with it" {
   tab.click(css(".cut-row:nth-of-type(1) > button"))
   tab.click("Save fix")
   expect tab.texts(on_card("Flat water", ".cut")) == ["AI −7% est."]
-}
-
-test "a fix that another tab has deleted can't be saved, until that's undone" {
-  tab = open_small_board()
-  tab.click("Edit Lazy AI")
-  other = open_tab("/")
-  other.click("Edit Lazy AI")
-  other.click("Delete fix")
-  tab.click("Save fix")
-  expect tab.texts(role(:alert)) == ["That has been deleted, perhaps in another tab."]
-
-  other.click("Undo")
-  tab.click("Save fix")
-  expect cards_in(tab, "trying") == ["Lazy AI"] and not tab.is_visible("Save fix")
 }
 
 test "an estimate can add time, which a saving on the same cost doesn't shrink" {

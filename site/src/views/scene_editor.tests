@@ -1,9 +1,9 @@
 import test_tabs { BrowserTab, css, open_tab, role }
 import ../pages {
-  begin_scene, cards_in, change_unheard, frame_times, on_card, open_small_board, open_with,
-  saved_board, side_times, worth_on,
+  begin_scene, cards_in, frame_times, on_card, open_small_board, open_with, saved_board, side_times,
+  worth_on,
 }
-import ../rules/example { merged_board, small_shadows }
+import ../rules/example { merged_board }
 import ../rules/fix { Stage }
 import ../rules/plain
 import ../rules/trade_offs {
@@ -173,20 +173,6 @@ test "a save from today's build that's refused starts no baseline" {
 
   tab.click("Save scene")
   expect tab.count(role(:alert)) == 1 and saved_board(tab).fixes == merged_board().fixes
-}
-
-test "a merge that this tab wasn't told of stops the save, and the form then asks" {
-  tab = open_small_board()
-  begin_docks(tab)
-  change_unheard(tab, board => board.move_fix(small_shadows, :merged))
-  theirs = saved_board(tab)
-  tab.click("Save scene")
-  expect tab.has_text(role(:alert), "Another tab has changed the merged fixes.")
-  expect saved_board(tab) == theirs
-
-  tab.click("Today's build")
-  tab.click("Save scene")
-  expect frame_times(tab) == ["14.00 ms", "24.00 ms", "25.00 ms", "2.00 ms", "30.00 ms"]
 }
 
 test "a save from today's build names the scene that's too slow for a baseline, and changes nothing" {

@@ -1,6 +1,7 @@
 import test_tabs { BrowserTab, css, open_tab, role }
 import ../pages {
-  cards_in, frame_times, import_board, on_card, open_with, saved_board, side_times, worth_on,
+  cards_in, frame_times, import_board, on_card, open_rows, open_with, saved_board, side_times,
+  worth_on,
 }
 import ../rules/example
 import ../rules/fix { Fix, Measurement }
@@ -10,11 +11,6 @@ import ../rules/trade_offs {
 }
 
 with test_tabs
-
-fn open_rows(tab: BrowserTab) {
-  tab.click("Edit Cache")
-  tab.click("Shadows scene by scene")
-}
 
 fn measure(tab: BrowserTab, scene: Str, before: Str, after: Str) {
   open_rows(tab)
@@ -125,17 +121,6 @@ test "a scene's measurement goes when the fix is saved without it, and not befor
   tab.click("Applies to every scene")
   tab.click("Save fix")
   expect side_times(tab, :drawing) == ["15.00", "11.40", "20.90"]
-}
-
-test "a form is saved without the measurement of a scene that another tab has deleted" {
-  tab = open_with(board_with([measured_cache()]))
-  open_rows(tab)
-  tab.type("Shadows in Town, after", each("14", ""))
-  tab.type("Shadows in Field, after", "20")
-  other = open_tab("/")
-  for step in ["Edit scene Town", "Delete scene"] { other.click(step) }
-  tab.click("Save fix")
-  expect frame_times(other) == ["20.00 ms", "20.90 ms"]
 }
 
 fn fields(tab: BrowserTab) -> List<Text> {

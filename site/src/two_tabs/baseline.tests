@@ -1,5 +1,4 @@
 // A scene's form that's open while another tab starts a new baseline.
-import json
 import test_tabs { BrowserTab, css, open_tab, role }
 import ../pages { begin_scene, change_unheard, frame_times, open_with, saved_board }
 import ../rules/baseline { start_new_baseline }

@@ -48,13 +48,13 @@ test "a new scene doesn't inherit a fix that named its id" {
   expect times(board, [FixId(3)]) == [1000, 4000]
 }
 
-test "a fix with no costs goes back to Trying, since nothing of it was measured" {
+test "in the first layout, a Measured or Merged fix with no costs goes back to Trying" {
   stage = each("measured", "merged")
   var board = json.decode<Board>(file_with("[]", `"cuts":[],"stage":"` + stage + `"`))
   expect board.fixes.values() == [Fix { title: "Fix", stage: :trying, cuts: Map(), note: "Kept" }]
   expect board.move_fix(FixId(3), :merged) fails :needs_measurement
 }
 
-test "a fix that's merged on a guess is still refused" {
+test "a board in the first layout is refused if a fix is merged on a guess" {
   expect json.try_decode<Board>(file_with("[]", halving + `,"stage":"merged"`)) is none
 }

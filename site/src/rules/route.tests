@@ -78,7 +78,7 @@ test "a search that gives up still finds each fix that replaces four" {
   expect not route.is_best and board.days_for(route.fixes()) == 50
 }
 
-test "a fix that only made up for another goes too, when that one does" {
+test "a route that drops a fix also drops one that only made up for it" {
   var board = trade_offs.board_with([trade_offs.cull(), trade_offs.sleep_fix(), trade_offs.cache()])
   board.remove_scene(trade_offs.trade_town)
   [cull, sleep_fix, cache] = board.fixes.keys() else panic("there are three")

@@ -12,7 +12,7 @@ test "opening a scene and saving it changes nothing" (seed: u64) {
   }
 }
 
-test "the fields and the frame are the model's, for either build" (seed: u64, build: Build) {
+test "a scene's form has the model's times and frame, for either build" (seed: u64, build: Build) {
   model = generate_mixed(seed)
   board = model.board()
   for scene in all_scenes {

@@ -20,7 +20,7 @@ fn start_baseline(tab: BrowserTab) {
 
 const reason = "Another tab has started a new baseline, so these times must now include"
 
-test "the first save is refused with the reason, and the form keeps its typing" {
+test "after another tab's baseline, a scene's first save is refused, and its form keeps its typing" {
   tab = open_with(board_with([half()]))
   begin_dock(tab)
   tab.click("Before the merged fixes")
@@ -37,7 +37,7 @@ test "the first save is refused with the reason, and the form keeps its typing" 
   expect frame_times(tab) == ["12.00 ms", "19.00 ms", "11.00 ms", "15.00 ms"]
 }
 
-test "times from today's build are saved at once" {
+test "another tab's baseline doesn't stop the save of a scene from today's build" {
   tab = open_with(board_with([half()]))
   begin_dock(tab)
   tab.click("Today's build")
@@ -92,7 +92,7 @@ test "however a baseline starts, no scene is saved until its form has been refus
   expect frame_times(tab).last() == "15.00 ms"
 }
 
-test "a double click on Save doesn't get past the refusal" {
+test "a double click on Save doesn't get past the refusal for another tab's baseline" {
   tab = open_with(board_with([half()]))
   begin_dock(tab)
   start_baseline(open_tab("/"))
@@ -100,7 +100,7 @@ test "a double click on Save doesn't get past the refusal" {
   expect frame_times(tab).size == 3 and tab.has_text(role(:alert), reason)
 }
 
-test "if the baseline is undone after the refusal, the form asks for the build again" {
+test "if another tab undoes the baseline that stopped a save, the form asks for the build again" {
   tab = open_with(board_with([half()]))
   other = open_tab("/")
   begin_dock(tab)
@@ -113,7 +113,7 @@ test "if the baseline is undone after the refusal, the form asks for the build a
   expect tab.texts(role(:alert)) == ["Choose which build these times are from."]
 }
 
-test "a baseline from before the form opened stops nothing" {
+test "a baseline from before a scene's form opened doesn't stop its save" {
   tab = open_with(board_with([half()]))
   start_baseline(open_tab("/"))
   begin_dock(tab)

@@ -17,7 +17,7 @@ fn warnings(tab: BrowserTab, title: Str) -> List<Text> {
   said
 }
 
-test "a scene that was timed as slow and counts as on target is named, until it's archived" {
+test "until it's archived, a fix warns of a scene that was timed as slow and counts as on target" {
   tab = open_with(board_with([timed_in(trade_town, "Cache", :measured, 30, 22)]))
   expect worth_on(tab, "Cache") == "+1 scene Town"
   expect warnings(tab, "Cache") == ["Town: timed at 22.00 ms, counted at 17.60 ms"]
@@ -42,7 +42,7 @@ test "there's no warning if both frames are on target, or both are over" {
   expect tab.count(css(".mismatch")) == 0
 }
 
-test "a scene that was timed as on target and counts as slow is named too" {
+test "a fix warns of a scene that was timed as on target and counts as slow" {
   blur = timed_in(trade_field, "Blur", :merged, 12, 22)
   tab = open_with(board_with([blur, timed_in(trade_field, "Trim", :measured, 22, 19)]))
   expect warnings(tab, "Trim") == ["Field: timed at 19.00 ms, counted at 20.36 ms"]

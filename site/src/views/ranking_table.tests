@@ -5,7 +5,7 @@ import ../rules/trade_offs { board_with, cache, cull, docks_with, sleep_fix }
 
 with test_tabs
 
-test "the table has each remaining fix's figures, best first" {
+test "the ranking has each remaining fix's figures, best first" {
   tab = open_small_board()
   tab.click("Ranking")
   expect tab.texts(css(".named button"))
@@ -20,7 +20,7 @@ test "the table has each remaining fix's figures, best first" {
   expect frame_times(tab)[0] == "22.00 ms"
 }
 
-test "an empty table says so" {
+test "the ranking says so when there's no fix to rank" {
   tab = open_with(sample.empty_board())
   tab.click("Ranking")
   expect tab.is_visible("There are no fixes left to rank.")

@@ -22,7 +22,7 @@ test "the route has just the fixes that are needed, and what each step gains" {
   expect tab.texts(css(".score")) == ["4 of 4 would be on target"]
 }
 
-test "with no visual loss allowed, it says what's out of reach" {
+test "with no visual loss allowed, the route says what's out of reach" {
   tab = open_small_board()
   tab.click("Route")
   tab.click("No loss")
@@ -100,7 +100,7 @@ test "a route with no steps still lists the scenes that are slow" {
 }
 
 // `stet profile` on this test shows how long Route takes to open.
-test "with 80 fixes, 40 scenes and 16 costs, the search gives up and says so" {
+test "with 80 fixes, 40 scenes and 16 costs, the route's search gives up and says so" {
   set_time_limit(120s)
   tab = open_with(generate_port(1).board())
   tab.click("Route")
@@ -108,7 +108,7 @@ test "with 80 fixes, 40 scenes and 16 costs, the search gives up and says so" {
   expect tab.has_text(css("main"), "there may be a better one")
 }
 
-test "it does so too if half of those fixes add time" {
+test "with 80 fixes of which half add time, the route's search gives up and says so" {
   set_time_limit(120s)
   tab = open_with(generate_port(1).with_trades(1, 50, 100).board())
   tab.click("Route")

@@ -147,7 +147,7 @@ test "choosing a build fills in the fields that haven't been typed in" {
   }
 }
 
-test "a field that was cleared, or typed in with its old time, stays too" {
+test "choosing a build leaves alone a field that was cleared, or typed in with its old time" {
   tab = open_with(merged_board())
   tab.click("Edit scene Cave")
   text = each("", "20.00")
@@ -249,7 +249,7 @@ test "a new scene doesn't get the estimate of a fix that was merged scene by sce
   expect frame_times(tab) == ["18.00 ms", "19.00 ms", "17.60 ms", "21.00 ms"]
 }
 
-test "a new scene from today's build archives such a fix as it was" {
+test "a new scene from today's build archives a fix that was merged scene by scene, unaltered" {
   tab = open_with(board_with([timed_cache(:merged)]))
   begin_docks(tab)
   tab.click("Today's build")
@@ -259,7 +259,7 @@ test "a new scene from today's build archives such a fix as it was" {
   expect saved_board(tab).archive == [timed_cache(:merged)]
 }
 
-test "the form warns of a fix only if saving would leave it out, or send it back" {
+test "a scene's form warns of a fix only if saving would leave it out, or send it back" {
   (stage, opener, warnings) = each(
     (Stage.merged, "Add scene", (1, 0)),
     (Stage.measured, "Add scene", (0, 1)),
@@ -273,7 +273,7 @@ test "the form warns of a fix only if saving would leave it out, or send it back
   expect (tab.count(css(".left-out")), tab.count(css(".going-back"))) == warnings
 }
 
-test "a new scene from today's build sends a Measured fix back too" {
+test "a new scene from today's build sends a fix that was Measured scene by scene back to Trying" {
   tab = open_with(board_with([timed_cache(:measured), measured_cache()]))
   begin_docks(tab)
   tab.click("Today's build")

@@ -71,7 +71,7 @@ test "a card gives the most that a fix adds in its scenes" {
   expect tab.texts(on_card("Cache", ".cut"))[1] == "Shadows up to +9.00 ms in 2 scenes"
 }
 
-test "the rows are folded until they're wanted, and looking at them changes nothing" {
+test "Scene by scene is folded until it's wanted, and looking at it changes nothing" {
   tab = open_with(board_with([measured_cache()]))
   tab.click("Edit Cache")
   expect tab.count(css("dialog .own")) == 0 and tab.is_visible("Other scenes")
@@ -129,7 +129,7 @@ fn fields(tab: BrowserTab) -> List<Text> {
   })
 }
 
-test "the rows take a block from a spreadsheet, in which a blank row has no measurement" {
+test "Scene by scene takes a block from a spreadsheet, in which a blank row has no measurement" {
   tab = open_with(board_with([cache()]))
   tab.click("What if Cache")
   measure(tab, "Field", "1", "2")
@@ -193,7 +193,7 @@ test "a fix that's timed in each scene goes to Measured by its button, by draggi
   expect cards_in(tab, "trying") == ["Cache"]
 }
 
-test "once it's merged, its times last through a reload, an export and a new baseline" {
+test "a fix that's merged scene by scene keeps its times through a reload, an export and a baseline" {
   tab = open_with(board_with([timed_cache()]))
   for step in ["Measure Cache", "Merge Cache"] { tab.click(step) }
   tab.reload()
@@ -209,7 +209,7 @@ test "once it's merged, its times last through a reload, an export and a new bas
   }
 }
 
-test "its form then asks for nothing more, and strikes the estimate through" {
+test "the form of a fix that's timed in each scene asks for no more, and strikes out the estimate" {
   tab = open_with(board_with([timed_cache(:merged)]))
   tab.click("Edit Cache")
   expect tab.is_visible(role(:dialog, "Edit fix")) and tab.is_focused("Title")
@@ -233,7 +233,7 @@ test "if a scene lacks a measurement, the form names it, and Other scenes will d
   expect frame_times(tab) == ["18.00 ms", "19.00 ms", "20.90 ms"]
 }
 
-test "the refusal stays in sight when many rows unfold above it" {
+test "a refusal in a fix's form stays in sight when many rows unfold above it" {
   var board = board_with([timed_cache()])
   for at in 0..20 { board.add_scene(example.scene("Room {at}", [10, 20])) }
   tab = open_with(board)
@@ -259,7 +259,7 @@ test "a fix needs no measurement for a scene that it doesn't apply to" {
   expect side_times(tab, :drawing)[1] == "12.00" and chips(tab) == ["Shadows −20% to −25% 10%"]
 }
 
-test "a scene that got slower has been measured too" {
+test "a scene that a fix made slower counts as measured, so the fix can be merged" {
   var fix = timed_cache()
   fix.cuts[trade_shadows].in_scenes[trade_field].after = 21
   tab = merge(fix)
@@ -278,7 +278,7 @@ test "one cost can be measured for Other scenes, and another scene by scene" {
     == ["Shadows −25% 25%", "AI no faster +2.00 ms", "AI up to +2.00 ms in 3 scenes"]
 }
 
-test "a card gives one figure if the scenes' round alike, and leaves out one that didn't change" {
+test "a card gives one figure if the scenes' savings round alike, and leaves out an unchanged scene" {
   var fix = timed_cache()
   fix.cuts[trade_shadows].in_scenes =
     timings([(trade_town, 24, 18), (trade_field, 12, 12), (trade_cave, 22, 16.55)])

@@ -99,7 +99,7 @@ fn saved_in(tab: BrowserTab, place: Place) -> Text {
   }
 }
 
-test "every place rounds a time, halves up, and then applies the limits" {
+test "every field for a time rounds it, halves up, and then applies the limits" {
   set_time_limit(120s)
   (tab, place) = (open_with(merged_board()), each(Place.all))
   expect enter(tab, place, "12.345") == "12.35"
@@ -123,7 +123,7 @@ test "any time is saved as its nearest hundredth" {
   }
 }
 
-test "every place takes the decimal comma of a reader who writes one" {
+test "every field for a time takes the decimal comma of a reader who writes one" {
   tab = open_with(merged_board(), language: "de")
   expect enter(tab, each(Place.all), "12,5") == "12.50"
 }
@@ -177,7 +177,7 @@ test "a time that's pasted after the digits of Other scenes replaces them, each 
   expect frame_times(tab) == ["22.00 ms", "19.00 ms", "20.17 ms"]
 }
 
-test "so does one that's pasted into a scene's form" {
+test "a time that's pasted after the digits in a scene's form replaces them" {
   tab = open_with(board_with([]))
   tab.click("Edit scene Cave")
   paste_at_end(tab, "Shadows", "19")

@@ -2,7 +2,7 @@ import test_tabs { css }
 import ./pages {
   add_fix, frame_times, import_board, open_small_board, open_with, side_times, worth_on,
 }
-import ./rules/trade_offs { board_with, cull, sleep_fix }
+import ./rules/trade_offs { board_with, cull, sleep_fix, timed_cache }
 
 with test_tabs
 
@@ -56,4 +56,20 @@ test "a trial names the scenes that it gains and loses" {
   tab.click("What if Sleep")
   expect tab.texts(css(".changes")) == ["+2 scenes Town, Cave"]
   expect side_times(tab, :logic)[1] == "11.50"
+}
+
+test "the keyboard clears What if, and undoes and redoes a merge" {
+  tab = open_with(board_with([timed_cache(:measured)]))
+  without_cache: List<Text> = ["24.00 ms", "19.00 ms", "22.00 ms"]
+  with_cache: List<Text> = ["18.00 ms", "19.00 ms", "17.60 ms"]
+  tab.click("What if Cache")
+  expect frame_times(tab) == with_cache
+  tab.press("c")
+  expect frame_times(tab) == without_cache
+
+  tab.click("Merge Cache")
+  tab.press("ctrl+z")
+  expect frame_times(tab) == without_cache
+  tab.press("ctrl+shift+z")
+  expect frame_times(tab) == with_cache
 }

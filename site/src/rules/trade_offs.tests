@@ -54,6 +54,10 @@ pub fn cache(days: Days = 1) -> Fix {
 
 pub fn sleep_fix() -> Fix { Fix { title: "Sleep", cuts: guessed(trade_ai, 50), days: 4 } }
 
+pub fn half() -> Fix {
+  Fix { title: "Half", stage: :merged, cuts: measured(trade_shadows, 50, 24, 12) }
+}
+
 // Each row is a scene, and its time before and after.
 pub fn timings(rows: [(SceneId, Ms, Ms)]) -> Map<SceneId, Measurement> {
   Map.of(rows, ((scene, before, after)) => (scene, Measurement { before, after }))

@@ -1,16 +1,13 @@
 // A scene's form that's open while another tab starts a new baseline.
+import json
 import test_tabs { BrowserTab, css, open_tab, role }
-import ../pages { begin_scene, change_unheard, frame_times, open_with, saved_board }
+import ../pages { begin_scene, change_unheard, frame_times, import_board, open_with, saved_board }
 import ../rules/baseline { start_new_baseline }
 import ../rules/example { measured }
 import ../rules/fix { Fix }
-import ../rules/trade_offs { board_with, trade_shadows, trade_town }
+import ../rules/trade_offs { board_with, half, trade_ai, trade_town }
 
 with test_tabs
-
-fn half() -> Fix {
-  Fix { title: "Half", stage: :merged, cuts: measured(trade_shadows, 50, 24, 12) }
-}
 
 fn begin_dock(tab: BrowserTab) { begin_scene(tab, "Dock", "10", "30") }
 
@@ -119,4 +116,38 @@ test "a baseline from before a scene's form opened doesn't stop its save" {
   begin_dock(tab)
   tab.click("Save scene")
   expect frame_times(tab).last() == "30.00 ms"
+}
+
+test "each of another tab's baselines stops one save, and the form names all that they archived" {
+  sleep = Fix { title: "Sleep", stage: :measured, cuts: measured(trade_ai, 50, 10, 5) }
+  tab = open_with(board_with([half(), sleep]))
+  other = open_tab("/")
+  begin_dock(tab)
+  tab.click("Before the merged fixes")
+  for (merges_sleep, named) in [(false, "“Half”"), (true, "“Half”, “Sleep”")] {
+    if merges_sleep { other.click("Merge Sleep") }
+    start_baseline(other)
+    tab.click("Save scene")
+    expect frame_times(tab).size == 3 and tab.has_text(role(:alert), reason)
+    expect tab.texts(css("dialog .warning")) == ["{reason} {named}."]
+  }
+
+  tab.type("AI", "5")
+  tab.type("Shadows", "15")
+  tab.click("Save scene")
+  expect frame_times(tab) == ["12.00 ms", "9.50 ms", "11.00 ms", "15.00 ms"]
+}
+
+test "another tab's import of a board with an archive stops a scene's save, as a baseline does" {
+  var imported = board_with([half()])
+  start_new_baseline(edit imported)
+  tab = open_with(board_with([]))
+  begin_dock(tab)
+  other = open_tab("/")
+  import_board(other, json.encode(imported).bytes)
+  other.click("Replace")
+  tab.click("Save scene")
+  expect tab.has_text(role(:alert), reason)
+  expect tab.texts(css("dialog .warning")) == ["{reason} “Half”."]
+  expect saved_board(tab).scenes.size == 3
 }

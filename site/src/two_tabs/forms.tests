@@ -137,6 +137,20 @@ test "a fix that another tab has deleted can't be saved, until that's undone" {
   expect cards_in(tab, "trying") == ["Lazy AI"] and not tab.is_visible("Save fix")
 }
 
+test "a new fix isn't saved if another tab has deleted its cost" {
+  tab = open_with(board_with([]))
+  tab.click("New fix")
+  for (field, text) in [("Title", "Sleep"), ("Cost", "AI"), ("Estimate, % less", "50")] {
+    tab.type(field, text)
+  }
+
+  other = open_tab("/")
+  for step in ["Scene times", "Edit costs", "Delete AI"] { other.click(step) }
+  tab.click("Save fix")
+  expect tab.texts(role(:alert)) == ["One of its costs has been deleted, perhaps in another tab."]
+  expect tab.value("Title") == "Sleep" and saved_board(tab).fixes.is_empty()
+}
+
 test "a form is saved without the measurement of a scene that another tab has deleted" {
   tab = open_with(board_with([measured_cache()]))
   open_rows(tab)

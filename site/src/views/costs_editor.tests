@@ -1,5 +1,6 @@
 import test_tabs { css, role }
-import ../pages { frame_times, open_small_board }
+import ../pages { frame_times, open_small_board, open_with }
+import ../rules/trade_offs { board_with }
 
 with test_tabs
 
@@ -46,4 +47,13 @@ test "a cost that's renamed keeps its side and its times" {
   tab.click("Done")
   expect tab.texts(css("thead th")) == ["Scene", "Thinking", "Physics", "Shadows", "Sea"]
   expect frame_times(tab) == ["24.00 ms", "26.00 ms", "25.00 ms", "4.00 ms"]
+}
+
+test "a deleted cost takes its times with it, until its message's Undo brings them back" {
+  tab = open_with(board_with([]))
+  for step in ["Scene times", "Edit costs", "Delete AI"] { tab.click(step) }
+  expect tab.is_visible("Deleted “AI” and its times.")
+  expect frame_times(tab) == ["24.00 ms", "12.00 ms", "22.00 ms"]
+  tab.click("Undo")
+  expect frame_times(tab) == ["24.00 ms", "19.00 ms", "22.00 ms"]
 }

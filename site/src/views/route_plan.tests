@@ -4,7 +4,7 @@ import ../rules/example { four_slow_scenes, guessed, shadows, small_board }
 import ../rules/fix { Fix }
 import ../rules/plain { generate_port }
 import ../rules/sample
-import ../rules/trade_offs { board_with, cache, cull, docks_with, sleep_fix }
+import ../rules/trade_offs { board_with, cache, cull, docks_with, sleep_fix, trade_shadows }
 
 with test_tabs
 
@@ -90,6 +90,17 @@ test "a later step can win back a scene that an earlier one lost" {
   expect tab.texts(css("main h2")) == ["2 fixes and 6 days to have 3 of 3 scenes on target"]
   expect tab.texts(css(".what > b")) == ["Cull", "Sleep"]
   expect tab.texts(css(".gain small")) == ["+ Town, Cave", "− Loses Field", "+ Field"]
+}
+
+test "a route's step that gains no scene says that it sets up a later one" {
+  var board = board_with([sleep_fix(), Fix { title: "Halve", cuts: guessed(trade_shadows, 50) }])
+  for id in board.scenes.keys() { board.remove_scene(id) }
+  board.add_scene(example.scene("Dock", [29, 30]))
+  tab = open_with(board)
+  tab.click("Route")
+  expect tab.texts(css("main h2")) == ["2 fixes and 5 days to have 1 of 1 scene on target"]
+  expect tab.texts(css(".what > b")) == ["Halve", "Sleep"]
+  expect tab.texts(css(".gain small")) == ["Sets up a later step", "+ Dock"]
 }
 
 test "a route with no steps still lists the scenes that are slow" {

@@ -4,10 +4,11 @@ import ../pages {
   worth_on,
 }
 import ../rules/example { merged_board }
-import ../rules/fix { Stage }
+import ../rules/fix { Fix, Stage }
 import ../rules/plain
 import ../rules/trade_offs {
-  board_with, measured_cache, merged_cull, timed_cache, trade_ai, trade_field, trade_shadows,
+  board_with, measured_cache, merged_cull, timed_cache, timings, trade_ai, trade_cave, trade_field,
+  trade_shadows, trade_town,
 }
 
 with test_tabs
@@ -27,6 +28,15 @@ test "a new scene takes its slower side's time, and adds to the fixes' worth" {
   tab.click("Save scene")
   expect frame_times(tab)[4] == "21.50 ms"
   expect worth_on(tab, "Sleepy physics") == "+1 scene Bridge"
+}
+
+test "a scene with only a name has no work, and counts as on target" {
+  tab = open_with(board_with([]))
+  tab.click("Add scene")
+  tab.type("Name", "Dock")
+  tab.click("Save scene")
+  expect frame_times(tab)[3] == "0.00 ms" and tab.texts(css(".rate"))[3] == "no work"
+  expect tab.texts(css(".score")) == ["2 of 4 scenes on target"]
 }
 
 test "opening and saving a scene doesn't take a merged fix off twice" {
@@ -334,6 +344,39 @@ test "a scene's form says that its figures leave out a merged fix, and the time 
     expect tab.has_text(css("dialog"), left_out) == (opener != "Edit scene Town")
     tab.click("Cancel")
   }
+}
+
+// It adds to AI, and was measured in each scene but not for Other scenes.
+fn timed_think(stage: Stage) -> Fix {
+  var fix = Fix { title: "Think", stage, cuts: example.guessed(trade_ai, 0) }
+  fix.cuts[trade_ai].in_scenes =
+    timings([(trade_town, 10, 12), (trade_field, 19, 20), (trade_cave, 10, 11)])
+  fix
+}
+
+test "one warning names all the merged fixes that a new scene is left out of" {
+  tab = open_with(board_with([timed_cache(:merged), timed_think(:merged)]))
+  begin_scene(tab, "Dock", "19", "21")
+  tab.click("Before the merged fixes")
+  expect tab.count(css("dialog .warning")) == 1
+  expect tab.has_text(
+    css(".left-out"),
+    "leave out all of “Cache”, “Think”, including any time that they add.",
+  )
+
+  tab.click("Save scene")
+  expect frame_times(tab) == ["18.00 ms", "20.00 ms", "17.60 ms", "21.00 ms"]
+}
+
+test "one warning names all the fixes that a new scene sends back, and one Undo returns them" {
+  tab = open_with(board_with([timed_cache(:measured), timed_think(:measured)]))
+  begin_scene(tab, "Dock", "19", "21")
+  expect tab.count(css("dialog .warning")) == 1
+  expect tab.has_text(css(".going-back"), "“Cache”, “Think” will go back to Trying")
+  tab.click("Save scene")
+  expect cards_in(tab, "trying") == ["Cache", "Think"] and cards_in(tab, "measured") == []
+  tab.click("Undo last change")
+  expect cards_in(tab, "measured") == ["Cache", "Think"] and frame_times(tab).size == 3
 }
 
 test "on any board, a new scene's form names just the fixes for every scene that its save alters" {

@@ -141,6 +141,17 @@ test "Scene by scene takes a block from a spreadsheet, in which a blank row has 
   expect side_times(tab, :drawing) == ["15.00", "10.80", "22.01"]
 }
 
+test "in Scene by scene, a block's short row empties the field beyond it" {
+  tab = open_with(board_with([timed_cache()]))
+  open_rows(tab)
+  tab.paste("Shadows in Town, before", "24\t15\n13")
+  expect fields(tab) == ["24.00/15.00", "13.00/", "22.00/17.60"]
+  tab.click("Save fix")
+  expect tab.texts(role(:alert))
+    == ["Shadows in Field: A measurement needs both times, before and after."]
+  expect saved_board(tab) == board_with([timed_cache()])
+}
+
 test "a block that doesn't fit, or has something else in it, changes no field" {
   (cell, block, reason) = each(
     ("Town, before", "1\t2\n1\t2\n1\t2\n1\t2", "that block runs off the table."),

@@ -1,6 +1,6 @@
 import test_tabs { BrowserTab, css, open_tab, role }
 import ../pages { frame_times, open_small_board, open_with, saved_board }
-import ../rules/trade_offs { board_with }
+import ../rules/trade_offs { board_with, timed_cache }
 
 with test_tabs
 
@@ -103,4 +103,12 @@ test "whatever was typed in a cell, a block is saved whole, or else changes noth
     expect saved_board(tab).scenes.map((_, scene) => scene.times.map((_, time) => "{time}"))
       == expected.map(row => row.map(time => "{time}.00"))
   }
+}
+
+test "in Scene times, a block's short row leaves the cells beyond it alone" {
+  tab = open_with(board_with([timed_cache()]))
+  tab.click("Scene times")
+  tab.paste("AI in Town", "11\t25\n18")
+  cells = ["AI in Town", "Shadows in Town", "AI in Field", "Shadows in Field"]
+  expect cells.map(cell => tab.value(cell)) == ["11.00", "25.00", "18.00", "12.00"]
 }

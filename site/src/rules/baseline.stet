@@ -8,8 +8,10 @@ import ./frame { CostId }
 // Added time has taken one of this scene's costs past what can be entered.
 pub data TooSlow { scene: Text }
 
-pub fn TooSlow.message(self) -> Text {
-  "A new baseline can't be started, since it would enter more than 9999.99 ms for a cost in {@scene}."
+TooSlow is Shown {
+  fn text(self) -> Text {
+    "A new baseline can't be started, since it would enter more than 9999.99 ms for a cost in {@scene}."
+  }
 }
 
 // Whether a baseline can enter today's times for every scene but the `profiled` one.

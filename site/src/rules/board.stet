@@ -20,6 +20,10 @@ pub table Refusal   | message: Str {
   cost_in_use       | "A cost can't be deleted while a fix acts on it."
 }
 
+Refusal is Shown {
+  fn text(self) -> Text { @message }
+}
+
 pub type Board {
   pub project: Text,
   pub target_fps: Fps,
@@ -393,9 +397,14 @@ pub fn Board.replace_scene(edit self, id: SceneId, seen: Scene, scene: Scene) {
   claim @scenes.keys() == old @scenes.keys()
   claim identical(self, Board { ..old self, scenes: @scenes })
 
+  @check_unchanged(id, seen)
+  @scenes[id] = scene.within(@costs)
+}
+
+// Refuses a scene that has been deleted or changed since it was `seen`.
+pub fn Board.check_unchanged(self, id: SceneId, seen: Scene) {
   current = @scenes.get(id) else fail Refusal.gone
   if current != seen.within(@costs) { fail Refusal.changed }
-  @scenes[id] = scene.within(@costs)
 }
 
 // Does nothing if the scene or the cost has been deleted.

@@ -4,6 +4,7 @@ import ./board { Board, Cost, Refusal, Scene, only_makes_room }
 import ./fix { Fix, Milliseconds, Name, SceneId }
 import ./forecast { load_of }
 import ./frame { CostId, Side }
+import ./other_tabs { Knowledge }
 import ./time_entry { TimeEntry, allowed_times, entry_of }
 
 // The build of the game that a scene's times were taken from.
@@ -18,13 +19,15 @@ pub table Problem | message: Str {
   not_a_time      | "A time has to be a number {allowed_times}."
 }
 
+Problem is Shown {
+  fn text(self) -> Text { @message }
+}
+
 pub data SceneDraft {
-  // The scene, the costs and the archive as they were when the form opened.
+  // The scene and the costs as they were when the form opened.
   original: (SceneId, Scene)?,
   costs: Map<CostId, Cost>,
-  archive: List<Fix>,
-  // The fixes that have been archived since, and for which a save has been refused already.
-  told_of: List<Fix> = [],
+  knowledge: Knowledge,
   name: Text = "",
   build: Build? = none,
   // Only the fields that have been typed in. The others follow the build.
@@ -32,7 +35,7 @@ pub data SceneDraft {
 }
 
 pub fn SceneDraft.new(board: Board, id: SceneId?) -> SceneDraft {
-  blank = SceneDraft { original: none, costs: board.costs, archive: board.archive }
+  blank = SceneDraft { original: none, costs: board.costs, knowledge: Knowledge(board) }
   known = id else return blank
   scene = board.scenes.get(known) else return blank
   SceneDraft { ..blank, original: (known, scene), name: scene.name, build: :before_merges }
@@ -40,41 +43,35 @@ pub fn SceneDraft.new(board: Board, id: SceneId?) -> SceneDraft {
 
 pub fn SceneDraft.choose(edit self, build: Build, board: Board) {
   // Choosing a build doesn't count as having been told of a baseline.
-  claim (old @archive).starts_with(@archive) and (old @told_of).starts_with(@told_of)
+  claim (old @knowledge.archive).starts_with(@knowledge.archive)
+    and (old @knowledge.told_of).starts_with(@knowledge.told_of)
 
   @build = build
 
   // If another tab has undone a baseline, this choice is about those fixes too.
-  if @archive.starts_with(board.archive) { (@archive, @told_of) = (board.archive, []) }
+  @knowledge.forget_undone_baselines(board)
 }
 
 // The fixes that another tab's baseline has archived, which the times weren't meant to include.
 pub fn SceneDraft.newly_archived(self, board: Board) -> List<Fix> {
-  claim every fix in board.archive { @build == :today or @archive.has(fix) or result.has(fix) }
-  claim result.is_empty() == (@build == :today or @archive.starts_with(board.archive))
+  claim every fix in board.archive {
+    @build == :today or @knowledge.archive.has(fix) or result.has(fix)
+  }
 
-  if @build == :today { return [] }
-  board.archive[board.archive.common_prefix(@archive).size..]
-}
+  claim result.is_empty() == (@build == :today or @knowledge.archive.starts_with(board.archive))
 
-fn SceneDraft.has_missed_a_baseline(self, board: Board) -> Bool {
-  claim result
-    or @build == :today
-    or every fix in board.archive { @archive.has(fix) or @told_of.has(fix) }
-
-  // Two fixes may be alike, so they're counted as well.
-  archived = @newly_archived(board)
-  archived.size > @told_of.size or archived.any(fix => not @told_of.has(fix))
+  if @build == :today { [] } else { @knowledge.newly_archived(board) }
 }
 
 // Lets the next save past the baseline that has just stopped one. The build that was chosen was
 // about fixes that are no longer merged, so it's asked for again if any are.
 pub fn SceneDraft.accept_baseline(edit self, board: Board) {
-  claim not @has_missed_a_baseline(board)
-  claim identical(self, SceneDraft { ..old self, told_of: @told_of, build: none })
+  claim not @knowledge.has_missed_a_baseline(board)
+  claim identical(self, SceneDraft { ..old self, knowledge: @knowledge, build: none })
+    and identical(@knowledge.archive, old @knowledge.archive)
 
   @build = none
-  @told_of = @newly_archived(board)
+  @knowledge.tell_of_baseline(board)
 }
 
 // The times for the fields that haven't been typed in. A new scene has none.
@@ -128,65 +125,99 @@ pub fn SceneDraft.finish(self, board: Board) -> Scene {
   scene_with(name, times)
 }
 
-// Puts the finished scene on the board. `shown` is the board that the form was drawn from, which is
-// out of date if its tab has missed another's change.
+// Puts the finished scene on the board, unless the form has missed another tab's work. `shown` is
+// the board that the form was drawn from.
 pub fn SceneDraft.save(self, scene: Scene, shown: Board, edit board: Board) -> ignorable SceneId {
   spec before = old board
 
   // It's refused only if another tab has started a baseline, or changed the merged fixes or this
   // scene, or if another scene is too slow for the baseline that it would start.
   claim succeeds
-    == (not @has_missed_a_baseline(before)
+    == ((@build == :today or not @knowledge.has_missed_a_baseline(before))
       and before.merged() == shown.merged()
-      and if @original is some((id, seen)) { before.still_has(id, seen) }
-      and if @build == :today { can_start_baseline(before, @original.map(it => it.0)) })
-  claim if succeeds {
-    board.scenes.get(result) is some(saved) and board.holds_scene(saved, scene)
-  }
-
-  claim if succeeds {
-    if @original is some((id, _)) { result == id } else { not before.scenes.has(result) }
-  }
+      and @can_be_entered(before))
 
   // No time is taken to include a fix without the person having said so, or been told.
-  claim if succeeds and @build != :today {
-    every fix in before.archive { @archive.has(fix) or @told_of.has(fix) }
+  claim if succeeds and @build != :today { @knowledge.covers(before.archive) }
+
+  // A refused save changes nothing, and any other does just what `entered` claims.
+  claim if fails {
+    identical(board, before)
+  } else {
+    identical(Entered { board, id: result }, @entered(scene, before))
   }
 
-  // A refused save starts no baseline, and nor does one from before the merged fixes.
-  claim if fails { identical(board, before) }
-  claim if @build != :today {
-    identical(board.archive, before.archive)
-      and if succeeds and @original is none {
-        only_makes_room(before.fixes.entry_list(), board.fixes.entry_list(), before.scenes.keys())
+  if @knowledge.missed(shown, board, @build == :today) is some(refusal) {
+    // Saving again gets past a baseline, but not past a change that it made to this scene.
+    if refusal == :new_baseline and @original is some((id, seen)) {
+      board.check_unchanged(id, seen)
+    }
+
+    fail refusal
+  }
+
+  Entered { board: next, id } = @entered(scene, board)
+  board = next
+  id
+}
+
+// A board with the form's scene on it, and that scene's id.
+data Entered { board: Board, id: SceneId }
+
+spec fn SceneDraft.can_be_entered(self, board: Board) -> Bool {
+  (if @original is some((id, seen)) { board.still_has(id, seen) })
+    and if @build == :today { can_start_baseline(board, @original.map(it => it.0)) }
+}
+
+// What saving the scene would make of the board `before`. The form's preview comes from here too.
+fn SceneDraft.entered(self, scene: Scene, before: Board) -> Entered {
+  claim succeeds == @can_be_entered(before)
+  claim if succeeds {
+    result.board.scenes.get(result.id) is some(saved) and result.board.holds_scene(saved, scene)
+  }
+
+  claim if succeeds {
+    if @original is some((id, _)) { result.id == id } else { not before.scenes.has(result.id) }
+  }
+
+  // Times from before the merged fixes start no baseline.
+  claim if succeeds and @build != :today {
+    identical(result.board.archive, before.archive)
+      and if @original is none {
+        only_makes_room(
+          before.fixes.entry_list(),
+          result.board.fixes.entry_list(),
+          before.scenes.keys(),
+        )
       } else {
-        identical(board.fixes, before.fixes)
+        identical(result.board.fixes, before.fixes)
       }
   }
 
   claim if succeeds and @build == :today {
-    board.archive == before.archive + before.fixes.values().filter(fix => fix.stage == :merged)
+    result.board.archive
+      == before.archive + before.fixes.values().filter(fix => fix.stage == :merged)
   }
 
   // Nothing is taken off a time from today's build.
   claim if succeeds and @build == :today {
-    board.scenes.get(result) is some(saved) and every work in load_of(board, result, saved).work {
-      work.time_with([]) == scene.time(work.cost).units
-    }
+    result.board.scenes.get(result.id) is some(saved)
+      and every work in load_of(result.board, result.id, saved).work {
+        work.time_with([]) == scene.time(work.cost).units
+      }
   }
 
   // No other scene's frame changes.
   claim if succeeds {
     every id, other in before.scenes {
-      id == result
-        or board.scenes.get(id) is some(kept)
-          and load_of(board, id, kept).exact_frame([]) == load_of(before, id, other).exact_frame([])
+      id == result.id
+        or result.board.scenes.get(id) is some(kept)
+          and load_of(result.board, id, kept).exact_frame([])
+            == load_of(before, id, other).exact_frame([])
     }
   }
 
-  has_missed = @has_missed_a_baseline(board)
-  if not has_missed and board.merged() != shown.merged() { fail Refusal.merged_changed }
-  var next = copy board
+  var next = copy before
 
   // The baseline comes first, so that a new scene doesn't alter the fixes that it archives.
   if @build == :today {
@@ -196,11 +227,9 @@ pub fn SceneDraft.save(self, scene: Scene, shown: Board, edit board: Board) -> i
   spec ready = next
   id = put_scene(edit next, @original, scene)
 
-  // Any change to the scene itself comes first, since saving again won't get past that.
-  if has_missed { fail Refusal.new_baseline }
-
   prove every cost, _ in next.costs { next.scenes[id].time(cost) == scene.time(cost) }
   if @build == :today {
+    prove next.archive == before.archive + before.fixes.values().filter(fix => fix.stage == :merged)
     prove every _, fix in next.fixes { fix.stage != :merged }
     proof baseline.shows_what_was_entered(next, id, next.scenes[id])
   }
@@ -218,8 +247,7 @@ pub fn SceneDraft.save(self, scene: Scene, shown: Board, edit board: Board) -> i
     }
   }
 
-  board = next
-  id
+  Entered { board: next, id }
 }
 
 fn put_scene(edit board: Board, original: (SceneId, Scene)?, scene: Scene) -> SceneId {
@@ -247,7 +275,6 @@ pub fn SceneDraft.fixes_left_out(self, board: Board) -> List<Fix> {
 pub fn SceneDraft.preview(self, board: Board) -> Int {
   name: Text = if @name.trim().is_blank() { "this scene" } else { @name }
   scene = SceneDraft { ..self, name }.finish(board)
-  var trial = copy board
-  id = SceneDraft { ..self, told_of: @newly_archived(board) }.save(scene, board, edit trial)
+  Entered { board: trial, id } = @entered(scene, board)
   load_of(trial, id, trial.scenes[id]).time([])
 }

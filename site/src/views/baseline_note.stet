@@ -5,7 +5,7 @@ import ../state
 
 fn start_baseline() {
   has_started = state.change(board => start_new_baseline(edit board)) catch refusal {
-    return toasts.show(refusal.message(), kind: :warning)
+    return toasts.show("{refusal}", kind: :warning)
   }
 
   if has_started { state.offer_undo("The times now include the merged fixes.") }

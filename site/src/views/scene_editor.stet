@@ -1,11 +1,10 @@
 // The form for a scene's name and times.
 import icons { Icon }
 import ../dialogs
-import ../rules/baseline { TooSlow }
 import ../rules/board { Refusal, Scene }
 import ../rules/fix { Fix, SceneId }
 import ../rules/frame { Side }
-import ../rules/scene_draft { Build, Problem, SceneDraft }
+import ../rules/scene_draft { Build, SceneDraft }
 import ../state
 import ./form_dialog { FormDialog }
 import ./time_input { TimeInput }
@@ -23,14 +22,7 @@ fn delete(id: SceneId) {
 }
 
 fn verdict(draft: SceneDraft) -> Text {
-  time = draft.preview(state.board) catch reason {
-    return match reason {
-      Problem(problem) => problem.message
-      Refusal(refusal) => refusal.message
-      TooSlow(refusal) => refusal.message()
-    }
-  }
-
+  time = draft.preview(state.board) catch reason { return "{reason}" }
   "A frame takes {ms(time)} ({fps(time)})."
 }
 
@@ -47,15 +39,20 @@ pub view SceneEditor(id: SceneId?) {
   live going_back = @draft.fixes_going_back(state.board)
   live left_out = @draft.fixes_left_out(state.board)
 
+  // There's no advice where a warning would contradict it.
+  live advice: Text = match (@merged > 0, @draft.build) {
+    (false, _) if @archived.is_empty() =>
+      "Enter the times without the board's fixes. Each is applied for you once it's merged."
+    (true, some(:before_merges)) if @left_out.is_empty() =>
+      "The merged fixes are applied to these times for you."
+    (true, some(:today)) => "Saving starts a new baseline: the other scenes' entered times become today's, and {@merged.with_noun("merged card", "merged cards")} will be archived."
+    else => ""
+  }
+
   fn save() {
     store(@draft, @draft.finish(state.board)) catch reason {
       if reason is Refusal(:new_baseline) { @draft.accept_baseline(state.board) }
-      @problem = match reason {
-        Problem(mistake) => mistake.message
-        Refusal(refusal) => refusal.message
-        TooSlow(refusal) => refusal.message()
-      }
-
+      @problem = "{reason}"
       return
     }
 
@@ -74,15 +71,7 @@ pub view SceneEditor(id: SceneId?) {
       </div>
       <p class="verdict">
         <strong>"{verdict(@draft)} "</strong>
-        if @merged == 0 {
-          if @archived.is_empty() {
-            "Enter the times without the board's fixes. Each is applied for you once it's merged."
-          }
-        } else if @draft.build == :today {
-          "Saving starts a new baseline: the other scenes' entered times become today's, and {@merged.with_noun("merged card", "merged cards")} will be archived."
-        } else if @draft.build == :before_merges and @left_out.is_empty() {
-          "The merged fixes are applied to these times for you."
-        }
+        {@advice}
       </p>
       if not @archived.is_empty() {
         <p class="alert warning">

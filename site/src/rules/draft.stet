@@ -1,5 +1,5 @@
 // A fix while it's being edited, when any of its fields may be blank or at odds with another.
-import ./board { Board }
+import ./board { Board, new_scene_effect }
 import ./fix { Cut, Days, Estimate, Fix, Loss, Measurement, Name, Percent, SceneId, Stage }
 import ./forecast { Forecast }
 import ./frame { CostId, FixId }
@@ -271,7 +271,7 @@ pub proof fn saves_unchanged(board: Board, id: FixId, fix: Fix) {
   require identical(board.fixes.get(id), some(fix))
     and not fix.cuts.is_empty()
     and fix.only_in != []
-  require not board.scenes.is_empty() or not fix.cannot_reach_new_scenes()
+  require not board.scenes.is_empty() or new_scene_effect(fix) == :unchanged
   claim draft_of(fix).finish(board) == Fix { ..fix, title: fix.title.trim(), note: fix.note.trim() }
 
   spec draft = draft_of(fix)

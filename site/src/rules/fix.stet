@@ -88,7 +88,7 @@ pub data Fix {
   title: Name,
   stage: Stage = :idea,
   cuts: Map<CostId, Cut>,
-  // This is none if the fix applies to every scene. `Board.add_scene` says when a new one gets it.
+  // This is none if the fix applies to every scene. board/new_scene.stet says if a new one gets it.
   only_in: List<SceneId>? = none,
   days: Days = 1,
   loss: Loss = :nothing,
@@ -149,16 +149,6 @@ pub fn Fix.can_be_in(self, stage: Stage, scenes: [SceneId]) -> Bool {
 
   not stage.needs_measurement
     or not @cuts.is_empty() and @cuts.all((_, cut) => cut.is_measured(scenes))
-}
-
-// Whether the fix is for every scene, but would be in Measured or Merged on a guess in a new one.
-pub fn Fix.cannot_reach_new_scenes(self) -> Bool {
-  claim result
-    == (@only_in is none
-      and (@stage == :measured or @stage == :merged)
-      and any _, cut in @cuts { cut.measurement is none })
-
-  @only_in is none and @stage.needs_measurement and @lacks_other_scenes()
 }
 
 pub fn Fix.lacks_other_scenes(self) -> Bool { @cuts.any((_, cut) => cut.measurement is none) }

@@ -256,19 +256,13 @@ fn put_scene(edit board: Board, original: (SceneId, Scene)?, scene: Scene) -> Sc
   id
 }
 
-// The cards that will go back to Trying if this scene is added.
 pub fn SceneDraft.fixes_going_back(self, board: Board) -> List<Fix> {
-  if @original is not none { return [] }
-  board.fixes.values().filter(fix => fix.stage == :measured and fix.cannot_reach_new_scenes())
+  if @original is none { board.fixes_going_back() } else { [] }
 }
 
-// The merged fixes that keep to the scenes they were timed in, of which this isn't one. They may
-// have stopped being for every scene already, when this one or another was added.
+// Times from today's build include every merged fix.
 pub fn SceneDraft.fixes_left_out(self, board: Board) -> List<Fix> {
-  if @build == :today { return [] }
-  timed = board.merged().values().filter(fix => fix.lacks_other_scenes())
-  (scene, _) = @original else return timed
-  timed.filter(fix => not fix.applies_to(scene))
+  if @build == :today { [] } else { board.fixes_leaving_out(@original.map(it => it.0)) }
 }
 
 // The time that the scene will show once it's saved.

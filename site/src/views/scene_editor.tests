@@ -3,6 +3,7 @@ import ../pages {
   begin_scene, cards_in, frame_times, on_card, open_small_board, open_with, saved_board, side_times,
   worth_on,
 }
+import ../rules/board { new_scene_effect }
 import ../rules/example { merged_board }
 import ../rules/fix { Fix, Stage }
 import ../rules/plain
@@ -384,7 +385,7 @@ test "on any board, a new scene's form names just the fixes for every scene that
   stage = each(Stage.measured, Stage.merged)
   boards = List.filled_by(60, seed => plain.generate_mixed(u64(seed)).board()).filter(board => {
     board.merged().size > 0
-      and board.fixes.any((_, fix) => fix.stage == stage and fix.cannot_reach_new_scenes())
+      and board.fixes.any((_, fix) => fix.stage == stage and new_scene_effect(fix) != :unchanged)
   })
 
   board = each(boards[..3])

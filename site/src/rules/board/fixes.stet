@@ -96,7 +96,10 @@ pub fn Board.remove_fix(edit self, id: FixId) {
   @fixes.retain((other, _) => other != id)
 }
 
-pub fn Board.archive_merged(edit self) {
+// This is only for `start_new_baseline`, which first enters today's times. Called by itself it
+// changes them, since the archived fixes no longer count and the scenes go back to what was
+// entered.
+internal fn Board.archive_merged(edit self) {
   @archive += @fixes.values().filter(fix => fix.stage == :merged)
   @fixes.retain((_, fix) => fix.stage != :merged)
 }

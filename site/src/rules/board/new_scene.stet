@@ -1,7 +1,27 @@
-// Adding a scene.
+// Adding a scene, and all that this does to the fixes.
+//
+// A new scene gets the fixes that are for every scene, and has measured none of them. If one has a
+// cost with no Other scenes, it has only its estimate to go by there, which Measured and Merged
+// don't allow. So such a fix has to give way.
 part of board
 
-// Whether all that differs between two lists of fixes is in those which can't reach a new scene.
+pub type NewSceneEffect = unchanged | back_to_trying | keeps_to_older_scenes
+
+pub fn new_scene_effect(fix: Fix) -> NewSceneEffect {
+  claim (result != :unchanged)
+    == (fix.only_in is none
+      and (fix.stage == :measured or fix.stage == :merged)
+      and any _, cut in fix.cuts { cut.measurement is none })
+
+  if fix.only_in is not none or not fix.lacks_other_scenes() { return :unchanged }
+  match fix.stage {
+    :idea | :trying => :unchanged
+    :measured => :back_to_trying
+    :merged => :keeps_to_older_scenes
+  }
+}
+
+// Whether all that differs between two lists of fixes is in those which give way to a new scene.
 // The merged ones are now for just these `scenes`, and the others are in Trying.
 pub spec fn only_makes_room(
   before: [MapEntry<FixId, Fix>],
@@ -10,7 +30,7 @@ pub spec fn only_makes_room(
 ) -> Bool {
   after.size == before.size and every at in 0..before.size {
     was = before[at].value
-    kept = if not was.cannot_reach_new_scenes() {
+    kept = if new_scene_effect(was) == :unchanged {
       was
     } else if was.stage == :merged {
       Fix { ..was, only_in: scenes }
@@ -22,8 +42,6 @@ pub spec fn only_makes_room(
   }
 }
 
-// A fix that has a cost with no Other scenes has only its estimate to go by in the new scene. So a
-// Measured one goes back to Trying, and a merged one keeps to the scenes that it was timed in.
 pub fn Board.add_scene(edit self, scene: Scene) -> ignorable SceneId {
   claim @scenes.get(result) is some(added) and @holds_scene(added, scene)
   claim every id, other in old @scenes { id != result and identical(@scenes.get(id), some(other)) }
@@ -45,11 +63,27 @@ pub fn Board.add_scene(edit self, scene: Scene) -> ignorable SceneId {
   claim identical(self, Board { ..old self, scenes: @scenes, fixes: @fixes, next_id: @next_id })
 
   for _, edit fix in @fixes {
-    if not fix.cannot_reach_new_scenes() { continue }
-    if fix.stage == :merged { fix.only_in = @scenes.keys() } else { fix.stage = :trying }
+    match new_scene_effect(fix) {
+      :unchanged => {}
+      :back_to_trying => fix.stage = :trying
+      :keeps_to_older_scenes => fix.only_in = @scenes.keys()
+    }
   }
 
   id = SceneId(@take_id())
   @scenes[id] = scene.within(@costs)
   id
+}
+
+// The fixes that adding a scene would send back to Trying.
+pub fn Board.fixes_going_back(self) -> List<Fix> {
+  @fixes.values().filter(fix => new_scene_effect(fix) == :back_to_trying)
+}
+
+// The merged fixes that keep to the scenes they were timed in, and so leave out this `scene`, or a
+// new one if it's none. They may have stopped being for every scene already, when one was added.
+pub fn Board.fixes_leaving_out(self, scene: SceneId?) -> List<Fix> {
+  timed = @merged().values().filter(fix => fix.lacks_other_scenes())
+  id = scene else return timed
+  timed.filter(fix => not fix.applies_to(id))
 }

@@ -104,3 +104,23 @@ test "a search that gives up still finds two trades that only help together, and
   route = plan_route(forecast, ranking.rank(board, forecast), :obvious, effort: 3_000_000)
   expect not route.is_best and forecast.reached(route.fixes()) == 9
 }
+
+// A change to how effort is counted moves these figures, and so changes large boards' routes.
+test "the search gives up at just the effort that it always has, with or without added time" {
+  (seed, percent_adding, needed) = each(
+    (1, 0, 426_368),
+    (2, 0, 194_133),
+    (1, 25, 482_415),
+    (2, 25, 669_023),
+    (1, 60, 3_118_234),
+    (3, 60, 1_269_682),
+  )
+
+  model = generate_port(u64(seed), fixes: 16, scenes: 5, costs: 4, merged: 1)
+  board = model.with_trades(u64(seed), percent_adding, 200).board()
+  forecast = Forecast(board)
+  for effort in [needed - 1, needed] {
+    expect plan_route(forecast, ranking.rank(board, forecast), :obvious, effort: effort).is_best
+      == (effort == needed)
+  }
+}

@@ -1,5 +1,20 @@
 // A suggested list of fixes that ends with as many scenes on target as there can be. It has nothing
 // to spare, and it's the best such list unless the search gave up.
+//
+// A *trade* is a fix that adds time somewhere, and any other is a *saver*. The stages, in order:
+//
+// 1. `options_of` lists the allowed fixes, dearest first.
+// 2. `first_route` (route_start.stet) finds a good list quickly. It takes the `essentials` of all
+//    the fixes, lets a `scout` look for better trades, and compares the result with doing nothing.
+// 3. `search` (route_search.stet) improves on that list, until it's done or its effort runs out.
+//    a. `try_replacing_savers` sees which of the list's savers each other fix could replace.
+//    b. `search_trades` (route_trades.stet) takes or leaves each trade.
+//    c. For each choice of trades, `aim_for_reachable_scenes` makes goals of the scenes that the
+//       savers could then put on target.
+//    d. `search_savers` and `branch_on_a_saver` call each other to take or leave each saver, and
+//       find the cheapest list that meets those goals. Stage 3a uses them too.
+// 4. `essentials` drops any fix that a search which gave up has left to spare.
+// 5. `put_in_order` makes the steps, and `all_shortfalls` lists the scenes that are left slow.
 import ./fix { Loss, SceneId, Tenths }
 import ./forecast { Forecast, Load }
 import ./frame { CostId, FixId, Side, adds_time }

@@ -1,8 +1,8 @@
 // Looks for the best list of fixes for a route. It takes or leaves one fix at a time, and turns
 // back as soon as what's left can't reach the scenes, or can't beat the best list so far.
 //
-// It decides first on the trades, which are the fixes that add time somewhere. The rest are savers.
-// More of those never hurt, so it's then known which scenes can be reached.
+// It decides first on the trades. More savers never hurt, so it's then known which scenes can be
+// reached. route.stet lists all the stages.
 import ./board { Board }
 import ./fix { Days, Loss }
 import ./forecast { Forecast, Load, is_of_proved_size }
@@ -76,22 +76,21 @@ pub fn search(forecast: Forecast, options: Options, first: [FixId], effort: Int)
   fixes = options.map(it => it.fix)
   (trades, savers) = trades_and_savers(forecast, fixes)
   terms = Terms { options, budget: forecast.budget }
-  var progress = Progress { best: first, effort_left: effort }
-  progress.swap(forecast, terms, fixes, trades, savers)
+  var progress = Progress { best: first, reached: forecast.reached(first), effort_left: effort }
+  progress.try_replacing_savers(forecast, terms, fixes, trades, savers)
 
-  var reached = forecast.reached(progress.best)
   hopes = forecast.scenes.map(scene => Hope { work: scene.work })
   prove every rival: List<FixId> {
     forecast.exact_reach(rival) == count_met(hopes, forecast.budget, rival)
   }
 
-  is_best = progress.weigh(edit reached, forecast, terms, hopes, [], trades, savers)
+  is_best = progress.search_trades(forecast, terms, hopes, [], trades, savers)
   Found { fixes: progress.best, is_best }
 }
 
 // On a large board, the full search never gets back to its first choices. So it begins by seeing
 // which of the route's savers each other fix could replace.
-fn Progress.swap(
+fn Progress.try_replacing_savers(
   edit self,
   forecast: Forecast,
   terms: Terms,
@@ -101,7 +100,7 @@ fn Progress.swap(
 ) {
   proved require terms.budget == forecast.budget and are_savers(forecast, savers)
   proved require are_among(@best, fixes) and are_among(trades, fixes) and are_among(savers, fixes)
-  claim are_among(@best, fixes)
+  claim are_among(@best, fixes) and @reached == forecast.exact_reach(@best)
   claim standing(forecast, terms.options, @best) <= standing(forecast, terms.options, old @best)
 
   spec first = @best
@@ -115,8 +114,10 @@ fn Progress.swap(
     if @best.has(fix) { continue }
     held = trades.filter(it => @best.has(it))
     current = savers.filter(it => @best.has(it))
-    _ = @explore(terms, goals, held + [fix], current)
+    _ = @search_savers(terms, goals, held + [fix], current)
   }
+
+  @reached = forecast.reached(@best)
 }
 
 pub fn trades_and_savers(forecast: Forecast, fixes: [FixId]) -> (List<FixId>, List<FixId>) {
@@ -205,7 +206,10 @@ fn goals_of(forecast: Forecast, fixes: [FixId]) -> List<Goal> {
 }
 
 data Terms { options: Options, budget: Int }
-data Progress { best: List<FixId>, effort_left: Int }
+
+// The best list so far, and how many scenes it has on target. The search among savers goes only by
+// its goals, so those who start one keep `reached` true.
+data Progress { best: List<FixId>, reached: Int, effort_left: Int }
 
 // Each step looks for a fix among those that are tried, and then does a little arithmetic.
 fn effort_of(steps: Int, tried: [FixId]) -> Int { steps * (tried.size + 16) }
@@ -215,8 +219,8 @@ pub spec fn lies_between(fixes: [FixId], taken: [FixId], open: [FixId]) -> Bool 
   are_among(taken, fixes) and every fix in fixes { taken.has(fix) or open.has(fix) }
 }
 
-// Whether `best` is the list from `before`, or else a better one of those that were explored.
-spec fn Terms.is_sound(
+// Whether `best` is the list from `before`, or else a better one of those that were tried.
+spec fn Terms.keeps_or_lowers_price(
   self,
   best: [FixId],
   before: [FixId],
@@ -228,7 +232,8 @@ spec fn Terms.is_sound(
     and (identical(best, before) or lies_between(best, taken, open) and meets(goals, @budget, best))
 }
 
-spec fn Terms.is_unbeaten(
+// Whether no list between `taken` and `open` meets the goals for less.
+spec fn Terms.is_cheapest_for_goals(
   self,
   best: [FixId],
   goals: [Goal],
@@ -244,10 +249,10 @@ spec fn Terms.is_unbeaten(
 
 // Tries the `taken` fixes with every choice of the `open` ones, which are savers. Returns false if
 // it gave up.
-fn Progress.explore(edit self, terms: Terms, goals: [Goal], taken: [FixId], open: [FixId]) -> Bool {
-  proved require only_save(goals, open)
-  claim terms.is_sound(@best, old @best, goals, taken, open)
-  claim if result { terms.is_unbeaten(@best, goals, taken, open) }
+fn Progress.search_savers(edit self, terms: Terms, goals: [Goal], taken: [FixId], open: [FixId]) -> Bool {
+  proved require add_no_time_to_goals(goals, open)
+  claim terms.keeps_or_lowers_price(@best, old @best, goals, taken, open) and @reached == old @reached
+  claim if result { terms.is_cheapest_for_goals(@best, goals, taken, open) }
   claim result or terms.options.size > always_searched
 
   prove every more: List<FixId> {
@@ -270,17 +275,17 @@ fn Progress.explore(edit self, terms: Terms, goals: [Goal], taken: [FixId], open
     }
   }
 
-  if not unmet.is_empty() { return @choose(terms, unmet, taken, open) }
+  if not unmet.is_empty() { return @branch_on_a_saver(terms, unmet, taken, open) }
 
   @best = taken
   true
 }
 
-// Goes on from `explore`, with the goals that the `taken` fixes don't meet.
-fn Progress.choose(edit self, terms: Terms, goals: [Goal], taken: [FixId], open: [FixId]) -> Bool {
-  proved require only_save(goals, open)
-  claim terms.is_sound(@best, old @best, goals, taken, open)
-  claim if result { terms.is_unbeaten(@best, goals, taken, open) }
+// Goes on from `search_savers`, with the goals that the `taken` fixes don't meet.
+fn Progress.branch_on_a_saver(edit self, terms: Terms, goals: [Goal], taken: [FixId], open: [FixId]) -> Bool {
+  proved require add_no_time_to_goals(goals, open)
+  claim terms.keeps_or_lowers_price(@best, old @best, goals, taken, open) and @reached == old @reached
+  claim if result { terms.is_cheapest_for_goals(@best, goals, taken, open) }
   claim result or terms.options.size > always_searched
 
   if @effort_left < 0 and terms.options.size > always_searched { return false }
@@ -305,7 +310,7 @@ fn Progress.choose(edit self, terms: Terms, goals: [Goal], taken: [FixId], open:
   (next, rest) = pick(goals, left)
   more = taken + [next]
   prove open.has(next) and are_among(rest, open)
-  @choose(terms, goals, taken, rest) and @explore(terms, goals, more, rest)
+  @branch_on_a_saver(terms, goals, taken, rest) and @search_savers(terms, goals, more, rest)
 }
 
 // Drops open fixes from the front, for as long as each would cost too much to beat `best`.
@@ -350,14 +355,14 @@ pub proof fn more_fixes_cost_more(options: Options, fewer: [FixId], more: [FixId
   claim if are_among(fewer, more) { price(options, fewer) <= price(options, more) }
 }
 
-spec fn only_save(goals: [Goal], fixes: [FixId]) -> Bool {
+spec fn add_no_time_to_goals(goals: [Goal], fixes: [FixId]) -> Bool {
   every goal in goals {
     every fix in fixes { not adds_time(goal.work, fix) }
   }
 }
 
 proof fn more_fixes_save_more(goals: [Goal], fewer: [FixId], more: [FixId], open: [FixId]) {
-  require only_save(goals, open) and lies_between(more, fewer, open)
+  require add_no_time_to_goals(goals, open) and lies_between(more, fewer, open)
   claim every goal in goals { goal.exact_time(more) <= goal.exact_time(fewer) }
 
   prove every goal in goals { goal.exact_time(more) <= goal.exact_time(fewer) } by {
@@ -365,6 +370,7 @@ proof fn more_fixes_save_more(goals: [Goal], fewer: [FixId], more: [FixId], open
   }
 }
 
+// Whether the fixes add no time in any scene.
 pub spec fn are_savers(forecast: Forecast, fixes: [FixId]) -> Bool {
   every fix in fixes { not forecast.adds_time(fix) }
 }

@@ -1,4 +1,4 @@
-// The first half of a route's search, which takes or leaves each fix that adds time.
+// The outer half of a route's search, which takes or leaves each fix that adds time.
 part of route_search
 
 // A scene that may yet be on target.
@@ -42,8 +42,8 @@ fn still_possible(hopes: [Hope], budget: Int, taken: [FixId], open: [FixId]) -> 
   hopes.filter(hope => fits_at_best(hope.work, budget, taken, most))
 }
 
-// Whether `best` is the list from `before`, or else a better one of those that were weighed.
-spec fn Terms.improves(
+// Whether `best` is the list from `before`, or else a better one of those that were tried.
+spec fn Terms.keeps_or_betters_standing(
   self,
   forecast: Forecast,
   best: [FixId],
@@ -55,7 +55,8 @@ spec fn Terms.improves(
     and (identical(best, before) or lies_between(best, taken, open))
 }
 
-spec fn Terms.is_unrivaled(
+// Whether no list between `taken` and `open` has more scenes on target, or as many for less.
+spec fn Terms.has_best_standing(
   self,
   forecast: Forecast,
   best: [FixId],
@@ -70,10 +71,9 @@ spec fn Terms.is_unrivaled(
 }
 
 // Tries the `taken` fixes with every choice of the `trades` and the `savers`. Returns false if it
-// gave up. `reached` is how many scenes the best list has on target.
-fn Progress.weigh(
+// gave up.
+fn Progress.search_trades(
   edit self,
-  edit reached: Int,
   forecast: Forecast,
   terms: Terms,
   hopes: [Hope],
@@ -81,12 +81,12 @@ fn Progress.weigh(
   trades: [FixId],
   savers: [FixId],
 ) -> Bool {
-  proved require terms.budget == forecast.budget and reached == forecast.exact_reach(@best)
+  proved require terms.budget == forecast.budget and @reached == forecast.exact_reach(@best)
   proved require are_savers(forecast, savers)
     and are_the_hopes(hopes, forecast, taken, trades + savers)
-  claim reached == forecast.exact_reach(@best)
-  claim terms.improves(forecast, @best, old @best, taken, trades + savers)
-  claim if result { terms.is_unrivaled(forecast, @best, taken, trades + savers) }
+  claim @reached == forecast.exact_reach(@best)
+  claim terms.keeps_or_betters_standing(forecast, @best, old @best, taken, trades + savers)
+  claim if result { terms.has_best_standing(forecast, @best, taken, trades + savers) }
   claim result or terms.options.size > always_searched
 
   open = trades + savers
@@ -100,11 +100,11 @@ fn Progress.weigh(
     more_fixes_cost_more(terms.options, taken, rival)
   }
 
-  if (-left.size, price(terms.options, taken)) >= (-reached, price(terms.options, @best)) {
+  if (-left.size, price(terms.options, taken)) >= (-@reached, price(terms.options, @best)) {
     return true
   }
 
-  if trades.is_empty() { return @settle(edit reached, forecast, terms, taken, savers) }
+  if trades.is_empty() { return @aim_for_reachable_scenes(forecast, terms, taken, savers) }
   if @effort_left < 0 and terms.options.size > always_searched { return false }
 
   @effort_left -= 2 * effort_of_timing(forecast, taken + trades + savers)
@@ -114,24 +114,23 @@ fn Progress.weigh(
       == (lies_between(rival, taken, rest + savers) or lies_between(rival, more, rest + savers))
   }
 
-  @weigh(edit reached, forecast, terms, left, taken, rest, savers)
-    and @weigh(edit reached, forecast, terms, left, more, rest, savers)
+  @search_trades(forecast, terms, left, taken, rest, savers)
+    and @search_trades(forecast, terms, left, more, rest, savers)
 }
 
-// Goes on from `weigh` once only savers are left, so that no list reaches more than all of them do.
-fn Progress.settle(
+// Goes on from `search_trades` once only savers are left, so that no list reaches more than all of them do.
+fn Progress.aim_for_reachable_scenes(
   edit self,
-  edit reached: Int,
   forecast: Forecast,
   terms: Terms,
   taken: [FixId],
   savers: [FixId],
 ) -> Bool {
-  proved require terms.budget == forecast.budget and reached == forecast.exact_reach(@best)
+  proved require terms.budget == forecast.budget and @reached == forecast.exact_reach(@best)
   proved require are_savers(forecast, savers)
-  claim reached == forecast.exact_reach(@best)
-  claim terms.improves(forecast, @best, old @best, taken, savers)
-  claim if result { terms.is_unrivaled(forecast, @best, taken, savers) }
+  claim @reached == forecast.exact_reach(@best)
+  claim terms.keeps_or_betters_standing(forecast, @best, old @best, taken, savers)
+  claim if result { terms.has_best_standing(forecast, @best, taken, savers) }
   claim result or terms.options.size > always_searched
 
   most = taken + savers
@@ -148,8 +147,8 @@ fn Progress.settle(
     reaches_as_many(forecast, most, rival)
   }
 
-  if reachable < reached { return true }
-  if reachable > reached { (@best, reached) = (most, reachable) }
+  if reachable < @reached { return true }
+  if reachable > @reached { (@best, @reached) = (most, reachable) }
   goals = goals_of(forecast, most)
-  @explore(terms, goals, taken, savers)
+  @search_savers(terms, goals, taken, savers)
 }

@@ -11,10 +11,12 @@
 //    b. `search_trades` (route_trades.stet) takes or leaves each trade.
 //    c. For each choice of trades, `aim_for_reachable_scenes` makes goals of the scenes that the
 //       savers could then put on target.
-//    d. `search_savers` and `branch_on_a_saver` call each other to take or leave each saver, and
-//       find the cheapest list that meets those goals. Stage 3a uses them too.
+//    d. `search_savers` and `branch_on_a_saver` (route_savers.stet) call each other, taking or
+//       leaving each saver, to find the cheapest list that meets those goals. 3a uses them too.
 // 4. `essentials` drops any fix that a search which gave up has left to spare.
 // 5. `put_in_order` makes the steps, and `all_shortfalls` lists the scenes that are left slow.
+//
+// route_effort.stet says how stages 2 and 3 count their effort.
 import ./fix { Loss, SceneId, Tenths }
 import ./forecast { Forecast, Load }
 import ./frame { CostId, FixId, Side, adds_time }

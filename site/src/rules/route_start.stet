@@ -1,7 +1,9 @@
 // Quick ways to a good list of fixes, for a route's search to begin from and to end with.
 import ./forecast { Forecast }
 import ./frame { FixId }
-import ./route_search { Options, are_among, effort_of_timing, price, standing, trades_and_savers }
+import ./route_search {
+  Options, are_among, effort_of_timing, price, scouts_share, standing, trades_and_savers,
+}
 
 pub spec fn without(fixes: [FixId], fix: FixId) -> [FixId] { fixes.filter(other => other != fix) }
 
@@ -90,10 +92,9 @@ fn better_of(forecast: Forecast, options: Options, first: [FixId], second: [FixI
 }
 
 // Looks for the trades that reach the most scenes along with all the savers, whatever they cost.
-// Scenes matter more than days, so this gets up to half of the effort before the search has any.
 fn scout(forecast: Forecast, trades: [FixId], savers: [FixId], edit effort: Int) -> List<FixId> {
   each_timing = max(effort_of_timing(forecast, trades + savers), 1)
-  timings = effort / 2 / each_timing
+  timings = scouts_share(effort) / each_timing
   var seen = Scouting { best: savers, reached: forecast.reached(savers), timings_left: timings }
   seen.climb(forecast, trades, savers)
   seen.climb(forecast, trades, trades + savers)

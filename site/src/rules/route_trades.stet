@@ -86,7 +86,10 @@ fn Progress.search_trades(
     and are_the_hopes(hopes, forecast, taken, trades + savers)
   claim @reached == forecast.exact_reach(@best)
   claim terms.keeps_or_betters_standing(forecast, @best, old @best, taken, trades + savers)
-  claim if result { terms.has_best_standing(forecast, @best, taken, trades + savers) }
+  claim if result {
+    terms.has_best_standing(forecast, @best, taken, trades + savers)
+  }
+
   claim result or terms.options.size > always_searched
 
   open = trades + savers
@@ -104,10 +107,13 @@ fn Progress.search_trades(
     return true
   }
 
-  if trades.is_empty() { return @aim_for_reachable_scenes(forecast, terms, taken, savers) }
+  if trades.is_empty() {
+    return @aim_for_reachable_scenes(forecast, terms, taken, savers)
+  }
+
   if @effort_left < 0 and terms.options.size > always_searched { return false }
 
-  @effort_left -= 2 * effort_of_timing(forecast, taken + trades + savers)
+  @effort_left -= timings_per_trade * effort_of_timing(forecast, taken + trades + savers)
   (more, rest) = (taken + [trades[0]], trades[1..])
   prove every rival: List<FixId> {
     lies_between(rival, taken, open)
@@ -118,7 +124,8 @@ fn Progress.search_trades(
     and @search_trades(forecast, terms, left, more, rest, savers)
 }
 
-// Goes on from `search_trades` once only savers are left, so that no list reaches more than all of them do.
+// Goes on from `search_trades` once only savers are left, so that no list reaches more than all of
+// them do.
 fn Progress.aim_for_reachable_scenes(
   edit self,
   forecast: Forecast,

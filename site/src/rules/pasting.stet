@@ -1,4 +1,9 @@
 // Puts a block of cells from a spreadsheet into the scenes' times, or into a cost's measurements.
+// Both read it by `place_block`, and if any cell is wrong, none is taken. They differ in two ways:
+//
+//                   Scene times              Scene by scene
+//   A blank cell    counts as 0              empties its field
+//   A short row     leaves the rest alone    ends in blank cells
 import ./board { Board }
 import ./draft { CutDraft }
 import ./fix { Ms, SceneId }
@@ -20,8 +25,41 @@ pub fn read_cell(cell: Str, decimal_mark: Str) -> Ms? {
   if cell.is_blank() { 0 } else { read_entry(cell, decimal_mark).time }
 }
 
-// The block's first cell goes to this scene and cost, and its columns follow `costs_by_side`. If
-// any cell is wrong, none is taken.
+// A cell of a block, with its place in the table. A blank one has no time.
+data Placed { row: Int, column: Int, time: Ms? }
+
+// Places a block's first cell at this row and column, in a table of this size.
+fn place_block(
+  block: [List<Text>],
+  top: Size,
+  left: Size,
+  rows: Size,
+  columns: Size,
+  decimal_mark: Str,
+) -> List<Placed> {
+  claim if succeeds {
+    every row in block {
+      every cell in row { not read_entry(cell, decimal_mark).is_refused() }
+    }
+  }
+
+  if top + block.size > rows or block.any(row => left + row.size > columns) {
+    fail PasteError.too_large
+  }
+
+  var placed = List<Placed>()
+  for down, row in block {
+    for across, cell in row {
+      entry = read_entry(cell, decimal_mark)
+      if entry.is_refused() { fail PasteError.not_a_time(cell) }
+      placed.push(Placed { row: top + down, column: left + across, time: entry.time })
+    }
+  }
+
+  placed
+}
+
+// The block's first cell goes to this scene and cost, and its columns follow `costs_by_side`.
 pub fn paste_times(
   edit board: Board,
   scene: SceneId,
@@ -41,23 +79,13 @@ pub fn paste_times(
 
   (scenes, costs) = (board.scenes.keys(), board.costs_by_side())
   (some(top), some(left)) = (scenes.find(scene), costs.find(cost)) else fail PasteError.gone
-  if top + block.size > scenes.size or block.any(row => left + row.size > costs.size) {
-    fail PasteError.too_large
+  for cell in place_block(block, top, left, scenes.size, costs.size, decimal_mark) {
+    board.set_time(scenes[cell.row], costs[cell.column], cell.time else 0)
   }
-
-  var pasted = copy board
-  for down, row in block {
-    for across, cell in row {
-      time = read_cell(cell, decimal_mark) else fail PasteError.not_a_time(cell)
-      pasted.set_time(scenes[top + down], costs[left + across], time)
-    }
-  }
-
-  board = pasted
 }
 
 // The block's first cell goes to this row and column. The rows are the `scenes`, and the columns
-// are Before and After. A blank cell empties its field. If any cell is wrong, none is taken.
+// are Before and After.
 pub fn paste_timings(
   edit cut: CutDraft,
   scenes: [SceneId],
@@ -69,28 +97,16 @@ pub fn paste_timings(
   claim if fails { identical(cut, old cut) }
   claim identical(cut, CutDraft { ..old cut, in_scenes: cut.in_scenes })
 
+  // A spreadsheet may leave out the blank cells at the end of a row, and an old After mustn't be
+  // kept beside a new Before.
   width = block.map(row => row.size).max() else return
-  if top + block.size > scenes.size or left + width > 2 { fail PasteError.too_large }
-
-  var pasted = copy cut
-  for down, row in block {
-    var timing = pasted.timing_in(scenes[top + down])
-    for across in 0..width {
-      // A spreadsheet may leave out the blank cells at the end of a row.
-      cell = row.get(across) else ""
-      entry = read_entry(cell, decimal_mark)
-      if entry.is_refused() { fail PasteError.not_a_time(cell) }
-      if left + across == 0 {
-        timing.before = entry_of(entry.time)
-      } else {
-        timing.after = entry_of(entry.time)
-      }
-    }
-
-    pasted.set_timing(scenes[top + down], timing)
+  padded = block.map(row => row + List.filled(width - row.size, Text("")))
+  for cell in place_block(padded, top, left, scenes.size, 2, decimal_mark) {
+    var timing = cut.timing_in(scenes[cell.row])
+    edit field = if cell.column == 0 { timing.before } else { timing.after }
+    field = entry_of(cell.time)
+    cut.set_timing(scenes[cell.row], timing)
   }
-
-  cut = pasted
 }
 
 expect ["12.345", " 7 ", ""].map(cell => read_cell(cell, ".")?.units) == [1235, 700, 0]

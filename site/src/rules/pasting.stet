@@ -4,11 +4,12 @@
 //                   Scene times              Scene by scene
 //   A blank cell    counts as 0              empties its field
 //   A short row     leaves the rest alone    ends in blank cells
+import unicode
 import ./board { Board }
 import ./draft { CutDraft }
 import ./fix { Ms, SceneId }
 import ./frame { CostId }
-import ./time_entry { allowed_times, entry_of, read_entry }
+import ./time_entry { TimeEntry, allowed_times, entry_of, read_entry }
 
 pub type PasteError = gone | too_large | not_a_time(Text)
 
@@ -107,6 +108,21 @@ pub fn paste_timings(
     field = entry_of(cell.time)
     cut.set_timing(scenes[cell.row], timing)
   }
+}
+
+// What a block puts in a field that isn't in a table. It's none if the block is blank, which leaves
+// the field alone.
+pub fn lone_entry(block: [List<Text>], decimal_mark: Str) -> TimeEntry? {
+  cells = block.flat_map(row => row)
+  text = block.map(row => row.join(" ")).join(" ").trim()
+
+  // Several cells stand for no one time. They're shown side by side, and stop the form's save.
+  if cells.count(cell => not unicode.trim(cell).is_empty()) > 1 {
+    return TimeEntry { text, time: none }
+  }
+
+  entry = read_entry(text, decimal_mark)
+  if entry.is_refused() { entry } else { entry_of(try entry.time) }
 }
 
 expect ["12.345", " 7 ", ""].map(cell => read_cell(cell, ".")?.units) == [1235, 700, 0]

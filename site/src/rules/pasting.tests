@@ -23,3 +23,10 @@ test "a block can end in the last cell, but not below or beside it" {
   paste_times(edit board, menu, water, [["1"]])
   expect board.scenes[menu].time(water) == 1
 }
+
+test "a lone field takes a block's one time, shows several as refused, and ignores a blank one" {
+  expect lone_entry([["", "12.345"], [" "]], ".") == entry_of(12.35)
+  expect lone_entry([["24", "18"], ["5"]], ".") == TimeEntry { text: "24 18 5", time: none }
+  expect lone_entry([["fast", ""]], ".") == TimeEntry { text: "fast", time: none }
+  expect lone_entry([["", " "]], ".") is none
+}

@@ -8,7 +8,7 @@ import ../rules/board { Board }
 import ../rules/fix { SceneId }
 import ../rules/frame { CostId }
 import ../rules/pasting { paste_times, read_cell }
-import ../rules/time_entry { TimeEntry, allowed_times, entry_of }
+import ../rules/time_entry { allowed_times, entry_of }
 import ../state
 import ./baseline_note { BaselineNote }
 import ./time_input { TimeCell, reader_decimal_mark }
@@ -78,22 +78,15 @@ pub view Times() {
 }
 
 view TimeField(scene: SceneId, cost: CostId) {
-  // What's here in place of the saved time. If the browser held it, a paste couldn't take it away.
-  var typing: TimeEntry? = none
-
   row = state.board.scenes.get(scene) else return
   about = state.board.costs.get(cost) else return
-  saved = entry_of(row.time(cost))
 
   <TimeCell
     aria-label="{about.name} in {row.name}"
     data-side={about.side.name}
-    entry={@typing else saved}
-    on.entry={@typing = if value == saved { none } else { value }}
-    on.finish={if @typing.take() is some(typed) { set_time(scene, cost, typed.text) }}
-    on.block={
-      @typing = none
-      paste(scene, cost, value)
-    }
+    entry={entry_of(row.time(cost))}
+    reports={:when_typing_is_over}
+    on.entry={set_time(scene, cost, value.text)}
+    on.block={paste(scene, cost, value)}
   />
 }

@@ -43,7 +43,7 @@ pub type Board {
   claim every _, fix in @fixes {
     if fix.stage == :measured or fix.stage == :merged {
       not fix.cuts.is_empty() and every _, cut in fix.cuts {
-        cut.measurement is not none
+        cut.other_scenes is not none
           or every scene, _ in @scenes { cut.in_scenes.has(scene) or not fix.applies_to(scene) }
       }
     }

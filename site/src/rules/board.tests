@@ -132,6 +132,12 @@ test "a board with added times and scenes' own measurements reads back from its 
   expect json.try_decode<Board>(json.pretty(json.encode(board))) == board
 }
 
+test "the measurement for Other scenes is saved and read under the name that it has always had" {
+  text = json.encode(board_with([measured_cache()]))
+  expect text.contains(`"measurement":{"before":20.00,"after":19.00},"in_scenes":`)
+  expect json.try_decode<Board>(text) == board_with([measured_cache()])
+}
+
 test "a file can't have a measurement for a scene that isn't there, or that its fix leaves out" {
   text = json.encode(board_with([measured_cache()]))
   (part, damaged) =

@@ -103,7 +103,7 @@ pub fn FixDraft.chosen_scenes(self, board: Board) -> List<SceneId> {
 
 spec fn CutDraft.shows(self, cost: CostId, cut: Cut, scenes: [SceneId]) -> Bool {
   @cost == cost
-    and @other_scenes.shows(cut.measurement)
+    and @other_scenes.shows(cut.other_scenes)
     and (every scene in scenes { @timing_in(scene).shows(cut.in_scenes.get(scene)) })
     and match cut.estimate {
       :takes_off(percent) => @direction == :takes_off and @percent == percent
@@ -126,7 +126,7 @@ spec fn FixDraft.shows(self, fix: Fix, scenes: [SceneId]) -> Bool {
 fn row_for(row: Int, cost: CostId, cut: Cut) -> CutDraft {
   claim every scenes: List<SceneId> { result.shows(cost, cut, scenes) }
 
-  var timed = CutDraft { row, cost, other_scenes: timing_of(cut.measurement) }
+  var timed = CutDraft { row, cost, other_scenes: timing_of(cut.other_scenes) }
   for scene, own in cut.in_scenes { timed.in_scenes[scene] = timing_of(own) }
   match cut.estimate {
     :takes_off(percent) => CutDraft { ..timed, percent }
@@ -188,7 +188,7 @@ fn CutDraft.finish(self, scenes: [SceneId]) -> Cut {
   }
 
   var cut = Cut { estimate: @estimate() }
-  cut.measurement = @other_scenes.finish() catch :half_measured {
+  cut.other_scenes = @other_scenes.finish() catch :half_measured {
     fail SceneProblem { row: @row, cost: @cost, scene: none, problem: :half_measured }
   }
 

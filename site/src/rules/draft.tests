@@ -111,7 +111,7 @@ test "Measured needs each scene's measurement, and the first on the board that l
     draft.cuts[0].in_scenes[scene] = timing(5, 4)
   }
 
-  expect draft.finish(small_board()).cuts[ai].measurement is none
+  expect draft.finish(small_board()).cuts[ai].other_scenes is none
 }
 
 test "on a board with no scenes, Measured needs Other scenes" {

@@ -31,7 +31,7 @@ pub fn guessed(cost: CostId, estimate: Percent) -> Map<CostId, Cut> {
 pub fn measured(cost: CostId, estimate: Percent, before: Ms, after: Ms) -> Map<CostId, Cut> {
   Map.of(
     [cost],
-    id => (id, Cut { estimate: :takes_off(estimate), measurement: Measurement { before, after } }),
+    id => (id, Cut { estimate: :takes_off(estimate), other_scenes: Measurement { before, after } }),
   )
 }
 

@@ -14,7 +14,7 @@ pub type BoardV1 {
   pub readonly next_id: Int,
 }
   claim every _, fix in @fixes {
-    not fix.stage.needs_measurement or fix.cuts.all((_, cut) => cut.measurement is not none)
+    not fix.stage.needs_measurement or fix.cuts.all((_, cut) => cut.other_scenes is not none)
   }
   claim every _, fix in @fixes {
     every cost, _ in fix.cuts { @costs.has(cost) }

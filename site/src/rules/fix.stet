@@ -71,8 +71,8 @@ pub fn Estimate.change(self) -> Change {
 // how good a guess it was.
 pub data Cut {
   estimate: Estimate,
-  // This is for the other scenes, which have none of their own.
-  measurement: Measurement? = none,
+  // The measurement for the scenes that have none of their own.
+  other_scenes: Measurement? = none,
   in_scenes: Map<SceneId, Measurement> = Map(),
 }
 
@@ -80,8 +80,11 @@ pub Cut is Json {
   version = 2
 
   fn upgrade(take old: CutV1) -> Cut {
-    Cut { estimate: :takes_off(old.estimate), measurement: old.measurement }
+    Cut { estimate: :takes_off(old.estimate), other_scenes: old.measurement }
   }
+
+  // Saved and exported boards have always called it this.
+  other_scenes as "measurement"
 }
 
 pub data Fix {
@@ -100,9 +103,9 @@ pub Fix is Json
 // What the cut does in a scene that has no measurement of its own.
 pub fn Cut.change(self) -> Change {
   // A measurement replaces the estimate, which then plays no part.
-  claim result == if @measurement is some(taken) { taken.change() } else { @estimate.change() }
+  claim result == if @other_scenes is some(taken) { taken.change() } else { @estimate.change() }
 
-  @measurement?.change() else @estimate.change()
+  @other_scenes?.change() else @estimate.change()
 }
 
 pub fn Cut.change_in(self, scene: SceneId) -> Change {
@@ -119,7 +122,7 @@ pub fn Fix.is_measured_in(self, scene: SceneId) -> Bool {
 
 // `scenes` are those that the cut's fix applies to. If there are none, it hasn't been timed in any.
 pub fn Cut.is_measured(self, scenes: [SceneId]) -> Bool {
-  @measurement is not none or not scenes.is_empty() and scenes.all(scene => @in_scenes.has(scene))
+  @other_scenes is not none or not scenes.is_empty() and scenes.all(scene => @in_scenes.has(scene))
 }
 
 // The least and the most that the scenes' own measurements take off, in whole percentages.
@@ -141,7 +144,7 @@ pub fn Cut.range_taken_off(self) -> (Int, Int)? {
 // `scenes` are those that the fix applies to.
 pub fn Fix.can_be_in(self, stage: Stage, scenes: [SceneId]) -> Bool {
   spec is_timed = @cuts.size > 0 and every _, cut in @cuts {
-    cut.measurement is not none
+    cut.other_scenes is not none
       or scenes.size > 0 and every scene in scenes { cut.in_scenes.has(scene) }
   }
 
@@ -151,7 +154,7 @@ pub fn Fix.can_be_in(self, stage: Stage, scenes: [SceneId]) -> Bool {
     or not @cuts.is_empty() and @cuts.all((_, cut) => cut.is_measured(scenes))
 }
 
-pub fn Fix.lacks_other_scenes(self) -> Bool { @cuts.any((_, cut) => cut.measurement is none) }
+pub fn Fix.lacks_other_scenes(self) -> Bool { @cuts.any((_, cut) => cut.other_scenes is none) }
 
 pub fn Fix.applies_to(self, scene: SceneId) -> Bool {
   claim result == (@only_in is none or @only_in is some(chosen) and chosen.has(scene))

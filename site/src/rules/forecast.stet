@@ -291,7 +291,7 @@ pub proof fn today_rests_on_no_guess(board: Board, id: SceneId, scene: Scene, gu
 // A scene's own measurement changes no other scene.
 pub proof fn own_measurement_stays_there(cut: Cut, measured: Cut, own: SceneId, other: SceneId) {
   require own != other
-    and (measured.estimate, measured.measurement) == (cut.estimate, cut.measurement)
+    and (measured.estimate, measured.other_scenes) == (cut.estimate, cut.other_scenes)
   require every scene: SceneId {
     scene == own or measured.in_scenes.get(scene) == cut.in_scenes.get(scene)
   }

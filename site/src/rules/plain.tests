@@ -225,7 +225,7 @@ fn PlainCut.real(self, scenes: [SceneId]) -> Cut {
   }
 
   in_scenes = Map.of(@by_scene.entry_list(), it => (scenes[it.key], measurement_of(it.value)))
-  Cut { estimate, measurement: @before_and_after.map(measurement_of), in_scenes }
+  Cut { estimate, other_scenes: @before_and_after.map(measurement_of), in_scenes }
 }
 
 pub fn generate(seed: u64) -> Plain {

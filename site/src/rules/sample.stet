@@ -48,7 +48,7 @@ fn add_scene(edit board: Board, name: Name, times: [Ms]) {
 fn guess(estimate: Percent) -> Cut { Cut { estimate: :takes_off(estimate) } }
 
 fn checked(estimate: Percent, before: Ms, after: Ms) -> Cut {
-  Cut { estimate: :takes_off(estimate), measurement: Measurement { before, after } }
+  Cut { estimate: :takes_off(estimate), other_scenes: Measurement { before, after } }
 }
 
 fn cutting(board: Board, cuts: [(Str, Cut)]) -> Map<CostId, Cut> {

@@ -44,7 +44,7 @@ pub fn cull(added: Ms = 2) -> Fix {
 
 pub fn merged_cull() -> Fix {
   var cuts = measured(trade_shadows, 25, 24, 18)
-  cuts[trade_ai] = Cut { estimate: :adds(2), measurement: Measurement { before: 10, after: 12 } }
+  cuts[trade_ai] = Cut { estimate: :adds(2), other_scenes: Measurement { before: 10, after: 12 } }
   Fix { ..cull(), stage: :merged, cuts }
 }
 

@@ -33,7 +33,7 @@ pub view Cuts(fix: Fix) {
   <div class="cuts">
     for id, cut in fix.cuts key id {
       cost = state.board.costs.get(id) else continue
-      if cut.measurement is some(taken) {
+      if cut.other_scenes is some(taken) {
         <span
           class="cut"
           data-side={cost.side.name}

@@ -280,7 +280,7 @@ test "a scene that a fix made slower counts as measured, so the fix can be merge
 
 test "one cost can be measured for Other scenes, and another scene by scene" {
   var fix = cull()
-  fix.cuts[trade_shadows].measurement = Measurement { before: 24, after: 18 }
+  fix.cuts[trade_shadows].other_scenes = Measurement { before: 24, after: 18 }
   fix.cuts[trade_ai].in_scenes =
     timings([(trade_town, 10, 12), (trade_field, 19, 19.50), (trade_cave, 10, 11)])
   tab = merge(fix)

@@ -89,7 +89,7 @@ fn enter(tab: BrowserTab, place: Place, text: Str) -> Text? {
 fn saved_in(tab: BrowserTab, place: Place) -> Text {
   board = saved_board(tab)
   cut = board.fixes.value_at(0).cuts[shadows]
-  measurement = cut.measurement else panic("it's merged")
+  measurement = cut.other_scenes else panic("it's merged")
   match place {
     :added => if cut.estimate is :adds(time) { "{time}" } else { "a percentage" }
     :before => "{measurement.before}"

@@ -11,7 +11,7 @@ pub fn new_scene_effect(fix: Fix) -> NewSceneEffect {
   claim (result != :unchanged)
     == (fix.only_in is none
       and (fix.stage == :measured or fix.stage == :merged)
-      and any _, cut in fix.cuts { cut.measurement is none })
+      and any _, cut in fix.cuts { cut.other_scenes is none })
 
   if fix.only_in is not none or not fix.lacks_other_scenes() { return :unchanged }
   match fix.stage {

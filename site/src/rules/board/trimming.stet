@@ -31,7 +31,7 @@ spec fn is_within(kept: Fix, fix: Fix, scenes: Map<SceneId, Scene>) -> Bool {
     and kept.cuts.keys() == fix.cuts.keys()
     and every cost, cut in kept.cuts {
       fix.cuts.get(cost) is some(given)
-        and (cut.estimate, cut.measurement) == (given.estimate, given.measurement)
+        and (cut.estimate, cut.other_scenes) == (given.estimate, given.other_scenes)
         and every scene: SceneId {
           if scenes.has(scene) and fix.applies_to(scene) {
             cut.in_scenes.get(scene) == given.in_scenes.get(scene)
@@ -68,7 +68,7 @@ spec fn Board.holds_fix(self, held: Fix, given: Fix) -> Bool {
 }
 
 spec fn Board.holds_cut(self, held: Cut, given: Cut, fix: Fix) -> Bool {
-  (held.estimate, held.measurement) == (given.estimate, given.measurement)
+  (held.estimate, held.other_scenes) == (given.estimate, given.other_scenes)
     and every scene, _ in @scenes {
       not fix.applies_to(scene) or held.in_scenes.get(scene) == given.in_scenes.get(scene)
     }

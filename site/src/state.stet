@@ -3,6 +3,7 @@ import storage
 import extra/undo { History }
 import widgets/toasts
 import ./rules/board { Board }
+import ./rules/fix { SceneId }
 import ./rules/forecast { Forecast }
 import ./rules/frame { FixId }
 import ./rules/pairs { best_first, find_pairs }
@@ -29,6 +30,8 @@ pub live pairs = best_first(@board, find_pairs(@forecast))
 fn as_is(text: Str) -> Text? { text }
 
 pub fn title_of(id: FixId) -> Text { @board.fixes.get(id)?.title else "" }
+
+pub fn scene_name(id: SceneId) -> Text { @board.scenes.get(id)?.name else "" }
 
 // Every change to the board goes through here, and is one step for Undo. Returns false if it left
 // the board as it was, which isn't a step.

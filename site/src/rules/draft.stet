@@ -302,9 +302,17 @@ pub fn save_fix(edit board: Board, original: (FixId, Fix)?, fix: Fix) -> ignorab
   id
 }
 
-// The board's forecast with the draft as a fix that's still to be merged, that fix's id, and what
-// it would warn of at the draft's stage. It's none until the draft says enough to forecast from.
-pub fn FixDraft.preview(self, board: Board, id: FixId?) -> (Forecast, FixId, List<Mismatch>)? {
+pub data FixPreview {
+  // The board's forecast, with the draft as a fix that's still to be merged.
+  forecast: Forecast,
+  // The draft's id in that forecast.
+  id: FixId,
+  // What the fix would warn of at the draft's stage.
+  mismatches: List<Mismatch>,
+}
+
+// It's none until the draft says enough to forecast from.
+pub fn FixDraft.preview(self, board: Board, id: FixId?) -> FixPreview? {
   fix = FixDraft { ..self, title: "Draft", stage: :idea, days: 0 }.finish(board) catch _ {
     return none
   }
@@ -319,5 +327,5 @@ pub fn FixDraft.preview(self, board: Board, id: FixId?) -> (Forecast, FixId, Lis
   saved = save_fix(edit trial, original, fix) catch _ { return none }
   forecast = Forecast(trial)
   found = mismatches(forecast, saved, Fix { ..fix, stage: @stage })
-  (forecast, saved, found)
+  FixPreview { forecast, id: saved, mismatches: found }
 }

@@ -1,6 +1,6 @@
 // Compares the rules with the model in plain.tests, on generated boards.
 import ./baseline { TooSlow, start_new_baseline }
-import ./draft { FixDraft, SceneProblem, draft_of }
+import ./draft { FixDraft, FixPreview, SceneProblem, draft_of }
 import ./example
 import ./fix { Loss, Percent, Stage }
 import ./forecast { Forecast }
@@ -321,7 +321,7 @@ test "a form's preview counts its fix once, even if that's merged" (seed: u64) {
   var model = generate_mixed(seed)
   model.fixes[0].only_in = none
   board = model.board()
-  (forecast, id, _) =
+  FixPreview { forecast, id, .. } =
     draft_of(board.fixes[fix_id(0)]).preview(board, fix_id(0)) else panic("no preview")
 
   model.fixes[0].stage = :idea
@@ -336,7 +336,7 @@ test "a fix warns of the scenes that the model does, on its card and in its form
     fix = board.fixes[fix_id(at)]
     found = mismatches(Forecast(board), fix_id(at), fix)
     expect found.map(it => (scene_index(it.scene), it.timed, it.counted)) == model.warnings(at)
-    expect fix.only_in == [] or draft_of(fix).preview(board, fix_id(at))?.2 == found
+    expect fix.only_in == [] or draft_of(fix).preview(board, fix_id(at))?.mismatches == found
   }
 }
 

@@ -67,16 +67,6 @@ fn helps_of(
   proved require are_times_with(now, forecast, [])
   proved require are_times_with(one, forecast, [first])
     and are_times_with(other, forecast, [second])
-  claim result.is_empty()
-    == not forecast.scenes.any(scene => needs_both(forecast.budget, scene, first, second))
-  claim every help in result {
-    any scene in forecast.scenes {
-      scene.id == help.scene
-        and needs_both(forecast.budget, scene, first, second)
-        and help.is_rescued == (scene.exact_time([first, second]) <= forecast.budget)
-    }
-  }
-
   claim result == helped_scenes(forecast, first, second)
 
   var helps = List<Help>()

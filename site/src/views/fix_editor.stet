@@ -33,7 +33,7 @@ fn delete(id: FixId) {
 
 fn message_for(found: SceneProblem) -> Text {
   cost = state.board.costs.get(found.cost)?.name else "The cost"
-  scene = found.scene.map(id => state.forecast.names([id]).join("")) else "Other scenes"
+  scene = found.scene.map(id => state.scene_name(id)) else "Other scenes"
   "{cost} in {scene}: {found.problem.message}"
 }
 

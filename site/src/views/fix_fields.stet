@@ -1,6 +1,6 @@
 // The larger parts of a fix's form.
 import icons { Icon }
-import ../rules/draft { CutDraft, Direction, FixDraft }
+import ../rules/draft { CutDraft, Direction, FixDraft, FixPreview }
 import ../rules/frame { FixId, Side }
 import ../rules/ranking { worth_of }
 import ../state
@@ -145,7 +145,7 @@ pub view Preview(draft: FixDraft, id: FixId?) {
   live trial = draft.preview(state.board, id)
 
   <div class="preview">
-    if @trial is some((forecast, fix, _)) {
+    if @trial is some(FixPreview { forecast, id: fix, .. }) {
       <WorthLine forecast={forecast} id={fix} worth={worth_of(forecast, [fix])}/>
       <ul>
         for scene in forecast.scenes {
@@ -166,8 +166,8 @@ pub view Preview(draft: FixDraft, id: FixId?) {
       <p class="muted">"Once its costs are filled in, you'll see here what the fix is worth."</p>
     }
   </div>
-  if @trial is some((_, _, found)) {
-    <MismatchNote found={found} most={found.size}>
+  if @trial is some(FixPreview { mismatches, .. }) {
+    <MismatchNote found={mismatches} most={mismatches.size}>
       "Only one of the two frames is on target, and the board keeps its own. The scene's entered time may be from another build than the Before, or a merged fix may have added time that no other can shrink until a new baseline."
     </MismatchNote>
   }

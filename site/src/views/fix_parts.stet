@@ -23,7 +23,33 @@ fn own_additions(cut: Cut) -> Text? {
   most =
     change_text(:adds(try slower.values().map(own => own.after.units - own.before.units).max()))
   if slower.size > 1 { return "up to {most} in {scene_count(slower.size)}" }
-  "{most} in {state.forecast.names(slower.keys()).join("")}"
+  "{most} in {state.scene_name(slower.key_at(0))}"
+}
+
+// What a card says after a cost's name. An estimate that's been `replaced` is struck through.
+data Label { change: Text, is_guess: Bool = false, replaced: Text? = none, tip: Text? = none }
+
+fn measured_label(cut: Cut, change: Str, how: Str) -> Label {
+  estimate = estimate_text(cut.estimate)
+  Label {
+    change,
+    replaced: estimate,
+    tip: "Measured {how}, which replaces the estimate of {estimate}",
+  }
+}
+
+// `scenes` are those that the cut's fix applies to.
+fn labels_for(cut: Cut, scenes: [SceneId]) -> List<Label> {
+  main = if cut.other_scenes is some(taken) {
+    measured_label(cut, change_text(cut.change()), "from {taken.before} to {taken.after} ms")
+  } else if cut.is_measured(scenes) {
+    measured_label(cut, own_savings(cut), "in each scene")
+  } else {
+    Label { change: "{change_text(cut.change())} est.", is_guess: true }
+  }
+
+  added = own_additions(cut) else return [main]
+  [main, Label { change: added }]
 }
 
 pub view Cuts(fix: Fix) {
@@ -33,29 +59,16 @@ pub view Cuts(fix: Fix) {
   <div class="cuts">
     for id, cut in fix.cuts key id {
       cost = state.board.costs.get(id) else continue
-      if cut.other_scenes is some(taken) {
+      for at, label in labels_for(cut, scenes) key at {
         <span
           class="cut"
+          class.guess={label.is_guess}
           data-side={cost.side.name}
-          data-tip="Measured from {taken.before} to {taken.after} ms, which replaces the estimate of {estimate_text(cut.estimate)}"
+          data-tip={label.tip}
         >
-          "{cost.name} {change_text(cut.change())} " <s>{estimate_text(cut.estimate)}</s>
+          "{cost.name} {label.change}"
+          if label.replaced is some(estimate) { " " <s>{estimate}</s> }
         </span>
-      } else if cut.is_measured(scenes) {
-        <span
-          class="cut"
-          data-side={cost.side.name}
-          data-tip="Measured in each scene, which replaces the estimate of {estimate_text(cut.estimate)}"
-        >
-          "{cost.name} {own_savings(cut)} " <s>{estimate_text(cut.estimate)}</s>
-        </span>
-      } else {
-        <span class="cut guess" data-side={cost.side.name}>
-          "{cost.name} {change_text(cut.change())} est."
-        </span>
-      }
-      if own_additions(cut) is some(added) {
-        <span class="cut" data-side={cost.side.name}>"{cost.name} {added}"</span>
       }
     }
     if fix.only_in is not none {

@@ -16,7 +16,7 @@ fn store(draft: SceneDraft, scene: Scene) {
 }
 
 fn delete(id: SceneId) {
-  name = state.forecast.names([id]).join("")
+  name = state.scene_name(id)
   dialogs.close()
   if state.change(board => board.remove_scene(id)) { state.offer_undo("Deleted “{name}”.") }
 }

@@ -298,3 +298,14 @@ test "a card gives one figure if the scenes' savings round alike, and leaves out
   tab.click(role(:tab, "Ranking"))
   expect tab.texts(css("td .cut")) == ["Shadows −25% 10%"]
 }
+
+test "a card's label is marked as a guess, or else says which measurement replaced the estimate" {
+  tab = open_with(board_with([cache(), timed_cache(), measured_cache()]))
+  expect tab.texts(css(".cut.guess")) == ["Shadows −10% est."]
+  for (stage, how) in [("trying", "in each scene"), ("merged", "from 20.00 to 19.00 ms")] {
+    expect tab.attribute(css("[data-stage={stage}] .cut[data-tip]"), "data-tip")
+      == "Measured {how}, which replaces the estimate of 10%"
+  }
+
+  expect tab.count(css(".cut")) == 4 and tab.count(css(".cut[data-tip]")) == 2
+}

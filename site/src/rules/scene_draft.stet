@@ -75,7 +75,7 @@ pub fn SceneDraft.accept_baseline(edit self, board: Board) {
 }
 
 // The times for the fields that haven't been typed in. A new scene has none.
-fn SceneDraft.untyped(self, board: Board) -> Map<CostId, Milliseconds>? {
+fn SceneDraft.prefilled(self, board: Board) -> Map<CostId, Milliseconds>? {
   (id, scene) = try @original
   if @build == :today { return todays_times(board, id, scene) }
   Map.of(scene.times.entry_list(), it => (it.key, Milliseconds.units(it.value.units)))
@@ -85,7 +85,7 @@ pub fn SceneDraft.field(self, board: Board, cost: CostId) -> TimeEntry {
   // What was typed stays, whichever build is chosen.
   claim if @typed.get(cost) is some(entry) { result == entry }
 
-  @typed.get(cost) else entry_of(@untyped(board).map(times => times.get(cost) else 0))
+  @typed.get(cost) else entry_of(@prefilled(board).map(times => times.get(cost) else 0))
 }
 
 pub fn SceneDraft.total(self, board: Board, side: Side) -> Int {
@@ -108,7 +108,7 @@ pub fn SceneDraft.finish(self, board: Board) -> Scene {
   if @build is none and not board.merged().is_empty() { fail Problem.no_build }
   if @typed.any((_, entry) => entry.is_refused()) { fail Problem.not_a_time }
 
-  var times = @untyped(board) else Map()
+  var times = @prefilled(board) else Map()
   spec filled = times
   for cost, entry in @typed {
     invariant every other: CostId {
